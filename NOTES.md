@@ -1,0 +1,37 @@
+# Notes
+
+## Open questions for the owner
+The brief is silent on these. Each says what the app does today.
+- **May an officer check their own course?** No. Another officer or an admin has to, so a lone officer's own courses wait.
+- **Do changes other than the hours send a course back?** Yes, all of them do, since the officer accepted what they saw. Even a mended typo has to be checked again.
+- **Which year does a course count in?** The calendar year in which it was finished. Spare hours don't carry over, and a past year never closes.
+- **Does everyone need the same hours?** Yes, including officers, admins and people who joined during the year.
+- **If there aren't enough hours for every subject, which goes short?** Older courses are placed first, each in the first of its subjects that has room, in the officer's order. That never costs an hour.
+- **Who may join?** Anyone who can reach the server and confirm an email address. To allow only invitations, see share/joining.stet.
+
+## Rules that must always hold
+Who may see and do what:
+- A visitor sees only the forms for signing in, joining and choosing a password.
+- Staff see each year's requirements and their own record. They hand in, change and withdraw their own courses, and can't learn anything about anyone else's.
+- An officer also sets the requirements, sees everyone's record, checks other people's courses, and invites and disables staff.
+- An admin is an officer who also gives out roles. The first one comes from the server's settings.
+
+Placing hours:
+- An hour counts toward only one subject, and hours are never split.
+- A course counts only once it's accepted, only in its own year, and only toward the subjects that were ticked.
+- No subject gets more hours than it requires.
+- No other way of placing my hours would leave fewer missing.
+- My allocation is the same whatever order my courses were handed in or accepted in.
+- Having one more course accepted never leaves me with more hours missing.
+
+Checking courses:
+- Only an officer sets the requirements.
+- Only an officer accepts or returns a course, or decides its subjects, and never for a course of their own.
+- Only I can hand in, change or withdraw my course.
+- Changing a course's hours, or anything else that the officer saw, sends it back for checking.
+- An officer never accepts something other than what was on their screen.
+
+## Other rules that a user would notice
+- A course has 1 to 500 hours, and was finished between 2000 and today. "Today" is the latest date anywhere on Earth.
+- A year has up to 12 subjects with different names, and each requires 0 to 500 hours.
+- An accepted course has at least one subject, and a returned one has a reason.
