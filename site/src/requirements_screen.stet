@@ -1,0 +1,98 @@
+// Where an officer sets the hours that everyone needs in a year.
+import editing { Draft }
+import icons { Icon }
+import widgets/toasts
+import ../../src/requirements { YearToEdit }
+import ../../src/subjects { Requirements, Subject, Year }
+import ./layout { Field, Shell, YearPicker }
+import ./words
+
+view RequirementsScreen(year: Year? = none) at "/requirements" in Shell {
+  live shown = await Server.requirements.of_year(year)
+
+  <title>"Requirements"</title>
+  <header>
+    <hgroup>
+      <h1>"Requirements"</h1>
+      <p>"The hours that each person needs in {@shown.year}."</p>
+    </hgroup>
+    <YearPicker year={@shown.year}/>
+  </header>
+  <RequirementsForm shown={@shown} key={@shown.year}/>
+}
+
+view RequirementsForm(shown: YearToEdit) {
+  var draft = Draft.of(shown.requirements)
+  live total = @draft.subjects.sum(subject => subject.hours.value() else 0)
+
+  <form
+    class="card"
+    edits={edit @draft}
+    key={shown.year}
+    on.submit={
+      await Server.requirements.save(shown.year, form)
+      toasts.show("Saved. Everyone's hours have been placed again.", kind: :success)
+    }
+  >
+    for i, subject in @draft.subjects {
+      <SubjectRow
+        place={i}
+        subject={edit @draft.subjects[i]}
+        on.remove={_ = @draft.subjects.remove(i)}
+      />
+    }
+    if @draft.subjects.is_empty() {
+      <div class="empty">
+        <p>
+          "{shown.year} has no subjects yet. Add some, such as safety, ethics and technical skill."
+        </p>
+        if not shown.year_before.subjects.is_empty() {
+          <button type="button" on.click={@draft.set(shown.year_before)}>
+            "Copy from {shown.year - 1}"
+          </button>
+        }
+      </div>
+    }
+    <div class="row">
+      <button type="button" on.click={@draft.subjects.add().id.set(Random.below(1 << 50))}>
+        <Icon name={icons.plus}/>
+        "Add a subject"
+      </button>
+      <output class="end muted">"{words.hours(@total)} in all"</output>
+      <button class="primary">"Save"</button>
+    </div>
+  </form>
+}
+
+view SubjectRow(place: Int, edit subject: Draft<Subject>, on.remove) {
+  <div class="subject-row subject-{place}">
+    <span class="dot"></span>
+    <div>
+      <input
+        aria-label="Subject {place + 1}"
+        placeholder="Subject"
+        value={edit @subject.name}
+        required
+      />
+    </div>
+    <div>
+      <label class="input">
+        <input
+          aria-label="Hours for subject {place + 1}"
+          inputmode="numeric"
+          value={edit @subject.hours}
+          required
+        />
+        <span>"hours"</span>
+      </label>
+    </div>
+    <button
+      type="button"
+      class="ghost icon"
+      aria-label="Remove subject {place + 1}"
+      on.click={on.remove()}
+    >
+      <Icon name={icons.x}/>
+    </button>
+  </div>
+}

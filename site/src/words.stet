@@ -1,0 +1,3 @@
+// Phrases that several screens use.
+
+pub fn hours(count: Int) -> Text { count.with_noun("hour", "hours") }

@@ -1,0 +1,41 @@
+// The officer's side of each year's requirements. Staff see them in their own record.
+import calls { Edit }
+import time
+import unicode
+import server/backend { Now, Staff }
+import ./state { State }
+import ./subjects { Requirements, Year }
+
+// `year_before` is there to start a new year from.
+pub data YearToEdit { year: Year, requirements: Requirements, year_before: Requirements }
+
+export query of_year(_officer: Staff, db: State, now: Now, year: Year?) -> YearToEdit {
+  shown = year else Year(time.date(now).year)
+  YearToEdit {
+    year: shown,
+    requirements: db.required_in(shown),
+    year_before: db.required_in(shown - 1),
+  }
+}
+
+// allow(mass-assignment): the officer sets every field.
+export mutation save(
+  _officer: Staff,
+  edit db: State,
+  year: Year,
+  change: Edit<Requirements>,
+) -> Requirements {
+  requirements = change.over(db.required_in(year))
+  check_distinct(requirements)
+  db.requirements.put(year, requirements)
+  requirements
+}
+
+fn check_distinct(requirements: Requirements) {
+  var ids = Set<Int>(), names = Set<Text>()
+  for i, subject in requirements.subjects {
+    if not ids.add(subject.id) or not names.add(unicode.name_key(subject.name)) {
+      fail calls.invalid("That subject is already in the list.", field: "subjects[{i}].name")
+    }
+  }
+}

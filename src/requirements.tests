@@ -1,0 +1,90 @@
+import test_tabs { css }
+import server/scenarios { TestClient }
+import ./account { joined, signed_in }
+import ./main { play }
+import ./people { invited }
+import ./subjects { Subject }
+
+with scenarios
+
+// The ids aren't in the list's order, so that mistaking one for a position would show.
+pub const safety = 30
+pub const ethics = 10
+pub const technical = 20
+
+pub fn usual() -> Requirements {
+  Requirements {
+    subjects: [
+      Subject { id: safety, name: "Safety", hours: 8 },
+      Subject { id: ethics, name: "Ethics", hours: 4 },
+      Subject { id: technical, name: "Technical", hours: 12 },
+    ],
+  }
+}
+
+pub fn set_year(officer: TestClient, year: Year, wanted: Requirements) {
+  saved = officer.send(Server.requirements.of_year(year)).requirements
+  _ = officer.send(Server.requirements.save(year, Edit.of(saved, wanted)))
+}
+
+// Returns Olga, an officer who has set the usual requirements for 2027, which is a scene's year.
+pub fn officer_with_requirements() -> TestClient {
+  (olga, _) = invited("olga", :officer)
+  set_year(olga, 2027, usual())
+  olga
+}
+
+test "staff can't set the requirements" {
+  play(() => {
+    saving = Server.requirements.save(2027, Edit.of(Requirements {}, usual()))
+    expect joined("ann").send(saving) fails e and e.kind is :forbidden
+  })
+}
+
+test "one officer's save doesn't silently undo another's" {
+  play(() => {
+    olga = officer_with_requirements()
+    late = Requirements { subjects: [Subject { id: 1, name: "Law", hours: 2 }] }
+    expect signed_in("admin")
+        .send(Server.requirements.save(2027, Edit.of(Requirements {}, late))) fails e
+      and e.code == "changed_elsewhere"
+    expect olga.send(Server.requirements.of_year(none)).requirements == usual()
+  })
+}
+
+test "an officer adds and removes subjects, and is told of mistakes" with test_tabs {
+  play(() => {
+    olga = officer_with_requirements()
+    tab = olga.open_tab("/requirements")
+    expect tab.is_visible("24 hours in all")
+    tab.click("Remove subject 2")
+    tab.click("Add a subject")
+    tab.type("Subject 3", " safety")
+    tab.type("Hours for subject 3", "501")
+    tab.click("Save")
+    expect tab.is_visible("Enter whole hours, from 0 to 500.")
+    tab.type("Hours for subject 3", "3")
+    tab.click("Save")
+    expect tab.is_visible("That subject is already in the list.")
+    tab.type("Subject 3", "Law")
+    tab.click("Save")
+    expect tab.is_visible("23 hours in all")
+    saved = olga.send(Server.requirements.of_year(2027)).requirements
+    expect saved.subjects.map(it => "{it.name} {it.hours}") == ["Safety 8", "Technical 12", "Law 3"]
+  })
+}
+
+test "a new year starts as a copy of the last, and changes by itself" with test_tabs {
+  play(() => {
+    tab = officer_with_requirements().open_tab("/requirements")
+    tab.click("Next year")
+    expect tab.is_visible("0 hours in all")
+    tab.click("Copy from 2027")
+    tab.type("Hours for subject 1", "10")
+    tab.click("Save")
+    tab.reload()
+    expect tab.is_visible("26 hours in all")
+    tab.click("Previous year")
+    expect tab.is_visible("24 hours in all")
+  })
+}

@@ -1,0 +1,18 @@
+// What staff have to learn in a year.
+import json { Json }
+
+// A form shows the message that follows each `where`.
+pub type Year = Int where 2000 <= it <= 9999, "Choose a year from 2000 on."
+pub type RequiredHours = Int where 0 <= it <= 500, "Enter whole hours, from 0 to 500."
+
+pub type SubjectName = Text
+  where not it.is_blank() and it.char_count() <= 40, "Enter a name of up to 40 characters."
+
+// A course's ticks refer to `id`, so they last through a change of name or of order.
+pub data Subject { key id: Int, name: SubjectName, hours: RequiredHours }
+
+pub data Requirements { subjects: List<Subject> = [] }
+  where subjects.size <= 12, "A year can have up to 12 subjects."
+
+// An officer may see and set all of this row.
+pub Requirements is Json
