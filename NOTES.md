@@ -12,7 +12,7 @@ The brief is silent on these. Each says what the app does today.
 ## Rules that must always hold
 Who may see and do what:
 - A visitor sees only the forms for signing in, joining and choosing a password.
-- Staff see each year's requirements and their own record. They hand in, change and withdraw their own courses, and can't learn anything about anyone else's.
+- Staff see each year's requirements and their own record. They hand in, change and withdraw their own courses, and see nothing of anyone else's.
 - An officer also sets the requirements, sees everyone's record, checks other people's courses, and invites and disables staff.
 - An admin is an officer who also gives out roles. The first one comes from the server's settings.
 
@@ -35,3 +35,5 @@ Checking courses:
 - A course has 1 to 500 hours, and was finished between 2000 and today. "Today" is the latest date anywhere on Earth.
 - A year has up to 12 subjects with different names, and each requires 0 to 500 hours.
 - An accepted course has at least one subject, and a returned one has a reason.
+- Nobody can have two courses with the same title and date.
+- Saving an accepted course unchanged leaves it accepted. Saving a returned one, changed or not, hands it in again.

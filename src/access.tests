@@ -2,6 +2,7 @@ import server/access_test { Customer }
 import server/scenarios { anonymous }
 import server/two_worlds
 import ./account { joined, signed_in }
+import ./courses { handed_in }
 import ./main { play }
 import ./people { invited }
 
@@ -44,6 +45,7 @@ fn set_up_users(name: Str) -> Customer {
   expect signed_out.post("/_calls/sign_out", "").status() == 204
   ((clerk, _), (leaver, leaver_id)) =
     (invited("clerk-{name}", :officer), invited("left-{name}", :officer))
+  _ = handed_in(user, "First aid for {name}", 6)
   Customer {
     people: [user],
     staff: [copy admin, copy clerk],  // They may see every user's data.

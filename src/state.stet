@@ -1,8 +1,10 @@
 // What the server saves, and the rules that it follows. Rows are held in memory, and each change is
 // synced to a log on disk before the reply is sent.
 import server/members
+import server/private_rows { Private }
 import server/saved_state
 import server/store
+import ./course { Course }
 import ./roles { Role }
 import ./subjects { Requirements }
 
@@ -10,10 +12,22 @@ import ./subjects { Requirements }
 pub type UserName = Text
   where not it.is_blank() and it.char_count() <= 100, "Enter a name of up to 100 characters."
 
+pub data CourseIndexes {
+  record: store.Index<(Text, Int)>,  // by owner and year
+}
+
+pub CourseIndexes is store.Indexes<Text, Private<Course>> {
+  fn add_keys(edit self, _id: Text, stored: Private<Course>) {
+    saved = stored.read_for_index(@record)
+    @record.add((stored.owner, saved.year()))
+  }
+}
+
 pub type State {
   // By user id. Show these to others, and not email addresses.
   pub names: store.Table<Text, UserName> = store.Table(),
   pub requirements: store.Table<Int, Requirements> = store.Table(),  // by year
+  pub courses: store.Table<Text, Private<Course>, store.InMemory, CourseIndexes> = store.Table(),
 }
 
 pub State is store.Tables
@@ -43,7 +57,7 @@ pub State is saved_state.Stored {
   // This runs after every change, and if a rule is broken, nothing is saved. `stet prove` shows
   // that no mutation can break one that has a `proved require`.
   fn rules(before: State, after: State, edit tx: saved_state.Tx) {
-    State { names, requirements } = after
+    State { names, requirements, courses } = after
     is_officer = tx.role >= Role.officer.rank()
 
     only_own_name = names.all_changes(before.names, (member_id, _, _) => member_id == tx.user_id)
@@ -52,5 +66,50 @@ pub State is saved_state.Stored {
     officer_sets_hours = requirements.all_changes(before.requirements, (_, _, _) => is_officer)
     kept_requirements = tx.keeps_rule("only an officer sets the requirements", officer_sets_hours)
     proved require kept_requirements
+
+    owner_changes = courses.all_changes(
+      before.courses,
+      (_, old_row, new_row) => match (old_row, new_row) {
+        (some(was), some(now)) =>
+          was.owner == now.owner and (now.owner == tx.user_id or says_the_same(was, now))
+        (some(row), none) | (none, some(row)) => row.owner == tx.user_id
+        (none, none) => true
+      },
+    )
+    kept_owners =
+      tx.keeps_rule("only its owner hands in, changes or withdraws a course", owner_changes)
+    proved require kept_owners
+
+    officer_decides = courses.all_changes(before.courses, (_, old_row, new_row) => {
+      now = new_row else return true
+      inside(now).status is :waiting
+        or (old_row is some(was) and inside(was).status == inside(now).status)
+        or (is_officer and now.owner != tx.user_id)
+    })
+
+    kept_decisions =
+      tx.keeps_rule("only an officer decides on a course, and never on their own", officer_decides)
+    proved require kept_decisions
+
+    changes_wait = courses.all_changes(before.courses, (_, old_row, new_row) => {
+      now = new_row else return true
+      inside(now).status is :waiting or (old_row is some(was) and says_the_same(was, now))
+    })
+
+    kept_checking =
+      tx.keeps_rule("a course that's new or changed waits to be checked", changes_wait)
+    proved require kept_checking
   }
+}
+
+// Whether all that an officer checks is the same in both.
+fn says_the_same(was: Private<Course>, now: Private<Course>) -> Bool {
+  inside(was).details == inside(now).details
+}
+
+// Only the rules may call this, which a claim in main.stet sees to.
+fn inside(stored: Private<Course>) -> read Course {
+  from stored
+
+  stored.read(private_rows.read_as(stored.owner)) else panic("that's the row's own owner")
 }

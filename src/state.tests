@@ -1,8 +1,18 @@
 // These tests break each rule in `State.rules` on purpose. The mutations never do, so nothing else
 // would notice if a rule were weakened or removed.
+import ./course { Status }
+import ./courses { taken }
+import ./requirements { ethics, safety, usual }
 
+fn first_aid(owner: Str, hours: Int, status: Status) -> Private<Course> {
+  Private(owner, Course { details: taken("First aid", hours), status })
+}
+
+// The edit starts from a State in which Ann's course "1", of 6 hours, is accepted for safety.
 fn is_allowed(user_id: Str, role: Role, make_edit: fn(edit State)) -> Bool {
-  before = State {}
+  var before = State {}
+  before.requirements.put(2027, usual())
+  before.courses.put("1", first_aid("ann", 6, :accepted([safety])))
   var after = copy before, tx = saved_state.fake_tx(user_id, Moment.epoch(), role.rank())
   make_edit(edit after)
   saved_state.run_rules(before, after, edit tx)
@@ -18,4 +28,25 @@ test "only an officer can set someone else's name" {
 test "only an officer sets the requirements" {
   expect is_allowed("bo", :officer, db => db.requirements.put(2028, Requirements {}))
   expect not is_allowed("bo", :staff, db => db.requirements.put(2028, Requirements {}))
+}
+
+test "only its owner hands in, changes or withdraws a course" {
+  id = each("1", "2")
+  expect is_allowed("ann", :staff, db => db.courses.put(id, first_aid("ann", 7, :waiting)))
+  expect not is_allowed("bo", :admin, db => db.courses.put(id, first_aid("ann", 7, :waiting)))
+  expect not is_allowed("bo", :admin, db => db.courses.put("1", first_aid("bo", 6, :waiting)))
+  expect is_allowed("ann", :staff, db => db.courses.remove("1"))
+  expect not is_allowed("bo", :admin, db => db.courses.remove("1"))
+}
+
+test "only an officer decides on a course, and never on their own" {
+  decided = first_aid("ann", 6, each(Status.accepted([safety, ethics]), Status.returned("Why?")))
+  expect is_allowed("bo", :officer, db => db.courses.put("1", decided))
+  expect not is_allowed("bo", :staff, db => db.courses.put("1", decided))
+  expect not is_allowed("ann", each(Role.staff, Role.admin), db => db.courses.put("1", decided))
+}
+
+test "a course that's new or changed waits to be checked" {
+  changed = first_aid("ann", each(5, 7), :accepted([safety]))
+  expect not is_allowed("ann", :staff, db => db.courses.put(each("1", "2"), changed))
 }

@@ -1,0 +1,57 @@
+// Who may see and do what. Courses are private rows, so exports can only get them from here.
+import calls
+import server/backend { User }
+import server/private_rows { Private }
+import ./course { Course }
+import ./roles { Role }
+import ./state { State }
+
+pub type Action = see | change | decide
+
+// A course, with where it's kept.
+pub data Found { id: Text, owner: Text, course: Course }
+
+fn is_officer(user: User) -> Bool { user.role >= Role.officer.rank() }
+
+// Returns none if the user may not see the course.
+pub fn open(user: User, stored: Private<Course>) -> Course? {
+  claim (result is not none) == (stored.owner == user.id or user.role >= Role.officer.rank())
+
+  stored.read(private_rows.read_as(if is_officer(user) { stored.owner } else { user.id }))
+}
+
+// Returns why the user may not do this to a course that they can see, or none if they may. Screens
+// are sent its answers too, so they offer only what the server would allow.
+pub fn refusal(user: User, owner: Str, action: Action) -> Str? {
+  course_rules(action, is_owner: owner == user.id, is_officer: is_officer(user))
+}
+
+table course_rules(action: Action, is_owner: Bool, is_officer: Bool) -> Str? {
+  :see    | _     | _     => none
+  :change | true  | _     => none
+  :change | false | _     => "Only the person who took a course can change or withdraw it."
+  :decide | _     | false => "Only a training officer can check a course."
+  :decide | true  | true  => "Another officer has to check your own courses."
+  :decide | false | true  => none
+}
+
+// A stranger gets the same answer whether or not there's such a course.
+pub fn find(db: State, user: User, id: Str, action: Action) -> Found {
+  stored = db.courses.get(id) else fail calls.not_found(no_such_course)
+  found = open(user, stored) else fail calls.not_found(no_such_course)
+  if refusal(user, stored.owner, action) is some(reason) { fail calls.forbidden(reason) }
+  Found { id, owner: stored.owner, course: found }
+}
+
+const no_such_course = "That course can't be found. It may have been withdrawn."
+
+pub fn courses_of(db: State, user: User, owner: Str, year: Int) -> List<Found> {
+  visible(db, user, db.courses.all_with_key(it => it.record, (owner, year)).keys())
+}
+
+fn visible(db: State, user: User, ids: [Text]) -> List<Found> {
+  ids.filter_map(id => {
+    stored = try db.courses.get(id)
+    some(Found { id, owner: stored.owner, course: try open(user, stored) })
+  })
+}

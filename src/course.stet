@@ -1,0 +1,40 @@
+// A course that someone has handed in, and what can happen to it.
+import json { Json }
+import time
+
+pub type CourseHours = Int where 1 <= it <= 500, "Enter whole hours, from 1 to 500."
+pub type FinishDate = time.Date where it.year >= 2000, "Enter a date from 2000 on."
+pub type Provider = Text where it.char_count() <= 100, "Keep this to 100 characters."
+pub type Note = Text where it.char_count() <= 1_000, "Keep the note to 1,000 characters."
+
+pub type Title = Text
+  where not it.is_blank() and it.char_count() <= 100, "Enter a title of up to 100 characters."
+
+pub type Reason = Text
+  where not it.is_blank() and it.char_count() <= 500, "Give a reason, in up to 500 characters."
+
+// All that its owner may set.
+pub data Details {
+  title: Title,
+  provider: Provider = "",
+  finished: FinishDate,
+  hours: CourseHours,
+  note: Note = "",
+}
+
+pub Details is Json
+
+// `subjects` has the ids of those that the officer ticked.
+pub type Status = waiting | accepted(subjects: List<Int>) | returned(reason: Reason)
+
+pub Status is Json
+
+// `revision` goes up with each change, even one that puts the course back as it was.
+pub data Course { details: Details, status: Status = :waiting, revision: Int = 1 }
+
+pub fn Course.year(self) -> Int { @details.finished.year }
+
+// The ids of the subjects that its hours may count toward.
+pub fn Status.ticks(self) -> List<Int> {
+  if self is :accepted(subjects) { subjects } else { [] }
+}

@@ -1,0 +1,98 @@
+// Handing a course in, looking at it, changing it and withdrawing it.
+import calls { Edit, Seen }
+import time
+import unicode
+import server/backend { Tx, User }
+import server/private_rows { Private }
+import ./access { Found }
+import ./account
+import ./course { Course, Details, Status }
+import ./state { State }
+import ./subjects { Subject }
+
+// A course as someone saw it. Their screen may be out of date, so a decision passes this back in
+// place of an id, and is refused if the course has changed since.
+pub data ShownCourse { key id: Text, revision: Int, details: Details, status: Status }
+
+pub fn ShownCourse.new(found: Found) -> ShownCourse {
+  Course { details, status, revision, .. } = found.course
+  ShownCourse { id: found.id, revision, details, status }
+}
+
+// `subjects` are those of the course's year.
+pub data CoursePage {
+  course: ShownCourse,
+  owner_id: Text,
+  owner_name: Text,
+  subjects: List<Subject>,
+  may_change: Bool,
+  may_decide: Bool,
+}
+
+export query one(user: User, db: State, id: Text) -> CoursePage {
+  found = access.find(db, user, id, :see)
+  CoursePage {
+    course: ShownCourse(found),
+    owner_id: found.owner,
+    owner_name: account.name_of(db, found.owner),
+    subjects: db.required_in(found.course.year()).subjects,
+    may_change: access.refusal(user, found.owner, :change) is none,
+    may_decide: access.refusal(user, found.owner, :decide) is none,
+  }
+}
+
+export mutation hand_in(user: User, edit db: State, edit tx: Tx, details: Details) -> Text {
+  id = tx.new_id()
+  check_finished(details, tx.now)
+  check_not_repeated(db, user, id, details)
+  db.courses.insert(id, Private(user.id, Course { details }))
+  id
+}
+
+export mutation change(
+  user: User,
+  edit db: State,
+  edit tx: Tx,
+  id: Text,
+  typed: Edit<Details>,
+) -> Details {
+  var saved = access.find(db, user, id, :change).course
+  details = typed.over(saved.details)
+
+  // Saving the form as it was costs no acceptance, though it does hand a returned course in again.
+  if details == saved.details and saved.status is not :returned(_) { return details }
+
+  check_finished(details, tx.now)
+  check_not_repeated(db, user, id, details)
+  saved.details = details
+  saved.status = :waiting
+  saved.revision += 1
+  db.courses.put(id, Private(user.id, saved))
+  details
+}
+
+export mutation withdraw(user: User, edit db: State, seen: Seen<ShownCourse>) {
+  found = access.find(db, user, seen.value.id, :change)
+  seen.check_unchanged(ShownCourse(found))
+  db.courses.remove(found.id)
+}
+
+// The server doesn't know the person's time zone, and the earliest is 14 hours ahead of UTC.
+fn check_finished(details: Details, now: Moment) {
+  if details.finished > time.date(now + 14h) {
+    fail calls.invalid("That's in the future. Hand it in once you've finished.", field: "finished")
+  }
+}
+
+// A course that was handed in twice would have each of its hours counted twice.
+fn check_not_repeated(db: State, user: User, id: Str, details: Details) {
+  title = unicode.name_key(details.title)
+  for other in access.courses_of(db, user, user.id, details.finished.year) {
+    theirs = other.course.details
+    if other.id != id
+        and theirs.finished == details.finished
+        and unicode.name_key(theirs.title) == title {
+      fail calls.invalid("You've already handed in that course for that day.", field: "title")
+    }
+  }
+}

@@ -1,0 +1,79 @@
+import server/scenarios { TestClient, anonymous, kill, start }
+import ./account { joined, signed_in }
+import ./main { play }
+
+with scenarios
+
+pub fn taken(title: Str, hours: Int, on: Str = "2027-02-01") -> Details {
+  Details { title, hours, finished: time.Date.parse(on) else panic("that isn't a date") }
+}
+
+pub fn handed_in(owner: TestClient, title: Str, hours: Int, on: Str = "2027-02-01") -> Text {
+  owner.send(Server.courses.hand_in(taken(title, hours, on: on)))
+}
+
+pub fn shown(viewer: TestClient, id: Str) -> ShownCourse {
+  viewer.send(Server.courses.one(id)).course
+}
+
+pub fn change_to(owner: TestClient, id: Str, details: Details) {
+  _ = owner.send(Server.courses.change(id, Edit.of(shown(owner, id).details, details)))
+}
+
+test "a course is handed in once, even if it's sent again after the server is killed" {
+  play(() => {
+    ann = joined("ann")
+    same_call = ann.with_header("idempotency-key", "k1")
+    id = handed_in(same_call, "First aid", 6)
+    kill()
+    start([])
+    expect handed_in(same_call, "First aid", 6) == id
+    expect shown(ann, id).details == taken("First aid", 6) and shown(ann, id).status is :waiting
+  })
+}
+
+test "a course can't be dated in the future, or be there twice" {
+  play(() => {
+    ann = joined("ann")
+    _ = handed_in(ann, "First aid", 6)
+    _ = handed_in(joined("bo"), "First aid", 6)
+    today = handed_in(ann, "First aid", 6, on: "2027-03-01")
+    expect handed_in(ann, "Welding", 6, on: "2027-03-02") fails e and e.message.contains("future")
+    expect change_to(ann, today, taken("Welding", 6, on: "9999-12-31")) fails e
+      and e.message.contains("future")
+    expect handed_in(ann, "FIRST AID ", 2) fails e and e.message.contains("already")
+    expect change_to(ann, today, taken("first aid", 6)) fails e and e.message.contains("already")
+  })
+}
+
+test "a colleague can't reach a course, and an officer can see it but not change it" {
+  play(() => {
+    (ann, bo, admin) = (joined("ann"), joined("bo"), signed_in("admin"))
+    id = handed_in(ann, "First aid", 6)
+    seen = shown(admin, id)
+    changing = Server.courses.change(id, Edit.of(seen.details, taken("First aid", 1)))
+    withdrawing = Server.courses.withdraw(Seen.of(seen))
+    expect shown(anonymous(), id) fails e and e.kind is :signed_out
+    expect shown(bo, id) fails e and e.kind is :not_found
+    expect bo.send(changing) fails e and e.kind is :not_found
+    expect bo.send(withdrawing) fails e and e.kind is :not_found
+    expect admin.send(changing) fails e and e.kind is :forbidden
+    expect admin.send(withdrawing) fails e and e.kind is :forbidden
+  })
+}
+
+test "a screen that's behind can't change or withdraw a course" {
+  play(() => {
+    ann = joined("ann")
+    id = handed_in(ann, "First aid", 6)
+    stale = shown(ann, id)
+    change_to(ann, id, taken("First aid", 7))
+    expect ann.send(
+      Server.courses.change(id, Edit.of(stale.details, taken("First aid", 8)))
+    ) fails e and e.code == "changed_elsewhere"
+    expect ann.send(Server.courses.withdraw(Seen.of(stale))) fails e
+      and e.code == "changed_elsewhere"
+    ann.send(Server.courses.withdraw(Seen.of(shown(ann, id))))
+    expect shown(ann, id) fails e and e.kind is :not_found
+  })
+}
