@@ -37,3 +37,5 @@ Checking courses:
 - An accepted course has at least one subject, and a returned one has a reason.
 - Nobody can have two courses with the same title and date.
 - Saving an accepted course unchanged leaves it accepted. Saving a returned one, changed or not, hands it in again.
+- An officer can change a decision at any time, and its owner can withdraw a course at any time.
+- A subject can't be removed while a course is accepted for it. Renaming it keeps its ticks.

@@ -2,9 +2,11 @@ import server/access_test { Customer }
 import server/scenarios { anonymous }
 import server/two_worlds
 import ./account { joined, signed_in }
+import ./checking { accept_for }
 import ./courses { handed_in }
 import ./main { play }
 import ./people { invited }
+import ./requirements { safety, set_year, usual }
 
 // This fails if a user can see or change what's another's, or use what's only for officers. It
 // finds each export by itself. If the app is meant to share something, list that here.
@@ -46,10 +48,12 @@ fn set_up_users(name: Str) -> Customer {
   ((clerk, _), (leaver, leaver_id)) =
     (invited("clerk-{name}", :officer), invited("left-{name}", :officer))
   _ = handed_in(user, "First aid for {name}", 6)
+  set_year(admin, 2027, usual())
+  accept_for(admin, handed_in(user, "Fire drill for {name}", 2), [safety])
   Customer {
     people: [user],
     staff: [copy admin, copy clerk],  // They may see every user's data.
-    staff_only: ["/_calls/people/*", "/_calls/requirements/*"],
+    staff_only: ["/_calls/checking/*", "/_calls/people/*", "/_calls/requirements/*"],
     refused: [(signed_out, "/_calls/account/my_name"), (clerk, only_for_admins)],
     leavers: [(leaver, admin.new_call(Server.people.set_disabled(leaver_id, true)))],
   }

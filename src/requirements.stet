@@ -27,6 +27,7 @@ export mutation save(
 ) -> Requirements {
   requirements = change.over(db.required_in(year))
   check_distinct(requirements)
+  check_removals(db, year, requirements)
   db.requirements.put(year, requirements)
   requirements
 }
@@ -36,6 +37,17 @@ fn check_distinct(requirements: Requirements) {
   for i, subject in requirements.subjects {
     if not ids.add(subject.id) or not names.add(unicode.name_key(subject.name)) {
       fail calls.invalid("That subject is already in the list.", field: "subjects[{i}].name")
+    }
+  }
+}
+
+// Removing a subject would lose its ticks for good, where requiring no hours of it can be undone.
+fn check_removals(db: State, year: Year, requirements: Requirements) {
+  for subject in db.required_in(year).subjects {
+    if not requirements.ids().has(subject.id) and db.is_ticked(year, subject.id) {
+      fail calls.invalid(
+        "{subject.name} can't be removed, since courses are accepted for it. You can set its hours to 0."
+      )
     }
   }
 }

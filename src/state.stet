@@ -14,12 +14,14 @@ pub type UserName = Text
 
 pub data CourseIndexes {
   record: store.Index<(Text, Int)>,  // by owner and year
+  ticked: store.Index<(Int, Int)>,   // by year and subject
 }
 
 pub CourseIndexes is store.Indexes<Text, Private<Course>> {
   fn add_keys(edit self, _id: Text, stored: Private<Course>) {
     saved = stored.read_for_index(@record)
     @record.add((stored.owner, saved.year()))
+    for subject in saved.status.ticks() { @ticked.add((saved.year(), subject)) }
   }
 }
 
@@ -34,6 +36,10 @@ pub State is store.Tables
 
 pub fn State.required_in(self, year: Int) -> Requirements {
   @requirements.get(year) else Requirements {}
+}
+
+pub fn State.is_ticked(self, year: Int, subject_id: Int) -> Bool {
+  @courses.count_by(it => it.ticked, (year, subject_id)) > 0
 }
 
 pub const database = saved_state.Database<State>.new()
@@ -99,6 +105,23 @@ pub State is saved_state.Stored {
     kept_checking =
       tx.keeps_rule("a course that's new or changed waits to be checked", changes_wait)
     proved require kept_checking
+  }
+
+  fn invariants(before: State, after: State, edit checks: saved_state.Checks) {
+    State { requirements, courses, .. } = after
+    ticks_exist = courses.all_changes(before.courses, (_, _, new_row) => {
+      saved = inside(new_row else return true)
+      saved.status.ticks().all(id => after.required_in(saved.year()).ids().has(id))
+    })
+
+    checks.guard_rule("a course counts only toward subjects of its own year", ticks_exist)
+
+    ticked_ones_stay = requirements.all_changes(before.requirements, (year, _, _) => {
+      kept = after.required_in(year).ids()
+      before.required_in(year).ids().all(id => kept.has(id) or not after.is_ticked(year, id))
+    })
+
+    checks.guard_rule("a subject that a course counts toward isn't removed", ticked_ones_stay)
   }
 }
 

@@ -50,3 +50,11 @@ test "a course that's new or changed waits to be checked" {
   changed = first_aid("ann", each(5, 7), :accepted([safety]))
   expect not is_allowed("ann", :staff, db => db.courses.put(each("1", "2"), changed))
 }
+
+test "a tick is always for one of its year's subjects" {
+  expect not is_allowed("bo", :officer, db => db.courses.put("1", first_aid("ann", 6, :accepted([
+    99,
+  ]))))
+  expect not is_allowed("bo", :officer, db => db.requirements.put(2027, Requirements {}))
+  expect not is_allowed("bo", :officer, db => db.requirements.remove(2027))
+}

@@ -16,3 +16,5 @@ pub data Requirements { subjects: List<Subject> = [] }
 
 // An officer may see and set all of this row.
 pub Requirements is Json
+
+pub fn Requirements.ids(self) -> List<Int> { @subjects.map(subject => subject.id) }

@@ -59,6 +59,7 @@ view RequirementsForm(shown: YearToEdit) {
         "Add a subject"
       </button>
       <output class="end muted">"{words.hours(@total)} in all"</output>
+      <button type="button" class="ghost" on.click={form.reset()}>"Undo changes"</button>
       <button class="primary">"Save"</button>
     </div>
   </form>
