@@ -46,6 +46,10 @@ pub fn find(db: State, user: User, id: Str, action: Action) -> Found {
 const no_such_course = "That course can't be found. It may have been withdrawn."
 
 pub fn courses_of(db: State, user: User, owner: Str, year: Int) -> List<Found> {
+  if not (owner == user.id or (is_officer(user) and db.names.has(owner))) {
+    fail calls.not_found("That person's record can't be found.")
+  }
+
   visible(db, user, db.courses.all_with_key(it => it.record, (owner, year)).keys())
 }
 

@@ -86,6 +86,7 @@ fn Allocation.add_course(edit self, problem: Problem, course: Int, edit dead_end
 fn Allocation.make_room(edit self, problem: Problem, course: Int, edit tried: List<Bool>) -> Int? {
   proved require is_sound(problem, self) and are_full(self, tried)
   decreases (untried(tried), 1)
+  claim terminates
   claim is_sound(problem, self) and has_grown(old tried, tried)
   claim if result is some(subject) {
     0 <= subject < problem.needs.size

@@ -24,11 +24,11 @@ spec fn shows_what_is_missing(problem: Problem, allocation: Allocation) -> Bool 
   }
 }
 
-spec fn hours_in(placed: [List<Int>], subject: Int) -> Int {
+pub spec fn hours_in(placed: [List<Int>], subject: Int) -> Int {
   placed.sum(row => row.get(subject) else 0)
 }
 
-spec fn hours_filled(placed: [List<Int>]) -> Int { placed.sum(row => row.sum()) }
+pub spec fn hours_filled(placed: [List<Int>]) -> Int { placed.sum(row => row.sum()) }
 
 // ## What the search keeps true
 // A group of subjects is a list that has true for each of them.

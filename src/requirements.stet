@@ -1,6 +1,5 @@
 // The officer's side of each year's requirements. Staff see them in their own record.
 import calls { Edit }
-import time
 import unicode
 import server/backend { Now, Staff }
 import ./state { State }
@@ -10,7 +9,7 @@ import ./subjects { Requirements, Year }
 pub data YearToEdit { year: Year, requirements: Requirements, year_before: Requirements }
 
 export query of_year(_officer: Staff, db: State, now: Now, year: Year?) -> YearToEdit {
-  shown = year else Year(time.date(now).year)
+  shown = year else subjects.year_of(now)
   YearToEdit {
     year: shown,
     requirements: db.required_in(shown),

@@ -1,5 +1,6 @@
 // What staff have to learn in a year.
 import json { Json }
+import time
 
 // A form shows the message that follows each `where`.
 pub type Year = Int where 2000 <= it <= 9999, "Choose a year from 2000 on."
@@ -18,3 +19,5 @@ pub data Requirements { subjects: List<Subject> = [] }
 pub Requirements is Json
 
 pub fn Requirements.ids(self) -> List<Int> { @subjects.map(subject => subject.id) }
+
+pub fn year_of(now: Moment) -> Year { Year(time.date(now).year) }
