@@ -30,3 +30,5 @@ fieldset[name=code] { display: contents }
 .subject-6 { --subject: var(--chart-7) }
 .subject-7 { --subject: var(--chart-8) }
 .dot { display: inline-block; flex: none; width: .65em; height: .65em; border-radius: 50%; background: var(--subject) }
+.chips { display: inline-flex; flex-wrap: wrap; gap: .3rem }
+.under { display: block; color: var(--muted-foreground); font-weight: normal }

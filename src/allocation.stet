@@ -83,6 +83,7 @@ fn Allocation.add_course(edit self, problem: Problem, course: Int, edit dead_end
 
 // Returns one of the course's subjects that has room for an hour, after moving other hours if none
 // had any. If it returns none, nothing has moved, and all that it tried are dead ends.
+// allow(deep-input): each level tries a new subject, and a year has few.
 fn Allocation.make_room(edit self, problem: Problem, course: Int, edit tried: List<Bool>) -> Int? {
   proved require is_sound(problem, self) and are_full(self, tried)
   decreases (untried(tried), 1)

@@ -1,10 +1,12 @@
-import server/scenarios { TestClient }
+import calls { Seen }
+import test_tabs { css }
+import server/scenarios { TestClient, becomes_true, kill, start, wait }
 import ./account { joined }
 import ./checking { accept_for }
-import ./courses { handed_in }
+import ./courses { handed_in, shown }
 import ./main { play }
 import ./people { invited }
-import ./requirements { officer_with_requirements, safety, set_year, usual }
+import ./requirements { ethics, officer_with_requirements, safety, set_year, technical, usual }
 
 with scenarios
 
@@ -20,5 +22,58 @@ test "a record has one person's courses for one year, and only they and officers
     expect olga.send(Server.records.of_year(ann_id, none)).standing.totals.counted == 2
     expect bo.send(Server.records.of_year(ann_id, none)) fails e and e.kind is :not_found
     expect olga.send(Server.records.of_year("nobody", none)) fails e and e.kind is :not_found
+  })
+}
+
+// Safety needs 8 hours, ethics 4 and technical skill 12. Site work first goes all to safety, and
+// then 3 of its hours move to make room for first aid.
+pub fn fill_record(officer: TestClient, owner: TestClient) {
+  accept_for(officer, handed_in(owner, "First aid", 5, on: "2027-01-20"), [safety])
+  accept_for(officer, handed_in(owner, "Site work", 6, on: "2027-01-10"), [safety, technical])
+  accept_for(officer, handed_in(owner, "Bribery", 6, on: "2027-02-03"), [ethics])
+  _ = handed_in(owner, "Welding", 7, on: "2027-02-10")
+  yoga = handed_in(owner, "Yoga", 1, on: "2027-02-20")
+  officer.send(Server.checking.turn_down(Seen.of(shown(officer, yoga)), "That isn't training."))
+}
+
+test "a record shows each figure, subject and course, after a restart too" with test_tabs {
+  play(() => {
+    ann = joined("ann")
+    fill_record(officer_with_requirements(), ann)
+    kill()
+    start([])
+    tab = ann.open_tab("/")
+    expect tab.is_visible("9 hours still missing for 2027.")
+    expect tab.texts(css(".stats dd")) == ["15 of 24", "9", "7", "2"]
+    expect tab.texts(css(".subjects .filled")) == ["8 of 8 hours", "4 of 4 hours", "3 of 12 hours"]
+    expect tab.texts(css(".subjects .badge")) == ["Complete", "Complete", "9 missing"]
+    expect tab.count(css(".subject-2 .meter i")) == 12
+      and tab.count(css(".subject-2 .meter .on")) == 3
+    expect tab.count(css(".hint")) == 1 and tab.has_text(css(".subject-0 .hint"), "Up to 3 hours")
+    expect tab.texts(css("tbody tr")) == [
+      "Site work Jan 10, 2027 6 Accepted Safety 3 Technical 3",
+      "First aid Jan 20, 2027 5 Accepted Safety 5",
+      "Bribery Feb 3, 2027 6 Accepted Ethics 4 Spare 2",
+      "Welding Feb 10, 2027 7 Waiting Nowhere until it's checked",
+      "Yoga Feb 20, 2027 1 Returned That isn't training.",
+    ]
+
+    tab.click("Previous year")
+    expect tab.is_visible("No hours have been set for 2026 yet.")
+    expect tab.is_visible("No courses have been handed in for 2026.")
+  })
+}
+
+test "an open record follows a change to the requirements" with test_tabs {
+  play(() => {
+    (olga, ann) = (officer_with_requirements(), joined("ann"))
+    fill_record(olga, ann)
+    tab = ann.open_tab("/")
+    var lower = usual()
+    lower.subjects[0].hours = 5
+    lower.subjects[2].hours = 6
+    set_year(olga, 2027, lower)
+    expect becomes_true(15s, () => tab.is_visible("Every hour that 2027 requires is filled."))
+    expect tab.texts(css(".subject-chip")) == ["Technical 6", "Safety 5", "Ethics 4", "Spare 2"]
   })
 }

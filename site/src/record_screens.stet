@@ -1,4 +1,89 @@
-// A person's record for one year.
-import ./layout { Shell }
+// A person's record for one year: what's missing, and where each course counts.
+import icons { Icon }
+import ../../src/records { Record }
+import ../../src/standing { SubjectLine, Totals }
+import ../../src/subjects { Year }
+import ./course_table { CourseTable }
+import ./layout { Shell, YearPicker }
+import ./marks { Meter }
+import ./words
 
-view MyRecord() at "/" in Shell { <h1>"My record"</h1> }
+view MyRecord(year: Year? = none) at "/" in Shell {
+  live record = await Server.records.of_year(none, year)
+
+  <title>"My record"</title>
+  <header>
+    <hgroup>
+      <h1>"My record"</h1>
+      <p>{verdict(@record)}</p>
+    </hgroup>
+    <YearPicker year={@record.year}/>
+  </header>
+  <RecordBody record={@record}/>
+}
+
+fn verdict(record: Record) -> Text {
+  Totals { required, missing, .. } = record.standing.totals
+  if required == 0 {
+    "No hours have been set for {record.year} yet."
+  } else if missing == 0 {
+    "Every hour that {record.year} requires is filled."
+  } else {
+    "{words.hours(missing)} still missing for {record.year}."
+  }
+}
+
+view RecordBody(record: Record) {
+  live standing = record.standing
+
+  <Figures totals={@standing.totals}/>
+  if not @standing.subjects.is_empty() {
+    <ul class="subjects" aria-label="Subjects">
+      for place, subject in @standing.subjects {
+        <SubjectCard place={place} subject={subject} opening={record.openings[place]}/>
+      }
+    </ul>
+  }
+  <section>
+    <h2>"Courses"</h2>
+    if @standing.courses.is_empty() {
+      <p class="empty">"No courses have been handed in for {record.year}."</p>
+    } else {
+      <CourseTable standing={@standing}/>
+    }
+  </section>
+}
+
+view Figures(totals: Totals) {
+  <dl class="stats">
+    <div><dt>"Hours counted"</dt><dd>"{totals.counted} of {totals.required}"</dd></div>
+    <div><dt>"Still missing"</dt><dd>"{totals.missing}"</dd></div>
+    <div><dt>"Waiting to be checked"</dt><dd>"{totals.waiting}"</dd></div>
+    <div><dt>"Spare"</dt><dd>"{totals.spare}"</dd></div>
+  </dl>
+}
+
+view SubjectCard(place: Int, subject: SubjectLine, opening: Int) {
+  live filled = subject.required - subject.missing
+
+  <li class="card subject-{place}">
+    <div class="row">
+      <h3>{subject.name}</h3>
+      if subject.missing > 0 {
+        <span class="badge warning end">"{subject.missing} missing"</span>
+      } else if subject.required > 0 {
+        <span class="badge success end"><Icon name={icons.check}/>"Complete"</span>
+      } else {
+        <span class="badge end">"Not required"</span>
+      }
+    </div>
+    <Meter filled={@filled} required={subject.required}/>
+    <p class="filled">"{@filled} of {words.hours(subject.required)}"</p>
+    if opening > subject.missing {
+      <p class="hint muted">
+        <Icon name={icons.lightbulb}/>
+        "Up to {words.hours(opening)} more would count here, since other hours could then move."
+      </p>
+    }
+  </li>
+}
