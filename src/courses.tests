@@ -1,6 +1,9 @@
-import server/scenarios { TestClient, anonymous, kill, start }
+import test_tabs { BrowserTab, css }
+import server/scenarios { TestClient, anonymous, kill, start, wait }
 import ./account { joined, signed_in }
+import ./checking { accept_for }
 import ./main { play }
+import ./requirements { officer_with_requirements, safety, technical }
 
 with scenarios
 
@@ -75,5 +78,68 @@ test "a screen that's behind can't change or withdraw a course" {
       and e.code == "changed_elsewhere"
     ann.send(Server.courses.withdraw(Seen.of(shown(ann, id))))
     expect shown(ann, id) fails e and e.kind is :not_found
+  })
+}
+
+// ## Through the page
+
+fn fill_in(tab: BrowserTab, hours: Str, on: Str) {
+  tab.type("Title", "First aid")
+  tab.type("Provider (optional)", "Red Cross")
+  tab.type("Date finished", on)
+  tab.type("Whole hours", hours)
+}
+
+test "a course is handed in once, whatever the network does" with test_tabs {
+  play(() => {
+    tab = joined("ann").open_tab("/")
+    tab.click("Hand in a course")
+    fill_in(tab, "6", "2026-12-30")
+    tab.set_network(each(:ok, :lost_request(1), :lost_reply(1)))
+    tab.click("Hand in")
+    wait(45s)
+    expect tab.texts(css(".facts dd")) == ["ann", "Dec 30, 2026", "6", "Red Cross"]
+    tab.click("My record for 2026")
+    expect tab.texts(css(".row-link")) == ["First aid"]
+  })
+}
+
+test "each mistake in a course is explained, and what was typed stays" with test_tabs {
+  play(() => {
+    tab = joined("ann").open_tab("/")
+    tab.click("Hand in a course")
+    for (hours, on, message) in [
+      ("0", "2027-02-01", "Enter whole hours, from 1 to 500."),
+      ("1.5", "2027-02-01", "Enter a whole number."),
+      ("2", "1999-02-01", "Enter a date from 2000 on."),
+      ("2", "2027-04-01", "That's in the future. Hand it in once you've finished."),
+    ] {
+      fill_in(tab, hours, on)
+      tab.click("Hand in")
+      expect tab.texts(css(".field-error")) == [message] and tab.value("Title") == "First aid"
+    }
+  })
+}
+
+test "someone changes an accepted course's hours, which stop counting, and then withdraws it"
+    with test_tabs {
+  play(() => {
+    ann = joined("ann")
+    accept_for(officer_with_requirements(), handed_in(ann, "First aid", 6), [technical, safety])
+    tab = ann.open_tab("/")
+    tab.click("First aid")
+    expect tab.texts(css(".verdict .subject-chip")) == ["Safety", "Technical"]
+    tab.click("Change")
+    expect tab.has_text(css("dialog"), "sends it back for checking")
+    tab.type("Whole hours", "9")
+    tab.click("Hand in again")
+    expect tab.is_visible("Waiting")
+    tab.click("My record")
+    expect tab.texts(css(".stats dd")) == ["0 of 24", "24", "9", "0"]
+
+    tab.click("First aid")
+    tab.click("Withdraw")
+    tab.click("Withdraw it")
+    expect tab.is_visible("No courses have been handed in for 2027.")
   })
 }

@@ -4,6 +4,7 @@ import calls { CallError }
 import site
 import ./layout { Doorway }
 import ./account_screen
+import ./course_screen
 import ./record_screens
 import ./requirements_screen
 import ./people_screen

@@ -3,6 +3,7 @@ import icons { Icon }
 import ../../src/records { Record }
 import ../../src/standing { SubjectLine, Totals }
 import ../../src/subjects { Year }
+import ./course_forms { HandInDialog }
 import ./course_table { CourseTable }
 import ./layout { Shell, YearPicker }
 import ./marks { Meter }
@@ -10,6 +11,7 @@ import ./words
 
 view MyRecord(year: Year? = none) at "/" in Shell {
   live record = await Server.records.of_year(none, year)
+  var is_handing_in = false
 
   <title>"My record"</title>
   <header>
@@ -18,8 +20,12 @@ view MyRecord(year: Year? = none) at "/" in Shell {
       <p>{verdict(@record)}</p>
     </hgroup>
     <YearPicker year={@record.year}/>
+    <button class="primary" on.click={@is_handing_in = true}>
+      <Icon name={icons.plus}/>"Hand in a course"
+    </button>
   </header>
   <RecordBody record={@record}/>
+  if @is_handing_in { <HandInDialog on.close={@is_handing_in = false}/> }
 }
 
 fn verdict(record: Record) -> Text {
