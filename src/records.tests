@@ -77,3 +77,27 @@ test "an open record follows a change to the requirements" with test_tabs {
     expect tab.texts(css(".subject-chip")) == ["Technical 6", "Safety 5", "Ethics 4", "Spare 2"]
   })
 }
+
+test "the drawing joins each accepted course to where its hours go" with test_tabs {
+  play(() => {
+    ann = joined("ann")
+    fill_record(officer_with_requirements(), ann)
+    tab = ann.open_tab("/")
+    expect tab.texts(css(".sources li"))
+      == ["Site work 6 hours", "First aid 5 hours", "Bribery 6 hours"]
+    expect tab.texts(css(".targets li"))
+      == ["Safety 8 of 8", "Ethics 4 of 4", "Technical 3 of 12", "Spare 2 hours"]
+    expect tab.attribute(css(".targets .subject-2 .bar span"), "style") == "height: 25%;"
+    ribbons = List.filled_by(tab.count(css(".chart path")), i => {
+      tab.attribute(css(".chart path:nth-child({i + 1})"), "data-tip") else ""
+    })
+
+    expect ribbons == [
+      "Site work → Safety: 3 hours",
+      "Site work → Technical: 3 hours",
+      "First aid → Safety: 5 hours",
+      "Bribery → Ethics: 4 hours",
+      "Bribery → Spare: 2 hours",
+    ]
+  })
+}

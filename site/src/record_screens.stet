@@ -5,6 +5,7 @@ import ../../src/standing { SubjectLine, Totals }
 import ../../src/subjects { Year }
 import ./course_forms { HandInDialog }
 import ./course_table { CourseTable }
+import ./flow_chart { FlowChart }
 import ./layout { Shell, YearPicker }
 import ./marks { Meter }
 import ./words
@@ -44,11 +45,23 @@ view RecordBody(record: Record) {
 
   <Figures totals={@standing.totals}/>
   if not @standing.subjects.is_empty() {
-    <ul class="subjects" aria-label="Subjects">
-      for place, subject in @standing.subjects {
-        <SubjectCard place={place} subject={subject} opening={record.openings[place]}/>
-      }
-    </ul>
+    <section>
+      <h2>"Subjects"</h2>
+      <ul class="subjects">
+        for place, subject in @standing.subjects {
+          <SubjectCard place={place} subject={subject} opening={record.openings[place]}/>
+        }
+      </ul>
+    </section>
+  }
+  if @standing.courses.any(line => line.course.status is :accepted(_)) {
+    <section>
+      <hgroup>
+        <h2>"Where the hours go"</h2>
+        <p>"Each hour counts once, and no other arrangement would fill more."</p>
+      </hgroup>
+      <FlowChart standing={@standing}/>
+    </section>
   }
   <section>
     <h2>"Courses"</h2>
