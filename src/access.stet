@@ -53,6 +53,15 @@ pub fn courses_of(db: State, user: User, owner: Str, year: Int) -> List<Found> {
   visible(db, user, db.courses.all_with_key(it => it.record, (owner, year)).keys())
 }
 
+pub fn waiting_courses(db: State, user: User) -> List<Found> {
+  check_officer(user)
+  visible(db, user, db.courses.all_with_key(it => it.waiting, true).keys())
+}
+
+pub fn check_officer(user: User) {
+  if not is_officer(user) { fail calls.forbidden("That's only for training officers.") }
+}
+
 fn visible(db: State, user: User, ids: [Text]) -> List<Found> {
   ids.filter_map(id => {
     stored = try db.courses.get(id)

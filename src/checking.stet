@@ -1,11 +1,39 @@
 // An officer's decisions on the courses that have been handed in.
 import calls { Seen }
-import server/backend { User }
+import fields
+import time
+import server/backend { Staff, User }
 import server/private_rows { Private }
 import ./access { Found }
-import ./course { Reason, Status }
+import ./account
+import ./course { Details, Reason, Status }
 import ./courses { ShownCourse }
 import ./state { State }
+
+pub data Waiting {
+  id: Text,
+  title: Text,
+  provider: Text,
+  person: Text,
+  finished: time.Date,
+  hours: Int,
+  may_decide: Bool,
+}
+
+pub Waiting is fields.Fields
+
+export query queue(user: User, db: State) -> List<Waiting> {
+  access.waiting_courses(db, user).map(found => {
+    Details { title, provider, finished, hours, .. } = found.course.details
+    person = account.name_of(db, found.owner)
+    may_decide = access.refusal(user, found.owner, :decide) is none
+    Waiting { id: found.id, title, provider, person, finished, hours, may_decide }
+  })
+}
+
+export query queue_size(_officer: Staff, db: State) -> Int {
+  db.courses.count_by(it => it.waiting, true)
+}
 
 // This also changes the subjects of a course that's already accepted.
 export mutation accept(user: User, edit db: State, seen: Seen<ShownCourse>, subjects: List<Int>) {

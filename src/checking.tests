@@ -1,5 +1,6 @@
 import tasks
-import server/scenarios { TestClient }
+import test_tabs { css }
+import server/scenarios { TestClient, becomes_true }
 import ./account { joined, signed_in }
 import ./courses { change_to, handed_in, shown, taken }
 import ./main { play }
@@ -109,5 +110,66 @@ test "a subject can't be removed while a course is accepted for it" {
       and e.message.contains("Safety can't be removed")
     accept_for(olga, id, [ethics])
     set_year(olga, 2027, without_safety)
+  })
+}
+
+// ## Through the page
+
+test "an officer works through the queue, and the owner's record follows" with test_tabs {
+  play(() => {
+    (olga, ann) = (officer_with_requirements(), joined("ann"))
+    _ = handed_in(ann, "Yoga", 1, on: "2027-02-09")
+    _ = handed_in(ann, "Site work", 10)
+    _ = handed_in(olga, "Coaching", 3, on: "2026-11-05")
+    (tab, record) = (olga.open_tab("/"), ann.open_tab("/"))
+    tab.click("To check (3)")
+    expect tab.texts(css("tbody tr")) == [
+      "Coaching Yours, so another officer has to check it o olga Nov 5, 2026 3",
+      "Site work a ann Feb 1, 2027 10",
+      "Yoga a ann Feb 9, 2027 1",
+    ]
+
+    tab.click("Site work")
+    expect not tab.is_visible("Change") and not tab.is_visible("Withdraw")
+    tab.click("Accept")
+    expect tab.is_visible("Tick at least one subject.")
+    for subject in ["Safety", "Technical", "Ethics", "Technical"] { tab.click(subject) }
+    tab.click("Accept")
+    tab.click("Yoga")
+    tab.click("Return it…")
+    tab.click("Return")
+    expect tab.is_visible("Give a reason, in up to 500 characters.")
+    tab.type("Reason", "That isn't training.")
+    tab.click("Return")
+    expect tab.is_visible("To check (1)") and tab.texts(css(".row-link")) == ["Coaching"]
+    tab.click("Coaching")
+    expect not tab.is_visible("Accept")
+
+    expect becomes_true(15s, () => record.is_visible("That isn't training."))
+    expect record.texts(css(".subject-chip")) == ["Safety 8", "Ethics 2"]
+  })
+}
+
+test "an officer is stopped once if the hours change while the course is open" with test_tabs {
+  play(() => {
+    (olga, ann) = (officer_with_requirements(), joined("ann"))
+    id = handed_in(ann, "First aid", 6)
+    tab = olga.open_tab("/courses/{id}")
+    tab.click("Safety")
+    change_to(ann, id, taken("First aid", 60))
+    expect becomes_true(15s, () => tab.is_visible("60"))
+    tab.click("Accept")
+    expect tab.has_text(css("body"), "has changed since") and shown(ann, id).status is :waiting
+    tab.click("Accept")
+    expect tab.is_visible("Nothing is waiting to be checked.")
+  })
+}
+
+test "staff aren't offered the queue, and are refused it" with test_tabs {
+  play(() => {
+    tab = joined("ann").open_tab("/")
+    expect not tab.is_visible("To check")
+    tab.visit("/check")
+    expect tab.is_visible("That's only for training officers.")
   })
 }

@@ -15,12 +15,14 @@ pub type UserName = Text
 pub data CourseIndexes {
   record: store.Index<(Text, Int)>,  // by owner and year
   ticked: store.Index<(Int, Int)>,   // by year and subject
+  waiting: store.Index<Bool>,
 }
 
 pub CourseIndexes is store.Indexes<Text, Private<Course>> {
   fn add_keys(edit self, _id: Text, stored: Private<Course>) {
     saved = stored.read_for_index(@record)
     @record.add((stored.owner, saved.year()))
+    if saved.status is :waiting { @waiting.add(true) }
     for subject in saved.status.ticks() { @ticked.add((saved.year(), subject)) }
   }
 }

@@ -5,6 +5,7 @@ import site
 import ./layout { Doorway }
 import ./account_screen
 import ./course_screen
+import ./queue_screen
 import ./record_screens
 import ./requirements_screen
 import ./people_screen

@@ -6,6 +6,7 @@ import router
 import widgets/dialog
 import ../../src/courses { CoursePage, ShownCourse }
 import ./course_forms { ChangeDialog }
+import ./decision_form { DecisionForm }
 import ./layout { Shell }
 import ./marks { StatusBadge, SubjectChip }
 
@@ -25,6 +26,7 @@ view CourseScreen(id: Text) at "/courses/{id}" in Shell {
     </div>
     <div class="stack">
       <Verdict page={@page}/>
+      if @page.may_decide { <DecisionForm page={@page}/> }
     </div>
   </div>
 }

@@ -7,6 +7,7 @@ import widgets/menus
 import widgets/toasts
 import widgets/tooltips
 import ../../src/account
+import ../../src/checking
 import ./sign_in { SignInAgain }
 
 const app_name = "Where My Courses Count"
@@ -62,6 +63,12 @@ pub view Shell(children: view()) in Layout {
 }
 
 view OfficerLinks() {
+  live waiting = Server.checking.queue_size()
+
+  <a href="/check" aria-current={if is_in("check") { "page" }}>
+    <Icon name={icons.inbox}/>
+    if @waiting is some(count) and count > 0 { "To check ({count})" } else { "To check" }
+  </a>
   <a href="/requirements" aria-current={if is_in("requirements") { "page" }}>
     <Icon name={icons.target}/>
     "Requirements"

@@ -8,3 +8,5 @@
   background: color-mix(in oklab, var(--subject) 14%, transparent);
 }
 .subject-chip.spare { border: 1px dashed var(--input); background: none; color: var(--muted-foreground) }
+
+.person { display: inline-flex; align-items: center; gap: .5rem }

@@ -1,4 +1,5 @@
-// Small ways of showing hours and statuses, which look the same on every screen.
+// Small ways of showing hours, statuses and people, which look the same on every screen.
+import avatar { Avatar }
 import ../../src/course { Status }
 
 // A bar in its subject's color, with a cell for each hour if there's room to tell them apart.
@@ -35,4 +36,8 @@ pub view StatusBadge(status: Status) {
     :accepted(_) => <span class="badge success">"Accepted"</span>
     :returned(_) => <span class="badge danger">"Returned"</span>
   }
+}
+
+pub view PersonName(name: Str) {
+  <span class="person"><Avatar name={name}/><span class="name">{name}</span></span>
 }
