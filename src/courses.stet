@@ -7,6 +7,8 @@ import server/private_rows { Private }
 import ./access { Found }
 import ./account
 import ./course { Course, Details, Status }
+import ./records
+import ./standing { Standing }
 import ./state { State }
 import ./subjects { Subject }
 
@@ -19,23 +21,27 @@ pub fn ShownCourse.new(found: Found) -> ShownCourse {
   ShownCourse { id: found.id, revision, details, status }
 }
 
-// `subjects` are those of the course's year.
+// `subjects` are those of the course's year, and `placed` has the hours that it gives to each.
 pub data CoursePage {
   course: ShownCourse,
   owner_id: Text,
   owner_name: Text,
   subjects: List<Subject>,
+  placed: List<Int>,
   may_change: Bool,
   may_decide: Bool,
 }
 
 export query one(user: User, db: State, id: Text) -> CoursePage {
   found = access.find(db, user, id, :see)
+  subjects = db.required_in(found.course.year()).subjects
+  taken = records.courses_of(db, user, found.owner, found.course.year())
   CoursePage {
     course: ShownCourse(found),
     owner_id: found.owner,
     owner_name: account.name_of(db, found.owner),
-    subjects: db.required_in(found.course.year()).subjects,
+    placed: Standing(subjects, taken).placed_by(id),
+    subjects,
     may_change: access.refusal(user, found.owner, :change) is none,
     may_decide: access.refusal(user, found.owner, :decide) is none,
   }

@@ -128,7 +128,7 @@ test "someone changes an accepted course's hours, which stop counting, and then 
     accept_for(officer_with_requirements(), handed_in(ann, "First aid", 6), [technical, safety])
     tab = ann.open_tab("/")
     tab.click("First aid")
-    expect tab.texts(css(".verdict .subject-chip")) == ["Safety", "Technical"]
+    expect tab.texts(css(".ticked .subject-chip")) == ["Safety", "Technical"]
     tab.click("Change")
     expect tab.has_text(css("dialog"), "sends it back for checking")
     tab.type("Whole hours", "9")

@@ -6,6 +6,7 @@ import ./account_mail
 import ./checking
 import ./courses
 import ./people
+import ./preview
 import ./records
 import ./requirements
 import ./reset
@@ -24,6 +25,7 @@ pub fn add(edit router: backend.Router) {
   checking.add_routes(edit router)
   courses.add_routes(edit router)
   people.add_routes(edit router)
+  preview.add_routes(edit router)
   records.add_routes(edit router)
   requirements.add_routes(edit router)
   reset.add_routes(edit router)

@@ -90,6 +90,11 @@ pub fn Standing.new(subjects: [Subject], unsorted: [ShownCourse]) -> Standing {
   }
 }
 
+pub fn Standing.placed_by(self, course_id: Str) -> List<Int> {
+  @courses.first_where(line => line.course.id == course_id)?.placed
+    else panic("that course is in another record")
+}
+
 // For each subject, how many hours of a new course in just that subject would count. That can be
 // more than it's missing, since hours that are there now may be able to move on.
 pub fn openings(subjects: [Subject], courses: [ShownCourse]) -> List<Int> {

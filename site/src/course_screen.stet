@@ -8,7 +8,7 @@ import ../../src/courses { CoursePage, ShownCourse }
 import ./course_forms { ChangeDialog }
 import ./decision_form { DecisionForm }
 import ./layout { Shell }
-import ./marks { StatusBadge, SubjectChip }
+import ./marks { Placement, StatusBadge, SubjectChip }
 
 view CourseScreen(id: Text) at "/courses/{id}" in Shell {
   live page = await Server.courses.one(id)
@@ -83,7 +83,7 @@ view Facts(page: CoursePage) {
 }
 
 view Verdict(page: CoursePage) {
-  <div class="card stack verdict">
+  <div class="card stack">
     <div class="row">
       <h2>"Status"</h2>
       <span class="end"><StatusBadge status={page.course.status}/></span>
@@ -93,10 +93,18 @@ view Verdict(page: CoursePage) {
       :returned(reason) => <p class="alert danger">{reason}</p>
       :accepted(ticks) => {
         <p>"Its hours may count toward:"</p>
-        <p class="chips">
+        <p class="chips ticked">
           for place, subject in page.subjects if ticks.has(subject.id) {
             <SubjectChip place={place} text={subject.name}/>
           }
+        </p>
+        <p>"As things stand, they go to:"</p>
+        <p class="placed">
+          <Placement
+            names={page.subjects.map(subject => subject.name)}
+            placed={page.placed}
+            hours={page.course.details.hours}
+          />
         </p>
       }
     }

@@ -7,12 +7,17 @@ import ../../src/checking
 import ../../src/course { Reason }
 import ../../src/courses { CoursePage }
 import ../../src/subjects { Subject }
+import ./decision_preview { DecisionPreview }
 
 pub view DecisionForm(page: CoursePage) {
   live decision = calls.deciding_on(page.course)
   live year = page.course.details.finished.year
-  var ticks: List<Int> = if page.course.status is :accepted(subjects) { subjects } else { [] }
+  live saved: List<Int> = if page.course.status is :accepted(subjects) { subjects } else { [] }
+  var ticks = @saved
   var is_returning = false
+
+  // A subject may be removed after it's ticked.
+  live chosen = page.subjects.map(subject => subject.id).filter(id => @ticks.has(id))
 
   // Someone who is working through the queue goes back to it.
   var is_from_queue = page.course.status is :waiting
@@ -26,7 +31,7 @@ pub view DecisionForm(page: CoursePage) {
   <form
     class="card"
     on.submit={
-      await Server.checking.accept(@decision.seen, @ticks)
+      await Server.checking.accept(@decision.seen, @chosen)
       finish("Accepted {page.course.details.title}.")
     }
   >
@@ -41,6 +46,9 @@ pub view DecisionForm(page: CoursePage) {
         <Tick place={place} subject={subject} ticks={edit @ticks}/>
       }
     </div>
+    if not @chosen.is_empty() and Set.of(@chosen) != Set.of(@saved) {
+      <DecisionPreview page={page} ticks={@chosen}/>
+    }
     <footer>
       <button type="button" on.click={@is_returning = true}>"Return it…"</button>
       <button class="primary">
