@@ -11,6 +11,7 @@ import ./requirements_screen
 import ./people_screen
 import ./reset_screens
 import ./sign_in { SignInForm }
+import ./team_screen
 
 // The page's settings, which an ordinary app leaves as they are.
 const config = site.Config {}

@@ -35,7 +35,13 @@ view BackToRecord(page: CoursePage) {
   live year = page.course.details.finished.year
 
   <p class="back">
-    <a href="/?year={@year}"><Icon name={icons.arrow_left}/>"My record for {@year}"</a>
+    if page.may_change {
+      <a href="/?year={@year}"><Icon name={icons.arrow_left}/>"My record for {@year}"</a>
+    } else {
+      <a href="/team/{page.owner_id}?year={@year}">
+        <Icon name={icons.arrow_left}/>"{page.owner_name}'s record for {@year}"
+      </a>
+    }
   </p>
 }
 

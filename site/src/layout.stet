@@ -69,6 +69,10 @@ view OfficerLinks() {
     <Icon name={icons.inbox}/>
     if @waiting is some(count) and count > 0 { "To check ({count})" } else { "To check" }
   </a>
+  <a href="/team" aria-current={if is_in("team") { "page" }}>
+    <Icon name={icons.chart_bar}/>
+    "Team"
+  </a>
   <a href="/requirements" aria-current={if is_in("requirements") { "page" }}>
     <Icon name={icons.target}/>
     "Requirements"

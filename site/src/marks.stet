@@ -38,6 +38,12 @@ pub view StatusBadge(status: Status) {
   }
 }
 
-pub view PersonName(name: Str) {
-  <span class="person"><Avatar name={name}/><span class="name">{name}</span></span>
+pub view PersonName(name: Str, email: Str = "") {
+  <span class="person">
+    <Avatar name={name}/>
+    <span>
+      <span class="name">{name}</span>
+      if not email.is_empty() { <small class="under">{email}</small> }
+    </span>
+  </span>
 }

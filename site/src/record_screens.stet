@@ -29,6 +29,20 @@ view MyRecord(year: Year? = none) at "/" in Shell {
   if @is_handing_in { <HandInDialog on.close={@is_handing_in = false}/> }
 }
 
+view TheirRecord(person: Text, year: Year? = none) at "/team/{person}" in Shell {
+  live record = await Server.records.of_year(person, year)
+
+  <title>{@record.name}</title>
+  <header>
+    <hgroup>
+      <h1>{@record.name}</h1>
+      <p>{verdict(@record)}</p>
+    </hgroup>
+    <YearPicker year={@record.year}/>
+  </header>
+  <RecordBody record={@record}/>
+}
+
 fn verdict(record: Record) -> Text {
   Totals { required, missing, .. } = record.standing.totals
   if required == 0 {
