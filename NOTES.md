@@ -40,3 +40,4 @@ Checking courses:
 - An officer can change a decision at any time, and its owner can withdraw a course at any time.
 - A subject can't be removed while a course is accepted for it. Renaming it keeps its ticks.
 - The team overview includes people who are invited, and leaves out those who are disabled, in every year. Their records and waiting courses stay. Its download has the rows that match the search and the filter.
+- A course keeps the last 50 things that were done to it. Withdrawing it removes those too.

@@ -2,8 +2,7 @@
 import calls { Seen }
 import fields
 import time
-import server/backend { Staff, User }
-import server/private_rows { Private }
+import server/backend { Staff, Tx, User }
 import ./access { Found }
 import ./account
 import ./course { Details, Reason, Status }
@@ -36,31 +35,39 @@ export query queue_size(_officer: Staff, db: State) -> Int {
 }
 
 // This also changes the subjects of a course that's already accepted.
-export mutation accept(user: User, edit db: State, seen: Seen<ShownCourse>, subjects: List<Int>) {
-  found = to_decide(db, user, seen)
-  offered = db.required_in(found.course.year()).ids()
-  if subjects.is_empty() { fail calls.invalid("Tick at least one subject.") }
-  if not subjects.all(id => offered.has(id)) {
+export mutation accept(
+  user: User,
+  edit db: State,
+  edit tx: Tx,
+  seen: Seen<ShownCourse>,
+  ticks: List<Int>,
+) {
+  var found = to_decide(db, user, seen)
+  required = db.required_in(found.course.year())
+  if ticks.is_empty() { fail calls.invalid("Tick at least one subject.") }
+  if not ticks.all(id => required.ids().has(id)) {
     fail calls.invalid("One of those subjects is no longer required. Check the ticks again.")
   }
 
-  decide(edit db, found, :accepted(offered.filter(id => subjects.has(id))))
+  ticked = required.subjects.filter(subject => ticks.has(subject.id))
+  found.course.status = :accepted(ticked.map(subject => subject.id))
+  courses.save(edit db, tx, found, :accepted(ticked.map(subject => Text(subject.name))))
 }
 
-export mutation turn_down(user: User, edit db: State, seen: Seen<ShownCourse>, reason: Reason) {
-  found = to_decide(db, user, seen)
-  decide(edit db, found, :returned(reason))
+export mutation turn_down(
+  user: User,
+  edit db: State,
+  edit tx: Tx,
+  seen: Seen<ShownCourse>,
+  reason: Reason,
+) {
+  var found = to_decide(db, user, seen)
+  found.course.status = :returned(reason)
+  courses.save(edit db, tx, found, :returned(reason))
 }
 
 fn to_decide(db: State, user: User, seen: Seen<ShownCourse>) -> Found {
   found = access.find(db, user, seen.value.id, :decide)
   seen.check_unchanged(ShownCourse(found))
   found
-}
-
-fn decide(edit db: State, found: Found, status: Status) {
-  var decided = found.course
-  decided.status = status
-  decided.revision += 1
-  db.courses.put(found.id, Private(found.owner, decided))
 }

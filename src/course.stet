@@ -29,8 +29,33 @@ pub type Status = waiting | accepted(subjects: List<Int>) | returned(reason: Rea
 
 pub Status is Json
 
+pub type Act =
+  | handed_in(hours: Int)
+  | changed(old_hours: Int, new_hours: Int)
+  | accepted(subject_names: List<Text>)
+  | returned(reason: Text)
+
+// Names are kept as they were at the time.
+pub data Event { at: Moment, name: Text, act: Act }
+
+pub Event is Json
+
 // `revision` goes up with each change, even one that puts the course back as it was.
-pub data Course { details: Details, status: Status = :waiting, revision: Int = 1 }
+pub data Course {
+  details: Details,
+  status: Status = :waiting,
+  revision: Int = 0,
+  history: List<Event> = [],
+}
+
+// Without a limit, anyone could make a row as large as they liked by saving it over and over.
+const events_kept = 50
+
+pub fn Course.log(edit self, take event: Event) {
+  @revision += 1
+  @history.push(event)
+  if @history.size > events_kept { _ = @history.remove(0) }
+}
 
 pub fn Course.year(self) -> Int { @details.finished.year }
 

@@ -6,7 +6,7 @@ import server/backend { Tx, User }
 import server/private_rows { Private }
 import ./access { Found }
 import ./account
-import ./course { Course, Details, Status }
+import ./course { Act, Course, Details, Event, Status }
 import ./records
 import ./standing { Standing }
 import ./state { State }
@@ -28,6 +28,7 @@ pub data CoursePage {
   owner_name: Text,
   subjects: List<Subject>,
   placed: List<Int>,
+  history: List<Event>,
   may_change: Bool,
   may_decide: Bool,
 }
@@ -42,6 +43,7 @@ export query one(user: User, db: State, id: Text) -> CoursePage {
     owner_name: account.name_of(db, found.owner),
     placed: Standing(subjects, taken).placed_by(id),
     subjects,
+    history: found.course.history,
     may_change: access.refusal(user, found.owner, :change) is none,
     may_decide: access.refusal(user, found.owner, :decide) is none,
   }
@@ -51,7 +53,12 @@ export mutation hand_in(user: User, edit db: State, edit tx: Tx, details: Detail
   id = tx.new_id()
   check_finished(details, tx.now)
   check_not_repeated(db, user, id, details)
-  db.courses.insert(id, Private(user.id, Course { details }))
+  save(
+    edit db,
+    tx,
+    Found { id, owner: user.id, course: Course { details } },
+    :handed_in(details.hours),
+  )
   id
 }
 
@@ -62,7 +69,8 @@ export mutation change(
   id: Text,
   typed: Edit<Details>,
 ) -> Details {
-  var saved = access.find(db, user, id, :change).course
+  found = access.find(db, user, id, :change)
+  saved = found.course
   details = typed.over(saved.details)
 
   // Saving the form as it was costs no acceptance, though it does hand a returned course in again.
@@ -70,10 +78,8 @@ export mutation change(
 
   check_finished(details, tx.now)
   check_not_repeated(db, user, id, details)
-  saved.details = details
-  saved.status = :waiting
-  saved.revision += 1
-  db.courses.put(id, Private(user.id, saved))
+  changed = Found { ..found, course: Course { ..saved, details, status: :waiting } }
+  save(edit db, tx, changed, :changed(saved.details.hours, details.hours))
   details
 }
 
@@ -81,6 +87,13 @@ export mutation withdraw(user: User, edit db: State, seen: Seen<ShownCourse>) {
   found = access.find(db, user, seen.value.id, :change)
   seen.check_unchanged(ShownCourse(found))
   db.courses.remove(found.id)
+}
+
+// Every change to a course is saved here, so that each is in its history.
+pub fn save(edit db: State, tx: Tx, found: Found, take act: Act) {
+  var logged = found.course
+  logged.log(Event { at: tx.now, name: account.name_of(db, tx.user_id), act })
+  db.courses.put(found.id, Private(found.owner, logged))
 }
 
 // The server doesn't know the person's time zone, and the earliest is 14 hours ahead of UTC.

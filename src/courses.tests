@@ -143,3 +143,25 @@ test "someone changes an accepted course's hours, which stop counting, and then 
     expect tab.is_visible("No courses have been handed in for 2027.")
   })
 }
+
+test "a course's history says who did what, newest first" with test_tabs {
+  play(() => {
+    (olga, ann) = (officer_with_requirements(), joined("ann"))
+    id = handed_in(ann, "First aid", 6)
+    accept_for(olga, id, [technical, safety])
+    change_to(ann, id, taken("First aid", 9))
+    olga.send(Server.checking.turn_down(Seen.of(shown(olga, id)), "Which course?"))
+    wait(24h)
+    change_to(ann, id, taken("First aid at sea", 9))
+    tab = ann.open_tab("/courses/{id}")
+    expect tab.texts(css(".history span")) == [
+      "ann handed it in again",
+      "olga returned it: “Which course?”",
+      "ann changed its hours from 6 to 9",
+      "olga accepted it for Safety, Technical",
+      "ann handed it in, with 6 hours",
+    ]
+    times = tab.texts(css(".history small"))
+    expect times[0].starts_with("Mar 2, 2027") and times[1].starts_with("Mar 1, 2027")
+  })
+}

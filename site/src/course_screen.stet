@@ -6,6 +6,7 @@ import router
 import widgets/dialog
 import ../../src/courses { CoursePage, ShownCourse }
 import ./course_forms { ChangeDialog }
+import ./course_history { CourseHistory }
 import ./decision_form { DecisionForm }
 import ./layout { Shell }
 import ./marks { Placement, StatusBadge, SubjectChip }
@@ -23,6 +24,7 @@ view CourseScreen(id: Text) at "/courses/{id}" in Shell {
   <div class="columns">
     <div class="stack">
       <Facts page={@page}/>
+      <CourseHistory events={@page.history}/>
     </div>
     <div class="stack">
       <Verdict page={@page}/>
