@@ -1,12 +1,14 @@
+import calls { Seen }
 import server/access_test { Customer }
-import server/scenarios { anonymous }
+import server/scenarios { Reply, TestClient, anonymous }
 import server/two_worlds
 import ./account { joined, signed_in }
+import ./certificates { attach_file }
 import ./checking { accept_for }
-import ./courses { handed_in }
+import ./courses { handed_in, shown }
 import ./main { play }
 import ./people { invited }
-import ./requirements { safety, set_year, usual }
+import ./requirements { ethics, officer_with_requirements, safety, set_year, usual }
 
 // This fails if a user can see or change what's another's, or use what's only for officers. It
 // finds each export by itself. If the app is meant to share something, list that here.
@@ -34,6 +36,30 @@ test "only an officer can tell what someone's email address is" with scenarios {
   })
 }
 
+test "a colleague can't tell which course someone took, or what it counts for" with scenarios {
+  set_time_limit(5m)
+  two_worlds.run(play, worlds => {
+    (olga, ann, bo) = (officer_with_requirements(), joined("ann"), joined("bo"))
+    _ = worlds.secretly_either(
+      owner: ann,
+      outsiders: [bo, anonymous()],
+      () => accepted_course(olga, ann, "First aid", 6, safety),
+      () => accepted_course(olga, ann, "Bribery", 2, ethics),
+    )
+  })
+}
+
+fn accepted_course(
+  officer: TestClient,
+  owner: TestClient,
+  title: Str,
+  hours: Int,
+  subject: Int,
+) -> Reply {
+  id = handed_in(owner, title, hours)
+  officer.post_call(Server.checking.accept(Seen.of(shown(officer, id)), [subject]))
+}
+
 // List what a lower role may use after `except`, so that a route that's added later is refused too.
 const only_for_admins = """
   /_calls/people/* except /_calls/people/list /_calls/people/invite /_calls/people/withdraw
@@ -47,7 +73,7 @@ fn set_up_users(name: Str) -> Customer {
   expect signed_out.post("/_calls/sign_out", "").status() == 204
   ((clerk, _), (leaver, leaver_id)) =
     (invited("clerk-{name}", :officer), invited("left-{name}", :officer))
-  _ = handed_in(user, "First aid for {name}", 6)
+  attach_file(user, handed_in(user, "First aid for {name}", 6), contents: "%PDF-1.4\n{name}")
   set_year(admin, 2027, usual())
   accept_for(admin, handed_in(user, "Fire drill for {name}", 2), [safety])
   Customer {

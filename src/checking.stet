@@ -42,7 +42,7 @@ export mutation accept(
   seen: Seen<ShownCourse>,
   ticks: List<Int>,
 ) {
-  var found = to_decide(db, user, seen)
+  var found = courses.find_as_seen(db, user, seen, :decide)
   required = db.required_in(found.course.year())
   if ticks.is_empty() { fail calls.invalid("Tick at least one subject.") }
   if not ticks.all(id => required.ids().has(id)) {
@@ -61,13 +61,7 @@ export mutation turn_down(
   seen: Seen<ShownCourse>,
   reason: Reason,
 ) {
-  var found = to_decide(db, user, seen)
+  var found = courses.find_as_seen(db, user, seen, :decide)
   found.course.status = :returned(reason)
   courses.save(edit db, tx, found, :returned(reason))
-}
-
-fn to_decide(db: State, user: User, seen: Seen<ShownCourse>) -> Found {
-  found = access.find(db, user, seen.value.id, :decide)
-  seen.check_unchanged(ShownCourse(found))
-  found
 }

@@ -1,6 +1,7 @@
 // A course that someone has handed in, and what can happen to it.
 import json { Json }
 import time
+import server/backend_uploads { SavedFile }
 
 pub type CourseHours = Int where 1 <= it <= 500, "Enter whole hours, from 1 to 500."
 pub type FinishDate = time.Date where it.year >= 2000, "Enter a date from 2000 on."
@@ -13,7 +14,7 @@ pub type Title = Text
 pub type Reason = Text
   where not it.is_blank() and it.char_count() <= 500, "Give a reason, in up to 500 characters."
 
-// All that its owner may set.
+// What its owner types.
 pub data Details {
   title: Title,
   provider: Provider = "",
@@ -32,6 +33,8 @@ pub Status is Json
 pub type Act =
   | handed_in(hours: Int)
   | changed(old_hours: Int, new_hours: Int)
+  | attached_certificate
+  | removed_certificate
   | accepted(subject_names: List<Text>)
   | returned(reason: Text)
 
@@ -43,6 +46,7 @@ pub Event is Json
 // `revision` goes up with each change, even one that puts the course back as it was.
 pub data Course {
   details: Details,
+  certificate: SavedFile? = none,
   status: Status = :waiting,
   revision: Int = 0,
   history: List<Event> = [],

@@ -14,11 +14,28 @@ import ./subjects { Subject }
 
 // A course as someone saw it. Their screen may be out of date, so a decision passes this back in
 // place of an id, and is refused if the course has changed since.
-pub data ShownCourse { key id: Text, revision: Int, details: Details, status: Status }
+pub data ShownCourse {
+  key id: Text,
+  revision: Int,
+  details: Details,
+  certificate_name: Text? = none,
+  status: Status,
+}
 
 pub fn ShownCourse.new(found: Found) -> ShownCourse {
-  Course { details, status, revision, .. } = found.course
-  ShownCourse { id: found.id, revision, details, status }
+  Course { details, certificate, status, revision, .. } = found.course
+  ShownCourse { id: found.id, revision, details, certificate_name: certificate?.name, status }
+}
+
+pub fn find_as_seen(
+  db: State,
+  user: User,
+  seen: Seen<ShownCourse>,
+  action: access.Action,
+) -> Found {
+  found = access.find(db, user, seen.value.id, action)
+  seen.check_unchanged(ShownCourse(found))
+  found
 }
 
 // `subjects` are those of the course's year, and `placed` has the hours that it gives to each.
@@ -84,8 +101,7 @@ export mutation change(
 }
 
 export mutation withdraw(user: User, edit db: State, seen: Seen<ShownCourse>) {
-  found = access.find(db, user, seen.value.id, :change)
-  seen.check_unchanged(ShownCourse(found))
+  found = find_as_seen(db, user, seen, :change)
   db.courses.remove(found.id)
 }
 

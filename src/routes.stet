@@ -1,8 +1,10 @@
 // The server's routes.
 import server/backend
 import server/http
+import server/verbs { Verbs }
 import ./account
 import ./account_mail
+import ./certificates
 import ./checking
 import ./courses
 import ./people
@@ -23,6 +25,7 @@ pub fn config() -> http.Config {
 // A file's add_routes serves its queries and mutations.
 pub fn add(edit router: backend.Router) {
   account.add_routes(edit router)
+  certificates.add_routes(edit router)
   checking.add_routes(edit router)
   courses.add_routes(edit router)
   people.add_routes(edit router)
@@ -31,6 +34,7 @@ pub fn add(edit router: backend.Router) {
   requirements.add_routes(edit router)
   reset.add_routes(edit router)
   team.add_routes(edit router)
+  router.stream("GET /certificates/:id", certificates.send)
   backend.add_sign_out(edit router, database)
   router.background(() => account_mail.send_codes(database))
   router.background(() => account_mail.send_links(database))

@@ -1,5 +1,6 @@
 // What the server saves, and the rules that it follows. Rows are held in memory, and each change is
 // synced to a log on disk before the reply is sent.
+import server/attachments
 import server/members
 import server/private_rows { Private }
 import server/saved_state
@@ -52,14 +53,16 @@ pub const store_options: saved_state.Options = saved_state.Options {
     token_transport: :cookie,
     names: :confirmed_emails,
     // So that an admin who leaves can be removed by another. Any admin can then demote or disable
-    // the rest, so say that in your README.
+    // the rest.
     top_role: Role.admin.rank(),
   },
+  files: attachments.Options { max_bytes_per_owner: 500_000_000, max_files_per_owner: 2_000 },
 }
 
 pub State is saved_state.Stored {
   keeps_members = true
   keeps_jobs = true
+  keeps_files = true
   staff_role = Role.officer.rank()  // The lowest rank for an export that takes `Staff`.
 
   // This runs after every change, and if a rule is broken, nothing is saved. `stet prove` shows
@@ -129,7 +132,7 @@ pub State is saved_state.Stored {
 
 // Whether all that an officer checks is the same in both.
 fn says_the_same(was: Private<Course>, now: Private<Course>) -> Bool {
-  inside(was).details == inside(now).details
+  inside(was).details == inside(now).details and inside(was).certificate == inside(now).certificate
 }
 
 // Only the rules may call this, which a claim in main.stet sees to.

@@ -22,6 +22,8 @@ fn describe(act: Act) -> Text {
     :handed_in(hours) => "handed it in, with {words.hours(hours)}"
     :changed(was, now) if was != now => "changed its hours from {was} to {now}"
     :changed(_, _) => "handed it in again"
+    :attached_certificate => "attached a certificate"
+    :removed_certificate => "removed its certificate"
     :accepted(names) => "accepted it for {names.join(", ")}"
     :returned(reason) => "returned it: “{reason}”"
   }

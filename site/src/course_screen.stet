@@ -5,6 +5,7 @@ import locale
 import router
 import widgets/dialog
 import ../../src/courses { CoursePage, ShownCourse }
+import ./certificate { Certificate }
 import ./course_forms { ChangeDialog }
 import ./course_history { CourseHistory }
 import ./decision_form { DecisionForm }
@@ -24,6 +25,7 @@ view CourseScreen(id: Text) at "/courses/{id}" in Shell {
   <div class="columns">
     <div class="stack">
       <Facts page={@page}/>
+      <Certificate course={@page.course} may_change={@page.may_change}/>
       <CourseHistory events={@page.history}/>
     </div>
     <div class="stack">

@@ -1,0 +1,62 @@
+import test_tabs { css }
+import server/scenarios { TestClient, anonymous, becomes_true, kill, start }
+import ./account { joined }
+import ./checking { accept_for }
+import ./courses { handed_in, shown }
+import ./main { play }
+import ./requirements { officer_with_requirements, safety }
+
+with scenarios
+
+const pdf = "%PDF-1.4\nPassed\n%%EOF\n"
+
+pub fn attach_file(sender: TestClient, id: Str, contents: Str = pdf) {
+  sender.send(Server.certificates.attach(id, calls.Upload {
+    client_file_name: "proof.pdf",
+    client_content_type: "application/pdf",
+    bytes: contents.bytes,
+  }))
+}
+
+test "only its owner changes a certificate, and only they and officers can fetch it" {
+  play(() => {
+    (olga, ann, bo) = (officer_with_requirements(), joined("ann"), joined("bo"))
+    id = handed_in(ann, "First aid", 6)
+    expect attach_file(bo, id) fails e and e.kind is :not_found
+    expect attach_file(olga, id) fails e and e.kind is :forbidden
+    expect attach_file(ann, id, contents: "<script></script>") fails e
+      and e.message.contains("Choose a PDF")
+    attach_file(ann, id)
+    expect olga.send(Server.certificates.remove(Seen.of(shown(olga, id)))) fails e
+      and e.kind is :forbidden
+
+    kill()
+    start([])
+    expect olga.get("/certificates/{id}").contains("Passed")
+    expect [copy ann, bo, anonymous()].map(it => it.get("/certificates/{id}").status())
+      == [200, 404, 401]
+    ann.send(Server.courses.withdraw(Seen.of(shown(ann, id))))
+    expect olga.get("/certificates/{id}").status() == 404
+  })
+}
+
+test "attaching or removing a certificate asks first, and sends an accepted course back"
+    with test_tabs {
+  play(() => {
+    (olga, ann) = (officer_with_requirements(), joined("ann"))
+    id = handed_in(ann, "First aid", 6)
+    accept_for(olga, id, [safety])
+    tab = ann.open_tab("/courses/{id}")
+    tab.add_file("proof.pdf", "application/pdf", pdf.bytes)
+    tab.drop_files(css(".drop-zone"), ["proof.pdf"])
+    tab.click("Go ahead")
+    expect becomes_true(15s, () => tab.is_visible("Waiting"))
+    expect tab.attribute("proof.pdf", "href") == "/certificates/{id}"
+
+    accept_for(olga, id, [safety])
+    tab.reload()
+    tab.click("Remove")
+    tab.click("Go ahead")
+    expect tab.is_visible("Waiting") and not tab.is_visible("proof.pdf")
+  })
+}
