@@ -48,7 +48,7 @@ test "attaching or removing a certificate asks first, and sends an accepted cour
     accept_for(olga, id, [safety])
     tab = ann.open_tab("/courses/{id}")
     tab.add_file("proof.pdf", "application/pdf", pdf.bytes)
-    tab.drop_files(css(".drop-zone"), ["proof.pdf"])
+    tab.drop_files("Attach a certificate", ["proof.pdf"])
     tab.click("Go ahead")
     expect becomes_true(15s, () => tab.is_visible("Waiting"))
     expect tab.attribute("proof.pdf", "href") == "/certificates/{id}"

@@ -68,6 +68,7 @@ export query one(user: User, db: State, id: Text) -> CoursePage {
 
 export mutation hand_in(user: User, edit db: State, edit tx: Tx, details: Details) -> Text {
   id = tx.new_id()
+  if db.courses.has(id) { panic("a new id is never in use") }
   check_finished(details, tx.now)
   check_not_repeated(db, user, id, details)
   save(

@@ -15,7 +15,12 @@ pub view Certificate(course: ShownCourse, may_change: Bool) {
     if course.certificate_name is some(name) {
       <div class="row">
         <Icon name={icons.paperclip}/>
-        <a href="/certificates/{course.id}" target="_blank" style.overflow-wrap="anywhere">
+        <a
+          href="/certificates/{course.id}"
+          target="_blank"
+          rel="external"
+          style.overflow-wrap="anywhere"
+        >
           {name}
         </a>
         if may_change {
