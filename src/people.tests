@@ -1,4 +1,4 @@
-import test_tabs { open_tab }
+import test_tabs { css }
 import server/scenarios { TestClient, anonymous, checkpoint }
 import ./account { mailed_code, signed_in }
 import ./main { play }
@@ -32,9 +32,12 @@ test "an admin invites someone as an officer, demotes them, and disables them"
 
     ann = signed_in("ann")
     expect ann.send(Server.people.list()).size == 2
-    office.click("Make ann@example.com staff")
+    office.click("Manage ann@example.com")
+    office.click("Make staff")
     expect ann.send(Server.people.list()) fails e and e.kind is :forbidden
-    office.click("Disable ann@example.com")
+    office.click("Manage ann@example.com")
+    office.click("Disable")
+    expect office.texts(css("tbody .chips")) == ["admin", "staff disabled"]
     expect ann.send(Server.people.list()) fails e and e.kind is :signed_out
   })
 }
