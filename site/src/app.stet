@@ -2,7 +2,7 @@
 // import that file here.
 import calls { CallError }
 import site
-import ./layout { Doorway }
+import ./layout { Layout, Masthead }
 import ./account_screen
 import ./course_screen
 import ./queue_screen
@@ -18,12 +18,16 @@ const config = site.Config {}
 
 // This takes a screen's place if there's no such address, or if a query that the screen awaits is
 // refused.
-view ErrorPage(error: CallError) at else in Doorway {
-  // If a session has just ended, the layout is already offering a sign-in.
-  if error.kind is :signed_out and not Server.session_ended {
-    <SignInForm/>
-  } else {
-    <h1>{error.message}</h1>
-    <a href="/">"Go to your record"</a>
-  }
+view ErrorPage(error: CallError) at else in Layout {
+  <Masthead>
+    // If a session has just ended, the layout is already offering a sign-in.
+    if error.kind is :signed_out and not Server.session_ended {
+      <SignInForm/>
+    } else {
+      <div class="card stack sign-in">
+        <h1>{error.message}</h1>
+        <a href="/">"Go to your record"</a>
+      </div>
+    }
+  </Masthead>
 }

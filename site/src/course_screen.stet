@@ -26,11 +26,11 @@ view CourseScreen(id: Text) at "/courses/{id}" in Shell {
     <div class="stack">
       <Facts page={@page}/>
       <Certificate course={@page.course} may_change={@page.may_change}/>
-      <CourseHistory events={@page.history}/>
     </div>
     <div class="stack">
       <Verdict page={@page}/>
       if @page.may_decide { <DecisionForm page={@page}/> }
+      <CourseHistory events={@page.history}/>
     </div>
   </div>
 }
@@ -99,7 +99,9 @@ view Verdict(page: CoursePage) {
       <span class="end"><StatusBadge status={page.course.status}/></span>
     </div>
     match page.course.status {
-      :waiting => <p>"Its hours will count once an officer has accepted it."</p>
+      :waiting => <p>
+        "Its hours will count once it's accepted. Officers don't check their own courses."
+      </p>
       :returned(reason) => <p class="alert danger">{reason}</p>
       :accepted(ticks) => {
         <p>"Its hours may count toward:"</p>

@@ -13,7 +13,7 @@ import ./sign_in { SignInAgain }
 const app_name = "Where My Courses Count"
 
 // Goes around every screen.
-view Layout(children: view()) {
+pub view Layout(children: view()) {
   <title>{app_name}</title>
   if Server.session_ended { <SignInAgain/> }
 
@@ -25,7 +25,9 @@ view Layout(children: view()) {
 }
 
 // Goes around the screens that need no account.
-pub view Doorway(children: view()) in Layout {
+pub view Doorway(children: view()) in Layout { <Masthead>children()</Masthead> }
+
+pub view Masthead(children: view()) {
   <main class="flow narrow doorway">
     <header>
       <Icon name={icons.graduation_cap}/>

@@ -4,7 +4,7 @@ import icons { Icon }
 import widgets/toasts
 import ../../src/requirements { YearToEdit }
 import ../../src/subjects { Requirements, Subject, Year }
-import ./layout { Field, Shell, YearPicker }
+import ./layout { Shell, YearPicker }
 import ./words
 
 view RequirementsScreen(year: Year? = none) at "/requirements" in Shell {
@@ -18,7 +18,22 @@ view RequirementsScreen(year: Year? = none) at "/requirements" in Shell {
     </hgroup>
     <YearPicker year={@shown.year}/>
   </header>
-  <RequirementsForm shown={@shown} key={@shown.year}/>
+  <div class="columns">
+    <RequirementsForm shown={@shown} key={@shown.year}/>
+    <HowItWorks/>
+  </div>
+}
+
+view HowItWorks() {
+  <aside class="stack">
+    <h2>"How hours are placed"</h2>
+    <p class="muted">
+      "A course counts in the year it was finished. Each of its hours goes to one of the subjects that you tick, wherever that leaves the fewest hours missing."
+    </p>
+    <p class="muted">
+      "You can change these numbers at any time, and every record follows at once."
+    </p>
+  </aside>
 }
 
 view RequirementsForm(shown: YearToEdit) {
@@ -26,7 +41,7 @@ view RequirementsForm(shown: YearToEdit) {
   live total = @draft.subjects.sum(subject => subject.hours.value() else 0)
 
   <form
-    class="card"
+    class="card wide"
     edits={edit @draft}
     key={shown.year}
     on.submit={
