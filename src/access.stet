@@ -53,6 +53,10 @@ pub fn courses_of(db: State, user: User, owner: Str, year: Int) -> List<Found> {
   visible(db, user, db.courses.all_with_key(it => it.record, (owner, year)).keys())
 }
 
+pub fn own_returned_courses(db: State, user: User) -> List<Found> {
+  visible(db, user, db.courses.all_with_key(it => it.returned, user.id).keys())
+}
+
 pub fn waiting_courses(db: State, user: User) -> List<Found> {
   check_officer(user)
   visible(db, user, db.courses.all_with_key(it => it.waiting, true).keys())

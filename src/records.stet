@@ -22,6 +22,11 @@ export query of_year(user: User, db: State, now: Now, person: Text?, year: Year?
   }
 }
 
+// These are from every year, since December's course may well be returned in January.
+export query returned(user: User, db: State) -> List<ShownCourse> {
+  access.own_returned_courses(db, user).map(found => ShownCourse(found))
+}
+
 pub fn courses_of(db: State, user: User, owner: Str, year: Int) -> List<ShownCourse> {
   access.courses_of(db, user, owner, year).map(found => ShownCourse(found))
 }

@@ -61,6 +61,7 @@ test "a record shows each figure, subject and course, after a restart too" with 
     tab.click("Previous year")
     expect tab.is_visible("No hours have been set for 2026 yet.")
     expect tab.is_visible("No courses have been handed in for 2026.")
+    expect tab.texts(css(".alert a")) == ["“Yoga”"]
   })
 }
 

@@ -17,6 +17,7 @@ pub data CourseIndexes {
   record: store.Index<(Text, Int)>,  // by owner and year
   ticked: store.Index<(Int, Int)>,   // by year and subject
   waiting: store.Index<Bool>,
+  returned: store.Index<Text>,  // by owner
 }
 
 pub CourseIndexes is store.Indexes<Text, Private<Course>> {
@@ -24,6 +25,7 @@ pub CourseIndexes is store.Indexes<Text, Private<Course>> {
     saved = stored.read_for_index(@record)
     @record.add((stored.owner, saved.year()))
     if saved.status is :waiting { @waiting.add(true) }
+    if saved.status is :returned(_) { @returned.add(stored.owner) }
     for subject in saved.status.ticks() { @ticked.add((saved.year(), subject)) }
   }
 }

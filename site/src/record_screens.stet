@@ -12,6 +12,7 @@ import ./words
 
 view MyRecord(year: Year? = none) at "/" in Shell {
   live record = await Server.records.of_year(none, year)
+  live returned = await Server.records.returned()
   var is_handing_in = false
 
   <title>"My record"</title>
@@ -25,6 +26,15 @@ view MyRecord(year: Year? = none) at "/" in Shell {
       <Icon name={icons.plus}/>"Hand in a course"
     </button>
   </header>
+  for course in @returned {
+    <p class="alert warning">
+      <span>
+        "An officer has returned "
+        <a href="/courses/{course.id}">"“{course.details.title}”"</a>
+        ". Hand it in again, or withdraw it."
+      </span>
+    </p>
+  }
   <RecordBody record={@record}/>
   if @is_handing_in { <HandInDialog on.close={@is_handing_in = false}/> }
 }
