@@ -35,7 +35,7 @@ Checking courses:
 - A course has 1 to 500 hours, and was finished between 2000 and today. "Today" is the latest date anywhere on Earth.
 - A year has up to 12 subjects with different names, and each requires 0 to 500 hours.
 - An accepted course has at least one subject, and a returned one has a reason.
-- Nobody can have two courses with the same title and date.
+- Nobody can have two courses with the same title and date, or more than 500 in a year.
 - Saving an accepted course unchanged leaves it accepted. Saving a returned one, changed or not, hands it in again.
 - An officer can change a decision at any time, and its owner can withdraw a course at any time.
 - A subject can't be removed while a course is accepted for it. Renaming it keeps its ticks.

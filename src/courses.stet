@@ -70,7 +70,7 @@ export mutation hand_in(user: User, edit db: State, edit tx: Tx, details: Detail
   id = tx.new_id()
   if db.courses.has(id) { panic("a new id is never in use") }
   check_finished(details, tx.now)
-  check_not_repeated(db, user, id, details)
+  check_fits_record(db, user, id, details)
   save(
     edit db,
     tx,
@@ -95,7 +95,7 @@ export mutation change(
   if details == saved.details and saved.status is not :returned(_) { return details }
 
   check_finished(details, tx.now)
-  check_not_repeated(db, user, id, details)
+  check_fits_record(db, user, id, details)
   changed = Found { ..found, course: Course { ..saved, details, status: :waiting } }
   save(edit db, tx, changed, :changed(saved.details.hours, details.hours))
   details
@@ -120,15 +120,21 @@ fn check_finished(details: Details, now: Moment) {
   }
 }
 
-// A course that was handed in twice would have each of its hours counted twice.
-fn check_not_repeated(db: State, user: User, id: Str, details: Details) {
-  title = unicode.name_key(details.title)
-  for other in access.courses_of(db, user, user.id, details.finished.year) {
-    theirs = other.course.details
-    if other.id != id
-        and theirs.finished == details.finished
-        and unicode.name_key(theirs.title) == title {
-      fail calls.invalid("You've already handed in that course for that day.", field: "title")
-    }
+// Anyone can join, and this keeps one record from slowing the server for everyone.
+const most_in_a_year = 500
+
+fn check_fits_record(db: State, user: User, id: Str, details: Details) {
+  others = access.courses_of(db, user, user.id, details.finished.year).filter(it => it.id != id)
+  if others.size >= most_in_a_year {
+    fail calls.invalid("A record can hold up to {most_in_a_year} courses a year.")
   }
+
+  // A course that was handed in twice would have each of its hours counted twice.
+  if others.any(other => is_same_course(other.course.details, details)) {
+    fail calls.invalid("You've already handed in that course for that day.", field: "title")
+  }
+}
+
+fn is_same_course(a: Details, b: Details) -> Bool {
+  a.finished == b.finished and unicode.name_key(a.title) == unicode.name_key(b.title)
 }
