@@ -1,5 +1,6 @@
 import calls { Seen }
 import server/access_test { Customer }
+import server/request_search
 import server/scenarios { Reply, TestClient, anonymous }
 import server/two_worlds
 import ./account { joined, signed_in }
@@ -76,6 +77,8 @@ fn set_up_users(name: Str) -> Customer {
   attach_file(user, handed_in(user, "First aid for {name}", 6), contents: "%PDF-1.4\n{name}")
   set_year(admin, 2027, usual())
   accept_for(admin, handed_in(user, "Fire drill for {name}", 2), [safety])
+  yoga = shown(admin, handed_in(user, "Yoga for {name}", 1))
+  admin.send(Server.checking.turn_down(Seen.of(yoga), "Not for {name}"))
   Customer {
     people: [user],
     staff: [copy admin, copy clerk],  // They may see every user's data.
@@ -86,4 +89,9 @@ fn set_up_users(name: Str) -> Customer {
     refused: [(signed_out, "/_calls/account/my_name"), (clerk, only_for_admins)],
     leavers: [(leaver, admin.new_call(Server.people.set_disabled(leaver_id, true)))],
   }
+}
+
+test "no request breaks a rule or crashes" (seed: request_search.Seed) with scenarios {
+  set_time_limit(10m)
+  request_search.run(play, seed, set_up_users)
 }

@@ -99,6 +99,19 @@ test "when two officers and the owner act at once, unchecked hours are never acc
   })
 }
 
+test "new hours are never left accepted, even if the server crashes or its disk fails" {
+  play(() => {
+    (olga, ann) = (officer_with_requirements(), joined("ann"))
+    id = handed_in(ann, "First aid", 6)
+    accept_for(olga, id, [safety])
+    changing =
+      Server.courses.change(id, calls.Edit.of(taken("First aid", 6), taken("First aid", 60)))
+    _ = simulate(() => ann.post_call(changing))
+    after = shown(ann, id)
+    expect (after.details.hours, after.status) is (6, :accepted(_)) | (60, :waiting)
+  })
+}
+
 test "a subject can't be removed while a course is accepted for it" {
   play(() => {
     (olga, ann) = (officer_with_requirements(), joined("ann"))

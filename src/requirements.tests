@@ -88,3 +88,21 @@ test "a new year starts as a copy of the last, and changes by itself" with test_
     expect tab.is_visible("24 hours in all")
   })
 }
+
+test "a thirteenth subject is refused, and can be undone" with test_tabs {
+  play(() => {
+    admin = signed_in("admin")
+    set_year(admin, 2027, Requirements {
+      subjects: List.filled_by(12, id => Subject { id, name: "Part {id}", hours: 1 }),
+    })
+
+    tab = admin.open_tab("/requirements")
+    tab.click("Add a subject")
+    tab.type("Subject 13", "Law")
+    tab.type("Hours for subject 13", "3")
+    tab.click("Save")
+    expect tab.has_text(css("form"), "A year can have up to 12 subjects.")
+    tab.click("Undo changes")
+    expect tab.is_visible("12 hours in all")
+  })
+}

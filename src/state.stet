@@ -80,11 +80,12 @@ pub State is saved_state.Stored {
     kept_requirements = tx.keeps_rule("only an officer sets the requirements", officer_sets_hours)
     proved require kept_requirements
 
+    // An officer may save someone else's course, as long as what was handed in stays the same.
     owner_changes = courses.all_changes(
       before.courses,
       (_, old_row, new_row) => match (old_row, new_row) {
-        (some(was), some(now)) =>
-          was.owner == now.owner and (now.owner == tx.user_id or says_the_same(was, now))
+        (some(was), some(now)) => was.owner == now.owner
+          and (now.owner == tx.user_id or (is_officer and says_the_same(was, now)))
         (some(row), none) | (none, some(row)) => row.owner == tx.user_id
         (none, none) => true
       },

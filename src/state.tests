@@ -43,6 +43,7 @@ test "only an officer decides on a course, and never on their own" {
   decided = first_aid("ann", 6, each(Status.accepted([safety, ethics]), Status.returned("Why?")))
   expect is_allowed("bo", :officer, db => db.courses.put("1", decided))
   expect not is_allowed("bo", :staff, db => db.courses.put("1", decided))
+  expect not is_allowed("bo", :staff, db => db.courses.put("1", first_aid("ann", 6, :waiting)))
   expect not is_allowed("ann", each(Role.staff, Role.admin), db => db.courses.put("1", decided))
 }
 
