@@ -9,6 +9,7 @@ import ./checking { accept_for }
 import ./courses { handed_in, shown }
 import ./main { play }
 import ./people { invited }
+import ./records
 import ./requirements { ethics, officer_with_requirements, safety, set_year, usual }
 
 // This fails if a user can see or change what's another's, or use what's only for officers. It
@@ -40,13 +41,17 @@ test "only an officer can tell what someone's email address is" with scenarios {
 test "a colleague can't tell which course someone took, or what it counts for" with scenarios {
   set_time_limit(5m)
   two_worlds.run(play, worlds => {
-    (olga, ann, bo) = (officer_with_requirements(), joined("ann"), joined("bo"))
+    (olga, (ann, ann_id), bo) = (officer_with_requirements(), invited("ann"), joined("bo"))
     _ = worlds.secretly_either(
       owner: ann,
       outsiders: [bo, anonymous()],
       () => accepted_course(olga, ann, "First aid", 6, safety),
       () => accepted_course(olga, ann, "Bribery", 2, ethics),
     )
+
+    id = olga.send(Server.records.of_year(ann_id, none)).standing.courses[0].course.id
+    expect attach_file(bo, id) fails e and e.kind is :not_found
+    expect attach_file(anonymous(), id) fails e and e.kind is :signed_out
   })
 }
 
@@ -79,6 +84,7 @@ fn set_up_users(name: Str) -> Customer {
   accept_for(admin, handed_in(user, "Fire drill for {name}", 2), [safety])
   yoga = shown(admin, handed_in(user, "Yoga for {name}", 1))
   admin.send(Server.checking.turn_down(Seen.of(yoga), "Not for {name}"))
+  user.send(Server.courses.withdraw(Seen.of(shown(user, handed_in(user, "A mistake", 1)))))
   Customer {
     people: [user],
     staff: [copy admin, copy clerk],  // They may see every user's data.
