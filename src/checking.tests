@@ -159,7 +159,7 @@ test "an officer works through the queue, and the owner's record follows" with t
     expect not tab.is_visible("Accept")
 
     expect becomes_true(15s, () => record.is_visible("That isn't training."))
-    expect record.texts(css(".subject-chip")) == ["Safety 8", "Ethics 2"]
+    expect record.texts(css(".subject-chip")) == ["Safety · 8 h", "Ethics · 2 h"]
   })
 }
 

@@ -19,21 +19,21 @@ test "an officer sees which earlier hours would move, and then they do" {
 
     tab = olga.open_tab("/courses/{id}")
     tab.click("Ethics")
-    expect tab.texts(css(".preview > *")) == ["ann would still be missing 14 hours.", "Spare 5"]
+    expect tab.texts(css(".preview > *")) == ["ann would still be missing 14 hours.", "Spare · 5 h"]
     tab.click("Safety")
     expect tab.texts(css(".preview > *")) == [
       "ann would be missing 9 hours instead of 14.",
-      "Safety 5",
-      "Site work would move Safety 6 to Safety 3 Technical 3",
+      "Safety · 5 h",
+      "Site work would move Safety · 6 h to Safety · 3 h Technical · 3 h",
     ]
 
     tab.click("Accept")
     tab.visit("/courses/{site_work}")
-    expect tab.texts(css(".placed .subject-chip")) == ["Safety 3", "Technical 3"]
+    expect tab.texts(css(".placed .subject-chip")) == ["Safety · 3 h", "Technical · 3 h"]
     tab.click("Technical")
     expect tab.is_visible("ann would be missing 12 hours instead of 9.")
     tab.click("Save subjects")
-    expect tab.texts(css(".placed .subject-chip")) == ["Safety 6"]
+    expect tab.texts(css(".placed .subject-chip")) == ["Safety · 6 h"]
   })
 }
 

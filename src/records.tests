@@ -51,9 +51,9 @@ test "a record shows each figure, subject and course, after a restart too" with 
       and tab.count(css(".subject-2 .meter .on")) == 3
     expect tab.count(css(".hint")) == 1 and tab.has_text(css(".subject-0 .hint"), "Up to 3 hours")
     expect tab.texts(css("tbody tr")) == [
-      "Site work Jan 10, 2027 6 Accepted Safety 3 Technical 3",
-      "First aid Jan 20, 2027 5 Accepted Safety 5",
-      "Bribery Feb 3, 2027 6 Accepted Ethics 4 Spare 2",
+      "Site work Jan 10, 2027 6 Accepted Safety · 3 h Technical · 3 h",
+      "First aid Jan 20, 2027 5 Accepted Safety · 5 h",
+      "Bribery Feb 3, 2027 6 Accepted Ethics · 4 h Spare · 2 h",
       "Welding Feb 10, 2027 7 Waiting Nowhere until it's checked",
       "Yoga Feb 20, 2027 1 Returned That isn't training.",
     ]
@@ -75,7 +75,8 @@ test "an open record follows a change to the requirements" with test_tabs {
     lower.subjects[2].hours = 6
     set_year(olga, 2027, lower)
     expect becomes_true(15s, () => tab.is_visible("Every hour that 2027 requires is filled."))
-    expect tab.texts(css(".subject-chip")) == ["Technical 6", "Safety 5", "Ethics 4", "Spare 2"]
+    expect tab.texts(css(".subject-chip"))
+      == ["Technical · 6 h", "Safety · 5 h", "Ethics · 4 h", "Spare · 2 h"]
   })
 }
 

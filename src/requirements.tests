@@ -76,8 +76,9 @@ test "an officer adds and removes subjects, and is told of mistakes" with test_t
 
 test "a new year starts as a copy of the last, and changes by itself" with test_tabs {
   play(() => {
-    tab = officer_with_requirements().open_tab("/requirements")
+    tab = officer_with_requirements().open_tab("/")
     tab.click("Next year")
+    tab.click("set its requirements")
     expect tab.is_visible("0 hours in all")
     tab.click("Copy from 2027")
     tab.type("Hours for subject 1", "10")

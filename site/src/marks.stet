@@ -22,10 +22,12 @@ pub view SubjectChip(place: Int, text: Str) {
 pub view Placement(names: List<Text>, placed: List<Int>, hours: Int) {
   <span class="chips">
     for place, given in placed key place {
-      if given > 0 { <SubjectChip place={place} text="{names[place]} {given}"/> }
+      if given > 0 {
+        <SubjectChip place={place} text="{names[place]} · {given} h"/>
+      }
     }
     if hours > placed.sum() {
-      <span class="subject-chip spare">"Spare {hours - placed.sum()}"</span>
+      <span class="subject-chip spare">"Spare · {hours - placed.sum()} h"</span>
     }
   </span>
 }

@@ -1,5 +1,6 @@
 // A person's record for one year: what's missing, and where each course counts.
 import icons { Icon }
+import ../../src/account
 import ../../src/records { Record }
 import ../../src/standing { SubjectLine, Totals }
 import ../../src/subjects { Year }
@@ -13,6 +14,7 @@ import ./words
 view MyRecord(year: Year? = none) at "/" in Shell {
   live record = await Server.records.of_year(none, year)
   live returned = await Server.records.returned()
+  live is_officer = await Server.account.is_officer()
   var is_handing_in = false
 
   <title>"My record"</title>
@@ -26,6 +28,15 @@ view MyRecord(year: Year? = none) at "/" in Shell {
       <Icon name={icons.plus}/>"Hand in a course"
     </button>
   </header>
+  if @is_officer and @record.standing.subjects.is_empty() {
+    <p class="alert primary">
+      <span>
+        "No course can be accepted for this year until you "
+        <a href="/requirements?year={@record.year}">"set its requirements"</a>
+        "."
+      </span>
+    </p>
+  }
   for course in @returned {
     <p class="alert warning">
       <span>
