@@ -49,6 +49,14 @@ test "a course can't be dated in the future, or be there twice" {
   })
 }
 
+test "a course can be dated tomorrow as soon as it's tomorrow somewhere" {
+  play(() => {
+    ann = joined("ann")
+    wait(1h)
+    expect shown(ann, handed_in(ann, "Welding", 6, on: "2027-03-02")).status is :waiting
+  })
+}
+
 test "a colleague can't reach a course, and an officer can see it but not change it" {
   play(() => {
     (ann, bo, admin) = (joined("ann"), joined("bo"), signed_in("admin"))

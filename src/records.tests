@@ -103,3 +103,16 @@ test "the drawing joins each accepted course to where its hours go" with test_ta
     ]
   })
 }
+
+test "a subject with many hours has a bar that's filled in proportion" with test_tabs {
+  play(() => {
+    (olga, ann) = (officer_with_requirements(), joined("ann"))
+    var more = usual()
+    more.subjects[0].hours = 40
+    set_year(olga, 2027, more)
+    accept_for(olga, handed_in(ann, "First aid", 6), [safety])
+    tab = ann.open_tab("/")
+    expect tab.attribute(css(".subject-0 .meter .on"), "style") == "flex-grow: 6;"
+    expect tab.attribute(css(".subject-0 .meter i:last-child"), "style") == "flex-grow: 34;"
+  })
+}

@@ -30,6 +30,7 @@ test "the overview has everyone who hasn't left, follows changes, and can be dow
 
     tab.type("Search", "ann@")
     expect becomes_true(2s, () => tab.count(css("tbody tr")) == 1)
+    expect tab.count(css("tbody .meter i")) == 24 and tab.count(css("tbody .meter .on")) == 15
     tab.click("Download")
     expect tab.downloads()[0].body.starts_with("\u{feff}")
     expect tab.downloads()[0].text().lines() == [
