@@ -23,7 +23,7 @@ Proved for every mutation, and checked again on every save (src/state.stet):
 - Only its owner hands in, edits or withdraws a course.
 - A course that's new, or whose hours, other details or certificate have changed, is waiting to be checked.
 
-It's also proved that `access.open` gives a course to its owner and to officers, and to nobody else. The compiler checks that an export has no other way to look inside one.
+It's also proved that `access.open` gives a course to its owner and to officers, and to nobody else. The compiler checks that no export opens a saved course any other way. That doesn't cover the indexes, which have each course's owner, year, status and ticks.
 
 Only tested:
 - Finding a person's courses for the year, and the totals, hints and previews that are worked out from the placing.
