@@ -1,5 +1,8 @@
 // Where one person stands in one year. It's worked out afresh from their courses whenever it's
 // asked for, so there's no saved allocation to fall out of date.
+// standing_proof.stet defines the words that the claims use.
+part standing_proof
+
 import ./allocation { Offer, Problem }
 import ./courses { ShownCourse }
 import ./subjects { Subject }
@@ -13,20 +16,6 @@ pub data CourseLine { course: ShownCourse, placed: List<Int> }
 pub data Totals { required: Int, counted: Int, missing: Int, spare: Int, waiting: Int }
 
 pub data Standing { subjects: List<SubjectLine>, courses: List<CourseLine>, totals: Totals }
-
-// Whether the brief allows these courses' hours to be placed this way.
-spec fn is_allowed(subjects: [Subject], courses: [ShownCourse], placed: [List<Int>]) -> Bool {
-  placed.size == courses.size
-    and (every c, row in placed {
-      row.size == subjects.size
-        and row.sum() <= courses[c].details.hours
-        and every s, hours in row {
-          hours == 0
-            or (hours > 0 and courses[c].status is :accepted(ticks) and ticks.has(subjects[s].id))
-        }
-    })
-    and every s, subject in subjects { allocation.hours_in(placed, s) <= subject.hours }
-}
 
 fn place_hours(subjects: [Subject], courses: [ShownCourse]) -> allocation.Allocation {
   claim is_allowed(subjects, courses, result.placed)
@@ -65,11 +54,42 @@ fn positions(subjects: [Subject], ids: [Int]) -> List<Int> {
 }
 
 pub fn Standing.new(subjects: [Subject], unsorted: [ShownCourse]) -> Standing {
+  // Each course is shown once, beside hours that the brief allows it to give.
+  claim is_permutation(result.listed(), unsorted)
+  claim is_allowed(subjects, result.listed(), result.placing())
+
+  // Each subject is shown in the officer's order, and is missing what those hours leave.
+  claim result.subjects.size == subjects.size and every s, line in result.subjects {
+    line.id == subjects[s].id
+      and line.name == subjects[s].name
+      and line.required == subjects[s].hours
+      and line.missing == line.required - allocation.hours_in(result.placing(), s)
+  }
+
+  // The totals add up what's shown, and every accepted hour is either counted or spare.
+  claim result.totals.required == subjects.sum(subject => subject.hours)
+  claim result.totals.counted == allocation.hours_filled(result.placing())
+  claim result.totals.missing == result.subjects.sum(line => line.missing)
+  claim result.totals.counted + result.totals.missing == result.totals.required
+  claim result.totals.counted + result.totals.spare == unsorted.sum(accepted_hours)
+  claim result.totals.waiting == unsorted.sum(waiting_hours)
+
+  // No other way of placing the hours would leave fewer missing.
+  claim every other: List<List<Int>> {
+    if is_allowed(subjects, result.listed(), other) {
+      result.totals.missing <= result.totals.required - allocation.hours_filled(other)
+    }
+  }
+
+  // Nobody gets credit for more hours than were accepted, or is complete while a subject is short.
+  claim 0 <= result.totals.counted <= unsorted.sum(accepted_hours)
+  claim (result.totals.missing == 0) == result.subjects.all(line => line.missing == 0)
+
   // Nobody has two courses with the same date and title, so their order of arrival is lost here.
   courses = unsorted.sorted_by(it => (it.details.finished, it.details.title[..]))
   found = place_hours(subjects, courses)
   counted = found.placed.sum(row => row.sum())
-  Standing {
+  shown = Standing {
     subjects: List.filled_by(subjects.size, s => SubjectLine {
       id: subjects[s].id,
       name: subjects[s].name,
@@ -88,6 +108,15 @@ pub fn Standing.new(subjects: [Subject], unsorted: [ShownCourse]) -> Standing {
       waiting: courses.filter(it => it.status is :waiting).sum(it => it.details.hours),
     },
   }
+
+  prove identical(shown.listed(), courses[..])
+  prove identical(shown.placing(), found.placed[..])
+  proof fills_each_subject(subjects, found.placed, found.missing)
+  proof uses_accepted_hours(subjects, courses, found.placed)
+  proof permutation_sum(courses, unsorted, accepted_hours)
+  proof permutation_sum(courses, unsorted, waiting_hours)
+  proof sums_by_status(courses)
+  shown
 }
 
 pub fn Standing.placed_by(self, course_id: Str) -> List<Int> {
