@@ -85,9 +85,26 @@ pub fn Standing.new(subjects: [Subject], unsorted: [ShownCourse]) -> Standing {
   claim 0 <= result.totals.counted <= unsorted.sum(accepted_hours)
   claim (result.totals.missing == 0) == result.subjects.all(line => line.missing == 0)
 
+  // One odd record would otherwise take the whole team's overview with it.
+  claim never panics except ["deep recursion"]
+  claim terminates
+
   // Nobody has two courses with the same date and title, so their order of arrival is lost here.
   courses = unsorted.sorted_by(it => (it.details.finished, it.details.title[..]))
   found = place_hours(subjects, courses)
+  proof fills_each_subject(subjects, found.placed, found.missing)
+  proof uses_accepted_hours(subjects, courses, found.placed)
+  prove every row in found.placed {
+    every hours in row { 0 <= hours <= 500 }
+  }
+
+  prove every row in found.placed { 0 <= row.sum() <= 500 }
+  prove every hours in found.missing { 0 <= hours <= 500 }
+  prove every row in found.placed {
+    every n in 0..=row.size { 0 <= row[..n].sum() <= 500 * n }
+  }
+
+  prove every n in 0..=found.placed.size { 0 <= found.placed[..n].sum(row => row.sum()) <= 500 * n }
   counted = found.placed.sum(row => row.sum())
   shown = Standing {
     subjects: List.filled_by(subjects.size, s => SubjectLine {
@@ -111,12 +128,38 @@ pub fn Standing.new(subjects: [Subject], unsorted: [ShownCourse]) -> Standing {
 
   prove identical(shown.listed(), courses[..])
   prove identical(shown.placing(), found.placed[..])
-  proof fills_each_subject(subjects, found.placed, found.missing)
-  proof uses_accepted_hours(subjects, courses, found.placed)
   proof permutation_sum(courses, unsorted, accepted_hours)
   proof permutation_sum(courses, unsorted, waiting_hours)
   proof sums_by_status(courses)
   shown
+}
+
+// If every course that was accepted still is, no more hours are missing. Any others may have been
+// handed in, changed, accepted, returned or withdrawn, and the lists may be in any order.
+pub proof fn more_courses_never_hurt(
+  subjects: [Subject],
+  before: [ShownCourse],
+  after: [ShownCourse],
+) {
+  require every course in before {
+    if course.status is :accepted(_) { before.count_of(course) <= after.count_of(course) }
+  }
+
+  claim Standing(subjects, after).totals.missing <= Standing(subjects, before).totals.missing
+
+  was = Standing(subjects, before)
+  now = Standing(subjects, after)
+  prove every course in was.listed() {
+    if course.status is :accepted(_) {
+      was.listed().count_of(course) <= now.listed().count_of(course)
+    }
+  } by {
+    permutation_count_of(was.listed(), before, course)
+    permutation_count_of(now.listed(), after, course)
+  }
+
+  carries_every_hour(subjects, was.listed(), was.placing(), now.listed())
+  is_no_worse_than(subjects, after, carried(subjects, was.listed(), was.placing(), now.listed()))
 }
 
 pub fn Standing.placed_by(self, course_id: Str) -> List<Int> {

@@ -5,16 +5,19 @@ part of standing
 
 // Whether the brief allows these courses' hours to be placed this way.
 spec fn is_allowed(subjects: [Subject], courses: [ShownCourse], placed: [List<Int>]) -> Bool {
-  placed.size == courses.size
-    and (every c, row in placed {
-      row.size == subjects.size
-        and row.sum() <= courses[c].details.hours
-        and every s, hours in row {
-          hours == 0
-            or (hours > 0 and courses[c].status is :accepted(ticks) and ticks.has(subjects[s].id))
-        }
-    })
+  each_may_give(subjects, courses, placed)
     and every s, subject in subjects { allocation.hours_in(placed, s) <= subject.hours }
+}
+
+spec fn each_may_give(subjects: [Subject], courses: [ShownCourse], placed: [List<Int>]) -> Bool {
+  placed.size == courses.size and every c, row in placed { may_give(subjects, courses[c], row) }
+}
+
+// A course gives no more hours than it has, and only to subjects that it was accepted for.
+spec fn may_give(subjects: [Subject], course: ShownCourse, row: [Int]) -> Bool {
+  row.size == subjects.size and row.sum() <= course.details.hours and every s, hours in row {
+    hours == 0 or (hours > 0 and course.status is :accepted(ticks) and ticks.has(subjects[s].id))
+  }
 }
 
 spec fn Standing.listed(self) -> [ShownCourse] { @courses.map(line => line.course) }
@@ -59,4 +62,55 @@ proof fn sums_by_status(courses: [ShownCourse]) {
     == courses.sum(accepted_hours)
   claim courses.filter(it => it.status is :waiting).sum(it => it.details.hours)
     == courses.sum(waiting_hours)
+}
+
+// ## Why more courses never hurt
+// Each accepted course could keep the hours that it had, and the best placing is no worse than
+// that.
+
+// The hours of each course in `after`, if it keeps those that it had in `before`.
+spec fn carried(
+  subjects: [Subject],
+  before: [ShownCourse],
+  placed: [List<Int>],
+  after: [ShownCourse],
+) -> [List<Int>] {
+  first = after.first() else return []
+  if before.find_where(it => identical(it, first)) is some(c) and c < placed.size {
+    [placed[c]] + carried(subjects, before.without(c), placed.without(c), after[1..])
+  } else {
+    [subjects.map(_ => 0)] + carried(subjects, before, placed, after[1..])
+  }
+}
+
+proof fn carries_every_hour(
+  subjects: [Subject],
+  before: [ShownCourse],
+  placed: [List<Int>],
+  after: [ShownCourse],
+) {
+  require each_may_give(subjects, before, placed)
+  require every course in before {
+    if course.status is :accepted(_) { before.count_of(course) <= after.count_of(course) }
+  }
+
+  spec kept = carried(subjects, before, placed, after)
+  claim each_may_give(subjects, after, kept)
+  claim allocation.hours_filled(kept) == allocation.hours_filled(placed)
+  claim every s in 0..subjects.size {
+    allocation.hours_in(kept, s) == allocation.hours_in(placed, s)
+  }
+
+  if after.first() is some(first) {
+    if before.find_where(it => identical(it, first)) is some(c) {
+      carries_every_hour(subjects, before.without(c), placed.without(c), after[1..])
+    } else {
+      carries_every_hour(subjects, before, placed, after[1..])
+    }
+  }
+}
+
+proof fn is_no_worse_than(subjects: [Subject], courses: [ShownCourse], other: List<List<Int>>) {
+  require is_allowed(subjects, Standing(subjects, courses).listed(), other)
+  claim allocation.hours_filled(other) <= Standing(subjects, courses).totals.counted
 }
