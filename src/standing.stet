@@ -4,6 +4,7 @@
 part standing_proof
 
 import ./allocation { Offer, Problem }
+import ./course { Details, Status }
 import ./courses { ShownCourse }
 import ./subjects { Subject }
 
@@ -54,8 +55,8 @@ fn positions(subjects: [Subject], ids: [Int]) -> List<Int> {
 }
 
 pub fn Standing.new(subjects: [Subject], unsorted: [ShownCourse]) -> Standing {
-  // Each course is shown once, beside hours that the brief allows it to give.
-  claim is_permutation(result.listed(), unsorted)
+  // Each course is shown once, oldest first, beside hours that the brief allows it to give.
+  claim is_permutation(result.listed(), unsorted) and is_oldest_first(result.listed())
   claim is_allowed(subjects, result.listed(), result.placing())
 
   // Each subject is shown in the officer's order, and is missing what those hours leave.
@@ -132,6 +133,23 @@ pub fn Standing.new(subjects: [Subject], unsorted: [ShownCourse]) -> Standing {
   proof permutation_sum(courses, unsorted, waiting_hours)
   proof sums_by_status(courses)
   shown
+}
+
+// The same courses give the same standing, hour for hour, whatever order they came in. That order
+// also decides their ids and revisions, so those may differ too.
+pub proof fn order_never_matters(subjects: [Subject], one: [ShownCourse], other: [ShownCourse]) {
+  require is_permutation(one.map(substance), other.map(substance))
+  require has_no_repeats(one)
+
+  spec a = Standing(subjects, one)
+  spec b = Standing(subjects, other)
+  claim a.listed().map(substance) == b.listed().map(substance)
+  claim a.placing() == b.placing()
+  claim a.subjects == b.subjects
+  claim a.totals == b.totals
+
+  sorts_alike(one, other, a.listed(), b.listed())
+  poses_the_same_problem(subjects, a.listed(), b.listed())
 }
 
 // If every course that was accepted still is, no more hours are missing. Any others may have been

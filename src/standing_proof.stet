@@ -31,6 +31,13 @@ spec fn waiting_hours(course: ShownCourse) -> Int {
   if course.status is :waiting { course.details.hours } else { 0 }
 }
 
+// What was handed in and what was decided, with nothing about when.
+spec fn substance(course: ShownCourse) -> (Details, Status) { (course.details, course.status) }
+
+pub spec fn has_no_repeats(courses: [ShownCourse]) -> Bool {
+  courses.all_distinct(it => (it.details.finished, it.details.title))
+}
+
 // ## Why the totals agree
 
 proof fn fills_each_subject(subjects: [Subject], placed: [List<Int>], missing: [Int]) {
@@ -62,6 +69,40 @@ proof fn sums_by_status(courses: [ShownCourse]) {
     == courses.sum(accepted_hours)
   claim courses.filter(it => it.status is :waiting).sum(it => it.details.hours)
     == courses.sum(waiting_hours)
+}
+
+// ## Why the order never matters
+// With no repeats there's only one sorted order, and the search sees nothing else.
+
+spec fn is_older(a: Details, b: Details) -> Bool {
+  a.finished < b.finished or (a.finished == b.finished and a.title < b.title)
+}
+
+spec fn is_oldest_first(courses: [ShownCourse]) -> Bool {
+  courses.sorted((a, b) => is_older(a.details, b.details))
+}
+
+proof fn sorts_alike(one: [ShownCourse], other: [ShownCourse], a: [ShownCourse], b: [ShownCourse]) {
+  require is_permutation(one.map(substance), other.map(substance)) and has_no_repeats(one)
+  require is_permutation(a, one) and is_oldest_first(a)
+  require is_permutation(b, other) and is_oldest_first(b)
+  claim identical(a.map(substance), b.map(substance))
+
+  permutation_map(a, one, substance)
+  permutation_map(b, other, substance)
+  permutation_transitive(b.map(substance), other.map(substance), one.map(substance))
+  permutation_transitive(b.map(substance), one.map(substance), a.map(substance))
+  permutation_distinct(a, one, it => (it.details.finished, it.details.title))
+  permutation_sorted(b.map(substance), a.map(substance), (x, y) => is_older(x.0, y.0))
+}
+
+proof fn poses_the_same_problem(subjects: [Subject], a: [ShownCourse], b: [ShownCourse]) {
+  require identical(a.map(substance), b.map(substance))
+  claim identical(as_problem(subjects, a), as_problem(subjects, b))
+  claim a.sum(accepted_hours) == b.sum(accepted_hours)
+  claim a.sum(waiting_hours) == b.sum(waiting_hours)
+
+  prove every c in 0..a.size { identical(a.map(substance)[c], b.map(substance)[c]) }
 }
 
 // ## Why more courses never hurt
