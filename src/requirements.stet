@@ -32,8 +32,18 @@ export mutation save(
 }
 
 fn check_distinct(requirements: Requirements) {
+  claim succeeds
+    == (requirements.subjects.all_distinct(it => it.id)
+      and requirements.subjects.all_distinct(it => unicode.name_key(it.name)))
+
   var ids = Set<Int>(), names = Set<Text>()
   for i, subject in requirements.subjects {
+    invariant every name in names {
+      any earlier in 0..i {
+        unicode.name_key(requirements.subjects[earlier].name) == name
+      }
+    }
+
     if not ids.add(subject.id) or not names.add(unicode.name_key(subject.name)) {
       fail calls.invalid("That subject is already in the list.", field: "subjects[{i}].name")
     }

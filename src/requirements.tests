@@ -41,6 +41,16 @@ test "staff can't set the requirements" {
   })
 }
 
+test "two subjects with one id are refused, though the page would never send them" {
+  play(() => {
+    olga = officer_with_requirements()
+    var same_id = usual()
+    same_id.subjects[2].id = safety
+    expect set_year(olga, 2027, same_id) fails e
+      and e.message == "That subject is already in the list."
+  })
+}
+
 test "one officer's save doesn't silently undo another's" {
   play(() => {
     olga = officer_with_requirements()

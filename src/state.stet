@@ -1,5 +1,6 @@
 // What the server saves, and the rules that it follows. Rows are held in memory, and each change is
 // synced to a log on disk before the reply is sent.
+import unicode
 import server/attachments
 import server/members
 import server/private_rows { Private }
@@ -117,6 +118,18 @@ pub State is saved_state.Stored {
 
   fn invariants(before: State, after: State, edit checks: saved_state.Checks) {
     State { requirements, courses, .. } = after
+
+    // Two subjects with one id would share each other's ticks.
+    subjects_differ = requirements.all_changes(before.requirements, (_, _, new_row) => {
+      listed = (new_row else return true).subjects
+      are_distinct(listed.map(it => it.id))
+        and are_distinct(listed.map(it => unicode.name_key(it.name)))
+    })
+
+    kept_subjects =
+      checks.keeps_rule("a year's subjects have different ids and names", subjects_differ)
+    proved require kept_subjects
+
     ticks_exist = courses.all_changes(before.courses, (_, _, new_row) => {
       saved = inside(new_row else return true)
       saved.status.ticks().all(id => after.required_in(saved.year()).ids().has(id))
@@ -131,6 +144,16 @@ pub State is saved_state.Stored {
 
     checks.guard_rule("a subject that a course counts toward isn't removed", ticked_ones_stay)
   }
+}
+
+fn are_distinct<T: Key>(items: [T]) -> Bool {
+  claim result == items.all_distinct(it => it)
+
+  for i, item in items {
+    if items[..i].has(item) { return false }
+  }
+
+  true
 }
 
 // Whether all that an officer checks is the same in both.

@@ -59,3 +59,13 @@ test "a tick is always for one of its year's subjects" {
   expect not is_allowed("bo", :officer, db => db.requirements.put(2027, Requirements {}))
   expect not is_allowed("bo", :officer, db => db.requirements.remove(2027))
 }
+
+test "a year's subjects have different ids and names" {
+  var same_id = usual(), same_name = usual()
+  same_id.subjects[2].id = safety
+  same_name.subjects[2].name = " SAFETY"
+  year = each(2027, 2028)
+  expect is_allowed("bo", :officer, db => db.requirements.put(year, usual()))
+  expect not is_allowed("bo", :officer, db => db.requirements.put(year, same_id))
+  expect not is_allowed("bo", :officer, db => db.requirements.put(year, same_name))
+}
