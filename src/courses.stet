@@ -27,6 +27,15 @@ pub fn ShownCourse.new(found: Found) -> ShownCourse {
   ShownCourse { id: found.id, revision, details, certificate_name: certificate?.name, status }
 }
 
+// Whether that's how the course is saved now.
+pub spec fn is_current(db: State, shown: ShownCourse) -> Bool {
+  db.course(shown.id) is some(saved)
+    and saved.revision == shown.revision
+    and saved.details == shown.details
+    and saved.certificate?.name == shown.certificate_name
+    and saved.status == shown.status
+}
+
 pub fn find_as_seen(
   db: State,
   user: User,

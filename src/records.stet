@@ -12,6 +12,10 @@ pub data Record { name: Text, year: Year, standing: Standing, openings: List<Int
 
 // With no `person`, it's the user's own.
 export query of_year(user: User, db: State, now: Now, person: Text?, year: Year?) -> Record {
+  claim if succeeds {
+    is_record(db, person else user.id, result.year, result.standing.listed())
+  }
+
   (owner, shown) = (person else user.id, year else subjects.year_of(now))
   (required, taken) = (db.required_in(shown).subjects, courses_of(db, user, owner, shown))
   Record {
@@ -28,5 +32,18 @@ export query returned(user: User, db: State) -> List<ShownCourse> {
 }
 
 pub fn courses_of(db: State, user: User, owner: Str, year: Int) -> List<ShownCourse> {
+  claim if succeeds { is_record(db, owner, year, result) }
+
   access.courses_of(db, user, owner, year).map(found => ShownCourse(found))
+}
+
+// It has each of that person's courses for the year once, as it's saved, and nothing else.
+spec fn is_record(db: State, owner: Str, year: Int, listed: [ShownCourse]) -> Bool {
+  listed.all_distinct(it => it.id)
+    and (every shown in listed {
+      db.is_in_record(shown.id, owner, year) and courses.is_current(db, shown)
+    })
+    and every id: Text {
+      if db.is_in_record(id, owner, year) { listed.any(it => it.id == id) }
+    }
 }

@@ -20,7 +20,7 @@ spec fn may_give(subjects: [Subject], course: ShownCourse, row: [Int]) -> Bool {
   }
 }
 
-spec fn Standing.listed(self) -> [ShownCourse] { @courses.map(line => line.course) }
+pub spec fn Standing.listed(self) -> [ShownCourse] { @courses.map(line => line.course) }
 spec fn Standing.placing(self) -> [List<Int>] { @courses.map(line => line.placed) }
 
 spec fn accepted_hours(course: ShownCourse) -> Int {

@@ -23,6 +23,10 @@ pub data CourseIndexes {
 
 pub CourseIndexes is store.Indexes<Text, Private<Course>> {
   fn add_keys(edit self, _id: Text, stored: Private<Course>) {
+    claim every key: (Text, Int) {
+      @record.has(key) == ((old @record).has(key) or key == (stored.owner, inside(stored).details.finished.year))
+    }
+
     saved = stored.read_for_index(@record)
     @record.add((stored.owner, saved.year()))
     if saved.status is :waiting { @waiting.add(true) }
@@ -46,6 +50,14 @@ pub fn State.required_in(self, year: Int) -> Requirements {
 
 pub fn State.is_ticked(self, year: Int, subject_id: Int) -> Bool {
   @courses.count_by(it => it.ticked, (year, subject_id)) > 0
+}
+
+// These are for claims, which may look inside anyone's course.
+pub spec fn State.course(self, id: Str) -> Course? { inside(try @courses.row(id)) }
+pub spec fn State.owner_of(self, id: Str) -> Text? { @courses.row(id)?.owner }
+
+pub spec fn State.is_in_record(self, id: Str, owner: Str, year: Int) -> Bool {
+  @owner_of(id) == owner and @course(id)?.details.finished.year == year
 }
 
 pub const database = saved_state.Database<State>.new()
