@@ -35,8 +35,22 @@ table course_rules(action: Action, is_owner: Bool, is_officer: Bool) -> Str? {
   :decide | false | true  => none
 }
 
+// Who may do what to a course, as NOTES.md puts it.
+pub spec fn may(user: User, owner: Str, action: Action) -> Bool {
+  match action {
+    :see => owner == user.id or user.role >= Role.officer.rank()
+    :change => owner == user.id
+    :decide => owner != user.id and user.role >= Role.officer.rank()
+  }
+}
+
 // A stranger gets the same answer whether or not there's such a course.
 pub fn find(db: State, user: User, id: Str, action: Action) -> Found {
+  claim succeeds == (db.owner_of(id) is some(owner) and may(user, owner, action))
+  claim if succeeds {
+    result.id == id and db.owner_of(id) == result.owner and db.course(id) == result.course
+  }
+
   stored = db.courses.get(id) else fail calls.not_found(no_such_course)
   found = open(user, stored) else fail calls.not_found(no_such_course)
   if refusal(user, stored.owner, action) is some(reason) { fail calls.forbidden(reason) }

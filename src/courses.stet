@@ -117,6 +117,14 @@ export mutation withdraw(user: User, edit db: State, seen: Seen<ShownCourse>) {
 
 // Every change to a course is saved here, so that each is in its history.
 pub fn save(edit db: State, tx: Tx, found: Found, take act: Act) {
+  claim db.courses.differs_only_at(old db.courses, found.id)
+  claim db.owner_of(found.id) == found.owner
+  claim db.course(found.id) is some(saved)
+    and saved.details == found.course.details
+    and saved.certificate == found.course.certificate
+    and saved.status == found.course.status
+    and saved.revision == found.course.revision + 1
+
   var logged = found.course
   logged.log(Event { at: tx.now, name: account.name_of(db, tx.user_id), act })
   db.courses.put(found.id, Private(found.owner, logged))
@@ -133,6 +141,15 @@ fn check_finished(details: Details, now: Moment) {
 const most_in_a_year = 500
 
 fn check_fits_record(db: State, user: User, id: Str, details: Details) {
+  claim every other_id: Text {
+    if succeeds
+        and other_id != id
+        and db.owner_of(other_id) == user.id
+        and db.course(other_id) is some(other) {
+      not state.is_repeat(other.details, details)
+    }
+  }
+
   others = access.courses_of(db, user, user.id, details.finished.year).filter(it => it.id != id)
   if others.size >= most_in_a_year {
     fail calls.invalid("A record can hold up to {most_in_a_year} courses a year.")

@@ -1,3 +1,4 @@
+import tasks
 import test_tabs { BrowserTab, css }
 import server/scenarios { TestClient, anonymous, kill, start, wait }
 import ./account { joined, signed_in }
@@ -46,6 +47,27 @@ test "a course can't be dated in the future, or be there twice" {
       and e.message.contains("future")
     expect handed_in(ann, "FIRST AID ", 2) fails e and e.message.contains("already")
     expect change_to(ann, today, taken("first aid", 6)) fails e and e.message.contains("already")
+  })
+}
+
+test "when a course is handed in twice and another is renamed to match, all at once, one wins" {
+  play(() => {
+    ann = joined("ann")
+    id = handed_in(ann, "Welding", 6)
+    simulate(only: [], () => {
+      replies = tasks.map_index(3, i => if i == 0 {
+        ann.post_call(
+          Server.courses.change(id, Edit.of(taken("Welding", 6), taken("First aid", 6)))
+        )
+      } else {
+        ann.post_call(Server.courses.hand_in(taken("First aid", i)))
+      })
+
+      expect replies.count(reply => reply.status() == 200) == 1
+      expect replies.count(reply => reply.contains("already handed in")) == 2
+      lines = ann.send(Server.records.of_year(none, none)).standing.courses
+      expect lines.count(line => line.course.details.title == "First aid") == 1
+    })
   })
 }
 

@@ -34,6 +34,9 @@ export query returned(user: User, db: State) -> List<ShownCourse> {
 pub fn courses_of(db: State, user: User, owner: Str, year: Int) -> List<ShownCourse> {
   claim if succeeds { is_record(db, owner, year, result) }
 
+  // `standing.order_never_matters` needs this, and `State.invariants` keeps its condition true.
+  claim if succeeds and db.has_no_repeats() { standing.has_no_repeats(result) }
+
   access.courses_of(db, user, owner, year).map(found => ShownCourse(found))
 }
 

@@ -1,12 +1,15 @@
 // What the server saves, and the rules that it follows. Rows are held in memory, and each change is
 // synced to a log on disk before the reply is sent.
+part repeats
+
+import time
 import unicode
 import server/attachments
 import server/members
 import server/private_rows { Private }
 import server/saved_state
 import server/store
-import ./course { Course }
+import ./course { Course, Details }
 import ./roles { Role }
 import ./subjects { Requirements }
 
@@ -24,7 +27,8 @@ pub data CourseIndexes {
 pub CourseIndexes is store.Indexes<Text, Private<Course>> {
   fn add_keys(edit self, _id: Text, stored: Private<Course>) {
     claim every key: (Text, Int) {
-      @record.has(key) == ((old @record).has(key) or key == (stored.owner, inside(stored).details.finished.year))
+      @record.has(key)
+        == ((old @record).has(key) or key == (stored.owner, inside(stored).details.finished.year))
     }
 
     saved = stored.read_for_index(@record)
@@ -126,6 +130,11 @@ pub State is saved_state.Stored {
     kept_checking =
       tx.keeps_rule("a course that's new or changed waits to be checked", changes_wait)
     proved require kept_checking
+
+    // `invariants` checks this on every save, and on the rows that a new build starts with.
+    if not tx.skips_proof {
+      proved require if before.has_no_repeats() { after.has_no_repeats() }
+    }
   }
 
   fn invariants(before: State, after: State, edit checks: saved_state.Checks) {
@@ -141,6 +150,11 @@ pub State is saved_state.Stored {
     kept_subjects =
       checks.keeps_rule("a year's subjects have different ids and names", subjects_differ)
     proved require kept_subjects
+
+    checks.guard_rule(
+      "nobody has two courses with the same title and date",
+      adds_no_repeat(before, after),
+    )
 
     ticks_exist = courses.all_changes(before.courses, (_, _, new_row) => {
       saved = inside(new_row else return true)
@@ -158,11 +172,12 @@ pub State is saved_state.Stored {
   }
 }
 
-fn are_distinct<T: Key>(items: [T]) -> Bool {
+fn are_distinct<T: Key + Copy>(items: [T]) -> Bool {
   claim result == items.all_distinct(it => it)
 
-  for i, item in items {
-    if items[..i].has(item) { return false }
+  var seen = Set<T>()
+  for item in items {
+    if not seen.add(item) { return false }
   }
 
   true

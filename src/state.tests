@@ -4,8 +4,14 @@ import ./course { Status }
 import ./courses { taken }
 import ./requirements { ethics, safety, usual }
 
-fn first_aid(owner: Str, hours: Int, status: Status) -> Private<Course> {
-  Private(owner, Course { details: taken("First aid", hours), status })
+fn first_aid(
+  owner: Str,
+  hours: Int,
+  status: Status,
+  title: Str = "First aid",
+  on: Str = "2027-02-01",
+) -> Private<Course> {
+  Private(owner, Course { details: taken(title, hours, on: on), status })
 }
 
 // The edit starts from a State in which Ann's course "1", of 6 hours, is accepted for safety.
@@ -31,9 +37,10 @@ test "only an officer sets the requirements" {
 }
 
 test "only its owner hands in, changes or withdraws a course" {
-  id = each("1", "2")
-  expect is_allowed("ann", :staff, db => db.courses.put(id, first_aid("ann", 7, :waiting)))
-  expect not is_allowed("bo", :admin, db => db.courses.put(id, first_aid("ann", 7, :waiting)))
+  (id, title) = each(("1", "First aid"), ("2", "More first aid"))
+  longer = first_aid("ann", 7, :waiting, title: title)
+  expect is_allowed("ann", :staff, db => db.courses.put(id, longer))
+  expect not is_allowed("bo", :admin, db => db.courses.put(id, longer))
   expect not is_allowed("bo", :admin, db => db.courses.put("1", first_aid("bo", 6, :waiting)))
   expect is_allowed("ann", :staff, db => db.courses.remove("1"))
   expect not is_allowed("bo", :admin, db => db.courses.remove("1"))
@@ -48,8 +55,9 @@ test "only an officer decides on a course, and never on their own" {
 }
 
 test "a course that's new or changed waits to be checked" {
-  changed = first_aid("ann", each(5, 7), :accepted([safety]))
-  expect not is_allowed("ann", :staff, db => db.courses.put(each("1", "2"), changed))
+  (id, title) = each(("1", "First aid"), ("2", "More first aid"))
+  changed = first_aid("ann", each(5, 7), :accepted([safety]), title: title)
+  expect not is_allowed("ann", :staff, db => db.courses.put(id, changed))
 }
 
 test "a tick is always for one of its year's subjects" {
@@ -68,4 +76,22 @@ test "a year's subjects have different ids and names" {
   expect is_allowed("bo", :officer, db => db.requirements.put(year, usual()))
   expect not is_allowed("bo", :officer, db => db.requirements.put(year, same_id))
   expect not is_allowed("bo", :officer, db => db.requirements.put(year, same_name))
+}
+
+test "nobody has two courses with the same title and date" {
+  again = first_aid("ann", 2, :waiting, title: each("First aid", " FIRST AID"))
+  expect not is_allowed("ann", :staff, db => db.courses.put("2", again))
+  next_day = first_aid("ann", 6, :waiting, on: "2027-02-02")
+  expect is_allowed("ann", :staff, db => db.courses.put("2", next_day))
+  expect is_allowed("bo", :staff, db => db.courses.put("2", first_aid("bo", 6, :waiting)))
+}
+
+test "a repeat is found among the rows that a build starts with" {
+  var saved = State {}
+  saved.courses.put("1", first_aid("ann", 6, :waiting))
+  saved.courses.put("2", first_aid("bo", 6, :waiting))
+  saved.courses.put("3", first_aid("ann", 6, :waiting, on: "2027-02-02"))
+  expect adds_no_repeat(State {}, saved)
+  saved.courses.put("4", first_aid("ann", 2, :waiting, title: "first aid"))
+  expect not adds_no_repeat(State {}, saved)
 }
