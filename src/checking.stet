@@ -42,6 +42,18 @@ export mutation accept(
   seen: Seen<ShownCourse>,
   ticks: List<Int>,
 ) {
+  // It's refused unless the screen was up to date, and works whenever the ticks are valid too.
+  claim succeeds
+    == (courses.may_as_seen(old db, user, seen.value, :decide)
+      and are_valid_ticks(old db, seen.value, ticks))
+
+  // What's accepted is what was on the screen, for just the subjects that were ticked.
+  claim if succeeds {
+    only_decides(old db, db, seen.value)
+      and db.course(seen.value.id)?.status is some(:accepted(saved_ticks))
+      and every id: Int { saved_ticks.has(id) == ticks.has(id) }
+  }
+
   var found = courses.find_as_seen(db, user, seen, :decide)
   required = db.required_in(found.course.year())
   if ticks.is_empty() { fail calls.invalid("Tick at least one subject.") }
@@ -61,7 +73,27 @@ export mutation turn_down(
   seen: Seen<ShownCourse>,
   reason: Reason,
 ) {
+  claim succeeds == courses.may_as_seen(old db, user, seen.value, :decide)
+  claim if succeeds {
+    only_decides(old db, db, seen.value) and db.course(seen.value.id)?.status == :returned(reason)
+  }
+
   var found = courses.find_as_seen(db, user, seen, :decide)
   found.course.status = :returned(reason)
   courses.save(edit db, tx, found, :returned(reason))
+}
+
+spec fn are_valid_ticks(db: State, seen: ShownCourse, ticks: [Int]) -> Bool {
+  subjects = db.required_in(seen.details.finished.year).subjects
+  not ticks.is_empty() and every id in ticks { subjects.any(subject => subject.id == id) }
+}
+
+// The course has the details that were seen and the certificate that it had, and no other has
+// changed.
+spec fn only_decides(before: State, after: State, seen: ShownCourse) -> Bool {
+  after.courses.differs_only_at(before.courses, seen.id)
+    and before.course(seen.id) is some(was)
+    and after.course(seen.id) is some(now)
+    and now.details == seen.details
+    and now.certificate == was.certificate
 }

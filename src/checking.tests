@@ -2,6 +2,7 @@ import tasks
 import test_tabs { css }
 import server/scenarios { TestClient, becomes_true }
 import ./account { joined, signed_in }
+import ./certificates { attach_file }
 import ./courses { change_to, handed_in, shown, taken }
 import ./main { play }
 import ./requirements { ethics, officer_with_requirements, safety, set_year, usual }
@@ -78,6 +79,30 @@ test "a course that has changed since the officer saw it isn't accepted, even if
     }
   })
 }
+
+test "nothing is decided from a screen that's behind, whatever it missed" {
+  play(() => {
+    (olga, ann) = (officer_with_requirements(), joined("ann"))
+    id = handed_in(ann, "First aid", 6)
+    attach_file(ann, id)
+    seen = Seen.of(shown(olga, id))
+    match each(Missed.all) {
+      :new_note => change_to(ann, id, Details { ..taken("First aid", 6), note: "I left early." })
+      :new_certificate => attach_file(ann, id, contents: "%PDF-1.4\nFailed")
+      :no_certificate => ann.send(Server.certificates.remove(seen))
+      :decision => accept_for(signed_in("admin"), id, [ethics])
+    }
+
+    changed = shown(ann, id)
+    expect olga.send(Server.checking.accept(seen, [safety])) fails e
+      and e.code == "changed_elsewhere"
+    expect olga.send(Server.checking.turn_down(seen, "No")) fails e
+      and e.code == "changed_elsewhere"
+    expect shown(ann, id) == changed
+  })
+}
+
+type Missed = new_note | new_certificate | no_certificate | decision
 
 test "when two officers and the owner act at once, unchecked hours are never accepted" {
   play(() => {
@@ -175,6 +200,23 @@ test "an officer is stopped once if the hours change while the course is open" w
     expect tab.has_text(css("body"), "has changed since") and shown(ann, id).status is :waiting
     tab.click("Accept")
     expect tab.is_visible("Nothing is waiting to be checked.")
+  })
+}
+
+test "an officer is stopped once if the certificate is swapped for one with the same name"
+    with test_tabs {
+  play(() => {
+    (olga, ann) = (officer_with_requirements(), joined("ann"))
+    id = handed_in(ann, "First aid", 6)
+    attach_file(ann, id)
+    tab = olga.open_tab("/courses/{id}")
+    tab.click("Safety")
+    attach_file(ann, id, contents: "%PDF-1.4\nFailed")
+    expect becomes_true(15s, () => tab.count(css(".history span")) == 3)
+    tab.click("Accept")
+    expect tab.has_text(css("body"), "has changed since") and shown(ann, id).status is :waiting
+    tab.click("Accept")
+    expect shown(ann, id).status == :accepted([safety])
   })
 }
 

@@ -36,12 +36,21 @@ pub spec fn is_current(db: State, shown: ShownCourse) -> Bool {
     and saved.status == shown.status
 }
 
+pub spec fn may_as_seen(db: State, user: User, seen: ShownCourse, action: access.Action) -> Bool {
+  is_current(db, seen) and db.owner_of(seen.id) is some(owner) and access.may(user, owner, action)
+}
+
 pub fn find_as_seen(
   db: State,
   user: User,
   seen: Seen<ShownCourse>,
   action: access.Action,
 ) -> Found {
+  claim succeeds == may_as_seen(db, user, seen.value, action)
+  claim if succeeds {
+    result.id == seen.value.id and db.owner_of(result.id) == result.owner and db.course(result.id) == result.course
+  }
+
   found = access.find(db, user, seen.value.id, action)
   seen.check_unchanged(ShownCourse(found))
   found

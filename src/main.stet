@@ -13,6 +13,7 @@ import server/http
 import server/private_rows
 import server/saved_state
 import ./access
+import ./courses
 import ./people
 import ./routes
 import ./state { database }
@@ -23,6 +24,12 @@ claim never uses private_rows.read_as except [
   state.State.rules,
   state.State.invariants,
 ]
+
+// A mutation that's added later can't decide on a course by its id alone either.
+claim before courses.save(_, _, saving, _) {
+  saving.course.status is :waiting
+    or (any courses.find_as_seen(_, _, _, _) returned seen { seen.id == saving.id and seen.course.revision == saving.course.revision })
+}
 
 fn main() {
   system.private_file_modes()  // so that this machine's other users can't read what it saves

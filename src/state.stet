@@ -131,6 +131,16 @@ pub State is saved_state.Stored {
       tx.keeps_rule("a course that's new or changed waits to be checked", changes_wait)
     proved require kept_checking
 
+    // That's how a decision notices a change that the screen's other fields don't show, such as a
+    // new certificate with the old one's name.
+    revisions_rise = courses.all_changes(before.courses, (_, old_row, new_row) => {
+      (some(was), some(now)) = (old_row, new_row) else return true
+      inside(was).revision < inside(now).revision
+    })
+
+    kept_revisions = tx.keeps_rule("each change to a course raises its revision", revisions_rise)
+    proved require kept_revisions
+
     // `invariants` checks this on every save, and on the rows that a new build starts with.
     if not tx.skips_proof {
       proved require if before.has_no_repeats() { after.has_no_repeats() }

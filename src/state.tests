@@ -10,15 +10,16 @@ fn first_aid(
   status: Status,
   title: Str = "First aid",
   on: Str = "2027-02-01",
+  revision: Int = 2,
 ) -> Private<Course> {
-  Private(owner, Course { details: taken(title, hours, on: on), status })
+  Private(owner, Course { details: taken(title, hours, on: on), status, revision })
 }
 
 // The edit starts from a State in which Ann's course "1", of 6 hours, is accepted for safety.
 fn is_allowed(user_id: Str, role: Role, make_edit: fn(edit State)) -> Bool {
   var before = State {}
   before.requirements.put(2027, usual())
-  before.courses.put("1", first_aid("ann", 6, :accepted([safety])))
+  before.courses.put("1", first_aid("ann", 6, :accepted([safety]), revision: 1))
   var after = copy before, tx = saved_state.fake_tx(user_id, Moment.epoch(), role.rank())
   make_edit(edit after)
   saved_state.run_rules(before, after, edit tx)
@@ -58,6 +59,11 @@ test "a course that's new or changed waits to be checked" {
   (id, title) = each(("1", "First aid"), ("2", "More first aid"))
   changed = first_aid("ann", each(5, 7), :accepted([safety]), title: title)
   expect not is_allowed("ann", :staff, db => db.courses.put(id, changed))
+}
+
+test "each change to a course raises its revision" {
+  stale = first_aid("ann", 7, :waiting, revision: each(0, 1))
+  expect not is_allowed("ann", :staff, db => db.courses.put("1", stale))
 }
 
 test "a tick is always for one of its year's subjects" {
