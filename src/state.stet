@@ -91,7 +91,9 @@ pub State is saved_state.Stored {
     is_officer = tx.role >= Role.officer.rank()
 
     only_own_name = names.all_changes(before.names, (member_id, _, _) => member_id == tx.user_id)
-    tx.guard_rule("only an officer can set someone else's name", only_own_name or is_officer)
+    kept_names =
+      tx.keeps_rule("only an officer can set someone else's name", only_own_name or is_officer)
+    proved require kept_names
 
     officer_sets_hours = requirements.all_changes(before.requirements, (_, _, _) => is_officer)
     kept_requirements = tx.keeps_rule("only an officer sets the requirements", officer_sets_hours)
@@ -168,17 +170,24 @@ pub State is saved_state.Stored {
 
     ticks_exist = courses.all_changes(before.courses, (_, _, new_row) => {
       saved = inside(new_row else return true)
-      saved.status.ticks().all(id => after.required_in(saved.year()).ids().has(id))
+      :accepted(ticks) = saved.status else return true
+      not ticks.is_empty() and ticks.all(id => after.required_in(saved.year()).ids().has(id))
     })
 
-    checks.guard_rule("a course counts only toward subjects of its own year", ticks_exist)
+    kept_ticks = checks.keeps_rule(
+      "a course is accepted for one or more subjects of its own year",
+      ticks_exist,
+    )
+    proved require kept_ticks
 
     ticked_ones_stay = requirements.all_changes(before.requirements, (year, _, _) => {
       kept = after.required_in(year).ids()
       before.required_in(year).ids().all(id => kept.has(id) or not after.is_ticked(year, id))
     })
 
-    checks.guard_rule("a subject that a course counts toward isn't removed", ticked_ones_stay)
+    kept_ticked =
+      checks.keeps_rule("a subject that a course counts toward isn't removed", ticked_ones_stay)
+    proved require kept_ticked
   }
 }
 

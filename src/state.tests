@@ -61,15 +61,31 @@ test "a course that's new or changed waits to be checked" {
   expect not is_allowed("ann", :staff, db => db.courses.put(id, changed))
 }
 
+test "a change to any other detail has to wait too" {
+  first = taken("First aid", 6)
+  details = each(
+    taken("Welding", 6),
+    taken("First aid", 6, on: "2027-02-02"),
+    Details { ..first, provider: "Red Cross" },
+    Details { ..first, note: "I left early." },
+  )
+  (status, is_fair) = each((Status.waiting, true), (Status.accepted([safety]), false))
+  changed = Private("ann", Course { details, status, revision: 2 })
+  expect is_allowed("ann", :staff, db => db.courses.put("1", changed)) == is_fair
+}
+
 test "each change to a course raises its revision" {
   stale = first_aid("ann", 7, :waiting, revision: each(0, 1))
   expect not is_allowed("ann", :staff, db => db.courses.put("1", stale))
 }
 
-test "a tick is always for one of its year's subjects" {
-  expect not is_allowed("bo", :officer, db => db.courses.put("1", first_aid("ann", 6, :accepted([
-    99,
-  ]))))
+test "an accepted course always has ticks, which are for its year's subjects" {
+  mistaken = first_aid(
+    "ann",
+    6,
+    each(Status.accepted([99]), Status.accepted([safety, 99]), Status.accepted([])),
+  )
+  expect not is_allowed("bo", :officer, db => db.courses.put("1", mistaken))
   expect not is_allowed("bo", :officer, db => db.requirements.put(2027, Requirements {}))
   expect not is_allowed("bo", :officer, db => db.requirements.remove(2027))
 }
