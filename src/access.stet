@@ -44,11 +44,15 @@ pub spec fn may(user: User, owner: Str, action: Action) -> Bool {
   }
 }
 
-// A stranger gets the same answer whether or not there's such a course.
 pub fn find(db: State, user: User, id: Str, action: Action) -> Found {
   claim succeeds == (db.owner_of(id) is some(owner) and may(user, owner, action))
   claim if succeeds {
     result.id == id and db.owner_of(id) == result.owner and db.course(id) == result.course
+  }
+
+  // A stranger gets the same answer whether or not there's such a course.
+  claim if db.owner_of(id) != user.id and user.role < Role.officer.rank() {
+    fails e and identical(e, calls.not_found(no_such_course))
   }
 
   stored = db.courses.get(id) else fail calls.not_found(no_such_course)

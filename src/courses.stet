@@ -48,7 +48,9 @@ pub fn find_as_seen(
 ) -> Found {
   claim succeeds == may_as_seen(db, user, seen.value, action)
   claim if succeeds {
-    result.id == seen.value.id and db.owner_of(result.id) == result.owner and db.course(result.id) == result.course
+    result.id == seen.value.id
+      and db.owner_of(result.id) == result.owner
+      and db.course(result.id) == result.course
   }
 
   found = access.find(db, user, seen.value.id, action)
@@ -85,6 +87,13 @@ export query one(user: User, db: State, id: Text) -> CoursePage {
 }
 
 export mutation hand_in(user: User, edit db: State, edit tx: Tx, details: Details) -> Text {
+  claim if succeeds {
+    (old db).course(result) is none
+      and db.owner_of(result) == user.id
+      and db.course(result)?.details == details
+      and db.courses.differs_only_at(old db.courses, result)
+  }
+
   id = tx.new_id()
   if db.courses.has(id) { panic("a new id is never in use") }
   check_finished(details, tx.now)
@@ -105,6 +114,10 @@ export mutation change(
   id: Text,
   typed: Edit<Details>,
 ) -> Details {
+  claim if succeeds {
+    db.course(id)?.details == result and db.courses.differs_only_at(old db.courses, id)
+  }
+
   found = access.find(db, user, id, :change)
   saved = found.course
   details = typed.over(saved.details)
@@ -120,6 +133,11 @@ export mutation change(
 }
 
 export mutation withdraw(user: User, edit db: State, seen: Seen<ShownCourse>) {
+  claim succeeds == may_as_seen(old db, user, seen.value, :change)
+  claim if succeeds {
+    db.course(seen.value.id) is none and db.courses.differs_only_at(old db.courses, seen.value.id)
+  }
+
   found = find_as_seen(db, user, seen, :change)
   db.courses.remove(found.id)
 }
