@@ -64,7 +64,8 @@ pub fn find(db: State, user: User, id: Str, action: Action) -> Found {
 const no_such_course = "That course can't be found. It may have been withdrawn."
 
 pub fn courses_of(db: State, user: User, owner: Str, year: Int) -> List<Found> {
-  claim succeeds == (owner == user.id or (user.role >= Role.officer.rank() and db.names.row(owner) is not none))
+  claim succeeds
+    == (owner == user.id or (user.role >= Role.officer.rank() and db.names.row(owner) is not none))
 
   // It has each of that person's courses for the year once, as it's saved, and nothing else.
   claim if succeeds { result.all_distinct(found => found.id) }
@@ -75,7 +76,9 @@ pub fn courses_of(db: State, user: User, owner: Str, year: Int) -> List<Found> {
   }
 
   claim if succeeds {
-    every id: Text { if db.is_in_record(id, owner, year) { result.any(found => found.id == id) } }
+    every id: Text {
+      if db.is_in_record(id, owner, year) { result.any(found => found.id == id) }
+    }
   }
 
   if not (owner == user.id or (is_officer(user) and db.names.has(owner))) {

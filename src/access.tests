@@ -8,9 +8,10 @@ import ./certificates { attach_file }
 import ./checking { accept_for }
 import ./courses { handed_in, shown }
 import ./main { play }
-import ./people { invited }
+import ./people { invited, send_invitation }
 import ./records
 import ./requirements { ethics, officer_with_requirements, safety, set_year, usual }
+import ./reset
 
 // This fails if a user can see or change what's another's, or use what's only for officers. It
 // finds each export by itself. If the app is meant to share something, list that here.
@@ -85,6 +86,12 @@ fn set_up_users(name: Str) -> Customer {
   yoga = shown(admin, handed_in(user, "Yoga for {name}", 1))
   admin.send(Server.checking.turn_down(Seen.of(yoga), "Not for {name}"))
   user.send(Server.courses.withdraw(Seen.of(shown(user, handed_in(user, "A mistake", 1)))))
+
+  // This invitation stays open, so that a search has one to withdraw, and a code that still works.
+  (new_id, code) = send_invitation(admin, "new-{name}", :officer)
+  admin.send(Server.people.set_role(new_id, :staff))
+  expect anonymous().send(Server.reset.set_password(code, "short")) fails e and e.kind is :invalid
+  admin.send(Server.people.withdraw(send_invitation(admin, "typo-{name}").0))
   Customer {
     people: [user],
     staff: [copy admin, copy clerk],  // They may see every user's data.

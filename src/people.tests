@@ -1,3 +1,4 @@
+import tasks
 import test_tabs { css }
 import server/scenarios { TestClient, anonymous, checkpoint }
 import ./account { mailed_code, signed_in }
@@ -5,13 +6,21 @@ import ./main { play }
 import ./people
 import ./reset
 import ./roles { Role }
+import ./team
+import ./records
 
 // Returns someone whom the admin has invited, and their account's id.
 pub fn invited(name: Str, role: Role = :staff) -> (TestClient, Text) {
-  (admin, since) = (signed_in("admin"), checkpoint())
-  admin.send(Server.people.invite(name, "{name}@example.com", role))
-  anonymous().send(Server.reset.set_password(mailed_code(name, since), "a-password"))
-  (signed_in(name), id_of(admin, name))
+  (id, code) = send_invitation(signed_in("admin"), name, role)
+  anonymous().send(Server.reset.set_password(code, "a-password"))
+  (signed_in(name), id)
+}
+
+// Returns the new account's id, and the code in its link.
+pub fn send_invitation(officer: TestClient, name: Str, role: Role = :staff) -> (Text, Text) {
+  since = checkpoint()
+  officer.send(Server.people.invite(name, "{name}@example.com", role))
+  (id_of(officer, name), mailed_code(name, since))
 }
 
 fn id_of(officer: TestClient, name: Str) -> Text {
@@ -42,6 +51,15 @@ test "an admin invites someone as an officer, demotes them, and disables them"
   })
 }
 
+test "someone who is made an officer can see others' records at once" with scenarios {
+  play(() => {
+    ((ann, ann_id), (_, bo_id)) = (invited("ann"), invited("bo"))
+    expect ann.send(Server.records.of_year(bo_id, none)) fails e and e.kind is :not_found
+    signed_in("admin").send(Server.people.set_role(ann_id, :officer))
+    expect ann.send(Server.records.of_year(bo_id, none)).name == "bo"
+  })
+}
+
 test "an officer can't give a role, or change their equals or an admin" with scenarios {
   play(() => {
     ((ann, _), _) = (invited("ann", :officer), invited("bo", :officer))
@@ -59,5 +77,65 @@ test "an admin can disable another, even the first, but not themselves" with sce
     ann.send(Server.people.set_disabled(id_of(ann, "admin"), true))
     expect first.send(Server.people.list()) fails e and e.kind is :signed_out
     expect ann.send(Server.people.set_disabled(ann_id, true)) fails e and e.kind is :forbidden
+  })
+}
+
+// ## Withdrawing an invitation
+
+test "an officer cancels an invitation, which ends its link and frees its address"
+    with scenarios, test_tabs {
+  play(() => {
+    (olga, _) = invited("olga", :officer)
+    (id, code) = send_invitation(olga, "ann")
+    tab = olga.open_tab("/people")
+    expect tab.texts(css("tbody .chips")) == ["admin", "staff invited", "officer"]
+    tab.click("Manage ann@example.com")
+    tab.click("Cancel the invitation")
+    expect tab.texts(css("tbody .chips")) == ["admin", "officer"]
+    expect olga.send(Server.team.of_year(none)).people.map(it => it.name) == ["Admin", "olga"]
+    expect olga.send(Server.records.of_year(id, none)) fails e and e.kind is :not_found
+
+    (new_id, new_code) = send_invitation(olga, "ann")
+    expect anonymous().send(Server.reset.set_password(code, "a-password")) fails e
+      and e.kind is :invalid
+    anonymous().send(Server.reset.set_password(new_code, "a-password"))
+    expect new_id != id and signed_in("ann").send(Server.account.my_name()) == "ann"
+  })
+}
+
+test "an invitation can't be withdrawn without the rank for it, or once it's used" with scenarios {
+  play(() => {
+    (admin, (olga, _), (ann, ann_id)) =
+      (signed_in("admin"), invited("olga", :officer), invited("ann"))
+    ((bo, _), (cy, _)) =
+      (send_invitation(admin, "bo"), send_invitation(admin, "cy", each(Role.officer, Role.admin)))
+    everyone = admin.send(Server.people.list())
+    expect ann.send(Server.people.withdraw(bo)) fails e and e.kind is :forbidden
+    expect olga.send(Server.people.withdraw(cy)) fails e and e.kind is :forbidden
+    expect olga.send(Server.people.invite("Not Cy", "cy@example.com", :staff)) fails e
+      and e.kind is :forbidden
+    expect admin.send(Server.people.withdraw(ann_id)) fails e and e.code == "in_use"
+    expect admin.send(Server.people.list()) == everyone
+
+    admin.send(Server.people.withdraw(cy))
+    expect admin.send(Server.people.list()) == everyone.filter(it => it.id != cy)
+  })
+}
+
+test "if an invitation is used just as it's withdrawn, only one of those happens" with scenarios {
+  play(() => {
+    admin = signed_in("admin")
+    (id, code) = send_invitation(admin, "ann")
+    simulate(only: [], () => {
+      worked = tasks.map_index(2, i => if i == 0 {
+        anonymous().post_call(Server.reset.set_password(code, "a-password")).status() == 200
+      } else {
+        admin.post_call(Server.people.withdraw(id)).status() == 200
+      })
+
+      expect worked[0] != worked[1]
+      names: List<Text> = if worked[0] { ["Admin", "ann"] } else { ["Admin"] }
+      expect admin.send(Server.people.list()).map(it => it.name) == names
+    })
   })
 }
