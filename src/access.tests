@@ -1,4 +1,5 @@
-import calls { Seen }
+import calls { Edit, Seen }
+import json
 import server/access_test { Customer }
 import server/request_search
 import server/scenarios { Reply, TestClient, anonymous }
@@ -6,12 +7,13 @@ import server/two_worlds
 import ./account { joined, signed_in }
 import ./certificates { attach_file }
 import ./checking { accept_for }
-import ./courses { handed_in, shown }
+import ./courses { handed_in, shown, taken }
 import ./main { play }
 import ./people { invited, send_invitation }
 import ./records
 import ./requirements { ethics, officer_with_requirements, safety, set_year, usual }
 import ./reset
+import ./subjects { Requirements }
 
 // This fails if a user can see or change what's another's, or use what's only for officers. It
 // finds each export by itself. If the app is meant to share something, list that here.
@@ -36,6 +38,8 @@ test "only an officer can tell what someone's email address is" with scenarios {
       () => admin.post_call(Server.people.invite("Ann", "ann@example.com", :staff)),
       () => admin.post_call(Server.people.invite("Ann", "amy@example.com", :staff)),
     )
+
+    try_unusual_calls(bo, "no-such-course")
   })
 }
 
@@ -51,9 +55,31 @@ test "a colleague can't tell which course someone took, or what it counts for" w
     )
 
     id = olga.send(Server.records.of_year(ann_id, none)).standing.courses[0].course.id
-    expect attach_file(bo, id) fails e and e.kind is :not_found
-    expect attach_file(anonymous(), id) fails e and e.kind is :signed_out
+    try_unusual_calls(bo, id)
   })
+}
+
+test "a colleague can't tell that someone has handed in a course at all" with scenarios {
+  set_time_limit(5m)
+  two_worlds.run(play, worlds => {
+    (_, ann, bo) = (officer_with_requirements(), joined("ann"), joined("bo"))
+    handing_in = Server.courses.hand_in(taken("First aid", 6))
+    reply =
+      worlds.secretly(owner: ann, outsiders: [bo, anonymous()], () => ann.post_call(handing_in))
+    try_unusual_calls(bo, json.decode<Text>(reply.body))
+
+    // Only a course of his own may count as a repeat.
+    expect bo.send(handing_in) succeeds
+  })
+}
+
+// two_worlds can't make these up by itself.
+fn try_unusual_calls(colleague: TestClient, course_id: Str) {
+  saving = Server.requirements.save(2027, Edit.of(usual(), Requirements {}))
+  expect colleague.send(saving) fails e and e.kind is :forbidden
+  expect anonymous().send(saving) fails e and e.kind is :signed_out
+  expect attach_file(colleague, course_id) fails e and e.kind is :not_found
+  expect attach_file(anonymous(), course_id) fails e and e.kind is :signed_out
 }
 
 fn accepted_course(
