@@ -1,0 +1,218 @@
+// Runs drawn actions on the server and on a plain list, and compares every query's figures. The
+// model is written from the brief, and calls none of the code that it checks.
+import calls { Seen }
+import server/scenarios { TestClient, kill, start }
+import ./checking { accept_for }
+import ./course { Details, Status }
+import ./courses { change_to, shown, taken }
+import ./main { play }
+import ./people { invited }
+import ./preview
+import ./records
+import ./requirements { ethics, safety, set_year, technical, usual }
+import ./standing { Totals }
+import ./team
+
+type ZeroOrOne = Int where 0 <= it <= 1
+type Few = Int where 0 <= it <= 5
+type TwoYears = Int where 2026 <= it <= 2027
+
+// A group of the three subjects has a bit for each.
+type Group = Int where 1 <= it <= 7
+
+// There are only a few of these, so that repeats are common.
+data Typed { title: ZeroOrOne, year: TwoYears, day: ZeroOrOne, extra_hours: Few }
+
+type Action =
+  | hand_in(owner: ZeroOrOne, typed: Typed, ticks: Group?)
+  | change(pick: u8, typed: Typed)
+  | accept(pick: u8, ticks: Group)
+  | turn_down(pick: u8)
+  | withdraw(pick: u8)
+  | set_needs(year: TwoYears, needs: [Few; 3])
+  | crash
+
+type Actions = List<Action> where 4 <= it.size <= 16
+
+data Member { client: TestClient, id: Text }
+data Entry { id: Text, owner: Int, details: Details, status: Status }
+
+data Model {
+  officer: TestClient,
+  staff: List<Member>,
+  needs: Map<Int, [Few; 3]> = Map(),
+  entries: List<Entry> = [],
+}
+
+const subject_ids = [safety, ethics, technical]
+
+fn members_of(group: Int) -> List<Int> { [0, 1, 2].filter(s => ((group >> s) & 1) == 1) }
+
+fn Typed.details(self) -> Details {
+  taken("Course {@title}", 1 + @extra_hours, on: "{@year}-01-1{@day}")
+}
+
+fn Entry.may_count_toward(self, s: Int) -> Bool {
+  @status is :accepted(ticks) and ticks.has(subject_ids[s])
+}
+
+fn Model.record(self, owner: Int, year: Int) -> List<Entry> {
+  @entries.filter(it => it.owner == owner and it.details.finished.year == year)
+}
+
+// By Hall's theorem, what's missing is the worst shortfall of any group of subjects. So this
+// needn't place any hours.
+fn Model.totals(self, owner: Int, year: Int) -> Totals {
+  (record, needs) = (@record(owner, year), @needs.get(year) else panic("both years are set"))
+  var missing = 0
+  for group in 1..=7 {
+    usable = record.filter(it => members_of(group).any(s => it.may_count_toward(s)))
+    missing = max(missing, members_of(group).sum(s => needs[s]) - hours_of(usable))
+  }
+
+  counted = needs.sum() - missing
+  Totals {
+    required: needs.sum(),
+    counted,
+    missing,
+    spare: hours_of(record.filter(it => it.status is :accepted(_))) - counted,
+    waiting: hours_of(record.filter(it => it.status is :waiting)),
+  }
+}
+
+fn hours_of(entries: [Entry]) -> Int { entries.sum(it => it.details.hours) }
+
+// ## Taking a step in both
+
+fn Model.act(edit self, action: Action) {
+  count = @entries.size
+  match action {
+    :hand_in(owner, typed, ticks) => {
+      @hand_in(owner, typed.details())
+      if ticks is some(group) and @entries.size > count { @accept(count, group) }
+    }
+    :set_needs(year, needs) => @set_needs(year, needs)
+    :crash => {
+      kill()
+      start([])
+    }
+    _ if count == 0 => {}
+    :change(pick, typed) => @change(pick % count, typed.details())
+    :accept(pick, group) => @accept(pick % count, group)
+    :turn_down(pick) => {
+      seen = Seen.of(shown(@officer, @entries[pick % count].id))
+      @officer.send(Server.checking.turn_down(seen, "No"))
+      @entries[pick % count].status = :returned("No")
+    }
+    :withdraw(pick) => {
+      entry = @entries.remove(pick % count)
+      owner = @staff[entry.owner].client
+      owner.send(Server.courses.withdraw(Seen.of(shown(owner, entry.id))))
+    }
+  }
+}
+
+fn Model.set_needs(edit self, year: Int, needs: [Few; 3]) {
+  var wanted = usual()
+  for s, hours in needs { wanted.subjects[s].hours = hours }
+  set_year(@officer, year, wanted)
+  @needs[year] = needs
+}
+
+fn Model.is_repeat(self, id: Str, owner: Int, details: Details) -> Bool {
+  @entries.any(
+    it => it.id != id
+      and it.owner == owner
+      and it.details.title == details.title
+      and it.details.finished == details.finished
+  )
+}
+
+fn Model.hand_in(edit self, owner: Int, details: Details) {
+  handing_in = Server.courses.hand_in(details)
+  if @is_repeat("", owner, details) {
+    expect @staff[owner].client.send(handing_in) fails e and e.message.contains("already handed in")
+    return
+  }
+
+  @entries.push(Entry {
+    id: @staff[owner].client.send(handing_in),
+    owner,
+    details,
+    status: :waiting,
+  })
+}
+
+fn Model.change(edit self, at: Int, details: Details) {
+  was = copy @entries[at]
+  if @is_repeat(was.id, was.owner, details) {
+    expect change_to(@staff[was.owner].client, was.id, details) fails e
+      and e.message.contains("already handed in")
+    return
+  }
+
+  change_to(@staff[was.owner].client, was.id, details)
+  if details != was.details or was.status is :returned(_) {
+    @entries[at] = Entry { ..was, details, status: :waiting }
+  }
+}
+
+// The preview has to foretell just what accepting then does.
+fn Model.accept(edit self, at: Int, group: Group) {
+  Entry { id, owner, details, .. } = copy @entries[at]
+  (year, ticks) = (details.finished.year, members_of(group).map(s => subject_ids[s]))
+  effect = @officer.send(Server.preview.of_accepting(id, ticks))
+  expect effect.missing_before == @totals(owner, year).missing
+  before = Map.of(@record(owner, year).filter(it => it.id != id), it => (it.id, @placed(it.id)))
+
+  accept_for(@officer, id, ticks)
+  @entries[at].status = :accepted(ticks)
+  expect effect.missing_after == @totals(owner, year).missing and effect.placed == @placed(id)
+  moves = before.map((other, hours) => (other, hours, @placed(other))).filter(it => it.1 != it.2)
+  expect effect.moves.map(it => (it.id, it.before, it.after)).sorted() == moves.sorted()
+}
+
+fn Model.placed(self, id: Str) -> List<Int> { @officer.send(Server.courses.one(id)).placed }
+
+// ## Comparing them
+
+fn Model.compare(self) {
+  waiting = @entries.filter(it => it.status is :waiting).map(it => it.id)
+  expect @officer.send(Server.checking.queue()).map(it => it.id).sorted() == waiting.sorted()
+  expect @officer.send(Server.checking.queue_size()) == waiting.size
+  for owner, member in @staff {
+    returned = @entries.filter(it => it.owner == owner and it.status is :returned(_))
+    expect member.client.send(Server.records.returned()).map(it => it.id).sorted()
+      == returned.map(it => it.id).sorted()
+    for year in 2026..=2027 { @compare_record(owner, year) }
+  }
+}
+
+fn Model.compare_record(self, owner: Int, year: Int) {
+  found = @staff[owner].client.send(Server.records.of_year(none, year)).standing
+  expected = @record(owner, year).sorted_by(it => "{it.details.finished} {it.details.title}")
+  expect found.courses.map(it => (it.course.id, it.course.details, it.course.status))
+    == expected.map(it => (it.id, it.details, it.status))
+  expect found.totals == @totals(owner, year)
+
+  // Each course's own page and the team's overview agree with the record.
+  for line in found.courses { expect @placed(line.course.id) == line.placed }
+  everyone = @officer.send(Server.team.of_year(year)).people
+  row = everyone.first_where(it => it.id == @staff[owner].id) else panic("they aren't listed")
+  expect row.totals == found.totals and row.is_complete == (found.totals.missing == 0)
+  expect row.filled == [0, 1, 2].map(s => found.courses.sum(line => line.placed[s]))
+}
+
+test "every query agrees with a plain list of courses" (needs: [Few; 3], actions: Actions)
+    with scenarios {
+  play(() => {
+    staff = [invited("ann"), invited("bo")].map(((client, id)) => Member { client, id })
+    var model = Model { officer: invited("olga", :officer).0, staff }
+    model.set_needs(2026, [3, 2, 4])
+    model.set_needs(2027, needs)
+    for action in actions {
+      model.act(action)
+      model.compare()
+    }
+  })
+}
