@@ -39,7 +39,7 @@ test "only an officer can tell what someone's email address is" with scenarios {
       () => admin.post_call(Server.people.invite("Ann", "amy@example.com", :staff)),
     )
 
-    try_unusual_calls(bo, "no-such-course")
+    try_other_calls(bo, "no-such-course")
   })
 }
 
@@ -55,7 +55,7 @@ test "a colleague can't tell which course someone took, or what it counts for" w
     )
 
     id = olga.send(Server.records.of_year(ann_id, none)).standing.courses[0].course.id
-    try_unusual_calls(bo, id)
+    try_other_calls(bo, id)
   })
 }
 
@@ -66,15 +66,16 @@ test "a colleague can't tell that someone has handed in a course at all" with sc
     handing_in = Server.courses.hand_in(taken("First aid", 6))
     reply =
       worlds.secretly(owner: ann, outsiders: [bo, anonymous()], () => ann.post_call(handing_in))
-    try_unusual_calls(bo, json.decode<Text>(reply.body))
+    try_other_calls(bo, json.decode<Text>(reply.body))
 
     // Only a course of his own may count as a repeat.
     expect bo.send(handing_in) succeeds
   })
 }
 
-// two_worlds can't make these up by itself.
-fn try_unusual_calls(colleague: TestClient, course_id: Str) {
+// two_worlds doesn't make these up by itself, and doesn't say that it misses the first.
+fn try_other_calls(colleague: TestClient, course_id: Str) {
+  expect colleague.send(Server.records.of_year(none, none)) succeeds
   saving = Server.requirements.save(2027, Edit.of(usual(), Requirements {}))
   expect colleague.send(saving) fails e and e.kind is :forbidden
   expect anonymous().send(saving) fails e and e.kind is :signed_out
