@@ -33,6 +33,7 @@ pub fn allocate(problem: Problem) -> Allocation {
   var allocation = Allocation.empty(problem)
   var dead_ends = List.filled(problem.needs.size, false)
   for course in 0..problem.courses.size {
+    // The courses so far can't be placed any better.
     invariant is_best_so_far(problem, allocation, dead_ends, course)
 
     allocation.add_course(problem, course, edit dead_ends)
@@ -66,7 +67,6 @@ fn Allocation.add_course(edit self, problem: Problem, course: Int, edit dead_end
 
   for hour in 0..problem.courses[course].hours {
     invariant is_sound(problem, self) and is_bottleneck(problem, self, dead_ends)
-    invariant dead_ends == old dead_ends
     invariant every other in 0..problem.courses.size {
       @placed[other].sum() == if other == course { hour } else { (old @placed)[other].sum() }
     }
@@ -106,8 +106,13 @@ fn Allocation.make_room(edit self, problem: Problem, course: Int, edit tried: Li
   }
 
   for subject in 0..problem.needs.size {
+    // Nothing has moved yet.
     invariant identical(self, old self) and has_grown(old tried, tried) and are_full(self, tried)
+
+    // What has been tried is a dead end.
     invariant new_ones_are_stuck(problem, self, old tried, tried)
+
+    // None of the course's subjects has been skipped.
     invariant every earlier in 0..subject {
       if problem.allows(course, earlier) { tried[earlier] }
     }

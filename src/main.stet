@@ -28,7 +28,9 @@ claim never uses private_rows.read_as except [
 // A mutation that's added later can't decide on a course by its id alone either.
 claim before courses.save(_, _, saving, _) {
   saving.course.status is :waiting
-    or (any courses.find_as_seen(_, _, _, _) returned seen { seen.id == saving.id and seen.course.revision == saving.course.revision })
+    or (any courses.find_as_seen(_, _, _, _) returned seen {
+      seen.id == saving.id and seen.course.revision == saving.course.revision
+    })
 }
 
 fn main() {

@@ -90,11 +90,14 @@ pub fn Standing.new(subjects: [Subject], unsorted: [ShownCourse]) -> Standing {
   claim never panics except ["deep recursion"]
   claim terminates
 
-  // Nobody has two courses with the same date and title, so their order of arrival is lost here.
+  // Nobody has two courses with the same date and title (repeats.stet), so their order of arrival
+  // is lost here.
   courses = unsorted.sorted_by(it => (it.details.finished, it.details.title[..]))
   found = place_hours(subjects, courses)
   proof fills_each_subject(subjects, found.placed, found.missing)
   proof uses_accepted_hours(subjects, courses, found.placed)
+
+  // No sum below can overflow.
   prove every row in found.placed {
     every hours in row { 0 <= hours <= 500 }
   }
@@ -167,14 +170,6 @@ pub proof fn more_courses_never_hurt(
 
   was = Standing(subjects, before)
   now = Standing(subjects, after)
-  prove every course in was.listed() {
-    if course.status is :accepted(_) {
-      was.listed().count_of(course) <= now.listed().count_of(course)
-    }
-  } by {
-    permutation_count_of(was.listed(), before, course)
-    permutation_count_of(now.listed(), after, course)
-  }
 
   carries_every_hour(subjects, was.listed(), was.placing(), now.listed())
   is_no_worse_than(subjects, after, carried(subjects, was.listed(), was.placing(), now.listed()))

@@ -60,8 +60,6 @@ proof fn fills_each_subject(subjects: [Subject], placed: [List<Int>], missing: [
 proof fn uses_accepted_hours(subjects: [Subject], courses: [ShownCourse], placed: [List<Int>]) {
   require is_allowed(subjects, courses, placed)
   claim 0 <= allocation.hours_filled(placed) <= courses.sum(accepted_hours)
-
-  prove every c, row in placed { 0 <= row.sum() <= accepted_hours(courses[c]) }
 }
 
 proof fn sums_by_status(courses: [ShownCourse]) {
@@ -88,10 +86,6 @@ proof fn sorts_alike(one: [ShownCourse], other: [ShownCourse], a: [ShownCourse],
   require is_permutation(b, other) and is_oldest_first(b)
   claim identical(a.map(substance), b.map(substance))
 
-  permutation_map(a, one, substance)
-  permutation_map(b, other, substance)
-  permutation_transitive(b.map(substance), other.map(substance), one.map(substance))
-  permutation_transitive(b.map(substance), one.map(substance), a.map(substance))
   permutation_distinct(a, one, it => (it.details.finished, it.details.title))
   permutation_sorted(b.map(substance), a.map(substance), (x, y) => is_older(x.0, y.0))
 }
@@ -101,8 +95,6 @@ proof fn poses_the_same_problem(subjects: [Subject], a: [ShownCourse], b: [Shown
   claim identical(as_problem(subjects, a), as_problem(subjects, b))
   claim a.sum(accepted_hours) == b.sum(accepted_hours)
   claim a.sum(waiting_hours) == b.sum(waiting_hours)
-
-  prove every c in 0..a.size { identical(a.map(substance)[c], b.map(substance)[c]) }
 }
 
 // ## Why more courses never hurt
