@@ -7,6 +7,7 @@ The brief is silent on these. Each says what the app does today.
 - **Which year does a course count in?** The calendar year in which it was finished. Spare hours don't carry over, and a past year never closes.
 - **Does everyone need the same hours?** Yes, including officers, admins and people who joined during the year.
 - **If there aren't enough hours for every subject, which goes short?** Older courses are placed first, each in the first of its subjects that has room, in the officer's order. That never costs an hour.
+- **Should renaming a subject stop an officer who is just ticking it?** No. Only the course is compared with what was on their screen, and the tick follows the subject to its new name, as earlier ticks do.
 - **Who may join?** Anyone who can reach the server and confirm an email address. To allow only invitations, see share/joining.stet.
 
 ## Rules that must always hold
@@ -23,6 +24,8 @@ Placing hours:
 - No other way of placing my hours would leave fewer missing.
 - My allocation is the same whatever order my courses were handed in or accepted in.
 - Having one more course accepted never leaves me with more hours missing.
+- Nobody has two courses with the same title and date, whatever the title's capitals or the spaces around it.
+- No two of a year's subjects have the same id or name.
 
 Checking courses:
 - Only an officer sets the requirements.
@@ -33,9 +36,9 @@ Checking courses:
 
 ## Other rules that a user would notice
 - A course has 1 to 500 hours, and was finished between 2000 and today. "Today" is the latest date anywhere on Earth.
-- A year has up to 12 subjects with different names, and each requires 0 to 500 hours.
+- A year has up to 12 subjects, and each requires 0 to 500 hours.
 - An accepted course has at least one subject, and a returned one has a reason.
-- Nobody can have two courses with the same title and date, or more than 500 in a year.
+- Nobody can have more than 500 courses in a year.
 - Saving an accepted course unchanged leaves it accepted. Saving a returned one, changed or not, hands it in again.
 - An officer can change a decision at any time, and its owner can withdraw a course at any time.
 - A subject can't be removed while a course is accepted for it. Renaming it keeps its ticks.

@@ -12,29 +12,45 @@ Open http://127.0.0.1:8081, sign in with those details, set this year's Requirem
     stet prove --thorough && stet test --thorough --scripts    # needs Node 22.15, Chromium and Python 3
 
 ## What's proved, and what's only tested
-Proved for any list of courses and subjects (src/allocation.stet and `place_hours` in src/standing.stet):
-- Each whole hour counts at most once, only if its course is accepted, and only toward a ticked subject. No subject gets more than it requires.
-- No other way of placing the hours fills more of them, and what each subject is missing is what's left.
-- The search for that placing always ends.
+The proofs are about the server. They trust Stet's store and sign-in, and stop before the page.
 
-Proved for every mutation, and checked again on every save (src/state.stet):
-- Only an officer sets the requirements.
+Proved of the figures for any list of courses and subjects (src/standing.stet and src/allocation.stet):
+- Each course is listed once, oldest first. Each of its whole hours counts at most once, only if it's accepted, and only toward a ticked subject. No subject gets more than it requires.
+- No other way of placing the hours leaves fewer missing.
+- What each subject is missing is what that placing leaves. The required, counted, missing, spare and waiting totals agree with it and with the courses.
+- Each hour lands in the same place whatever order the courses came in, as long as no two have the same title and date.
+- Having more courses accepted never leaves more hours missing.
+- Working that out always ends, and can't crash unless it runs out of stack.
+
+Proved for every mutation, and checked again on every save (src/state.stet and src/repeats.stet):
+- Only an officer sets the requirements, or someone else's name.
 - Only an officer accepts or returns a course or sets its subjects, and never on their own course.
 - Only its owner hands in, edits or withdraws a course.
 - A course that's new, or whose hours, other details or certificate have changed, is waiting to be checked.
+- Each change to a course raises its revision.
 
-It's also proved that `access.open` gives a course to its owner and to officers, and to nobody else. The compiler checks that no export opens a saved course any other way. That doesn't cover the indexes, which have each course's owner, year, status and ticks.
+These are too, and a new build also checks them on the data that it starts with:
+- Nobody has two courses with the same title and date. Titles that differ only in capitals or in the spaces around them are caught by the check, and not by the proof.
+- A year's subjects have different ids and names.
+- An accepted course has at least one tick, and each is for a subject that its year still has.
+
+Proved of single functions (src/checking.stet, src/courses.stet, src/records.stet and src/access.stet):
+- Accepting, returning or withdrawing works just when the person may do it, the course that they send back is the saved one, revision and all, and any ticks are valid. A decision saves just those ticks or that reason, and alters no details and no other course.
+- No mutation can save a decision through `courses.save` without making that comparison (src/main.stet). One that edited the table itself wouldn't be covered.
+- A course that's handed in is saved as it was sent, and replaces none.
+- A record has each of its person's courses for that year once, as it's saved, and no others.
+- A course or a record is given to its owner and to officers, and to nobody else. A stranger gets the same refusal whether or not a course exists. The compiler checks that no export opens a saved course any other way. That doesn't cover the indexes, which have each course's owner, year, status and ticks.
 
 Only tested:
-- Finding a person's courses for the year, and the totals, hints and previews that are worked out from the placing.
-- That each hour lands in the same place whatever order the courses came in, and that one more course never leaves more missing.
-- That the people who may do something succeed in it.
-- Refusing a decision from an out-of-date screen, a repeated course or a date in the future.
-- That a tick is for a subject of the course's year, which is also checked on every save.
-- That replies give nothing else away, accounts, crashes, and everything on the page.
+- That each query uses the right year's requirements, and that a course's page, the team overview, the queue and the preview agree with the record. src/model.tests compares them all with a plain model.
+- The hints about where another course would count, and that older courses go first when there isn't room for all.
+- That handing in, editing, attaching and setting the requirements work for those who may do them.
+- Refusing an edit from an out-of-date form, a date in the future or a 501st course.
+- That replies give nothing else away, accounts and invitations, crashes and races. Each race is tried in only a dozen or so orders.
+- Everything on the page, including that it sends back the course that the officer was looking at.
 
 ## Reading it
-Start with src/state.stet for the data and its rules, src/access.stet for who may do what, and src/allocation.stet for the placing. The screens are in site/src/, and their tests are beside the exports that they call.
+Start with src/state.stet for the data and its rules, src/access.stet for who may do what, and src/standing.stet and src/allocation.stet for the placing. The screens are in site/src/, and their tests are beside the exports that they call.
 
 The page uses Stet's look, data_table, uploads, icons, dialog, menus, toasts and tooltips. It leaves out three parts that might fit:
 - MultiSelect, since a year has few subjects, and an officer should see them all while ticking.
