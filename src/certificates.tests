@@ -10,11 +10,16 @@ with scenarios
 
 const pdf = "%PDF-1.4\nPassed\n%%EOF\n"
 
-pub fn attach_file(sender: TestClient, id: Str, contents: Str = pdf) {
+pub fn attach_file(
+  sender: TestClient,
+  id: Str,
+  contents: [u8] = pdf.bytes,
+  name: Str = "proof.pdf",
+) {
   sender.send(Server.certificates.attach(id, calls.Upload {
-    client_file_name: "proof.pdf",
+    client_file_name: name,
     client_content_type: "application/pdf",
-    bytes: contents.bytes,
+    bytes: contents,
   }))
 }
 
@@ -37,6 +42,21 @@ test "only its owner changes a certificate, and only they and officers can fetch
       == [200, 404, 401]
     ann.send(Server.courses.withdraw(Seen.of(shown(ann, id))))
     expect olga.get("/certificates/{id}").status() == 404
+  })
+}
+
+// The name that a browser saves it under, still percent-encoded.
+fn download_name(viewer: TestClient, id: Str) -> Text {
+  disposition = viewer.get("/certificates/{id}").header("content-disposition")
+  disposition.cut_text("filename*=UTF-8''").1 else panic("it has no name")
+}
+
+test "a script that begins like a PDF doesn't reach the officer as a script" {
+  play(() => {
+    (olga, ann) = (officer_with_requirements(), joined("ann"))
+    id = handed_in(ann, "First aid", 6)
+    attach_file(ann, id, contents: "%PDF-1.4\r\necho Hello\r\n", name: "proof.bat")
+    expect download_name(olga, id) == "proof.bat.pdf"
   })
 }
 
