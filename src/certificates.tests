@@ -1,6 +1,7 @@
+import codec
 import test_tabs { css }
 import server/scenarios { TestClient, anonymous, becomes_true, kill, start }
-import ./account { joined }
+import ./account { joined, signed_in }
 import ./checking { accept_for }
 import ./courses { handed_in, shown }
 import ./main { play }
@@ -57,6 +58,68 @@ test "a script that begins like a PDF doesn't reach the officer as a script" {
     id = handed_in(ann, "First aid", 6)
     attach_file(ann, id, contents: "%PDF-1.4\r\necho Hello\r\n", name: "proof.bat")
     expect download_name(olga, id) == "proof.bat.pdf"
+  })
+}
+
+// Each kind's first bytes in hex, and the endings by which a computer opens a file as that kind.
+table Kind | first_bytes: Str                   | endings: Str {
+  document | "255044462d312e340a"               | "pdf"
+  png      | "89504e470d0a1a0a0000000d49484452" | "png"
+  jpeg     | "ffd8ffe000104a46494600"           | "jpg jpeg"
+  gif      | "47494638396101000100000000"       | "gif"
+  webp     | "524946461a000000574542505650384c" | "webp"
+}
+
+fn Kind.sample(self) -> List<u8> { codec.from_hex(@first_bytes) else panic("that isn't hex") }
+
+const name_parts: [Str] = [
+  "proof",
+  "pdf",
+  ".",
+  " ",
+  ".pdf",
+  ".PDF",
+  ".png",
+  ".jpg",
+  ".jpeg",
+  ".gif",
+  ".webp",
+  ".bat",
+  ".html",
+  ";",
+  "\u{202e}",
+]
+
+type NameParts = List<u8> where 1 <= it.size <= 4
+
+test "whatever a certificate is called, it opens as the kind of file that it was checked to be" (
+  padding: u8,
+  picks: NameParts,
+) {
+  name = "a".repeat(padding) + picks.map(pick => name_parts[pick % name_parts.size]).join("")
+  play(() => {
+    (admin, ann) = (signed_in("admin"), joined("ann"))
+    id = handed_in(ann, "First aid", 6)
+    for kind in Kind.all {
+      attach_file(ann, id, contents: kind.sample(), name: name)
+      ending = download_name(admin, id).cut_last('.').1 else ""
+      expect kind.endings.words().list().has(ending.lower_ascii())
+    }
+  })
+}
+
+test "a certificate whose name fits its kind keeps that name" {
+  play(() => {
+    ann = joined("ann")
+    id = handed_in(ann, "First aid", 6)
+    for (kind, name) in [
+      (Kind.document, "proof.pdf"),
+      (Kind.jpeg, "IMG_1.JPG"),
+      (Kind.jpeg, "scan.2.jpeg"),
+    ] {
+      attach_file(ann, id, contents: kind.sample(), name: name)
+      expect download_name(ann, id) == name
+    }
   })
 }
 
