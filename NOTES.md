@@ -44,5 +44,5 @@ Checking courses:
 - A subject can't be removed while a course is accepted for it. Renaming it keeps its ticks.
 - The team overview includes people who are invited, and leaves out those who are disabled, in every year. Their records and waiting courses stay. Its download has the rows that match the search and the filter.
 - A course keeps the last 50 things that were done to it. Withdrawing it removes those too.
-- A course may have one certificate, a PDF or a picture of up to 10 MB, and a person's may total 500 MB. Officers get the file as it was sent, with any location that a photo holds.
+- A course may have one certificate, a PDF or a picture of up to 10 MB, and a person's may total 500 MB. Officers get the file as it was sent, with any location that a photo holds. If its name doesn't end as its kind should, the download adds that ending.
 - A returned course is pointed out on its owner's record, in every year, until it's handed in again or withdrawn. No mail is sent about it.

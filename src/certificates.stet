@@ -23,7 +23,7 @@ data Attachment { id: Text, file: calls.Upload<10_000_000> }
 Attachment is backend_uploads.Change {
   fn save(self, user: User, edit db: State, edit tx: Tx, file: SavedFile) {
     var found = access.find(db, user, @id, :change)
-    if not (file.is_picture() or file.media_type == "application/pdf") {
+    if endings_of(file.media_type).is_empty() {
       fail calls.invalid("Choose a PDF, or a picture such as a JPEG or a PNG.")
     }
 
@@ -44,6 +44,25 @@ export mutation remove(user: User, edit db: State, edit tx: Tx, seen: Seen<Shown
 pub fn send(caller: http.SignedIn<Text>, edit out: http.Stream, request: Request, id: Str) {
   folder = database.upload_folder()
   backend_uploads.send(request, caller, database.state(), folder, edit out, (db, user) => {
-    access.find(db, user, id, :see).course.certificate else fail calls.not_found()
+    file = access.find(db, user, id, :see).course.certificate else fail calls.not_found()
+    SavedFile { ..file, name: safe_name(file) }
   })
+}
+
+// Only a file's first bytes are checked, but a computer opens it by how its name ends. So under
+// its sender's name, a script that begins like a PDF would be run.
+fn safe_name(file: SavedFile) -> Text {
+  endings = endings_of(file.media_type)
+  if endings.any(ending => file.name.lower_ascii().ends_with(ending)) { return file.name }
+  "{file.name}{endings.first() else panic("no other kind is ever attached")}"
+}
+
+// The kinds of file that a certificate may be.
+table endings_of(media_type: Str) -> List<Text> {
+  "application/pdf" => [".pdf"]
+  "image/png"       => [".png"]
+  "image/jpeg"      => [".jpg", ".jpeg"]
+  "image/gif"       => [".gif"]
+  "image/webp"      => [".webp"]
+  else              => []
 }
