@@ -1,6 +1,6 @@
 import tasks
 import test_tabs { css }
-import server/scenarios { TestClient, becomes_true }
+import server/scenarios { TestClient, becomes_true, wait }
 import ./account { joined, signed_in }
 import ./certificates { attach_file }
 import ./courses { change_to, handed_in, shown, taken }
@@ -217,6 +217,22 @@ test "an officer is stopped once if the certificate is swapped for one with the 
     expect tab.has_text(css("body"), "has changed since") and shown(ann, id).status is :waiting
     tab.click("Accept")
     expect shown(ann, id).status == :accepted([safety])
+  })
+}
+
+test "a tick for Safety isn't saved as one for Law, if it's renamed just then" with test_tabs {
+  play(() => {
+    (olga, ann) = (officer_with_requirements(), joined("ann"))
+    id = handed_in(ann, "First aid", 6)
+    tab = olga.open_tab("/courses/{id}")
+    tab.click("Safety")
+    tab.set_network(:late_request(5s))
+    tab.click("Accept")
+    var renamed = usual()
+    renamed.subjects[0].name = "Law"
+    set_year(signed_in("admin"), 2027, renamed)
+    wait(20s)
+    expect shown(ann, id).status is :waiting and tab.has_text(css("body"), "has changed")
   })
 }
 
