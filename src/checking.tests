@@ -236,6 +236,50 @@ test "a tick for Safety isn't saved as one for Law, if it's renamed just then" w
   })
 }
 
+type Place = Int where 0 <= it <= 2
+type SubjectEdit = rename(Place) | swap_names(Place, Place) | set_hours(Place, u8)
+
+test "however the subjects are edited under an officer, they accept only for names that they've seen" (
+  ticked: Place,
+  change: SubjectEdit,
+  is_after_the_press: Bool,
+) with test_tabs {
+  var edited = usual()
+  match change {
+    :rename(at) => edited.subjects[at].name = "Law"
+    :swap_names(a, b) => {
+      edited.subjects[a].name = usual().subjects[b].name
+      edited.subjects[b].name = usual().subjects[a].name
+    }
+    :set_hours(at, hours) => edited.subjects[at].hours = hours
+  }
+
+  play(() => {
+    (olga, ann) = (officer_with_requirements(), joined("ann"))
+    id = handed_in(ann, "First aid", 6)
+    tab = olga.open_tab("/courses/{id}")
+    tab.click(usual().subjects[ticked].name)
+    if is_after_the_press {
+      tab.set_network(:late_request(5s))
+      tab.click("Accept")
+    }
+
+    set_year(signed_in("admin"), 2027, edited)
+    tab.set_network(:ok)
+    wait(20s)
+    if not is_after_the_press { tab.click("Accept") }
+
+    // New names stop them once, and new hours don't.
+    if edited.subjects.map(it => it.name) != usual().subjects.map(it => it.name) {
+      expect shown(ann, id).status is :waiting and tab.has_text(css("body"), "has changed")
+      expect tab.is_checked(edited.subjects[ticked].name)
+      tab.click("Accept")
+    }
+
+    expect shown(ann, id).status == :accepted([edited.subjects[ticked].id])
+  })
+}
+
 test "staff aren't offered the queue, and are refused it" with test_tabs {
   play(() => {
     tab = joined("ann").open_tab("/")
