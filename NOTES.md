@@ -7,7 +7,6 @@ The brief is silent on these. Each says what the app does today.
 - **Which year does a course count in?** The calendar year in which it was finished. Spare hours don't carry over, and a past year never closes.
 - **Does everyone need the same hours?** Yes, including officers, admins and people who joined during the year.
 - **If there aren't enough hours for every subject, which goes short?** Older courses are placed first, each in the first of its subjects that has room, in the officer's order. That never costs an hour.
-- **Should renaming a subject stop an officer who is just ticking it?** No. Only the course is compared with what was on their screen, and the tick follows the subject to its new name, as earlier ticks do.
 - **Who may join?** Anyone who can reach the server and confirm an email address. To allow only invitations, see share/joining.stet.
 
 ## Rules that must always hold
@@ -32,7 +31,7 @@ Checking courses:
 - Only an officer accepts or returns a course, or decides its subjects, and never for a course of their own.
 - Only I can hand in, change or withdraw my course.
 - Changing a course's hours, or anything else that the officer saw, sends it back for checking.
-- An officer never accepts something other than what was on their screen.
+- An officer never accepts something other than what was on their screen. A change to the course, or to the list of its year's subjects or their names, stops their next press.
 
 ## Other rules that a user would notice
 - A course has 1 to 500 hours, and was finished between 2000 and today. "Today" is the latest date anywhere on Earth.

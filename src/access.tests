@@ -6,7 +6,7 @@ import server/scenarios { Reply, TestClient, anonymous }
 import server/two_worlds
 import ./account { joined, signed_in }
 import ./certificates { attach_file }
-import ./checking { accept_for }
+import ./checking { accept_for, on_screen }
 import ./courses { handed_in, shown, taken }
 import ./main { play }
 import ./people { invited, send_invitation }
@@ -91,7 +91,7 @@ fn accepted_course(
   subject: Int,
 ) -> Reply {
   id = handed_in(owner, title, hours)
-  officer.post_call(Server.checking.accept(Seen.of(shown(officer, id)), [subject]))
+  officer.post_call(Server.checking.accept(on_screen(officer, id), [subject]))
 }
 
 // List what a lower role may use after `except`, so that a route that's added later is refused too.
@@ -109,10 +109,13 @@ fn set_up_users(name: Str) -> Customer {
     (invited("clerk-{name}", :officer), invited("left-{name}", :officer))
   attach_file(user, handed_in(user, "First aid for {name}", 6), contents: "%PDF-1.4\n{name}")
   set_year(admin, 2027, usual())
-  accept_for(admin, handed_in(user, "Fire drill for {name}", 2), [safety])
-  yoga = shown(admin, handed_in(user, "Yoga for {name}", 1))
-  admin.send(Server.checking.turn_down(Seen.of(yoga), "Not for {name}"))
-  user.send(Server.courses.withdraw(Seen.of(shown(user, handed_in(user, "A mistake", 1)))))
+  accept_for(admin, handed_in(user, "Fire drill for {name}", 2), [safety, ethics])
+  yoga = on_screen(admin, handed_in(user, "Yoga for {name}", 1))
+  admin.send(Server.checking.turn_down(yoga, "Not for {name}"))
+  mistake = handed_in(user, "A mistake", 1)
+  attach_file(user, mistake)
+  user.send(Server.certificates.remove(Seen.of(shown(user, mistake))))
+  user.send(Server.courses.withdraw(Seen.of(shown(user, mistake))))
 
   // This invitation stays open, so that a search has one to withdraw, and a code that still works.
   (new_id, code) = send_invitation(admin, "new-{name}", :officer)

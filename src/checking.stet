@@ -34,27 +34,62 @@ export query queue_size(_officer: Staff, db: State) -> Int {
   db.courses.count_by(it => it.waiting, true)
 }
 
+// All that a decision rests on: the course, and the id and name of each subject that could be
+// ticked. A subject's hours are left out, since they don't change what a tick means.
+pub data Checklist { course: ShownCourse, labels: List<Label> }
+pub data Label { id: Int, name: Text }
+
+pub fn Checklist.new(db: State, found: Found) -> Checklist {
+  subjects = db.required_in(found.course.year()).subjects
+  Checklist {
+    course: ShownCourse(found),
+    labels: subjects.map(it => Label { id: it.id, name: it.name }),
+  }
+}
+
+spec fn may_decide_on(db: State, user: User, seen: Checklist) -> Bool {
+  subjects = db.required_in(seen.course.details.finished.year).subjects
+  courses.may_as_seen(db, user, seen.course, :decide)
+    and seen.labels.size == subjects.size
+    and every s, label in seen.labels {
+      label.id == subjects[s].id and label.name == subjects[s].name
+    }
+}
+
+pub fn find_to_decide(db: State, user: User, seen: Seen<Checklist>) -> Found {
+  claim succeeds == may_decide_on(db, user, seen.value)
+  claim if succeeds {
+    result.id == seen.value.course.id
+      and db.owner_of(result.id) == result.owner
+      and db.course(result.id) == result.course
+  }
+
+  found = access.find(db, user, seen.value.course.id, :decide)
+  seen.check_unchanged(Checklist(db, found))
+  found
+}
+
 // This also changes the subjects of a course that's already accepted.
 export mutation accept(
   user: User,
   edit db: State,
   edit tx: Tx,
-  seen: Seen<ShownCourse>,
+  seen: Seen<Checklist>,
   ticks: List<Int>,
 ) {
   // It's refused unless the screen was up to date, and works whenever the ticks are valid too.
   claim succeeds
-    == (courses.may_as_seen(old db, user, seen.value, :decide)
-      and are_valid_ticks(old db, seen.value, ticks))
+    == (may_decide_on(old db, user, seen.value)
+      and are_valid_ticks(old db, seen.value.course, ticks))
 
   // What's accepted is what was on the screen, for just the subjects that were ticked.
   claim if succeeds {
-    only_decides(old db, db, seen.value)
-      and db.course(seen.value.id)?.status is some(:accepted(saved_ticks))
+    only_decides(old db, db, seen.value.course)
+      and db.course(seen.value.course.id)?.status is some(:accepted(saved_ticks))
       and every id: Int { saved_ticks.has(id) == ticks.has(id) }
   }
 
-  var found = courses.find_as_seen(db, user, seen, :decide)
+  var found = find_to_decide(db, user, seen)
   required = db.required_in(found.course.year())
   if ticks.is_empty() { fail calls.invalid("Tick at least one subject.") }
   if not ticks.all(id => required.ids().has(id)) {
@@ -70,15 +105,16 @@ export mutation turn_down(
   user: User,
   edit db: State,
   edit tx: Tx,
-  seen: Seen<ShownCourse>,
+  seen: Seen<Checklist>,
   reason: Reason,
 ) {
-  claim succeeds == courses.may_as_seen(old db, user, seen.value, :decide)
+  claim succeeds == may_decide_on(old db, user, seen.value)
   claim if succeeds {
-    only_decides(old db, db, seen.value) and db.course(seen.value.id)?.status == :returned(reason)
+    only_decides(old db, db, seen.value.course)
+      and db.course(seen.value.course.id)?.status == :returned(reason)
   }
 
-  var found = courses.find_as_seen(db, user, seen, :decide)
+  var found = find_to_decide(db, user, seen)
   found.course.status = :returned(reason)
   courses.save(edit db, tx, found, :returned(reason))
 }

@@ -9,8 +9,12 @@ import ./requirements { ethics, officer_with_requirements, safety, set_year, usu
 
 with scenarios
 
+pub fn on_screen(viewer: TestClient, id: Str) -> Seen<Checklist> {
+  Seen.of(viewer.send(Server.courses.one(id)).checklist)
+}
+
 pub fn accept_for(officer: TestClient, id: Str, take ticks: List<Int>) {
-  officer.send(Server.checking.accept(Seen.of(shown(officer, id)), ticks))
+  officer.send(Server.checking.accept(on_screen(officer, id), ticks))
 }
 
 test "only an officer decides, and not on their own course" {
@@ -18,7 +22,7 @@ test "only an officer decides, and not on their own course" {
     (olga, ann) = (officer_with_requirements(), joined("ann"))
     for owner in [copy olga, ann] {
       id = handed_in(owner, "First aid", 6)
-      seen = Seen.of(shown(owner, id))
+      seen = on_screen(owner, id)
       expect not owner.send(Server.courses.one(id)).may_decide
       expect owner.send(Server.checking.accept(seen, [safety])) fails e and e.kind is :forbidden
       expect owner.send(Server.checking.turn_down(seen, "No")) fails e and e.kind is :forbidden
@@ -61,7 +65,7 @@ test "a returned course can be handed in again as it is" {
   play(() => {
     (olga, ann) = (officer_with_requirements(), joined("ann"))
     id = handed_in(ann, "First aid", 6)
-    olga.send(Server.checking.turn_down(Seen.of(shown(olga, id)), "Was it really 6?"))
+    olga.send(Server.checking.turn_down(on_screen(olga, id), "Was it really 6?"))
     expect shown(ann, id).status == :returned("Was it really 6?")
     change_to(ann, id, taken("First aid", 6))
     expect shown(ann, id).status is :waiting
@@ -72,7 +76,7 @@ test "a course that has changed since the officer saw it isn't accepted, even if
   play(() => {
     (olga, ann) = (officer_with_requirements(), joined("ann"))
     id = handed_in(ann, "First aid", 6)
-    accepting = Server.checking.accept(Seen.of(shown(olga, id)), [safety])
+    accepting = Server.checking.accept(on_screen(olga, id), [safety])
     for hours in [60, 6] {
       change_to(ann, id, taken("First aid", hours))
       expect olga.send(accepting) fails e and e.code == "changed_elsewhere"
@@ -85,11 +89,11 @@ test "nothing is decided from a screen that's behind, whatever it missed" {
     (olga, ann) = (officer_with_requirements(), joined("ann"))
     id = handed_in(ann, "First aid", 6)
     attach_file(ann, id)
-    seen = Seen.of(shown(olga, id))
+    seen = on_screen(olga, id)
     match each(Missed.all) {
       :new_note => change_to(ann, id, Details { ..taken("First aid", 6), note: "I left early." })
       :new_certificate => attach_file(ann, id, contents: "%PDF-1.4\nFailed")
-      :no_certificate => ann.send(Server.certificates.remove(seen))
+      :no_certificate => ann.send(Server.certificates.remove(Seen.of(seen.value.course)))
       :decision => accept_for(signed_in("admin"), id, [ethics])
     }
 
@@ -108,13 +112,16 @@ test "when two officers and the owner act at once, unchecked hours are never acc
   play(() => {
     (olga, admin, ann) = (officer_with_requirements(), signed_in("admin"), joined("ann"))
     id = handed_in(ann, "First aid", 6)
-    seen = shown(olga, id)
+    seen = on_screen(olga, id)
     simulate(only: [], () => {
       replies = tasks.map_index(3, i => match i {
-        0 => olga.post_call(Server.checking.accept(Seen.of(seen), [safety]))
-        1 => admin.post_call(Server.checking.accept(Seen.of(seen), [ethics]))
+        0 => olga.post_call(Server.checking.accept(seen, [safety]))
+        1 => admin.post_call(Server.checking.accept(seen, [ethics]))
         else => ann.post_call(
-          Server.courses.change(id, calls.Edit.of(seen.details, taken("First aid", 60)))
+          Server.courses.change(
+            id,
+            calls.Edit.of(seen.value.course.details, taken("First aid", 60)),
+          )
         )
       })
 

@@ -6,6 +6,7 @@ import server/backend { Tx, User }
 import server/private_rows { Private }
 import ./access { Found }
 import ./account
+import ./checking { Checklist }
 import ./course { Act, Course, Details, Event, Status }
 import ./records
 import ./standing { Standing }
@@ -68,6 +69,7 @@ pub data CoursePage {
   history: List<Event>,
   may_change: Bool,
   may_decide: Bool,
+  checklist: Checklist,
 }
 
 export query one(user: User, db: State, id: Text) -> CoursePage {
@@ -83,6 +85,7 @@ export query one(user: User, db: State, id: Text) -> CoursePage {
     history: found.course.history,
     may_change: access.refusal(user, found.owner, :change) is none,
     may_decide: access.refusal(user, found.owner, :decide) is none,
+    checklist: Checklist(db, found),
   }
 }
 

@@ -2,7 +2,7 @@ import tasks
 import test_tabs { BrowserTab, css }
 import server/scenarios { TestClient, anonymous, kill, start, wait }
 import ./account { joined, signed_in }
-import ./checking { accept_for }
+import ./checking { accept_for, on_screen }
 import ./main { play }
 import ./requirements { officer_with_requirements, safety, technical }
 
@@ -180,7 +180,7 @@ test "a course's history says who did what, newest first" with test_tabs {
     id = handed_in(ann, "First aid", 6)
     accept_for(olga, id, [technical, safety])
     change_to(ann, id, taken("First aid", 9))
-    olga.send(Server.checking.turn_down(Seen.of(shown(olga, id)), "Which course?"))
+    olga.send(Server.checking.turn_down(on_screen(olga, id), "Which course?"))
     wait(24h)
     change_to(ann, id, taken("First aid at sea", 9))
     tab = ann.open_tab("/courses/{id}")

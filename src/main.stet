@@ -13,6 +13,7 @@ import server/http
 import server/private_rows
 import server/saved_state
 import ./access
+import ./checking
 import ./courses
 import ./people
 import ./routes
@@ -28,7 +29,7 @@ claim never uses private_rows.read_as except [
 // A mutation that's added later can't decide on a course by its id alone either.
 claim before courses.save(_, _, saving, _) {
   saving.course.status is :waiting
-    or (any courses.find_as_seen(_, _, _, _) returned seen {
+    or (any checking.find_to_decide(_, _, _) returned seen {
       seen.id == saving.id and seen.course.revision == saving.course.revision
     })
 }

@@ -2,7 +2,7 @@
 // model is written from the brief, and calls none of the code that it checks.
 import calls { Seen }
 import server/scenarios { TestClient, kill, start }
-import ./checking { accept_for }
+import ./checking { accept_for, on_screen }
 import ./course { Details, Status }
 import ./courses { change_to, shown, taken }
 import ./main { play }
@@ -100,7 +100,7 @@ fn Model.act(edit self, action: Action) {
     :change(pick, typed) => @change(pick % count, typed.details())
     :accept(pick, group) => @accept(pick % count, group)
     :turn_down(pick) => {
-      seen = Seen.of(shown(@officer, @entries[pick % count].id))
+      seen = on_screen(@officer, @entries[pick % count].id)
       @officer.send(Server.checking.turn_down(seen, "No"))
       @entries[pick % count].status = :returned("No")
     }

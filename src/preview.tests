@@ -49,6 +49,8 @@ test "a tick goes with its subject, if that's removed while the course is open" 
     set_year(olga, 2027, fewer)
     expect becomes_true(15s, () => tab.is_visible("ann would have no hours missing."))
     tab.click("Accept")
+    expect tab.has_text(css("body"), "has changed since") and shown(olga, id).status is :waiting
+    tab.click("Accept")
     expect shown(olga, id).status == :accepted([ethics])
   })
 }

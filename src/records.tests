@@ -1,8 +1,7 @@
-import calls { Seen }
 import test_tabs { css }
 import server/scenarios { TestClient, becomes_true, kill, start, wait }
 import ./account { joined }
-import ./checking { accept_for }
+import ./checking { accept_for, on_screen }
 import ./courses { handed_in, shown }
 import ./main { play }
 import ./people { invited }
@@ -33,7 +32,7 @@ pub fn fill_record(officer: TestClient, owner: TestClient) {
   accept_for(officer, handed_in(owner, "Bribery", 6, on: "2027-02-03"), [ethics])
   _ = handed_in(owner, "Welding", 7, on: "2027-02-10")
   yoga = handed_in(owner, "Yoga", 1, on: "2027-02-20")
-  officer.send(Server.checking.turn_down(Seen.of(shown(officer, yoga)), "That isn't training."))
+  officer.send(Server.checking.turn_down(on_screen(officer, yoga), "That isn't training."))
 }
 
 test "a record shows each figure, subject and course, after a restart too" with test_tabs {

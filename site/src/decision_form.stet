@@ -10,7 +10,7 @@ import ../../src/subjects { Subject }
 import ./decision_preview { DecisionPreview }
 
 pub view DecisionForm(page: CoursePage) {
-  live decision = calls.deciding_on(page.course)
+  live decision = calls.deciding_on(page.checklist)
   live year = page.course.details.finished.year
   live saved: List<Int> = if page.course.status is :accepted(subjects) { subjects } else { [] }
   var ticks = @saved
