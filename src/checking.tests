@@ -5,7 +5,7 @@ import ./account { joined, signed_in }
 import ./certificates { attach_file }
 import ./courses { change_to, handed_in, shown, taken }
 import ./main { play }
-import ./requirements { ethics, officer_with_requirements, safety, set_year, usual }
+import ./requirements { ethics, officer_with_requirements, safety, set_year, technical, usual }
 
 with scenarios
 
@@ -284,6 +284,22 @@ test "however the subjects are edited under an officer, they accept only for nam
     }
 
     expect shown(ann, id).status == :accepted([edited.subjects[ticked].id])
+  })
+}
+
+test "an officer who adds a tick doesn't undo another officer's correction" with test_tabs {
+  play(() => {
+    (olga, ann) = (officer_with_requirements(), joined("ann"))
+    id = handed_in(ann, "First aid", 6)
+    accept_for(olga, id, [safety])
+    tab = olga.open_tab("/courses/{id}")
+    accept_for(signed_in("admin"), id, [ethics])
+    wait(15s)
+    tab.click("Technical")
+    tab.click("Save subjects")
+    expect tab.has_text(css("body"), "has changed since")
+    tab.click("Save subjects")
+    expect shown(ann, id).status == :accepted([ethics, technical])
   })
 }
 
