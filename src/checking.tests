@@ -303,6 +303,33 @@ test "an officer who adds a tick doesn't undo another officer's correction" with
   })
 }
 
+type Elsewhere = accept(Place, Place) | turn_down | add_an_hour | attach
+type Doings = List<Elsewhere> where 2 <= it.size <= 4
+
+test "whatever others do to a course, an officer's open screen is the same as a new one" (
+  doings: Doings,
+) with test_tabs {
+  play(() => {
+    (olga, admin, ann) = (officer_with_requirements(), signed_in("admin"), joined("ann"))
+    (id, listed) = (handed_in(ann, "First aid", 6), usual().subjects)
+    (open, fresh) = (olga.open_tab("/courses/{id}"), olga.open_tab("/courses/{id}"))
+    for step, doing in doings {
+      match doing {
+        :accept(a, b) => accept_for(admin, id, [listed[a].id, listed[b].id])
+        :turn_down => admin.send(Server.checking.turn_down(on_screen(admin, id), "No"))
+        :add_an_hour => change_to(ann, id, taken("First aid", 7 + step))
+        :attach => attach_file(ann, id)
+      }
+
+      wait(15s)
+      fresh.reload()
+      expect listed.map(it => open.is_checked(it.name))
+        == listed.map(it => fresh.is_checked(it.name))
+      expect open.texts(css("main")) == fresh.texts(css("main"))
+    }
+  })
+}
+
 test "staff aren't offered the queue, and are refused it" with test_tabs {
   play(() => {
     tab = joined("ann").open_tab("/")
