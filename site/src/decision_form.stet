@@ -22,6 +22,13 @@ pub view DecisionForm(page: CoursePage) {
   // Someone who is working through the queue goes back to it.
   var is_from_queue = page.course.status is :waiting
 
+  // The boxes follow someone else's decision, or the next save would undo it.
+  task follow_saved {
+    restart on @saved
+
+    @ticks = @saved
+  }
+
   fn finish(news: Str) {
     toasts.show(news, kind: :success)
     @is_returning = false
