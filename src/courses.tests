@@ -50,6 +50,16 @@ test "a course can't be dated in the future, or be there twice" {
   })
 }
 
+test "a title that looks just the same on the screen is a repeat" {
+  play(() => {
+    ann = joined("ann")
+    _ = handed_in(ann, "First aid", 6)
+    for title in ["First  aid", "First\u{a0}aid", "First aid\u{200b}"] {
+      expect handed_in(ann, title, 6) fails e and e.message.contains("already")
+    }
+  })
+}
+
 test "when a course is handed in twice and another is renamed to match, all at once, one wins" {
   play(() => {
     ann = joined("ann")
