@@ -4,7 +4,7 @@ import server/scenarios { TestClient, anonymous, kill, start, wait }
 import ./account { joined, signed_in }
 import ./checking { accept_for, on_screen }
 import ./main { play }
-import ./requirements { officer_with_requirements, safety, technical }
+import ./requirements { officer_with_requirements, safety, set_year, technical, usual }
 
 with scenarios
 
@@ -57,6 +57,46 @@ test "a title that looks just the same on the screen is a repeat" {
     for title in ["First  aid", "First\u{a0}aid", "First aid\u{200b}"] {
       expect handed_in(ann, title, 6) fails e and e.message.contains("already")
     }
+  })
+}
+
+const spaces: [Str] = [" ", "  ", "\t", "\n", "\u{a0}", "\u{202f}", " \u{200b} "]
+const unseen: [Str] = ["", "\u{ad}", "\u{200b}", "\u{200e}", "\u{2060}", "\u{fe0f}", "\u{feff}"]
+
+// One of the many ways to write what a reader would take for "Café law".
+fn spelling(picks: [u8; 8]) -> Text {
+  parts: [[Str]] = [
+    spaces + unseen,
+    ["Caf", "CAF"],
+    unseen,
+    ["é", "É", "e\u{301}", "e\u{200d}\u{301}"],
+    spaces,
+    unseen,
+    ["law", "Law"],
+    unseen + spaces,
+  ]
+  List.filled_by(8, i => Text(parts[i][picks[i] % parts[i].size])).join("")
+}
+
+test "names that read the same are one course or one subject, and others aren't" (
+  one: [u8; 8],
+  other: [u8; 8],
+) {
+  play(() => {
+    admin = signed_in("admin")
+    _ = handed_in(admin, spelling(one), 6)
+    expect handed_in(admin, spelling(other), 6) fails e and e.message.contains("already")
+    for title in ["Cafélaw", "Cafe law", "{spelling(other)} 2"] {
+      id = handed_in(admin, title, 6)
+      expect change_to(admin, id, taken(spelling(other), 6)) fails e
+        and e.message.contains("already")
+    }
+
+    var listed = usual()
+    (listed.subjects[0].name, listed.subjects[1].name) = (spelling(one), "{spelling(other)} 2")
+    set_year(admin, 2027, listed)
+    listed.subjects[2].name = spelling(other)
+    expect set_year(admin, 2027, listed) fails e and e.message.contains("already")
   })
 }
 
