@@ -37,6 +37,7 @@ Checking courses:
 - A course has 1 to 500 hours, and was finished between 2000 and today. "Today" is the latest date anywhere on Earth.
 - A year has up to 12 subjects, and each requires 0 to 500 hours.
 - An accepted course has at least one subject, and a returned one has a reason.
+- A title or a subject's name is also refused as a repeat if it differs only in the spaces between its words, or in invisible characters. Spotting one that's reworded, or uses another alphabet's letters, is left to the officer.
 - Nobody can have more than 500 courses in a year.
 - Saving an accepted course unchanged leaves it accepted. Saving a returned one, changed or not, hands it in again.
 - An officer can change a decision at any time, and its owner can withdraw a course at any time.

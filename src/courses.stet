@@ -1,13 +1,13 @@
 // Handing a course in, looking at it, changing it and withdrawing it.
 import calls { Edit, Seen }
 import time
-import unicode
 import server/backend { Tx, User }
 import server/private_rows { Private }
 import ./access { Found }
 import ./account
 import ./checking { Checklist }
 import ./course { Act, Course, Details, Event, Status }
+import ./lookalikes
 import ./records
 import ./standing { Standing }
 import ./state { State }
@@ -192,5 +192,5 @@ fn check_fits_record(db: State, user: User, id: Str, details: Details) {
 }
 
 fn is_same_course(a: Details, b: Details) -> Bool {
-  a.finished == b.finished and unicode.name_key(a.title) == unicode.name_key(b.title)
+  a.finished == b.finished and lookalikes.key(a.title) == lookalikes.key(b.title)
 }

@@ -1,7 +1,7 @@
 // The officer's side of each year's requirements. Staff see them in their own record.
 import calls { Edit }
-import unicode
 import server/backend { Now, Staff }
+import ./lookalikes
 import ./state { State }
 import ./subjects { Requirements, Year }
 
@@ -34,17 +34,15 @@ export mutation save(
 fn check_distinct(requirements: Requirements) {
   claim succeeds
     == (requirements.subjects.all_distinct(it => it.id)
-      and requirements.subjects.all_distinct(it => unicode.name_key(it.name)))
+      and requirements.subjects.all_distinct(it => lookalikes.key(it.name)))
 
   var ids = Set<Int>(), names = Set<Text>()
   for i, subject in requirements.subjects {
     invariant every name in names {
-      any earlier in 0..i {
-        unicode.name_key(requirements.subjects[earlier].name) == name
-      }
+      any earlier in 0..i { lookalikes.key(requirements.subjects[earlier].name) == name }
     }
 
-    if not ids.add(subject.id) or not names.add(unicode.name_key(subject.name)) {
+    if not ids.add(subject.id) or not names.add(lookalikes.key(subject.name)) {
       fail calls.invalid("That subject is already in the list.", field: "subjects[{i}].name")
     }
   }
