@@ -303,19 +303,18 @@ test "an officer who adds a tick doesn't undo another officer's correction" with
   })
 }
 
-type Elsewhere = accept(Place, Place) | turn_down | add_an_hour | attach
-type Doings = List<Elsewhere> where 2 <= it.size <= 4
+type Elsewhere = accept_for_one | accept_for_others | turn_down | add_an_hour | attach
 
-test "whatever others do to a course, an officer's open screen is the same as a new one" (
-  doings: Doings,
-) with test_tabs {
+test "whatever others do to a course, an officer's open screen is the same as a new one"
+    with test_tabs {
   play(() => {
     (olga, admin, ann) = (officer_with_requirements(), signed_in("admin"), joined("ann"))
     (id, listed) = (handed_in(ann, "First aid", 6), usual().subjects)
     (open, fresh) = (olga.open_tab("/courses/{id}"), olga.open_tab("/courses/{id}"))
-    for step, doing in doings {
+    for step, doing in [each(Elsewhere.all), each(Elsewhere.all)] {
       match doing {
-        :accept(a, b) => accept_for(admin, id, [listed[a].id, listed[b].id])
+        :accept_for_one => accept_for(admin, id, [safety])
+        :accept_for_others => accept_for(admin, id, [ethics, technical])
         :turn_down => admin.send(Server.checking.turn_down(on_screen(admin, id), "No"))
         :add_an_hour => change_to(ann, id, taken("First aid", 7 + step))
         :attach => attach_file(ann, id)
