@@ -1,0 +1,44 @@
+#!/usr/bin/env python3
+"""Has three strangers hand in all that they may, and checks that officers can still use the queue.
+
+It takes a few minutes, so the gate leaves it out. Run `stet build` first.
+"""
+import os
+import sys
+import tempfile
+import time
+from concurrent.futures import ThreadPoolExecutor
+from pathlib import Path
+
+TOP = Path(__file__).resolve().parent.parent
+os.environ.setdefault("PROGRAM", str(TOP / "tmp/main"))
+os.environ["URL"] = f"http://127.0.0.1:{os.environ.setdefault('PORT', '8090')}"
+sys.path.append(str(TOP / "test"))
+
+from built_server import join, run
+
+STRANGERS = 3
+COURSES_EACH = 500 * 28  # for each year from 2000 to 2027
+WIDE = "\N{GRADUATION CAP}"  # The limits count characters, and this one takes four bytes.
+
+
+def flood(stranger):
+    def hand_in(number):
+        title, finished = f"{number:05}{WIDE * 95}", f"{2000 + number // 500}-01-01"
+        details = dict(title=title, provider=WIDE * 100, note=WIDE * 1000, finished=finished, hours=1)
+        stranger.call("courses/hand_in", details=details)
+
+    with ThreadPoolExecutor(4) as pool:
+        list(pool.map(hand_in, range(COURSES_EACH)))
+
+
+def check_flooded_queue(admin):
+    for number in range(STRANGERS):
+        flood(join(WIDE * 100, f"stranger{number}@example.com"))
+
+    assert admin.call("checking/queue")
+
+
+with tempfile.TemporaryDirectory() as folder:
+    os.chdir(folder)
+    run(check_flooded_queue)
