@@ -22,6 +22,9 @@ pub data Waiting {
 pub Waiting is fields.Fields
 
 export query queue(user: User, db: State) -> List<Waiting> {
+  // Anyone can join and hand courses in, so the reply mustn't grow with their number.
+  claim if succeeds { result.size <= 1_000 }
+
   access.waiting_courses(db, user).map(found => {
     Details { title, provider, finished, hours, .. } = found.course.details
     person = account.name_of(db, found.owner)
