@@ -10,6 +10,7 @@ Each person sees where their hours went, what's missing, and where another cours
 Open http://127.0.0.1:8081, sign in with those details, set this year's Requirements, and invite officers and staff under People. Mail is printed in the terminal. The server also starts with no settings, but then has no officer. Admins give out roles, and can demote or disable each other.
 
     stet prove --thorough && stet test --thorough --scripts    # needs Node 22.15, Chromium and Python 3
+    stet build && slow/flooded_queue.py                        # takes a few minutes
 
 ## What's proved, and what's only tested
 The proofs are about the server. They trust Stet's store and sign-in, and stop before the page.

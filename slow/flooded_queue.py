@@ -32,11 +32,24 @@ def flood(stranger):
         list(pool.map(hand_in, range(COURSES_EACH)))
 
 
+def queue(officer, search="", sort=""):
+    started = time.monotonic()
+    page = officer.call("checking/queue", query=dict(search=search, filter="", sort=sort, page=1, page_size=25))
+    print(f"The queue took {time.monotonic() - started:.2f} s, with search {search!r} and sort {sort!r}.")
+    return page
+
+
 def check_flooded_queue(admin):
     for number in range(STRANGERS):
         flood(join(WIDE * 100, f"stranger{number}@example.com"))
 
-    assert admin.call("checking/queue")
+    ann = join("Ann", "ann@example.com")
+    ann.call("courses/hand_in", details=dict(title="First aid", finished="2020-06-01", hours=6))
+    for sort in ["", "title", "person"]:
+        page = queue(admin, sort=sort)
+        assert (len(page["rows"]), page["total"]) == (25, STRANGERS * COURSES_EACH + 1)
+
+    assert [row["title"] for row in queue(admin, search="ann")["rows"]] == ["First aid"]
 
 
 with tempfile.TemporaryDirectory() as folder:

@@ -92,9 +92,9 @@ pub fn own_returned_courses(db: State, user: User) -> List<Found> {
   visible(db, user, db.courses.all_with_key(it => it.returned, user.id).keys())
 }
 
-pub fn waiting_courses(db: State, user: User) -> List<Found> {
+pub fn waiting_ids(db: State, user: User) -> List<Text> {
   check_officer(user)
-  visible(db, user, db.courses.all_with_key(it => it.waiting, true).keys())
+  db.courses.all_with_key(it => it.waiting, true).keys()
 }
 
 pub fn check_officer(user: User) {

@@ -7,7 +7,7 @@ import server/two_worlds
 import ./account { joined, signed_in }
 import ./certificates { attach_file }
 import ./checking { accept_for, on_screen }
-import ./courses { handed_in, shown, taken }
+import ./courses { change_to, handed_in, shown, taken }
 import ./main { play }
 import ./people { invited, send_invitation }
 import ./records
@@ -113,6 +113,7 @@ fn set_up_users(name: Str) -> Customer {
   yoga = on_screen(admin, handed_in(user, "Yoga for {name}", 1))
   admin.send(Server.checking.turn_down(yoga, "Not for {name}"))
   mistake = handed_in(user, "A mistake", 1)
+  change_to(user, mistake, taken("A mistake", 2))
   attach_file(user, mistake)
   user.send(Server.certificates.remove(Seen.of(shown(user, mistake))))
   user.send(Server.courses.withdraw(Seen.of(shown(user, mistake))))

@@ -1,7 +1,10 @@
 // An officer's decisions on the courses that have been handed in.
 import calls { Seen }
 import fields
+import text_search
 import time
+import extra/data_table { Query, ServerPage }
+import extra/text_order
 import server/backend { Staff, Tx, User }
 import ./access { Found }
 import ./account
@@ -21,16 +24,49 @@ pub data Waiting {
 
 pub Waiting is fields.Fields
 
-export query queue(user: User, db: State) -> List<Waiting> {
-  // Anyone can join and hand courses in, so the reply mustn't grow with their number.
-  claim if succeeds { result.size <= 1_000 }
+fn Waiting.new(db: State, user: User, id: Str) -> Waiting {
+  found = access.find(db, user, id, :see)
+  Details { title, provider, finished, hours, .. } = found.course.details
+  person = account.name_of(db, found.owner)
+  may_decide = access.refusal(user, found.owner, :decide) is none
+  Waiting { id, title, provider, person, finished, hours, may_decide }
+}
 
-  access.waiting_courses(db, user).map(found => {
-    Details { title, provider, finished, hours, .. } = found.course.details
-    person = account.name_of(db, found.owner)
-    may_decide = access.refusal(user, found.owner, :decide) is none
-    Waiting { id: found.id, title, provider, person, finished, hours, may_decide }
-  })
+fn Waiting.has_word(self, word: Str) -> Bool {
+  text_search.contains("{@title} {@provider} {@person} {@finished} {@hours}", word)
+}
+
+fn Waiting.column_text(self, field: Str) -> Text {
+  match field {
+    "title" => @title
+    "person" => @person
+    "hours" => "{@hours}"
+    else => "{@finished}"
+  }
+}
+
+export query queue(user: User, db: State, query: Query) -> ServerPage<Waiting> {
+  // Anyone can join and hand courses in, so the reply mustn't grow with their number.
+  claim if succeeds { result.rows.size <= 1_000 }
+
+  // For the same reason, this keeps only what it needs to sort them.
+  var matching = List<(Text, Text)>()
+  (words, order) = (query.search_words(), query.order("finished"))
+  for id in access.waiting_ids(db, user) {
+    row = Waiting(db, user, id)
+    if words.all(word => row.has_word(word)) {
+      matching.push((text_order.sort_key(row.column_text(order.field)), id))
+    }
+  }
+
+  matching.sort()
+  if order.is_descending { matching.reverse() }
+  page = query.page_of(matching)
+  ServerPage {
+    rows: page.rows.map(((_, id)) => Waiting(db, user, id)),
+    total: page.total,
+    query: page.query,
+  }
 }
 
 export query queue_size(_officer: Staff, db: State) -> Int {

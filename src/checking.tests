@@ -195,6 +195,37 @@ test "an officer works through the queue, and the owner's record follows" with t
   })
 }
 
+test "a long queue is paged, and is sorted and searched as a whole" with test_tabs {
+  play(() => {
+    (olga, ann, bo) = (officer_with_requirements(), joined("ann"), joined("bo"))
+    for n in 1..=26 {
+      _ = handed_in(bo, "Part {n}", n, on: "2027-01-{(27 - n).zero_pad(2)}")
+    }
+
+    _ = ann.send(Server.courses.hand_in(Details { ..taken("éthique", 100), provider: "Red Cross" }))
+    (tab, titles) = (olga.open_tab("/check"), css(".row-link"))
+    expect tab.texts(titles) == List.filled_by(25, i => "Part {26 - i}")
+    tab.click("Next page")
+    expect tab.texts(titles) == ["Part 1", "éthique"]
+
+    for (column, first_rows) in [
+      ("Course", "éthique, Part 1, Part 2"),
+      ("Hours", "Part 1, Part 2, Part 3"),
+      ("Hours", "éthique, Part 26, Part 25"),
+      ("Taken by", "éthique, Part 1, Part 2"),
+    ] {
+      tab.click(css("th button", text: column))
+      expect tab.texts(titles)[..3].join(", ") == first_rows
+    }
+
+    for (words, found) in [("cross ANN ethique", "éthique"), ("welding", ""), ("100", "éthique")] {
+      tab.type("Search", words)
+      expect becomes_true(2s, () => tab.texts(titles).join(", ") == found)
+      expect not tab.is_visible("Nothing is waiting to be checked.")
+    }
+  })
+}
+
 test "an officer is stopped once if the hours change while the course is open" with test_tabs {
   play(() => {
     (olga, ann) = (officer_with_requirements(), joined("ann"))

@@ -1,6 +1,7 @@
 // Runs drawn actions on the server and on a plain list, and compares every query's figures. The
 // model is written from the brief, and calls none of the code that it checks.
 import calls { Seen }
+import extra/data_table { Query }
 import server/scenarios { TestClient, kill, start }
 import ./checking { accept_for, on_screen }
 import ./course { Details, Status }
@@ -178,7 +179,8 @@ fn Model.placed(self, id: Str) -> List<Int> { @officer.send(Server.courses.one(i
 
 fn Model.compare(self) {
   waiting = @entries.filter(it => it.status is :waiting).map(it => it.id)
-  expect @officer.send(Server.checking.queue()).map(it => it.id).sorted() == waiting.sorted()
+  expect @officer.send(Server.checking.queue(Query {})).rows.map(it => it.id).sorted()
+    == waiting.sorted()
   expect @officer.send(Server.checking.queue_size()) == waiting.size
   for owner, member in @staff {
     returned = @entries.filter(it => it.owner == owner and it.status is :returned(_))

@@ -1,20 +1,50 @@
 // The courses that are waiting for an officer.
 import icons { Icon }
 import locale
-import extra/data_table { DataTable }
+import extra/data_table { DataTable, Query }
 import ../../src/checking { Waiting }
 import ./layout { Shell }
 import ./marks { PersonName }
 
-view QueueScreen() at "/check" in Shell {
-  live queue = await Server.checking.queue()
+view QueueScreen(
+  edit search: Text = "",
+  edit filter: Text = "",
+  edit sort: Text = "",
+  edit page: Int = 1,
+  edit page_size: Int = 25,
+) at "/check" in Shell {
+  live query = Query {
+    search: @search,
+    filter: @filter,
+    sort: @sort,
+    page: @page,
+    page_size: @page_size,
+  }
+
+  live queue = await Server.checking.queue(Query {
+    search: @search,
+    filter: @filter,
+    sort: @sort,
+    page: @page,
+    page_size: @page_size,
+  })
+
   live columns = [
     data_table.column("title", "Course", cell_class: "wrap", also_shows: ["provider"]),
     data_table.column("person", "Taken by"),
     data_table.column("finished", "Finished"),
     data_table.column("hours", "Hours"),
   ]
-  live table = data_table.table(@queue, row => row.id, @columns, default_sort: "finished")
+  live table = data_table.table(
+    @queue.rows,
+    row => row.id,
+    @columns,
+    @query,
+    default_sort: "finished",
+    server_total: @queue.total,
+    is_loading: @queue.query != @query,
+    on.query: (@search, @filter, @sort, @page, @page_size) = value.parts(),
+  )
 
   <title>"To check"</title>
   <header>
@@ -23,7 +53,7 @@ view QueueScreen() at "/check" in Shell {
       <p>"Open a course to tick the subjects that it may count toward."</p>
     </hgroup>
   </header>
-  if @queue.is_empty() {
+  if @queue.total == 0 and not @queue.query.is_filtered() {
     <div class="empty">
       <Icon name={icons.check_check}/><p>"Nothing is waiting to be checked."</p>
     </div>
