@@ -100,6 +100,18 @@ test "a new year starts as a copy of the last, and changes by itself" with test_
   })
 }
 
+test "a subject that isn't saved yet is still there after a look at last year's" with test_tabs {
+  play(() => {
+    tab = officer_with_requirements().open_tab("/requirements")
+    tab.click("Add a subject")
+    tab.type("Subject 4", "Law")
+    tab.type("Hours for subject 4", "3")
+    tab.click("Previous year")
+    tab.click("Next year")
+    expect tab.is_visible("27 hours in all") and tab.value("Subject 4") == "Law"
+  })
+}
+
 test "a thirteenth subject is refused, and can be undone" with test_tabs {
   play(() => {
     admin = signed_in("admin")
