@@ -112,6 +112,43 @@ test "a subject that isn't saved yet is still there after a look at last year's"
   })
 }
 
+type Detour = other_year | other_screen | back | reload
+
+test "unsaved requirements last through any detour, and are then saved to their own year"
+    with test_tabs {
+  play(() => {
+    (olga, year) = (officer_with_requirements(), each(2027, 2028))
+    tab = olga.open_tab("/requirements?year={year}")
+    if year == 2028 { tab.click("Copy from 2027") }
+    tab.click("Remove subject 1")
+    tab.type("Hours for subject 1", "5")
+    tab.click("Add a subject")
+    tab.type("Subject 3", "Law")
+    tab.type("Hours for subject 3", "3")
+    match each(Detour.all) {
+      :other_year => {
+        tab.click("Next year")
+        expect tab.is_visible("0 hours in all")
+        tab.click("Previous year")
+      }
+      :other_screen => {
+        tab.click("Team")
+        tab.visit("/requirements?year={year}")
+      }
+      :back => {
+        tab.click("Team")
+        tab.back()
+      }
+      :reload => tab.reload()
+    }
+
+    tab.click("Save")
+    saved = olga.send(Server.requirements.of_year(year)).requirements
+    expect saved.subjects.map(it => "{it.name} {it.hours}") == ["Ethics 5", "Technical 12", "Law 3"]
+    expect saved.ids()[..2] == [ethics, technical]
+  })
+}
+
 test "a thirteenth subject is refused, and can be undone" with test_tabs {
   play(() => {
     admin = signed_in("admin")
