@@ -42,6 +42,7 @@ Checking courses:
 - Saving an accepted course unchanged leaves it accepted. Saving a returned one, changed or not, hands it in again.
 - An officer can change a decision at any time, and its owner can withdraw a course at any time.
 - Ticks that an officer hasn't saved are dropped if they leave the course's screen, or if someone else changes the saved ones.
+- Unsaved changes to a year's requirements stay on the officer's device, even after they sign out, until they're saved or undone.
 - A subject can't be removed while a course is accepted for it. Renaming it keeps its ticks.
 - The team overview includes people who are invited, and leaves out those who are disabled, in every year. Their records and waiting courses stay. Its download has the rows that match the search and the filter.
 - A course keeps the last 50 things that were done to it. Withdrawing it removes those too.

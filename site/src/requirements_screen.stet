@@ -1,4 +1,5 @@
 // Where an officer sets the hours that everyone needs in a year.
+import drafts
 import editing { Draft }
 import icons { Icon }
 import widgets/toasts
@@ -68,6 +69,7 @@ view RequirementsForm(shown: YearToEdit) {
         }
       </div>
     }
+    <drafts.Autosave name="requirements {shown.year}"/>
     <div class="row">
       <button type="button" on.click={@draft.subjects.add().id.set(Random.below(1 << 50))}>
         <Icon name={icons.plus}/>
