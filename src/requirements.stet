@@ -1,5 +1,6 @@
 // The officer's side of each year's requirements. Staff see them in their own record.
 import calls { Edit }
+import unicode
 import server/backend { Now, Staff }
 import ./lookalikes
 import ./state { State }
@@ -35,6 +36,9 @@ fn check_distinct(requirements: Requirements) {
   claim succeeds
     == (requirements.subjects.all_distinct(it => it.id)
       and requirements.subjects.all_distinct(it => lookalikes.key(it.name)))
+  claim if succeeds {
+    requirements.subjects.all_distinct(it => unicode.name_key(it.name))
+  }
 
   var ids = Set<Int>(), names = Set<Text>()
   for i, subject in requirements.subjects {
