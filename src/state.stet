@@ -31,12 +31,32 @@ pub CourseIndexes is store.Indexes<Text, Private<Course>> {
         == ((old @record).has(key) or key == (stored.owner, inside(stored).details.finished.year))
     }
 
+    claim every key: (Int, Int) {
+      @ticked.has(key) == ((old @ticked).has(key) or counts_toward(inside(stored), key.0, key.1))
+    }
+
     saved = stored.read_for_index(@record)
     @record.add((stored.owner, saved.year()))
     if saved.status is :waiting { @waiting.add(true) }
     if saved.status is :returned(_) { @returned.add(stored.owner) }
-    for subject in saved.status.ticks() { @ticked.add((saved.year(), subject)) }
+    spec var done = 0
+    for subject in saved.status.ticks() {
+      invariant every key: (Int, Int) {
+        @ticked.has(key)
+          == ((old @ticked).has(key)
+            or (key.0 == saved.year() and saved.status.ticks()[..done].has(key.1)))
+      }
+
+      @ticked.add((saved.year(), subject))
+      spec done += 1
+    }
   }
+}
+
+spec fn counts_toward(course: Course, year: Int, subject_id: Int) -> Bool {
+  course.details.finished.year == year
+    and course.status is :accepted(ticks)
+    and ticks.has(subject_id)
 }
 
 pub type State {
@@ -53,6 +73,10 @@ pub fn State.required_in(self, year: Int) -> Requirements {
 }
 
 pub fn State.is_ticked(self, year: Int, subject_id: Int) -> Bool {
+  claim every id: Text {
+    if @course(id) is some(saved) and counts_toward(saved, year, subject_id) { result }
+  }
+
   @courses.count_by(it => it.ticked, (year, subject_id)) > 0
 }
 
@@ -63,6 +87,17 @@ pub spec fn State.owner_of(self, id: Str) -> Text? { @courses.row(id)?.owner }
 pub spec fn State.is_in_record(self, id: Str, owner: Str, year: Int) -> Bool {
   @owner_of(id) == owner and @course(id)?.details.finished.year == year
 }
+
+// The two rules about ticks in `invariants` only add up to this if the index misses none.
+pub spec fn State.has_no_stray_ticks(self) -> Bool {
+  every id: Text {
+    if @course(id) is some(saved) and saved.status is :accepted(ticks) {
+      every tick in ticks { @required_in(saved.details.finished.year).ids().has(tick) }
+    }
+  }
+}
+
+pub proof fn new_state_has_no_stray_ticks() { claim State {}.has_no_stray_ticks() }
 
 pub const database = saved_state.Database<State>.new()
 
@@ -143,9 +178,10 @@ pub State is saved_state.Stored {
     kept_revisions = tx.keeps_rule("each change to a course raises its revision", revisions_rise)
     proved require kept_revisions
 
-    // `invariants` checks this on every save, and on the rows that a new build starts with.
+    // `invariants` checks these on every save, and on the rows that a new build starts with.
     if not tx.skips_proof {
       proved require if before.has_no_repeats() { after.has_no_repeats() }
+      proved require if before.has_no_stray_ticks() { after.has_no_stray_ticks() }
     }
   }
 
