@@ -1,6 +1,7 @@
 // Starts the server, which embeds the built page. Its settings are HOST, PORT, HOSTS, DATA,
 // STET_BEHIND_PROXY, ADMIN_EMAIL, ADMIN_PASSWORD and those in mail_settings.stet.
 
+import calls
 import cores
 import settings
 import system
@@ -33,6 +34,9 @@ claim before courses.save(_, _, saving, _) {
       seen.id == saving.id and seen.course.revision == saving.course.revision
     })
 }
+
+// Nor can it make up what the officer saw.
+claim never uses calls.Seen.of
 
 fn main() {
   system.private_file_modes()  // so that this machine's other users can't read what it saves
