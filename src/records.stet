@@ -16,6 +16,12 @@ export query of_year(user: User, db: State, now: Now, person: Text?, year: Year?
     is_record(db, person else user.id, result.year, result.standing.listed())
   }
 
+  // It's for the year that was asked for, against that year's requirements.
+  claim if succeeds and year is some(asked) { result.year == asked }
+  claim if succeeds {
+    result.standing.is_best_for(db.required_in(result.year).subjects)
+  }
+
   (owner, shown) = (person else user.id, year else subjects.year_of(now))
   (required, taken) = (db.required_in(shown).subjects, courses_of(db, user, owner, shown))
   Record {

@@ -23,6 +23,19 @@ spec fn may_give(subjects: [Subject], course: ShownCourse, row: [Int]) -> Bool {
 pub spec fn Standing.listed(self) -> [ShownCourse] { @courses.map(line => line.course) }
 spec fn Standing.placing(self) -> [List<Int>] { @courses.map(line => line.placed) }
 
+// The hours that it shows are placed as the brief allows, what it shows as missing is what they
+// leave, and no other placing leaves less.
+pub spec fn Standing.is_best_for(self, subjects: [Subject]) -> Bool {
+  is_allowed(subjects, @listed(), @placing())
+    and @totals.missing
+      == subjects.sum(subject => subject.hours) - allocation.hours_filled(@placing())
+    and every other: List<List<Int>> {
+      if is_allowed(subjects, @listed(), other) {
+        allocation.hours_filled(other) <= allocation.hours_filled(@placing())
+      }
+    }
+}
+
 spec fn accepted_hours(course: ShownCourse) -> Int {
   if course.status is :accepted(_) { course.details.hours } else { 0 }
 }
