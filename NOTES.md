@@ -8,6 +8,11 @@ The brief is silent on these. Each says what the app does today.
 - **Does everyone need the same hours?** Yes, including officers, admins and people who joined during the year.
 - **If there aren't enough hours for every subject, which goes short?** Older courses are placed first, each in the first of its subjects that has room, in the officer's order. That never costs an hour.
 - **Who may join?** Anyone who can reach the server and confirm an email address. To allow only invitations, see share/joining.stet.
+- **Should an admin be able to delete an account and its courses?** Nobody can. One stranger can leave 14,000 courses in the queue, some 70 MB in memory and 500 MB of files, and they all stay once that account is disabled. Enough such accounts would fill the server.
+- **Should renaming a subject send its accepted courses back?** No, they keep their ticks. So typing Law over Safety, or swapping two names to reorder them, moves those hours to a subject that nobody ticked, with no warning.
+- **Should an admin's invitations end when they're disabled or demoted?** They don't, so one who has invited a second address as an admin can come back within the week. Open invitations are listed under People, to cancel by hand.
+- **Should a photo's location be removed from a certificate?** No. Officers get the file as it was sent.
+- **Should officers be able to rely on a course's history?** They can't. Its owner can erase a return, by withdrawing the course and handing it in again, or by editing it 50 times.
 
 ## Rules that must always hold
 Who may see and do what:
@@ -46,5 +51,5 @@ Checking courses:
 - A subject can't be removed while a course is accepted for it. Renaming it keeps its ticks.
 - The team overview includes people who are invited, and leaves out those who are disabled, in every year. Their records and waiting courses stay. Its download has the rows that match the search and the filter.
 - A course keeps the last 50 things that were done to it. Withdrawing it removes those too.
-- A course may have one certificate, a PDF or a picture of up to 10 MB, and a person's may total 500 MB. Officers get the file as it was sent, with any location that a photo holds. If its name doesn't end as its kind should, the download adds that ending.
+- A course may have one certificate, a PDF or a picture of up to 10 MB, and a person's may total 500 MB. If its name doesn't end as its kind should, the download adds that ending.
 - A returned course is pointed out on its owner's record, in every year, until it's handed in again or withdrawn. No mail is sent about it.

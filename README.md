@@ -36,24 +36,27 @@ These are too, and a new build also checks them on the data that it starts with:
 - An accepted course has at least one tick, and each is for a subject that its year still has.
 
 Proved of single functions (src/checking.stet, src/courses.stet, src/records.stet and src/access.stet):
-- Accepting, returning or withdrawing works just when the person may do it, the course that they send back is the saved one, revision and all, and any ticks are valid. A decision saves just those ticks or that reason, and alters no details and no other course.
-- No mutation can save a decision through `courses.save` without making that comparison (src/main.stet). One that edited the table itself wouldn't be covered.
+- Accepting, returning or withdrawing works just when the person may do it, what they send back is what's saved, and any ticks are valid. That's the course, revision and all, and for a decision its year's subjects and their names too. A decision saves just those ticks or that reason, and alters no details and no other course.
+- No mutation can save a decision through `courses.save` without making that comparison, or make up what was sent back (src/main.stet). One that edited the table itself wouldn't be covered.
 - A course that's handed in is saved as it was sent, and replaces none.
-- A record has each of its person's courses for that year once, as it's saved, and no others.
+- A record has each of its person's courses for that year once, as it's saved, and no others. Its hours are a best placing for that year's requirements, and its missing total is what they leave.
+- The queue sends at most 1,000 courses at a time.
 - A course or a record is given to its owner and to officers, and to nobody else. A stranger gets the same refusal whether or not a course exists. The compiler checks that no export opens a saved course any other way. That doesn't cover the indexes, which have each course's owner, year, status and ticks.
 
 Only tested:
-- That each query uses the right year's requirements, and that a course's page, the team overview, the queue and the preview agree with the record. src/model.tests compares them all with a plain model.
+- That a course's page, the team overview, the queue and the preview agree with the record. src/model.tests compares them all with a plain model.
 - The hints about where another course would count, and that older courses go first when there isn't room for all.
 - That handing in, editing, attaching and setting the requirements work for those who may do them.
 - Refusing an edit from an out-of-date form, a date in the future or a 501st course.
+- Refusing a title or a subject that only looks like another, and giving a downloaded certificate the right ending.
+- A course's history, and the queue's search and order. slow/flooded_queue.py tries it with 42,000 courses.
 - That replies give nothing else away, accounts and invitations, crashes and races. Each race is tried in only a dozen or so orders.
 - Everything on the page, including that it sends back the course that the officer was looking at.
 
 ## Reading it
 Start with src/state.stet for the data and its rules, src/access.stet for who may do what, and src/standing.stet and src/allocation.stet for the placing. The screens are in site/src/, and their tests are beside the exports that they call.
 
-The page uses Stet's look, data_table, uploads, icons, dialog, menus, toasts and tooltips. It leaves out three parts that might fit:
+The page uses Stet's look, data_table, drafts, uploads, icons, dialog, menus, toasts and tooltips. It leaves out three parts that might fit:
 - MultiSelect, since a year has few subjects, and an officer should see them all while ticking.
 - tabs, since there's no fixed list of years to choose from.
 - sortable, since the order of subjects only settles ties.
