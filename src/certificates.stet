@@ -34,7 +34,7 @@ Attachment is backend_uploads.Change {
 }
 
 export mutation remove(user: User, edit db: State, edit tx: Tx, seen: Seen<ShownCourse>) {
-  var found = courses.find_as_seen(db, user, seen, :change)
+  var found = courses.find_to_change(db, user, seen)
   if found.course.certificate is none { return }
   found.course.certificate = none
   found.course.status = :waiting

@@ -41,20 +41,15 @@ pub spec fn may_as_seen(db: State, user: User, seen: ShownCourse, action: access
   is_current(db, seen) and db.owner_of(seen.id) is some(owner) and access.may(user, owner, action)
 }
 
-pub fn find_as_seen(
-  db: State,
-  user: User,
-  seen: Seen<ShownCourse>,
-  action: access.Action,
-) -> Found {
-  claim succeeds == may_as_seen(db, user, seen.value, action)
+pub fn find_to_change(db: State, user: User, seen: Seen<ShownCourse>) -> Found {
+  claim succeeds == may_as_seen(db, user, seen.value, :change)
   claim if succeeds {
     result.id == seen.value.id
       and db.owner_of(result.id) == result.owner
       and db.course(result.id) == result.course
   }
 
-  found = access.find(db, user, seen.value.id, action)
+  found = access.find(db, user, seen.value.id, :change)
   seen.check_unchanged(ShownCourse(found))
   found
 }
@@ -141,7 +136,7 @@ export mutation withdraw(user: User, edit db: State, seen: Seen<ShownCourse>) {
     db.course(seen.value.id) is none and db.courses.differs_only_at(old db.courses, seen.value.id)
   }
 
-  found = find_as_seen(db, user, seen, :change)
+  found = find_to_change(db, user, seen)
   db.courses.remove(found.id)
 }
 
