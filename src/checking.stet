@@ -136,6 +136,10 @@ export mutation accept(
   }
 
   ticked = required.subjects.filter(subject => ticks.has(subject.id))
+
+  // Each tick is for one of those subjects, so at least one is left.
+  prove any subject in required.subjects { subject.id == ticks[0] }
+  prove not ticked.is_empty()
   found.course.status = :accepted(ticked.map(subject => subject.id))
   courses.save(edit db, tx, found, :accepted(ticked.map(subject => Text(subject.name))))
 }

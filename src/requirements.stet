@@ -40,13 +40,11 @@ fn check_distinct(requirements: Requirements) {
     requirements.subjects.all_distinct(it => unicode.name_key(it.name))
   }
 
-  var ids = Set<Int>(), names = Set<Text>()
   for i, subject in requirements.subjects {
-    invariant every name in names {
-      any earlier in 0..i { lookalikes.key(requirements.subjects[earlier].name) == name }
-    }
-
-    if not ids.add(subject.id) or not names.add(lookalikes.key(subject.name)) {
+    name = lookalikes.key(subject.name)
+    if requirements.subjects[..i].any(
+      it => it.id == subject.id or lookalikes.key(it.name) == name
+    ) {
       fail calls.invalid("That subject is already in the list.", field: "subjects[{i}].name")
     }
   }

@@ -99,7 +99,6 @@ proof fn sorts_alike(one: [ShownCourse], other: [ShownCourse], a: [ShownCourse],
   require is_permutation(b, other) and is_oldest_first(b)
   claim identical(a.map(substance), b.map(substance))
 
-  permutation_distinct(a, one, it => (it.details.finished, it.details.title))
   permutation_sorted(b.map(substance), a.map(substance), (x, y) => is_older(x.0, y.0))
 }
 
