@@ -16,7 +16,7 @@ def check_largest_record(admin):
     # Later courses have ever fewer subjects, so the 6,000 hours only fit if the earlier ones move.
     ann = join("Ann", "ann@example.com")
     for number in range(500):
-        seen = admin.call("courses/one", id=hand_in(ann, number))["course"]
+        seen = admin.call("courses/one", id=hand_in(ann, number))["checklist"]
         admin.call("checking/accept", seen=seen, ticks=[id for id in range(12) if id * 500 < (500 - number) * 12])
 
     started = time.monotonic()
