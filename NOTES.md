@@ -2,24 +2,18 @@
 
 ## Open questions for the owner
 The brief is silent on these. Each says what the app does today.
-- **May an officer check their own course?** No. Another officer or an admin has to, so a lone officer's own courses wait.
-- **Do changes other than the hours send a course back?** Yes, all of them do, since the officer accepted what they saw. Even a mended typo has to be checked again.
-- **Which year does a course count in?** The calendar year in which it was finished. Spare hours don't carry over, and a past year never closes.
 - **Does everyone need the same hours?** Yes, including officers, admins and people who joined during the year.
-- **If there aren't enough hours for every subject, which goes short?** Older courses are placed first, each in the first of its subjects that has room, in the officer's order. That never costs an hour.
-- **Who may join?** Anyone who can reach the server and confirm an email address. To allow only invitations, see share/joining.stet.
-- **Should an admin be able to delete an account and its courses?** Nobody can. One stranger can leave 14,000 courses in the queue, some 70 MB in memory and 500 MB of files, and they all stay once that account is disabled. Enough such accounts would fill the server.
 - **Should renaming a subject send its accepted courses back?** No, they keep their ticks. So typing Law over Safety, or swapping two names to reorder them, moves those hours to a subject that nobody ticked, with no warning.
 - **Should an admin's invitations end when they're disabled or demoted?** They don't, so one who has invited a second address as an admin can come back within the week. Open invitations are listed under People, to cancel by hand.
-- **Should a photo's location be removed from a certificate?** No. Officers get the file as it was sent.
-- **Should officers be able to rely on a course's history?** They can't. Its owner can erase a return, by withdrawing the course and handing it in again, or by editing it 50 times.
 
 ## Rules that must always hold
 Who may see and do what:
-- A visitor sees only the forms for signing in, joining and choosing a password.
+- A visitor sees only the forms for signing in and choosing a password.
+- Nobody gets an account without an invitation, except an admin from the server's settings. Those who once joined by themselves keep theirs.
 - Staff see each year's requirements and their own record. They hand in, change and withdraw their own courses, and see nothing of anyone else's.
 - An officer also sets the requirements, sees everyone's record, checks other people's courses, and invites and disables staff.
 - An admin is an officer who also gives out roles. The first one comes from the server's settings.
+- An account is disabled, and never deleted. Only an invitation that hasn't been accepted can be removed.
 
 Placing hours:
 - An hour counts toward only one subject, and hours are never split.
@@ -39,12 +33,15 @@ Checking courses:
 - An officer never accepts something other than what was on their screen. A change to the course, or to the list of its year's subjects or their names, stops their next press.
 
 ## Other rules that a user would notice
+- A course counts in the calendar year in which it was finished. Spare hours don't carry over, and a past year never closes.
+- If there aren't enough hours for every subject, older courses are placed first, each in the first of its subjects that has room, in the officer's order. That never costs an hour.
+- A lone officer's own courses wait until there's another officer or an admin to check them.
 - A course has 1 to 500 hours, and was finished between 2000 and today. "Today" is the latest date anywhere on Earth.
 - A year has up to 12 subjects, and each requires 0 to 500 hours.
 - An accepted course has at least one subject, and a returned one has a reason.
 - A title or a subject's name is also refused as a repeat if it differs only in the spaces between its words, or in invisible characters. Spotting one that's reworded, or uses another alphabet's letters, is left to the officer.
 - Nobody can have more than 500 courses in a year.
-- Saving an accepted course unchanged leaves it accepted. Saving a returned one, changed or not, hands it in again.
+- Even a mended typo sends a course back, but saving an accepted course unchanged leaves it accepted. Saving a returned one, changed or not, hands it in again.
 - An officer can change a decision at any time, and its owner can withdraw a course at any time.
 - Ticks that an officer hasn't saved are dropped if they leave the course's screen, or if someone else changes the saved ones.
 - Unsaved changes to a year's requirements stay on the officer's device, even after they sign out, until they're saved or undone.

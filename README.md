@@ -4,6 +4,8 @@ A training record that places each course's hours where they help most. An offic
 
 Each person sees where their hours went, what's missing, and where another course would still count. Officers have a queue, a preview of what their ticks would move, and an overview of the team to download. NOTES.md has the rules and the open questions.
 
+Certificates are kept as they were sent, so officers get a photo with any location that's in it. A course's history is no audit trail: its owner can erase it by withdrawing the course and handing it in again, or by editing it 50 times.
+
 ## Starting it
     ADMIN_EMAIL=you@example.com ADMIN_PASSWORD=… stet run --watch
 
