@@ -1,2 +1,2 @@
 // Whether people can create their own accounts. If not, an officer has to invite each of them.
-pub const anyone_may_join = true
+pub const anyone_may_join = false

@@ -1,5 +1,5 @@
 #!/usr/bin/env python3
-"""Has three strangers hand in all that they may, and checks that officers can still use the queue.
+"""Has three people hand in all that they may, and checks that officers can still use the queue.
 
 It takes a few minutes, so the gate leaves it out. Run `stet build` first.
 """
@@ -15,18 +15,18 @@ os.environ.setdefault("PROGRAM", str(TOP / "tmp/main"))
 os.environ["URL"] = f"http://127.0.0.1:{os.environ.setdefault('PORT', '8090')}"
 sys.path.append(str(TOP / "test"))
 
-from built_server import join, run
+from built_server import invited, run
 
-STRANGERS = 3
+FLOODERS = 3
 COURSES_EACH = 500 * 28  # for each year from 2000 to 2027
 WIDE = "\N{GRADUATION CAP}"  # The limits count characters, and this one takes four bytes.
 
 
-def flood(stranger):
+def flood(person):
     def hand_in(number):
         title, finished = f"{number:05}{WIDE * 95}", f"{2000 + number // 500}-01-01"
         details = dict(title=title, provider=WIDE * 100, note=WIDE * 1000, finished=finished, hours=1)
-        stranger.call("courses/hand_in", details=details)
+        person.call("courses/hand_in", details=details)
 
     with ThreadPoolExecutor(4) as pool:
         list(pool.map(hand_in, range(COURSES_EACH)))
@@ -40,14 +40,14 @@ def queue(officer, search="", sort=""):
 
 
 def check_flooded_queue(admin):
-    for number in range(STRANGERS):
-        flood(join(WIDE * 100, f"stranger{number}@example.com"))
+    for number in range(FLOODERS):
+        flood(invited(admin, WIDE * 100, f"flooder{number}@example.com"))
 
-    ann = join("Ann", "ann@example.com")
+    ann = invited(admin, "Ann", "ann@example.com")
     ann.call("courses/hand_in", details=dict(title="First aid", finished="2020-06-01", hours=6))
     for sort in ["", "title", "person"]:
         page = queue(admin, sort=sort)
-        assert (len(page["rows"]), page["total"]) == (25, STRANGERS * COURSES_EACH + 1)
+        assert (len(page["rows"]), page["total"]) == (25, FLOODERS * COURSES_EACH + 1)
 
     assert [row["title"] for row in queue(admin, search="ann")["rows"]] == ["First aid"]
 

@@ -1,10 +1,11 @@
 // Scenes get their users from `joined`, `signed_in` and `join_by_form`, and from people.tests.
 import test_tabs { BrowserTab, css, open_tab }
 import server/scenarios {
-  Checkpoint, Reply, TestClient, anonymous, as_user, becomes_true, checkpoint, last_as_reply,
+  Checkpoint, Reply, TestClient, anonymous, as_user, becomes_true, checkpoint, last_as_reply, wait,
 }
 import ./main { play }
 import ./people { invited }
+import ./reset
 
 // `Server.FILE.NAME(…)` makes the call that the page would. A client's `send` sends it and returns
 // the result, or fails as it would on the page. `post_call` returns the whole reply.
@@ -79,6 +80,22 @@ test "nobody joins without the code that was mailed to their address" with scena
     refusal = if anyone_may_join { "That code is wrong" } else { "You need an invitation" }
     expect post_join("bo", code).contains(refusal)
     expect anonymous().send(Server.account.sign_in("bo@example.com", "a-password")) fails _
+  })
+}
+
+test "a visitor is offered no way to join, and one who tries is refused and sent no mail"
+    with scenarios, test_tabs {
+  play(() => {
+    (tab, since) = (open_tab("/"), checkpoint())
+    expect tab.texts(css("button, a")) == ["Sign in", "Forgot your password?"]
+    code: Text? = each(none, some("k7qm-2x9d-ht4b"))
+    expect anonymous()
+        .send(Server.account.join("Ann", "ann@example.com", "a-password", code)) fails e
+      and e.kind is :forbidden
+    anonymous().send(Server.reset.send_link("ann@example.com"))
+    wait(1m)
+    expect since.outgoing_calls("MAIL").is_empty()
+    expect signed_in("admin").send(Server.people.list()).map(it => it.name) == ["Admin"]
   })
 }
 

@@ -46,7 +46,7 @@ fn Waiting.column_text(self, field: Str) -> Text {
 }
 
 export query queue(user: User, db: State, query: Query) -> ServerPage<Waiting> {
-  // Anyone can join and hand courses in, so the reply mustn't grow with their number.
+  // One person can hand in thousands of courses, so the reply mustn't grow with their number.
   claim if succeeds { result.rows.size <= 1_000 }
 
   // For the same reason, this keeps only what it needs to sort them.

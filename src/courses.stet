@@ -162,7 +162,7 @@ fn check_finished(details: Details, now: Moment) {
   }
 }
 
-// Anyone can join, and this keeps one record from slowing the server for everyone.
+// This keeps one record from slowing the server for everyone.
 const most_in_a_year = 500
 
 fn check_fits_record(db: State, user: User, id: Str, details: Details) {

@@ -5,12 +5,15 @@ import calls
 import cores
 import settings
 import system
+import server/account as logins
 import server/backend
 import server/built_page
 import server/compression
 import server/config
 import server/earlier_pages
 import server/http
+import server/members
+import server/password_reset
 import server/private_rows
 import server/saved_state
 import ./access
@@ -37,6 +40,11 @@ claim before courses.save(_, _, saving, _) {
 
 // Nor can it make up what the officer saw.
 claim never uses calls.Seen.of
+
+// Nobody gets an account without an invitation, except an admin from the server's settings.
+claim before backend.sign_up_with_code(_, _, _, _, _, _) { false }
+claim never uses logins.sign_up_with_rules except [backend.sign_up_with_code]
+claim never uses members.add_account except [password_reset.invite, people.add_first_admin]
 
 fn main() {
   system.private_file_modes()  // so that this machine's other users can't read what it saves

@@ -47,16 +47,21 @@ def eventually(attempt):
 
 
 def mailed_codes():
-    return re.findall(r"mail: +(\w+-\w+-\w+)\n", open("log").read())
+    return re.findall(r"/reset#(\w+)", open("log").read())
 
 
-def join(name, email):
-    client, sent_before = Client(), len(mailed_codes())
-    details = dict(name=name, email=email, password=PASSWORD)
-    client.call("account/join", **details)
-    code = eventually(lambda: mailed_codes()[sent_before])
-    client.call("account/join", **details, code=code)
+def signed_in(email):
+    client = Client()
+    client.call("account/sign_in", email=email, password=PASSWORD)
     return client
+
+
+def invited(officer, name, email, role="staff"):
+    sent_before = len(mailed_codes())
+    officer.call("people/invite", name=name, email=email, role=role)
+    code = eventually(lambda: mailed_codes()[sent_before])
+    Client().call("reset/set_password", code=code, password=PASSWORD)
+    return signed_in(email)
 
 
 def run(check):
@@ -65,9 +70,7 @@ def run(check):
         settings = dict(os.environ, ADMIN_EMAIL="admin@example.com", ADMIN_PASSWORD=PASSWORD, SMTP="log")
         server = subprocess.Popen([os.environ["PROGRAM"]], env=settings, stdout=log, stderr=log)
         try:
-            admin = Client()
-            eventually(lambda: admin.call("account/sign_in", email="admin@example.com", password=PASSWORD))
-            check(admin)
+            check(eventually(lambda: signed_in("admin@example.com")))
         finally:
             server.terminate()
             server.wait()

@@ -2,7 +2,7 @@
 """Builds the largest allowed record on the real server, and checks that every hour finds a place."""
 import time
 
-from built_server import Refused, join, run
+from built_server import Refused, invited, run
 
 
 def hand_in(owner, number):
@@ -14,7 +14,7 @@ def check_largest_record(admin):
     admin.call("requirements/save", year=2020, change=dict(was=dict(subjects=[]), now=dict(subjects=subjects)))
 
     # Later courses have ever fewer subjects, so the 6,000 hours only fit if the earlier ones move.
-    ann = join("Ann", "ann@example.com")
+    ann = invited(admin, "Ann", "ann@example.com")
     for number in range(500):
         seen = admin.call("courses/one", id=hand_in(ann, number))["checklist"]
         admin.call("checking/accept", seen=seen, ticks=[id for id in range(12) if id * 500 < (500 - number) * 12])
