@@ -1,0 +1,27 @@
+#!/usr/bin/env python3
+"""Starts the server on data from when anyone could join, and checks that it all carries on.
+
+The build at commit 8124f88 saved earlier_data.tar.gz, which has:
+- Ann, who joined by herself, under an invisible name.
+- Safety 6 and an invisible subject of 4 hours, for 2026.
+- A course of Ann's with an invisible title, accepted for Safety, and her Yoga, returned for an
+  invisible reason.
+- Adam, an admin, and his open invitation to Eve.
+"""
+import tarfile
+from pathlib import Path
+
+from built_server import run, signed_in
+
+
+def check_earlier_data(admin):
+    ann = signed_in("ann@example.com")
+    record = ann.call("records/of_year", year=2026)
+    assert (record["name"], record["standing"]["totals"]["missing"]) == ("\u3164", 4), record
+    assert [line["course"]["details"]["title"] for line in record["standing"]["courses"]] == ["\u00ad", "Yoga"]
+
+
+with tarfile.open(Path(__file__).with_suffix(".tar.gz")) as saved:
+    saved.extractall()
+
+run(check_earlier_data)
