@@ -39,7 +39,7 @@ These are too, and a new build also checks them on the data that it starts with:
 
 Proved of single functions (src/checking.stet, src/courses.stet, src/records.stet and src/access.stet):
 - Accepting, returning or withdrawing works just when the person may do it, what they send back is what's saved, and any ticks are valid. That's the course, revision and all, and for a decision its year's subjects and their names too. A decision saves just those ticks or that reason, and alters no details and no other course.
-- No mutation can save a decision through `courses.save` without making that comparison, or make up what was sent back (src/main.stet). One that edited the table itself wouldn't be covered.
+- No mutation can save a decision without making that comparison, or make up what was sent back. The compiler checks that only `courses.save` makes a row for the table of courses (src/main.stet).
 - A course that's handed in is saved as it was sent, and replaces none.
 - A record has each of its person's courses for that year once, as it's saved, and no others. Its hours are a best placing for that year's requirements, and its missing total is what they leave.
 - The queue sends at most 1,000 courses at a time.

@@ -84,6 +84,23 @@ test "a course that has changed since the officer saw it isn't accepted, even if
   })
 }
 
+test "once 3 hours have become 30, no decision can be made with what the officer saw" {
+  play(() => {
+    (olga, ann) = (officer_with_requirements(), joined("ann"))
+    id = handed_in(ann, "Welding", 3)
+    seen = on_screen(olga, id)
+    change_to(ann, id, taken("Welding", 30))
+    for ticks in [[safety], [ethics]] {
+      expect olga.send(Server.checking.accept(seen, ticks)) fails e
+        and e.code == "changed_elsewhere"
+    }
+
+    expect olga.send(Server.checking.turn_down(seen, "No")) fails e
+      and e.code == "changed_elsewhere"
+    expect shown(ann, id).status is :waiting
+  })
+}
+
 test "nothing is decided from a screen that's behind, whatever it missed" {
   play(() => {
     (olga, ann) = (officer_with_requirements(), joined("ann"))

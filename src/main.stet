@@ -30,7 +30,10 @@ claim never uses private_rows.read_as except [
   state.State.invariants,
 ]
 
-// A mutation that's added later can't decide on a course by its id alone either.
+// Nothing else can make a row for the table of courses, so the next claim covers every decision.
+claim never uses private_rows.Private.new except [courses.save]
+
+// A mutation that's added later can't decide on a course by its id alone.
 claim before courses.save(_, _, saving, _) {
   saving.course.status is :waiting
     or (any checking.find_to_decide(_, _, _) returned seen {
