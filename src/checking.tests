@@ -377,6 +377,16 @@ test "whatever others do to a course, an officer's open screen is the same as a 
   })
 }
 
+const own_course_warning = "Officers don't check their own courses."
+
+test "an officer who opens someone else's course isn't warned about their own" with test_tabs {
+  play(() => {
+    id = handed_in(joined("ann"), "Welding", 3)
+    tab = officer_with_requirements().open_tab("/courses/{id}")
+    expect tab.is_visible("Accept") and not tab.has_text(css("main"), own_course_warning)
+  })
+}
+
 test "staff aren't offered the queue, and are refused it" with test_tabs {
   play(() => {
     tab = joined("ann").open_tab("/")
