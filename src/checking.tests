@@ -5,7 +5,9 @@ import ./account { joined, signed_in }
 import ./certificates { attach_file }
 import ./courses { change_to, handed_in, shown, taken }
 import ./main { play }
+import ./people { invited }
 import ./requirements { ethics, officer_with_requirements, safety, set_year, technical, usual }
+import ./roles { Role }
 
 with scenarios
 
@@ -384,6 +386,22 @@ test "an officer who opens someone else's course isn't warned about their own" w
     id = handed_in(joined("ann"), "Welding", 3)
     tab = officer_with_requirements().open_tab("/courses/{id}")
     expect tab.is_visible("Accept") and not tab.has_text(css("main"), own_course_warning)
+  })
+}
+
+test "whoever looks at a waiting course, only an officer who owns it is warned" with test_tabs {
+  play(() => {
+    role = each(Role.all)
+    (owner, _) = invited("ann", role)
+    id = handed_in(owner, "Welding", 3)
+    own = owner.open_tab("/courses/{id}")
+    expect own.has_text(css("main"), "Its hours will count once it's accepted.")
+    expect own.has_text(css("main"), own_course_warning) == (role is not :staff)
+    for checker in [invited("olga", :officer).0, signed_in("admin")] {
+      theirs = checker.open_tab("/courses/{id}")
+      expect theirs.is_visible("Its hours will count once it's accepted.")
+      expect not theirs.has_text(css("main"), own_course_warning)
+    }
   })
 }
 
