@@ -35,7 +35,7 @@ Checking courses:
 ## Other rules that a user would notice
 - A course counts in the calendar year in which it was finished. Spare hours don't carry over, and a past year never closes.
 - If there aren't enough hours for every subject, older courses are placed first, each in the first of its subjects that has room, in the officer's order. That never costs an hour.
-- A lone officer's own courses wait until there's another officer or an admin to check them.
+- A lone officer's own courses wait until there's another officer or an admin to check them. Only an officer who looks at their own waiting course is told that they can't check it.
 - A course has 1 to 500 hours, and was finished between 2000 and today. "Today" is the latest date anywhere on Earth.
 - A year has up to 12 subjects, and each requires 0 to 500 hours.
 - An accepted course has at least one subject, and a returned one has a reason.

@@ -64,6 +64,7 @@ pub data CoursePage {
   history: List<Event>,
   may_change: Bool,
   may_decide: Bool,
+  needs_another_officer: Bool,
   checklist: Checklist,
 }
 
@@ -80,6 +81,7 @@ export query one(user: User, db: State, id: Text) -> CoursePage {
     history: found.course.history,
     may_change: access.refusal(user, found.owner, :change) is none,
     may_decide: access.refusal(user, found.owner, :decide) is none,
+    needs_another_officer: access.needs_another_officer(user, found.owner),
     checklist: Checklist(db, found),
   }
 }

@@ -100,7 +100,8 @@ view Verdict(page: CoursePage) {
     </div>
     match page.course.status {
       :waiting => <p>
-        "Its hours will count once it's accepted. Officers don't check their own courses."
+        "Its hours will count once it's accepted."
+        if page.needs_another_officer { " Officers don't check their own courses." }
       </p>
       :returned(reason) => <p class="alert danger">{reason}</p>
       :accepted(ticks) => {
