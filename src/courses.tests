@@ -60,6 +60,20 @@ test "a title that looks just the same on the screen is a repeat" {
   })
 }
 
+test "a title with nothing to see is refused as blank, but a soft hyphen inside one is fine" {
+  play(() => {
+    ann = joined("ann")
+    _ = handed_in(ann, "First aid", 6)
+    for title in ["\u{ad}", "\u{3164}", "\u{200e} "] {
+      expect handed_in(ann, title, 6) fails e
+        and e.message == "Enter a title of up to 100 characters."
+    }
+
+    id = handed_in(ann, "Fi\u{ad}rst aid", 6, on: "2027-02-02")
+    expect shown(ann, id).details.title == "Fi\u{ad}rst aid"
+  })
+}
+
 const spaces: [Str] = [" ", "  ", "\t", "\n", "\u{a0}", "\u{202f}", " \u{200b} "]
 const unseen: [Str] = ["", "\u{ad}", "\u{200b}", "\u{200e}", "\u{2060}", "\u{fe0f}", "\u{feff}"]
 
