@@ -10,6 +10,7 @@ import server/private_rows { Private }
 import server/saved_state
 import server/store
 import ./course { Course, Details }
+import ./lookalikes { looks_blank }
 import ./roles { Role }
 import ./subjects { Requirements }
 
@@ -178,6 +179,11 @@ pub State is saved_state.Stored {
     kept_revisions = tx.keeps_rule("each change to a course raises its revision", revisions_rise)
     proved require kept_revisions
 
+    // The types can't say this, since an earlier build may have saved such words.
+    kept_visible =
+      tx.keeps_rule("no new title, name or reason looks blank", adds_no_blank(before, after))
+    proved require kept_visible
+
     // `invariants` checks these on every save, and on the rows that a new build starts with.
     if not tx.skips_proof {
       proved require if before.has_no_repeats() { after.has_no_repeats() }
@@ -225,6 +231,26 @@ pub State is saved_state.Stored {
       checks.keeps_rule("a subject that a course counts toward isn't removed", ticked_ones_stay)
     proved require kept_ticked
   }
+}
+
+fn adds_no_blank(before: State, after: State) -> Bool {
+  after.names.all_new_values(before.names, name => name, name => not looks_blank(name))
+    and after.courses.all_new_values(
+      before.courses,
+      stored => inside(stored).details.title,
+      title => not looks_blank(title),
+    )
+    and after.courses.all_new_values(
+      before.courses,
+      stored => inside(stored).status,
+      status => not (status is :returned(reason) and looks_blank(reason)),
+    )
+    and after.requirements.all_changes(before.requirements, (year, _, _) => {
+      after.required_in(year).subjects.all(
+        subject => not looks_blank(subject.name)
+          or before.required_in(year).name_of(subject.id) == subject.name
+      )
+    })
 }
 
 fn are_distinct<T: Key + Copy>(items: [T]) -> Bool {

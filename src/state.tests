@@ -79,6 +79,18 @@ test "each change to a course raises its revision" {
   expect not is_allowed("ann", :staff, db => db.courses.put("1", stale))
 }
 
+test "no new title, name or reason looks blank" {
+  (words, is_fair) = each(("\u{ad}", false), ("\u{200e} \u{3164}", false), ("\u{ad}x", true))
+  var renamed = usual()
+  renamed.subjects[1].name = words
+  (retitled, returned) =
+    (first_aid("ann", 6, :waiting, title: words), first_aid("ann", 6, :returned(words)))
+  expect is_allowed("ann", :staff, db => db.names.put("ann", words)) == is_fair
+  expect is_allowed("ann", :staff, db => db.courses.put(each("1", "2"), retitled)) == is_fair
+  expect is_allowed("bo", :officer, db => db.courses.put("1", returned)) == is_fair
+  expect is_allowed("bo", :officer, db => db.requirements.put(each(2027, 2028), renamed)) == is_fair
+}
+
 test "an accepted course always has ticks, which are for its year's subjects" {
   mistaken = first_aid(
     "ann",

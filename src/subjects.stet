@@ -20,4 +20,8 @@ pub Requirements is Json
 
 pub fn Requirements.ids(self) -> List<Int> { @subjects.map(subject => subject.id) }
 
+pub fn Requirements.name_of(self, id: Int) -> Text? {
+  @subjects.first_where(subject => subject.id == id)?.name
+}
+
 pub fn year_of(now: Moment) -> Year { Year(time.date(now).year) }
