@@ -40,6 +40,7 @@ Checking courses:
 - A year has up to 12 subjects, and each requires 0 to 500 hours.
 - An accepted course has at least one subject, and a returned one has a reason.
 - A title or a subject's name is also refused as a repeat if it differs only in the spaces between its words, or in invisible characters. Spotting one that's reworded, or uses another alphabet's letters, is left to the officer.
+- A new title, subject's name, person's name or reason is refused as blank if it has only spaces and those invisible characters. One that's already saved may stay, even when the rest of its course or year is edited.
 - Nobody can have more than 500 courses in a year.
 - Even a mended typo sends a course back, but saving an accepted course unchanged leaves it accepted. Saving a returned one, changed or not, hands it in again.
 - An officer can change a decision at any time, and its owner can withdraw a course at any time.

@@ -3,12 +3,23 @@ import calls { Edit }
 import server/backend { Password, Session, User }
 import ../share/joining { anyone_may_join }
 import ./account_mail
+import ./lookalikes { looks_blank }
 import ./roles { Role }
 import ./state { database, State }
 
 pub type UserName = state.UserName
 
 pub fn name_of(db: State, user_id: Str) -> Text { db.names.get(user_id) else "" }
+
+pub fn check_name(name: Str, field: Str? = "name") {
+  if looks_blank(name) { fail calls.invalid("Enter a name of up to 100 characters.", field: field) }
+}
+
+pub fn add_name(edit db: State, user_id: Str, name: UserName) {
+  require not looks_blank(name)
+
+  db.names.insert(user_id, name)
+}
 
 fn own_name(user: User, db: State) -> UserName {
   db.names.get(user.id) else panic("every account has a name")
@@ -18,6 +29,7 @@ export query my_name(user: User, db: State) -> UserName { own_name(user, db) }
 
 export mutation rename(user: User, edit db: State, typed: Edit<UserName>) -> UserName {
   name = typed.over(own_name(user, db))
+  if name != own_name(user, db) { check_name(name, field: none) }
   db.names.put(user.id, name)
   name
 }
@@ -39,9 +51,10 @@ export mutation join(
   safe to repeat
 
   if not anyone_may_join { fail calls.forbidden("You need an invitation to join.") }
+  check_name(name)
   account_mail.check_can_send()
   backend.sign_up_with_code(edit session, email, password, code, database, (draft, user) => {
-    draft.state.names.insert(user.id, name)
+    add_name(edit draft.state, user.id, name)
   })
 }
 

@@ -10,6 +10,7 @@ import ./access { Found }
 import ./account
 import ./course { Details, Reason, Status }
 import ./courses { ShownCourse }
+import ./lookalikes { looks_blank }
 import ./state { State }
 
 pub data Waiting {
@@ -151,13 +152,17 @@ export mutation turn_down(
   seen: Seen<Checklist>,
   reason: Reason,
 ) {
-  claim succeeds == may_decide_on(old db, user, seen.value)
+  claim succeeds == (may_decide_on(old db, user, seen.value) and not looks_blank(reason))
   claim if succeeds {
     only_decides(old db, db, seen.value.course)
       and db.course(seen.value.course.id)?.status == :returned(reason)
   }
 
   var found = find_to_decide(db, user, seen)
+  if looks_blank(reason) {
+    fail calls.invalid("Give a reason, in up to 500 characters.", field: "reason")
+  }
+
   found.course.status = :returned(reason)
   courses.save(edit db, tx, found, :returned(reason))
 }

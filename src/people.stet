@@ -23,7 +23,7 @@ pub fn add_first_admin() {
     "ADMIN_PASSWORD",
     database,
     Role.admin.rank(),
-    (draft, admin) => { draft.state.names.insert(admin.id, "Admin") },
+    (draft, admin) => { account.add_name(edit draft.state, admin.id, "Admin") },
   )
 }
 
@@ -67,6 +67,7 @@ data Invitation { name: UserName, email: Text, role: Role }
 Invitation is backend.Change {
   fn save(self, officer: Staff, edit db: State, edit tx: Tx) {
     if @role is not :staff { roles.check_at_least(officer.role, :admin) }
+    account.check_name(@name)
     member = password_reset.invite(edit tx, @email, members.as_staff(officer), database)
     members.set_role(edit tx, member.id, @role.rank(), members.as_staff(officer), database)
     db.names.put(member.id, @name)

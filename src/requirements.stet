@@ -2,7 +2,7 @@
 import calls { Edit }
 import unicode
 import server/backend { Now, Staff }
-import ./lookalikes
+import ./lookalikes { looks_blank }
 import ./state { State }
 import ./subjects { Requirements, Year }
 
@@ -26,10 +26,19 @@ export mutation save(
   change: Edit<Requirements>,
 ) -> Requirements {
   requirements = change.over(db.required_in(year))
+  check_new_names(db.required_in(year), requirements)
   check_distinct(requirements)
   check_removals(db, year, requirements)
   db.requirements.put(year, requirements)
   requirements
+}
+
+fn check_new_names(saved: Requirements, wanted: Requirements) {
+  for i, subject in wanted.subjects {
+    if looks_blank(subject.name) and saved.name_of(subject.id) != subject.name {
+      fail calls.invalid("Enter a name of up to 40 characters.", field: "subjects[{i}].name")
+    }
+  }
 }
 
 fn check_distinct(requirements: Requirements) {

@@ -20,6 +20,13 @@ def check_earlier_data(admin):
     assert (record["name"], record["standing"]["totals"]["missing"]) == ("\u3164", 4), record
     assert [line["course"]["details"]["title"] for line in record["standing"]["courses"]] == ["\u00ad", "Yoga"]
 
+    # Only a new title or name has to be visible, so what's around an old one can still be edited.
+    course = record["standing"]["courses"][0]["course"]
+    ann.call("courses/change", id=course["id"], typed=dict(was=course["details"], now=dict(course["details"], hours=7)))
+    saved = admin.call("requirements/of_year", year=2026)["requirements"]
+    wanted = dict(subjects=[dict(subject, hours=8) for subject in saved["subjects"]])
+    assert admin.call("requirements/save", year=2026, change=dict(was=saved, now=wanted)) == wanted
+
 
 with tarfile.open(Path(__file__).with_suffix(".tar.gz")) as saved:
     saved.extractall()

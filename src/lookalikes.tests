@@ -1,0 +1,61 @@
+import test_tabs { BrowserTab, css }
+import server/scenarios
+import ./account { joined, signed_in }
+import ./courses { handed_in }
+import ./main { play }
+import ./requirements { set_year, usual }
+
+const unseen: [Str] = [
+  " ",
+  "\t",
+  "\u{a0}",
+  "\u{3000}",
+  "\u{ad}",
+  "\u{200b}",
+  "\u{200e}",
+  "\u{3164}",
+  "\u{fe0f}",
+  "\u{e0041}",
+]
+
+test "any run of spaces and invisible characters looks blank, until a letter is put in" (
+  before: List<u8>,
+  after: List<u8>,
+) {
+  (left, right) = (unseen_run(before), unseen_run(after))
+  expect looks_blank(left + right) and not looks_blank("{left}{each("a", "é", "安", "-")}{right}")
+}
+
+fn unseen_run(picks: [u8]) -> Text { picks.map(it => Text(unseen[it % unseen.size])).join("") }
+
+test "each form refuses an invisible entry as blank" with scenarios, test_tabs {
+  play(() => {
+    admin = signed_in("admin")
+    set_year(admin, 2027, usual())
+    (own, anns) = (handed_in(admin, "Yoga", 1), handed_in(joined("ann"), "Welding", 3))
+    tab = admin.open_tab("/")
+    tab.visit("/courses/{own}")
+    tab.click("Change")
+    expect refusal(tab, "Title", "Save") == ["Enter a title of up to 100 characters."]
+
+    tab.visit("/courses/{anns}")
+    tab.click("Return it…")
+    expect refusal(tab, "Reason", "Return") == ["Give a reason, in up to 500 characters."]
+
+    tab.visit("/requirements")
+    expect refusal(tab, "Subject 2", "Save") == ["Enter a name of up to 40 characters."]
+
+    tab.visit("/account")
+    expect refusal(tab, "Your name", "Save name") == ["Enter a name of up to 100 characters."]
+
+    tab.visit("/people")
+    tab.type("Their email", "bo@example.com")
+    expect refusal(tab, "Their name", "Invite") == ["Enter a name of up to 100 characters."]
+  })
+}
+
+fn refusal(tab: BrowserTab, field: Str, button: Str) -> List<Text> {
+  tab.type(field, "\u{ad} \u{3164}")
+  tab.click(button)
+  tab.texts(css(".field-error, .form-error"))
+}
