@@ -245,6 +245,16 @@ test "a long queue is paged, and is sorted and searched as a whole" with test_ta
   })
 }
 
+test "the queue's four columns are all in sight beside a title of 100 Ws" with test_tabs {
+  play(() => {
+    _ = handed_in(joined("ann"), "W".repeat(100), 6)
+    tab = officer_with_requirements().open_tab("/check")
+    tab.resize(1280, 800)
+    headings = tab.bounding_boxes(css("th"))
+    expect headings.size == 4 and headings.all(box => box.x >= 0.0 and box.x + box.width <= 1280.0)
+  })
+}
+
 test "an officer is stopped once if the hours change while the course is open" with test_tabs {
   play(() => {
     (olga, ann) = (officer_with_requirements(), joined("ann"))
