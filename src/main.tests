@@ -1,6 +1,12 @@
 // Scenes run the real main on a simulated network, disk and clock.
+import test_tabs { css }
 import server/scenarios
-import ./account { joined }  // so that stet eval has it
+import ./account { joined, signed_in }
+import ./checking { accept_for, on_screen }
+import ./course { Details }
+import ./courses { handed_in, taken }
+import ./people { invited }
+import ./requirements { ethics, safety, set_year, technical, usual }
 
 // Starts the server and runs a scene.
 pub fn play(scene: fn()) {
@@ -13,4 +19,45 @@ pub fn play(scene: fn()) {
   ]
 
   scenarios.run(main, settings: settings, scene)
+}
+
+// Everything that someone can type and a table then shows.
+type Typed = title | provider | name | email | subjects | reason
+
+// Each of those that are `long` is one word, of as many wide letters as it may have.
+fn word(long: [Typed], typed: Typed, most: Int) -> Text {
+  if long.has(typed) { "W".repeat(most) } else { "Short" }
+}
+
+test "no table is wider than the window, whichever words are long" with scenarios, test_tabs {
+  set_time_limit(2m)
+  long = each(Typed.all.map(it => List.filled(1, it)) + [Typed.all])
+  play(() => {
+    (admin, (ann, ann_id)) = (signed_in("admin"), invited(word(long, :email, 64).lower_ascii()))
+    _ = ann.send(
+      Server.account.rename(
+        calls.Edit.of(ann.send(Server.account.my_name()), word(long, :name, 100))
+      )
+    )
+    var required = usual()
+    for i, edit subject in required.subjects { subject.name = "{word(long, :subjects, 39)}{i}" }
+    set_year(admin, 2027, required)
+    ids = [1, 2, 3].map(n => ann.send(Server.courses.hand_in(Details {
+      ..taken("{word(long, :title, 99)}{n}", 30),
+      provider: word(long, :provider, 100),
+    })))
+
+    accept_for(admin, ids[0], [safety, ethics, technical])
+    admin.send(Server.checking.turn_down(on_screen(admin, ids[1]), word(long, :reason, 500)))
+
+    tab = admin.open_tab("/")
+    for address in ["/check", "/team", "/team/{ann_id}", "/people"] {
+      tab.visit(address)
+      for width in [1280, 390] {
+        tab.resize(width, 800)
+        expect tab.bounding_boxes(css("td")).all(box => box.x + box.width <= F64(width))
+        expect not tab.overflows_horizontally(css("html, td"))
+      }
+    }
+  })
 }
