@@ -32,3 +32,8 @@ fieldset[name=code] { display: contents }
 .dot { display: inline-block; flex: none; width: .65em; height: .65em; border-radius: 50%; background: var(--subject) }
 .chips { display: inline-flex; flex-wrap: wrap; gap: .3rem }
 .under { display: block; color: var(--muted-foreground); font-weight: normal }
+
+/* A table would otherwise grow to fit its longest word. The least width keeps short words whole. */
+td.wrap { overflow-wrap: anywhere }
+@media (width >= 48rem) { td.wrap { min-width: 12rem } }
+th { max-width: 11rem; white-space: normal; overflow-wrap: break-word }

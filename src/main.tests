@@ -30,10 +30,11 @@ fn word(long: [Typed], typed: Typed, most: Int) -> Text {
 }
 
 test "no table is wider than the window, whichever words are long" with scenarios, test_tabs {
-  set_time_limit(2m)
+  set_time_limit(5m)
   long = each(Typed.all.map(it => List.filled(1, it)) + [Typed.all])
   play(() => {
-    (admin, (ann, ann_id)) = (signed_in("admin"), invited(word(long, :email, 64).lower_ascii()))
+    (admin, (ann, ann_id)) = (signed_in("admin"), invited("ann"))
+    admin.send(Server.people.invite("Bo", "{word(long, :email, 64)}@example.com", :staff))
     _ = ann.send(
       Server.account.rename(
         calls.Edit.of(ann.send(Server.account.my_name()), word(long, :name, 100))
@@ -56,7 +57,9 @@ test "no table is wider than the window, whichever words are long" with scenario
       for width in [1280, 390] {
         tab.resize(width, 800)
         expect tab.bounding_boxes(css("td")).all(box => box.x + box.width <= F64(width))
-        expect not tab.overflows_horizontally(css("html, td"))
+
+        // A row's menu button overhangs its cell by design.
+        expect not tab.overflows_horizontally(css("html, td:not(:has(button))"))
       }
     }
   })

@@ -4,7 +4,7 @@
 
 .subject-chip {
   display: inline-flex; align-items: center; gap: .4em; padding: .1em .6em;
-  border: 1px solid transparent; border-radius: 1em; font-size: .92em; white-space: nowrap;
+  border: 1px solid transparent; border-radius: 1em; font-size: .92em; overflow-wrap: anywhere;
   background: color-mix(in oklab, var(--subject) 14%, transparent);
 }
 .subject-chip.spare { border: 1px dashed var(--input); background: none; color: var(--muted-foreground) }

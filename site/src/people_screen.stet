@@ -13,7 +13,7 @@ view PeopleScreen() at "/people" in Shell {
   live everyone = await Server.people.list()
   live is_admin = await Server.account.is_admin()
   live columns = [
-    data_table.column("name", "Name", also_shows: ["email"]),
+    data_table.column("name", "Name", cell_class: "wrap", also_shows: ["email"]),
     data_table.column("role", "Role", filter: true),
     data_table.actions_column("Actions"),
   ]

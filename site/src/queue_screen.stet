@@ -31,7 +31,7 @@ view QueueScreen(
 
   live columns = [
     data_table.column("title", "Course", cell_class: "wrap", also_shows: ["provider"]),
-    data_table.column("person", "Taken by"),
+    data_table.column("person", "Taken by", cell_class: "wrap"),
     data_table.column("finished", "Finished"),
     data_table.column("hours", "Hours"),
   ]

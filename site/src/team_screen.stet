@@ -47,7 +47,7 @@ fn columns_for(subjects: [Subject]) -> List<Column> {
     FilterOption { value: "true", label: "Complete" },
     FilterOption { value: "false", label: "Short" },
   ]
-  [data_table.column("name", "Name", also_shows: ["email"])]
+  [data_table.column("name", "Name", cell_class: "wrap", also_shows: ["email"])]
     + subjects.map(subject => data_table.column("{subject.id}", subject.name, has_data: false))
     + [
       data_table.column("totals.missing", "Missing"),
