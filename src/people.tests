@@ -1,6 +1,6 @@
 import tasks
 import test_tabs { css }
-import server/scenarios { TestClient, anonymous, checkpoint }
+import server/scenarios { TestClient, anonymous, checkpoint, kill, start }
 import ./account { mailed_code, signed_in }
 import ./main { play }
 import ./people
@@ -138,4 +138,44 @@ test "if an invitation is used just as it's withdrawn, only one of those happens
       expect admin.send(Server.people.list()).map(it => it.name) == names
     })
   })
+}
+
+// ## A leaver's invitations
+
+test "an admin who is disabled or demoted can't come back by his own invitation"
+    with scenarios, test_tabs {
+  play(() => {
+    (admin, (adam, _), (olga, _)) =
+      (signed_in("admin"), invited("adam", :admin), invited("olga", :officer))
+    ((_, eves), (_, cys)) = (send_invitation(adam, "eve", :admin), send_invitation(adam, "cy"))
+    _ = send_invitation(adam, "di")
+    anonymous().send(Server.reset.set_password(cys, "a-password"))
+    (_, dis) = send_invitation(olga, "di")
+
+    (away, back) = each(("Disable", "Enable"), ("Make officer", "Make admin"))
+    tab = admin.open_tab("/people")
+    tab.click("Manage adam@example.com")
+    tab.click(away)
+    expect not lets_in(eves)
+    expect tab.is_visible("1 invitation was cancelled.")
+
+    tab.click("Manage adam@example.com")
+    tab.click(back)
+    kill()
+    start([])
+    expect not lets_in(eves)
+    left: List<Text> = ["Admin", "adam", "cy", "di", "olga"]
+    expect admin.send(Server.people.list()).map(it => Text(it.name)).sorted() == left
+    expect admin.send(Server.team.of_year(none)).people.map(it => Text(it.name)).sorted() == left
+    expect signed_in("cy").send(Server.account.my_name()) == "cy" and lets_in(dis)
+  })
+}
+
+fn lets_in(code: Str) -> Bool {
+  anonymous().send(Server.reset.set_password(code, "a-password")) catch e {
+    expect e.code == "bad-link"
+    return false
+  }
+
+  true
 }
