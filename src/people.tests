@@ -179,3 +179,94 @@ fn lets_in(code: Str) -> Bool {
 
   true
 }
+
+type Sender = adam | olga
+type Guest = cy | di | eve
+
+type Step =
+  | invite(Sender, Guest)
+  | accept(Guest)
+  | withdraw(Guest)
+  | set_role(Sender, Role)
+  | set_disabled(Sender, Bool)
+  | crash
+
+type Steps = List<Step> where 4 <= it.size <= 12
+
+data Account { id: Text, role: Role = :admin, is_disabled: Bool = false }
+data Link { sender: Sender, guest_id: Text, code: Text }
+
+// A plain record of who may get in, written from NOTES.md.
+data Door {
+  admin: TestClient,
+  senders: List<Account>,
+  open: Map<Guest, Link> = Map(),
+  ended: List<Link> = [],
+  inside: List<Guest> = [],
+}
+
+fn Door.act(edit self, step: Step) {
+  match step {
+    :invite(sender, guest) => {
+      Account { role, is_disabled, .. } = @senders[Int(sender)]
+      if role is :staff or is_disabled or @inside.has(guest) { return }
+      (guest_id, code) = send_invitation(signed_in(sender.name), guest.name)
+      if @open.get(guest) is some(earlier) { @ended.push(earlier) }
+      @open[guest] = Link { sender, guest_id, code }
+    }
+    :accept(guest) => {
+      expect lets_in((@open.swap_remove(guest) else return).code)
+      @inside.push(guest)
+    }
+    :withdraw(guest) => {
+      link = @open.swap_remove(guest) else return
+      @admin.send(Server.people.withdraw(link.guest_id))
+      @ended.push(link)
+    }
+    :set_role(sender, role) => {
+      @admin.send(Server.people.set_role(@senders[Int(sender)].id, role))
+      if Int(role) < Int(@senders[Int(sender)].role) { @end_links_from(sender) }
+      @senders[Int(sender)].role = role
+    }
+    :set_disabled(sender, is_disabled) => {
+      @admin.send(Server.people.set_disabled(@senders[Int(sender)].id, is_disabled))
+      if is_disabled { @end_links_from(sender) }
+      @senders[Int(sender)].is_disabled = is_disabled
+    }
+    :crash => {
+      kill()
+      start([])
+    }
+  }
+}
+
+fn Door.end_links_from(edit self, sender: Sender) {
+  @ended.append(@open.values().filter(link => link.sender == sender))
+  @open.retain((_, link) => link.sender != sender)
+}
+
+test "a link works just until it's used, replaced or withdrawn, or its sender is disabled or demoted" (
+  steps: Steps,
+) with scenarios {
+  play(() => {
+    var door = Door {
+      admin: signed_in("admin"),
+      senders: Sender.all.map(it => Account { id: invited(it.name, :admin).1 }),
+    }
+
+    door.act(:invite(:adam, :cy))
+    door.act(:invite(:olga, :di))
+    for step in steps {
+      door.act(step)
+      everyone = door.admin.send(Server.people.list())
+      for guest in Guest.all {
+        listed = everyone.first_where(it => it.name == guest.name)
+        expect (listed?.is_invited == true) == door.open.has(guest)
+        expect (listed?.is_invited == false) == door.inside.has(guest)
+      }
+    }
+
+    for link in door.ended { expect not lets_in(link.code) }
+    for _, link in door.open { expect lets_in(link.code) }
+  })
+}
