@@ -4,7 +4,6 @@
 The brief is silent on these. Each says what the app does today.
 - **Does everyone need the same hours?** Yes, including officers, admins and people who joined during the year.
 - **Should renaming a subject send its accepted courses back?** No, they keep their ticks. So typing Law over Safety, or swapping two names to reorder them, moves those hours to a subject that nobody ticked, with no warning.
-- **Should an admin's invitations end when they're disabled or demoted?** They don't, so one who has invited a second address as an admin can come back within the week. Open invitations are listed under People, to cancel by hand.
 
 ## Rules that must always hold
 Who may see and do what:
@@ -13,6 +12,7 @@ Who may see and do what:
 - Staff see each year's requirements and their own record. They hand in, change and withdraw their own courses, and see nothing of anyone else's.
 - An officer also sets the requirements, sees everyone's record, checks other people's courses, and invites and disables staff.
 - An admin is an officer who also gives out roles. The first one comes from the server's settings.
+- Once someone is disabled or demoted, no open invitation known to be theirs lets anyone in.
 - An account is disabled, and never deleted. Only an invitation that hasn't been accepted can be removed.
 
 Placing hours:
@@ -47,6 +47,7 @@ Checking courses:
 - Ticks that an officer hasn't saved are dropped if they leave the course's screen, or if someone else changes the saved ones.
 - Unsaved changes to a year's requirements stay on the officer's device, even after they sign out, until they're saved or undone.
 - A subject can't be removed while a course is accepted for it. Renaming it keeps its ticks.
+- Disabling someone, or lowering their role, cancels every open invitation that they were the last to send, even an expired one, and says how many. Enabling or promoting them restores none. Accepted invitations stay, and so do those from before senders were recorded.
 - The team overview includes people who are invited, and leaves out those who are disabled, in every year. Their records and waiting courses stay. Its download has the rows that match the search and the filter.
 - A course keeps the last 50 things that were done to it. Withdrawing it removes those too.
 - A course may have one certificate, a PDF or a picture of up to 10 MB, and a person's may total 500 MB. If its name doesn't end as its kind should, the download adds that ending.

@@ -36,7 +36,9 @@ table course_rules(action: Action, is_owner: Bool, is_officer: Bool) -> Str? {
 }
 
 // Whether the user could check the course, if only it weren't their own.
-pub fn needs_another_officer(user: User, owner: Str) -> Bool { is_officer(user) and owner == user.id }
+pub fn needs_another_officer(user: User, owner: Str) -> Bool {
+  is_officer(user) and owner == user.id
+}
 
 // Who may do what to a course, as NOTES.md puts it.
 pub spec fn may(user: User, owner: Str, action: Action) -> Bool {

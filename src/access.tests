@@ -120,7 +120,7 @@ fn set_up_users(name: Str) -> Customer {
 
   // This invitation stays open, so that a search has one to withdraw, and a code that still works.
   (new_id, code) = send_invitation(admin, "new-{name}", :officer)
-  admin.send(Server.people.set_role(new_id, :staff))
+  _ = admin.send(Server.people.set_role(new_id, :staff))
   expect anonymous().send(Server.reset.set_password(code, "short")) fails e and e.kind is :invalid
   admin.send(Server.people.withdraw(send_invitation(admin, "typo-{name}").0))
   Customer {

@@ -12,7 +12,9 @@ pub type UserName = state.UserName
 pub fn name_of(db: State, user_id: Str) -> Text { db.names.get(user_id) else "" }
 
 pub fn check_name(name: Str, field: Str? = "name") {
-  if looks_blank(name) { fail calls.invalid("Enter a name of up to 100 characters.", field: field) }
+  if looks_blank(name) {
+    fail calls.invalid("Enter a name of up to 100 characters.", field: field)
+  }
 }
 
 pub fn add_name(edit db: State, user_id: Str, name: UserName) {

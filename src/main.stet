@@ -49,6 +49,16 @@ claim before backend.sign_up_with_code(_, _, _, _, _, _) { false }
 claim never uses logins.sign_up_with_rules except [backend.sign_up_with_code]
 claim never uses members.add_account except [password_reset.invite, people.add_first_admin]
 
+// Nothing else can invite, disable or demote someone, and forget whose invitations are whose.
+claim never uses password_reset.invite except [people.Invitation.save]
+claim never uses members.disable except [people.set_disabled]
+
+claim never uses members.set_role except [
+  people.set_role,
+  people.Invitation.save,
+  people.add_first_admin,
+]
+
 fn main() {
   system.private_file_modes()  // so that this machine's other users can't read what it saves
   host = settings.host("HOST") else "127.0.0.1"

@@ -71,31 +71,59 @@ Invitation is backend.Change {
     member = password_reset.invite(edit tx, @email, members.as_staff(officer), database)
     members.set_role(edit tx, member.id, @role.rank(), members.as_staff(officer), database)
     db.names.put(member.id, @name)
+    db.invited_by.put(member.id, tx.user_id)
   }
 }
 
-// Removes someone who hasn't accepted, which ends their link and frees their address.
 export mutation withdraw(officer: Staff, edit db: State, edit tx: Tx, id: Text) {
-  members.withdraw_invitation(edit tx, id, members.as_staff(officer), database)
-  db.names.remove(id)
+  cancel_invitation(officer, edit db, edit tx, id)
 }
 
-export mutation set_role(officer: Staff, edit _db: State, edit tx: Tx, id: Text, role: Role) {
+// If that lowers their role, it returns how many of their invitations were cancelled.
+export mutation set_role(
+  officer: Staff,
+  edit db: State,
+  edit tx: Tx,
+  id: Text,
+  role: Role,
+) -> Int? {
   roles.check_at_least(officer.role, :admin)
+  is_lower = tx.members.get(id) is some(member) and role.rank() < member.role
   members.set_role(edit tx, id, role.rank(), members.as_staff(officer), database)
+  if is_lower { cancel_invitations_from(officer, edit db, edit tx, id) } else { none }
 }
 
-// For someone who has left. They're signed out and can't sign in, and their rows stay.
+// For someone who has left. They're signed out and can't sign in, and their rows stay. Disabling
+// them returns how many of their invitations were cancelled.
 export mutation set_disabled(
   officer: Staff,
-  edit _db: State,
+  edit db: State,
   edit tx: Tx,
   id: Text,
   is_disabled: Bool,
-) {
+) -> Int? {
   if is_disabled {
     members.disable(edit tx, id, members.as_staff(officer), database)
+    cancel_invitations_from(officer, edit db, edit tx, id)
   } else {
     members.enable(edit tx, id, members.as_staff(officer), database)
+    none
   }
+}
+
+// Otherwise they could come back by a link that they'd sent to another address of their own. Even
+// an expired or disabled one goes, so that nothing can revive it.
+fn cancel_invitations_from(officer: Staff, edit db: State, edit tx: Tx, sender: Str) -> Int {
+  open = db.invited_by.all()
+    .keys()
+    .filter(id => db.invited_by.get(id) == sender and tx.members.get(id)?.invited == true)
+  for id in open { cancel_invitation(officer, edit db, edit tx, id) }
+  open.size
+}
+
+// Removes someone who hasn't accepted, which ends their link and frees their address.
+fn cancel_invitation(officer: Staff, edit db: State, edit tx: Tx, id: Str) {
+  members.withdraw_invitation(edit tx, id, members.as_staff(officer), database)
+  db.names.remove(id)
+  db.invited_by.remove(id)
 }

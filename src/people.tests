@@ -55,7 +55,7 @@ test "someone who is made an officer can see others' records at once" with scena
   play(() => {
     ((ann, ann_id), (_, bo_id)) = (invited("ann"), invited("bo"))
     expect ann.send(Server.records.of_year(bo_id, none)) fails e and e.kind is :not_found
-    signed_in("admin").send(Server.people.set_role(ann_id, :officer))
+    _ = signed_in("admin").send(Server.people.set_role(ann_id, :officer))
     expect ann.send(Server.records.of_year(bo_id, none)).name == "bo"
   })
 }
@@ -74,7 +74,7 @@ test "an officer can't give a role, or change their equals or an admin" with sce
 test "an admin can disable another, even the first, but not themselves" with scenarios {
   play(() => {
     ((ann, ann_id), first) = (invited("ann", :admin), signed_in("admin"))
-    ann.send(Server.people.set_disabled(id_of(ann, "admin"), true))
+    _ = ann.send(Server.people.set_disabled(id_of(ann, "admin"), true))
     expect first.send(Server.people.list()) fails e and e.kind is :signed_out
     expect ann.send(Server.people.set_disabled(ann_id, true)) fails e and e.kind is :forbidden
   })
@@ -171,6 +171,57 @@ test "an admin who is disabled or demoted can't come back by his own invitation"
   })
 }
 
+test "an invitation that has expired, or whose guest is disabled, is cancelled with the rest"
+    with scenarios {
+  play(() => {
+    (adam, adam_id) = invited("adam", :admin)
+    _ = send_invitation(adam, "cy")
+    scenarios.wait(200h)
+    _ = adam.send(Server.people.set_disabled(send_invitation(adam, "eve", :admin).0, true))
+    admin = signed_in("admin")
+    expect admin.send(Server.people.set_disabled(adam_id, true)) == 2
+    expect admin.send(Server.people.list()).map(it => it.name) == ["Admin", "adam"]
+
+    since = checkpoint()
+    anonymous().send(Server.reset.send_link("eve@example.com"))
+    scenarios.wait(1m)
+    expect since.outgoing_calls("MAIL").is_empty()
+  })
+}
+
+test "if an admin invites, and a guest accepts, just as he's removed, none of his invitations stays open"
+    with scenarios {
+  play(() => {
+    (admin, (adam, adam_id)) = (signed_in("admin"), invited("adam", :admin))
+    (_, code) = send_invitation(adam, "cy")
+    removing =
+      each(Server.people.set_disabled(adam_id, true), Server.people.set_role(adam_id, :officer))
+    simulate(only: [], () => {
+      replies = tasks.map_index(3, i => match i {
+        0 => admin.post_call(removing)
+        1 => adam.post_call(Server.people.invite("eve", "eve@example.com", :admin))
+        else => anonymous().post_call(Server.reset.set_password(code, "a-password"))
+      })
+
+      (was_sent, was_used) = (replies[1].status() == 200, replies[2].status() == 200)
+      expect replies[0].body == "{[was_sent, not was_used].count(it => it)}"
+      names: List<Text> = if was_used { ["Admin", "adam", "cy"] } else { ["Admin", "adam"] }
+      expect admin.send(Server.people.list()).map(it => it.name) == names
+    })
+  })
+}
+
+test "a leaver is never disabled with his invitation left open, even if the server crashes"
+    with scenarios {
+  play(() => {
+    (admin, (adam, adam_id)) = (signed_in("admin"), invited("adam", :admin))
+    (_, code) = send_invitation(adam, "eve", :admin)
+    _ = simulate(() => admin.post_call(Server.people.set_disabled(adam_id, true)))
+    is_disabled = admin.send(Server.people.list()).any(it => it.is_disabled)
+    expect lets_in(code) == not is_disabled
+  })
+}
+
 fn lets_in(code: Str) -> Bool {
   anonymous().send(Server.reset.set_password(code, "a-password")) catch e {
     expect e.code == "bad-link"
@@ -224,13 +275,20 @@ fn Door.act(edit self, step: Step) {
       @ended.push(link)
     }
     :set_role(sender, role) => {
-      @admin.send(Server.people.set_role(@senders[Int(sender)].id, role))
-      if Int(role) < Int(@senders[Int(sender)].role) { @end_links_from(sender) }
+      told = @admin.send(Server.people.set_role(@senders[Int(sender)].id, role))
+      ended: Int? = if Int(role) < Int(@senders[Int(sender)].role) {
+        @end_links_from(sender)
+      } else {
+        none
+      }
+
+      expect told == ended
       @senders[Int(sender)].role = role
     }
     :set_disabled(sender, is_disabled) => {
-      @admin.send(Server.people.set_disabled(@senders[Int(sender)].id, is_disabled))
-      if is_disabled { @end_links_from(sender) }
+      told = @admin.send(Server.people.set_disabled(@senders[Int(sender)].id, is_disabled))
+      ended: Int? = if is_disabled { @end_links_from(sender) } else { none }
+      expect told == ended
       @senders[Int(sender)].is_disabled = is_disabled
     }
     :crash => {
@@ -240,9 +298,11 @@ fn Door.act(edit self, step: Step) {
   }
 }
 
-fn Door.end_links_from(edit self, sender: Sender) {
-  @ended.append(@open.values().filter(link => link.sender == sender))
+fn Door.end_links_from(edit self, sender: Sender) -> Int {
+  theirs = @open.values().filter(link => link.sender == sender)
+  @ended.append(theirs)
   @open.retain((_, link) => link.sender != sender)
+  theirs.size
 }
 
 test "a link works just until it's used, replaced or withdrawn, or its sender is disabled or demoted" (

@@ -65,6 +65,9 @@ pub type State {
   pub names: store.Table<Text, UserName> = store.Table(),
   pub requirements: store.Table<Int, Requirements> = store.Table(),  // by year
   pub courses: store.Table<Text, Private<Course>, store.InMemory, CourseIndexes> = store.Table(),
+
+  // The id of whoever last invited each user. An invitation from before this table has no row.
+  pub invited_by: store.Table<Text, Text> = store.Table(),
 }
 
 pub State is store.Tables
@@ -123,13 +126,20 @@ pub State is saved_state.Stored {
   // This runs after every change, and if a rule is broken, nothing is saved. `stet prove` shows
   // that no mutation can break one that has a `proved require`.
   fn rules(before: State, after: State, edit tx: saved_state.Tx) {
-    State { names, requirements, courses } = after
+    State { names, requirements, courses, invited_by } = after
     is_officer = tx.role >= Role.officer.rank()
 
     only_own_name = names.all_changes(before.names, (member_id, _, _) => member_id == tx.user_id)
     kept_names =
       tx.keeps_rule("only an officer can set someone else's name", only_own_name or is_officer)
     proved require kept_names
+
+    own_invitations = invited_by.all_changes(
+      before.invited_by,
+      (_, _, sender) => is_officer and (sender is none or sender == tx.user_id),
+    )
+    kept_senders = tx.keeps_rule("only an officer invites, and in their own name", own_invitations)
+    proved require kept_senders
 
     officer_sets_hours = requirements.all_changes(before.requirements, (_, _, _) => is_officer)
     kept_requirements = tx.keeps_rule("only an officer sets the requirements", officer_sets_hours)

@@ -32,6 +32,12 @@ test "only an officer can set someone else's name" {
   expect is_allowed("bo", :officer, db => db.names.put("ann", "Ann"))
 }
 
+test "only an officer invites, and in their own name" {
+  expect is_allowed("bo", :officer, db => db.invited_by.put("eve", "bo"))
+  expect not is_allowed("bo", :admin, db => db.invited_by.put("eve", "ann"))
+  expect not is_allowed("bo", :staff, db => db.invited_by.put("eve", "bo"))
+}
+
 test "only an officer sets the requirements" {
   expect is_allowed("bo", :officer, db => db.requirements.put(2028, Requirements {}))
   expect not is_allowed("bo", :staff, db => db.requirements.put(2028, Requirements {}))

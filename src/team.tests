@@ -15,7 +15,7 @@ test "the overview has everyone who hasn't left, follows changes, and can be dow
     (olga, ann, bo, (_, leaver)) =
       (officer_with_requirements(), joined("ann"), joined("bo"), invited("cy"))
     fill_record(olga, ann)
-    olga.send(Server.people.set_disabled(leaver, true))
+    _ = olga.send(Server.people.set_disabled(leaver, true))
     expect ann.send(Server.team.of_year(none)) fails e and e.kind is :forbidden
 
     tab = olga.open_tab("/team")

@@ -27,6 +27,11 @@ def check_earlier_data(admin):
     wanted = dict(subjects=[dict(subject, hours=8) for subject in saved["subjects"]])
     assert admin.call("requirements/save", year=2026, change=dict(was=saved, now=wanted)) == wanted
 
+    # Nobody knows that Adam sent Eve's invitation, so it stays.
+    ids = {person["name"]: person["id"] for person in admin.call("people/list")}
+    assert admin.call("people/set_disabled", id=ids["Adam"], is_disabled=True) == 0
+    assert [person["name"] for person in admin.call("people/list") if person["is_invited"]] == ["Eve"]
+
 
 with tarfile.open(Path(__file__).with_suffix(".tar.gz")) as saved:
     saved.extractall()

@@ -55,12 +55,12 @@ view PersonMenu(person: Person, is_admin: Bool) {
     <menus.MenuLink href="/team/{person.id}">"See their record"</menus.MenuLink>
     if person.may_change {
       for role in Role.all.filter(it => is_admin and it != person.role) key role {
-        <menus.MenuItem on.click={await Server.people.set_role(person.id, role)}>
+        <menus.MenuItem on.click={report(await Server.people.set_role(person.id, role))}>
           "Make {role.name}"
         </menus.MenuItem>
       }
       <menus.MenuItem
-        on.click={await Server.people.set_disabled(person.id, not person.is_disabled)}
+        on.click={report(await Server.people.set_disabled(person.id, not person.is_disabled))}
       >
         if person.is_disabled { "Enable" } else { "Disable" }
       </menus.MenuItem>
@@ -71,6 +71,11 @@ view PersonMenu(person: Person, is_admin: Bool) {
       }
     }
   </menus.Menu>
+}
+
+fn report(cancelled: Int?) {
+  count = cancelled else return
+  toasts.show("{count.with_noun("invitation was", "invitations were")} cancelled.")
 }
 
 view InviteForm(is_admin: Bool) {
