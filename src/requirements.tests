@@ -1,8 +1,11 @@
 import test_tabs { css }
 import server/scenarios { TestClient }
 import ./account { joined, signed_in }
+import ./checking { accept_for }
+import ./courses { handed_in }
 import ./main { play }
 import ./people { invited }
+import ./records
 import ./subjects { Subject }
 
 with scenarios
@@ -164,5 +167,41 @@ test "a thirteenth subject is refused, and can be undone" with test_tabs {
     expect tab.has_text(css("form"), "A year can have up to 12 subjects.")
     tab.click("Undo changes")
     expect tab.is_visible("12 hours in all")
+  })
+}
+
+// ## Renaming and moving
+
+fn two_subjects(first: Str, second: Str, hours: [Int; 2] = [6, 4]) -> Requirements {
+  Requirements {
+    subjects: [
+      Subject { id: safety, name: first, hours: hours[0] },
+      Subject { id: ethics, name: second, hours: hours[1] },
+    ],
+  }
+}
+
+// Returns Olga and Ann. 2026 requires Safety 6 and Ethics 4, and Ann has 6 hours for Safety.
+fn with_first_aid() -> (TestClient, TestClient) {
+  ((olga, _), ann) = (invited("olga", :officer), joined("ann"))
+  set_year(olga, 2026, two_subjects("Safety", "Ethics"))
+  accept_for(olga, handed_in(ann, "First aid", 6, on: "2026-05-01"), [safety])
+  (olga, ann)
+}
+
+fn progress(person: TestClient) -> Text {
+  standing = person.send(Server.records.of_year(none, 2026)).standing
+  lines = standing.subjects.map(it => "{it.name} {it.required - it.missing} of {it.required}")
+  "{lines.join(", ")}, missing {standing.totals.missing}"
+}
+
+test "retyping two subjects the other way round doesn't move accepted hours unconfirmed" {
+  play(() => {
+    (olga, ann) = with_first_aid()
+    swapping =
+      Edit.of(two_subjects("Safety", "Ethics"), two_subjects("Ethics", "Safety", hours: [4, 6]))
+    expect olga.send(Server.requirements.save(2026, swapping)) fails e
+      and e.code == "unconfirmed_renaming"
+    expect progress(ann) == "Safety 6 of 6, Ethics 0 of 4, missing 4"
   })
 }
