@@ -29,7 +29,7 @@ export mutation save(
   check_new_names(db.required_in(year), requirements)
   check_distinct(requirements)
   check_removals(db, year, requirements)
-  db.requirements.put(year, requirements)
+  db.set_requirements(year, requirements, [])
   requirements
 }
 

@@ -2,6 +2,7 @@
 // synced to a log on disk before the reply is sent.
 part repeats
 
+import calls { Seen }
 import time
 import unicode
 import server/attachments
@@ -12,7 +13,7 @@ import server/store
 import ./course { Course, Details }
 import ./lookalikes { looks_blank }
 import ./roles { Role }
-import ./subjects { Requirements }
+import ./subjects { Renaming, Requirements, Subject }
 
 // A form shows the message that follows each `where`.
 pub type UserName = Text
@@ -63,7 +64,7 @@ spec fn counts_toward(course: Course, year: Int, subject_id: Int) -> Bool {
 pub type State {
   // By user id. Show these to others, and not email addresses.
   pub names: store.Table<Text, UserName> = store.Table(),
-  pub requirements: store.Table<Int, Requirements> = store.Table(),  // by year
+  pub readonly requirements: store.Table<Int, Requirements> = store.Table(),  // by year
   pub courses: store.Table<Text, Private<Course>, store.InMemory, CourseIndexes> = store.Table(),
 
   // The id of whoever last invited each user. An invitation from before this table has no row.
@@ -74,6 +75,34 @@ pub State is store.Tables
 
 pub fn State.required_in(self, year: Int) -> Requirements {
   @requirements.get(year) else Requirements {}
+}
+
+// No other module can edit that table, and only a browser can make a Seen (src/main.stet).
+pub fn State.set_requirements(
+  edit self,
+  year: Int,
+  wanted: Requirements,
+  _confirmed: [Seen<Renaming>],
+) {
+  // Accepted hours never come to count under another name unless an officer confirmed that
+  // renaming.
+  proved require every id: Text {
+    every was in @required_in(year).subjects {
+      if @course(id) is some(saved) and counts_toward(saved, year, was.id) {
+        any now in wanted.subjects {
+          now.id == was.id and (now.name == was.name or has_renaming(_confirmed, was, now))
+        }
+      }
+    }
+  }
+
+  @requirements.put(year, wanted)
+}
+
+spec fn has_renaming(confirmed: [Seen<Renaming>], was: Subject, now: Subject) -> Bool {
+  any seen in confirmed {
+    seen.value.id == was.id and seen.value.old_name == was.name and seen.value.new_name == now.name
+  }
 }
 
 pub fn State.is_ticked(self, year: Int, subject_id: Int) -> Bool {

@@ -18,6 +18,9 @@ pub data Requirements { subjects: List<Subject> = [] }
 // An officer may see and set all of this row.
 pub Requirements is Json
 
+// What an officer is asked before a subject's accepted courses come to count under a new name.
+pub data Renaming { id: Int, old_name: Text, new_name: Text, accepted: Int }
+
 pub fn Requirements.ids(self) -> List<Int> { @subjects.map(subject => subject.id) }
 
 pub fn Requirements.name_of(self, id: Int) -> Text? {
