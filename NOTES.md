@@ -3,7 +3,6 @@
 ## Open questions for the owner
 The brief is silent on these. Each says what the app does today.
 - **Does everyone need the same hours?** Yes, including officers, admins and people who joined during the year.
-- **Should renaming a subject send its accepted courses back?** No, they keep their ticks. So typing Law over Safety, or swapping two names to reorder them, moves those hours to a subject that nobody ticked, with no warning.
 
 ## Rules that must always hold
 Who may see and do what:
@@ -24,6 +23,7 @@ Placing hours:
 - Having one more course accepted never leaves me with more hours missing.
 - Nobody has two courses with the same title and date, whatever the title's capitals or the spaces around it.
 - No two of a year's subjects have the same id or name.
+- Accepted hours never come to count under another name unless an officer confirmed that renaming.
 
 Checking courses:
 - Only an officer sets the requirements.
@@ -46,7 +46,8 @@ Checking courses:
 - An officer can change a decision at any time, and its owner can withdraw a course at any time.
 - Ticks that an officer hasn't saved are dropped if they leave the course's screen, or if someone else changes the saved ones.
 - Unsaved changes to a year's requirements stay on the officer's device, even after they sign out, until they're saved or undone.
-- A subject can't be removed while a course is accepted for it. Renaming it keeps its ticks.
+- A subject can't be removed while a course is accepted for it.
+- A save that changes the name of a subject with accepted courses, even by a capital, first asks the officer, with both names and the number of that year's courses. Confirming saves everything and keeps the ticks, and cancelling keeps what was typed. They're asked again if another renamed subject has a course accepted meanwhile, but not if only a number has changed.
 - Disabling someone, or lowering their role, cancels every open invitation that they were the last to send, even an expired one, and says how many. Enabling or promoting them restores none. Accepted invitations stay, and so do those from before senders were recorded.
 - The team overview includes people who are invited, and leaves out those who are disabled, in every year. Their records and waiting courses stay. Its download has the rows that match the search and the filter.
 - A course keeps the last 50 things that were done to it. Withdrawing it removes those too.

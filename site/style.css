@@ -37,3 +37,6 @@ fieldset[name=code] { display: contents }
 td.wrap { overflow-wrap: anywhere }
 @media (width >= 48rem) { td.wrap { min-width: 12rem } }
 th { max-width: 11rem; white-space: normal; overflow-wrap: break-word }
+
+/* A question may have a line for each thing that it's about. */
+dialog p { white-space: pre-line; overflow-wrap: anywhere }

@@ -11,7 +11,7 @@ import ./courses { change_to, handed_in, shown, taken }
 import ./main { play }
 import ./people { invited, send_invitation }
 import ./records
-import ./requirements { ethics, officer_with_requirements, safety, set_year, usual }
+import ./requirements { ethics, officer_with_requirements, safety, set_year, unconfirmed, usual }
 import ./reset
 import ./subjects { Requirements }
 
@@ -76,7 +76,7 @@ test "a colleague can't tell that someone has handed in a course at all" with sc
 // two_worlds doesn't make these up by itself, and doesn't say that it misses the first.
 fn try_other_calls(colleague: TestClient, course_id: Str) {
   expect colleague.send(Server.records.of_year(none, none)) succeeds
-  saving = Server.requirements.save(2027, Edit.of(usual(), Requirements {}))
+  saving = unconfirmed(2027, Edit.of(usual(), Requirements {}))
   expect colleague.send(saving) fails e and e.kind is :forbidden
   expect anonymous().send(saving) fails e and e.kind is :signed_out
   expect attach_file(colleague, course_id) fails e and e.kind is :not_found

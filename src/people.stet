@@ -117,7 +117,14 @@ fn cancel_invitations_from(officer: Staff, edit db: State, edit tx: Tx, sender: 
   open = db.invited_by.all()
     .keys()
     .filter(id => db.invited_by.get(id) == sender and tx.members.get(id)?.invited == true)
-  for id in open { cancel_invitation(officer, edit db, edit tx, id) }
+  for id in open {
+    invariant every user: Text {
+      db.names.row(user) is none or db.names.row(user) == (old db).names.row(user)
+    }
+
+    cancel_invitation(officer, edit db, edit tx, id)
+  }
+
   open.size
 }
 

@@ -1,10 +1,10 @@
 // The officer's side of each year's requirements. Staff see them in their own record.
-import calls { Edit }
+import calls { Edit, Seen }
 import unicode
 import server/backend { Now, Staff }
 import ./lookalikes { looks_blank }
 import ./state { State }
-import ./subjects { Requirements, Year }
+import ./subjects { Renaming, Requirements, Year }
 
 // `year_before` is there to start a new year from.
 pub data YearToEdit { year: Year, requirements: Requirements, year_before: Requirements }
@@ -18,18 +18,50 @@ export query of_year(_officer: Staff, db: State, now: Now, year: Year?) -> YearT
   }
 }
 
+// What the officer would have to confirm, to save that change now.
+// allow(mass-assignment): it's only compared.
+export query renamings(
+  _officer: Staff,
+  db: State,
+  year: Year,
+  change: Edit<Requirements>,
+) -> List<Renaming> {
+  renamings_in(db, year, change.over(db.required_in(year)))
+}
+
+fn renamings_in(db: State, year: Year, wanted: Requirements) -> List<Renaming> {
+  claim every was in db.required_in(year).subjects {
+    if db.has_accepted(year, was.id) and wanted.name_of(was.id) is some(name) and name != was.name {
+      result.any(it => it.id == was.id and it.old_name == was.name and it.new_name == name)
+    }
+  }
+
+  db.required_in(year).subjects.filter_map(was => {
+    new_name = try wanted.name_of(was.id)
+    if new_name == was.name or not db.is_ticked(year, was.id) { return none }
+    some(Renaming {
+      id: was.id,
+      old_name: was.name,
+      new_name,
+      accepted: db.count_accepted(year, was.id),
+    })
+  })
+}
+
 // allow(mass-assignment): the officer sets every field.
 export mutation save(
   _officer: Staff,
   edit db: State,
   year: Year,
   change: Edit<Requirements>,
+  confirmed: Seen<List<Renaming>>,
 ) -> Requirements {
   requirements = change.over(db.required_in(year))
   check_new_names(db.required_in(year), requirements)
   check_distinct(requirements)
   check_removals(db, year, requirements)
-  db.set_requirements(year, requirements, [])
+  check_confirmed(renamings_in(db, year, requirements), confirmed.value)
+  db.set_requirements(year, requirements, confirmed)
   requirements
 }
 
@@ -61,11 +93,32 @@ fn check_distinct(requirements: Requirements) {
 
 // Removing a subject would lose its ticks for good, where requiring no hours of it can be undone.
 fn check_removals(db: State, year: Year, requirements: Requirements) {
+  claim every was in db.required_in(year).subjects {
+    if succeeds and db.has_accepted(year, was.id) { requirements.name_of(was.id) is not none }
+  }
+
   for subject in db.required_in(year).subjects {
     if not requirements.ids().has(subject.id) and db.is_ticked(year, subject.id) {
       fail calls.invalid(
         "{subject.name} can't be removed, since courses are accepted for it. You can set its hours to 0."
       )
+    }
+  }
+}
+
+// The number of courses may have changed since the officer was asked. They agreed to the names.
+fn check_confirmed(needed: [Renaming], confirmed: [Renaming]) {
+  claim succeeds == every one in needed {
+    confirmed.any(
+      it => it.id == one.id and it.old_name == one.old_name and it.new_name == one.new_name
+    )
+  }
+
+  for renaming in needed {
+    if not confirmed.any(it => Renaming { ..it, accepted: renaming.accepted } == renaming) {
+      fail calls.invalid(
+        "Courses are accepted for {renaming.old_name}, so renaming it has to be confirmed."
+      ).with_code("unconfirmed_renaming")
     }
   }
 }

@@ -1,7 +1,8 @@
-import test_tabs { css }
-import server/scenarios { TestClient }
+import tasks
+import test_tabs { BrowserTab, css }
+import server/scenarios { TestClient, wait }
 import ./account { joined, signed_in }
-import ./checking { accept_for }
+import ./checking { accept_for, on_screen }
 import ./courses { handed_in }
 import ./main { play }
 import ./people { invited }
@@ -27,7 +28,11 @@ pub fn usual() -> Requirements {
 
 pub fn set_year(officer: TestClient, year: Year, wanted: Requirements) {
   saved = officer.send(Server.requirements.of_year(year)).requirements
-  _ = officer.send(Server.requirements.save(year, Edit.of(saved, wanted)))
+  _ = officer.send(unconfirmed(year, Edit.of(saved, wanted)))
+}
+
+pub fn unconfirmed(year: Year, change: Edit<Requirements>) -> calls.ExportCall<Requirements> {
+  Server.requirements.save(year, change, Seen.of([]))
 }
 
 // Returns Olga, an officer who has set the usual requirements for 2027, which is a scene's year.
@@ -39,7 +44,7 @@ pub fn officer_with_requirements() -> TestClient {
 
 test "staff can't set the requirements" {
   play(() => {
-    saving = Server.requirements.save(2027, Edit.of(Requirements {}, usual()))
+    saving = unconfirmed(2027, Edit.of(Requirements {}, usual()))
     expect joined("ann").send(saving) fails e and e.kind is :forbidden
   })
 }
@@ -58,8 +63,7 @@ test "one officer's save doesn't silently undo another's" {
   play(() => {
     olga = officer_with_requirements()
     late = Requirements { subjects: [Subject { id: 1, name: "Law", hours: 2 }] }
-    expect signed_in("admin")
-        .send(Server.requirements.save(2027, Edit.of(Requirements {}, late))) fails e
+    expect signed_in("admin").send(unconfirmed(2027, Edit.of(Requirements {}, late))) fails e
       and e.code == "changed_elsewhere"
     expect olga.send(Server.requirements.of_year(none)).requirements == usual()
   })
@@ -200,8 +204,144 @@ test "retyping two subjects the other way round doesn't move accepted hours unco
     (olga, ann) = with_first_aid()
     swapping =
       Edit.of(two_subjects("Safety", "Ethics"), two_subjects("Ethics", "Safety", hours: [4, 6]))
-    expect olga.send(Server.requirements.save(2026, swapping)) fails e
-      and e.code == "unconfirmed_renaming"
+    expect olga.send(unconfirmed(2026, swapping)) fails e and e.code == "unconfirmed_renaming"
     expect progress(ann) == "Safety 6 of 6, Ethics 0 of 4, missing 4"
+  })
+}
+
+// The lines of the question that's on the screen.
+fn question(tab: BrowserTab) -> Text { tab.texts(css("dialog p")).join(" ") }
+
+const safety_to_law =
+  "“Safety” becomes “Law”, and its 1 accepted course of 2026 will count toward “Law”."
+
+test "an officer is asked about just the subject with accepted courses, and cancelling keeps her typing"
+    with test_tabs {
+  play(() => {
+    (olga, ann) = with_first_aid()
+    tab = olga.open_tab("/requirements?year=2026")
+    typed = [
+      ("Subject 1", "Ethics"),
+      ("Hours for subject 1", "4"),
+      ("Subject 2", "Safety"),
+      ("Hours for subject 2", "6"),
+    ]
+    for (field, text) in typed { tab.type(field, text) }
+    tab.click("Save")
+    expect question(tab)
+      == "“Safety” becomes “Ethics”, and its 1 accepted course of 2026 will count toward “Ethics”."
+    tab.click("Cancel")
+    if each(false, true) { tab.reload() }
+    for (field, text) in typed { expect tab.value(field) == text }
+    expect progress(ann) == "Safety 6 of 6, Ethics 0 of 4, missing 4"
+
+    tab.click("Save")
+    tab.click("Rename and save")
+    expect progress(ann) == "Ethics 4 of 4, Safety 0 of 6, missing 6"
+  })
+}
+
+test "confirming saves everything and keeps the ticks, and other saves ask nothing" with test_tabs {
+  play(() => {
+    (olga, ann) = with_first_aid()
+    tab = olga.open_tab("/requirements?year=2026")
+    tab.type("Subject 1", "Site safety")
+    tab.type("Hours for subject 1", "8")
+    tab.click("Save")
+    tab.set_network(each(:ok, :lost_request(1), :lost_reply(1)))
+    tab.click("Rename and save")
+    wait(45s)
+    expect progress(ann) == "Site safety 6 of 8, Ethics 0 of 4, missing 6"
+    expect ann.send(Server.records.of_year(none, 2026)).standing.courses.map(it => it.course.status)
+      == [:accepted([safety])]
+
+    tab.type("Subject 2", "Conduct")
+    tab.click("Save")
+    expect question(tab) == "" and progress(ann) == "Site safety 6 of 8, Conduct 0 of 4, missing 6"
+  })
+}
+
+test "a course that's accepted while an officer is being asked has her confirm both renamings"
+    with test_tabs {
+  play(() => {
+    ((olga, ann), bo) = (with_first_aid(), joined("bo"))
+    id = handed_in(bo, "Bribery", 4, on: "2026-05-01")
+    tab = olga.open_tab("/requirements?year=2026")
+    tab.type("Subject 1", "Law")
+    tab.type("Subject 2", "Conduct")
+    tab.click("Save")
+    expect question(tab) == safety_to_law
+    accept_for(signed_in("admin"), id, [ethics])
+    wait(each(0s, 15s))
+    tab.click("Rename and save")
+    expect progress(ann) == "Safety 6 of 6, Ethics 0 of 4, missing 4"
+    expect question(tab)
+      == "Nothing was saved, since there's now more to confirm. {safety_to_law} “Ethics” becomes “Conduct”, and its 1 accepted course of 2026 will count toward “Conduct”."
+    tab.click("Rename and save")
+    expect progress(ann) == "Law 6 of 6, Conduct 0 of 4, missing 4"
+    expect progress(bo) == "Law 0 of 6, Conduct 4 of 4, missing 6"
+  })
+}
+
+test "a confirmation doesn't undo what another officer saved while it was being asked"
+    with test_tabs {
+  play(() => {
+    (olga, ann) = with_first_aid()
+    tab = olga.open_tab("/requirements?year=2026")
+    tab.type("Subject 1", "Law")
+    tab.click("Save")
+    set_year(signed_in("admin"), 2026, two_subjects("Safety", "Ethics", hours: [6, 9]))
+    wait(each(0s, 15s))
+    tab.click("Rename and save")
+    expect progress(ann) == "Safety 6 of 6, Ethics 0 of 9, missing 9"
+    expect tab.has_text(css("body"), "changed") and tab.value("Subject 1") == "Law"
+
+    // The form stops her once, to mark the other officer's change.
+    tab.click("Save")
+    expect tab.is_visible("This changed while you were editing.")
+    tab.click("Save")
+    tab.click("Rename and save")
+    expect progress(ann) == "Law 6 of 6, Ethics 0 of 9, missing 9"
+  })
+}
+
+test "any change to a name needs a confirmation of that very renaming" {
+  play(() => {
+    (olga, ann) = with_first_aid()
+    new_name = each("safety", "Safety ", "Safe\u{ad}ty", "Law")
+    change = Edit.of(two_subjects("Safety", "Ethics"), two_subjects(new_name, "Ethics"))
+    asked = Renaming { id: safety, old_name: "Safety", new_name, accepted: 1 }
+    expect olga.send(Server.requirements.renamings(2026, change)) == [asked]
+    for other in [
+      Renaming { ..asked, id: ethics },
+      Renaming { ..asked, old_name: "Fire" },
+      Renaming { ..asked, new_name: "Fire" },
+    ] {
+      expect olga.send(Server.requirements.save(2026, change, Seen.of([other]))) fails e
+        and e.code == "unconfirmed_renaming"
+    }
+
+    // One more course for the same subject doesn't change what she agreed to.
+    accept_for(olga, handed_in(ann, "Ladders", 1, on: "2026-05-01"), [safety])
+    expect olga.send(Server.requirements.save(2026, change, Seen.of([asked]))).subjects[0].name
+      == new_name
+  })
+}
+
+test "if a subject is renamed just as its first course is accepted, only one of those happens" {
+  play(() => {
+    ((olga, ann), admin) = (with_first_aid(), signed_in("admin"))
+    seen = on_screen(admin, handed_in(ann, "Bribery", 4, on: "2026-05-01"))
+    renaming = Edit.of(two_subjects("Safety", "Ethics"), two_subjects("Safety", "Conduct"))
+    simulate(only: [], () => {
+      worked = tasks.map_index(2, i => if i == 0 {
+        admin.post_call(Server.checking.accept(seen, [ethics])).status() == 200
+      } else {
+        olga.post_call(unconfirmed(2026, renaming)).status() == 200
+      })
+
+      expect worked[0] != worked[1]
+      expect progress(ann).contains(if worked[0] { "Ethics 4 of 4" } else { "Conduct 0 of 4" })
+    })
   })
 }

@@ -82,16 +82,14 @@ pub fn State.set_requirements(
   edit self,
   year: Int,
   wanted: Requirements,
-  _confirmed: [Seen<Renaming>],
+  _confirmed: Seen<List<Renaming>>,
 ) {
   // Accepted hours never come to count under another name unless an officer confirmed that
   // renaming.
-  proved require every id: Text {
-    every was in @required_in(year).subjects {
-      if @course(id) is some(saved) and counts_toward(saved, year, was.id) {
-        any now in wanted.subjects {
-          now.id == was.id and (now.name == was.name or has_renaming(_confirmed, was, now))
-        }
+  proved require every was in @required_in(year).subjects {
+    if @has_accepted(year, was.id) {
+      any now in wanted.subjects {
+        now.id == was.id and (now.name == was.name or has_renaming(_confirmed.value, was, now))
       }
     }
   }
@@ -99,10 +97,8 @@ pub fn State.set_requirements(
   @requirements.put(year, wanted)
 }
 
-spec fn has_renaming(confirmed: [Seen<Renaming>], was: Subject, now: Subject) -> Bool {
-  any seen in confirmed {
-    seen.value.id == was.id and seen.value.old_name == was.name and seen.value.new_name == now.name
-  }
+spec fn has_renaming(confirmed: [Renaming], was: Subject, now: Subject) -> Bool {
+  confirmed.any(it => it.id == was.id and it.old_name == was.name and it.new_name == now.name)
 }
 
 pub fn State.is_ticked(self, year: Int, subject_id: Int) -> Bool {
@@ -110,12 +106,22 @@ pub fn State.is_ticked(self, year: Int, subject_id: Int) -> Bool {
     if @course(id) is some(saved) and counts_toward(saved, year, subject_id) { result }
   }
 
-  @courses.count_by(it => it.ticked, (year, subject_id)) > 0
+  @count_accepted(year, subject_id) > 0
+}
+
+pub fn State.count_accepted(self, year: Int, subject_id: Int) -> Int {
+  @courses.count_by(it => it.ticked, (year, subject_id))
 }
 
 // These are for claims, which may look inside anyone's course.
 pub spec fn State.course(self, id: Str) -> Course? { inside(try @courses.row(id)) }
 pub spec fn State.owner_of(self, id: Str) -> Text? { @courses.row(id)?.owner }
+
+pub spec fn State.has_accepted(self, year: Int, subject_id: Int) -> Bool {
+  any id: Text {
+    @course(id) is some(saved) and counts_toward(saved, year, subject_id)
+  }
+}
 
 pub spec fn State.is_in_record(self, id: Str, owner: Str, year: Int) -> Bool {
   @owner_of(id) == owner and @course(id)?.details.finished.year == year

@@ -25,7 +25,7 @@ def check_earlier_data(admin):
     ann.call("courses/change", id=course["id"], typed=dict(was=course["details"], now=dict(course["details"], hours=7)))
     saved = admin.call("requirements/of_year", year=2026)["requirements"]
     wanted = dict(subjects=[dict(subject, hours=8) for subject in saved["subjects"]])
-    assert admin.call("requirements/save", year=2026, change=dict(was=saved, now=wanted)) == wanted
+    assert admin.call("requirements/save", year=2026, change=dict(was=saved, now=wanted), confirmed=[]) == wanted
 
     # Nobody knows that Adam sent Eve's invitation, so it stays.
     ids = {person["name"]: person["id"] for person in admin.call("people/list")}

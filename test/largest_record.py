@@ -11,7 +11,8 @@ def hand_in(owner, number):
 
 def check_largest_record(admin):
     subjects = [dict(id=id, name=f"Subject {id}", hours=500) for id in range(12)]
-    admin.call("requirements/save", year=2020, change=dict(was=dict(subjects=[]), now=dict(subjects=subjects)))
+    change = dict(was=dict(subjects=[]), now=dict(subjects=subjects))
+    admin.call("requirements/save", year=2020, change=change, confirmed=[])
 
     # Later courses have ever fewer subjects, so the 6,000 hours only fit if the earlier ones move.
     ann = invited(admin, "Ann", "ann@example.com")

@@ -1,10 +1,12 @@
 // Where an officer sets the hours that everyone needs in a year.
+import calls { Edit, Seen }
 import drafts
 import editing { Draft }
 import icons { Icon }
+import widgets/dialog
 import widgets/toasts
 import ../../src/requirements { YearToEdit }
-import ../../src/subjects { Requirements, Subject, Year }
+import ../../src/subjects { Renaming, Requirements, Subject, Year }
 import ./layout { Shell, YearPicker }
 import ./words
 
@@ -45,10 +47,7 @@ view RequirementsForm(shown: YearToEdit) {
     class="card wide"
     edits={edit @draft}
     key={shown.year}
-    on.submit={
-      await Server.requirements.save(shown.year, form)
-      toasts.show("Saved. Everyone's hours have been placed again.", kind: :success)
-    }
+    on.submit={await save(shown.year, form)}
   >
     for i, subject in @draft.subjects {
       <SubjectRow
@@ -80,6 +79,46 @@ view RequirementsForm(shown: YearToEdit) {
       <button class="primary">"Save"</button>
     </div>
   </form>
+}
+
+// The server says when to ask, and says so again if another subject has had a course accepted
+// since.
+fn save(year: Year, change: Edit<Requirements>) {
+  var confirmed = List<Renaming>()
+  loop {
+    // allow(unchecked-edit): no refresh changes this list, which is what the question showed.
+    await Server.requirements.save(year, change, Seen.of(confirmed)) catch error {
+      if error.code != "unconfirmed_renaming" { fail error }
+      needed = await Server.requirements.renamings(year, change)
+      if not needed.is_empty()
+          and not await confirm(year, needed, is_again: not confirmed.is_empty()) {
+        return
+      }
+
+      confirmed = needed
+      continue
+    }
+
+    toasts.show("Saved. Everyone's hours have been placed again.", kind: :success)
+    return
+  }
+}
+
+fn confirm(year: Year, renamings: [Renaming], is_again: Bool) -> Bool {
+  var lines = renamings.map(it => {
+    courses = it.accepted.with_noun("accepted course", "accepted courses")
+    "“{it.old_name}” becomes “{it.new_name}”, and its {courses} of {year} will count toward “{it.new_name}”."
+  })
+
+  if is_again {
+    lines.insert(0, "Nothing was saved, since there's now more to confirm.")
+  }
+
+  await dialog.confirm(
+    "Count accepted courses under a new name?",
+    detail: lines.join("\n"),
+    accept: "Rename and save",
+  )
 }
 
 view SubjectRow(place: Int, edit subject: Draft<Subject>, on.remove) {
