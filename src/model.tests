@@ -1,6 +1,6 @@
 // Runs drawn actions on the server and on a plain list, and compares every query's figures. The
 // model is written from the brief, and calls none of the code that it checks.
-import calls { Seen }
+import calls { Edit, Seen }
 import extra/data_table { Query }
 import server/scenarios { TestClient, kill, start }
 import ./checking { accept_for, on_screen }
@@ -12,6 +12,7 @@ import ./preview
 import ./records
 import ./requirements { ethics, safety, set_year, technical, usual }
 import ./standing { Totals }
+import ./subjects { Renaming }
 import ./team
 
 type ZeroOrOne = Int where 0 <= it <= 1
@@ -31,6 +32,7 @@ type Action =
   | turn_down(pick: u8)
   | withdraw(pick: u8)
   | set_needs(year: TwoYears, needs: [Few; 3])
+  | rename(year: TwoYears, renamed: Group, confirmed: Group?)
   | crash
 
 type Actions = List<Action> where 4 <= it.size <= 16
@@ -42,6 +44,7 @@ data Model {
   officer: TestClient,
   staff: List<Member>,
   needs: Map<Int, [Few; 3]> = Map(),
+  names: Map<Int, List<Text>> = Map(),
   entries: List<Entry> = [],
 }
 
@@ -93,6 +96,8 @@ fn Model.act(edit self, action: Action) {
       if ticks is some(group) and @entries.size > count { @accept(count, group) }
     }
     :set_needs(year, needs) => @set_needs(year, needs)
+    :rename(year, renamed, confirmed) =>
+      @rename(year, members_of(renamed), members_of(confirmed else 0))
     :crash => {
       kill()
       start([])
@@ -115,9 +120,42 @@ fn Model.act(edit self, action: Action) {
 
 fn Model.set_needs(edit self, year: Int, needs: [Few; 3]) {
   var wanted = usual()
-  for s, hours in needs { wanted.subjects[s].hours = hours }
+  for s, hours in needs {
+    (wanted.subjects[s].name, wanted.subjects[s].hours) = (@names_in(year)[s], hours)
+  }
+
   set_year(@officer, year, wanted)
   @needs[year] = needs
+}
+
+fn Model.names_in(self, year: Int) -> List<Text> {
+  @names.get(year) else usual().subjects.map(it => Text(it.name))
+}
+
+// Each renamed subject with accepted courses of that year has to be confirmed, or nothing is saved.
+fn Model.rename(edit self, year: Int, renamed: [Int], confirmed: [Int]) {
+  saved = @officer.send(Server.requirements.of_year(year)).requirements
+  var wanted = copy saved, asked = List<Renaming>()
+  for s in renamed {
+    (old_name, new_name) = (copy @names_in(year)[s], "{@names_in(year)[s]}+")
+    wanted.subjects[s].name = new_name
+    accepted = @entries.count(it => it.details.finished.year == year and it.may_count_toward(s))
+    if accepted > 0 {
+      asked.push(Renaming { id: subject_ids[s], old_name, new_name, accepted })
+    }
+  }
+
+  change = Edit.of(saved, wanted)
+  expect @officer.send(Server.requirements.renamings(year, change)) == asked
+  agreed = asked.filter(it => confirmed.any(s => subject_ids[s] == it.id))
+  saving = Server.requirements.save(year, change, Seen.of(agreed))
+  if agreed != asked {
+    expect @officer.send(saving) fails e and e.code == "unconfirmed_renaming"
+    return
+  }
+
+  expect @officer.send(saving) == wanted
+  @names[year] = wanted.subjects.map(it => Text(it.name))
 }
 
 fn Model.is_repeat(self, id: Str, owner: Int, details: Details) -> Bool {
@@ -196,6 +234,7 @@ fn Model.compare_record(self, owner: Int, year: Int) {
   expect found.courses.map(it => (it.course.id, it.course.details, it.course.status))
     == expected.map(it => (it.id, it.details, it.status))
   expect found.totals == @totals(owner, year)
+  expect found.subjects.map(it => Text(it.name)) == @names_in(year)
 
   // Each course's own page and the team's overview agree with the record.
   for line in found.courses { expect @placed(line.course.id) == line.placed }
