@@ -48,6 +48,7 @@ Checking courses:
 - Unsaved changes to a year's requirements stay on the officer's device, even after they sign out, until they're saved or undone.
 - A subject can't be removed while a course is accepted for it.
 - A save that changes the name of a subject with accepted courses, even by a capital, first asks the officer, with both names and the number of that year's courses. Confirming saves everything and keeps the ticks, and cancelling keeps what was typed. They're asked again if another renamed subject has a course accepted meanwhile, but not if only a number has changed.
+- Moving a subject up or down keeps its name, hours and ticks together, and asks nothing.
 - Disabling someone, or lowering their role, cancels every open invitation that they were the last to send, even an expired one, and says how many. Enabling or promoting them restores none. Accepted invitations stay, and so do those from before senders were recorded.
 - The team overview includes people who are invited, and leaves out those who are disabled, in every year. Their records and waiting courses stay. Its download has the rows that match the search and the filter.
 - A course keeps the last 50 things that were done to it. Withdrawing it removes those too.

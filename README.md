@@ -61,7 +61,7 @@ Start with src/state.stet for the data and its rules, src/access.stet for who ma
 The page uses Stet's look, data_table, drafts, uploads, icons, dialog, menus, toasts and tooltips. It leaves out three parts that might fit:
 - MultiSelect, since a year has few subjects, and an officer should see them all while ticking.
 - tabs, since there's no fixed list of years to choose from.
-- sortable, since the order of subjects only settles ties.
+- sortable, since the owner asked for Move up and Move down, and it moves rows by a handle.
 
 The drawing of where hours go is by hand, since Stet has no part for charts.
 

@@ -345,3 +345,38 @@ test "if a subject is renamed just as its first course is accepted, only one of 
     })
   })
 }
+
+test "moving a subject keeps its name, hours and ticks together, and asks nothing" with test_tabs {
+  play(() => {
+    ((olga, ann), bo) = (with_first_aid(), joined("bo"))
+    accept_for(olga, handed_in(bo, "Site work", 4, on: "2026-05-01"), [safety, ethics])
+    expect progress(bo) == "Safety 4 of 6, Ethics 0 of 4, missing 6"
+    tab = olga.open_tab("/requirements?year=2026")
+    expect tab.is_disabled("Move up subject 1") and tab.is_disabled("Move down subject 2")
+    tab.click(each("Move up subject 2", "Move down subject 1"))
+    if each(false, true) { tab.reload() }
+    expect tab.value("Subject 1") == "Ethics" and tab.value("Hours for subject 1") == "4"
+    tab.click("Save")
+    expect question(tab) == "" and progress(bo) == "Ethics 4 of 4, Safety 0 of 6, missing 6"
+    expect progress(ann) == "Ethics 0 of 4, Safety 6 of 6, missing 4"
+  })
+}
+
+test "a row that's moved by the keys keeps the focus and its unsaved typing, and stops at the end"
+    with test_tabs {
+  play(() => {
+    olga = officer_with_requirements()
+    tab = olga.open_tab("/requirements")
+    (button, order) = each(
+      ("Move up subject 3", [technical, safety, ethics]),
+      ("Move down subject 1", [ethics, technical, safety]),
+    )
+    tab.type("Hours for subject 3", "5")
+    tab.focus(button)
+    for _ in 0..3 { tab.press("enter") }
+    tab.click("Save")
+    saved = olga.send(Server.requirements.of_year(2027)).requirements
+    expect saved.ids() == order
+      and saved.subjects.any(it => it.name == "Technical" and it.hours == 5)
+  })
+}

@@ -34,6 +34,9 @@ view HowItWorks() {
       "A course counts in the year it was finished. Each of its hours goes to one of the subjects that you tick, wherever that leaves the fewest hours missing."
     </p>
     <p class="muted">
+      "In a tie, the subject that's higher in the list is filled first. Use the arrows to reorder them."
+    </p>
+    <p class="muted">
       "You can change these numbers at any time, and every record follows at once."
     </p>
   </aside>
@@ -52,7 +55,9 @@ view RequirementsForm(shown: YearToEdit) {
     for i, subject in @draft.subjects {
       <SubjectRow
         place={i}
+        is_last={i == @draft.subjects.size - 1}
         subject={edit @draft.subjects[i]}
+        on.move={@draft.subjects.swap(i, value)}
         on.remove={_ = @draft.subjects.remove(i)}
       />
     }
@@ -81,8 +86,7 @@ view RequirementsForm(shown: YearToEdit) {
   </form>
 }
 
-// The server says when to ask, and says so again if another subject has had a course accepted
-// since.
+// The server says when to ask. It says so again if another renamed subject has gained a course.
 fn save(year: Year, change: Edit<Requirements>) {
   var confirmed = List<Renaming>()
   loop {
@@ -121,7 +125,7 @@ fn confirm(year: Year, renamings: [Renaming], is_again: Bool) -> Bool {
   )
 }
 
-view SubjectRow(place: Int, edit subject: Draft<Subject>, on.remove) {
+view SubjectRow(place: Int, is_last: Bool, edit subject: Draft<Subject>, on.move: Int, on.remove) {
   <div class="subject-row subject-{place}">
     <span class="dot"></span>
     <div>
@@ -143,13 +147,28 @@ view SubjectRow(place: Int, edit subject: Draft<Subject>, on.remove) {
         <span>"hours"</span>
       </label>
     </div>
-    <button
-      type="button"
-      class="ghost icon"
-      aria-label="Remove subject {place + 1}"
-      on.click={on.remove()}
-    >
-      <Icon name={icons.x}/>
-    </button>
+    <div class="buttons">
+      <RowButton label="Move up" place={place} is_off={place == 0} on.press={on.move(place - 1)}>
+        <Icon name={icons.arrow_up}/>
+      </RowButton>
+      <RowButton label="Move down" place={place} is_off={is_last} on.press={on.move(place + 1)}>
+        <Icon name={icons.arrow_down}/>
+      </RowButton>
+      <RowButton label="Remove" place={place} on.press={on.remove()}><Icon name={icons.x}/></RowButton>
+    </div>
   </div>
+}
+
+// It isn't `disabled`, so that it keeps the focus when its row reaches an end of the list.
+view RowButton(label: Str, place: Int, is_off: Bool = false, children: view(), on.press) {
+  <button
+    type="button"
+    class="ghost icon"
+    title={label}
+    aria-label="{label} subject {place + 1}"
+    aria-disabled={is_off}
+    on.click={if not is_off { on.press() }}
+  >
+    children()
+  </button>
 }
