@@ -38,5 +38,5 @@ td.wrap { overflow-wrap: anywhere }
 @media (width >= 48rem) { td.wrap { min-width: 12rem } }
 th { max-width: 11rem; white-space: normal; overflow-wrap: break-word }
 
-/* A question may have a line for each thing that it's about. */
+/* A question may have a paragraph for each thing that it's about. */
 dialog p { white-space: pre-line; overflow-wrap: anywhere }

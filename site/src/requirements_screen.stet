@@ -120,7 +120,7 @@ fn confirm(year: Year, renamings: [Renaming], is_again: Bool) -> Bool {
 
   await dialog.confirm(
     "Count accepted courses under a new name?",
-    detail: lines.join("\n"),
+    detail: lines.join("\n\n"),
     accept: "Rename and save",
   )
 }
