@@ -1,7 +1,7 @@
 # Notes
 
 ## Open questions for the owner
-The brief is silent on these. Each says what the app does today.
+The brief is silent on this. The answer is what the app does today.
 - **Does everyone need the same hours?** Yes, including officers, admins and people who joined during the year.
 
 ## Rules that must always hold

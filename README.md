@@ -9,7 +9,7 @@ Certificates are kept as they were sent, so officers get a photo with any locati
 ## Starting it
     ADMIN_EMAIL=you@example.com ADMIN_PASSWORD=… stet run --watch
 
-Open http://127.0.0.1:8081, sign in with those details, set this year's Requirements, and invite officers and staff under People. Mail is printed in the terminal. The server also starts with no settings, but then has no officer. Admins give out roles, and can demote or disable each other.
+Open http://127.0.0.1:8081, sign in with those details, set this year's Requirements, and invite officers and staff under People. Nobody can join without an invitation, and mail is printed in the terminal. The server also starts with no settings, but then nobody can sign in. Admins give out roles, and can demote or disable each other.
 
     stet prove --thorough && stet test --thorough --scripts    # needs Node 22.15, Chromium and Python 3
     stet build && slow/flooded_queue.py                        # takes a few minutes
@@ -31,29 +31,38 @@ Proved for every mutation, and checked again on every save (src/state.stet and s
 - Only its owner hands in, edits or withdraws a course.
 - A course that's new, or whose hours, other details or certificate have changed, is waiting to be checked.
 - Each change to a course raises its revision.
+- No new title, subject's name, person's name or reason looks blank. Which characters count as blank is only tested.
+- An invitation's recorded sender is the officer who saved that record.
 
 These are too, and a new build also checks them on the data that it starts with:
 - Nobody has two courses with the same title and date. Titles that differ only in capitals or in the spaces around them are caught by the check, and not by the proof.
 - A year's subjects have different ids and names.
 - An accepted course has at least one tick, and each is for a subject that its year still has.
 
-Proved of single functions (src/checking.stet, src/courses.stet, src/records.stet and src/access.stet):
-- Accepting, returning or withdrawing works just when the person may do it, what they send back is what's saved, and any ticks are valid. That's the course, revision and all, and for a decision its year's subjects and their names too. A decision saves just those ticks or that reason, and alters no details and no other course.
-- No mutation can save a decision without making that comparison, or make up what was sent back. The compiler checks that only `courses.save` makes a row for the table of courses (src/main.stet).
+Proved of single functions, or of every call to one (src/checking.stet, src/courses.stet, src/records.stet, src/access.stet, src/state.stet and src/main.stet):
+- Accepting, returning or withdrawing works just when the person may do it, what they send back is what's saved, and any ticks or reason are valid. That's the course, revision and all, and for a decision its year's subjects and their names too. A decision saves just those ticks or that reason, and alters no details and no other course.
+- No mutation can save a decision without making that comparison. The compiler checks that only `courses.save` builds a row for the table of courses.
+- A subject that has accepted courses keeps its name, unless the save brings a confirmation of that very renaming. The compiler checks that only src/state.stet edits the requirements.
+- Nobody can sign themselves up with a password. The compiler checks that accounts are added only by an invitation or from the server's settings, and that only the exports in src/people.stet disable someone or set a role.
 - A course that's handed in is saved as it was sent, and replaces none.
 - A record has each of its person's courses for that year once, as it's saved, and no others. Its hours are a best placing for that year's requirements, and its missing total is what they leave.
 - The queue sends at most 1,000 courses at a time.
 - A course or a record is given to its owner and to officers, and to nobody else. A stranger gets the same refusal whether or not a course exists. The compiler checks that no export opens a saved course any other way. That doesn't cover the indexes, which have each course's owner, year, status and ticks.
 
+The compiler also keeps a mutation from making up what an officer saw or confirmed by `Seen.of`. Code that set out to forge that, or a course's row, by decoding one wouldn't be caught.
+
 Only tested:
 - That a course's page, the team overview, the queue and the preview agree with the record. src/model.tests compares them all with a plain model.
 - The hints about where another course would count, and that older courses go first when there isn't room for all.
 - That handing in, editing, attaching and setting the requirements work for those who may do them.
+- That an officer is asked about just the renamings that need it, with the right numbers, and that moving a subject asks nothing.
+- That disabling or demoting someone cancels their open invitations, and no others. src/people.tests compares that with a plain model.
+- That data from when anyone could join still opens (test/earlier_data.py).
 - Refusing an edit from an out-of-date form, a date in the future or a 501st course.
 - Refusing a title or a subject that only looks like another, and giving a downloaded certificate the right ending.
 - A course's history, and the queue's search and order. slow/flooded_queue.py tries it with 42,000 courses.
 - That replies give nothing else away, accounts and invitations, crashes and races. Each race is tried in only a dozen or so orders.
-- Everything on the page, including that it sends back the course that the officer was looking at.
+- Everything on the page, including that it sends back the course that the officer was looking at, and the renamings that they confirmed.
 
 ## Reading it
 Start with src/state.stet for the data and its rules, src/access.stet for who may do what, and src/standing.stet and src/allocation.stet for the placing. The screens are in site/src/, and their tests are beside the exports that they call.
@@ -73,4 +82,4 @@ For a hosting service, run `stet release --verify --target x86_64-linux-gnu` and
 - STET_BEHIND_PROXY=https says that a proxy in front of it handles TLS. With no proxy, as on a local network, set it to `none`. Passwords and cookies then travel unencrypted.
 - DATA is the folder that it saves in, which has to be on a disk that lasts. After the first start, set DATA_THERE=1, so that it won't start empty if that disk is missing. Back it up with `out/backup --from FOLDER --to NEW_FOLDER`, and never with cp.
 - ADMIN_EMAIL and ADMIN_PASSWORD add an admin. Use an address that's yours, since its mail can reset the password. If no admin can sign in, a new address adds another.
-- SMTP is the mail relay's HOST:PORT, and SMTP_LOGIN is user:password@HOST if it needs a login. MAIL_FROM is the sender's address, and SITE_URL is where a mail's links lead.
+- Nobody can be invited without mail. SMTP is the mail relay's HOST:PORT, and SMTP_LOGIN is user:password@HOST if it needs a login. MAIL_FROM is the sender's address, and SITE_URL is where a mail's links lead.

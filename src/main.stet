@@ -49,7 +49,7 @@ claim before backend.sign_up_with_code(_, _, _, _, _, _) { false }
 claim never uses logins.sign_up_with_rules except [backend.sign_up_with_code]
 claim never uses members.add_account except [password_reset.invite, people.add_first_admin]
 
-// Nothing else can invite, disable or demote someone, and forget whose invitations are whose.
+// Only these can invite, disable or demote someone, since they keep track of each invitation.
 claim never uses password_reset.invite except [people.Invitation.save]
 claim never uses members.disable except [people.set_disabled]
 

@@ -77,7 +77,7 @@ pub fn State.required_in(self, year: Int) -> Requirements {
   @requirements.get(year) else Requirements {}
 }
 
-// No other module can edit that table, and only a browser can make a Seen (src/main.stet).
+// No other module can edit that table, and no mutation may call `Seen.of` (src/main.stet).
 pub fn State.set_requirements(
   edit self,
   year: Int,

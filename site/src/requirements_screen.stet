@@ -154,7 +154,9 @@ view SubjectRow(place: Int, is_last: Bool, edit subject: Draft<Subject>, on.move
       <RowButton label="Move down" place={place} is_off={is_last} on.press={on.move(place + 1)}>
         <Icon name={icons.arrow_down}/>
       </RowButton>
-      <RowButton label="Remove" place={place} on.press={on.remove()}><Icon name={icons.x}/></RowButton>
+      <RowButton label="Remove" place={place} on.press={on.remove()}>
+        <Icon name={icons.x}/>
+      </RowButton>
     </div>
   </div>
 }
