@@ -32,7 +32,7 @@ Proved for every mutation, and checked again on every save (src/state.stet and s
 - A course that's new, or whose hours, other details or certificate have changed, is waiting to be checked.
 - Each change to a course raises its revision.
 - No new title, subject's name, person's name or reason looks blank. Which characters count as blank is only tested.
-- An invitation's recorded sender is the officer who saved that record.
+- Nobody records an invitation in someone else's name.
 
 These are too, and a new build also checks them on the data that it starts with:
 - Nobody has two courses with the same title and date. Titles that differ only in capitals or in the spaces around them are caught by the check, and not by the proof.
