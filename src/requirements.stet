@@ -4,7 +4,7 @@ import unicode
 import server/backend { Now, Staff }
 import ./lookalikes { looks_blank }
 import ./state { State }
-import ./subjects { Renaming, Requirements, Year }
+import ./subjects { Group, GroupHours, Renaming, Requirements, Year, standard }
 
 // `year_before` is there to start a new year from.
 pub data YearToEdit { year: Year, requirements: Requirements, year_before: Requirements }
@@ -56,13 +56,29 @@ export mutation save(
   change: Edit<Requirements>,
   confirmed: Seen<List<Renaming>>,
 ) -> Requirements {
-  requirements = change.over(db.required_in(year))
+  requirements = with_a_row_for_each_subject(change.over(db.required_in(year)))
   check_new_names(db.required_in(year), requirements)
   check_distinct(requirements)
+  check_groups(requirements.groups)
   check_removals(db, year, requirements)
   check_confirmed(renamings_in(db, year, requirements), confirmed.value)
   db.set_requirements(year, requirements, confirmed)
   requirements
+}
+
+// So that a removed subject's hours go with it, and a form has a field for each of the rest.
+fn with_a_row_for_each_subject(wanted: Requirements) -> Requirements {
+  Requirements {
+    ..wanted,
+    groups: wanted.groups.map(group => Group {
+      ..group,
+      hours: wanted.subjects.map(it => GroupHours {
+        group: group.id,
+        subject: it.id,
+        hours: group.hours_for(it.id),
+      }),
+    }),
+  }
 }
 
 fn check_new_names(saved: Requirements, wanted: Requirements) {
@@ -87,6 +103,20 @@ fn check_distinct(requirements: Requirements) {
       it => it.id == subject.id or lookalikes.key(it.name) == name
     ) {
       fail calls.invalid("That subject is already in the list.", field: "subjects[{i}].name")
+    }
+  }
+}
+
+fn check_groups(groups: [Group]) {
+  for i, group in groups {
+    (name, field) = (lookalikes.key(group.name), "groups[{i}].name")
+    if looks_blank(group.name) {
+      fail calls.invalid("Enter a name of up to 40 characters.", field: field)
+    }
+
+    if name == lookalikes.key(standard)
+        or groups[..i].any(it => it.id == group.id or lookalikes.key(it.name) == name) {
+      fail calls.invalid("That group is already in the list.", field: field)
     }
   }
 }

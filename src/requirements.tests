@@ -7,7 +7,7 @@ import ./courses { handed_in }
 import ./main { play }
 import ./people { invited }
 import ./records
-import ./subjects { Subject }
+import ./subjects { RequiredHours, Subject }
 
 with scenarios
 
@@ -378,5 +378,80 @@ test "a row that's moved by the keys keeps the focus and its unsaved typing, and
     saved = olga.send(Server.requirements.of_year(2027)).requirements
     expect saved.ids() == order
       and saved.subjects.any(it => it.name == "Technical" and it.hours == 5)
+  })
+}
+
+// ## Groups
+
+pub const office = 7
+
+// Each of `hours` is for Safety, Ethics and Technical in turn.
+pub fn group_of(id: Int, name: Str, hours: [RequiredHours?]) -> Group {
+  Group {
+    id,
+    name,
+    hours: List.filled_by(hours.size, s => GroupHours {
+      group: id,
+      subject: usual().ids()[s],
+      hours: hours[s],
+    }),
+  }
+}
+
+// Standard has Safety 8, Ethics 3 and Technical 12. Office has 2, empty and 0.
+pub fn with_office() -> Requirements {
+  var wanted = usual()
+  wanted.subjects[1].hours = 3
+  wanted.groups = [group_of(office, "Office", [2, none, 0])]
+  wanted
+}
+
+// Each added group's name and hours, with a dash for one that follows Standard.
+pub fn saved_groups(officer: TestClient, year: Year) -> List<Text> {
+  officer.send(Server.requirements.of_year(year)).requirements.groups.map(group => {
+    hours = group.hours.map(it => if it.hours is some(own) { "{own}" } else { "-" })
+    "{group.name} {hours.join(" ")}"
+  })
+}
+
+test "a group's name follows the rules for a subject's, and Standard is taken" {
+  play(() => {
+    admin = signed_in("admin")
+    var wanted = with_office()
+    for (id, name) in [
+      (1, "office "),
+      (1, "Off\u{ad}ice"),
+      (1, "standard"),
+      (1, "Stan\u{200b}dard"),
+      (office, "Yard"),
+    ] {
+      wanted.groups = with_office().groups + [Group { id, name }]
+      expect set_year(admin, 2026, wanted) fails e
+        and e.message == "That group is already in the list."
+        and e.field == "groups[1].name"
+    }
+
+    wanted.groups[1] = Group { id: 1, name: "\u{ad}" }
+    expect set_year(admin, 2026, wanted) fails e
+      and e.message == "Enter a name of up to 40 characters."
+    wanted.groups[1].name = "Safety"
+    set_year(admin, 2026, wanted)
+    expect saved_groups(admin, 2026) == ["Office 2 - 0", "Safety - - -"]
+  })
+}
+
+test "a group's hours move with their subject, and don't come back with a removed one's id" {
+  play(() => {
+    admin = signed_in("admin")
+    var wanted = with_office()
+    wanted.subjects.reverse()
+    removed = wanted.subjects.remove(2)
+    set_year(admin, 2026, wanted)
+    expect saved_groups(admin, 2026) == ["Office 0 -"]
+
+    wanted = admin.send(Server.requirements.of_year(2026)).requirements
+    wanted.subjects.push(removed)
+    set_year(admin, 2026, wanted)
+    expect saved_groups(admin, 2026) == ["Office 0 - -"]
   })
 }

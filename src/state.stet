@@ -13,7 +13,7 @@ import server/store
 import ./course { Course, Details }
 import ./lookalikes { looks_blank }
 import ./roles { Role }
-import ./subjects { Renaming, Requirements, Subject }
+import ./subjects { Renaming, Requirements, Subject, standard }
 
 // A form shows the message that follows each `where`.
 pub type UserName = Text
@@ -250,6 +250,19 @@ pub State is saved_state.Stored {
       checks.keeps_rule("a year's subjects have different ids and names", subjects_differ)
     proved require kept_subjects
 
+    groups_differ = requirements.all_changes(before.requirements, (_, _, new_row) => {
+      listed = (new_row else return true).groups
+      are_distinct(listed.map(it => it.id))
+        and are_distinct(listed.map(it => unicode.name_key(it.name)))
+        and listed.all(it => unicode.name_key(it.name) != unicode.name_key(standard))
+    })
+
+    kept_groups = checks.keeps_rule(
+      "a year's groups have different ids and names, and none is Standard",
+      groups_differ,
+    )
+    proved require kept_groups
+
     checks.guard_rule(
       "nobody has two courses with the same title and date",
       adds_no_repeat(before, after),
@@ -294,7 +307,7 @@ fn adds_no_blank(before: State, after: State) -> Bool {
       after.required_in(year).subjects.all(
         subject => not looks_blank(subject.name)
           or before.required_in(year).name_of(subject.id) == subject.name
-      )
+      ) and after.required_in(year).groups.all(group => not looks_blank(group.name))
     })
 }
 

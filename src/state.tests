@@ -3,6 +3,7 @@
 import ./course { Status }
 import ./courses { taken }
 import ./requirements { ethics, safety, usual }
+import ./subjects { Group }
 
 fn first_aid(
   owner: Str,
@@ -116,6 +117,18 @@ test "a year's subjects have different ids and names" {
   expect is_allowed("bo", :officer, db => db.requirements.put(year, usual()))
   expect not is_allowed("bo", :officer, db => db.requirements.put(year, same_id))
   expect not is_allowed("bo", :officer, db => db.requirements.put(year, same_name))
+}
+
+test "a year's groups have different ids and visible names, and none is Standard" {
+  (id, name, is_fair) = each(
+    (2, "Yard", true),
+    (1, "Yard", false),
+    (2, " OFFICE", false),
+    (2, "standard", false),
+    (2, "\u{ad}", false),
+  )
+  wanted = Requirements { ..usual(), groups: [Group { id: 1, name: "Office" }, Group { id, name }] }
+  expect is_allowed("bo", :officer, db => db.requirements.put(each(2027, 2028), wanted)) == is_fair
 }
 
 test "nobody has two courses with the same title and date" {

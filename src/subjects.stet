@@ -12,8 +12,18 @@ pub type SubjectName = Text
 // A course's ticks refer to `id`, so they last through a change of name or of order.
 pub data Subject { key id: Int, name: SubjectName, hours: RequiredHours }
 
-pub data Requirements { subjects: List<Subject> = [] }
-  where subjects.size <= 12, "A year can have up to 12 subjects."
+// Where `hours` is none, the group follows Standard. A form needs a key that no other group's row
+// has, so this names its group too.
+pub data GroupHours { key group: Int, key subject: Int, hours: RequiredHours? = none }
+
+pub data Group { key id: Int, name: SubjectName, hours: List<GroupHours> = [] }
+
+// Standard isn't among `groups`, and its hours are the subjects' own.
+pub data Requirements { subjects: List<Subject> = [], groups: List<Group> = [] }
+  where subjects.size <= 12, "A year can have up to 12 subjects.",
+    groups.size <= 10, "A year can have up to 10 groups besides Standard."
+
+pub const standard = "Standard"
 
 // An officer may see and set all of this row.
 pub Requirements is Json
@@ -25,6 +35,12 @@ pub fn Requirements.ids(self) -> List<Int> { @subjects.map(subject => subject.id
 
 pub fn Requirements.name_of(self, id: Int) -> Text? {
   @subjects.first_where(subject => subject.id == id)?.name
+}
+
+pub fn Requirements.group(self, id: Int) -> Group? { @groups.first_where(group => group.id == id) }
+
+pub fn Group.hours_for(self, subject_id: Int) -> RequiredHours? {
+  @hours.first_where(it => it.subject == subject_id)?.hours
 }
 
 pub fn year_of(now: Moment) -> Year { Year(time.date(now).year) }

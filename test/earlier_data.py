@@ -24,7 +24,7 @@ def check_earlier_data(admin):
     course = record["standing"]["courses"][0]["course"]
     ann.call("courses/change", id=course["id"], typed=dict(was=course["details"], now=dict(course["details"], hours=7)))
     saved = admin.call("requirements/of_year", year=2026)["requirements"]
-    wanted = dict(subjects=[dict(subject, hours=8) for subject in saved["subjects"]])
+    wanted = dict(subjects=[dict(subject, hours=8) for subject in saved["subjects"]], groups=[])
     assert admin.call("requirements/save", year=2026, change=dict(was=saved, now=wanted), confirmed=[]) == wanted
 
     # Nobody knows that Adam sent Eve's invitation, so it stays.

@@ -25,7 +25,7 @@ def check_largest_record(admin):
     print(f"The largest record took {time.monotonic() - started:.2f} s.")
     assert totals == dict(required=6000, counted=6000, missing=0, spare=0, waiting=0), totals
 
-    change = dict(was=change["now"], now=dict(subjects=[dict(it, name=f"{it['id']:W>40}") for it in subjects]))
+    change = dict(was=change["now"], now=dict(subjects=[dict(it, name=f"{it['id']:W>40}") for it in subjects], groups=[]))
     asked = admin.call("requirements/renamings", year=2020, change=change)
     assert [it["accepted"] for it in asked] == [sum(id * 500 < n * 12 for n in range(1, 501)) for id in range(12)], asked
     assert admin.call("requirements/save", year=2020, change=change, confirmed=asked) == change["now"]
