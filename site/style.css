@@ -40,3 +40,6 @@ th { max-width: 11rem; white-space: normal; overflow-wrap: break-word }
 
 /* A question may have a paragraph for each thing that it's about. */
 dialog p { white-space: pre-line; overflow-wrap: anywhere }
+
+/* What the page scrolls to stays clear of the requirements' Save, and of a phone's nav. */
+form:has(.saving) :is(input, button, .form-error) { scroll-margin-bottom: 8rem }

@@ -2,9 +2,10 @@
 import calls { Edit, Seen }
 import unicode
 import server/backend { Now, Staff }
+import ../share/groups { standard }
 import ./lookalikes { looks_blank }
 import ./state { State }
-import ./subjects { Group, GroupHours, Renaming, Requirements, Year, standard }
+import ./subjects { Group, GroupHours, Renaming, Requirements, Year }
 
 // `year_before` is there to start a new year from.
 pub data YearToEdit { year: Year, requirements: Requirements, year_before: Requirements }

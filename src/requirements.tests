@@ -455,3 +455,142 @@ test "a group's hours move with their subject, and don't come back with a remove
     expect saved_groups(admin, 2026) == ["Office 0 - -"]
   })
 }
+
+test "an officer adds, renames and removes groups, and is told of mistakes" with test_tabs {
+  play(() => {
+    olga = officer_with_requirements()
+    tab = olga.open_tab("/requirements")
+    tab.click("Add a group")
+    tab.type("Group 1", "standard")
+    tab.type("Safety for group 1", each("501", "-1", "1.5"))
+    tab.click("Save")
+    expect tab.count(css(".group .subject-0 .field-error")) == 1
+    tab.type("Safety for group 1", "500")
+    tab.type("Technical for group 1", "0")
+    expect tab.texts(css(".group output")) == ["504 hours"]
+    tab.click("Save")
+    expect tab.texts(css(".group-name .field-error")) == ["That group is already in the list."]
+    tab.type("Group 1", "Office")
+    tab.click("Add a group")
+    tab.type("Group 2", "Yard")
+    tab.type("Ethics for group 2", "1")
+    tab.click("Save")
+    expect saved_groups(olga, 2027) == ["Office 500 - 0", "Yard - 1 -"]
+
+    tab.click("Remove group 1")
+    tab.type("Group 1", "Site")
+    tab.type("Ethics for group 1", "")
+    tab.type("Technical for group 1", "too many")
+    tab.click("Remove subject 3")
+    tab.click("Save")
+    expect saved_groups(olga, 2027) == ["Site - -"]
+  })
+}
+
+test "groups are kept as a draft, and undone, along with the subjects" with test_tabs {
+  play(() => {
+    admin = signed_in("admin")
+    set_year(admin, 2027, with_office())
+    tab = admin.open_tab("/requirements")
+    tab.click("Add a subject")
+    tab.type("Subject 4", "Law")
+    tab.type("Hours for subject 4", "4")
+    expect tab.value("Law for group 1") == ""
+    tab.type("Law for group 1", "1")
+    tab.click("Add a group")
+    tab.type("Group 2", "Yard")
+    tab.type("Safety for group 2", "9")
+    tab.click("Move up subject 2")
+    if each(false, true) {
+      tab.reload()
+    } else {
+      tab.click("Next year")
+      tab.click("Previous year")
+    }
+
+    expect tab.texts(css(".group output")) == ["6 hours", "28 hours"]
+    is_undone = each(false, true)
+    if is_undone { tab.click("Undo changes") }
+    tab.click("Save")
+    expected: List<Text> = if is_undone {
+      ["Office 2 - 0"]
+    } else {
+      ["Office - 2 0 1", "Yard - 9 - -"]
+    }
+
+    expect saved_groups(admin, 2027) == expected
+  })
+}
+
+test "one officer's new subject and another's new group both last, with the hours that each typed"
+    with test_tabs {
+  play(() => {
+    (admin, (olga, _)) = (signed_in("admin"), invited("olga", :officer))
+    set_year(admin, 2027, with_office())
+    (his, hers) = (admin.open_tab("/requirements"), olga.open_tab("/requirements"))
+    hers.click("Add a group")
+    hers.type("Group 2", "Yard")
+    hers.type("Ethics for group 1", "1")
+    his.click("Add a subject")
+    his.type("Subject 4", "Law")
+    his.type("Hours for subject 4", "4")
+    his.type("Law for group 1", "3")
+    his.click("Save")
+    is_reloaded = each(false, true)
+    if is_reloaded { hers.reload() } else { wait(15s) }
+    hers.type("Law for group 2", "2")
+
+    // A form that was open during his save stops her once, to mark his change.
+    if not is_reloaded { hers.click("Save") }
+    expect saved_groups(admin, 2027) == ["Office 2 - 0 3"]
+    hers.click("Save")
+    expect saved_groups(admin, 2027) == ["Office 2 1 0 3", "Yard - - - 2"]
+  })
+}
+
+test "copying a year brings its groups, beside any that the new year has" with test_tabs {
+  play(() => {
+    admin = signed_in("admin")
+    set_year(admin, 2026, with_office())
+    set_year(admin, 2027, Requirements { groups: [Group { id: 1, name: "Yard" }] })
+    tab = admin.open_tab("/requirements")
+    tab.click("Copy from 2026")
+    tab.type("Ethics for group 2", "1")
+    tab.click("Save")
+    expect saved_groups(admin, 2027) == ["Office 2 - 0", "Yard - 1 -"]
+  })
+}
+
+test "with 12 subjects and 10 groups every field fits the window, and an eleventh group is refused"
+    with test_tabs {
+  set_time_limit(2m)
+  play(() => {
+    admin = signed_in("admin")
+    stem = each("Part ", "W".repeat(38))
+    set_year(admin, 2027, Requirements {
+      subjects: List.filled_by(12, id => Subject { id, name: "{stem}{id}", hours: 500 }),
+      groups: List.filled_by(10, id => Group { id, name: "{stem}{id}" }),
+    })
+
+    tab = admin.open_tab("/requirements")
+    for width in [1280, 390] {
+      tab.resize(width, 800)
+      boxes = tab.bounding_boxes(css(".group input"))
+      expect boxes.size == 130
+        and boxes.all(box => box.width >= 80.0 and box.x + box.width <= F64(width))
+      expect not tab.overflows_horizontally(css("html, .group"))
+    }
+
+    tab.type("{stem}11 for group 10", "7")
+    tab.click("Add a group")
+    tab.type("Group 11", "Yard")
+    tab.click("Save")
+    expect tab.has_text(css("form"), "A year can have up to 10 groups besides Standard.")
+    (message, nav) =
+      (tab.bounding_boxes(css(".form-error"))[0], tab.bounding_boxes(css(".shell > header nav"))[0])
+    expect 0.0 <= message.y and message.y + message.height <= nav.y
+    tab.click("Remove group 11")
+    tab.click("Save")
+    expect saved_groups(admin, 2027)[9] == "{stem}9 {"- ".repeat(11)}7"
+  })
+}

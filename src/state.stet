@@ -10,10 +10,11 @@ import server/members
 import server/private_rows { Private }
 import server/saved_state
 import server/store
+import ../share/groups { standard }
 import ./course { Course, Details }
 import ./lookalikes { looks_blank }
 import ./roles { Role }
-import ./subjects { Renaming, Requirements, Subject, standard }
+import ./subjects { Renaming, Requirements, Subject }
 
 // A form shows the message that follows each `where`.
 pub type UserName = Text

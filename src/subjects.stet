@@ -23,8 +23,6 @@ pub data Requirements { subjects: List<Subject> = [], groups: List<Group> = [] }
   where subjects.size <= 12, "A year can have up to 12 subjects.",
     groups.size <= 10, "A year can have up to 10 groups besides Standard."
 
-pub const standard = "Standard"
-
 // An officer may see and set all of this row.
 pub Requirements is Json
 

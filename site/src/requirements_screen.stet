@@ -1,12 +1,14 @@
-// Where an officer sets the hours that everyone needs in a year.
+// Where an officer sets the hours that each group needs in a year.
 import calls { Edit, Seen }
 import drafts
 import editing { Draft }
 import icons { Icon }
 import widgets/dialog
 import widgets/toasts
+import ../../share/groups { standard }
 import ../../src/requirements { YearToEdit }
 import ../../src/subjects { Renaming, Requirements, Subject, Year }
+import ./group_fields { GroupFields }
 import ./layout { Shell, YearPicker }
 import ./words
 
@@ -17,7 +19,7 @@ view RequirementsScreen(year: Year? = none) at "/requirements" in Shell {
   <header>
     <hgroup>
       <h1>"Requirements"</h1>
-      <p>"The hours that each person needs in {@shown.year}."</p>
+      <p>"The hours that each group needs in {@shown.year}."</p>
     </hgroup>
     <YearPicker year={@shown.year}/>
   </header>
@@ -37,6 +39,9 @@ view HowItWorks() {
       "In a tie, the subject that's higher in the list is filled first. Use the arrows to reorder them."
     </p>
     <p class="muted">
+      "Everyone begins in Standard. Set a person's group, and their share of its hours, on their record."
+    </p>
+    <p class="muted">
       "You can change these numbers at any time, and every record follows at once."
     </p>
   </aside>
@@ -46,19 +51,34 @@ view RequirementsForm(shown: YearToEdit) {
   var draft = Draft.of(shown.requirements)
   live total = @draft.subjects.sum(subject => subject.hours.value() else 0)
 
+  // Its hours go too, or a mistake that was typed in them would stop the form from out of sight.
+  fn remove_subject(place: Int) {
+    id = @draft.subjects.remove(place).id.value()
+    for edit group in @draft.groups { group.hours.retain(it => it.subject.value() != id) }
+  }
+
+  // This year's own groups stay, since people may be in them.
+  fn copy_year_before() {
+    copied = shown.year_before.groups.map(group => group.id)
+    own = @draft.groups.filter(group => not copied.any(id => group.id.value() == id))
+    @draft.set(shown.year_before)
+    @draft.groups.append(own)
+  }
+
   <form
     class="card wide"
     edits={edit @draft}
     key={shown.year}
     on.submit={await save(shown.year, form)}
   >
+    <h2>{standard}</h2>
     for i, subject in @draft.subjects {
       <SubjectRow
         place={i}
         is_last={i == @draft.subjects.size - 1}
         subject={edit @draft.subjects[i]}
         on.move={@draft.subjects.swap(i, value)}
-        on.remove={_ = @draft.subjects.remove(i)}
+        on.remove={remove_subject(i)}
       />
     }
     if @draft.subjects.is_empty() {
@@ -67,19 +87,20 @@ view RequirementsForm(shown: YearToEdit) {
           "{shown.year} has no subjects yet. Add some, such as safety, ethics and technical skill."
         </p>
         if not shown.year_before.subjects.is_empty() {
-          <button type="button" on.click={@draft.set(shown.year_before)}>
-            "Copy from {shown.year - 1}"
-          </button>
+          <button type="button" on.click={copy_year_before()}>"Copy from {shown.year - 1}"</button>
         }
       </div>
     }
-    <drafts.Autosave name="requirements {shown.year}"/>
     <div class="row">
       <button type="button" on.click={@draft.subjects.add().id.set(Random.below(1 << 50))}>
         <Icon name={icons.plus}/>
         "Add a subject"
       </button>
       <output class="end muted">"{words.hours(@total)} in all"</output>
+    </div>
+    <GroupFields draft={edit @draft}/>
+    <drafts.Autosave name="requirements {shown.year}"/>
+    <div class="row saving">
       <button type="button" class="ghost" on.click={form.reset()}>"Undo changes"</button>
       <button class="primary">"Save"</button>
     </div>
