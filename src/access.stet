@@ -1,10 +1,12 @@
-// Who may see and do what. Courses are private rows, so exports can only get them from here.
+// Who may see and do what. Courses and terms are private rows, so exports can only get them from
+// here.
 import calls
 import server/backend { User }
 import server/private_rows { Private }
 import ./course { Course }
 import ./roles { Role }
 import ./state { State }
+import ./terms { Terms }
 
 pub type Action = see | change | decide
 
@@ -13,8 +15,8 @@ pub data Found { id: Text, owner: Text, course: Course }
 
 fn is_officer(user: User) -> Bool { user.role >= Role.officer.rank() }
 
-// Returns none if the user may not see the course.
-pub fn open(user: User, stored: Private<Course>) -> Course? {
+// Returns none if the user may not see the row.
+pub fn open<T: Copy>(user: User, stored: Private<T>) -> T? {
   claim (result is not none) == (stored.owner == user.id or user.role >= Role.officer.rank())
 
   stored.read(private_rows.read_as(if is_officer(user) { stored.owner } else { user.id }))
@@ -86,11 +88,45 @@ pub fn courses_of(db: State, user: User, owner: Str, year: Int) -> List<Found> {
     }
   }
 
+  check_record(db, user, owner)
+  visible(db, user, db.courses.all_with_key(it => it.record, (owner, year)).keys())
+}
+
+fn check_record(db: State, user: User, owner: Str) {
   if not (owner == user.id or (is_officer(user) and db.names.has(owner))) {
     fail calls.not_found("That person's record can't be found.")
   }
+}
 
-  visible(db, user, db.courses.all_with_key(it => it.record, (owner, year)).keys())
+pub fn terms_of(db: State, user: User, person: Str, year: Int) -> Terms {
+  check_record(db, user, person)
+  stored = db.terms.get((person, year)) else return Terms {}
+  open(user, stored) else panic("terms are saved as their person's")
+}
+
+pub fn may_set_terms(user: User, person: Str) -> Bool { is_officer(user) and person != user.id }
+
+pub fn terms_to_set(db: State, user: User, person: Str, year: Int) -> Terms {
+  check_officer(user)
+  if not may_set_terms(user, person) {
+    fail calls.forbidden("Another officer has to set your own group and share.")
+  }
+
+  terms_of(db, user, person, year)
+}
+
+// Returns the id of one of the people in that group, or none if it's empty.
+pub fn someone_in(db: State, user: User, year: Int, group: Int) -> Text? {
+  check_officer(user)
+  found = db.terms.all()
+    .keys()
+    .first_where(
+      key => key.1 == year
+        and db.terms.get(key) is some(stored)
+        and open(user, stored)?.group == group
+    )
+
+  (try found).0
 }
 
 pub fn own_returned_courses(db: State, user: User) -> List<Found> {

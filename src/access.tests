@@ -5,13 +5,16 @@ import server/request_search
 import server/scenarios { Reply, TestClient, anonymous }
 import server/two_worlds
 import ./account { joined, signed_in }
+import ./assigning { Choice, assign, version_of }
 import ./certificates { attach_file }
 import ./checking { accept_for, on_screen }
 import ./courses { change_to, handed_in, shown, taken }
 import ./main { play }
 import ./people { invited, send_invitation }
 import ./records
-import ./requirements { ethics, officer_with_requirements, safety, set_year, unconfirmed, usual }
+import ./requirements {
+  ethics, office, officer_with_requirements, safety, set_year, unconfirmed, usual, with_office,
+}
 import ./reset
 import ./subjects { Requirements }
 
@@ -73,6 +76,20 @@ test "a colleague can't tell that someone has handed in a course at all" with sc
   })
 }
 
+test "a colleague can't tell someone's group, share or reason" with scenarios {
+  set_time_limit(5m)
+  two_worlds.run(play, worlds => {
+    ((olga, _), (ann, ann_id), bo) = (invited("olga", :officer), invited("ann"), joined("bo"))
+    set_year(olga, 2027, with_office())
+    seen = Seen.of(version_of(olga, ann_id, year: 2027))
+    leave = Server.assigning.set(seen, Choice { group: office, share: 50, reason: "Sick leave" })
+    _ = worlds.secretly(owner: ann, outsiders: [bo, anonymous()], () => olga.post_call(leave))
+    expect bo.send(Server.records.of_year(ann_id, 2027)) fails e and e.kind is :not_found
+    expect bo.send(leave) fails e and e.kind is :forbidden
+    try_other_calls(bo, "no-such-course")
+  })
+}
+
 // two_worlds doesn't make these up by itself, and doesn't say that it misses the first.
 fn try_other_calls(colleague: TestClient, course_id: Str) {
   expect colleague.send(Server.records.of_year(none, none)) succeeds
@@ -108,7 +125,9 @@ fn set_up_users(name: Str) -> Customer {
   ((clerk, _), (leaver, leaver_id)) =
     (invited("clerk-{name}", :officer), invited("left-{name}", :officer))
   attach_file(user, handed_in(user, "First aid for {name}", 6), contents: "%PDF-1.4\n{name}")
-  set_year(admin, 2027, usual())
+  set_year(admin, 2027, with_office())
+  user_id = user.send(Server.records.of_year(none, none)).version.person
+  assign(admin, user_id, group: office, share: 50, reason: "Leave for {name}", year: 2027)
   accept_for(admin, handed_in(user, "Fire drill for {name}", 2), [safety, ethics])
   yoga = on_screen(admin, handed_in(user, "Yoga for {name}", 1))
   admin.send(Server.checking.turn_down(yoga, "Not for {name}"))
@@ -128,7 +147,7 @@ fn set_up_users(name: Str) -> Customer {
     staff: [copy admin, copy clerk],  // They may see every user's data.
     staff_only: [
       "/_calls/checking/*", "/_calls/preview/*", "/_calls/team/*", "/_calls/people/*",
-      "/_calls/requirements/*",
+      "/_calls/requirements/*", "/_calls/assigning/*",
     ],
     refused: [(signed_out, "/_calls/account/my_name"), (clerk, only_for_admins)],
     leavers: [(leaver, admin.new_call(Server.people.set_disabled(leaver_id, true)))],

@@ -17,21 +17,23 @@ import server/password_reset
 import server/private_rows
 import server/saved_state
 import ./access
+import ./assigning
 import ./checking
 import ./courses
 import ./people
 import ./routes
 import ./state { database }
 
-// Nothing else can look inside a saved course, so no export can show one to the wrong person.
+// Nothing else can look inside a saved course or anyone's terms, so no export can show one to the
+// wrong person.
 claim never uses private_rows.read_as except [
   access.open,
   state.State.rules,
   state.State.invariants,
 ]
 
-// Nothing else can make a row for the table of courses, so the next claim covers every decision.
-claim never uses private_rows.Private.new except [courses.save]
+// Nothing else can make a row of courses or of terms, so the next claim covers every decision.
+claim never uses private_rows.Private.new except [courses.save, assigning.save]
 
 // A mutation that's added later can't decide on a course by its id alone.
 claim before courses.save(_, _, saving, _) {
@@ -49,9 +51,11 @@ claim before backend.sign_up_with_code(_, _, _, _, _, _) { false }
 claim never uses logins.sign_up_with_rules except [backend.sign_up_with_code]
 claim never uses members.add_account except [password_reset.invite, people.add_first_admin]
 
-// Only these can invite, disable or demote someone, since they keep track of each invitation.
+// Only these can invite, disable, demote or remove someone, since they keep track of each
+// invitation.
 claim never uses password_reset.invite except [people.Invitation.save]
 claim never uses members.disable except [people.set_disabled]
+claim never uses members.withdraw_invitation except [people.cancel_invitation]
 
 claim never uses members.set_role except [
   people.set_role,

@@ -133,4 +133,5 @@ fn cancel_invitation(officer: Staff, edit db: State, edit tx: Tx, id: Str) {
   members.withdraw_invitation(edit tx, id, members.as_staff(officer), database)
   db.names.remove(id)
   db.invited_by.remove(id)
+  _ = db.terms.remove_range(:under(id))
 }

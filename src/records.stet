@@ -2,13 +2,22 @@
 import server/backend { Now, User }
 import ./access
 import ./account
+import ./assigning { Version }
 import ./courses { ShownCourse }
 import ./standing { Standing }
 import ./state { State }
 import ./subjects { Year }
+import ./terms { Terms }
 
 // `openings` has, for each subject, the hours that a new course in it could add.
-pub data Record { name: Text, year: Year, standing: Standing, openings: List<Int> }
+pub data Record {
+  name: Text,
+  year: Year,
+  standing: Standing,
+  openings: List<Int>,
+  terms: Terms,
+  version: Version,
+}
 
 // With no `person`, it's the user's own.
 export query of_year(user: User, db: State, now: Now, person: Text?, year: Year?) -> Record {
@@ -24,11 +33,14 @@ export query of_year(user: User, db: State, now: Now, person: Text?, year: Year?
 
   (owner, shown) = (person else user.id, year else subjects.year_of(now))
   (required, taken) = (db.required_in(shown).subjects, courses_of(db, user, owner, shown))
+  terms = access.terms_of(db, user, owner, shown)
   Record {
     name: account.name_of(db, owner),
     year: shown,
     standing: Standing(required, taken),
     openings: standing.openings(required, taken),
+    version: Version { person: owner, year: shown, revision: terms.revision },
+    terms,
   }
 }
 

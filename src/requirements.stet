@@ -1,8 +1,10 @@
 // The officer's side of each year's requirements. Staff see them in their own record.
 import calls { Edit, Seen }
 import unicode
-import server/backend { Now, Staff }
+import server/backend { Now, Staff, User }
 import ../share/groups { standard }
+import ./access
+import ./account
 import ./lookalikes { looks_blank }
 import ./state { State }
 import ./subjects { Group, GroupHours, Renaming, Requirements, Year }
@@ -51,7 +53,7 @@ fn renamings_in(db: State, year: Year, wanted: Requirements) -> List<Renaming> {
 
 // allow(mass-assignment): the officer sets every field.
 export mutation save(
-  _officer: Staff,
+  officer: Staff,
   edit db: State,
   year: Year,
   change: Edit<Requirements>,
@@ -62,6 +64,7 @@ export mutation save(
   check_distinct(requirements)
   check_groups(requirements.groups)
   check_removals(db, year, requirements)
+  check_group_removals(db, User.of_staff(officer), year, requirements)
   check_confirmed(renamings_in(db, year, requirements), confirmed.value)
   db.set_requirements(year, requirements, confirmed)
   requirements
@@ -132,6 +135,17 @@ fn check_removals(db: State, year: Year, requirements: Requirements) {
     if not requirements.ids().has(subject.id) and db.is_ticked(year, subject.id) {
       fail calls.invalid(
         "{subject.name} can't be removed, since courses are accepted for it. You can set its hours to 0."
+      )
+    }
+  }
+}
+
+fn check_group_removals(db: State, user: User, year: Year, requirements: Requirements) {
+  for group in db.required_in(year).groups {
+    if not requirements.has_group(group.id)
+        and access.someone_in(db, user, year, group.id) is some(person) {
+      fail calls.invalid(
+        "{group.name} can't be removed, since {account.name_of(db, person)} is in it. Move them to another group first."
       )
     }
   }

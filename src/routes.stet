@@ -4,6 +4,7 @@ import server/http
 import server/verbs { Verbs }
 import ./account
 import ./account_mail
+import ./assigning
 import ./certificates
 import ./checking
 import ./courses
@@ -25,6 +26,7 @@ pub fn config() -> http.Config {
 // A file's add_routes serves its queries and mutations.
 pub fn add(edit router: backend.Router) {
   account.add_routes(edit router)
+  assigning.add_routes(edit router)
   certificates.add_routes(edit router)
   checking.add_routes(edit router)
   courses.add_routes(edit router)

@@ -15,6 +15,7 @@ import ./course { Course, Details }
 import ./lookalikes { looks_blank }
 import ./roles { Role }
 import ./subjects { Renaming, Requirements, Subject }
+import ./terms { Terms }
 
 // A form shows the message that follows each `where`.
 pub type UserName = Text
@@ -70,6 +71,10 @@ pub type State {
 
   // The id of whoever last invited each user. An invitation from before this table has no row.
   pub invited_by: store.Table<Text, Text> = store.Table(),
+
+  // By user id and year. Someone who has no row is in Standard at 100. There's no index of each
+  // group's people, since any query could read it.
+  pub terms: store.Table<(Text, Int), Private<Terms>> = store.Table(),
 }
 
 pub State is store.Tables
@@ -162,7 +167,7 @@ pub State is saved_state.Stored {
   // This runs after every change, and if a rule is broken, nothing is saved. `stet prove` shows
   // that no mutation can break one that has a `proved require`.
   fn rules(before: State, after: State, edit tx: saved_state.Tx) {
-    State { names, requirements, courses, invited_by } = after
+    State { names, requirements, courses, invited_by, terms } = after
     is_officer = tx.role >= Role.officer.rank()
 
     only_own_name = names.all_changes(before.names, (member_id, _, _) => member_id == tx.user_id)
@@ -180,6 +185,27 @@ pub State is saved_state.Stored {
     officer_sets_hours = requirements.all_changes(before.requirements, (_, _, _) => is_officer)
     kept_requirements = tx.keeps_rule("only an officer sets the requirements", officer_sets_hours)
     proved require kept_requirements
+
+    officer_sets_terms = terms.all_changes(before.terms, (key, _, new_row) => {
+      now = new_row else return is_officer and not names.has(key.0)
+      is_officer and key.0 != tx.user_id and now.owner == key.0
+    })
+
+    kept_terms = tx.keeps_rule(
+      "only an officer sets a group or a share, and never their own",
+      officer_sets_terms,
+    )
+    proved require kept_terms
+
+    // That's how an officer's change notices another's.
+    terms_rise = terms.all_changes(before.terms, (_, old_row, new_row) => {
+      now = new_row else return true
+      inside(now).revision > if old_row is some(was) { inside(was).revision } else { 0 }
+    })
+
+    kept_versions =
+      tx.keeps_rule("each change to someone's terms raises their revision", terms_rise)
+    proved require kept_versions
 
     // An officer may save someone else's course, as long as what was handed in stays the same.
     owner_changes = courses.all_changes(
@@ -238,7 +264,7 @@ pub State is saved_state.Stored {
   }
 
   fn invariants(before: State, after: State, edit checks: saved_state.Checks) {
-    State { requirements, courses, .. } = after
+    State { names, requirements, courses, terms, .. } = after
 
     // Two subjects with one id would share each other's ticks.
     subjects_differ = requirements.all_changes(before.requirements, (_, _, new_row) => {
@@ -289,7 +315,37 @@ pub State is saved_state.Stored {
     kept_ticked =
       checks.keeps_rule("a subject that a course counts toward isn't removed", ticked_ones_stay)
     proved require kept_ticked
+
+    terms_fit = terms.all_changes(before.terms, (key, _, new_row) => {
+      group = inside(new_row else return true).group
+      names.has(key.0) and after.required_in(key.1).has_group(group)
+    })
+
+    kept_members = checks.keeps_rule("terms are for a person, and a group of their year", terms_fit)
+    proved require kept_members
+
+    used_groups_stay = requirements.all_changes(before.requirements, (year, _, _) => {
+      kept = after.required_in(year)
+      before.required_in(year).groups
+        .all(it => kept.has_group(it.id) or not after.has_people_in(year, it.id))
+    })
+
+    kept_used = checks.keeps_rule("a group that someone is in isn't removed", used_groups_stay)
+    proved require kept_used
+
+    terms_leave = names.all_changes(
+      before.names,
+      (id, _, name) => name is not none or terms.count_under(id) == 0,
+    )
+    kept_tidy = checks.keeps_rule("someone who is removed leaves no terms behind", terms_leave)
+    proved require kept_tidy
   }
+}
+
+fn State.has_people_in(self, year: Int, group: Int) -> Bool {
+  @terms.all()
+    .keys()
+    .any(key => key.1 == year and @terms.get(key) is some(stored) and inside(stored).group == group)
 }
 
 fn adds_no_blank(before: State, after: State) -> Bool {
@@ -303,6 +359,11 @@ fn adds_no_blank(before: State, after: State) -> Bool {
       before.courses,
       stored => inside(stored).status,
       status => not (status is :returned(reason) and looks_blank(reason)),
+    )
+    and after.terms.all_new_values(
+      before.terms,
+      stored => inside(stored).reduction,
+      reduction => not (reduction is some(given) and looks_blank(given.reason)),
     )
     and after.requirements.all_changes(before.requirements, (year, _, _) => {
       after.required_in(year).subjects.all(
@@ -329,7 +390,7 @@ fn says_the_same(was: Private<Course>, now: Private<Course>) -> Bool {
 }
 
 // Only the rules may call this, which a claim in main.stet sees to.
-fn inside(stored: Private<Course>) -> read Course {
+fn inside<T>(stored: Private<T>) -> read T {
   from stored
 
   stored.read(private_rows.read_as(stored.owner)) else panic("that's the row's own owner")

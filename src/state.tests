@@ -2,8 +2,9 @@
 // would notice if a rule were weakened or removed.
 import ./course { Status }
 import ./courses { taken }
-import ./requirements { ethics, safety, usual }
+import ./requirements { ethics, office, safety, usual, with_office }
 import ./subjects { Group }
+import ./terms { Reduction }
 
 fn first_aid(
   owner: Str,
@@ -17,8 +18,12 @@ fn first_aid(
 }
 
 // The edit starts from a State in which Ann's course "1", of 6 hours, is accepted for safety.
+// She's in Office for 2026.
 fn is_allowed(user_id: Str, role: Role, make_edit: fn(edit State)) -> Bool {
   var before = State {}
+  before.names.put("ann", "Annie")
+  before.requirements.put(2026, with_office())
+  before.terms.put(("ann", 2026), Private("ann", Terms { group: office, revision: 1 }))
   before.requirements.put(2027, usual())
   before.courses.put("1", first_aid("ann", 6, :accepted([safety]), revision: 1))
   var after = copy before, tx = saved_state.fake_tx(user_id, Moment.epoch(), role.rank())
@@ -147,4 +152,48 @@ test "a repeat is found among the rows that a build starts with" {
   expect adds_no_repeat(State {}, saved)
   saved.courses.put("4", first_aid("ann", 2, :waiting, title: "first aid"))
   expect not adds_no_repeat(State {}, saved)
+}
+
+fn half(
+  reason: Str = "Leave",
+  group: Int? = none,
+  revision: Int = 2,
+  owner: Str = "ann",
+) -> Private<Terms> {
+  reduction = Reduction { share: 50, reason, set_by: "Bo", set_at: Moment.epoch() }
+  Private(owner, Terms { group, reduction, revision })
+}
+
+test "only an officer sets a group or a share, and never their own" {
+  key = (Text("ann"), each(2026, 2027))
+  expect is_allowed("bo", :officer, db => db.terms.put(key, half()))
+  expect not is_allowed("bo", :staff, db => db.terms.put(key, half()))
+  expect not is_allowed("ann", each(Role.staff, Role.admin), db => db.terms.put(key, half()))
+  expect not is_allowed("ann", :admin, db => db.terms.remove(("ann", 2026)))
+
+  // Cy could otherwise read them.
+  expect not is_allowed("bo", :officer, db => db.terms.put(key, half(owner: "cy")))
+}
+
+test "each change to someone's terms raises their revision, and brings no blank reason" {
+  expect not is_allowed("bo", :officer, db => db.terms.put(("ann", 2026), half(revision: 1)))
+  expect not is_allowed("bo", :officer, db => db.terms.put(("ann", 2027), half(revision: 0)))
+  expect not is_allowed("bo", :officer, db => db.terms.put(("ann", 2026), half(reason: "\u{ad}")))
+}
+
+test "everyone is in a group that their year has" {
+  expect is_allowed("bo", :officer, db => db.terms.put(("ann", 2026), half(group: office)))
+  expect not is_allowed("bo", :officer, db => db.terms.put(("ann", 2027), half(group: office)))
+  expect not is_allowed("bo", :officer, db => db.requirements.put(2026, usual()))
+  expect not is_allowed("bo", :officer, db => db.requirements.remove(2026))
+}
+
+test "terms come and go with their person" {
+  expect not is_allowed("bo", :officer, db => db.terms.put(("cy", 2026), half(owner: "cy")))
+  expect not is_allowed("bo", :officer, db => db.names.remove("ann"))
+  expect not is_allowed("bo", :officer, db => db.terms.remove(("ann", 2026)))
+  expect is_allowed("bo", :officer, db => {
+    db.names.remove("ann")
+    db.terms.remove(("ann", 2026))
+  })
 }

@@ -37,6 +37,11 @@ pub fn Requirements.name_of(self, id: Int) -> Text? {
 
 pub fn Requirements.group(self, id: Int) -> Group? { @groups.first_where(group => group.id == id) }
 
+// Every year has Standard, which is none.
+pub fn Requirements.has_group(self, id: Int?) -> Bool {
+  id is none or @groups.any(group => group.id == id)
+}
+
 pub fn Group.hours_for(self, subject_id: Int) -> RequiredHours? {
   @hours.first_where(it => it.subject == subject_id)?.hours
 }
