@@ -1,11 +1,12 @@
-import server/scenarios { TestClient, wait }
+import test_tabs { css }
+import server/scenarios { TestClient, kill, start, wait }
 import ./account { signed_in }
 import ./checking { accept_for }
 import ./courses { handed_in }
 import ./main { play }
 import ./people { invited, send_invitation }
 import ./records
-import ./requirements { office, safety, set_year, technical, with_office }
+import ./requirements { office, safety, saved_groups, set_year, technical, with_office }
 import ./subjects { Requirements }
 import ./roles
 
@@ -184,5 +185,144 @@ test "however an invitation is removed, that person's terms go too, for every ye
 
     for year in 2026..=2027 { set_year(admin.client, year, without_office()) }
     expect ann.terms().share() == 50
+  })
+}
+
+// ## What follows
+
+pub fn Member.progress(self, year: Year = 2026) -> Text {
+  standing = @client.send(Server.records.of_year(none, year)).standing
+  lines = standing.subjects.map(it => "{it.name} {it.required - it.missing} of {it.required}")
+  "{lines.join(", ")}, missing {standing.totals.missing}, spare {standing.totals.spare}"
+}
+
+test "someone in a group needs its hours, or Standard's where it has none, and no course changes" {
+  play(() => {
+    Firm { olga, ann, bo, .. } = Firm()
+    expect ann.progress() == "Safety 8 of 8, Ethics 0 of 3, Technical 3 of 12, missing 12, spare 0"
+    before = ann.client.send(Server.records.of_year(none, 2026))
+    assign(olga.client, ann.id, group: office)
+    expect ann.progress() == "Safety 2 of 2, Ethics 0 of 3, Technical 0 of 0, missing 3, spare 9"
+    after = ann.client.send(Server.records.of_year(none, 2026))
+    expect after.standing.courses.map(it => it.course)
+      == before.standing.courses.map(it => it.course)
+    expect before.openings == [3, 3, 9] and after.openings == [0, 3, 0]
+
+    var raised = with_office()
+    (raised.subjects[0].hours, raised.subjects[1].hours) = (10, 5)
+    set_year(olga.client, 2026, raised)
+    expect ann.progress() == "Safety 2 of 2, Ethics 0 of 5, Technical 0 of 0, missing 5, spare 9"
+    expect bo.progress() == "Safety 0 of 10, Ethics 0 of 5, Technical 0 of 12, missing 27, spare 0"
+  })
+}
+
+test "a share scales each subject's hours, rounding up" {
+  play(() => {
+    Firm { olga, ann, .. } = Firm()
+    assign(olga.client, ann.id, share: 50)
+    expect ann.progress() == "Safety 4 of 4, Ethics 0 of 2, Technical 6 of 6, missing 2, spare 1"
+    lines = ann.client.send(Server.records.of_year(none, 2026)).standing.courses
+    expect lines.map(it => ann.client.send(Server.courses.one(it.course.id)).placed)
+      == [[0, 0, 6], [4, 0, 0]]
+    assign(olga.client, ann.id, share: 1)
+    expect ann.progress() == "Safety 1 of 1, Ethics 0 of 1, Technical 1 of 1, missing 1, spare 9"
+    assign(olga.client, ann.id, group: office, share: 50)
+    expect ann.progress() == "Safety 1 of 1, Ethics 0 of 2, Technical 0 of 0, missing 2, spare 10"
+  })
+}
+
+test "a change of share moves the preview, and doesn't stop the officer's decision" with test_tabs {
+  play(() => {
+    Firm { admin, olga, ann, .. } = Firm()
+    assign(olga.client, ann.id, share: 50)
+    tab = olga.client.open_tab("/courses/{handed_in(ann.client, "Bribery", 6, on: "2026-03-10")}")
+    tab.click("Ethics")
+    expect tab.texts(css(".preview > *"))
+      == ["Ann would have no hours missing.", "Ethics · 2 h Spare · 4 h"]
+    assign(admin.client, ann.id)
+    if each(false, true) {
+      wait(15s)
+      expect tab.is_visible("Ann would be missing 9 hours instead of 12.")
+    }
+
+    tab.click("Accept")
+    expect ann.progress() == "Safety 8 of 8, Ethics 3 of 3, Technical 3 of 12, missing 9, spare 3"
+    expect ann.terms().reduction is none
+  })
+}
+
+test "a subject that someone doesn't need can be ticked, and an officer may edit her own group" {
+  play(() => {
+    Firm { admin, olga, .. } = Firm()
+    assign(admin.client, olga.id, group: office)
+    accept_for(admin.client, handed_in(olga.client, "Welding", 4, on: "2026-03-10"), [technical])
+    expect olga.progress().ends_with("Technical 0 of 0, missing 5, spare 4")
+    var wanted = with_office()
+    wanted.groups[0].hours[2].hours = 3
+    set_year(olga.client, 2026, wanted)
+    expect olga.progress().ends_with("Technical 3 of 3, missing 5, spare 1")
+  })
+}
+
+test "a group keeps its people and its hours as it's renamed, and as subjects move, come and go"
+    with test_tabs {
+  play(() => {
+    Firm { olga, bo, .. } = Firm()
+    assign(olga.client, bo.id, group: office)
+    tab = olga.client.open_tab("/requirements?year=2026")
+    tab.click("Move up subject 3")
+    tab.click("Move up subject 2")
+    tab.type("Group 1", "Desk")
+    tab.click("Save")
+    expect bo.progress() == "Technical 0 of 0, Safety 0 of 2, Ethics 0 of 3, missing 5, spare 0"
+
+    tab.click("Add a subject")
+    tab.type("Subject 4", "Law")
+    tab.type("Hours for subject 4", "4")
+    tab.type("Law for group 1", "1")
+    tab.click("Save")
+    expect bo.progress().ends_with("Law 0 of 1, missing 6, spare 0")
+    tab.click("Remove subject 4")
+    tab.click("Add a subject")
+    tab.type("Subject 4", "Fire")
+    tab.type("Hours for subject 4", "6")
+    tab.click("Save")
+    expect bo.progress().ends_with("Fire 0 of 6, missing 11, spare 0")
+
+    tab.click("Add a group")
+    for name in ["desk", "standard"] {
+      tab.type("Group 2", name)
+      tab.click("Save")
+      expect tab.is_visible("That group is already in the list.")
+    }
+
+    tab.click("Undo changes")
+    _ = olga.client.send(Server.people.set_disabled(bo.id, true))
+    tab.click("Remove group 1")
+    tab.click("Save")
+    expect tab.has_text(css("form"), "Desk can't be removed, since Bo is in it.")
+  })
+}
+
+test "a copied year has the groups and nobody's terms, and goes its own way, after a restart too"
+    with test_tabs {
+  play(() => {
+    Firm { olga, ann, .. } = Firm()
+    assign(olga.client, ann.id, group: office, share: 50)
+    (terms, progress) = (ann.terms(), ann.progress())
+    tab = olga.client.open_tab("/requirements?year=2027")
+    tab.click("Copy from 2026")
+    tab.click("Save")
+    expect saved_groups(olga.client, 2027) == ["Office 2 - 0"] and ann.terms(year: 2027) == Terms {}
+
+    tab.type("Safety for group 1", "6")
+    tab.click("Save")
+    assign(olga.client, ann.id, group: office, share: 25, year: 2027)
+    kill()
+    start([])
+    expect saved_groups(olga.client, 2026) == ["Office 2 - 0"]
+    expect ann.terms() == terms and ann.progress() == progress
+    expect ann.progress(year: 2027)
+      == "Safety 0 of 2, Ethics 0 of 1, Technical 0 of 0, missing 3, spare 0"
   })
 }

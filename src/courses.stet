@@ -54,7 +54,8 @@ pub fn find_to_change(db: State, user: User, seen: Seen<ShownCourse>) -> Found {
   found
 }
 
-// `subjects` are those of the course's year, and `placed` has the hours that it gives to each.
+// `subjects` are those of the course's year, with the hours that its owner needs. `placed` has the
+// hours that it gives to each.
 pub data CoursePage {
   course: ShownCourse,
   owner_id: Text,
@@ -70,7 +71,7 @@ pub data CoursePage {
 
 export query one(user: User, db: State, id: Text) -> CoursePage {
   found = access.find(db, user, id, :see)
-  subjects = db.required_in(found.course.year()).subjects
+  subjects = records.needs_of(db, user, found.owner, found.course.year())
   taken = records.courses_of(db, user, found.owner, found.course.year())
   CoursePage {
     course: ShownCourse(found),

@@ -1,8 +1,9 @@
 // Runs drawn actions on the server and on a plain list, and compares every query's figures. The
-// model is written from the brief, and calls none of the code that it checks.
+// model is written from the brief and NOTES.md, and calls none of the code that it checks.
 import calls { Edit, Seen }
 import extra/data_table { Query }
 import server/scenarios { TestClient, kill, start }
+import ./assigning { assign }
 import ./checking { accept_for, on_screen }
 import ./course { Details, Status }
 import ./courses { change_to, shown, taken }
@@ -10,9 +11,10 @@ import ./main { play }
 import ./people { invited }
 import ./preview
 import ./records
-import ./requirements { ethics, safety, set_year, technical, usual }
+import ./requirements { ethics, group_of, office, safety, set_year, technical, usual }
 import ./standing { Totals }
-import ./subjects { Renaming }
+import ./subjects { Renaming, RequiredHours, Year }
+import ./terms { Share }
 import ./team
 
 type ZeroOrOne = Int where 0 <= it <= 1
@@ -25,6 +27,8 @@ type Group = Int where 1 <= it <= 7
 // There are only a few of these, so that repeats are common.
 data Typed { title: ZeroOrOne, year: TwoYears, day: ZeroOrOne, extra_hours: Few }
 
+data Place { is_in_office: Bool = false, share: Share = 100 }
+
 type Action =
   | hand_in(owner: ZeroOrOne, typed: Typed, ticks: Group?)
   | change(pick: u8, typed: Typed)
@@ -32,6 +36,8 @@ type Action =
   | turn_down(pick: u8)
   | withdraw(pick: u8)
   | set_needs(year: TwoYears, needs: [Few; 3])
+  | set_office(year: TwoYears, hours: [Few?; 3]?)
+  | assign(owner: ZeroOrOne, year: TwoYears, place: Place)
   | rename(year: TwoYears, renamed: Group, confirmed: Group?)
   | crash
 
@@ -45,6 +51,8 @@ data Model {
   staff: List<Member>,
   needs: Map<Int, [Few; 3]> = Map(),
   names: Map<Int, List<Text>> = Map(),
+  offices: Map<Int, [Few?; 3]> = Map(),    // by year, if it has that group
+  places: Map<(Int, Int), Place> = Map(),  // by owner and year
   entries: List<Entry> = [],
 }
 
@@ -64,10 +72,23 @@ fn Model.record(self, owner: Int, year: Int) -> List<Entry> {
   @entries.filter(it => it.owner == owner and it.details.finished.year == year)
 }
 
+fn Model.place(self, owner: Int, year: Int) -> Place { @places.get((owner, year)) else Place {} }
+
+// In each subject, the fewest whole hours that make up their share of their group's.
+fn Model.own_hours(self, owner: Int, year: Int) -> List<Int> {
+  place = @place(owner, year)
+  [0, 1, 2].map(s => {
+    var in_full = @needs[year][s], hours = 0
+    if place.is_in_office and @offices[year][s] is some(own) { in_full = own }
+    while hours * 100 < in_full * place.share { hours += 1 }
+    hours
+  })
+}
+
 // By Hall's theorem, what's missing is the worst shortfall of any group of subjects. So this
 // needn't place any hours.
 fn Model.totals(self, owner: Int, year: Int) -> Totals {
-  (record, needs) = (@record(owner, year), @needs.get(year) else panic("both years are set"))
+  (record, needs) = (@record(owner, year), @own_hours(owner, year))
   var missing = 0
   for group in 1..=7 {
     usable = record.filter(it => members_of(group).any(s => it.may_count_toward(s)))
@@ -96,6 +117,8 @@ fn Model.act(edit self, action: Action) {
       if ticks is some(group) and @entries.size > count { @accept(count, group) }
     }
     :set_needs(year, needs) => @set_needs(year, needs)
+    :set_office(year, hours) => @set_office(year, hours)
+    :assign(owner, year, place) => @assign(owner, year, place)
     :rename(year, renamed, confirmed) =>
       @rename(year, members_of(renamed), members_of(confirmed else 0))
     :crash => {
@@ -120,12 +143,42 @@ fn Model.act(edit self, action: Action) {
 
 fn Model.set_needs(edit self, year: Int, needs: [Few; 3]) {
   var wanted = usual()
+  wanted.groups = @officer.send(Server.requirements.of_year(year)).requirements.groups
   for s, hours in needs {
     (wanted.subjects[s].name, wanted.subjects[s].hours) = (@names_in(year)[s], hours)
   }
 
   set_year(@officer, year, wanted)
   @needs[year] = needs
+}
+
+// With no hours, it's removed.
+fn Model.set_office(edit self, year: Int, hours: [Few?; 3]?) {
+  var wanted = @officer.send(Server.requirements.of_year(year)).requirements
+  wanted.groups.clear()
+  if hours is some(own) {
+    wanted.groups.push(group_of(office, "Office", own.map(it => it.map(n => RequiredHours(n)))))
+    set_year(@officer, year, wanted)
+    @offices[year] = own
+  } else if [0, 1].any(owner => @place(owner, year).is_in_office) {
+    expect set_year(@officer, year, wanted) fails e and e.message.contains("can't be removed")
+  } else {
+    set_year(@officer, year, wanted)
+    _ = @offices.swap_remove(year)
+  }
+}
+
+fn Model.assign(edit self, owner: Int, year: Year, place: Place) {
+  id = copy @staff[owner].id
+  group: Int? = if place.is_in_office { office } else { none }
+  if place.is_in_office and not @offices.has(year) {
+    expect assign(@officer, id, group: group, share: place.share, year: year) fails e
+      and e.field == "group"
+    return
+  }
+
+  assign(@officer, id, group: group, share: place.share, year: year)
+  @places[(owner, year)] = place
 }
 
 fn Model.names_in(self, year: Int) -> List<Text> {
@@ -235,6 +288,7 @@ fn Model.compare_record(self, owner: Int, year: Int) {
     == expected.map(it => (it.id, it.details, it.status))
   expect found.totals == @totals(owner, year)
   expect found.subjects.map(it => Text(it.name)) == @names_in(year)
+  expect found.subjects.map(it => it.required) == @own_hours(owner, year)
 
   // Each course's own page and the team's overview agree with the record.
   for line in found.courses { expect @placed(line.course.id) == line.placed }
@@ -244,13 +298,18 @@ fn Model.compare_record(self, owner: Int, year: Int) {
   expect row.filled == [0, 1, 2].map(s => found.courses.sum(line => line.placed[s]))
 }
 
-test "every query agrees with a plain list of courses" (needs: [Few; 3], actions: Actions)
-    with scenarios {
+test "every query agrees with a plain list of courses" (
+  needs: [Few; 3],
+  anns: Place,
+  actions: Actions,
+) with scenarios {
   play(() => {
     staff = [invited("ann"), invited("bo")].map(((client, id)) => Member { client, id })
     var model = Model { officer: invited("olga", :officer).0, staff }
     model.set_needs(2026, [3, 2, 4])
     model.set_needs(2027, needs)
+    model.set_office(2026, [1, none, 5])
+    model.assign(0, 2026, anns)
     for action in actions {
       model.act(action)
       model.compare()

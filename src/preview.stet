@@ -13,7 +13,7 @@ pub data Effect { placed: List<Int>, moves: List<Move>, missing_before: Int, mis
 
 export query of_accepting(user: User, db: State, id: Text, ticks: List<Int>) -> Effect {
   found = access.find(db, user, id, :decide)
-  subjects = db.required_in(found.course.year()).subjects
+  subjects = records.needs_of(db, user, found.owner, found.course.year())
   taken = records.courses_of(db, user, found.owner, found.course.year())
   decided =
     taken.map(it => if it.id == id { ShownCourse { ..it, status: :accepted(ticks) } } else { it })

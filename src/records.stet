@@ -6,7 +6,7 @@ import ./assigning { Version }
 import ./courses { ShownCourse }
 import ./standing { Standing }
 import ./state { State }
-import ./subjects { Year }
+import ./subjects { Subject, Year }
 import ./terms { Terms }
 
 // `openings` has, for each subject, the hours that a new course in it could add.
@@ -25,14 +25,14 @@ export query of_year(user: User, db: State, now: Now, person: Text?, year: Year?
     is_record(db, person else user.id, result.year, result.standing.listed())
   }
 
-  // It's for the year that was asked for, against that year's requirements.
+  // It's for the year that was asked for, against that person's own hours for it.
   claim if succeeds and year is some(asked) { result.year == asked }
   claim if succeeds {
-    result.standing.is_best_for(db.required_in(result.year).subjects)
+    result.standing.is_best_for(db.needs_of(person else user.id, result.year))
   }
 
   (owner, shown) = (person else user.id, year else subjects.year_of(now))
-  (required, taken) = (db.required_in(shown).subjects, courses_of(db, user, owner, shown))
+  (required, taken) = (needs_of(db, user, owner, shown), courses_of(db, user, owner, shown))
   terms = access.terms_of(db, user, owner, shown)
   Record {
     name: account.name_of(db, owner),
@@ -47,6 +47,11 @@ export query of_year(user: User, db: State, now: Now, person: Text?, year: Year?
 // These are from every year, since December's course may well be returned in January.
 export query returned(user: User, db: State) -> List<ShownCourse> {
   access.own_returned_courses(db, user).map(found => ShownCourse(found))
+}
+
+// The year's subjects, each with the hours that this person needs in it.
+pub fn needs_of(db: State, user: User, owner: Str, year: Int) -> List<Subject> {
+  access.terms_of(db, user, owner, year).needs(db.required_in(year))
 }
 
 pub fn courses_of(db: State, user: User, owner: Str, year: Int) -> List<ShownCourse> {

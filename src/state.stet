@@ -119,9 +119,18 @@ pub fn State.count_accepted(self, year: Int, subject_id: Int) -> Int {
   @courses.count_by(it => it.ticked, (year, subject_id))
 }
 
-// These are for claims, which may look inside anyone's course.
+// These are for claims, which may look inside anyone's course or terms.
 pub spec fn State.course(self, id: Str) -> Course? { inside(try @courses.row(id)) }
 pub spec fn State.owner_of(self, id: Str) -> Text? { @courses.row(id)?.owner }
+
+pub spec fn State.terms_of(self, person: Str, year: Int) -> Terms {
+  stored = @terms.row((person, year)) else return Terms {}
+  inside(stored)
+}
+
+pub spec fn State.needs_of(self, person: Str, year: Int) -> List<Subject> {
+  @terms_of(person, year).needs(@required_in(year))
+}
 
 pub spec fn State.has_accepted(self, year: Int, subject_id: Int) -> Bool {
   any id: Text {

@@ -28,7 +28,8 @@ export query of_year(user: User, now: Now, year: Year?) -> Team {
   var team = Team { year: shown, subjects: db.required_in(shown).subjects, people: [] }
   for member in database.members().list().items {
     if member.disabled { continue }
-    found = Standing(team.subjects, records.courses_of(db, user, member.id, shown))
+    needs = records.needs_of(db, user, member.id, shown)
+    found = Standing(needs, records.courses_of(db, user, member.id, shown))
     team.people.push(Colleague {
       id: member.id,
       name: account.name_of(db, member.id),
