@@ -27,7 +27,7 @@ export mutation set(user: User, edit db: State, edit tx: Tx, seen: Seen<Version>
 
 fn check_group(db: State, year: Year, group: Int?) {
   if not db.required_in(year).has_group(group) {
-    fail calls.invalid("That group has been removed. Choose another.", field: "group")
+    fail calls.invalid("That group has been removed. Choose another.")
   }
 }
 

@@ -1,4 +1,4 @@
-import test_tabs { css }
+import test_tabs { BrowserTab, css }
 import server/scenarios { TestClient, kill, start, wait }
 import ./account { signed_in }
 import ./checking { accept_for }
@@ -7,7 +7,7 @@ import ./main { play }
 import ./people { invited, send_invitation }
 import ./records
 import ./requirements { office, safety, saved_groups, set_year, technical, with_office }
-import ./subjects { Requirements }
+import ./subjects { Group, Requirements }
 import ./roles
 
 with scenarios
@@ -158,7 +158,8 @@ test "a group can't be removed while anyone is in it, even someone disabled, nor
         == "Office can't be removed, since Bo is in it. Move them to another group first."
 
     set_year(olga.client, 2027, without_office())
-    expect assign(olga.client, bo.id, group: office, year: 2027) fails e and e.field == "group"
+    expect assign(olga.client, bo.id, group: office, year: 2027) fails e
+      and e.message.contains("has been removed")
     assign(olga.client, bo.id, share: 50)
     set_year(olga.client, 2026, without_office())
   })
@@ -324,5 +325,125 @@ test "a copied year has the groups and nobody's terms, and goes its own way, aft
     expect ann.terms() == terms and ann.progress() == progress
     expect ann.progress(year: 2027)
       == "Safety 0 of 2, Ethics 0 of 1, Technical 0 of 0, missing 3, spare 0"
+  })
+}
+
+// ## On a record
+
+fn record_tab(viewer: Member, person: Member) -> BrowserTab {
+  viewer.client.open_tab("/team/{person.id}?year=2026")
+}
+
+const share_field = "Their share, in percent"
+const reason_field = "Reason, for a share below 100"
+
+test "an officer sets the group and share on a record, and its person reads them" with test_tabs {
+  play(() => {
+    Firm { olga, ann, .. } = Firm()
+    (tab, own) = (record_tab(olga, ann), ann.client.open_tab("/?year=2026"))
+    expect own.texts(css(".terms div")) == ["Group Standard"] and own.count(css("main form")) == 0
+    tab.type(share_field, "50")
+    tab.type(reason_field, "Started in July")
+    tab.set_network(each(:ok, :lost_reply(1)))
+    tab.click("Save")
+    wait(45s)
+    for shown in [copy tab, copy own] {
+      expect shown.texts(css(".stats dd")) == ["10 of 12", "2", "0", "1"]
+      lines = shown.texts(css(".terms div"))
+      expect lines.size == 4 and lines[..2] == ["Group Standard", "Share 50%"]
+      expect lines[2].starts_with("Set by Olga, Mar 1, 2027")
+        and lines[3] == "Reason Started in July"
+    }
+
+    tab.type("Their group", "Office")
+    tab.type(share_field, "100")
+    tab.click("Save")
+    expect tab.texts(css(".terms div")) == ["Group Office"] and tab.value(reason_field) == ""
+    expect tab.texts(css(".subjects .badge")) == ["Complete", "3 missing", "Not required"]
+
+    // What's typed for one year isn't offered for the next.
+    tab.type(share_field, "70")
+    tab.click("Next year")
+    expect tab.value(share_field) == "100" and tab.texts(css(".terms div")) == ["Group Standard"]
+    tab.click("Previous year")
+    tab.click("Undo changes")
+    tab.type("Their group", "Standard")
+    tab.click("Save")
+    expect ann.terms().group is none and ann.terms().share() == 100
+    expect record_tab(olga, olga).count(css("main form")) == 0
+  })
+}
+
+test "the form refuses a share that isn't a whole percentage, or has no reason" with test_tabs {
+  play(() => {
+    Firm { olga, ann, .. } = Firm()
+    tab = record_tab(olga, ann)
+    for (share, reason, message) in [
+      ("101", "Leave", "Enter a whole percentage, from 0 to 100."),
+      ("-1", "Leave", "Enter a whole percentage, from 0 to 100."),
+      ("12.5", "Leave", "Enter a whole number."),
+      ("50", "", "Give a reason, in up to 500 characters."),
+      ("50", "\u{ad}", "Give a reason, in up to 500 characters."),
+      ("50", "x".repeat(501), "Give a reason, in up to 500 characters."),
+    ] {
+      tab.type(share_field, share)
+      tab.type(reason_field, reason)
+      tab.click("Save")
+      expect tab.texts(css(".field-error")) == [message] and ann.terms() == Terms {}
+    }
+  })
+}
+
+test "someone who needs no hours is told so, unless the year has no subjects" with test_tabs {
+  play(() => {
+    Firm { admin, olga, .. } = Firm()
+    for year in 2026..=2027 { assign(olga.client, admin.id, share: 0, year: year) }
+    expect record_tab(olga, admin).is_visible("No hours are required of Admin in 2026.")
+    tab = admin.client.open_tab("/?year=2026")
+    expect tab.is_visible("No hours are required of you in 2026.")
+    tab.click("Next year")
+    expect tab.is_visible("No hours have been set for 2027 yet.")
+  })
+}
+
+test "another officer's change stops her save, whether or not it has reached her screen"
+    with test_tabs {
+  play(() => {
+    Firm { admin, olga, ann, .. } = Firm()
+    (tab, has_begun) = (record_tab(olga, ann), each(false, true))
+    if has_begun { tab.type(share_field, "80") }
+    assign(admin.client, ann.id, share: 50)
+    has_arrived = each(false, true)
+    if has_arrived { wait(15s) }
+    if not has_begun { tab.type(share_field, "80") }
+    tab.click("Save")
+    expect tab.has_text(css("form"), "changed") and ann.terms().share() == 50
+    expect tab.has_text(css(".terms"), "50%") and tab.value(share_field) == "80"
+
+    // If she typed over the old share, the form asks which to keep.
+    if has_begun or not has_arrived { tab.click("Keep mine") }
+    tab.click("Save")
+    expect ann.terms().share() == 80
+  })
+}
+
+test "a group that's removed after it's chosen isn't swapped for another" with test_tabs {
+  play(() => {
+    Firm { admin, olga, bo, .. } = Firm()
+    tab = record_tab(olga, bo)
+    tab.type("Their group", "Office")
+    tab.type(share_field, "50")
+    tab.type(reason_field, "Leave")
+    set_year(admin.client, 2026, Requirements {
+      ..with_office(),
+      groups: [Group { id: 8, name: "Yard" }],
+    })
+
+    wait(each(0s, 15s))
+    tab.click("Save")
+    expect tab.is_visible("That group has been removed. Choose another.") and bo.terms() == Terms {}
+    tab.type("Their group", "Yard")
+    tab.click("Save")
+    expect bo.terms().group == 8
   })
 }

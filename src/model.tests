@@ -173,7 +173,7 @@ fn Model.assign(edit self, owner: Int, year: Year, place: Place) {
   group: Int? = if place.is_in_office { office } else { none }
   if place.is_in_office and not @offices.has(year) {
     expect assign(@officer, id, group: group, share: place.share, year: year) fails e
-      and e.field == "group"
+      and e.message.contains("has been removed")
     return
   }
 

@@ -6,7 +6,7 @@ import ./assigning { Version }
 import ./courses { ShownCourse }
 import ./standing { Standing }
 import ./state { State }
-import ./subjects { Subject, Year }
+import ./subjects { Group, Subject, Year }
 import ./terms { Terms }
 
 // `openings` has, for each subject, the hours that a new course in it could add.
@@ -16,6 +16,9 @@ pub data Record {
   standing: Standing,
   openings: List<Int>,
   terms: Terms,
+  group_name: Text,
+  groups: List<Group>,
+  may_set_terms: Bool,
   version: Version,
 }
 
@@ -39,6 +42,9 @@ export query of_year(user: User, db: State, now: Now, person: Text?, year: Year?
     year: shown,
     standing: Standing(required, taken),
     openings: standing.openings(required, taken),
+    group_name: db.required_in(shown).group_name(terms.group),
+    groups: db.required_in(shown).groups,
+    may_set_terms: access.may_set_terms(user, owner),
     version: Version { person: owner, year: shown, revision: terms.revision },
     terms,
   }

@@ -1,6 +1,7 @@
 // What staff have to learn in a year.
 import json { Json }
 import time
+import ../share/groups { standard }
 
 // A form shows the message that follows each `where`.
 pub type Year = Int where 2000 <= it <= 9999, "Choose a year from 2000 on."
@@ -40,6 +41,11 @@ pub fn Requirements.group(self, id: Int) -> Group? { @groups.first_where(group =
 // Every year has Standard, which is none.
 pub fn Requirements.has_group(self, id: Int?) -> Bool {
   id is none or @groups.any(group => group.id == id)
+}
+
+pub fn Requirements.group_name(self, id: Int?) -> Text {
+  added = id else return standard
+  @group(added)?.name else panic("a group that someone is in stays")
 }
 
 pub fn Group.hours_for(self, subject_id: Int) -> RequiredHours? {

@@ -1,4 +1,4 @@
-h1, .alert { overflow-wrap: anywhere }
+hgroup, .alert { overflow-wrap: anywhere }
 .subjects { display: grid; grid-template-columns: repeat(auto-fit, minmax(15rem, 1fr)); gap: 1rem; padding: 0; list-style: none }
 .subjects li { display: grid; align-content: start; gap: .6rem }
 .subjects h3, .subjects p { margin: 0; overflow-wrap: anywhere }

@@ -9,6 +9,7 @@ import ./course_table { CourseTable }
 import ./flow_chart { FlowChart }
 import ./layout { Shell, YearPicker }
 import ./marks { Meter }
+import ./terms_card { TermsCard }
 import ./words
 
 view MyRecord(year: Year? = none) at "/" in Shell {
@@ -21,7 +22,7 @@ view MyRecord(year: Year? = none) at "/" in Shell {
   <header>
     <hgroup>
       <h1>"My record"</h1>
-      <p>{verdict(@record)}</p>
+      <p>{verdict(@record, "you")}</p>
     </hgroup>
     <YearPicker year={@record.year}/>
     <button class="primary" on.click={@is_handing_in = true}>
@@ -57,17 +58,19 @@ view TheirRecord(person: Text, year: Year? = none) at "/team/{person}" in Shell 
   <header>
     <hgroup>
       <h1>{@record.name}</h1>
-      <p>{verdict(@record)}</p>
+      <p>{verdict(@record, @record.name)}</p>
     </hgroup>
     <YearPicker year={@record.year}/>
   </header>
   <RecordBody record={@record}/>
 }
 
-fn verdict(record: Record) -> Text {
+fn verdict(record: Record, whom: Str) -> Text {
   Totals { required, missing, .. } = record.standing.totals
-  if required == 0 {
+  if record.standing.subjects.is_empty() {
     "No hours have been set for {record.year} yet."
+  } else if required == 0 {
+    "No hours are required of {whom} in {record.year}."
   } else if missing == 0 {
     "Every hour that {record.year} requires is filled."
   } else {
@@ -89,6 +92,7 @@ view RecordBody(record: Record) {
       </ul>
     </section>
   }
+  <TermsCard record={record}/>
   if @standing.courses.any(line => line.course.status is :accepted(_)) {
     <section>
       <hgroup>
