@@ -34,8 +34,8 @@ fieldset[name=code] { display: contents }
 .under { display: block; color: var(--muted-foreground); font-weight: normal }
 
 /* A table would otherwise grow to fit its longest word. The least width keeps short words whole. */
-td.wrap { overflow-wrap: anywhere }
-@media (width >= 48rem) { td.wrap { min-width: 12rem } }
+td.wrap, td.group { overflow-wrap: anywhere }
+@media (width >= 48rem) { td.wrap { min-width: 12rem } td.group { min-width: 7rem; white-space: normal } }
 th { max-width: 11rem; white-space: normal; overflow-wrap: break-word }
 
 /* A question may have a paragraph for each thing that it's about. */

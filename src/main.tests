@@ -2,11 +2,13 @@
 import test_tabs { css }
 import server/scenarios
 import ./account { joined, signed_in }
+import ./assigning { assign }
 import ./checking { accept_for, on_screen }
-import ./course { Details }
+import ./course { Details, Reason }
 import ./courses { handed_in, taken }
 import ./people { invited }
-import ./requirements { ethics, safety, set_year, technical, usual }
+import ./requirements { ethics, office, safety, set_year, technical, usual }
+import ./subjects { Group }
 
 // Starts the server and runs a scene.
 pub fn play(scene: fn()) {
@@ -22,7 +24,7 @@ pub fn play(scene: fn()) {
 }
 
 // Everything that someone can type and a table then shows.
-type Typed = title | provider | name | email | subjects | reason
+type Typed = title | provider | name | email | subjects | reason | group
 
 // Each of those that are `long` is one word, of as many wide letters as it may have.
 fn word(long: [Typed], typed: Typed, most: Int) -> Text {
@@ -42,7 +44,16 @@ test "no table is wider than the window, whichever words are long" with scenario
     )
     var required = usual()
     for i, edit subject in required.subjects { subject.name = "{word(long, :subjects, 39)}{i}" }
+    required.groups = [Group { id: office, name: word(long, :group, 40) }]
     set_year(admin, 2027, required)
+    assign(
+      admin,
+      ann_id,
+      group: office,
+      share: 50,
+      reason: Reason(word(long, :reason, 500)),
+      year: 2027,
+    )
     ids = [1, 2, 3].map(n => ann.send(Server.courses.hand_in(Details {
       ..taken("{word(long, :title, 99)}{n}", 30),
       provider: word(long, :provider, 100),

@@ -294,7 +294,12 @@ fn Model.compare_record(self, owner: Int, year: Int) {
   for line in found.courses { expect @placed(line.course.id) == line.placed }
   everyone = @officer.send(Server.team.of_year(year)).people
   row = everyone.first_where(it => it.id == @staff[owner].id) else panic("they aren't listed")
-  expect row.totals == found.totals and row.is_complete == (found.totals.missing == 0)
+  expect row.totals == found.totals and row.required == @own_hours(owner, year)
+  expect (row.progress is :exempt) == (found.totals.required == 0)
+  expect (row.progress is :short) == (found.totals.missing > 0)
+  place = @place(owner, year)
+  expect row.share == place.share
+    and row.group == if place.is_in_office { "Office" } else { "Standard" }
   expect row.filled == [0, 1, 2].map(s => found.courses.sum(line => line.placed[s]))
 }
 

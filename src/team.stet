@@ -5,40 +5,59 @@ import ./access
 import ./account
 import ./records
 import ./standing { Standing, Totals }
-import ./state { database }
-import ./subjects { Subject, Year }
+import ./state { State, database }
+import ./subjects { Group, Requirements, Subject, Year }
 
-// `filled` has their hours in each of the year's subjects.
+pub type Progress = short | complete | exempt
+
+// `filled` and `required` have their own hours in each of the year's subjects.
 pub data Colleague {
   id: Text,
   name: Text,
   email: Text,
+  group: Text,
+  share: Int,
   filled: List<Int>,
+  required: List<Int>,
   totals: Totals,
-  is_complete: Bool,
+  progress: Progress,
 }
 
 pub Colleague is fields.Fields
 
-pub data Team { year: Year, subjects: List<Subject>, people: List<Colleague> }
+pub data Team { year: Year, subjects: List<Subject>, groups: List<Group>, people: List<Colleague> }
 
 export query of_year(user: User, now: Now, year: Year?) -> Team {
   access.check_officer(user)
   (db, shown) = (database.state(), year else subjects.year_of(now))
-  var team = Team { year: shown, subjects: db.required_in(shown).subjects, people: [] }
+  Requirements { subjects: listed, groups } = db.required_in(shown)
+  var team = Team { year: shown, subjects: listed, groups, people: [] }
   for member in database.members().list().items {
     if member.disabled { continue }
-    needs = records.needs_of(db, user, member.id, shown)
-    found = Standing(needs, records.courses_of(db, user, member.id, shown))
-    team.people.push(Colleague {
-      id: member.id,
-      name: account.name_of(db, member.id),
-      email: member.name,
-      filled: found.subjects.map(subject => subject.required - subject.missing),
-      totals: found.totals,
-      is_complete: found.totals.missing == 0,
-    })
+    team.people.push(Colleague(db, user, member.id, member.name, shown))
   }
 
   team
+}
+
+fn Colleague.new(db: State, user: User, id: Str, email: Str, year: Year) -> Colleague {
+  terms = access.terms_of(db, user, id, year)
+  found = Standing(records.needs_of(db, user, id, year), records.courses_of(db, user, id, year))
+  Colleague {
+    id,
+    name: account.name_of(db, id),
+    email,
+    group: db.required_in(year).group_name(terms.group),
+    share: terms.share(),
+    filled: found.subjects.map(subject => subject.required - subject.missing),
+    required: found.subjects.map(subject => subject.required),
+    totals: found.totals,
+    progress: progress(found.totals.required, found.totals.missing),
+  }
+}
+
+table progress(required: Int, missing: Int) -> Progress {
+  0 | _ => :exempt
+  _ | 0 => :complete
+  _ | _ => :short
 }

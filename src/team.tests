@@ -1,14 +1,19 @@
 import test_tabs { css }
 import server/scenarios { becomes_true }
 import ./account { joined }
+import ./assigning { Firm, assign }
 import ./checking { accept_for }
 import ./courses { handed_in }
 import ./main { play }
 import ./people { invited }
 import ./records { fill_record }
-import ./requirements { ethics, officer_with_requirements, safety, set_year, technical, usual }
+import ./requirements {
+  ethics, office, officer_with_requirements, safety, set_year, technical, usual, with_office,
+}
 
 with scenarios, test_tabs
+
+const headings = "Name,Email,Group,Share,Missing,Waiting,Safety counted,Safety required,Ethics counted,Ethics required,Technical counted,Technical required"
 
 test "the overview has everyone who hasn't left, follows changes, and can be downloaded" {
   play(() => {
@@ -22,10 +27,10 @@ test "the overview has everyone who hasn't left, follows changes, and can be dow
     accept_for(olga, handed_in(bo, "Diploma", 25), [safety, ethics, technical])
     expect becomes_true(15s, () => tab.texts(css(".stats dd")) == ["1 of 4", "57", "7", "3"])
     expect tab.texts(css("tbody tr")) == [
-      "A Admin admin@example.com 0 of 8 0 of 4 0 of 12 24 0 Short",
-      "a ann ann@example.com 8 of 8 4 of 4 3 of 12 9 7 Short",
-      "b bo bo@example.com 8 of 8 4 of 4 12 of 12 0 0 Complete",
-      "o olga olga@example.com 0 of 8 0 of 4 0 of 12 24 0 Short",
+      "A Admin admin@example.com Standard 0 of 8 0 of 4 0 of 12 24 0 Short",
+      "a ann ann@example.com Standard 8 of 8 4 of 4 3 of 12 9 7 Short",
+      "b bo bo@example.com Standard 8 of 8 4 of 4 12 of 12 0 0 Complete",
+      "o olga olga@example.com Standard 0 of 8 0 of 4 0 of 12 24 0 Short",
     ]
 
     tab.type("Search", "ann@")
@@ -33,10 +38,8 @@ test "the overview has everyone who hasn't left, follows changes, and can be dow
     expect tab.count(css("tbody .meter i")) == 24 and tab.count(css("tbody .meter .on")) == 15
     tab.click("Download")
     expect tab.downloads()[0].body.starts_with("\u{feff}")
-    expect tab.downloads()[0].text().lines() == [
-      "Name,Email,Missing,Waiting,Safety (of 8),Ethics (of 4),Technical (of 12)",
-      `"ann","ann@example.com","9","7","8","4","3"`,
-    ]
+    expect tab.downloads()[0].text().lines()
+      == [headings, `"ann","ann@example.com","Standard","100","9","7","8","8","4","4","3","12"`]
   })
 }
 
@@ -56,5 +59,51 @@ test "an officer goes from a past year to someone's record and course in that ye
     tab.click("ann's record for 2026")
     tab.click("Next year")
     expect tab.texts(css("hgroup"))[0] == "ann 24 hours still missing for 2027."
+  })
+}
+
+test "the overview and its download have each person's group, share and own hours" {
+  play(() => {
+    Firm { admin, olga, ann, bo } = Firm()
+    assign(olga.client, admin.id, share: 0)
+    assign(olga.client, ann.id, share: 50)
+    assign(olga.client, bo.id, group: office)
+    tab = olga.client.open_tab("/team?year=2026")
+    expect tab.texts(css(".stats dd")) == ["0 of 3", "30", "0", "1"]
+    expect tab.texts(css("tbody tr")) == [
+      "A Admin admin@example.com Standard 0% share 0 of 0 0 of 0 0 of 0 0 0 Exempt",
+      "A Ann ann@example.com Standard 50% share 4 of 4 0 of 2 6 of 6 2 0 Short",
+      "B Bo bo@example.com Office 0 of 2 0 of 3 0 of 0 5 0 Short",
+      "O Olga olga@example.com Standard 0 of 8 0 of 3 0 of 12 23 0 Short",
+    ]
+
+    tab.click("Download")
+    expect tab.downloads()[0].text().replace("\"", "").lines() == [
+      headings,
+      "Admin,admin@example.com,Standard,0,0,0,0,0,0,0,0,0",
+      "Ann,ann@example.com,Standard,50,2,0,4,4,0,2,6,6",
+      "Bo,bo@example.com,Office,100,5,0,0,2,0,3,0,0",
+      "Olga,olga@example.com,Standard,100,23,0,0,8,0,3,0,12",
+    ]
+  })
+}
+
+test "the overview can be filtered by group, whatever it's called, and by who is exempt" {
+  play(() => {
+    Firm { admin, olga, bo, .. } = Firm()
+    var wanted = with_office()
+    wanted.groups[0].name = each("Office", "=Desk, 2:a; b|c ")
+    set_year(olga.client, 2026, wanted)
+    assign(olga.client, admin.id, share: 0)
+    assign(olga.client, bo.id, group: office)
+    tab = olga.client.open_tab("/team?year=2026")
+    (filter, choice, left) =
+      each(("Group", wanted.groups[0].name.trim(), "Bo"), ("Progress", "Exempt", "Admin"))
+    tab.click("Filter by {filter}")
+    tab.click(choice)
+    expect tab.texts(css("tbody .name")) == [left]
+    tab.click("Download")
+    lines = tab.downloads()[0].text().lines()
+    expect lines.size == 2 and not lines[1].contains("\"=")
   })
 }

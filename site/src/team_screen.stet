@@ -1,9 +1,10 @@
-// An officer's overview of who has the hours that a year requires.
+// An officer's overview of who has the hours that they need in a year.
 import browser
 import csv
 import icons { Icon }
 import router
 import extra/data_table { Column, DataTable, FilterOption }
+import ../../share/groups { standard }
 import ../../src/subjects { Subject, Year }
 import ../../src/team { Colleague, Team }
 import ./layout { Shell, YearPicker }
@@ -32,32 +33,39 @@ view TeamScreen(year: Year? = none) at "/team" in Shell {
 }
 
 view Figures(people: List<Colleague>) {
+  live complete = people.count(it => it.progress is :complete)
+  live not_exempt = people.count(it => it.progress is not :exempt)
+
   <dl class="stats">
-    <div>
-      <dt>"People complete"</dt><dd>"{people.count(it => it.is_complete)} of {people.size}"</dd>
-    </div>
+    <div><dt>"People complete"</dt><dd>"{@complete} of {@not_exempt}"</dd></div>
     <div><dt>"Hours missing"</dt><dd>"{people.sum(it => it.totals.missing)}"</dd></div>
     <div><dt>"Hours to check"</dt><dd>"{people.sum(it => it.totals.waiting)}"</dd></div>
     <div><dt>"Spare hours"</dt><dd>"{people.sum(it => it.totals.spare)}"</dd></div>
   </dl>
 }
 
-fn columns_for(subjects: [Subject]) -> List<Column> {
+fn columns_for(team: Team) -> List<Column> {
   progress = [
-    FilterOption { value: "true", label: "Complete" },
-    FilterOption { value: "false", label: "Short" },
+    FilterOption { value: "complete", label: "Complete" },
+    FilterOption { value: "short", label: "Short" },
+    FilterOption { value: "exempt", label: "Exempt" },
   ]
-  [data_table.column("name", "Name", cell_class: "wrap", also_shows: ["email"])]
-    + subjects.map(subject => data_table.column("{subject.id}", subject.name, has_data: false))
+  names = [Text(standard)] + team.groups.map(group => Text(group.name))
+  groups = names.map(name => FilterOption { value: name, label: name })
+  [
+    data_table.column("name", "Name", cell_class: "wrap", also_shows: ["email"]),
+    data_table.column("group", "Group", options: groups, cell_class: "group"),
+  ]
+    + team.subjects.map(subject => data_table.column("{subject.id}", subject.name, has_data: false))
     + [
       data_table.column("totals.missing", "Missing"),
       data_table.column("totals.waiting", "Waiting"),
-      data_table.column("is_complete", "Progress", options: progress, cell_class: "card-top"),
+      data_table.column("progress", "Progress", options: progress, cell_class: "card-top"),
     ]
 }
 
 view TeamTable(shown: Team) {
-  live columns = columns_for(shown.subjects)
+  live columns = columns_for(shown)
   live table = data_table.table(shown.people, person => person.id, @columns, default_sort: "name")
 
   <DataTable table={@table} label="Team">
@@ -82,15 +90,22 @@ view Cell(person: Colleague, field: Str, subjects: List<Subject>) {
     "name" => <a class="row-link" href={router.with_current_query("/team/{person.id}")}>
       <PersonName name={person.name} email={person.email}/>
     </a>
+    "group" => {
+      {person.group}
+      if person.share < 100 { <small class="under">"{person.share}% share"</small> }
+    }
     "totals.missing" => "{person.totals.missing}"
     "totals.waiting" => "{person.totals.waiting}"
-    "is_complete" if person.is_complete => <span class="badge success">"Complete"</span>
-    "is_complete" => <span class="badge warning">"Short"</span>
+    "progress" => match person.progress {
+      :complete => <span class="badge success">"Complete"</span>
+      :short => <span class="badge warning">"Short"</span>
+      :exempt => <span class="badge">"Exempt"</span>
+    }
     else => {
       for place, subject in subjects if field == "{subject.id}" {
         <div class="progress subject-{place}">
-          "{person.filled[place]} of {subject.hours}"
-          <Meter filled={person.filled[place]} required={subject.hours}/>
+          "{person.filled[place]} of {person.required[place]}"
+          <Meter filled={person.filled[place]} required={person.required[place]}/>
         </div>
       }
     }
@@ -98,17 +113,20 @@ view Cell(person: Colleague, field: Str, subjects: List<Subject>) {
 }
 
 fn as_csv(subjects: [Subject], people: [Colleague]) -> Text {
-  var sheet = csv.Writer.for_people(',', [:words, :words])
-  headings = subjects.map(subject => "{subject.name} (of {subject.hours})")
-  sheet.write_row(["Name", "Email", "Missing", "Waiting"] + headings)
+  var sheet = csv.Writer.for_people(',', [:words, :words, :words])
+  headings = subjects.flat_map(subject => ["{subject.name} counted", "{subject.name} required"])
+  sheet.write_row(["Name", "Email", "Group", "Share", "Missing", "Waiting"] + headings)
   for person in people {
-    cells: List<Text> = [
+    var cells: List<Text> = [
       person.name,
       person.email,
+      person.group,
+      "{person.share}",
       "{person.totals.missing}",
       "{person.totals.waiting}",
     ]
-    sheet.write_row(cells + person.filled.map(hours => "{hours}"))
+    for place, filled in person.filled { cells.extend(["{filled}", "{person.required[place]}"]) }
+    sheet.write_row(cells)
   }
 
   // Excel needs the byte-order mark to read accented letters.
