@@ -5,7 +5,7 @@ import server/request_search
 import server/scenarios { Reply, TestClient, anonymous }
 import server/two_worlds
 import ./account { joined, signed_in }
-import ./assigning { Choice, assign, version_of }
+import ./assigning { Choice, assign, moving, version_of }
 import ./certificates { attach_file }
 import ./checking { accept_for, on_screen }
 import ./courses { change_to, handed_in, shown, taken }
@@ -13,7 +13,8 @@ import ./main { play }
 import ./people { invited, send_invitation }
 import ./records
 import ./requirements {
-  ethics, office, officer_with_requirements, safety, set_year, unconfirmed, usual, with_office,
+  ethics, group_of, office, officer_with_requirements, safety, set_year, unconfirmed, usual,
+  with_office,
 }
 import ./reset
 import ./subjects { Requirements }
@@ -125,9 +126,10 @@ fn set_up_users(name: Str) -> Customer {
   ((clerk, _), (leaver, leaver_id)) =
     (invited("clerk-{name}", :officer), invited("left-{name}", :officer))
   attach_file(user, handed_in(user, "First aid for {name}", 6), contents: "%PDF-1.4\n{name}")
-  set_year(admin, 2027, with_office())
-  user_id = user.send(Server.records.of_year(none, none)).version.person
-  assign(admin, user_id, group: office, share: 50, reason: "Leave for {name}", year: 2027)
+  var wanted = with_office()
+  wanted.groups.push(group_of(8, "Yard", [1, 1, none]))
+  for year in 2026..=2027 { set_year(admin, year, wanted) }
+  _ = admin.send(Server.requirements.renamings(2027, Edit.of(wanted, wanted)))
   accept_for(admin, handed_in(user, "Fire drill for {name}", 2), [safety, ethics])
   yoga = on_screen(admin, handed_in(user, "Yoga for {name}", 1))
   admin.send(Server.checking.turn_down(yoga, "Not for {name}"))
@@ -142,6 +144,10 @@ fn set_up_users(name: Str) -> Customer {
   _ = admin.send(Server.people.set_role(new_id, :staff))
   expect anonymous().send(Server.reset.set_password(code, "short")) fails e and e.kind is :invalid
   admin.send(Server.people.withdraw(send_invitation(admin, "typo-{name}").0))
+
+  user_id = user.send(Server.records.of_year(none, none)).version.person
+  admin.send(moving(admin, [user_id], office, year: 2027))
+  assign(admin, user_id, group: office, share: 50, reason: "Leave for {name}", year: 2026)
   Customer {
     people: [user],
     staff: [copy admin, copy clerk],  // They may see every user's data.

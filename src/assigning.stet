@@ -25,6 +25,24 @@ export mutation set(user: User, edit db: State, edit tx: Tx, seen: Seen<Version>
   save(edit db, seen.value, saved, choice.group, reduction_for(db, tx, saved, choice))
 }
 
+// A refusal saves nothing, so this moves all of them or none.
+export mutation put_in_group(user: User, edit db: State, seen: Seen<List<Version>>, group: Int?) {
+  current = seen.value.map(it => Version {
+    ..it,
+    revision: access.terms_to_set(db, user, it.person, it.year).revision,
+  })
+
+  seen.check_unchanged(
+    current,
+    message: "Nobody was moved, since someone's group or share has changed since you picked them. Check them and try again.",
+  )
+  for whose in current {
+    check_group(db, whose.year, group)
+    saved = access.terms_to_set(db, user, whose.person, whose.year)
+    save(edit db, whose, saved, group, saved.reduction)
+  }
+}
+
 fn check_group(db: State, year: Year, group: Int?) {
   if not db.required_in(year).has_group(group) {
     fail calls.invalid("That group has been removed. Choose another.")

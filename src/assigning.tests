@@ -1,3 +1,4 @@
+import tasks
 import test_tabs { BrowserTab, css }
 import server/scenarios { TestClient, kill, start, wait }
 import ./account { signed_in }
@@ -6,7 +7,9 @@ import ./courses { handed_in }
 import ./main { play }
 import ./people { invited, send_invitation }
 import ./records
-import ./requirements { office, safety, saved_groups, set_year, technical, with_office }
+import ./requirements {
+  office, safety, saved_groups, set_year, technical, unconfirmed, with_office,
+}
 import ./subjects { Group, Requirements }
 import ./roles
 
@@ -186,6 +189,64 @@ test "however an invitation is removed, that person's terms go too, for every ye
 
     for year in 2026..=2027 { set_year(admin.client, year, without_office()) }
     expect ann.terms().share() == 50
+  })
+}
+
+pub fn moving(
+  viewer: TestClient,
+  people: [Text],
+  group: Int?,
+  year: Year = 2026,
+) -> calls.ExportCall<()> {
+  Server.assigning.put_in_group(
+    Seen.of(people.map(id => version_of(viewer, id, year: year))),
+    group,
+  )
+}
+
+test "several people move together or not at all" {
+  play(() => {
+    Firm { admin, olga, ann, bo } = Firm()
+    (cy, _) = send_invitation(admin.client, "cy")
+    with_cy = moving(olga.client, [ann.id, bo.id, cy], office)
+    admin.client.send(Server.people.withdraw(cy))
+    expect olga.client.send(with_cy) fails e and e.kind is :not_found
+    expect ann.client.send(moving(olga.client, [bo.id], office)) fails e and e.kind is :forbidden
+    expect olga.client.send(moving(olga.client, [ann.id, bo.id], 8)) fails e
+      and e.message.contains("removed")
+    expect ann.terms() == Terms {} and bo.terms() == Terms {}
+
+    both = moving(olga.client, [ann.id, bo.id, ann.id], office)
+    reply = simulate(() => olga.client.post_call(both))
+    expect ann.terms() == bo.terms()
+    if reply.end is :status(200) { expect ann.terms().group == office }
+  })
+}
+
+test "if people are moved just as their group is removed and a share is set, nothing is lost" {
+  play(() => {
+    (Firm { admin, olga, ann, bo }, (pat, _)) = (Firm(), invited("pat", :officer))
+    both = moving(olga.client, [ann.id, bo.id], office)
+    halving = Server.assigning.set(Seen.of(version_of(pat, bo.id)), Choice {
+      group: none,
+      share: 50,
+      reason: "Leave",
+    })
+
+    removing = unconfirmed(2026, calls.Edit.of(with_office(), without_office()))
+    simulate(only: [], () => {
+      worked = tasks.map_index(3, i => match i {
+        0 => olga.client.post_call(both).status() == 200
+        1 => pat.post_call(halving).status() == 200
+        else => admin.client.post_call(removing).status() == 200
+      })
+
+      // The move shuts out both of the others, and either of them shuts it out.
+      expect worked[1] == not worked[0] and worked[2] == not worked[0]
+      expect [ann, bo].all(it => (it.terms().group == office) == worked[0])
+      expect (bo.terms().share() == 50) == worked[1]
+      expect saved_groups(admin.client, 2026).is_empty() == worked[2]
+    })
   })
 }
 

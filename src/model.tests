@@ -3,7 +3,7 @@
 import calls { Edit, Seen }
 import extra/data_table { Query }
 import server/scenarios { TestClient, kill, start }
-import ./assigning { assign }
+import ./assigning { assign, moving }
 import ./checking { accept_for, on_screen }
 import ./course { Details, Status }
 import ./courses { change_to, shown, taken }
@@ -38,6 +38,7 @@ type Action =
   | set_needs(year: TwoYears, needs: [Few; 3])
   | set_office(year: TwoYears, hours: [Few?; 3]?)
   | assign(owner: ZeroOrOne, year: TwoYears, place: Place)
+  | move_both(year: TwoYears, is_to_office: Bool)
   | rename(year: TwoYears, renamed: Group, confirmed: Group?)
   | crash
 
@@ -119,6 +120,7 @@ fn Model.act(edit self, action: Action) {
     :set_needs(year, needs) => @set_needs(year, needs)
     :set_office(year, hours) => @set_office(year, hours)
     :assign(owner, year, place) => @assign(owner, year, place)
+    :move_both(year, is_to_office) => @move_both(year, is_to_office)
     :rename(year, renamed, confirmed) =>
       @rename(year, members_of(renamed), members_of(confirmed else 0))
     :crash => {
@@ -179,6 +181,20 @@ fn Model.assign(edit self, owner: Int, year: Year, place: Place) {
 
   assign(@officer, id, group: group, share: place.share, year: year)
   @places[(owner, year)] = place
+}
+
+fn Model.move_both(edit self, year: Year, is_to_office: Bool) {
+  group: Int? = if is_to_office { office } else { none }
+  both = moving(@officer, @staff.map(it => it.id), group, year: year)
+  if is_to_office and not @offices.has(year) {
+    expect @officer.send(both) fails e and e.message.contains("has been removed")
+    return
+  }
+
+  @officer.send(both)
+  for owner in 0..2 {
+    @places[(owner, year)] = Place { ..@place(owner, year), is_in_office: is_to_office }
+  }
 }
 
 fn Model.names_in(self, year: Int) -> List<Text> {

@@ -3,6 +3,7 @@ import fields
 import server/backend { Now, User }
 import ./access
 import ./account
+import ./assigning { Version }
 import ./records
 import ./standing { Standing, Totals }
 import ./state { State, database }
@@ -21,6 +22,7 @@ pub data Colleague {
   required: List<Int>,
   totals: Totals,
   progress: Progress,
+  version: Version,
 }
 
 pub Colleague is fields.Fields
@@ -53,6 +55,7 @@ fn Colleague.new(db: State, user: User, id: Str, email: Str, year: Year) -> Coll
     required: found.subjects.map(subject => subject.required),
     totals: found.totals,
     progress: progress(found.totals.required, found.totals.missing),
+    version: Version { person: id, year, revision: terms.revision },
   }
 }
 

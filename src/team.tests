@@ -1,11 +1,11 @@
 import test_tabs { css }
-import server/scenarios { becomes_true }
+import server/scenarios { becomes_true, wait }
 import ./account { joined }
 import ./assigning { Firm, assign }
 import ./checking { accept_for }
 import ./courses { handed_in }
 import ./main { play }
-import ./people { invited }
+import ./people { invited, send_invitation }
 import ./records { fill_record }
 import ./requirements {
   ethics, office, officer_with_requirements, safety, set_year, technical, usual, with_office,
@@ -105,5 +105,74 @@ test "the overview can be filtered by group, whatever it's called, and by who is
     tab.click("Download")
     lines = tab.downloads()[0].text().lines()
     expect lines.size == 2 and not lines[1].contains("\"=")
+  })
+}
+
+test "an officer picks several people and puts them in a group, unless she's one of them" {
+  play(() => {
+    Firm { olga, ann, bo, .. } = Firm()
+    assign(olga.client, ann.id, share: 50)
+    reduction = ann.terms().reduction
+    tab = olga.client.open_tab("/team?year=2026")
+    for name in ["Ann", "Bo", "Olga"] { tab.click("Select {name}") }
+    tab.click("Put 3 people in a group")
+    tab.click("Office")
+    expect tab.has_text(css("body"), "Another officer has to set your own group and share.")
+    expect [ann, bo, olga].all(it => it.terms().group is none)
+
+    tab.click("Select Olga")
+    tab.click("Put 2 people in a group")
+    tab.click("Office")
+    expect tab.texts(css("td.group")) == ["Standard", "Office 50% share", "Office", "Standard"]
+    expect ann.terms().reduction == reduction
+      and tab.is_visible("Moved 2 people.")
+      and tab.count(css("tbody :checked")) == 0
+
+    tab.click("Select Bo")
+    tab.click("Put 1 person in a group")
+    tab.click(css("[role=menuitem]", text: "Standard"))
+    expect bo.terms().group is none and ann.terms().group == office
+  })
+}
+
+test "nobody is moved if one of them has changed since they were picked, until she tries again" {
+  play(() => {
+    Firm { admin, olga, ann, bo } = Firm()
+    tab = olga.client.open_tab("/team?year=2026")
+    for name in ["Ann", "Bo"] { tab.click("Select {name}") }
+    assign(admin.client, bo.id, share: 50)
+    wait(each(0s, 15s))
+    tab.click("Put 2 people in a group")
+    tab.click("Office")
+    expect tab.has_text(css("body"), "Nobody was moved") and ann.terms().group is none
+    expect tab.texts(css("td.group"))[2] == "Standard 50% share"
+    tab.click("Put 2 people in a group")
+    tab.click("Office")
+    expect tab.texts(css("td.group")) == ["Standard", "Office", "Office 50% share", "Standard"]
+  })
+}
+
+test "people who were picked in one year aren't in the next" {
+  play(() => {
+    Firm { olga, .. } = Firm()
+    set_year(olga.client, 2027, with_office())
+    tab = olga.client.open_tab("/team?year=2026")
+    tab.click("Select Ann")
+    tab.click("Next year")
+    expect tab.count(css("tbody :checked")) == 0 and not tab.is_visible("Put 1 person in a group")
+  })
+}
+
+test "someone whose invitation is withdrawn after they're picked doesn't keep the rest from moving" {
+  play(() => {
+    Firm { admin, olga, ann, .. } = Firm()
+    (cy, _) = send_invitation(admin.client, "cy")
+    tab = olga.client.open_tab("/team?year=2026")
+    for name in ["Ann", "cy"] { tab.click("Select {name}") }
+    admin.client.send(Server.people.withdraw(cy))
+    wait(15s)
+    tab.click("Put 1 person in a group")
+    tab.click("Office")
+    expect ann.terms().group == office
   })
 }

@@ -1,14 +1,18 @@
 // An officer's overview of who has the hours that they need in a year.
 import browser
+import calls { Seen }
 import csv
 import icons { Icon }
 import router
 import extra/data_table { Column, DataTable, FilterOption }
+import widgets/menus
+import widgets/toasts
 import ../../share/groups { standard }
 import ../../src/subjects { Subject, Year }
 import ../../src/team { Colleague, Team }
 import ./layout { Shell, YearPicker }
 import ./marks { Meter, PersonName }
+import ../../src/assigning { Version }
 
 view TeamScreen(year: Year? = none) at "/team" in Shell {
   live shown = await Server.team.of_year(year)
@@ -66,10 +70,63 @@ fn columns_for(team: Team) -> List<Column> {
 
 view TeamTable(shown: Team) {
   live columns = columns_for(shown)
-  live table = data_table.table(shown.people, person => person.id, @columns, default_sort: "name")
+  live table = data_table.table(
+    shown.people,
+    person => person.id,
+    @columns,
+    default_sort: "name",
+    selectable: true,
+  )
+  live picked = @table.rows_when_selected()
+  live year = shown.year
+
+  // By id, everyone's revision when a move was last refused as outdated. The next try goes by that,
+  // so that the officer needn't pick them all again.
+  var told = Map<Text, Int>()
+
+  // Each year has its own groups, and people are picked for just one.
+  task pick_afresh {
+    restart on @year
+
+    @table.clear_selection()
+    @told.clear()
+  }
+
+  fn put_in_group(group: Int?) {
+    seen = @picked.map(it => Version {
+      ..it.version,
+      revision: max(it.version.revision, @told.get(it.id) else 0),
+    })
+
+    // allow(unchecked-edit): no refresh changes these, which are as they were picked.
+    await Server.assigning.put_in_group(Seen.of(seen), group) catch error {
+      if error.code == "changed_elsewhere" {
+        latest = await Server.team.of_year(seen[0].year)
+        if latest.year == @year {
+          @told = Map.of(latest.people, it => (it.id, it.version.revision))
+        }
+      }
+
+      fail error
+    }
+
+    @table.clear_selection()
+    toasts.show("Moved {seen.size.with_noun("person", "people")}.", kind: :success)
+  }
 
   <DataTable table={@table} label="Team">
     view buttons() {
+      if not @picked.is_empty() {
+        <menus.Menu class="primary">
+          view label() {
+            "Put {@picked.size.with_noun("person", "people")} in a group"
+          }
+          <menus.MenuItem on.click={await put_in_group(none)}>{standard}</menus.MenuItem>
+          for group in shown.groups {
+            <menus.MenuItem on.click={await put_in_group(group.id)}>{group.name}</menus.MenuItem>
+          }
+        </menus.Menu>
+      }
       <button
         on.click={Files.download(
           File([as_csv(shown.subjects, @table.matching_rows())], "training-{shown.year}.csv")
