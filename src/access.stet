@@ -99,14 +99,27 @@ fn check_record(db: State, user: User, owner: Str) {
 }
 
 pub fn terms_of(db: State, user: User, person: Str, year: Int) -> Terms {
+  claim succeeds
+    == (person == user.id
+      or (user.role >= Role.officer.rank() and db.names.row(person) is not none))
+  claim if succeeds { result == db.terms_of(person, year) }
+
   check_record(db, user, person)
   stored = db.terms.get((person, year)) else return Terms {}
   open(user, stored) else panic("terms are saved as their person's")
 }
 
+// Whose terms someone may set, as NOTES.md puts it.
+pub spec fn may_assign(db: State, user: User, person: Str) -> Bool {
+  user.role >= Role.officer.rank() and person != user.id and db.names.row(person) is not none
+}
+
 pub fn may_set_terms(user: User, person: Str) -> Bool { is_officer(user) and person != user.id }
 
 pub fn terms_to_set(db: State, user: User, person: Str, year: Int) -> Terms {
+  claim succeeds == may_assign(db, user, person)
+  claim if succeeds { result == db.terms_of(person, year) }
+
   check_officer(user)
   if not may_set_terms(user, person) {
     fail calls.forbidden("Another officer has to set your own group and share.")

@@ -17,7 +17,29 @@ pub data Version { person: Text, year: Year, revision: Int }
 // What an officer fills in. `group` is none for Standard.
 pub data Choice { group: Int?, share: Share, reason: Reason? }
 
+// The user may set those terms, they're still as they were seen, and their year has that group.
+spec fn may_as_seen(db: State, user: User, seen: Version, group: Int?) -> Bool {
+  access.may_assign(db, user, seen.person)
+    and db.terms_of(seen.person, seen.year).revision == seen.revision
+    and (group is none or db.required_in(seen.year).groups.any(it => it.id == group))
+}
+
 export mutation set(user: User, edit db: State, edit tx: Tx, seen: Seen<Version>, choice: Choice) {
+  claim succeeds
+    == (may_as_seen(old db, user, seen.value, choice.group)
+      and (choice.share == 100 or (choice.reason is some(reason) and not looks_blank(reason))))
+
+  // It saves just what was chosen, for just that person and year.
+  spec key = (seen.value.person, seen.value.year)
+  claim if succeeds {
+    db.terms_of(key.0, key.1).group == choice.group
+      and db.terms_of(key.0, key.1).share() == choice.share
+      and (choice.share == 100 or db.terms_of(key.0, key.1).reduction?.reason == choice.reason)
+      and db.terms.differs_only_at(old db.terms, key)
+  }
+
+  claim identical(db.courses, old db.courses) and identical(db.requirements, old db.requirements)
+
   Version { person, year, .. } = seen.value
   saved = access.terms_to_set(db, user, person, year)
   seen.check_unchanged(Version { person, year, revision: saved.revision })
@@ -27,6 +49,25 @@ export mutation set(user: User, edit db: State, edit tx: Tx, seen: Seen<Version>
 
 // A refusal saves nothing, so this moves all of them or none.
 export mutation put_in_group(user: User, edit db: State, seen: Seen<List<Version>>, group: Int?) {
+  claim succeeds == every whose in seen.value { may_as_seen(old db, user, whose, group) }
+
+  // Just those who were picked are moved, and nobody's share changes.
+  claim every person: Text {
+    every year: Int {
+      if succeeds {
+        db.terms_of(person, year).reduction == (old db).terms_of(person, year).reduction
+          and db.terms_of(person, year).group
+            == if seen.value.any(it => it.person == person and it.year == year) {
+              group
+            } else {
+              (old db).terms_of(person, year).group
+            }
+      }
+    }
+  }
+
+  claim identical(db.courses, old db.courses) and identical(db.requirements, old db.requirements)
+
   current = seen.value.map(it => Version {
     ..it,
     revision: access.terms_to_set(db, user, it.person, it.year).revision,
@@ -36,11 +77,35 @@ export mutation put_in_group(user: User, edit db: State, seen: Seen<List<Version
     current,
     message: "Nobody was moved, since someone's group or share has changed since you picked them. Check them and try again.",
   )
-  for whose in current {
+  for done, whose in current {
+    invariant every person: Text {
+      every year: Int {
+        if current[..done].any(it => it.person == person and it.year == year)
+            and (old db).terms_of(person, year).group != group {
+          is_moved(old db, db, person, year, group)
+        } else {
+          db.terms.row((person, year)) == (old db).terms.row((person, year))
+        }
+      }
+    }
+
+    invariant every earlier in current[..done] { may_as_seen(old db, user, earlier, group) }
+
     check_group(db, whose.year, group)
     saved = access.terms_to_set(db, user, whose.person, whose.year)
     save(edit db, whose, saved, group, saved.reduction)
+    prove if (old db).terms_of(whose.person, whose.year).group != group {
+      is_moved(old db, db, whose.person, whose.year, group)
+    }
   }
+}
+
+spec fn is_moved(before: State, after: State, person: Str, year: Int, group: Int?) -> Bool {
+  (was, now) = (before.terms_of(person, year), after.terms_of(person, year))
+  after.terms.row((person, year))?.owner == person
+    and now.group == group
+    and now.reduction == was.reduction
+    and now.revision == was.revision + 1
 }
 
 fn check_group(db: State, year: Year, group: Int?) {
@@ -68,6 +133,10 @@ fn no_reason() -> calls.CallError {
 
 // A save that changes nothing leaves the revision alone, so it stops no other officer.
 pub fn save(edit db: State, whose: Version, saved: Terms, group: Int?, reduction: Reduction?) {
+  // This may make a private row (src/main.stet), but never one that's a course.
+  claim identical(db.courses, old db.courses)
+  claim db.terms.differs_only_at(old db.terms, (whose.person, whose.year))
+
   if group == saved.group and reduction == saved.reduction { return }
   changed = Terms { group, reduction, revision: saved.revision + 1 }
   db.terms.put((whose.person, whose.year), Private(whose.person, changed))

@@ -70,6 +70,12 @@ pub data CoursePage {
 }
 
 export query one(user: User, db: State, id: Text) -> CoursePage {
+  claim before Standing.new(needs, _) {
+    db.owner_of(id) is some(owner)
+      and db.course(id) is some(saved)
+      and needs == db.needs_of(owner, saved.details.finished.year)
+  }
+
   found = access.find(db, user, id, :see)
   subjects = records.needs_of(db, user, found.owner, found.course.year())
   taken = records.courses_of(db, user, found.owner, found.course.year())

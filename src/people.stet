@@ -122,6 +122,10 @@ fn cancel_invitations_from(officer: Staff, edit db: State, edit tx: Tx, sender: 
       db.names.row(user) is none or db.names.row(user) == (old db).names.row(user)
     }
 
+    invariant every key: (Text, Int) {
+      db.terms.row(key) is none or db.terms.row(key) == (old db).terms.row(key)
+    }
+
     cancel_invitation(officer, edit db, edit tx, id)
   }
 

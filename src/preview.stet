@@ -12,6 +12,12 @@ pub data Move { key id: Text, title: Text, hours: Int, before: List<Int>, after:
 pub data Effect { placed: List<Int>, moves: List<Move>, missing_before: Int, missing_after: Int }
 
 export query of_accepting(user: User, db: State, id: Text, ticks: List<Int>) -> Effect {
+  claim before Standing.new(needs, _) {
+    db.owner_of(id) is some(owner)
+      and db.course(id) is some(saved)
+      and needs == db.needs_of(owner, saved.details.finished.year)
+  }
+
   found = access.find(db, user, id, :decide)
   subjects = records.needs_of(db, user, found.owner, found.course.year())
   taken = records.courses_of(db, user, found.owner, found.course.year())

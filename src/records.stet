@@ -34,6 +34,14 @@ export query of_year(user: User, db: State, now: Now, person: Text?, year: Year?
     result.standing.is_best_for(db.needs_of(person else user.id, result.year))
   }
 
+  claim if succeeds {
+    result.terms == db.terms_of(person else user.id, result.year)
+  }
+
+  claim before standing.openings(needs, _) {
+    needs == db.needs_of(person else user.id, year else subjects.year_of(now))
+  }
+
   (owner, shown) = (person else user.id, year else subjects.year_of(now))
   (required, taken) = (needs_of(db, user, owner, shown), courses_of(db, user, owner, shown))
   terms = access.terms_of(db, user, owner, shown)
@@ -57,6 +65,8 @@ export query returned(user: User, db: State) -> List<ShownCourse> {
 
 // The year's subjects, each with the hours that this person needs in it.
 pub fn needs_of(db: State, user: User, owner: Str, year: Int) -> List<Subject> {
+  claim if succeeds { result == db.needs_of(owner, year) }
+
   access.terms_of(db, user, owner, year).needs(db.required_in(year))
 }
 
@@ -67,6 +77,11 @@ pub fn courses_of(db: State, user: User, owner: Str, year: Int) -> List<ShownCou
   claim if succeeds and db.has_no_repeats() { standing.has_no_repeats(result) }
 
   access.courses_of(db, user, owner, year).map(found => ShownCourse(found))
+}
+
+// It's a best placing of that person's courses for the year, against their own hours.
+pub spec fn is_standing_of(db: State, owner: Str, year: Int, standing: Standing) -> Bool {
+  is_record(db, owner, year, standing.listed()) and standing.is_best_for(db.needs_of(owner, year))
 }
 
 // It has each of that person's courses for the year once, as it's saved, and nothing else.

@@ -112,6 +112,14 @@ fn check_distinct(requirements: Requirements) {
 }
 
 fn check_groups(groups: [Group]) {
+  claim succeeds
+    == (groups.all_distinct(it => it.id)
+      and groups.all_distinct(it => lookalikes.key(it.name))
+      and groups.all(
+        it => not looks_blank(it.name) and lookalikes.key(it.name) != lookalikes.key(standard)
+      ))
+  claim if succeeds { groups.all_distinct(it => unicode.name_key(it.name)) }
+
   for i, group in groups {
     (name, field) = (lookalikes.key(group.name), "groups[{i}].name")
     if looks_blank(group.name) {

@@ -43,8 +43,23 @@ export query of_year(user: User, now: Now, year: Year?) -> Team {
 }
 
 fn Colleague.new(db: State, user: User, id: Str, email: Str, year: Year) -> Colleague {
+  claim if succeeds {
+    any standing: Standing {
+      records.is_standing_of(db, id, year, standing) and result.totals == standing.totals
+    }
+  }
+
+  claim if succeeds {
+    result.required == db.needs_of(id, year).map(subject => Int(subject.hours))
+  }
+
+  claim if succeeds {
+    (result.progress is :exempt) == result.required.all(hours => hours == 0)
+  }
+
   terms = access.terms_of(db, user, id, year)
   found = Standing(records.needs_of(db, user, id, year), records.courses_of(db, user, id, year))
+  prove records.is_standing_of(db, id, year, found)
   Colleague {
     id,
     name: account.name_of(db, id),
