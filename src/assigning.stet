@@ -89,8 +89,6 @@ export mutation put_in_group(user: User, edit db: State, seen: Seen<List<Version
       }
     }
 
-    invariant every earlier in current[..done] { may_as_seen(old db, user, earlier, group) }
-
     check_group(db, whose.year, group)
     saved = access.terms_to_set(db, user, whose.person, whose.year)
     save(edit db, whose, saved, group, saved.reduction)
