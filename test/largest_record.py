@@ -25,6 +25,12 @@ def check_largest_record(admin):
     print(f"The largest record took {time.monotonic() - started:.2f} s.")
     assert totals == dict(required=6000, counted=6000, missing=0, spare=0, waiting=0), totals
 
+    # At a share of 99, each subject needs 495 hours.
+    version = ann.call("records/of_year", year=2020)["version"]
+    admin.call("assigning/set", seen=version, choice=dict(share=99, reason="Leave"))
+    totals = ann.call("records/of_year", year=2020)["standing"]["totals"]
+    assert totals == dict(required=5940, counted=5940, missing=0, spare=60, waiting=0), totals
+
     change = dict(was=change["now"], now=dict(subjects=[dict(it, name=f"{it['id']:W>40}") for it in subjects], groups=[]))
     asked = admin.call("requirements/renamings", year=2020, change=change)
     assert [it["accepted"] for it in asked] == [sum(id * 500 < n * 12 for n in range(1, 501)) for id in range(12)], asked
