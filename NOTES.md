@@ -55,7 +55,7 @@ Checking courses:
 - An officer may edit the hours of a group that they're in.
 - Copying from the year before brings its groups and their hours, and nobody's membership or share. Any other groups that the year already has stay.
 - A record shows the group, and for a share below 100 the reason and who last set it, under the name that they had then. Changing the share or its reason counts as setting it, and changing only the group doesn't.
-- A change to someone's group, share or reason stops another officer's next save even if it was changed back. On Team, that counts from when the person was picked.
+- A change to someone's group, share or reason stops another officer's next save even if it was changed back. On Team, that counts from when the person was picked. People stay picked after a refusal, and are unpicked by going to another year.
 - Someone who needs no hours in a year that has subjects is told so, and is Exempt on Team, in neither number of "People complete". That holds whether it comes from their share, their group or Standard.
 - A subject that someone doesn't need can still be ticked.
 - An accepted course has at least one subject, and a returned one has a reason.

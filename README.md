@@ -1,15 +1,15 @@
 # Where My Courses Count
 
-A training record that places each course's hours where they help most. An officer sets the hours that everyone needs in each subject for a year. Staff hand in their courses, with a certificate if they have one, and an officer accepts each and ticks the subjects that it may count toward. The app then divides the hours, and moves earlier ones when that fills more.
+A training record that places each course's hours where they help most. An officer sets the hours that each group needs in each subject for a year. Everyone begins in the group Standard, and an officer can put them in another, or give them a share of its hours for part-time work, leave or a late start. Staff hand in their courses, with a certificate if they have one, and an officer accepts each and ticks the subjects that it may count toward. The app then divides the hours, and moves earlier ones when that fills more.
 
-Each person sees where their hours went, what's missing, and where another course would still count. Officers have a queue, a preview of what their ticks would move, and an overview of the team to download. NOTES.md has the rules and the open questions.
+Each person sees where their hours went, what's missing, and where another course would still count. Officers have a queue, a preview of what their ticks would move, and an overview of the team, to download or to put several people in a group. NOTES.md has the rules and the open questions.
 
 Certificates are kept as they were sent, so officers get a photo with any location that's in it. A course's history is no audit trail: its owner can erase it by withdrawing the course and handing it in again, or by editing it 50 times.
 
 ## Starting it
     ADMIN_EMAIL=you@example.com ADMIN_PASSWORD=… stet run --watch
 
-Open http://127.0.0.1:8081, sign in with those details, set this year's Requirements, and invite officers and staff under People. Nobody can join without an invitation, and mail is printed in the terminal. The server also starts with no settings, but then nobody can sign in. Admins give out roles, and can demote or disable each other.
+Open http://127.0.0.1:8081, sign in with those details, set this year's Requirements, and invite officers and staff under People. Nobody can join without an invitation, and mail is printed in the terminal. The server also starts with no settings, but then nobody can sign in. Admins give out roles, and can demote or disable each other. That cancels the open invitations that the leaver sent. An invitation whose role they raised, but which they didn't send, stays, like any role that they gave.
 
     stet prove --thorough && stet test --thorough --scripts    # needs Node 22.15, Chromium and Python 3
     stet build && slow/flooded_queue.py                        # takes a few minutes
@@ -25,29 +25,39 @@ Proved of the figures for any list of courses and subjects (src/standing.stet an
 - Having more courses accepted never leaves more hours missing.
 - Working that out always ends, and can't crash unless it runs out of stack.
 
+Proved of a person's own hours (src/terms.stet):
+- In each subject they're their group's hours, or Standard's where that's empty, times their share, rounded up. So they're never more than the group's, and only a share of 0 brings them down to none.
+- Someone whose group and share were never set needs just Standard's hours.
+
 Proved for every mutation, and checked again on every save (src/state.stet and src/repeats.stet):
 - Only an officer sets the requirements, or someone else's name.
+- Only an officer sets a person's group or share, and never their own. Each such change raises a revision, and they're only erased along with the person's name.
 - Only an officer accepts or returns a course or sets its subjects, and never on their own course.
 - Only its owner hands in, edits or withdraws a course.
 - A course that's new, or whose hours, other details or certificate have changed, is waiting to be checked.
 - Each change to a course raises its revision.
-- No new title, subject's name, person's name or reason looks blank. Which characters count as blank is only tested.
+- No new title, reason, or name of a subject, a group or a person looks blank. Which characters count as blank is only tested.
 - Nobody records an invitation in someone else's name.
 
 These are too, and a new build also checks them on the data that it starts with:
 - Nobody has two courses with the same title and date. Titles that differ only in capitals or in the spaces around them are caught by the check, and not by the proof.
-- A year's subjects have different ids and names.
+- A year's subjects have different ids and names. So do its groups, and no added one is called Standard.
+- Everyone is in a group that their year has, so one with people in it is never removed. Someone whose name is removed, as it is with their invitation, leaves no group or share behind.
 - An accepted course has at least one tick, and each is for a subject that its year still has.
 
-Proved of single functions, or of every call to one (src/checking.stet, src/courses.stet, src/records.stet, src/access.stet, src/state.stet and src/main.stet):
+Proved of single functions, or of every call to one (src/assigning.stet, src/checking.stet, src/courses.stet, src/records.stet, src/preview.stet, src/team.stet, src/access.stet, src/state.stet and src/main.stet):
 - Accepting, returning or withdrawing works just when the person may do it, what they send back is what's saved, and any ticks or reason are valid. That's the course, revision and all, and for a decision its year's subjects and their names too. A decision saves just those ticks or that reason, and alters no details and no other course.
-- No mutation can save a decision without making that comparison. The compiler checks that only `courses.save` builds a row for the table of courses.
+- No mutation can save a decision without making that comparison. The compiler checks that only `courses.save` and `assigning.save` build private rows, and the second leaves the courses alone.
+- Setting a group and share works just when the person may do it, the revision that they send back is the saved one, the group exists, and a share below 100 has a visible reason. It saves what was chosen, for just that person and year.
+- Putting several people in a group works just when that holds of each. It moves them and nobody else, and changes no share or reason. Neither kind of change alters a course or the requirements.
 - A subject that has accepted courses keeps its name, unless the save brings a confirmation of that very renaming. The compiler checks that only src/state.stet edits the requirements.
-- Nobody can sign themselves up with a password. The compiler checks that accounts are added only by an invitation or from the server's settings, and that only the exports in src/people.stet disable someone or set a role.
+- Nobody can sign themselves up with a password. The compiler checks that accounts are added only by an invitation or from the server's settings, and that only the exports in src/people.stet disable someone, set a role or withdraw an invitation.
 - A course that's handed in is saved as it was sent, and replaces none.
-- A record has each of its person's courses for that year once, as it's saved, and no others. Its hours are a best placing for that year's requirements, and its missing total is what they leave.
+- A record has each of its person's courses for that year once, as it's saved, and no others. Its hours are a best placing against their own hours for that year, and its missing total is what they leave.
+- A row of Team has the totals of such a placing, shows that person's own hours, and is Exempt just when those are all 0. The hints, a course's page and the preview are worked out against the person's own hours too. What they then show is only tested.
 - The queue sends at most 1,000 courses at a time.
 - A course or a record is given to its owner and to officers, and to nobody else. A stranger gets the same refusal whether or not a course exists. The compiler checks that no export opens a saved course any other way. That doesn't cover the indexes, which have each course's owner, year, status and ticks.
+- A person's group, share and reason are given to them and to officers, and to nobody else. The compiler checks that no export opens them any other way. That doesn't cover whether someone's were ever set for a year.
 
 The compiler also keeps a mutation from making up what an officer saw or confirmed by `Seen.of`. Code that set out to forge that, or a course's row, by decoding one wouldn't be caught.
 
@@ -55,21 +65,23 @@ Only tested:
 - That a course's page, the team overview, the queue and the preview agree with the record. src/model.tests compares them all with a plain model.
 - The hints about where another course would count, and that older courses go first when there isn't room for all.
 - That handing in, editing, attaching and setting the requirements work for those who may do them.
+- That a group keeps its hours as subjects move, come and go, that a refused removal names someone in it, and that a share shows who set it and when.
 - That an officer is asked about just the renamings that need it, with the right numbers, and that moving a subject asks nothing.
 - That disabling or demoting someone cancels their open invitations, and no others. src/people.tests compares that with a plain model.
-- That data from when anyone could join still opens (test/earlier_data.py).
+- That data from when anyone could join still opens (test/earlier_data.py), and that data from before groups keeps its figures (test/data_before_groups.py).
 - Refusing an edit from an out-of-date form, a date in the future or a 501st course.
-- Refusing a title or a subject that only looks like another, and giving a downloaded certificate the right ending.
+- Refusing a title, a subject or a group that only looks like another, and giving a downloaded certificate the right ending.
 - A course's history, and the queue's search and order. slow/flooded_queue.py tries it with 42,000 courses.
 - That replies give nothing else away, accounts and invitations, crashes and races. Each race is tried in only a dozen or so orders.
-- Everything on the page, including that it sends back the course that the officer was looking at, and the renamings that they confirmed.
+- Everything on the page, including that it sends back the course or the revision that the officer was looking at, and the renamings that they confirmed.
 
 ## Reading it
-Start with src/state.stet for the data and its rules, src/access.stet for who may do what, and src/standing.stet and src/allocation.stet for the placing. The screens are in site/src/, and their tests are beside the exports that they call.
+Start with src/state.stet for the data and its rules, src/access.stet for who may do what, src/terms.stet for a person's own hours, and src/standing.stet and src/allocation.stet for the placing. The screens are in site/src/, and their tests are beside the exports that they call.
 
-The page uses Stet's look, data_table, drafts, uploads, icons, dialog, menus, toasts and tooltips. It leaves out three parts that might fit:
+The page uses Stet's look, data_table, drafts, uploads, icons, dialog, menus, toasts and tooltips. It leaves out four parts that might fit:
+- data_table's grid, for the groups' hours, since its cells aren't a form's fields, and so wouldn't be saved, undone and kept as a draft with the subjects. Each group is a card instead, which also fits a phone.
 - MultiSelect, since a year has few subjects, and an officer should see them all while ticking.
-- tabs, since there's no fixed list of years to choose from.
+- tabs, since there's no fixed list of years to choose from, and a mistake in a group would be hidden on another's tab.
 - sortable, since the owner asked for Move up and Move down, and it moves rows by a handle.
 
 The drawing of where hours go is by hand, since Stet has no part for charts.
