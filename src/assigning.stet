@@ -6,6 +6,7 @@ import ./access
 import ./account
 import ./course { Reason }
 import ./lookalikes { looks_blank }
+import ./roles { Role }
 import ./state { State }
 import ./subjects { Year }
 import ./terms { Reduction, Share, Terms }
@@ -49,7 +50,9 @@ export mutation set(user: User, edit db: State, edit tx: Tx, seen: Seen<Version>
 
 // A refusal saves nothing, so this moves all of them or none.
 export mutation put_in_group(user: User, edit db: State, seen: Seen<List<Version>>, group: Int?) {
-  claim succeeds == every whose in seen.value { may_as_seen(old db, user, whose, group) }
+  claim succeeds
+    == (user.role >= Role.officer.rank()
+      and every whose in seen.value { may_as_seen(old db, user, whose, group) })
 
   // Just those who were picked are moved, and nobody's share changes.
   claim every person: Text {
@@ -68,6 +71,7 @@ export mutation put_in_group(user: User, edit db: State, seen: Seen<List<Version
 
   claim identical(db.courses, old db.courses) and identical(db.requirements, old db.requirements)
 
+  access.check_officer(user)
   current = seen.value.map(it => Version {
     ..it,
     revision: access.terms_to_set(db, user, it.person, it.year).revision,

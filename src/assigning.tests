@@ -210,6 +210,7 @@ test "several people move together or not at all" {
     (cy, _) = send_invitation(admin.client, "cy")
     with_cy = moving(olga.client, [ann.id, bo.id, cy], office)
     admin.client.send(Server.people.withdraw(cy))
+    expect ann.client.send(moving(ann.client, [], office)) fails e and e.kind is :forbidden
     expect olga.client.send(with_cy) fails e and e.kind is :not_found
     expect ann.client.send(moving(olga.client, [bo.id], office)) fails e and e.kind is :forbidden
     expect olga.client.send(moving(olga.client, [ann.id, bo.id], 8)) fails e
