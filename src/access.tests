@@ -128,7 +128,7 @@ fn set_up_users(name: Str) -> Customer {
   attach_file(user, handed_in(user, "First aid for {name}", 6), contents: "%PDF-1.4\n{name}")
   var wanted = with_office()
   wanted.groups.push(group_of(8, "Yard", [1, 1, none]))
-  for year in 2026..=2027 { set_year(admin, year, wanted) }
+  set_year(admin, 2027, wanted)
   _ = admin.send(Server.requirements.renamings(2027, Edit.of(wanted, wanted)))
   accept_for(admin, handed_in(user, "Fire drill for {name}", 2), [safety, ethics])
   yoga = on_screen(admin, handed_in(user, "Yoga for {name}", 1))
@@ -146,8 +146,8 @@ fn set_up_users(name: Str) -> Customer {
   admin.send(Server.people.withdraw(send_invitation(admin, "typo-{name}").0))
 
   user_id = user.send(Server.records.of_year(none, none)).version.person
-  admin.send(moving(admin, [user_id], office, year: 2027))
-  assign(admin, user_id, group: office, share: 50, reason: "Leave for {name}", year: 2026)
+  admin.send(moving(admin, [new_id], office, year: 2027))
+  assign(admin, user_id, group: office, share: 50, reason: "Leave for {name}", year: 2027)
   Customer {
     people: [user],
     staff: [copy admin, copy clerk],  // They may see every user's data.
