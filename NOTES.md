@@ -23,6 +23,9 @@ Each person's hours:
 - No two of a year's groups have the same id or name, and Standard's name is taken.
 - A change to someone's group or share is refused if their group, share or reason has changed since the officer saw it, or if the chosen group has been removed.
 - Putting several people in a group moves all of them or none, and leaves their shares alone.
+- Using last year's groups never moves someone who is already in an added group for the year shown.
+- It changes no share, and nothing in any other year.
+- It moves just those whom its question listed to go, or else nobody.
 - Changing a group or a share sends no course back, changes no tick, and stops no officer's decision.
 
 Placing hours:
@@ -54,6 +57,9 @@ Checking courses:
 - A group's name follows the rules for a subject's, though renaming one asks nothing. A share's reason follows the rules for a returned course's.
 - An officer may edit the hours of a group that they're in.
 - Copying from the year before brings its groups and their hours, and nobody's membership or share. Any other groups that the year already has stay.
+- Team offers last year's groups, at any time, when the year shown has subjects and the year before has an added group. That's for everyone on Team who was in an added group then and is in Standard now, whatever is searched for, filtered or picked. It includes someone who was put back in Standard on purpose.
+- Each of them goes to this year's group whose name would count as a repeat of their old one's. No group is created. The question lists who would go where, and who would stay and why: either there's no such group, or it's the officer who is asking, whom another officer has to move.
+- Confirming is refused if someone who was listed to go has had this year's group, share or reason changed since the question, or their new group or their invitation removed. The question then closes, and the next press asks afresh. Nothing else stops it, such as a renamed group, a disabled account or a change to the year before.
 - A record shows the group, and for a share below 100 the reason and who last set it, under the name that they had then. Changing the share or its reason counts as setting it, and changing only the group doesn't.
 - A change to someone's group, share or reason stops another officer's next save even if it was changed back. On Team, that counts from when the person was picked. People stay picked after a refusal, and are unpicked by going to another year.
 - Someone who needs no hours in a year that has subjects is told so, and is Exempt on Team, in neither number of "People complete". That holds whether it comes from their share, their group or Standard.
