@@ -153,7 +153,7 @@ fn set_up_users(name: Str) -> Customer {
     staff: [copy admin, copy clerk],  // They may see every user's data.
     staff_only: [
       "/_calls/checking/*", "/_calls/preview/*", "/_calls/team/*", "/_calls/people/*",
-      "/_calls/requirements/*", "/_calls/assigning/*",
+      "/_calls/requirements/*", "/_calls/assigning/*", "/_calls/regrouping/*",
     ],
     refused: [(signed_out, "/_calls/account/my_name"), (clerk, only_for_admins)],
     leavers: [(leaver, admin.new_call(Server.people.set_disabled(leaver_id, true)))],

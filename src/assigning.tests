@@ -38,7 +38,7 @@ pub fn Firm.new() -> Firm {
   firm
 }
 
-fn Member.new(name: Str, role: roles.Role) -> Member {
+pub fn Member.new(name: Str, role: roles.Role) -> Member {
   (client, id) = invited(name.lower_ascii(), role)
   _ = client.send(Server.account.rename(calls.Edit.of(client.send(Server.account.my_name()), name)))
   Member { client, id }

@@ -11,6 +11,7 @@ import ./courses
 import ./people
 import ./preview
 import ./records
+import ./regrouping
 import ./requirements
 import ./reset
 import ./state { database }
@@ -33,6 +34,7 @@ pub fn add(edit router: backend.Router) {
   people.add_routes(edit router)
   preview.add_routes(edit router)
   records.add_routes(edit router)
+  regrouping.add_routes(edit router)
   requirements.add_routes(edit router)
   reset.add_routes(edit router)
   team.add_routes(edit router)
