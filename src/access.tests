@@ -12,6 +12,7 @@ import ./courses { change_to, handed_in, shown, taken }
 import ./main { play }
 import ./people { invited, send_invitation }
 import ./records
+import ./regrouping { Move }
 import ./requirements {
   ethics, group_of, office, officer_with_requirements, safety, set_year, unconfirmed, usual,
   with_office,
@@ -91,6 +92,20 @@ test "a colleague can't tell someone's group, share or reason" with scenarios {
   })
 }
 
+test "a colleague can't tell whom last year's groups would move" with scenarios {
+  set_time_limit(5m)
+  two_worlds.run(play, worlds => {
+    ((olga, _), (ann, ann_id), bo) = (invited("olga", :officer), invited("ann"), joined("bo"))
+    for year in 2026..=2027 { set_year(olga, year, with_office()) }
+    to_office = moving(olga, [ann_id], office)
+    _ = worlds.secretly(owner: ann, outsiders: [bo, anonymous()], () => olga.post_call(to_office))
+    expect bo.send(Server.regrouping.plan(2027)) fails e and e.kind is :forbidden
+    moves: Seen<List<Move>> = Seen.of([Move { person: ann_id, revision: 0, group: office }])
+    expect bo.send(Server.regrouping.confirm(2027, moves)) fails e and e.kind is :forbidden
+    try_other_calls(bo, "no-such-course")
+  })
+}
+
 // two_worlds doesn't make these up by itself, and doesn't say that it misses the first.
 fn try_other_calls(colleague: TestClient, course_id: Str) {
   expect colleague.send(Server.records.of_year(none, none)) succeeds
@@ -148,6 +163,9 @@ fn set_up_users(name: Str) -> Customer {
   user_id = user.send(Server.records.of_year(none, none)).version.person
   admin.send(moving(admin, [new_id], office, year: 2027))
   assign(admin, user_id, group: office, share: 50, reason: "Leave for {name}", year: 2027)
+  admin.send(Server.regrouping.confirm(2027, Seen.of([
+    Move { person: leaver_id, revision: 0, group: 8 },
+  ])))
   Customer {
     people: [user],
     staff: [copy admin, copy clerk],  // They may see every user's data.

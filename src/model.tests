@@ -11,6 +11,7 @@ import ./main { play }
 import ./people { invited }
 import ./preview
 import ./records
+import ./regrouping { confirming }
 import ./requirements { ethics, group_of, office, safety, set_year, technical, usual }
 import ./standing { Totals }
 import ./subjects { Renaming, RequiredHours, Year }
@@ -39,6 +40,7 @@ type Action =
   | set_office(year: TwoYears, hours: [Few?; 3]?)
   | assign(owner: ZeroOrOne, year: TwoYears, place: Place)
   | move_both(year: TwoYears, is_to_office: Bool)
+  | use_last_years_groups(year: TwoYears)
   | rename(year: TwoYears, renamed: Group, confirmed: Group?)
   | crash
 
@@ -121,6 +123,7 @@ fn Model.act(edit self, action: Action) {
     :set_office(year, hours) => @set_office(year, hours)
     :assign(owner, year, place) => @assign(owner, year, place)
     :move_both(year, is_to_office) => @move_both(year, is_to_office)
+    :use_last_years_groups(year) => @use_last_years_groups(year)
     :rename(year, renamed, confirmed) =>
       @rename(year, members_of(renamed), members_of(confirmed else 0))
     :crash => {
@@ -194,6 +197,19 @@ fn Model.move_both(edit self, year: Year, is_to_office: Bool) {
   @officer.send(both)
   for owner in 0..2 {
     @places[(owner, year)] = Place { ..@place(owner, year), is_in_office: is_to_office }
+  }
+}
+
+// It's for those who were in Office and aren't now, and they go if this year has an Office too.
+fn Model.use_last_years_groups(edit self, year: Year) {
+  owners =
+    [0, 1].filter(it => @place(it, year - 1).is_in_office and not @place(it, year).is_in_office)
+  named = @officer.send(Server.regrouping.plan(year)).people
+  expect named.map(it => it.id).sorted() == owners.map(it => @staff[it].id).sorted()
+  expect named.all(it => (it.outcome is :no_such_group) != @offices.has(year))
+  @officer.send(confirming(@officer, year: year))
+  for owner in owners {
+    @places[(owner, year)] = Place { ..@place(owner, year), is_in_office: @offices.has(year) }
   }
 }
 
