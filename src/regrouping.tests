@@ -1,5 +1,6 @@
 import tasks
-import server/scenarios { TestClient }
+import test_tabs { BrowserTab, css }
+import server/scenarios { TestClient, anonymous, becomes_true, kill, start, wait }
 import ./account { signed_in }
 import ./assigning { Choice, assign, version_of }
 import ./main { play }
@@ -7,6 +8,7 @@ import ./people { invited, send_invitation }
 import ./requirements { group_of, office, saved_groups, set_year, unconfirmed, with_office }
 import ./subjects { Requirements }
 import ./records
+import ./team
 
 with scenarios
 
@@ -234,5 +236,216 @@ test "if two officers confirm just as a group is removed and someone is moved by
       expect (firm.cy.terms(year: 2027).share() == 50) == worked[2]
       expect (saved_groups(admin, 2027).size == 1) == worked[3]
     })
+  })
+}
+
+// ## On Team
+
+const button = "Use 2026's groups"
+
+// Olga's.
+fn Firm.open_team(self) -> BrowserTab { @olga.client.open_tab("/team?year=2027") }
+
+fn missing(tab: BrowserTab) -> Text { tab.texts(css(".stats dd"))[1] }
+
+// The question's headings, each followed by its names.
+fn listed(tab: BrowserTab) -> List<Text> { tab.texts(css("dialog h3, dialog .name")) }
+
+fn needs(person: assigning.Member) -> List<Int> {
+  person.client.send(Server.records.of_year(none, 2027)).standing.subjects.map(it => it.required)
+}
+
+test "an officer is shown who would go where, cancels, confirms, and then has nobody to move"
+    with test_tabs {
+  play(() => {
+    firm = Firm()
+    Firm { olga, ann, bo, cy, .. } = firm
+    year_before = olga.client.send(Server.team.of_year(2026))
+    tab = firm.open_team()
+    expect missing(tab) == "138"
+    tab.click(button)
+    expect listed(tab) == ["To Office 2", "Ann", "Bo", "To Yard 1", "Cy"]
+    expect tab.is_visible("3 people would move, and no share would change.")
+      and tab.has_text(css("dialog"), "bo@example.com")
+    if each(false, true) { tab.press("escape") } else { tab.click("Cancel") }
+    expect tab.count(css("dialog")) == 0 and missing(tab) == "138" and firm.groups() == in_standard
+
+    tab.click(button)
+    tab.click("Move 3 people")
+    expect tab.is_visible("Moved 3 people.")
+      and tab.count(css("dialog")) == 0
+      and missing(tab) == "110"
+    kill()
+    start([])
+    tab.reload()
+    expect missing(tab) == "110" and ann.terms(year: 2027).share() == 100
+    expect [ann, bo, cy].map(it => needs(it).sum()) == [5, 5, 31]
+    expect olga.client.send(Server.team.of_year(2026)) == year_before
+
+    tab.click(button)
+    expect tab.is_visible("There's nobody to move") and tab.texts(css("dialog button")) == ["Close"]
+    expect listed(tab).is_empty()
+  })
+}
+
+test "someone who already has a group stays in it, and a share keeps its reason and its setter"
+    with test_tabs {
+  play(() => {
+    firm = Firm()
+    Firm { admin, bo, cy, .. } = firm
+    assign(admin.client, bo.id, group: yard, year: 2027)
+    assign(admin.client, cy.id, share: 50, reason: "Leave", year: 2027)
+    leave = cy.terms(year: 2027).reduction
+    wait(25h)
+    tab = firm.open_team()
+    tab.click(button)
+    expect listed(tab) == ["To Office 1", "Ann", "To Yard 1", "Cy"]
+    tab.click("Move 2 people")
+    expect firm.groups() == [office, yard, yard]
+      and needs(cy) == [8, 2, 6]
+      and missing(tab) == "121"
+    expect cy.terms(year: 2027).reduction == leave
+    tab.visit("/team/{cy.id}?year=2027")
+    expect tab.has_text(css(".terms"), "Admin, Mar 1, 2027")
+      and tab.has_text(css(".terms"), "Leave")
+  })
+}
+
+test "those whose group has no namesake are named as staying, even with nobody to move"
+    with test_tabs {
+  play(() => {
+    firm = Firm()
+    var wanted = with_office()
+    wanted.groups[0].name = "Desk"
+    wanted.groups.push(group_of(9, "YARD", [10, none, none]))
+    set_year(firm.admin.client, 2027, wanted)
+    tab = firm.open_team()
+    staying: List<Text> = ["Staying in Standard, since 2027 has no Office 2", "Ann", "Bo"]
+    tab.click(button)
+    expect listed(tab) == ["To YARD 1", "Cy"] + staying
+    expect tab.is_visible(
+      "1 person would move, and no share would change. 2 people would stay in Standard."
+    )
+    tab.click("Move 1 person")
+    expect tab.is_visible("Moved 1 person.")
+      and firm.groups() == [none, none, 9]
+      and needs(firm.cy).sum() == 25
+    expect saved_groups(firm.admin.client, 2027).size == 2
+
+    tab.click(button)
+    expect tab.is_visible("There's nobody to move") and listed(tab) == staying
+  })
+}
+
+test "it takes in the invited and leaves out the disabled, whoever is searched for or picked"
+    with test_tabs {
+  play(() => {
+    firm = Firm()
+    Firm { admin, olga, bo, di, .. } = firm
+    _ = admin.client.send(Server.people.set_disabled(bo.id, true))
+    (ed, _) = send_invitation(admin.client, "ed")
+    assign(admin.client, ed, group: yard)
+    tab = firm.open_team()
+    tab.type("Search", "di@")
+    wait(2s)
+    expect tab.texts(css("tbody .name")) == ["Di"]
+    tab.click("Select Di")
+    tab.click(button)
+    expect listed(tab) == ["To Office 1", "Ann", "To Yard 2", "Cy", "ed"]
+    tab.click("Move 3 people")
+    groups = [firm.ann.id, bo.id, firm.cy.id, di.id, ed].map(
+      id => olga.client.send(Server.records.of_year(id, 2027)).terms.group
+    )
+    expect groups == [office, none, yard, none, yard]
+  })
+}
+
+test "a change while the question is open stops it, and the next press asks afresh" with test_tabs {
+  play(() => {
+    (firm, is_removed) = (Firm(), each(false, true))
+    tab = firm.open_team()
+    tab.click(button)
+    if is_removed {
+      set_year(firm.admin.client, 2027, with_office())
+    } else {
+      assign(firm.admin.client, firm.bo.id, share: 80, year: 2027)
+    }
+
+    wait(each(0s, 15s))
+    tab.click("Move 3 people")
+    expect tab.has_text(css("body"), "Nobody was moved") and firm.groups() == in_standard
+    tab.click(button)
+    if is_removed {
+      expect listed(tab)
+        == ["To Office 2", "Ann", "Bo", "Staying in Standard, since 2027 has no Yard 1", "Cy"]
+      tab.click("Move 2 people")
+      expect firm.groups() == [office, office, none]
+    } else {
+      tab.click("Move 3 people")
+      expect firm.groups() == as_before and needs(firm.bo) == [2, 3, 0]
+    }
+  })
+}
+
+test "the button needs subjects this year and a group the year before, and is only for officers"
+    with test_tabs {
+  play(() => {
+    firm = Firm()
+    for year in [2026, 2028] {
+      tab = firm.olga.client.open_tab("/team?year={year}")
+      expect tab.is_visible("Where everyone stands in {year}.")
+        and not tab.screen().contains("'s groups")
+    }
+
+    set_year(firm.admin.client, 2027, Requirements { ..with_yard(), groups: [] })
+    expect firm.open_team().is_visible(button)
+    expect not firm.di.client.open_tab("/team?year=2027").is_visible(button)
+    expect anonymous().send(Server.regrouping.plan(2027)) fails e and e.kind is :signed_out
+  })
+}
+
+test "an officer who was in a group is told why she stays, and the rest move though a reply is lost"
+    with test_tabs {
+  play(() => {
+    firm = Firm()
+    assign(firm.admin.client, firm.olga.id, group: office)
+    tab = firm.open_team()
+    tab.click(button)
+    expect listed(tab)[5..]
+      == ["Staying in Standard, since another officer has to set your own group 1", "Olga"]
+    tab.set_network(:lost_reply(1))
+    tab.click("Move 3 people")
+    expect becomes_true(45s, () => tab.is_visible("Moved 3 people."))
+    expect firm.groups() == as_before and firm.olga.terms(year: 2027).group is none
+  })
+}
+
+test "one year's question isn't asked over another's Team" with test_tabs {
+  play(() => {
+    firm = Firm()
+    set_year(firm.admin.client, 2028, with_yard())
+    tab = firm.olga.client.open_tab("/team?year=2028")
+    tab.click("Previous year")
+    if each(false, true) { tab.set_network(:late_request(5s), only: "regrouping/plan") }
+    tab.click(button)
+    tab.back()
+    wait(15s)
+    expect tab.is_visible("Use 2027's groups") and tab.count(css("dialog")) == 0
+  })
+}
+
+test "she's told how it went, even if she leaves while it's on its way" with test_tabs {
+  play(() => {
+    (firm, is_refused) = (Firm(), each(false, true))
+    tab = firm.open_team()
+    tab.click(button)
+    if is_refused { assign(firm.admin.client, firm.bo.id, share: 80, year: 2027) }
+    tab.set_network(:lost_request(2))
+    tab.click("Move 3 people")
+    expect tab.count(css("dialog")) == 0 and firm.groups() == in_standard
+    tab.click(each("Previous year", "My record"))
+    told = if is_refused { "Nobody was moved" } else { "Moved 3 people." }
+    expect becomes_true(15s, () => tab.has_text(css("body"), told))
+    expect firm.groups() == if is_refused { in_standard } else { as_before }
   })
 }

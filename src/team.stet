@@ -27,13 +27,15 @@ pub data Colleague {
 
 pub Colleague is fields.Fields
 
-pub data Team { year: Year, subjects: List<Subject>, groups: List<Group>, people: List<Colleague> }
+// `had_groups` says whether the year before has an added group.
+pub data Team { year: Year, subjects: List<Subject>, groups: List<Group>, had_groups: Bool, people: List<Colleague> }
 
 export query of_year(user: User, now: Now, year: Year?) -> Team {
   access.check_officer(user)
   (db, shown) = (database.state(), year else subjects.year_of(now))
   Requirements { subjects: listed, groups } = db.required_in(shown)
-  var team = Team { year: shown, subjects: listed, groups, people: [] }
+  had_groups = not db.required_in(shown - 1).groups.is_empty()
+  var team = Team { year: shown, subjects: listed, groups, had_groups, people: [] }
   for member in database.members().list().items {
     if member.disabled { continue }
     team.people.push(Colleague(db, user, member.id, member.name, shown))

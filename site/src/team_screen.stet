@@ -12,6 +12,7 @@ import ../../src/subjects { Subject, Year }
 import ../../src/team { Colleague, Team }
 import ./layout { Shell, YearPicker }
 import ./marks { Meter, PersonName }
+import ./regroup_button { RegroupButton }
 import ../../src/assigning { Version }
 
 view TeamScreen(year: Year? = none) at "/team" in Shell {
@@ -23,6 +24,9 @@ view TeamScreen(year: Year? = none) at "/team" in Shell {
       <h1>"Team"</h1>
       <p>"Where everyone stands in {@shown.year}."</p>
     </hgroup>
+    if @shown.had_groups and not @shown.subjects.is_empty() {
+      <RegroupButton year={@shown.year} key={@shown.year}/>
+    }
     <YearPicker year={@shown.year}/>
   </header>
   if @shown.subjects.is_empty() {
