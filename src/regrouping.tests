@@ -449,3 +449,49 @@ test "she's told how it went, even if she leaves while it's on its way" with tes
     expect firm.groups() == if is_refused { in_standard } else { as_before }
   })
 }
+
+test "hundreds of names scroll between the totals and the buttons, however long they are"
+    with test_tabs {
+  set_time_limit(5m)
+  play(() => {
+    firm = Firm()
+    admin = firm.admin.client
+    var wanted = with_yard()
+    wanted.groups[1].name = "W".repeat(40)
+    set_year(admin, 2026, wanted)
+    for n in 0..300 {
+      (name, address) = if n == 0 {
+        ("W".repeat(100), "w".repeat(64))
+      } else {
+        ("Guest {n}", "guest{n}")
+      }
+
+      admin.send(Server.people.invite(name, "{address}@example.com", :staff))
+    }
+
+    guests = admin.send(Server.team.of_year(2026)).people
+      .filter(it => it.name.size > 5)
+      .map(it => it.version)
+    admin.send(Server.assigning.put_in_group(Seen.of(guests), office))
+    tab = firm.open_team()
+    tab.click(button)
+    expect tab.count(css("dialog li")) == 303
+    for (width, height) in [(1280, 800), (390, 800), (320, 568)] {
+      tab.resize(width, height)
+      expect not tab.overflows_horizontally(css("html, dialog, .lists, .lists li"))
+      tab.scroll_by(css(".lists"), 0.0, 100_000.0)
+      in_order = [
+        css("dialog .summary"),
+        css("dialog .name", text: "Cy"),
+        css("dialog footer"),
+      ].map(it => tab.bounding_box(it))
+      expect in_order[0].y >= 0.0 and in_order[2].y + in_order[2].height <= F64(height)
+      for i in 0..2 {
+        expect in_order[i].y + in_order[i].height <= in_order[i + 1].y
+      }
+    }
+
+    tab.click("Move 302 people")
+    expect tab.is_visible("Moved 302 people.")
+  })
+}

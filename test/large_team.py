@@ -1,5 +1,6 @@
 #!/usr/bin/env python3
-"""Moves a large team between the largest groups on the real server, and then removes them all.
+"""Moves a large team between the largest groups on the real server, puts them back in theirs the
+next year, and then removes them all.
 
 PEOPLE sets how many there are.
 """
@@ -32,8 +33,8 @@ def check_large_team(admin):
 
     olga = invited(admin, "Olga", "olga@example.com", "officer")
 
-    def team():
-        return [it for it in timed(olga, "team/of_year", year=2020)["people"] if it["name"] == "Guest"]
+    def team(year=2020):
+        return [it for it in timed(olga, "team/of_year", year=year)["people"] if it["name"] == "Guest"]
 
     def invite(number):
         olga.call("people/invite", name="Guest", email=f"guest{number}@example.com", role="staff")
@@ -47,6 +48,13 @@ def check_large_team(admin):
 
     timed(olga, "assigning/put_in_group", seen=[it["version"] for it in team()], group=9)
     assert [(it["group"], it["share"], it["required"]) for it in team()] == [(groups[9]["name"], 99, [495] * 12)] * PEOPLE
+
+    timed(admin, "requirements/save", year=2021, change=dict(was=dict(subjects=[]), now=largest), confirmed=[])
+    listed = timed(olga, "regrouping/plan", year=2021)["people"]
+    moves = [dict(person=it["id"], revision=it["revision"], group=it["outcome"]["goes"]) for it in listed]
+    timed(olga, "regrouping/confirm", year=2021, seen=moves)
+    assert [(it["group"], it["share"], it["required"]) for it in team(2021)] == [(groups[9]["name"], 100, [499] * 12)] * PEOPLE
+    assert timed(olga, "regrouping/plan", year=2021)["people"] == []
 
     removal = dict(year=2020, change=dict(was=largest, now=dict(largest, groups=[])), confirmed=[])
     try:
