@@ -102,7 +102,7 @@ export mutation put_in_group(user: User, edit db: State, seen: Seen<List<Version
   }
 }
 
-spec fn is_moved(before: State, after: State, person: Str, year: Int, group: Int?) -> Bool {
+pub spec fn is_moved(before: State, after: State, person: Str, year: Int, group: Int?) -> Bool {
   (was, now) = (before.terms_of(person, year), after.terms_of(person, year))
   after.terms.row((person, year))?.owner == person
     and now.group == group

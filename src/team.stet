@@ -28,7 +28,13 @@ pub data Colleague {
 pub Colleague is fields.Fields
 
 // `had_groups` says whether the year before has an added group.
-pub data Team { year: Year, subjects: List<Subject>, groups: List<Group>, had_groups: Bool, people: List<Colleague> }
+pub data Team {
+  year: Year,
+  subjects: List<Subject>,
+  groups: List<Group>,
+  had_groups: Bool,
+  people: List<Colleague>,
+}
 
 export query of_year(user: User, now: Now, year: Year?) -> Team {
   access.check_officer(user)

@@ -45,7 +45,11 @@ fn moves_in(plan: Plan) -> List<Move> {
 view Question(plan: Plan, on.confirm, on.close) {
   live going = moves_in(plan).size
   live staying = plan.people.size - @going
-  live title = if @going == 0 { "There's nobody to move" } else { "Use {plan.year - 1}'s groups in {plan.year}?" }
+  live title = if @going == 0 {
+    "There's nobody to move"
+  } else {
+    "Use {plan.year - 1}'s groups in {plan.year}?"
+  }
 
   <dialog.AlertDialog class="regrouping" aria-label={@title} on.close={on.close()}>
     <h2>{@title}</h2>
@@ -72,7 +76,10 @@ view Question(plan: Plan, on.confirm, on.close) {
 view Lists(plan: Plan) {
   <div class="lists" role="group" aria-label="Who would go where" tabindex="0">
     for group in plan.groups {
-      <Names heading="To {group.name}" listed={plan.people.filter(it => it.outcome == :goes(group.id))}/>
+      <Names
+        heading="To {group.name}"
+        listed={plan.people.filter(it => it.outcome == :goes(group.id))}
+      />
     }
     for was in plan.groups_before {
       <Names
@@ -94,7 +101,9 @@ view Names(heading: Str, listed: List<Candidate>) {
       <h3><span>{heading}</span> <span class="badge">{listed.size.with_commas()}</span></h3>
       <ul>
         for person in by_name(listed) {
-          <li><span class="name">{person.name}</span><small class="under">{person.email}</small></li>
+          <li>
+            <span class="name">{person.name}</span><small class="under">{person.email}</small>
+          </li>
         }
       </ul>
     </section>
