@@ -2,7 +2,7 @@
 
 A training record that places each course's hours where they help most. An officer sets the hours that each group needs in each subject for a year. Everyone begins in the group Standard, and an officer can put them in another, or give them a share of its hours for part-time work, leave or a late start. Staff hand in their courses, with a certificate if they have one, and an officer accepts each and ticks the subjects that it may count toward. The app then divides the hours, and moves earlier ones when that fills more.
 
-Each person sees where their hours went, what's missing, and where another course would still count. Officers have a queue, a preview of what their ticks would move, and an overview of the team, to download or to put several people in a group. NOTES.md has the rules and the open questions.
+Each person sees where their hours went, what's missing, and where another course would still count. Officers have a queue, a preview of what their ticks would move, and an overview of the team, to download or to put several people in a group. One button there puts people back in last year's groups, after showing who would go where. NOTES.md has the rules and the open questions.
 
 Certificates are kept as they were sent, so officers get a photo with any location that's in it. A course's history is no audit trail: its owner can erase it by withdrawing the course and handing it in again, or by editing it 50 times.
 
@@ -45,11 +45,13 @@ These are too, and a new build also checks them on the data that it starts with:
 - Everyone is in a group that their year has, so one with people in it is never removed. Someone whose name is removed, as it is with their invitation, leaves no group or share behind.
 - An accepted course has at least one tick, and each is for a subject that its year still has.
 
-Proved of single functions, or of every call to one (src/assigning.stet, src/checking.stet, src/courses.stet, src/records.stet, src/preview.stet, src/team.stet, src/access.stet, src/state.stet and src/main.stet):
+Proved of single functions, or of every call to one (src/assigning.stet, src/checking.stet, src/courses.stet, src/records.stet, src/preview.stet, src/regrouping.stet, src/team.stet, src/access.stet, src/state.stet and src/main.stet):
 - Accepting, returning or withdrawing works just when the person may do it, what they send back is what's saved, and any ticks or reason are valid. That's the course, revision and all, and for a decision its year's subjects and their names too. A decision saves just those ticks or that reason, and alters no details and no other course.
 - No mutation can save a decision without making that comparison. The compiler checks that only `courses.save` and `assigning.save` build private rows, and the second leaves the courses alone.
 - Setting a group and share works just when the person may do it, the revision that they send back is the saved one, the group exists, and a share below 100 has a visible reason. It saves what was chosen, for just that person and year.
 - Putting several people in a group works just when that holds of each. It moves them and nobody else, and changes no share or reason. Neither kind of change alters a course or the requirements.
+- The plan for using last year's groups is only given to an officer. Of the accounts that it's made from, it has just those that aren't disabled, were in an added group, and are in Standard now. Each goes to this year's group of the same name, unless there's none or they're the officer who asked, and it says which. That it's made from every account, and which names count as the same, are only tested.
+- Confirming works just when an officer sends it, and each person is listed once, is someone else, is still in Standard at the revision that's sent back, and has a group to go to that still exists. It puts each in that group, and moves nobody else. Whatever is sent, it moves nobody out of an added group, and changes no share, reason or setter, no other year, no course and no requirements.
 - A subject that has accepted courses keeps its name, unless the save brings a confirmation of that very renaming. The compiler checks that only src/state.stet edits the requirements.
 - Nobody can sign themselves up with a password. The compiler checks that accounts are added only by an invitation or from the server's settings, and that only the exports in src/people.stet disable someone, set a role or withdraw an invitation.
 - A course that's handed in is saved as it was sent, and replaces none.
@@ -73,13 +75,14 @@ Only tested:
 - Refusing a title, a subject or a group that only looks like another, and giving a downloaded certificate the right ending.
 - A course's history, and the queue's search and order. slow/flooded_queue.py tries it with 42,000 courses.
 - That replies give nothing else away, accounts and invitations, crashes and races. Each race is tried in only a dozen or so orders.
-- Everything on the page, including that it sends back the course or the revision that the officer was looking at, and the renamings that they confirmed.
+- Everything on the page, including that it sends back the course or the revision that the officer was looking at, and the renamings and moves that they confirmed.
 
 ## Reading it
 Start with src/state.stet for the data and its rules, src/access.stet for who may do what, src/terms.stet for a person's own hours, and src/standing.stet and src/allocation.stet for the placing. The screens are in site/src/, and their tests are beside the exports that they call.
 
-The page uses Stet's look, data_table, drafts, uploads, icons, dialog, menus, toasts and tooltips. It leaves out four parts that might fit:
+The page uses Stet's look, data_table, drafts, uploads, icons, dialog, menus, toasts and tooltips. It leaves out five parts that might fit:
 - data_table's grid, for the groups' hours, since its cells aren't a form's fields, and so wouldn't be saved, undone and kept as a draft with the subjects. Each group is a card instead, which also fits a phone.
+- data_table's groups, for the names in the question about last year's groups, since they're only read, and a plain list fits more of them on a screen than rows or a phone's cards.
 - MultiSelect, since a year has few subjects, and an officer should see them all while ticking.
 - tabs, since there's no fixed list of years to choose from, and a mistake in a group would be hidden on another's tab.
 - sortable, since the owner asked for Move up and Move down, and it moves rows by a handle.
