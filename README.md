@@ -15,9 +15,9 @@ Open http://127.0.0.1:8081, sign in with those details, set this year's Requirem
     stet build && slow/flooded_queue.py                        # takes a few minutes
 
 ## What's proved, and what's only tested
-The proofs are about the server. They trust Stet's store and sign-in, and stop before the page.
+The proofs are about the server. They trust Stet's store and sign-in, and stop before the page. Below, an officer may also be an admin, and a revision is a count of changes, which shows whether a screen is out of date.
 
-Proved of the figures for any list of courses and subjects (src/standing.stet and src/allocation.stet):
+Proved of placing hours, for any list of courses and subjects (src/standing.stet and src/allocation.stet):
 - Each course is listed once, oldest first. Each of its whole hours counts at most once, only if it's accepted, and only toward a ticked subject. No subject gets more than it requires.
 - No other way of placing the hours leaves fewer missing.
 - What each subject is missing is what that placing leaves. The required, counted, missing, spare and waiting totals agree with it and with the courses.
@@ -26,45 +26,57 @@ Proved of the figures for any list of courses and subjects (src/standing.stet an
 - Working that out always ends, and can't crash unless it runs out of stack.
 
 Proved of a person's own hours (src/terms.stet):
-- In each subject they're their group's hours, or Standard's where that's empty, times their share, rounded up. So they're never more than the group's, and only a share of 0 brings them down to none.
+- In each subject they need their share of their group's hours, rounded up. Where the group leaves a subject empty, Standard's hours are used.
+- A share never adds hours, and only a share of 0 lets someone off a subject that their group needs.
 - Someone whose group and share were never set needs just Standard's hours.
 
-Proved for every mutation, and checked again on every save (src/state.stet and src/repeats.stet):
+Proved of the figures that the screens are sent (src/records.stet, src/team.stet, src/courses.stet and src/preview.stet):
+- A record has each of its person's courses for that year once, as it's saved, and no others. Their hours are placed as well as they can be against that person's own hours, and the missing total is what that leaves.
+- A row of Team has that same missing total and that person's own hours, and is Exempt just when those hours are all 0.
+- The hints, a course's page and the preview are worked out against the person's own hours too.
+- Every other figure on those screens is only tested. That includes the hours filled in each subject, the counted, spare and waiting totals, and whether Team calls someone Complete or Short.
+
+Proved of every change, and checked again on every save (src/state.stet):
 - Only an officer sets the requirements, or someone else's name.
-- Only an officer sets a person's group or share, and never their own. Each such change raises a revision, and they're only erased along with the person's name.
+- Only an officer sets a person's group or share, and never their own. A group or share is only erased along with its person.
 - Only an officer accepts or returns a course or sets its subjects, and never on their own course.
 - Only its owner hands in, edits or withdraws a course.
 - A course that's new, or whose hours, other details or certificate have changed, is waiting to be checked.
-- Each change to a course raises its revision.
-- No new title, reason, or name of a subject, a group or a person looks blank. Which characters count as blank is only tested.
+- Each change to a course, or to a person's group or share, raises its revision.
+- No new title, name or reason is blank.
 - Nobody records an invitation in someone else's name.
 
-These are too, and a new build also checks them on the data that it starts with:
-- Nobody has two courses with the same title and date. Titles that differ only in capitals or in the spaces around them are caught by the check, and not by the proof.
+Proved of the saved data, and checked again on every save and when a new build starts (src/state.stet and src/repeats.stet):
+- Nobody has two courses with exactly the same title and date. Titles that differ only in capitals or in the spaces around them are caught by the check, and not by the proof.
 - A year's subjects have different ids and names. So do its groups, and no added one is called Standard.
-- Everyone is in a group that their year has, so one with people in it is never removed. Someone whose name is removed, as it is with their invitation, leaves no group or share behind.
+- Everyone is in a group that their year has, so one with people in it is never removed. Someone who is removed with their invitation leaves no group or share behind.
 - An accepted course has at least one tick, and each is for a subject that its year still has.
 
-Proved of single functions, or of every call to one (src/assigning.stet, src/checking.stet, src/courses.stet, src/records.stet, src/preview.stet, src/regrouping.stet, src/team.stet, src/access.stet, src/state.stet and src/main.stet):
-- Accepting, returning or withdrawing works just when the person may do it, what they send back is what's saved, and any ticks or reason are valid. That's the course, revision and all, and for a decision its year's subjects and their names too. A decision saves just those ticks or that reason, and alters no details and no other course.
-- No mutation can save a decision without making that comparison. The compiler checks that only `courses.save` and `assigning.save` build private rows, and the second leaves the courses alone.
-- Setting a group and share works just when the person may do it, the revision that they send back is the saved one, the group exists, and a share below 100 has a visible reason. It saves what was chosen, for just that person and year.
-- Putting several people in a group works just when that holds of each. It moves them and nobody else, and changes no share or reason. Neither kind of change alters a course or the requirements.
-- The plan for using last year's groups is only given to an officer. Of the accounts that it's made from, it has just those that aren't disabled, were in an added group, and are in Standard now. Each goes to this year's group of the same name, unless there's none or they're the officer who asked, and it says which. That it's made from every account, and which names count as the same, are only tested.
-- Confirming works just when an officer sends it, and each person is listed once, is someone else, is still in Standard at the revision that's sent back, and has a group to go to that still exists. It puts each in that group, and moves nobody else. Whatever is sent, it moves nobody out of an added group, and changes no share, reason or setter, no other year, no course and no requirements.
-- A subject that has accepted courses keeps its name, unless the save brings a confirmation of that very renaming. The compiler checks that only src/state.stet edits the requirements.
-- Nobody can sign themselves up with a password. The compiler checks that accounts are added only by an invitation or from the server's settings, and that only the exports in src/people.stet disable someone, set a role or withdraw an invitation.
-- A course that's handed in is saved as it was sent, and replaces none.
-- A record has each of its person's courses for that year once, as it's saved, and no others. Its hours are a best placing against their own hours for that year, and its missing total is what they leave.
-- A row of Team has the totals of such a placing, shows that person's own hours, and is Exempt just when those are all 0. The hints, a course's page and the preview are worked out against the person's own hours too. What they then show is only tested.
+Proved of handing in and checking courses (src/courses.stet, src/checking.stet, src/state.stet and src/main.stet):
+- A course that's handed in is saved as it was sent. That it replaces no other is checked on every call.
+- Accepting, returning or withdrawing works just when the person may do it, the course is still as they saw it, and any ticks or reason are valid. To accept or return it, the year's subjects and their names have to be as they saw them too. No decision can be saved without that comparison.
+- A decision saves just those ticks or that reason, and alters no details and no other course.
+- A subject that has accepted courses keeps its name, unless that very renaming was confirmed.
 - The queue sends at most 1,000 courses at a time.
-- A course or a record is given to its owner and to officers, and to nobody else. A stranger gets the same refusal whether or not a course exists. The compiler checks that no export opens a saved course any other way. That doesn't cover the indexes, which have each course's owner, year, status and ticks.
-- A person's group, share and reason are given to them and to officers, and to nobody else. The compiler checks that no export opens them any other way. That doesn't cover whether someone's were ever set for a year.
 
-The compiler also keeps a mutation from making up what an officer saw or confirmed by `Seen.of`. Code that set out to forge that, or a course's row, by decoding one wouldn't be caught.
+Proved of changing groups and shares (src/assigning.stet and src/regrouping.stet):
+- Setting someone's group and share works just when the officer may do it, neither has changed since the officer saw them, the group exists, and a share below 100 has a reason. It saves what was chosen, for just that person and year.
+- Putting several people in a group works just when the officer may move each, nobody's group or share has changed meanwhile, and the group exists. It moves them and nobody else, and changes no share or reason.
+- Only an officer is given the question about last year's groups. It names just those who aren't disabled, were in an added group, and are in Standard now. It lists each for this year's group of the same name, or else says why they'd stay: there's no such group, or they're the officer who asked. That it looks through every account is only tested.
+- Confirming works just when an officer sends it, and everyone listed is still in Standard with nothing changed, and their new group still exists. The list can't have anyone twice, or that officer. It puts each in their group, and moves nobody else.
+- Whatever list is confirmed, nobody leaves an added group, and no other year changes. Nor does any share, its reason or who set it.
+- None of these changes a course or the requirements.
+
+Proved of who gets in, and what they can read (src/access.stet and src/main.stet):
+- Nobody can sign themselves up with a password. An account comes only from an invitation or from the server's settings. Only src/people.stet disables someone, sets a role or withdraws an invitation.
+- A person's courses, record, group, share and reason are given to them and to officers, and to nobody else. A stranger gets the same refusal whether or not a course exists.
+- That leaves out a few facts that the server's code can read without asking who wants them: each course's owner, year, status and ticks, and whether someone's group or share was ever set for a year. That no reply gives those away is only tested.
+
+The compiler also keeps the server's code from getting around those rules by mistake, as by reading or saving a course some other way, or making up what an officer saw. It wouldn't catch code that set out to forge either by decoding one.
 
 Only tested:
 - That a course's page, the team overview, the queue and the preview agree with the record. src/model.tests compares them all with a plain model.
+- Which text counts as blank, and which titles and names count as the same. The rules above about blanks, repeats and last year's groups all rest on that, and REVIEWS.md has two invisible characters that it misses.
 - The hints about where another course would count, and that older courses go first when there isn't room for all.
 - That handing in, editing, attaching and setting the requirements work for those who may do them.
 - That a group keeps its hours as subjects move, come and go, that a refused removal names someone in it, and that a share shows who set it and when.
@@ -72,9 +84,10 @@ Only tested:
 - That disabling or demoting someone cancels their open invitations, and no others. src/people.tests compares that with a plain model.
 - That data from when anyone could join still opens (test/earlier_data.py), and that data from before groups keeps its figures (test/data_before_groups.py).
 - Refusing an edit from an out-of-date form, a date in the future or a 501st course.
-- Refusing a title, a subject or a group that only looks like another, and giving a downloaded certificate the right ending.
+- Giving a downloaded certificate the right ending.
 - A course's history, and the queue's search and order. slow/flooded_queue.py tries it with 42,000 courses.
-- That replies give nothing else away, accounts and invitations, crashes and races. Each race is tried in only a dozen or so orders.
+- Who may invite people, disable them and give out roles, and that replies give nothing else away.
+- Crashes, and people acting at the same moment. Each such race is tried in only a few orders.
 - Everything on the page, including that it sends back the course or the revision that the officer was looking at, and the renamings and moves that they confirmed.
 
 ## Reading it
