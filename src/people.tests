@@ -1,9 +1,11 @@
 import tasks
-import test_tabs { css }
+import test_tabs { BrowserTab, css }
 import server/scenarios { TestClient, anonymous, checkpoint, kill, start }
 import ./account { mailed_code, signed_in }
+import ./assigning { Firm, assign }
 import ./main { play }
 import ./people
+import ./requirements { office }
 import ./reset
 import ./roles { Role }
 import ./team
@@ -31,22 +33,22 @@ fn id_of(officer: TestClient, name: Str) -> Text {
 test "an admin invites someone as an officer, demotes them, and disables them"
     with scenarios, test_tabs {
   play(() => {
-    (office, since) = (signed_in("admin").open_tab("/account"), checkpoint())
-    office.click("People")
-    office.type("Their name", "ann")
-    office.type("Their email", "ann@example.com")
-    office.type("Their role", "officer")
-    office.click("Invite")
+    (tab, since) = (signed_in("admin").open_tab("/account"), checkpoint())
+    tab.click("People")
+    tab.type("Their name", "ann")
+    tab.type("Their email", "ann@example.com")
+    tab.type("Their role", "officer")
+    tab.click("Invite")
     anonymous().send(Server.reset.set_password(mailed_code("ann", since), "a-password"))
 
     ann = signed_in("ann")
     expect ann.send(Server.people.list()).size == 2
-    office.click("Manage ann@example.com")
-    office.click("Make staff")
+    tab.click("Manage ann@example.com")
+    tab.click("Make staff")
     expect ann.send(Server.people.list()) fails e and e.kind is :forbidden
-    office.click("Manage ann@example.com")
-    office.click("Disable")
-    expect office.texts(css("tbody .chips")) == ["admin", "staff disabled"]
+    tab.click("Manage ann@example.com")
+    tab.click("Disable")
+    expect tab.texts(css("tbody .chips")) == ["admin", "staff disabled"]
     expect ann.send(Server.people.list()) fails e and e.kind is :signed_out
   })
 }
@@ -219,6 +221,50 @@ test "a leaver is never disabled with his invitation left open, even if the serv
     _ = simulate(() => admin.post_call(Server.people.set_disabled(adam_id, true)))
     is_disabled = admin.send(Server.people.list()).any(it => it.is_disabled)
     expect lets_in(code) == not is_disabled
+  })
+}
+
+// ## Asking first
+
+fn press(tab: BrowserTab, name: Str, item: Str) {
+  tab.click("Manage {name}@example.com")
+  tab.click(item)
+}
+
+fn named(tab: BrowserTab) -> List<Text> { tab.texts(css("dialog .name")) }
+
+// Those on Team for 2026 who are in an added group.
+fn grouped(officer: TestClient) -> List<Text> {
+  officer.send(Server.team.of_year(2026)).people
+    .filter(it => it.group != "Standard")
+    .map(it => "{it.name} in {it.group} at {it.share}, missing {it.totals.missing}")
+}
+
+test "an admin is told whose invitations would go, cancels, keeps one, and then confirms"
+    with scenarios, test_tabs {
+  play(() => {
+    Firm { admin, olga, .. } = Firm()
+    ((di, _), (cy, cys)) = (send_invitation(olga.client, "di"), send_invitation(olga.client, "cy"))
+    for guest in [cy, di] { assign(olga.client, guest, group: office, share: 50) }
+    (item, confirming) = each(("Disable", "Disable them"), ("Make staff", "Make them staff"))
+    tab = admin.client.open_tab("/people")
+    press(tab, "olga", item)
+    expect grouped(admin.client)
+      == ["di in Office at 50, missing 3", "cy in Office at 50, missing 3"]
+    expect named(tab) == ["cy", "di"] and tab.has_text(css("dialog"), "cy@example.com")
+    expect tab.has_text(css("dialog"), "Their groups and shares go too.")
+    expect tab.has_text(css("dialog"), "Another officer can keep one by inviting that person again")
+
+    if each(false, true) { tab.press("escape") } else { tab.click("Cancel") }
+    expect tab.count(css("dialog")) == 0 and grouped(signed_in("olga")).size == 2
+    (_, dis) = send_invitation(admin.client, "di")
+    press(tab, "olga", item)
+    expect named(tab) == ["cy"]
+    tab.click(confirming)
+    expect tab.is_visible("1 invitation was cancelled.") and tab.count(css("dialog")) == 0
+    expect grouped(olga.client) fails e and e.kind is :signed_out | :forbidden
+    expect grouped(admin.client) == ["di in Office at 50, missing 3"]
+    expect not lets_in(cys) and lets_in(dis)
   })
 }
 
