@@ -63,6 +63,14 @@ claim never uses members.set_role except [
   people.add_first_admin,
 ]
 
+// Nobody is erased unless an officer picked that very person or confirmed it, as each of these
+// claims.
+claim never uses people.cancel_invitation except [
+  people.withdraw,
+  people.set_role,
+  people.set_disabled,
+]
+
 fn main() {
   system.private_file_modes()  // so that this machine's other users can't read what it saves
   host = settings.host("HOST") else "127.0.0.1"

@@ -76,6 +76,8 @@ Invitation is backend.Change {
 }
 
 export mutation withdraw(officer: Staff, edit db: State, edit tx: Tx, id: Text) {
+  claim db.names.differs_only_at(old db.names, id)
+
   cancel_invitation(officer, edit db, edit tx, id)
 }
 
@@ -86,7 +88,10 @@ export mutation set_role(
   edit tx: Tx,
   id: Text,
   role: Role,
+  is_confirmed: Bool = false,
 ) -> Int? {
+  claim if succeeds and not is_confirmed { erases_nobody(old db, db) }
+
   roles.check_at_least(officer.role, :admin)
   is_lower = tx.members.get(id) is some(member) and role.rank() < member.role
   members.set_role(edit tx, id, role.rank(), members.as_staff(officer), database)
@@ -101,7 +106,10 @@ export mutation set_disabled(
   edit tx: Tx,
   id: Text,
   is_disabled: Bool,
+  is_confirmed: Bool = false,
 ) -> Int? {
+  claim if succeeds and not is_confirmed { erases_nobody(old db, db) }
+
   if is_disabled {
     members.disable(edit tx, id, members.as_staff(officer), database)
     cancel_invitations_from(officer, edit db, edit tx, id)
@@ -109,6 +117,10 @@ export mutation set_disabled(
     members.enable(edit tx, id, members.as_staff(officer), database)
     none
   }
+}
+
+spec fn erases_nobody(before: State, after: State) -> Bool {
+  identical(after.names, before.names) and identical(after.terms, before.terms)
 }
 
 // Otherwise they could come back by a link that they'd sent to another address of their own. Even
