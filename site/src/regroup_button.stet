@@ -1,12 +1,11 @@
 // Team's button for putting people back in last year's groups, and the question that it asks.
 import calls { Seen }
 import icons { Icon }
-import locale
-import widgets/dialog
 import widgets/toasts
 import ../../share/groups { standard }
 import ../../src/regrouping { Candidate, Move, Plan }
 import ../../src/subjects { Year }
+import ./long_question { Lists, LongQuestion, Named, Names }
 
 pub view RegroupButton(year: Year) {
   // It's fetched once for each press, so that it can't change while the officer reads it.
@@ -51,66 +50,46 @@ view Question(plan: Plan, on.confirm, on.close) {
     "Use {plan.year - 1}'s groups in {plan.year}?"
   }
 
-  <dialog.AlertDialog class="regrouping" aria-label={@title} on.close={on.close()}>
-    <h2>{@title}</h2>
-    <p class="summary">
+  <LongQuestion title={@title} on.close={on.close()}>
+    view summary() {
       if @going > 0 { "{people(@going)} would move, and no share would change. " }
       if @staying > 0 { "{people(@staying)} would stay in {standard}." }
       if plan.people.is_empty() {
         "Nobody on Team who is in {standard} was in another group in {plan.year - 1}."
       }
-    </p>
-    if not plan.people.is_empty() { <Lists plan={plan}/> }
-    <footer>
+    }
+    view lists() {
+      if not plan.people.is_empty() { <Outcomes plan={plan}/> }
+    }
+    view buttons() {
       if @going == 0 {
         <button on.click={on.close()}>"Close"</button>
       } else {
         <button on.click={on.close()}>"Cancel"</button>
         <button class="primary" on.click={on.confirm()}>"Move {people(@going)}"</button>
       }
-    </footer>
-  </dialog.AlertDialog>
+    }
+  </LongQuestion>
 }
 
-// Only this part scrolls, so the totals and the buttons stay in view.
-view Lists(plan: Plan) {
-  <div class="lists" role="group" aria-label="Who would go where" tabindex="0">
+view Outcomes(plan: Plan) {
+  <Lists label="Who would go where">
     for group in plan.groups {
-      <Names
-        heading="To {group.name}"
-        listed={plan.people.filter(it => it.outcome == :goes(group.id))}
-      />
+      <Names heading="To {group.name}" listed={those(plan, it => it.outcome == :goes(group.id))}/>
     }
     for was in plan.groups_before {
       <Names
         heading="Staying in {standard}, since {plan.year} has no {was.name}"
-        listed={plan.people.filter(it => it.outcome is :no_such_group and it.was_in == was.id)}
+        listed={those(plan, it => it.outcome is :no_such_group and it.was_in == was.id)}
       />
     }
     <Names
       heading="Staying in {standard}, since another officer has to set your own group"
-      listed={plan.people.filter(it => it.outcome is :needs_another_officer)}
+      listed={those(plan, it => it.outcome is :needs_another_officer)}
     />
-  </div>
+  </Lists>
 }
 
-// Each has their address too, as on Team, since two people may have one name.
-view Names(heading: Str, listed: List<Candidate>) {
-  if not listed.is_empty() {
-    <section>
-      <h3><span>{heading}</span> <span class="badge">{listed.size.with_commas()}</span></h3>
-      <ul>
-        for person in by_name(listed) {
-          <li>
-            <span class="name">{person.name}</span><small class="under">{person.email}</small>
-          </li>
-        }
-      </ul>
-    </section>
-  }
-}
-
-fn by_name(take listed: List<Candidate>) -> List<Candidate> {
-  locale.sort_by(edit listed, it => it.name)
-  listed
+fn those(plan: Plan, is_listed: fn(Candidate) -> Bool) -> List<Named> {
+  plan.people.filter(is_listed).map(it => Named { name: it.name, email: it.email })
 }

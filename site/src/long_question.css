@@ -1,5 +1,5 @@
-.regrouping[open] { display: flex; flex-direction: column; gap: .75rem; width: 44rem }
-.regrouping > * { margin: 0 }
+.long-question[open] { display: flex; flex-direction: column; gap: .75rem; width: 44rem }
+.long-question > * { margin: 0 }
 footer { display: flex; flex-wrap: wrap; justify-content: end; gap: .5rem }
 
 .lists { overflow-y: auto; overflow-wrap: anywhere; border-block: 1px solid var(--border) }
