@@ -14,6 +14,7 @@ Who may see and do what:
 - An admin is an officer who also gives out roles. The first one comes from the server's settings.
 - Once someone is disabled or demoted, no open invitation known to be theirs lets anyone in.
 - An account is disabled, and never deleted. Only an invitation that hasn't been accepted can be removed, and that person's groups and shares go with it.
+- Disabling or demoting someone erases nobody unless that was confirmed.
 
 Each person's hours:
 - In each year I'm in one of that year's groups, and have a whole share from 0 to 100. I begin in Standard at 100.
@@ -76,6 +77,7 @@ Checking courses:
 - A save that changes the name of a subject with accepted courses, even by a capital, first asks the officer, with both names and the number of that year's courses. Confirming saves everything and keeps the ticks, and cancelling keeps what was typed. They're asked again if another renamed subject has a course accepted meanwhile, but not if only a number has changed.
 - Moving a subject up or down keeps its name, hours and ticks together, and asks nothing.
 - Disabling someone, or lowering their role, cancels every open invitation that they were the last to send, even an expired one, and says how many. Enabling or promoting them restores none. Accepted invitations stay, and so do those from before senders were recorded, and those whose role they only raised.
+- If that would cancel any, it asks first, and names those people. Cancelling changes nothing. Confirming cancels all that are open by then, even ones that weren't named, and is never refused because they've changed. "Cancel the invitation", which is for one chosen person, asks nothing.
 - The team overview includes people who are invited, and leaves out those who are disabled, in every year. Their records and waiting courses stay, and their group and share can still be set there. Its download has the rows that match the search and the filters, with no reasons.
 - A course keeps the last 50 things that were done to it. Withdrawing it removes those too.
 - A course may have one certificate, a PDF or a picture of up to 10 MB, and a person's may total 500 MB. If its name doesn't end as its kind should, the download adds that ending.

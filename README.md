@@ -9,7 +9,7 @@ Certificates are kept as they were sent, so officers get a photo with any locati
 ## Starting it
     ADMIN_EMAIL=you@example.com ADMIN_PASSWORD=… stet run --watch
 
-Open http://127.0.0.1:8081, sign in with those details, set this year's Requirements, and invite officers and staff under People. Nobody can join without an invitation, and mail is printed in the terminal. The server also starts with no settings, but then nobody can sign in. Admins give out roles, and can demote or disable each other. That cancels the open invitations that the leaver sent. An invitation whose role they raised, but which they didn't send, stays, like any role that they gave.
+Open http://127.0.0.1:8081, sign in with those details, set this year's Requirements, and invite officers and staff under People. Nobody can join without an invitation, and mail is printed in the terminal. The server also starts with no settings, but then nobody can sign in. Admins give out roles, and can demote or disable each other. That cancels the open invitations that the leaver sent, along with those people's groups and shares, so it names them and asks first. To keep one, invite that person again beforehand. An invitation whose role they raised, but which they didn't send, stays, like any role that they gave.
 
     stet prove --thorough && stet test --thorough --scripts    # needs Node 22.15, Chromium and Python 3
     stet build && slow/flooded_queue.py                        # takes a few minutes
@@ -69,6 +69,7 @@ Proved of changing groups and shares (src/assigning.stet and src/regrouping.stet
 
 Proved of who gets in, and what they can read (src/access.stet and src/main.stet):
 - Nobody can sign themselves up with a password. An account comes only from an invitation or from the server's settings. Only src/people.stet disables someone, sets a role or withdraws an invitation.
+- Disabling someone or changing their role removes nobody's name, group or share unless the call says that it was confirmed. The only other way to remove someone is to withdraw their invitation, which removes nobody else (src/people.stet).
 - A person's courses, record, group, share and reason are given to them and to officers, and to nobody else. A stranger gets the same refusal whether or not a course exists.
 - That leaves out a few facts that the server's code can read without asking who wants them: each course's owner, year, status and ticks, and whether someone's group or share was ever set for a year. That no reply gives those away is only tested.
 
@@ -81,21 +82,21 @@ Only tested:
 - That handing in, editing, attaching and setting the requirements work for those who may do them.
 - That a group keeps its hours as subjects move, come and go, that a refused removal names someone in it, and that a share shows who set it and when.
 - That an officer is asked about just the renamings that need it, with the right numbers, and that moving a subject asks nothing.
-- That disabling or demoting someone cancels their open invitations, and no others. src/people.tests compares that with a plain model.
+- That disabling or demoting someone cancels their open invitations, and no others, and that the question names just those people. src/people.tests compares that with a plain model.
 - That data from when anyone could join still opens (test/earlier_data.py), and that data from before groups keeps its figures (test/data_before_groups.py).
 - Refusing an edit from an out-of-date form, a date in the future or a 501st course.
 - Giving a downloaded certificate the right ending.
 - A course's history, and the queue's search and order. slow/flooded_queue.py tries it with 42,000 courses.
 - Who may invite people, disable them and give out roles, and that replies give nothing else away.
 - Crashes, and people acting at the same moment. Each such race is tried in only a few orders.
-- Everything on the page, including that it sends back the course or the revision that the officer was looking at, and the renamings and moves that they confirmed.
+- Everything on the page, including that it sends back the course or the revision that the officer was looking at, and the renamings and moves that they confirmed, and that it asks before it confirms cancelling invitations.
 
 ## Reading it
 Start with src/state.stet for the data and its rules, src/access.stet for who may do what, src/terms.stet for a person's own hours, and src/standing.stet and src/allocation.stet for the placing. The screens are in site/src/, and their tests are beside the exports that they call.
 
 The page uses Stet's look, data_table, drafts, uploads, icons, dialog, menus, toasts and tooltips. It leaves out five parts that might fit:
 - data_table's grid, for the groups' hours, since its cells aren't a form's fields, and so wouldn't be saved, undone and kept as a draft with the subjects. Each group is a card instead, which also fits a phone.
-- data_table's groups, for the names in the question about last year's groups, since they're only read, and a plain list fits more of them on a screen than rows or a phone's cards.
+- data_table's groups, for the names in the questions about last year's groups and a leaver's invitations, since they're only read, and a plain list fits more of them on a screen than rows or a phone's cards.
 - MultiSelect, since a year has few subjects, and an officer should see them all while ticking.
 - tabs, since there's no fixed list of years to choose from, and a mistake in a group would be hidden on another's tab.
 - sortable, since the owner asked for Move up and Move down, and it moves rows by a handle.

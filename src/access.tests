@@ -174,7 +174,9 @@ fn set_up_users(name: Str) -> Customer {
       "/_calls/requirements/*", "/_calls/assigning/*", "/_calls/regrouping/*",
     ],
     refused: [(signed_out, "/_calls/account/my_name"), (clerk, only_for_admins)],
-    leavers: [(leaver, admin.new_call(Server.people.set_disabled(leaver_id, true)))],
+    leavers: [
+      (leaver, admin.new_call(Server.people.set_disabled(leaver_id, true, is_confirmed: true))),
+    ],
   }
 }
 

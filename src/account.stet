@@ -1,6 +1,7 @@
 // Joining, signing in, and a user's own account.
 import calls { Edit }
 import server/backend { Password, Session, User }
+import server/members { Members }
 import ../share/joining { anyone_may_join }
 import ./account_mail
 import ./lookalikes { looks_blank }
@@ -10,6 +11,11 @@ import ./state { database, State }
 pub type UserName = state.UserName
 
 pub fn name_of(db: State, user_id: Str) -> Text { db.names.get(user_id) else "" }
+
+// The address that they sign in with. Unlike a name, it's theirs alone, and never changes.
+pub fn email_of(everyone: Members, user_id: Str) -> Text {
+  everyone.get(user_id)?.name else panic("an account is never deleted")
+}
 
 pub fn check_name(name: Str, field: Str? = "name") {
   if looks_blank(name) {

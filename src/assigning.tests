@@ -183,8 +183,10 @@ test "however an invitation is removed, that person's terms go too, for every ye
 
     match each(0, 1, 2) {
       0 => admin.client.send(Server.people.withdraw(cy))
-      1 => expect admin.client.send(Server.people.set_disabled(olga.id, true)) == 1
-      else => expect admin.client.send(Server.people.set_role(olga.id, :staff)) == 1
+      1 => expect admin.client.send(Server.people.set_disabled(olga.id, true, is_confirmed: true))
+        == 1
+      else =>
+        expect admin.client.send(Server.people.set_role(olga.id, :staff, is_confirmed: true)) == 1
     }
 
     for year in 2026..=2027 { set_year(admin.client, year, without_office()) }

@@ -4,9 +4,10 @@
 //
 // Nothing here sets a password or an address, since whoever can do that can sign in as anyone, and
 // read what's private to them. People choose their own passwords, by a link that's mailed to them.
+import calls
 import fields
 import server/backend { After, Staff, Tx }
-import server/members
+import server/members { Members }
 import server/password_reset
 import ./account
 import ./account { UserName }
@@ -81,6 +82,18 @@ export mutation withdraw(officer: Staff, edit db: State, edit tx: Tx, id: Text) 
   cancel_invitation(officer, edit db, edit tx, id)
 }
 
+pub data Guest { name: Text, email: Text }
+
+// Those who would be erased if that person were disabled or demoted now. Only an admin can do that
+// to someone who invites.
+export query guests_of(officer: Staff, id: Text) -> List<Guest> {
+  roles.check_at_least(officer.role, :admin)
+  open_invitations(database.state(), database.members(), id).map(guest => Guest {
+    name: account.name_of(database.state(), guest),
+    email: account.email_of(database.members(), guest),
+  })
+}
+
 // If that lowers their role, it returns how many of their invitations were cancelled.
 export mutation set_role(
   officer: Staff,
@@ -95,7 +108,11 @@ export mutation set_role(
   roles.check_at_least(officer.role, :admin)
   is_lower = tx.members.get(id) is some(member) and role.rank() < member.role
   members.set_role(edit tx, id, role.rank(), members.as_staff(officer), database)
-  if is_lower { cancel_invitations_from(officer, edit db, edit tx, id) } else { none }
+  if is_lower {
+    cancel_invitations_from(officer, edit db, edit tx, id, is_confirmed)
+  } else {
+    none
+  }
 }
 
 // For someone who has left. They're signed out and can't sign in, and their rows stay. Disabling
@@ -112,7 +129,7 @@ export mutation set_disabled(
 
   if is_disabled {
     members.disable(edit tx, id, members.as_staff(officer), database)
-    cancel_invitations_from(officer, edit db, edit tx, id)
+    cancel_invitations_from(officer, edit db, edit tx, id, is_confirmed)
   } else {
     members.enable(edit tx, id, members.as_staff(officer), database)
     none
@@ -125,10 +142,22 @@ spec fn erases_nobody(before: State, after: State) -> Bool {
 
 // Otherwise they could come back by a link that they'd sent to another address of their own. Even
 // an expired or disabled one goes, so that nothing can revive it.
-fn cancel_invitations_from(officer: Staff, edit db: State, edit tx: Tx, sender: Str) -> Int {
-  open = db.invited_by.all()
-    .keys()
-    .filter(id => db.invited_by.get(id) == sender and tx.members.get(id)?.invited == true)
+fn cancel_invitations_from(
+  officer: Staff,
+  edit db: State,
+  edit tx: Tx,
+  sender: Str,
+  is_confirmed: Bool,
+) -> Int {
+  open = open_invitations(db, tx.members, sender)
+  if open.is_empty() { return 0 }
+
+  // What's confirmed isn't a list, or a leaver could put this off for good by inviting more people.
+  if not is_confirmed {
+    fail calls.invalid("That would cancel their open invitations, so it has to be confirmed.")
+      .with_code("unconfirmed_cancelling")
+  }
+
   for id in open {
     invariant every user: Text {
       db.names.row(user) is none or db.names.row(user) == (old db).names.row(user)
@@ -142,6 +171,12 @@ fn cancel_invitations_from(officer: Staff, edit db: State, edit tx: Tx, sender: 
   }
 
   open.size
+}
+
+fn open_invitations(db: State, everyone: Members, sender: Str) -> List<Text> {
+  db.invited_by.all()
+    .keys()
+    .filter(id => db.invited_by.get(id) == sender and everyone.get(id)?.invited == true)
 }
 
 // Removes someone who hasn't accepted, which ends their link and frees their address.

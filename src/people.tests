@@ -1,6 +1,6 @@
 import tasks
 import test_tabs { BrowserTab, css }
-import server/scenarios { TestClient, anonymous, checkpoint, kill, start }
+import server/scenarios { TestClient, anonymous, becomes_true, checkpoint, kill, start }
 import ./account { mailed_code, signed_in }
 import ./assigning { Firm, assign }
 import ./main { play }
@@ -154,10 +154,14 @@ test "an admin who is disabled or demoted can't come back by his own invitation"
     anonymous().send(Server.reset.set_password(cys, "a-password"))
     (_, dis) = send_invitation(olga, "di")
 
-    (away, back) = each(("Disable", "Enable"), ("Make officer", "Make admin"))
+    (away, confirming, back) = each(
+      ("Disable", "Yes, disable", "Enable"),
+      ("Make officer", "Yes, make officer", "Make admin"),
+    )
     tab = admin.open_tab("/people")
     tab.click("Manage adam@example.com")
     tab.click(away)
+    tab.click(confirming)
     expect not lets_in(eves)
     expect tab.is_visible("1 invitation was cancelled.")
 
@@ -181,7 +185,7 @@ test "an invitation that has expired, or whose guest is disabled, is cancelled w
     scenarios.wait(200h)
     _ = adam.send(Server.people.set_disabled(send_invitation(adam, "eve", :admin).0, true))
     admin = signed_in("admin")
-    expect admin.send(Server.people.set_disabled(adam_id, true)) == 2
+    expect admin.send(Server.people.set_disabled(adam_id, true, is_confirmed: true)) == 2
     expect admin.send(Server.people.list()).map(it => it.name) == ["Admin", "adam"]
 
     since = checkpoint()
@@ -196,8 +200,10 @@ test "if an admin invites, and a guest accepts, just as he's removed, none of hi
   play(() => {
     (admin, (adam, adam_id)) = (signed_in("admin"), invited("adam", :admin))
     (_, code) = send_invitation(adam, "cy")
-    removing =
-      each(Server.people.set_disabled(adam_id, true), Server.people.set_role(adam_id, :officer))
+    removing = each(
+      Server.people.set_disabled(adam_id, true, is_confirmed: true),
+      Server.people.set_role(adam_id, :officer, is_confirmed: true),
+    )
     simulate(only: [], () => {
       replies = tasks.map_index(3, i => match i {
         0 => admin.post_call(removing)
@@ -218,7 +224,9 @@ test "a leaver is never disabled with his invitation left open, even if the serv
   play(() => {
     (admin, (adam, adam_id)) = (signed_in("admin"), invited("adam", :admin))
     (_, code) = send_invitation(adam, "eve", :admin)
-    _ = simulate(() => admin.post_call(Server.people.set_disabled(adam_id, true)))
+    _ = simulate(
+      () => admin.post_call(Server.people.set_disabled(adam_id, true, is_confirmed: true))
+    )
     is_disabled = admin.send(Server.people.list()).any(it => it.is_disabled)
     expect lets_in(code) == not is_disabled
   })
@@ -246,12 +254,13 @@ test "an admin is told whose invitations would go, cancels, keeps one, and then 
     Firm { admin, olga, .. } = Firm()
     ((di, _), (cy, cys)) = (send_invitation(olga.client, "di"), send_invitation(olga.client, "cy"))
     for guest in [cy, di] { assign(olga.client, guest, group: office, share: 50) }
-    (item, confirming) = each(("Disable", "Disable them"), ("Make staff", "Make them staff"))
+    (item, confirming) = each(("Disable", "Yes, disable"), ("Make staff", "Yes, make staff"))
     tab = admin.client.open_tab("/people")
     press(tab, "olga", item)
     expect grouped(admin.client)
       == ["di in Office at 50, missing 3", "cy in Office at 50, missing 3"]
     expect named(tab) == ["cy", "di"] and tab.has_text(css("dialog"), "cy@example.com")
+    expect not tab.screen().contains("has to be confirmed")
     expect tab.has_text(css("dialog"), "Their groups and shares go too.")
     expect tab.has_text(css("dialog"), "Another officer can keep one by inviting that person again")
 
@@ -268,6 +277,124 @@ test "an admin is told whose invitations would go, cancels, keeps one, and then 
   })
 }
 
+test "confirming cancels all that are open by then, and other changes ask nothing"
+    with scenarios, test_tabs {
+  set_time_limit(2m)
+  play(() => {
+    Firm { admin, olga, .. } = Firm()
+    (cy, cys) = send_invitation(olga.client, "cy")
+    tab = admin.client.open_tab("/people")
+    press(tab, "bo", "Disable")
+    expect tab.is_visible("0 invitations were cancelled.") and tab.count(css("dialog")) == 0
+    press(tab, "olga", "Make admin")
+    expect olga.client.send(Server.account.is_admin()) and tab.count(css("dialog")) == 0
+
+    press(tab, "olga", "Disable")
+    (_, eds) = send_invitation(olga.client, "ed")
+    is_withdrawn = each(false, true)
+    if is_withdrawn { olga.client.send(Server.people.withdraw(cy)) }
+    scenarios.wait(15s)
+    expect named(tab) == ["cy"]
+    tab.set_network(each(:ok, :lost_reply(1)))
+    tab.click("Yes, disable")
+    told = if is_withdrawn {
+      "1 invitation was cancelled."
+    } else {
+      "2 invitations were cancelled."
+    }
+
+    expect becomes_true(45s, () => tab.is_visible(told))
+    expect grouped(olga.client) fails e and e.kind is :signed_out
+    expect not lets_in(cys) and not lets_in(eds)
+  })
+}
+
+test "it's asked by how things stand when the press arrives, and not by the screen"
+    with scenarios, test_tabs {
+  play(() => {
+    Firm { admin, ann, .. } = Firm()
+    tab = admin.client.open_tab("/people")
+    tab.set_network(:late_request(20s), only: "people/set_role")
+    press(tab, "ann", "Make officer")
+    _ = admin.client.send(Server.people.set_role(ann.id, :admin))
+    _ = send_invitation(ann.client, "cy")
+    scenarios.wait(30s)
+    expect named(tab) == ["cy"] and ann.client.send(Server.account.is_admin())
+  })
+}
+
+test "if the last invitation goes just before the question, nothing is asked"
+    with scenarios, test_tabs {
+  play(() => {
+    Firm { admin, olga, .. } = Firm()
+    (_, cys) = send_invitation(olga.client, "cy")
+    tab = admin.client.open_tab("/people")
+    tab.set_network(:late_request(5s), only: "people/guests_of")
+    press(tab, "olga", "Disable")
+    expect lets_in(cys)
+    expect becomes_true(45s, () => tab.is_visible("0 invitations were cancelled."))
+    scenarios.wait(10s)
+    expect tab.count(css("dialog")) == 0
+    expect grouped(olga.client) fails e and e.kind is :signed_out
+  })
+}
+
+test "two presses on a slow network are asked about in turn" with scenarios, test_tabs {
+  play(() => {
+    (admin, (olga, _), (pat, _)) =
+      (signed_in("admin"), invited("olga", :officer), invited("pat", :officer))
+    ((_, cys), (_, dis)) = (send_invitation(olga, "cy"), send_invitation(pat, "di"))
+    tab = admin.open_tab("/people")
+    tab.set_network(:late_request(5s), only: "people/guests_of")
+    press(tab, "olga", "Disable")
+    press(tab, "pat", "Disable")
+    scenarios.wait(15s)
+    expect tab.is_visible("Disable olga?") and named(tab) == ["cy"]
+    if each(false, true) { tab.press("escape") } else { tab.click("Cancel") }
+    expect tab.is_visible("Disable pat?") and named(tab) == ["di"]
+    tab.click("Yes, disable")
+    expect lets_in(cys) and not lets_in(dis)
+  })
+}
+
+test "hundreds of guests scroll between the warning and the buttons, however long their names are"
+    with scenarios, test_tabs {
+  set_time_limit(5m)
+  play(() => {
+    (admin, (olga, _)) = (signed_in("admin"), invited("olga", :officer))
+    olga.send(Server.people.invite("W".repeat(100), "{"w".repeat(64)}@example.com", :staff))
+    for n in 0..300 {
+      olga.send(Server.people.invite("Yan {n}", "yan{n}@example.com", :staff))
+    }
+
+    olga.send(Server.people.invite("Zoe", "zoe@example.com", :staff))
+    _ = olga.send(
+      Server.account.rename(calls.Edit.of(olga.send(Server.account.my_name()), "W".repeat(100)))
+    )
+    tab = admin.open_tab("/people")
+    press(tab, "olga", "Disable")
+    expect tab.count(css("dialog li")) == 302
+    for (width, height) in [(1280, 800), (390, 800), (320, 568)] {
+      tab.resize(width, height)
+      expect not tab.overflows_horizontally(css("html, dialog, .lists, .lists li"))
+      tab.scroll_by(css(".lists"), 0.0, 100_000.0)
+      in_order = [
+        css("dialog .summary"),
+        css("dialog h3"),
+        css("dialog .name", text: "Zoe"),
+        css("dialog footer"),
+      ].map(it => tab.bounding_box(it))
+      expect in_order[0].y >= 0.0 and in_order[3].y + in_order[3].height <= F64(height)
+      for i in 0..3 {
+        expect in_order[i].y + in_order[i].height <= in_order[i + 1].y
+      }
+    }
+
+    tab.click("Yes, disable")
+    expect tab.is_visible("302 invitations were cancelled.")
+  })
+}
+
 fn lets_in(code: Str) -> Bool {
   anonymous().send(Server.reset.set_password(code, "a-password")) catch e {
     expect e.code == "bad-link"
@@ -278,12 +405,12 @@ fn lets_in(code: Str) -> Bool {
 }
 
 type Sender = adam | olga
-type Guest = cy | di | eve
+type Invitee = cy | di | eve
 
 type Step =
-  | invite(Sender, Guest)
-  | accept(Guest)
-  | withdraw(Guest)
+  | invite(Sender, Invitee)
+  | accept(Invitee)
+  | withdraw(Invitee)
   | set_role(Sender, Role)
   | set_disabled(Sender, Bool)
   | crash
@@ -297,9 +424,9 @@ data Link { sender: Sender, guest_id: Text, code: Text }
 data Door {
   admin: TestClient,
   senders: List<Account>,
-  open: Map<Guest, Link> = Map(),
+  open: Map<Invitee, Link> = Map(),
   ended: List<Link> = [],
-  inside: List<Guest> = [],
+  inside: List<Invitee> = [],
 }
 
 fn Door.act(edit self, step: Step) {
@@ -321,18 +448,17 @@ fn Door.act(edit self, step: Step) {
       @ended.push(link)
     }
     :set_role(sender, role) => {
-      told = @admin.send(Server.people.set_role(@senders[Int(sender)].id, role))
-      ended: Int? = if Int(role) < Int(@senders[Int(sender)].role) {
-        @end_links_from(sender)
-      } else {
-        none
-      }
-
+      (id, is_lower) = (copy @senders[Int(sender)].id, Int(role) < Int(@senders[Int(sender)].role))
+      is_confirmed = is_lower and @is_asked(sender, Server.people.set_role(id, role))
+      told = @admin.send(Server.people.set_role(id, role, is_confirmed))
+      ended: Int? = if is_lower { @end_links_from(sender) } else { none }
       expect told == ended
       @senders[Int(sender)].role = role
     }
     :set_disabled(sender, is_disabled) => {
-      told = @admin.send(Server.people.set_disabled(@senders[Int(sender)].id, is_disabled))
+      id = copy @senders[Int(sender)].id
+      is_confirmed = is_disabled and @is_asked(sender, Server.people.set_disabled(id, true))
+      told = @admin.send(Server.people.set_disabled(id, is_disabled, is_confirmed))
       ended: Int? = if is_disabled { @end_links_from(sender) } else { none }
       expect told == ended
       @senders[Int(sender)].is_disabled = is_disabled
@@ -342,6 +468,19 @@ fn Door.act(edit self, step: Step) {
       start([])
     }
   }
+}
+
+// If they have open links, the question names just those guests, and nothing changes unconfirmed.
+fn Door.is_asked(self, sender: Sender, unconfirmed: calls.ExportCall<Int?>) -> Bool {
+  theirs = Invitee.all.filter(it => @open.get(it)?.sender == sender)
+  listed = @admin.send(Server.people.guests_of(@senders[Int(sender)].id))
+  expect listed.map(it => it.email).sorted() == theirs.map(it => "{it.name}@example.com")
+  if theirs.is_empty() { return false }
+
+  everyone = @admin.send(Server.people.list())
+  expect @admin.send(unconfirmed) fails e and e.code == "unconfirmed_cancelling"
+  expect @admin.send(Server.people.list()) == everyone
+  true
 }
 
 fn Door.end_links_from(edit self, sender: Sender) -> Int {
@@ -365,7 +504,7 @@ test "a link works just until it's used, replaced or withdrawn, or its sender is
     for step in steps {
       door.act(step)
       everyone = door.admin.send(Server.people.list())
-      for guest in Guest.all {
+      for guest in Invitee.all {
         listed = everyone.first_where(it => it.name == guest.name)
         expect (listed?.is_invited == true) == door.open.has(guest)
         expect (listed?.is_invited == false) == door.inside.has(guest)

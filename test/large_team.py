@@ -65,7 +65,8 @@ def check_large_team(admin):
         raise AssertionError("a group was removed with people in it")
 
     olga_id = olga.call("records/of_year")["version"]["person"]
-    assert timed(admin, "people/set_disabled", id=olga_id, is_disabled=True) == PEOPLE
+    assert len(timed(admin, "people/guests_of", id=olga_id)) == PEOPLE
+    assert timed(admin, "people/set_disabled", id=olga_id, is_disabled=True, is_confirmed=True) == PEOPLE
     timed(admin, "requirements/save", **removal)
 
 

@@ -1,8 +1,8 @@
 .long-question[open] { display: flex; flex-direction: column; gap: .75rem; width: 44rem }
-.long-question > * { margin: 0 }
+.long-question > * { margin: 0; overflow-wrap: anywhere }
 footer { display: flex; flex-wrap: wrap; justify-content: end; gap: .5rem }
 
-.lists { overflow-y: auto; overflow-wrap: anywhere; border-block: 1px solid var(--border) }
+.lists { overflow-y: auto; border-block: 1px solid var(--border) }
 .lists h3 {
   position: sticky; top: 0; display: flex; justify-content: space-between; align-items: start; gap: .5rem;
   margin: 0; padding-block: .5rem; background: var(--card);

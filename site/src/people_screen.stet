@@ -4,10 +4,16 @@ import extra/data_table { DataTable }
 import widgets/menus
 import widgets/toasts
 import ../../src/account
-import ../../src/people { Person }
+import ../../src/people { Guest, Person }
 import ../../src/roles { Role }
 import ./layout { Field, Shell }
+import ./long_question { Lists, LongQuestion, Named, Names }
 import ./marks { PersonName }
+
+type Change = set_role(Role) | set_disabled(Bool)
+
+// A change that's waiting to be confirmed, since it would cancel those guests' invitations.
+data Question { person: Person, change: Change, guests: List<Guest> }
 
 view PeopleScreen() at "/people" in Shell {
   live everyone = await Server.people.list()
@@ -18,6 +24,33 @@ view PeopleScreen() at "/people" in Shell {
     data_table.actions_column("Actions"),
   ]
   live table = data_table.table(@everyone, person => person.id, @columns, default_sort: "name")
+
+  // On a slow network there may be several, and none may take the place of one that's being read.
+  var questions = List<Question>()
+
+  // The server says when to ask, since this screen may be out of date.
+  action apply_or_ask(person: Person, change: Change) {
+    overlap if running
+
+    loop {
+      await apply(person.id, change, is_confirmed: false) catch error {
+        if error.code != "unconfirmed_cancelling" { fail error }
+        guests = await Server.people.guests_of(person.id)
+        if guests.is_empty() { continue }
+        @questions.push(Question { person, change, guests })
+      }
+
+      return
+    }
+  }
+
+  // The question closes first, since it's too late to cancel once the change has been sent.
+  action answer(is_confirmed: Bool) {
+    overlap if running
+
+    Question { person, change, .. } = @questions.remove(0)
+    if is_confirmed { await apply(person.id, change, is_confirmed: true) }
+  }
 
   <title>"People"</title>
   <header>
@@ -31,7 +64,7 @@ view PeopleScreen() at "/people" in Shell {
       match field {
         "name" => <PersonName name={person.name} email={person.email}/>
         "role" => <Badges person={person}/>
-        else => <PersonMenu person={person} is_admin={@is_admin}/>
+        else => <PersonMenu person={person} is_admin={@is_admin} on.change={apply_or_ask(person, value)}/>
       }
     }
   </DataTable>
@@ -39,6 +72,9 @@ view PeopleScreen() at "/people" in Shell {
     <h2>"Invite someone"</h2>
     <InviteForm is_admin={@is_admin}/>
   </section>
+  if @questions.first() is some(question) {
+    <GuestsQuestion question={question} key={question.person.id} on.answer={answer(value)}/>
+  }
 }
 
 view Badges(person: Person) {
@@ -49,19 +85,17 @@ view Badges(person: Person) {
   </span>
 }
 
-view PersonMenu(person: Person, is_admin: Bool) {
+view PersonMenu(person: Person, is_admin: Bool, on.change: Change) {
   <menus.Menu class="ghost icon" aria-label="Manage {person.email}">
     view label() { <Icon name={icons.ellipsis}/> }
     <menus.MenuLink href="/team/{person.id}">"See their record"</menus.MenuLink>
     if person.may_change {
       for role in Role.all.filter(it => is_admin and it != person.role) key role {
-        <menus.MenuItem on.click={report(await Server.people.set_role(person.id, role))}>
+        <menus.MenuItem on.click={on.change(:set_role(role))}>
           "Make {role.name}"
         </menus.MenuItem>
       }
-      <menus.MenuItem
-        on.click={report(await Server.people.set_disabled(person.id, not person.is_disabled))}
-      >
+      <menus.MenuItem on.click={on.change(:set_disabled(not person.is_disabled))}>
         if person.is_disabled { "Enable" } else { "Disable" }
       </menus.MenuItem>
       if person.is_invited {
@@ -73,9 +107,41 @@ view PersonMenu(person: Person, is_admin: Bool) {
   </menus.Menu>
 }
 
-fn report(cancelled: Int?) {
+fn apply(id: Text, change: Change, is_confirmed: Bool) {
+  cancelled = match change {
+    :set_role(role) => await Server.people.set_role(id, role, is_confirmed)
+    :set_disabled(is_disabled) => await Server.people.set_disabled(id, is_disabled, is_confirmed)
+  }
+
   count = cancelled else return
   toasts.show("{count.with_noun("invitation was", "invitations were")} cancelled.")
+}
+
+view GuestsQuestion(question: Question, on.answer: Bool) {
+  live (title, accept) = match question.change {
+    :set_role(role) => ("Make {question.person.name} {role.name}?", "Yes, make {role.name}")
+    :set_disabled(_) => ("Disable {question.person.name}?", Text("Yes, disable"))
+  }
+
+  <LongQuestion title={@title} on.close={on.answer(false)}>
+    view summary() {
+      "Everyone below would have their invitation cancelled, and be removed for good. "
+      "Their groups and shares go too. "
+      "Another officer can keep one by inviting that person again first."
+    }
+    view lists() {
+      <Lists label="Who would be removed">
+        <Names
+          heading="Invited, and not yet joined"
+          listed={question.guests.map(it => Named { name: it.name, email: it.email })}
+        />
+      </Lists>
+    }
+    view buttons() {
+      <button on.click={on.answer(false)}>"Cancel"</button>
+      <button class="danger" on.click={on.answer(true)}>{@accept}</button>
+    }
+  </LongQuestion>
 }
 
 view InviteForm(is_admin: Bool) {
