@@ -1,10 +1,15 @@
 // Scenes get their users from `joined`, `signed_in` and `join_by_form`, and from people.tests.
 import test_tabs { BrowserTab, css, open_tab }
 import server/scenarios {
-  Checkpoint, Reply, TestClient, anonymous, as_user, becomes_true, checkpoint, last_as_reply, wait,
+  Checkpoint, Reply, TestClient, anonymous, as_user, becomes_true, checkpoint, kill, last_as_reply,
+  start, wait,
 }
+import ./assigning { Firm, assign }
+import ./checking { accept_for }
+import ./courses { handed_in }
 import ./main { play }
 import ./people { invited }
+import ./requirements { office, safety }
 import ./reset
 
 // `Server.FILE.NAME(…)` makes the call that the page would. A client's `send` sends it and returns
@@ -116,5 +121,42 @@ test "signing out clears every tab" with scenarios, test_tabs {
     other.click("Account menu")
     other.click("Sign out")
     expect tab.is_visible("Sign in") and not tab.is_visible("My record")
+  })
+}
+
+// ## Borrowed names
+
+pub fn rename_to(client: TestClient, name: UserName) {
+  _ = client.send(Server.account.rename(Edit.of(client.send(Server.account.my_name()), name)))
+}
+
+test "what's done under a colleague's name shows the address of whoever did it"
+    with scenarios, test_tabs {
+  play(() => {
+    Firm { admin, olga, ann, bo } = Firm()
+    id = handed_in(bo.client, "Ladders", 3, on: "2026-01-05")
+    rename_to(olga.client, "Admin")
+    accept_for(olga.client, id, [safety])
+    assign(olga.client, bo.id, share: 0, reason: "Leave")
+    rename_to(olga.client, "Olga")
+    kill()
+    start([])
+    if each(false, true) {
+      assign(admin.client, bo.id, group: office, share: 0, reason: "Leave")
+    }
+
+    for viewer in [bo, copy admin] {
+      tab = viewer.client.open_tab("/courses/{id}")
+      expect tab.texts(css(".history span"))
+        == ["Admin accepted it for Safety", "Bo handed it in, with 3 hours"]
+      expect tab.texts(css(".history .address")) == ["olga@example.com", "bo@example.com"]
+      tab.visit("/team/{bo.id}?year=2026")
+      expect tab.has_text(css(".terms"), "Admin, Mar 1, 2027")
+      expect tab.texts(css(".terms .address")) == ["olga@example.com"]
+    }
+
+    rename_to(ann.client, "Bo")
+    page = admin.client.open_tab("/courses/{handed_in(ann.client, "Yoga", 1)}")
+    expect page.texts(css(".facts dd"))[0] == "Bo ann@example.com"
   })
 }
