@@ -38,8 +38,8 @@ pub type Act =
   | accepted(subject_names: List<Text>)
   | returned(reason: Text)
 
-// Names are kept as they were at the time.
-pub data Event { at: Moment, name: Text, act: Act }
+// Names are kept as they were at the time. `email` is none in a line from before it was recorded.
+pub data Event { at: Moment, name: Text, act: Act, email: Text? = none }
 
 pub Event is Json
 

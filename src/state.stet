@@ -11,7 +11,7 @@ import server/private_rows { Private }
 import server/saved_state
 import server/store
 import ../share/groups { standard }
-import ./course { Course, Details }
+import ./course { Course, Details, Event }
 import ./lookalikes { looks_blank }
 import ./roles { Role }
 import ./subjects { Renaming, Requirements, Subject }
@@ -64,7 +64,7 @@ spec fn counts_toward(course: Course, year: Int, subject_id: Int) -> Bool {
 }
 
 pub type State {
-  // By user id. Show these to others, and not email addresses.
+  // By user id. Anyone may take any name, so only an address says who someone is.
   pub names: store.Table<Text, UserName> = store.Table(),
   pub readonly requirements: store.Table<Int, Requirements> = store.Table(),  // by year
   pub courses: store.Table<Text, Private<Course>, store.InMemory, CourseIndexes> = store.Table(),
@@ -260,6 +260,25 @@ pub State is saved_state.Stored {
     kept_revisions = tx.keeps_rule("each change to a course raises its revision", revisions_rise)
     proved require kept_revisions
 
+    own_email = tx.members.get(tx.user_id)?.name
+    own_lines = courses.all_changes(before.courses, (_, old_row, new_row) => {
+      now = new_row else return true
+      was: [Event] = if old_row is some(row) { inside(row).history } else { [] }
+      adds_one_line(was, inside(now).history, own_email)
+    })
+
+    kept_history =
+      tx.keeps_rule("each change to a course adds one line, with its maker's address", own_lines)
+    proved require kept_history
+
+    own_shares = terms.all_new_values(
+      before.terms,
+      stored => inside(stored).reduction,
+      reduction => reduction is none or reduction?.set_by_email == own_email,
+    )
+    kept_setters = tx.keeps_rule("a newly set share has its setter's address", own_shares)
+    proved require kept_setters
+
     // The types can't say this, since an earlier build may have saved such words.
     kept_visible =
       tx.keeps_rule("no new title, name or reason looks blank", adds_no_blank(before, after))
@@ -355,6 +374,13 @@ fn State.has_people_in(self, year: Int, group: Int) -> Bool {
   @terms.all()
     .keys()
     .any(key => key.1 == year and @terms.get(key) is some(stored) and inside(stored).group == group)
+}
+
+// The oldest lines may go, and the rest stay as they were.
+fn adds_one_line(was: [Event], now: [Event], email: Text?) -> Bool {
+  newest = now.last() else return false
+  kept = now.size - 1
+  newest.email == email and kept <= was.size and now[..kept] == was[was.size - kept..]
 }
 
 fn adds_no_blank(before: State, after: State) -> Bool {

@@ -14,19 +14,32 @@ fn first_aid(
   on: Str = "2027-02-01",
   revision: Int = 2,
 ) -> Private<Course> {
-  Private(owner, Course { details: taken(title, hours, on: on), status, revision })
+  Private(owner, Course {
+    details: taken(title, hours, on: on),
+    status,
+    revision,
+    history: [line()],
+  })
+}
+
+fn line(name: Str = "Ann", email: Text? = none) -> Event {
+  Event { at: Moment.epoch(), name, act: :attached_certificate, email }
 }
 
 // The edit starts from a State in which Ann's course "1", of 6 hours, is accepted for safety.
 // She's in Office for 2026.
 fn is_allowed(user_id: Str, role: Role, make_edit: fn(edit State)) -> Bool {
+  is_allowed_in(saved_state.fake_tx(user_id, Moment.epoch(), role.rank()), make_edit)
+}
+
+fn is_allowed_in(take tx: saved_state.Tx, make_edit: fn(edit State)) -> Bool {
   var before = State {}
   before.names.put("ann", "Annie")
   before.requirements.put(2026, with_office())
   before.terms.put(("ann", 2026), Private("ann", Terms { group: office, revision: 1 }))
   before.requirements.put(2027, usual())
   before.courses.put("1", first_aid("ann", 6, :accepted([safety]), revision: 1))
-  var after = copy before, tx = saved_state.fake_tx(user_id, Moment.epoch(), role.rank())
+  var after = copy before
   make_edit(edit after)
   saved_state.run_rules(before, after, edit tx)
   tx.broken_rule is none
@@ -82,7 +95,7 @@ test "a change to any other detail has to wait too" {
     Details { ..first, note: "I left early." },
   )
   (status, is_fair) = each((Status.waiting, true), (Status.accepted([safety]), false))
-  changed = Private("ann", Course { details, status, revision: 2 })
+  changed = Private("ann", Course { details, status, revision: 2, history: [line()] })
   expect is_allowed("ann", :staff, db => db.courses.put("1", changed)) == is_fair
 }
 
@@ -196,4 +209,52 @@ test "terms come and go with their person" {
     db.names.remove("ann")
     db.terms.remove(("ann", 2026))
   })
+}
+
+// Unlike the others here, she has an account, and so an address.
+fn olgas_change() -> saved_state.Tx {
+  var joining = saved_state.fake_tx("", Moment.epoch())
+  olga = members.add_account(edit joining, "olga@example.com", members.no_password(), database)
+  var tx = saved_state.fake_tx(olga.id, Moment.epoch(), Role.officer.rank())
+  tx.members = copy joining.members
+  tx
+}
+
+test "each change to a course adds one line, with its maker's address, and alters no other" {
+  (hers, his) = (line("Admin", "olga@example.com"), line("Admin", "admin@example.com"))
+  cases: [(List<Event>, Bool)] = [
+    ([line(), hers], true),
+    ([hers], true),
+    ([line(), his], false),
+    ([line(), line("Admin")], false),
+    ([line()], false),
+    ([], false),
+    ([his, hers], false),
+    ([line(), his, hers], false),
+  ]
+  for (history, is_fair) in cases {
+    decided = Private("ann", Course {
+      details: taken("First aid", 6),
+      status: :accepted([ethics]),
+      revision: 2,
+      history,
+    })
+
+    expect is_allowed_in(olgas_change(), db => db.courses.put("1", decided)) == is_fair
+  }
+}
+
+test "a newly set share has its setter's address" {
+  set_by_email: Text? = each(some("olga@example.com"), some("admin@example.com"), none)
+  reduction = Reduction {
+    share: 50,
+    reason: "Leave",
+    set_by: "Admin",
+    set_at: Moment.epoch(),
+    set_by_email,
+  }
+
+  halved = Private("ann", Terms { reduction, revision: 2 })
+  expect is_allowed_in(olgas_change(), db => db.terms.put(("ann", each(2026, 2027)), halved))
+    == (set_by_email == "olga@example.com")
 }
