@@ -11,6 +11,8 @@ Who may see and do what:
 - An officer also sets the requirements, sees everyone's record, checks other people's courses, and invites and disables staff.
 - Only an officer sets a person's group or share, and never their own, not even an admin.
 - Only I and the officers can see my group, share and reason.
+- Whatever I call myself, what I do is never shown under another person's address.
+- Staff see the address of an officer who acted on their own record, and no other person's.
 - An admin is an officer who also gives out roles. The first one comes from the server's settings.
 - Once someone is disabled or demoted, no open invitation known to be theirs lets anyone in.
 - An account is disabled, and never deleted. Only an invitation that hasn't been accepted can be removed, and that person's groups and shares go with it.
@@ -61,7 +63,7 @@ Checking courses:
 - Team offers last year's groups, at any time, when the year shown has subjects and the year before has an added group. That's for everyone on Team who was in an added group then and is in Standard now, whatever is searched for, filtered or picked. It includes someone who was put back in Standard on purpose.
 - Each of them goes to this year's group whose name would count as a repeat of their old one's. No group is created. The question lists who would go where, and who would stay and why: either there's no such group, or it's the officer who is asking, whom another officer has to move.
 - Confirming is refused if someone who was listed to go has had this year's group, share or reason changed since the question, or their new group or their invitation removed. The question then closes, and the next press asks afresh. Nothing else stops it, such as a renamed group, a disabled account or a change to the year before.
-- A record shows the group, and for a share below 100 the reason and who last set it, under the name that they had then. Changing the share or its reason counts as setting it, and changing only the group doesn't.
+- A record shows the group, and for a share below 100 the reason and who last set it, with their sign-in address and the name that they had then. Changing the share or its reason counts as setting it, and changing only the group doesn't.
 - A change to someone's group, share or reason stops another officer's next save even if it was changed back. On Team, that counts from when the person was picked. People stay picked after a refusal, and are unpicked by going to another year.
 - Someone who needs no hours in a year that has subjects is told so, and is Exempt on Team, in neither number of "People complete". That holds whether it comes from their share, their group or Standard.
 - A subject that someone doesn't need can still be ticked.
@@ -79,6 +81,6 @@ Checking courses:
 - Disabling someone, or lowering their role, cancels every open invitation that they were the last to send, even an expired one, and says how many. Enabling or promoting them restores none. Accepted invitations stay, and so do those from before senders were recorded, and those whose role they only raised.
 - If that would cancel any, it asks first, and names those people. Cancelling changes nothing. Confirming cancels all that are open by then, even ones that weren't named, and is never refused because they've changed. "Cancel the invitation", which is for one chosen person, asks nothing.
 - The team overview includes people who are invited, and leaves out those who are disabled, in every year. Their records and waiting courses stay, and their group and share can still be set there. Its download has the rows that match the search and the filters, with no reasons.
-- A course keeps the last 50 things that were done to it. Withdrawing it removes those too.
+- A course keeps the last 50 things that were done to it, each with the sign-in address of whoever did it and the name that they had then. Withdrawing it removes those too. Its page also shows its owner's address.
 - A course may have one certificate, a PDF or a picture of up to 10 MB, and a person's may total 500 MB. If its name doesn't end as its kind should, the download adds that ending.
 - A returned course is pointed out on its owner's record, in every year, until it's handed in again or withdrawn. No mail is sent about it.

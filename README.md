@@ -6,6 +6,8 @@ Each person sees where their hours went, what's missing, and where another cours
 
 Certificates are kept as they were sent, so officers get a photo with any location that's in it. A course's history is no audit trail: its owner can erase it by withdrawing the course and handing it in again, or by editing it 50 times.
 
+Anyone may take any name, since two people can share one. So each line of a history, and each share below 100, also shows the sign-in address of whoever did it, in small print on a line of its own. An address that's typed into a name means nothing. Those that were saved before addresses were recorded show just the name, which may have been borrowed.
+
 ## Starting it
     ADMIN_EMAIL=you@example.com ADMIN_PASSWORD=… stet run --watch
 
@@ -43,6 +45,8 @@ Proved of every change, and checked again on every save (src/state.stet):
 - Only its owner hands in, edits or withdraws a course.
 - A course that's new, or whose hours, other details or certificate have changed, is waiting to be checked.
 - Each change to a course, or to a person's group or share, raises its revision.
+- Each change to a course adds one line to its history, with the address of whoever made it. Earlier lines are never altered, though the oldest may go.
+- A share below 100 that's set or changed has the address of whoever did it.
 - No new title, name or reason is blank.
 - Nobody records an invitation in someone else's name.
 
@@ -71,6 +75,7 @@ Proved of who gets in, and what they can read (src/access.stet and src/main.stet
 - Nobody can sign themselves up with a password. An account comes only from an invitation or from the server's settings. Only src/people.stet disables someone, sets a role or withdraws an invitation.
 - Disabling someone or changing their role removes nobody's name, group or share unless the call says that it was confirmed. The only other way to remove someone is to withdraw their invitation, which removes nobody else (src/people.stet).
 - A person's courses, record, group, share and reason are given to them and to officers, and to nobody else. A stranger gets the same refusal whether or not a course exists.
+- A course's page is sent its owner's own address.
 - That leaves out a few facts that the server's code can read without asking who wants them: each course's owner, year, status and ticks, and whether someone's group or share was ever set for a year. That no reply gives those away is only tested.
 
 The compiler also keeps the server's code from getting around those rules by mistake, as by reading or saving a course some other way, or making up what an officer saw. It wouldn't catch code that set out to forge either by decoding one.

@@ -33,7 +33,7 @@ test "each route keeps users apart" with scenarios {
 
 // The test above lets a `:shared` route send anything. This one plays a scene twice, changing only
 // a secret, and fails if any route then sends an outsider something different.
-test "only an officer can tell what someone's email address is" with scenarios {
+test "staff can't tell what a colleague's email address is" with scenarios {
   set_time_limit(5m)
   two_worlds.run(play, worlds => {
     (admin, (bo, _)) = (signed_in("admin"), invited("bo"))
@@ -46,6 +46,34 @@ test "only an officer can tell what someone's email address is" with scenarios {
 
     try_other_calls(bo, "no-such-course")
   })
+}
+
+test "staff get no address from what an officer did on someone else's record" with scenarios {
+  set_time_limit(5m)
+  two_worlds.run(play, worlds => {
+    (admin, ann, (bo, bo_id)) = (signed_in("admin"), joined("ann"), invited("bo"))
+    set_year(admin, 2027, usual())
+    (anns, bos) = (handed_in(ann, "Yoga", 1), handed_in(bo, "First aid", 6))
+    accept_for(admin, anns, [safety])
+    officers = ["olga", "pat"].map(name => invited(name, :officer).0)
+    _ = worlds.secretly_either(
+      owner: bo,
+      outsiders: [ann, anonymous()],
+      () => accept_and_halve(officers[0], bos, bo_id),
+      () => accept_and_halve(officers[1], bos, bo_id),
+    )
+
+    try_other_calls(ann, bos)
+    expect ann.send(Server.courses.one(bos)) fails e and e.kind is :not_found
+    own = ann.post_call(Server.courses.one(anns))
+    expect ["admin", "ann", "bo", "olga", "pat"].filter(it => own.contains("{it}@"))
+      == ["admin", "ann"]
+  })
+}
+
+fn accept_and_halve(officer: TestClient, course_id: Str, owner_id: Str) -> Reply {
+  assign(officer, owner_id, share: 50, year: 2027)
+  officer.post_call(Server.checking.accept(on_screen(officer, course_id), [safety]))
 }
 
 test "a colleague can't tell which course someone took, or what it counts for" with scenarios {

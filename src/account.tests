@@ -9,7 +9,7 @@ import ./checking { accept_for }
 import ./courses { handed_in }
 import ./main { play }
 import ./people { invited }
-import ./requirements { office, safety }
+import ./requirements { office, safety, set_year, usual }
 import ./reset
 
 // `Server.FILE.NAME(…)` makes the call that the page would. A client's `send` sends it and returns
@@ -158,5 +158,35 @@ test "what's done under a colleague's name shows the address of whoever did it"
     rename_to(ann.client, "Bo")
     page = admin.client.open_tab("/courses/{handed_in(ann.client, "Yoga", 1)}")
     expect page.texts(css(".facts dd"))[0] == "Bo ann@example.com"
+  })
+}
+
+test "the address stands apart from any name, and a long one fits a phone"
+    with scenarios, test_tabs {
+  set_time_limit(2m)
+  play(() => {
+    (admin, (olga, _)) = (signed_in("admin"), invited("w".repeat(64), :officer))
+    set_year(admin, 2027, usual())
+    (hers, (bo, bo_id)) = (handed_in(olga, "Yoga", 1), invited("bo"))
+    rename_to(
+      olga,
+      each("Admin\nadmin@example.com", "Admin admin@example.com\u{202e}", "W".repeat(100)),
+    )
+    bos = handed_in(bo, "Ladders", 3)
+    accept_for(olga, bos, [safety])
+    assign(olga, bo_id, share: 50, year: 2027)
+    tab = admin.open_tab("/")
+    for (address, part) in [
+      ("/courses/{hers}", ".facts div:first-child"),
+      ("/courses/{bos}", ".history li:first-child"),
+      ("/team/{bo_id}", ".terms div:has(.address)"),
+    ] {
+      tab.visit(address)
+      expect tab.texts(css("{part} .address")) == ["{"w".repeat(64)}@example.com"]
+      for width in [1280, 390] {
+        tab.resize(width, 800)
+        expect not tab.overflows_horizontally(css("html, {part}"))
+      }
+    }
   })
 }

@@ -126,7 +126,13 @@ fn reduction_for(db: State, tx: Tx, saved: Terms, choice: Choice) -> Reduction? 
     return was
   }
 
-  Reduction { share: choice.share, reason, set_by: account.name_of(db, tx.user_id), set_at: tx.now }
+  Reduction {
+    share: choice.share,
+    reason,
+    set_by: account.name_of(db, tx.user_id),
+    set_by_email: account.email_of(tx.members, tx.user_id),
+    set_at: tx.now,
+  }
 }
 
 fn no_reason() -> calls.CallError {

@@ -2,6 +2,7 @@
 import calls { Edit, Seen }
 import time
 import server/backend { Tx, User }
+import server/members { Members }
 import server/private_rows { Private }
 import ./access { Found }
 import ./account
@@ -10,7 +11,7 @@ import ./course { Act, Course, Details, Event, Status }
 import ./lookalikes { looks_blank }
 import ./records
 import ./standing { Standing }
-import ./state { State }
+import ./state { State, database }
 import ./subjects { Subject }
 
 // A course as someone saw it. Their screen may be out of date, so a decision passes this back in
@@ -60,6 +61,7 @@ pub data CoursePage {
   course: ShownCourse,
   owner_id: Text,
   owner_name: Text,
+  owner_email: Text,
   subjects: List<Subject>,
   placed: List<Int>,
   history: List<Event>,
@@ -69,7 +71,18 @@ pub data CoursePage {
   checklist: Checklist,
 }
 
-export query one(user: User, db: State, id: Text) -> CoursePage {
+export query one(user: User, id: Text) -> CoursePage {
+  CoursePage(database.state(), database.members(), user, id)
+}
+
+fn CoursePage.new(db: State, everyone: Members, user: User, id: Str) -> CoursePage {
+  // Only the owner and officers get it, and the address that it gives for its owner is theirs.
+  claim if succeeds {
+    db.owner_of(id) is some(owner)
+      and access.may(user, owner, :see)
+      and everyone.get(owner)?.name == result.owner_email
+  }
+
   claim before Standing.new(needs, _) {
     db.owner_of(id) is some(owner)
       and db.course(id) is some(saved)
@@ -83,6 +96,7 @@ export query one(user: User, db: State, id: Text) -> CoursePage {
     course: ShownCourse(found),
     owner_id: found.owner,
     owner_name: account.name_of(db, found.owner),
+    owner_email: account.email_of(everyone, found.owner),
     placed: Standing(subjects, taken).placed_by(id),
     subjects,
     history: found.course.history,
@@ -160,9 +174,16 @@ pub fn save(edit db: State, tx: Tx, found: Found, take act: Act) {
     and saved.certificate == found.course.certificate
     and saved.status == found.course.status
     and saved.revision == found.course.revision + 1
+    and state.adds_one_line(found.course.history, saved.history, tx.members.get(tx.user_id)?.name)
 
   var logged = found.course
-  logged.log(Event { at: tx.now, name: account.name_of(db, tx.user_id), act })
+  logged.log(Event {
+    at: tx.now,
+    name: account.name_of(db, tx.user_id),
+    email: account.email_of(tx.members, tx.user_id),
+    act,
+  })
+
   db.courses.put(found.id, Private(found.owner, logged))
 }
 

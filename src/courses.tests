@@ -192,7 +192,7 @@ test "a course is handed in once, whatever the network does" with test_tabs {
     tab.set_network(each(:ok, :lost_request(1), :lost_reply(1)))
     tab.click("Hand in")
     wait(45s)
-    expect tab.texts(css(".facts dd")) == ["ann", "Dec 30, 2026", "6", "Red Cross"]
+    expect tab.texts(css(".facts dd")) == ["ann ann@example.com", "Dec 30, 2026", "6", "Red Cross"]
     tab.click("My record for 2026")
     expect tab.texts(css(".row-link")) == ["First aid"]
   })
@@ -255,7 +255,9 @@ test "a course's history says who did what, newest first" with test_tabs {
       "olga accepted it for Safety, Technical",
       "ann handed it in, with 6 hours",
     ]
-    times = tab.texts(css(".history small"))
+    expect tab.texts(css(".history .address"))
+      == ["ann", "olga", "ann", "olga", "ann"].map(it => "{it}@example.com")
+    times = tab.texts(css(".history small:last-child"))
     expect times[0].starts_with("Mar 2, 2027") and times[1].starts_with("Mar 1, 2027")
   })
 }

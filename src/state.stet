@@ -377,7 +377,7 @@ fn State.has_people_in(self, year: Int, group: Int) -> Bool {
 }
 
 // The oldest lines may go, and the rest stay as they were.
-fn adds_one_line(was: [Event], now: [Event], email: Text?) -> Bool {
+pub fn adds_one_line(was: [Event], now: [Event], email: Text?) -> Bool {
   newest = now.last() else return false
   kept = now.size - 1
   newest.email == email and kept <= was.size and now[..kept] == was[was.size - kept..]

@@ -7,7 +7,13 @@ pub type Share = Int where 0 <= it <= 100, "Enter a whole percentage, from 0 to 
 
 // A share below 100. Its setter's name is kept as it was at the time. `set_by_email` is none in
 // one from before it was recorded.
-pub data Reduction { share: Share, reason: Reason, set_by: Text, set_at: Moment, set_by_email: Text? = none } where share < 100
+pub data Reduction {
+  share: Share,
+  reason: Reason,
+  set_by: Text,
+  set_at: Moment,
+  set_by_email: Text? = none,
+} where share < 100
 
 pub Reduction is Json
 

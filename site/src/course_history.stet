@@ -1,6 +1,7 @@
 // Who did what to a course, newest first.
 import locale
 import ../../src/course { Act, Event }
+import ./marks { Address }
 import ./words
 
 pub view CourseHistory(events: List<Event>) {
@@ -10,6 +11,7 @@ pub view CourseHistory(events: List<Event>) {
       for i, event in events.reversed() key i {
         <li>
           <span>"{event.name} {describe(event.act)}"</span>
+          <Address email={event.email}/>
           <small class="under">{locale.date_time(event.at)}</small>
         </li>
       }

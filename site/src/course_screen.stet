@@ -10,7 +10,7 @@ import ./course_forms { ChangeDialog }
 import ./course_history { CourseHistory }
 import ./decision_form { DecisionForm }
 import ./layout { Shell }
-import ./marks { Placement, StatusBadge, SubjectChip }
+import ./marks { Address, Placement, StatusBadge, SubjectChip }
 
 view CourseScreen(id: Text) at "/courses/{id}" in Shell {
   live page = await Server.courses.one(id)
@@ -80,7 +80,7 @@ view Facts(page: CoursePage) {
   live details = page.course.details
 
   <dl class="card facts">
-    <div><dt>"Taken by"</dt><dd>{page.owner_name}</dd></div>
+    <div><dt>"Taken by"</dt><dd>{page.owner_name}<Address email={page.owner_email}/></dd></div>
     <div><dt>"Finished"</dt><dd>{locale.date(@details.finished)}</dd></div>
     <div><dt>"Hours"</dt><dd>"{@details.hours}"</dd></div>
     if not @details.provider.is_blank() {

@@ -40,6 +40,11 @@ pub view StatusBadge(status: Status) {
   }
 }
 
+// Who someone really is. It has a line of its own, which nothing in a name can imitate or reorder.
+pub view Address(email: Text?) {
+  if email is some(known) { <small class="under address">{known}</small> }
+}
+
 pub view PersonName(name: Str, email: Str = "") {
   <span class="person">
     <Avatar name={name}/>

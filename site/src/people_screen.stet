@@ -64,7 +64,11 @@ view PeopleScreen() at "/people" in Shell {
       match field {
         "name" => <PersonName name={person.name} email={person.email}/>
         "role" => <Badges person={person}/>
-        else => <PersonMenu person={person} is_admin={@is_admin} on.change={apply_or_ask(person, value)}/>
+        else => <PersonMenu
+          person={person}
+          is_admin={@is_admin}
+          on.change={apply_or_ask(person, value)}
+        />
       }
     }
   </DataTable>
@@ -91,9 +95,7 @@ view PersonMenu(person: Person, is_admin: Bool, on.change: Change) {
     <menus.MenuLink href="/team/{person.id}">"See their record"</menus.MenuLink>
     if person.may_change {
       for role in Role.all.filter(it => is_admin and it != person.role) key role {
-        <menus.MenuItem on.click={on.change(:set_role(role))}>
-          "Make {role.name}"
-        </menus.MenuItem>
+        <menus.MenuItem on.click={on.change(:set_role(role))}>"Make {role.name}"</menus.MenuItem>
       }
       <menus.MenuItem on.click={on.change(:set_disabled(not person.is_disabled))}>
         if person.is_disabled { "Enable" } else { "Disable" }

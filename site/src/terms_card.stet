@@ -7,6 +7,7 @@ import ../../share/groups { standard }
 import ../../src/assigning { Choice }
 import ../../src/records { Record }
 import ./layout { Field }
+import ./marks { Address }
 
 pub view TermsCard(record: Record) {
   <section>
@@ -17,7 +18,11 @@ pub view TermsCard(record: Record) {
         if record.terms.reduction is some(reduction) {
           <div><dt>"Share"</dt><dd>"{reduction.share}%"</dd></div>
           <div>
-            <dt>"Set by"</dt><dd>"{reduction.set_by}, {locale.date_time(reduction.set_at)}"</dd>
+            <dt>"Set by"</dt>
+            <dd>
+              "{reduction.set_by}, {locale.date_time(reduction.set_at)}"
+              <Address email={reduction.set_by_email}/>
+            </dd>
           </div>
           <div class="reason"><dt>"Reason"</dt><dd>{reduction.reason}</dd></div>
         }
