@@ -60,6 +60,21 @@ test "a title that looks just the same on the screen is a repeat" {
   })
 }
 
+test "a title in Turkish capitals is a repeat, and one without its accents isn't" {
+  play(() => {
+    ann = joined("ann")
+    for title in ["Yangın", "İlk yardım", "Résumé", "Resume"] {
+      _ = handed_in(ann, title, 3, on: "2026-01-05")
+    }
+
+    for title in ["YANGIN", "İLK YARDIM", "ilk yardım"] {
+      expect handed_in(ann, title, 3, on: "2026-01-05") fails e and e.message.contains("already")
+    }
+
+    expect handed_in(ann, "YANGIN", 3, on: "2026-01-06") succeeds
+  })
+}
+
 test "a title with nothing to see is refused as blank, but a soft hyphen inside one is fine" {
   play(() => {
     ann = joined("ann")

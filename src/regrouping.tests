@@ -88,6 +88,25 @@ test "groups are matched by names that would count as repeats, and never by thei
   })
 }
 
+test "a group in Turkish capitals is last year's namesake, and a year can't have both" {
+  play(() => {
+    firm = Firm()
+    var wanted = with_yard()
+    for (year, name) in [(2026, "Satış"), (2027, "SATIŞ")] {
+      wanted.groups[0].name = name
+      set_year(firm.olga.client, year, wanted)
+    }
+
+    expect outcomes(firm.olga.client)[1] == ("Bo", :goes(office))
+    firm.olga.client.send(confirming(firm.olga.client))
+    expect firm.groups() == as_before
+
+    wanted.groups[1].name = "Satış"
+    expect set_year(firm.olga.client, 2027, wanted) fails e
+      and e.message == "That group is already in the list."
+  })
+}
+
 test "an officer's own plan leaves her in Standard, and another's moves her" {
   play(() => {
     Firm { admin, olga, .. } = Firm()
