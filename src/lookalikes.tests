@@ -59,3 +59,55 @@ fn refusal(tab: BrowserTab, field: Str, button: Str) -> List<Text> {
   tab.click(button)
   tab.texts(css(".field-error, .form-error"))
 }
+
+fn every_character() -> List<Char> {
+  var all = List<Char>()
+  for code in 0..=0x10ffff {
+    if Char.of(u32(code)) is some(c) { all.push(c) }
+  }
+
+  all
+}
+
+test "every letter of every alphabet matches its capital and its small form" {
+  set_time_limit(2m)
+  missed = every_character().filter(c => unicode.is_upper(c) or unicode.is_lower(c)).filter(c => {
+    (word, folded) = ("a{c}b", "a{unicode.lower_char(c)}b")
+    [unicode.upper(word), unicode.lower(word), folded].any(other => key(other) != key(word))
+  })
+
+  expect missed == []
+}
+
+// Each row has the ways to write one letter, and no two rows are the same letter.
+const letters: [[Str]] = [
+  ["i", "I", "ı", "İ", "I\u{307}", "i\u{307}", "I\u{200d}\u{307}"],
+  ["í", "Í", "ı\u{301}", "İ\u{301}"],
+  ["ị", "Ị", "ı\u{323}", "İ\u{323}"],
+  ["î", "Î"],
+  ["ï", "Ï"],
+  ["l", "L"],
+  ["s", "S"],
+  ["ş", "Ş", "s\u{327}"],
+  ["z", "Z"],
+  ["ż", "Ż", "z\u{307}"],
+]
+
+test "two words match just when they have the same letters, however those are written" (
+  word: List<(u8, u8, u8)>,
+  place: u8,
+  replacement: u8,
+) {
+  var one = List<Str>(), other = List<Str>()
+  for (letter, way, other_way) in word {
+    ways = letters[letter % letters.size]
+    one.push(ways[way % ways.size])
+    other.push(ways[other_way % ways.size])
+  }
+
+  expect key(one.join("")) == key(other.join(""))
+  if word.is_empty() { return }
+  (at, ways) = (place % word.size, letters[replacement % letters.size])
+  other[at] = ways[0]
+  expect (key(one.join("")) == key(other.join(""))) == ways.has(one[at])
+}
