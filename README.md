@@ -8,6 +8,8 @@ Certificates are kept as they were sent, so officers get a photo with any locati
 
 Anyone may take any name, since two people can share one. So each line of a history, and each share below 100, also shows the sign-in address of whoever did it, in small print on a line of its own. An address that's typed into a name means nothing. Those that were saved before addresses were recorded show just the name, which may have been borrowed.
 
+A repeated title, subject or group is refused whatever its capitals. For Turkish, I, i, İ and ı all count as one letter, so a few different words match too, such as "Sınır" and "Sinir". To have both, add a word to one. Repeats that were saved before stay, and count until someone withdraws or renames one.
+
 ## Starting it
     ADMIN_EMAIL=you@example.com ADMIN_PASSWORD=… stet run --watch
 
@@ -88,7 +90,7 @@ Only tested:
 - That a group keeps its hours as subjects move, come and go, that a refused removal names someone in it, and that a share shows who set it and when.
 - That an officer is asked about just the renamings that need it, with the right numbers, and that moving a subject asks nothing.
 - That disabling or demoting someone cancels their open invitations, and no others, and that the question names just those people. src/people.tests compares that with a plain model.
-- That data from when anyone could join still opens (test/earlier_data.py), and that data from before groups keeps its figures (test/data_before_groups.py).
+- That data from when anyone could join still opens (test/earlier_data.py), that data from before groups keeps its figures (test/data_before_groups.py), and that data from before addresses does too, with its repeats (test/data_before_addresses.py).
 - Refusing an edit from an out-of-date form, a date in the future or a 501st course.
 - Giving a downloaded certificate the right ending.
 - A course's history, and the queue's search and order. slow/flooded_queue.py tries it with 42,000 courses.

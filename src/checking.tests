@@ -423,3 +423,13 @@ test "staff aren't offered the queue, and are refused it" with test_tabs {
     expect tab.is_visible("That's only for training officers.")
   })
 }
+
+test "the queue's search takes I, i, İ and ı for one letter too" {
+  play(() => {
+    (admin, ann) = (signed_in("admin"), joined("ann"))
+    for title in ["Yangın", "İLK YARDIM"] { _ = handed_in(ann, title, 3) }
+    for (search, title) in [("YANGIN", "Yangın"), ("ilk yardım", "İLK YARDIM")] {
+      expect admin.send(Server.checking.queue(Query { search })).rows.map(it => it.title) == [title]
+    }
+  })
+}

@@ -4,12 +4,28 @@ import unicode
 
 // Names with the same `unicode.name_key` have the same key here too. `State.invariants` compares
 // only those, since a server has to start on any lookalikes that an earlier build saved.
-pub fn key(name: Str) -> Text { as_drawn(unicode.name_key(name)) }
+pub fn key(name: Str) -> Text { with_one_i(as_drawn(unicode.name_key(name))) }
 
 // Unlike `Str.is_blank`, this counts every character that `key` ignores.
 pub fn looks_blank(text: Str) -> Bool { as_drawn(text).is_empty() }
 
 fn as_drawn(name: Str) -> Text {
   visible = unicode.split_where(name, unicode.is_default_ignorable).join("")
-  unicode.nfc(unicode.words(visible).join(" "))
+  unicode.words(visible).join(" ")
+}
+
+const dot_above = '\u{307}'
+
+// In Turkish, I is the capital of ı, and İ of i. A name doesn't say which language it's in, so all
+// four count as one letter. In lower case, İ is an i with a dot among its accents.
+fn with_one_i(lower_case: Str) -> Text {
+  var plain = "", is_on_i = false
+  for c in unicode.nfd(lower_case).chars {
+    if unicode.mark_category(c) is none { is_on_i = c is 'i' | 'ı' }
+    if not (is_on_i and c == dot_above) {
+      plain.push_char(if c == 'ı' { 'i' } else { c })
+    }
+  }
+
+  plain
 }

@@ -1,6 +1,7 @@
 // Puts people back in the groups that they were in the year before. An officer is shown a plan, and
 // then confirms its moves.
 import calls { Seen }
+import unicode
 import server/backend { User }
 import server/members { Member }
 import ./access
@@ -108,8 +109,12 @@ fn Plan.new(db: State, user: User, year: Year, everyone: [Member]) -> Plan {
   Plan { year, groups_before, groups, people }
 }
 
+// An earlier build may have saved two that match, such as "Sınır" and "Sinir", and each keeps its
+// own people.
 fn namesake(was: Group, groups: [Group]) -> Int? {
-  groups.first_where(it => lookalikes.key(it.name) == lookalikes.key(was.name))?.id
+  alike = groups.filter(it => lookalikes.key(it.name) == lookalikes.key(was.name))
+  closest = alike.first_where(it => unicode.name_key(it.name) == unicode.name_key(was.name))
+  closest?.id else alike.first()?.id
 }
 
 // Without such a group, another officer couldn't move them either, so that reason comes first.

@@ -1,0 +1,70 @@
+#!/usr/bin/env python3
+"""Starts the server on data that has no addresses, and names that now count as repeats.
+
+The build at commit a660081 saved data_before_addresses.tar.gz. Olga set and accepted all of it:
+- For 2026, Ann's "Yangın" and "YANGIN", each of 3 hours on one day, and Bo's share of 50.
+- For 2024 and 2025, the groups "Sınır" and "Sinir". In 2024, Ann is in the first and Bo in the second.
+"""
+import tarfile
+from pathlib import Path
+
+from built_server import Refused, run, signed_in
+
+
+def refusal(client, path, **arguments):
+    try:
+        client.call(path, **arguments)
+    except Refused as refused:
+        return str(refused)
+    raise AssertionError(f"{path} wasn't refused")
+
+
+def check_repeated_course(admin):
+    ann = signed_in("ann@example.com")
+    standing = ann.call("records/of_year", year=2026)["standing"]
+    assert standing["totals"]["counted"] == 6, standing
+    first, second = [ann.call("courses/one", id=line["course"]["id"]) for line in standing["courses"]]
+    for page in first, second:
+        assert [(it["name"], it.get("email")) for it in page["history"]] == [("Ann", None), ("Olga", None)], page
+
+    admin.call("checking/accept", seen=first["checklist"], ticks=[30, 10])
+    history = ann.call("courses/one", id=first["course"]["id"])["history"]
+    assert [it.get("email") for it in history] == [None, None, "admin@example.com"], history
+
+    course = second["course"]
+    longer = dict(was=course["details"], now=dict(course["details"], hours=4))
+    assert "already handed in" in refusal(ann, "courses/change", id=course["id"], typed=longer)
+    ann.call("courses/withdraw", seen=course)
+    assert ann.call("records/of_year", year=2026)["standing"]["totals"]["counted"] == 3
+
+
+def check_share(admin):
+    bo = signed_in("bo@example.com")
+    record = bo.call("records/of_year", year=2026)
+    share = record["terms"]["reduction"]
+    assert (share["share"], share["set_by"], share.get("set_by_email")) == (50, "Olga", None), share
+    admin.call("assigning/set", seen=record["version"], choice=dict(group=7, share=50, reason="Leave"))
+    assert bo.call("records/of_year", year=2026)["terms"]["reduction"] == share
+
+
+def check_repeated_groups(admin):
+    listed = admin.call("regrouping/plan", year=2025)["people"]
+    assert {it["name"]: it["outcome"]["goes"] for it in listed} == dict(Ann=1, Bo=2), listed
+
+    saved = admin.call("requirements/of_year", year=2025)["requirements"]
+    unchanged = dict(was=saved, now=saved)
+    assert "already in the list" in refusal(admin, "requirements/save", year=2025, change=unchanged, confirmed=[])
+    renamed = dict(saved, groups=[saved["groups"][0], dict(saved["groups"][1], name="Nerve")])
+    assert admin.call("requirements/save", year=2025, change=dict(was=saved, now=renamed), confirmed=[]) == renamed
+
+
+def check_data_before_addresses(admin):
+    check_repeated_course(admin)
+    check_share(admin)
+    check_repeated_groups(admin)
+
+
+with tarfile.open(Path(__file__).with_suffix(".tar.gz")) as saved:
+    saved.extractall()
+
+run(check_data_before_addresses)
