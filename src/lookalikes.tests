@@ -1,9 +1,12 @@
 import test_tabs { BrowserTab, css }
 import server/scenarios
-import ./account { joined, signed_in }
+import ./account { joined, rename_to, signed_in }
+import ./assigning { assign }
+import ./checking { on_screen }
 import ./courses { handed_in }
 import ./main { play }
-import ./requirements { set_year, usual }
+import ./people { invited }
+import ./requirements { set_year, usual, with_office }
 
 const unseen: [Str] = [
   " ",
@@ -58,6 +61,35 @@ fn refusal(tab: BrowserTab, field: Str, button: Str) -> List<Text> {
   tab.type(field, "\u{ad} \u{3164}")
   tab.click(button)
   tab.texts(css(".field-error, .form-error"))
+}
+
+test "U+FFFC and U+2800 make no new title, and alone are blank, though Braille isn't"
+    with scenarios {
+  play(() => {
+    (admin, (ann, ann_id)) = (signed_in("admin"), invited("ann"))
+    id = handed_in(ann, "Fire drill", 3, on: "2026-01-05")
+    for title in ["Fire drill\u{fffc}", "Fire drill\u{2800}", "Fire\u{2800}drill"] {
+      expect handed_in(ann, title, 3, on: "2026-01-05") fails e and e.message.contains("already")
+    }
+
+    expect handed_in(ann, "⠁⠃", 3, on: "2026-01-05") succeeds
+
+    blank: Text = each("\u{fffc}", "\u{2800}")
+    var in_subject = with_office(), in_group = with_office()
+    (in_subject.subjects[0].name, in_group.groups[0].name) = (blank, blank)
+    expect handed_in(ann, blank, 3) fails e and e.message.starts_with("Enter a title")
+    for wanted in [in_subject, in_group] {
+      expect set_year(admin, 2026, wanted) fails e and e.message.starts_with("Enter a name")
+    }
+
+    expect rename_to(ann, blank) fails e and e.message.starts_with("Enter a name")
+    expect admin.send(Server.people.invite(blank, "bo@example.com", :staff)) fails e
+      and e.message.starts_with("Enter a name")
+    expect admin.send(Server.checking.turn_down(on_screen(admin, id), blank)) fails e
+      and e.message.starts_with("Give a reason")
+    expect assign(admin, ann_id, share: 50, reason: blank) fails e
+      and e.message.starts_with("Give a reason")
+  })
 }
 
 fn every_character() -> List<Char> {
