@@ -89,8 +89,18 @@ test "a title with nothing to see is refused as blank, but a soft hyphen inside 
   })
 }
 
-const spaces: [Str] = [" ", "  ", "\t", "\n", "\u{a0}", "\u{202f}", " \u{200b} "]
-const unseen: [Str] = ["", "\u{ad}", "\u{200b}", "\u{200e}", "\u{2060}", "\u{fe0f}", "\u{feff}"]
+const spaces: [Str] = [" ", "  ", "\t", "\n", "\u{a0}", "\u{202f}", "\u{2800}", " \u{200b} "]
+
+const unseen: [Str] = [
+  "",
+  "\u{ad}",
+  "\u{200b}",
+  "\u{200e}",
+  "\u{2060}",
+  "\u{fe0f}",
+  "\u{feff}",
+  "\u{fffc}",
+]
 
 // One of the many ways to write what a reader would take for "Café law".
 fn spelling(picks: [u8; 8]) -> Text {

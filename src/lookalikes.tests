@@ -16,8 +16,10 @@ const unseen: [Str] = [
   "\u{ad}",
   "\u{200b}",
   "\u{200e}",
+  "\u{2800}",
   "\u{3164}",
   "\u{fe0f}",
+  "\u{fffc}",
   "\u{e0041}",
 ]
 
@@ -99,6 +101,26 @@ fn every_character() -> List<Char> {
   }
 
   all
+}
+
+type Look = invisible | space | drawn
+
+// As README.md lists them.
+fn look_of(c: Char) -> Look {
+  if unicode.is_default_ignorable(c) or c == '\u{fffc}' { return :invisible }
+  if c.is_space() or c == '\u{2800}' { :space } else { :drawn }
+}
+
+test "every character is invisible, a space or drawn, for repeats and for blanks alike" {
+  set_time_limit(2m)
+  (joined_up, spaced) = (key("12"), key("1 2"))
+  missed = every_character().filter(c => {
+    between = key("1{c}2")
+    (between == joined_up, between == spaced, looks_blank("{c}"))
+      != (look_of(c) is :invisible, look_of(c) is :space, look_of(c) is not :drawn)
+  })
+
+  expect missed.map(c => Int(c).hex(4)) == []
 }
 
 test "every letter of every alphabet matches its capital and its small form" {
