@@ -68,10 +68,10 @@ Checking courses:
 - Someone who needs no hours in a year that has subjects is told so, and is Exempt on Team, in neither number of "People complete". That holds whether it comes from their share, their group or Standard.
 - A subject that someone doesn't need can still be ticked.
 - An accepted course has at least one subject, and a returned one has a reason.
-- A title or a subject's name is also refused as a repeat if it differs only in the spaces between its words, or in invisible characters. Spotting one that's reworded, or uses another alphabet's letters, is left to the officer.
+- A title or a subject's name is also refused as a repeat if it differs only in the spaces between its words, or in invisible characters, as README.md lists them. Spotting one that's reworded, or uses another alphabet's letters, is left to the officer.
 - Wherever capitals don't matter, I, i, İ and ı count as one letter. Other accents make a difference, except in a search.
 - A repeat that's already saved stays, and still counts. Editing either course's details is refused while they'd still match, and so is saving that year's requirements with both names. If this year has two groups that match last year's, people go to the one that's spelled the same, or else to the first.
-- A new title, subject's name, person's name or reason is refused as blank if it has only spaces and those invisible characters. One that's already saved may stay, even when the rest of its course or year is edited.
+- A new title, subject's name, person's name or reason is refused as blank if it has only spaces and those invisible characters. One that's already saved may stay, even when the rest of its course or year is edited. So may a share's reason, when only the group is changed.
 - Nobody can have more than 500 courses in a year.
 - Even a mended typo sends a course back, but saving an accepted course unchanged leaves it accepted. Saving a returned one, changed or not, hands it in again.
 - An officer can change a decision at any time, and its owner can withdraw a course at any time.

@@ -10,6 +10,12 @@ Anyone may take any name, since two people can share one. So each line of a hist
 
 A repeated title, subject or group is refused whatever its capitals. For Turkish, I, i, İ and ı all count as one letter, so a few different words match too, such as "Sınır" and "Sinir". To have both, add a word to one. Repeats that were saved before stay, and count until someone withdraws or renames one.
 
+Spaces and invisible characters make no new title or name either, and one that has nothing else is refused as blank. These are covered:
+- **Spaces:** Unicode's White_Space characters, such as the tab and the no-break space, and U+2800, the blank Braille pattern.
+- **Invisible:** Unicode's Default_Ignorable_Code_Point characters, such as the soft hyphen and the zero-width space, and U+FFFC, the object replacement character.
+
+No list suits every font, so any other character that isn't drawn is left for the officer to spot.
+
 ## Starting it
     ADMIN_EMAIL=you@example.com ADMIN_PASSWORD=… stet run --watch
 
@@ -84,13 +90,13 @@ The compiler also keeps the server's code from getting around those rules by mis
 
 Only tested:
 - That a course's page, the team overview, the queue and the preview agree with the record. src/model.tests compares them all with a plain model.
-- Which text counts as blank, and which titles and names count as the same. The rules above about blanks, repeats and last year's groups all rest on that, and REVIEWS.md has two invisible characters that it misses.
+- Which text counts as blank, and which titles and names count as the same. The rules above about blanks, repeats and last year's groups all rest on that. src/lookalikes.tests tries every Unicode character.
 - The hints about where another course would count, and that older courses go first when there isn't room for all.
 - That handing in, editing, attaching and setting the requirements work for those who may do them.
 - That a group keeps its hours as subjects move, come and go, that a refused removal names someone in it, and that a share shows who set it and when.
 - That an officer is asked about just the renamings that need it, with the right numbers, and that moving a subject asks nothing.
 - That disabling or demoting someone cancels their open invitations, and no others, and that the question names just those people. src/people.tests compares that with a plain model.
-- That data from when anyone could join still opens (test/earlier_data.py), that data from before groups keeps its figures (test/data_before_groups.py), and that data from before addresses does too, with its repeats (test/data_before_addresses.py).
+- That data from when anyone could join still opens (test/earlier_data.py), that data from before groups keeps its figures (test/data_before_groups.py), and that data from before addresses does too, with its repeats and blanks (test/data_before_addresses.py).
 - Refusing an edit from an out-of-date form, a date in the future or a 501st course.
 - Giving a downloaded certificate the right ending.
 - A course's history, and the queue's search and order. slow/flooded_queue.py tries it with 42,000 courses.

@@ -25,10 +25,18 @@ spec fn may_as_seen(db: State, user: User, seen: Version, group: Int?) -> Bool {
     and (group is none or db.required_in(seen.year).groups.any(it => it.id == group))
 }
 
+// A share below 100 has a reason. One that's left as it was saved may have come to count as blank.
+spec fn has_reason(choice: Choice, saved: Terms) -> Bool {
+  choice.share == 100
+    or (choice.reason is some(reason)
+      and (not looks_blank(reason)
+        or (saved.share() == choice.share and saved.reduction?.reason == reason)))
+}
+
 export mutation set(user: User, edit db: State, edit tx: Tx, seen: Seen<Version>, choice: Choice) {
   claim succeeds
     == (may_as_seen(old db, user, seen.value, choice.group)
-      and (choice.share == 100 or (choice.reason is some(reason) and not looks_blank(reason))))
+      and has_reason(choice, (old db).terms_of(seen.value.person, seen.value.year)))
 
   // It saves just what was chosen, for just that person and year.
   spec key = (seen.value.person, seen.value.year)
@@ -119,13 +127,13 @@ fn check_group(db: State, year: Year, group: Int?) {
 fn reduction_for(db: State, tx: Tx, saved: Terms, choice: Choice) -> Reduction? {
   if choice.share == 100 { return none }
   reason = choice.reason else fail no_reason()
-  if looks_blank(reason) { fail no_reason() }
 
   // Whoever changes only the group hasn't set the share.
   if saved.reduction is some(was) and was.share == choice.share and was.reason == reason {
     return was
   }
 
+  if looks_blank(reason) { fail no_reason() }
   Reduction {
     share: choice.share,
     reason,

@@ -10,9 +10,15 @@ pub fn key(name: Str) -> Text { with_one_i(as_drawn(unicode.name_key(name))) }
 pub fn looks_blank(text: Str) -> Bool { as_drawn(text).is_empty() }
 
 fn as_drawn(name: Str) -> Text {
-  visible = unicode.split_where(name, unicode.is_default_ignorable).join("")
-  unicode.words(visible).join(" ")
+  visible = unicode.split_where(name, is_invisible).join("")
+  unicode.words(visible.replace(blank_braille, " ")).join(" ")
 }
+
+// Unicode counts these two as symbols, but a browser draws nothing for them.
+const object_replacement = '\u{fffc}'
+const blank_braille = "\u{2800}"
+
+fn is_invisible(c: Char) -> Bool { unicode.is_default_ignorable(c) or c == object_replacement }
 
 const dot_above = '\u{307}'
 

@@ -62,7 +62,7 @@ export mutation save(
   requirements = with_a_row_for_each_subject(change.over(db.required_in(year)))
   check_new_names(db.required_in(year), requirements)
   check_distinct(requirements)
-  check_groups(requirements.groups)
+  check_groups(db.required_in(year), requirements.groups)
   check_removals(db, year, requirements)
   check_group_removals(db, User.of_staff(officer), year, requirements)
   check_confirmed(renamings_in(db, year, requirements), confirmed.value)
@@ -111,18 +111,19 @@ fn check_distinct(requirements: Requirements) {
   }
 }
 
-fn check_groups(groups: [Group]) {
+fn check_groups(saved: Requirements, groups: [Group]) {
   claim succeeds
     == (groups.all_distinct(it => it.id)
       and groups.all_distinct(it => lookalikes.key(it.name))
       and groups.all(
-        it => not looks_blank(it.name) and lookalikes.key(it.name) != lookalikes.key(standard)
+        it => (not looks_blank(it.name) or saved.group(it.id)?.name == it.name)
+          and lookalikes.key(it.name) != lookalikes.key(standard)
       ))
   claim if succeeds { groups.all_distinct(it => unicode.name_key(it.name)) }
 
   for i, group in groups {
     (name, field) = (lookalikes.key(group.name), "groups[{i}].name")
-    if looks_blank(group.name) {
+    if looks_blank(group.name) and saved.group(group.id)?.name != group.name {
       fail calls.invalid("Enter a name of up to 40 characters.", field: field)
     }
 

@@ -404,7 +404,11 @@ fn adds_no_blank(before: State, after: State) -> Bool {
       after.required_in(year).subjects.all(
         subject => not looks_blank(subject.name)
           or before.required_in(year).name_of(subject.id) == subject.name
-      ) and after.required_in(year).groups.all(group => not looks_blank(group.name))
+      )
+        and after.required_in(year).groups.all(
+          group => not looks_blank(group.name)
+            or before.required_in(year).group(group.id)?.name == group.name
+        )
     })
 }
 

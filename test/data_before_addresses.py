@@ -1,9 +1,11 @@
 #!/usr/bin/env python3
-"""Starts the server on data that has no addresses, and names that now count as repeats.
+"""Starts the server on data that has no addresses, and names that now count as repeats or blanks.
 
 The build at commit a660081 saved data_before_addresses.tar.gz. Olga set and accepted all of it:
 - For 2026, Ann's "Yangın" and "YANGIN", each of 3 hours on one day, and Bo's share of 50.
 - For 2024 and 2025, the groups "Sınır" and "Sinir". In 2024, Ann is in the first and Bo in the second.
+- For 2022, a subject named U+FFFC and a group named U+2800. Cy, whose name is U+2800, has a share of 50
+  for the reason U+FFFC, and on one day "Fire drill", the same with U+FFFC, and a title of just U+2800.
 """
 import tarfile
 from pathlib import Path
@@ -58,10 +60,31 @@ def check_repeated_groups(admin):
     assert admin.call("requirements/save", year=2025, change=dict(was=saved, now=renamed), confirmed=[]) == renamed
 
 
+def check_blanks(admin):
+    cy = signed_in("cy@example.com")
+    record = cy.call("records/of_year", year=2022)
+    courses = {line["course"]["details"]["title"]: line["course"] for line in record["standing"]["courses"]}
+    assert (record["name"], sorted(courses)) == ("\u2800", ["Fire drill", "Fire drill\ufffc", "\u2800"]), record
+
+    # What's around an old blank can still be edited, but nothing new may be blank.
+    details = courses["\u2800"]["details"]
+    cy.call("courses/change", id=courses["\u2800"]["id"], typed=dict(was=details, now=dict(details, hours=4)))
+    choice = dict(group=1, share=50, reason="\ufffc")
+    assert "Give a reason" in refusal(admin, "assigning/set", seen=record["version"], choice=dict(choice, share=40))
+    admin.call("assigning/set", seen=record["version"], choice=choice)
+
+    saved = admin.call("requirements/of_year", year=2022)["requirements"]
+    renamed = dict(saved, groups=[dict(saved["groups"][0], name="\ufffc")])
+    assert "Enter a name" in refusal(admin, "requirements/save", year=2022, change=dict(was=saved, now=renamed), confirmed=[])
+    raised = dict(saved, subjects=[dict(it, hours=20) for it in saved["subjects"]])
+    assert admin.call("requirements/save", year=2022, change=dict(was=saved, now=raised), confirmed=[]) == raised
+
+
 def check_data_before_addresses(admin):
     check_repeated_course(admin)
     check_share(admin)
     check_repeated_groups(admin)
+    check_blanks(admin)
 
 
 with tarfile.open(Path(__file__).with_suffix(".tar.gz")) as saved:
