@@ -1,4 +1,4 @@
-import test_tabs { css }
+import test_tabs { BrowserTab, css }
 import server/scenarios { TestClient, becomes_true, kill, start, wait }
 import ./account { joined }
 import ./checking { accept_for, on_screen }
@@ -113,5 +113,48 @@ test "a subject with many hours has a bar that's filled in proportion" with test
     tab = ann.open_tab("/")
     expect tab.attribute(css(".subject-0 .meter .on"), "style") == "flex-grow: 6;"
     expect tab.attribute(css(".subject-0 .meter i:last-child"), "style") == "flex-grow: 34;"
+  })
+}
+
+// ## Long lists
+
+fn hand_in_many(owner: TestClient, year: Int, count: Int) -> List<Text> {
+  List.filled_by(
+    count,
+    n => handed_in(owner, "Course {n.zero_pad(2)} of {year}", 1, on: "{year}-01-05"),
+  )
+}
+
+// Turns back to the first page, and then reads each one.
+fn reachable(tab: BrowserTab) -> List<Text> {
+  while can_press(tab, "Previous page") { tab.click("Previous page") }
+  var titles = tab.texts(css(".row-link"))
+  while can_press(tab, "Next page") {
+    tab.click("Next page")
+    titles.append(tab.texts(css(".row-link")))
+  }
+
+  titles
+}
+
+fn can_press(tab: BrowserTab, button: Str) -> Bool {
+  tab.is_visible(button) and tab.is_enabled(button)
+}
+
+test "a short page that was chosen for one year hides none of the next year's courses"
+    with test_tabs {
+  play(() => {
+    (olga, (bo, bo_id), is_olga) = (officer_with_requirements(), invited("bo"), each(false, true))
+    _ = (hand_in_many(bo, 2025, 26), hand_in_many(bo, 2026, 15))
+    tab = if is_olga {
+      olga.open_tab("/team/{bo_id}?year=2025")
+    } else {
+      bo.open_tab("/?year=2025")
+    }
+
+    tab.type("Rows per page", "10")
+    if is_olga { tab.click("Next page") }
+    tab.click("Next year")
+    expect reachable(tab) == List.filled_by(15, n => "Course {n.zero_pad(2)} of 2026")
   })
 }
