@@ -1,3 +1,4 @@
+import calls
 import test_tabs { BrowserTab, css }
 import server/scenarios { TestClient, becomes_true, kill, start, wait }
 import ./account { joined }
@@ -156,5 +157,36 @@ test "a short page that was chosen for one year hides none of the next year's co
     if is_olga { tab.click("Next page") }
     tab.click("Next year")
     expect reachable(tab) == List.filled_by(15, n => "Course {n.zero_pad(2)} of 2026")
+  })
+}
+
+// The counts are on either side of each page size.
+test "every course on a record can be reached, however its list was paged before it changed"
+    with test_tabs {
+  set_time_limit(5m)
+  play(() => {
+    bo = joined("bo")
+    ids = hand_in_many(bo, 2025, 27)
+    (count, year) = (each(1, 10, 11, 25, 26), each(2025, 2026))
+    if year == 2026 { _ = hand_in_many(bo, 2026, count) }
+    tab = bo.open_tab("/?year=2025")
+    tab.type("Rows per page", each("10", "25"))
+    if each(false, true) {
+      while can_press(tab, "Next page") { tab.click("Next page") }
+    }
+
+    if year == 2026 {
+      tab.click("Next year")
+    } else {
+      for id in ids[count..] {
+        bo.send(Server.courses.withdraw(calls.Seen.of(shown(bo, id))))
+      }
+
+      wait(15s)
+    }
+
+    expect tab.count(css(".row-link")) == count
+      or tab.texts(css("main"))[0].contains("of {count} Rows per page")
+    expect reachable(tab) == List.filled_by(count, n => "Course {n.zero_pad(2)} of {year}")
   })
 }
