@@ -39,6 +39,7 @@ Placing hours:
 - No other way of placing my hours would leave fewer missing.
 - My allocation is the same whatever order my courses were handed in or accepted in.
 - Having one more course accepted never leaves me with more hours missing.
+- Every course on a record can be reached from its list.
 - Nobody has two courses with the same title and date, whatever the title's capitals or the spaces around it.
 - No two of a year's subjects have the same id or name.
 - Accepted hours never come to count under another name unless an officer confirmed that renaming.

@@ -98,6 +98,7 @@ Only tested:
 - That disabling or demoting someone cancels their open invitations, and no others, and that the question names just those people. src/people.tests compares that with a plain model.
 - That data from when anyone could join still opens (test/earlier_data.py), that data from before groups keeps its figures (test/data_before_groups.py), and that data from before addresses does too, with its repeats and blanks (test/data_before_addresses.py).
 - Refusing an edit from an out-of-date form, a date in the future or a 501st course.
+- That every course on a record can be reached from its list.
 - Giving a downloaded certificate the right ending.
 - A course's history, and the queue's search and order. slow/flooded_queue.py tries it with 42,000 courses.
 - Who may invite people, disable them and give out roles, and that replies give nothing else away.

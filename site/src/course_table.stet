@@ -58,7 +58,9 @@ pub view CourseTable(standing: Standing) {
       }
     }
   </data_table.Table>
-  if @rows.size > 25 { <data_table.Footer table={@table}/> }
+
+  // The chosen page size lasts, so even a short list may not fit on one page.
+  if @rows.size > 25 or @table.page.size < @rows.size { <data_table.Footer table={@table}/> }
 }
 
 view Outcome(row: Row, names: List<Text>) {
