@@ -219,11 +219,12 @@ fn check_fits_record(db: State, user: User, id: Str, details: Details) {
   }
 
   // A course that was handed in twice would have each of its hours counted twice.
-  if others.any(other => is_same_course(other.course.details, details)) {
+  title_key = lookalikes.key(details.title)
+  if others.any(other => is_same_course(other.course.details, details.finished, title_key)) {
     fail calls.invalid("You've already handed in that course for that day.", field: "title")
   }
 }
 
-fn is_same_course(a: Details, b: Details) -> Bool {
-  a.finished == b.finished and lookalikes.key(a.title) == lookalikes.key(b.title)
+fn is_same_course(other: Details, finished: time.Date, title_key: Str) -> Bool {
+  other.finished == finished and lookalikes.key(other.title) == title_key
 }
