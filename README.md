@@ -6,7 +6,7 @@ Each person sees where their hours went, what's missing, and where another cours
 
 Certificates are kept as they were sent, so officers get a photo with any location that's in it. A course's history is no audit trail: its owner can erase it by withdrawing the course and handing it in again, or by editing it 50 times.
 
-Anyone may take any name, since two people can share one. So each line of a history, and each share below 100, also shows the sign-in address of whoever did it, in small print on a line of its own. An address that's typed into a name means nothing. Those that were saved before addresses were recorded show just the name, which may have been borrowed.
+Anyone may take any name, since two people can share one. So each line of a history, and each share below 100, also shows the sign-in address of whoever did it, in small print on a line of its own. An address that's typed into a name means nothing. Lines and shares that were saved before addresses were recorded show just the name, which may have been borrowed.
 
 A repeated title, subject or group is refused whatever its capitals. For Turkish, I, i, İ and ı all count as one letter, so a few different words match too, such as "Sınır" and "Sinir". To have both, add a word to one. Repeats that were saved before stay, and count until someone withdraws or renames one.
 
@@ -81,9 +81,9 @@ Proved of changing groups and shares (src/assigning.stet and src/regrouping.stet
 
 Proved of who gets in, and what they can read (src/access.stet and src/main.stet):
 - Nobody can sign themselves up with a password. An account comes only from an invitation or from the server's settings. Only src/people.stet disables someone, sets a role or withdraws an invitation.
-- Disabling someone or changing their role removes nobody's name, group or share unless the call says that it was confirmed. The only other way to remove someone is to withdraw their invitation, which removes nobody else (src/people.stet).
+- Disabling someone or changing their role removes nobody's name, group or share unless the call says that it was confirmed. The only other call that cancels an invitation is for one chosen person, and it removes nobody else (src/people.stet).
 - A person's courses, record, group, share and reason are given to them and to officers, and to nobody else. A stranger gets the same refusal whether or not a course exists.
-- A course's page is sent its owner's own address.
+- The address that a course's page is sent for its owner is that owner's.
 - That leaves out a few facts that the server's code can read without asking who wants them: each course's owner, year, status and ticks, and whether someone's group or share was ever set for a year. That no reply gives those away is only tested.
 
 The compiler also keeps the server's code from getting around those rules by mistake, as by reading or saving a course some other way, or making up what an officer saw. It wouldn't catch code that set out to forge either by decoding one.
@@ -93,17 +93,17 @@ Only tested:
 - Which text counts as blank, and which titles and names count as the same. The rules above about blanks, repeats and last year's groups all rest on that. src/lookalikes.tests tries every Unicode character.
 - The hints about where another course would count, and that older courses go first when there isn't room for all.
 - That handing in, editing, attaching and setting the requirements work for those who may do them.
-- That a group keeps its hours as subjects move, come and go, that a refused removal names someone in it, and that a share shows who set it and when.
+- That a group keeps its hours as subjects move, come and go, that a refused removal names someone in it, and that a share shows its setter's name and when it was set.
 - That an officer is asked about just the renamings that need it, with the right numbers, and that moving a subject asks nothing.
 - That disabling or demoting someone cancels their open invitations, and no others, and that the question names just those people. src/people.tests compares that with a plain model.
 - That data from when anyone could join still opens (test/earlier_data.py), that data from before groups keeps its figures (test/data_before_groups.py), and that data from before addresses does too, with its repeats and blanks (test/data_before_addresses.py).
 - Refusing an edit from an out-of-date form, a date in the future or a 501st course.
 - That every course on a record can be reached from its list.
 - Giving a downloaded certificate the right ending.
-- A course's history, and the queue's search and order. slow/flooded_queue.py tries it with 42,000 courses.
+- What a course's history says was done, how many lines it keeps, and the queue's search and order. slow/flooded_queue.py tries it with 42,000 courses.
 - Who may invite people, disable them and give out roles, and that replies give nothing else away.
 - Crashes, and people acting at the same moment. Each such race is tried in only a few orders.
-- Everything on the page, including that it sends back the course or the revision that the officer was looking at, and the renamings and moves that they confirmed, and that it asks before it confirms cancelling invitations.
+- Everything on the page, including that it sends back the course or the revision that the officer was looking at, and the renamings and moves that they confirmed. So is that it asks before a leaver's invitations are cancelled, and shows each address that it's sent.
 
 ## Reading it
 Start with src/state.stet for the data and its rules, src/access.stet for who may do what, src/terms.stet for a person's own hours, and src/standing.stet and src/allocation.stet for the placing. The screens are in site/src/, and their tests are beside the exports that they call.

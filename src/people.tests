@@ -269,7 +269,7 @@ test "an admin is told whose invitations would go, cancels, keeps one, and then 
     (_, dis) = send_invitation(admin.client, "di")
     press(tab, "olga", item)
     expect named(tab) == ["cy"]
-    tab.click(confirming)
+    if each(false, true) { tab.double_click(confirming) } else { tab.click(confirming) }
     expect tab.is_visible("1 invitation was cancelled.") and tab.count(css("dialog")) == 0
     expect grouped(olga.client) fails e and e.kind is :signed_out | :forbidden
     expect grouped(admin.client) == ["di in Office at 50, missing 3"]
