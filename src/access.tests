@@ -4,21 +4,21 @@ import server/access_test { Customer }
 import server/request_search
 import server/scenarios { Reply, TestClient, anonymous }
 import server/two_worlds
-import ./account { joined, signed_in }
-import ./assigning { Choice, assign, moving, version_of }
-import ./certificates { attach_file }
-import ./checking { accept_for, on_screen }
-import ./courses { change_to, handed_in, shown, taken }
-import ./main { play }
-import ./people { invited, send_invitation }
+import ./assigning { Choice }
+import ./helpers {
+  accept_for, assign, attach_file, change_to, ethics, group_of, handed_in, invited, joined, moving,
+  office, officer_with_requirements, on_screen, play, safety, send_invitation, set_year, shown,
+  signed_in, taken, unconfirmed, usual, version_of, with_office,
+}
 import ./records
 import ./regrouping { Move }
-import ./requirements {
-  ethics, group_of, office, officer_with_requirements, safety, set_year, unconfirmed, usual,
-  with_office,
-}
 import ./reset
 import ./subjects { Requirements }
+import ./people
+import ./courses
+import ./checking
+import ./requirements
+import ./certificates
 
 // This fails if a user can see or change what's another's, or use what's only for officers. It
 // finds each export by itself. If the app is meant to share something, list that here.

@@ -1,65 +1,17 @@
-// Scenes get their users from `joined`, `signed_in` and `join_by_form`, and from people.tests.
 import test_tabs { BrowserTab, css, open_tab }
 import server/scenarios {
   Checkpoint, Reply, TestClient, anonymous, as_user, becomes_true, checkpoint, kill, last_as_reply,
   start, wait,
 }
-import ./assigning { Firm, assign }
-import ./checking { accept_for }
-import ./courses { handed_in }
-import ./main { play }
-import ./people { invited }
-import ./requirements { office, safety, set_year, usual }
-import ./reset
-
-// `Server.FILE.NAME(…)` makes the call that the page would. A client's `send` sends it and returns
-// the result, or fails as it would on the page. `post_call` returns the whole reply.
-pub fn joined(name: Str) -> TestClient {
-  if not anyone_may_join { return invited(name).0 }
-  since = checkpoint()
-  _ = post_join(name, none)
-  as_user(name).with_login(post_join(name, mailed_code(name, since)))
+import ./helpers {
+  Firm, accept_for, assign, handed_in, invited, joined, mailed_code, office, play, rename_to,
+  safety, set_year, sign_in_by_form, signed_in, usual,
 }
+import ./reset
+import ./people
 
 fn post_join(name: Str, code: Text?) -> Reply {
   anonymous().post_call(Server.account.join(name, "{name}@example.com", "a-password", code))
-}
-
-// Returns the code in the newest mail to them, which starts with that or with a link that ends in
-// it.
-pub fn mailed_code(name: Str, since: Checkpoint) -> Text {
-  to_them: Text = "MAIL {name.lower_ascii()}@example.com"
-  expect becomes_true(20s, () => not since.outgoing_calls(to_them).is_empty())
-  line = copy last_as_reply(since.outgoing_calls(to_them)).body.lines()[0]
-  Text(line.cut('#').1 else line)
-}
-
-// The settings in `play` add an admin, who is `signed_in("admin")`.
-pub fn signed_in(name: Str) -> TestClient {
-  signing_in = Server.account.sign_in("{name}@example.com", "a-password")
-  as_user(name).with_login(anonymous().post_call(signing_in))
-}
-
-pub fn join_by_form(tab: BrowserTab, name: Str) {
-  if not anyone_may_join {
-    _ = invited(name)
-    return sign_in_by_form(tab, name, "a-password")
-  }
-
-  tab.click("Create an account")
-  tab.type("Email", "{name}@example.com")
-  tab.type("Name", name)
-  tab.type("Password", "a-password")
-  since = checkpoint()
-  tab.click("Join")
-  tab.type("Code", mailed_code(name, since))
-  tab.click("Join")
-}
-
-pub fn sign_in_by_form(tab: BrowserTab, name: Str, password: Str) {
-  tab.type("Email", "{name}@example.com")
-  tab.type("Password", password)
-  tab.click("Sign in")
 }
 
 test "signing in takes the right password, which its owner can change" with scenarios, test_tabs {
@@ -115,8 +67,8 @@ test "the first admin can put their own name in place of Admin" with scenarios, 
 
 test "signing out clears every tab" with scenarios, test_tabs {
   play(() => {
-    tab = open_tab("/")
-    join_by_form(tab, "ann")
+    (_, tab) = (joined("ann"), open_tab("/"))
+    sign_in_by_form(tab, "ann", "a-password")
     other = open_tab("/")
     other.click("Account menu")
     other.click("Sign out")
@@ -125,10 +77,6 @@ test "signing out clears every tab" with scenarios, test_tabs {
 }
 
 // ## Borrowed names
-
-pub fn rename_to(client: TestClient, name: UserName) {
-  _ = client.send(Server.account.rename(Edit.of(client.send(Server.account.my_name()), name)))
-}
 
 test "what's done under a colleague's name shows the address of whoever did it"
     with scenarios, test_tabs {

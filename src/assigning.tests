@@ -1,68 +1,16 @@
 import tasks
 import test_tabs { BrowserTab, css }
 import server/scenarios { TestClient, kill, start, wait }
-import ./account { signed_in }
-import ./checking { accept_for }
-import ./courses { handed_in }
-import ./main { play }
-import ./people { invited, send_invitation }
-import ./records
-import ./requirements {
-  office, safety, saved_groups, set_year, technical, unconfirmed, with_office,
+import ./helpers {
+  Firm, Employee, accept_for, assign, handed_in, invited, moving, office, play, saved_groups,
+  send_invitation, set_year, technical, unconfirmed, version_of, with_office,
 }
+import ./records
 import ./subjects { Group, Requirements }
-import ./roles
+import ./people
+import ./courses
 
 with scenarios
-
-pub data Member { client: TestClient, id: Text }
-
-// Where each of the cases about groups and shares starts. Only Ann has courses, and nobody is in
-// Office.
-pub data Firm { admin: Member, olga: Member, ann: Member, bo: Member }
-
-pub fn Firm.new() -> Firm {
-  admin = signed_in("admin")
-  admin_id = admin.send(Server.people.list())[0].id
-  firm = Firm {
-    admin: Member { client: admin, id: admin_id },
-    olga: Member("Olga", :officer),
-    ann: Member("Ann", :staff),
-    bo: Member("Bo", :staff),
-  }
-
-  (olga, ann) = (firm.olga.client, firm.ann.client)
-  set_year(olga, 2026, with_office())
-  accept_for(olga, handed_in(ann, "Site work", 6, on: "2026-01-10"), [safety, technical])
-  accept_for(olga, handed_in(ann, "First aid", 5, on: "2026-02-10"), [safety])
-  firm
-}
-
-pub fn Member.new(name: Str, role: roles.Role) -> Member {
-  (client, id) = invited(name.lower_ascii(), role)
-  _ = client.send(Server.account.rename(calls.Edit.of(client.send(Server.account.my_name()), name)))
-  Member { client, id }
-}
-
-pub fn version_of(viewer: TestClient, person: Str, year: Year = 2026) -> Version {
-  viewer.send(Server.records.of_year(person, year)).version
-}
-
-pub fn assign(
-  officer: TestClient,
-  person: Str,
-  group: Int? = none,
-  share: Share = 100,
-  reason: Reason? = "Started in July",
-  year: Year = 2026,
-) {
-  seen = Seen.of(version_of(officer, person, year: year))
-  officer.send(Server.assigning.set(seen, Choice { group, share, reason }))
-}
-
-pub fn Member.terms(self, year: Year = 2026) -> Terms {
-  @client.send(Server.records.of_year(none, year)).terms
-}
 
 test "only an officer sets a group or a share, and never their own" {
   play(() => {
@@ -194,18 +142,6 @@ test "however an invitation is removed, that person's terms go too, for every ye
   })
 }
 
-pub fn moving(
-  viewer: TestClient,
-  people: [Text],
-  group: Int?,
-  year: Year = 2026,
-) -> calls.ExportCall<()> {
-  Server.assigning.put_in_group(
-    Seen.of(people.map(id => version_of(viewer, id, year: year))),
-    group,
-  )
-}
-
 test "several people move together or not at all" {
   play(() => {
     Firm { admin, olga, ann, bo } = Firm()
@@ -254,12 +190,6 @@ test "if people are moved just as their group is removed and a share is set, not
 }
 
 // ## What follows
-
-pub fn Member.progress(self, year: Year = 2026) -> Text {
-  standing = @client.send(Server.records.of_year(none, year)).standing
-  lines = standing.subjects.map(it => "{it.name} {it.required - it.missing} of {it.required}")
-  "{lines.join(", ")}, missing {standing.totals.missing}, spare {standing.totals.spare}"
-}
 
 test "someone in a group needs its hours, or Standard's where it has none, and no course changes" {
   play(() => {
@@ -394,7 +324,7 @@ test "a copied year has the groups and nobody's terms, and goes its own way, aft
 
 // ## On a record
 
-fn record_tab(viewer: Member, person: Member) -> BrowserTab {
+fn record_tab(viewer: Employee, person: Employee) -> BrowserTab {
   viewer.client.open_tab("/team/{person.id}?year=2026")
 }
 

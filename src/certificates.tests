@@ -1,28 +1,12 @@
 import codec
 import test_tabs { css }
 import server/scenarios { TestClient, anonymous, becomes_true, kill, start }
-import ./account { joined, signed_in }
-import ./checking { accept_for }
-import ./courses { handed_in, shown }
-import ./main { play }
-import ./requirements { officer_with_requirements, safety }
+import ./helpers {
+  pdf, accept_for, attach_file, handed_in, joined, officer_with_requirements, play, safety, shown,
+  signed_in,
+}
 
 with scenarios
-
-const pdf = "%PDF-1.4\nPassed\n%%EOF\n"
-
-pub fn attach_file(
-  sender: TestClient,
-  id: Str,
-  contents: [u8] = pdf.bytes,
-  name: Str = "proof.pdf",
-) {
-  sender.send(Server.certificates.attach(id, calls.Upload {
-    client_file_name: name,
-    client_content_type: "application/pdf",
-    bytes: contents,
-  }))
-}
 
 test "only its owner changes a certificate, and only they and officers can fetch it" {
   play(() => {

@@ -1,23 +1,14 @@
 import tasks
 import test_tabs { css }
 import server/scenarios { TestClient, becomes_true, wait }
-import ./account { joined, signed_in }
-import ./certificates { attach_file }
-import ./courses { change_to, handed_in, shown, taken }
-import ./main { play }
-import ./people { invited }
-import ./requirements { ethics, officer_with_requirements, safety, set_year, technical, usual }
+import ./helpers {
+  accept_for, attach_file, change_to, ethics, handed_in, invited, joined, officer_with_requirements,
+  on_screen, play, safety, set_year, shown, signed_in, taken, technical, usual,
+}
 import ./roles { Role }
+import ./certificates
 
 with scenarios
-
-pub fn on_screen(viewer: TestClient, id: Str) -> Seen<Checklist> {
-  Seen.of(viewer.send(Server.courses.one(id)).checklist)
-}
-
-pub fn accept_for(officer: TestClient, id: Str, take ticks: List<Int>) {
-  officer.send(Server.checking.accept(on_screen(officer, id), ticks))
-}
 
 test "only an officer decides, and not on their own course" {
   play(() => {

@@ -1,4 +1,4 @@
-import ./courses { taken }
+import ./helpers { handed_in, taken }
 
 test "a long history keeps its newest events, and the revision keeps rising" {
   var busy = Course { details: taken("First aid", 6) }

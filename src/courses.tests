@@ -1,28 +1,12 @@
 import tasks
 import test_tabs { BrowserTab, css }
 import server/scenarios { TestClient, anonymous, kill, start, wait }
-import ./account { joined, signed_in }
-import ./checking { accept_for, on_screen }
-import ./main { play }
-import ./requirements { officer_with_requirements, safety, set_year, technical, usual }
+import ./helpers {
+  accept_for, change_to, handed_in, joined, officer_with_requirements, on_screen, play, safety,
+  set_year, shown, signed_in, taken, technical, usual,
+}
 
 with scenarios
-
-pub fn taken(title: Str, hours: Int, on: Str = "2027-02-01") -> Details {
-  Details { title, hours, finished: time.Date.parse(on) else panic("that isn't a date") }
-}
-
-pub fn handed_in(owner: TestClient, title: Str, hours: Int, on: Str = "2027-02-01") -> Text {
-  owner.send(Server.courses.hand_in(taken(title, hours, on: on)))
-}
-
-pub fn shown(viewer: TestClient, id: Str) -> ShownCourse {
-  viewer.send(Server.courses.one(id)).course
-}
-
-pub fn change_to(owner: TestClient, id: Str, details: Details) {
-  _ = owner.send(Server.courses.change(id, Edit.of(shown(owner, id).details, details)))
-}
 
 test "a course is handed in once, even if it's sent again after the server is killed" {
   play(() => {

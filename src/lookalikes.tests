@@ -1,12 +1,11 @@
 import test_tabs { BrowserTab, css }
 import server/scenarios
-import ./account { joined, rename_to, signed_in }
-import ./assigning { assign }
-import ./checking { on_screen }
-import ./courses { handed_in }
-import ./main { play }
-import ./people { invited }
-import ./requirements { set_year, usual, with_office }
+import ./helpers {
+  assign, handed_in, invited, joined, on_screen, play, rename_to, set_year, signed_in, usual,
+  with_office,
+}
+import ./people
+import ./checking
 
 const unseen: [Str] = [
   " ",

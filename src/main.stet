@@ -71,7 +71,7 @@ claim never uses people.cancel_invitation except [
   people.set_disabled,
 ]
 
-fn main() {
+pub fn main() {
   system.private_file_modes()  // so that this machine's other users can't read what it saves
   host = settings.host("HOST") else "127.0.0.1"
   port = settings.port("PORT") else 8080

@@ -1,27 +1,12 @@
-// Scenes run the real main on a simulated network, disk and clock.
 import test_tabs { css }
 import server/scenarios
-import ./account { joined, signed_in }
-import ./assigning { assign }
-import ./checking { accept_for, on_screen }
 import ./course { Details, Reason }
-import ./courses { handed_in, taken }
-import ./people { invited }
-import ./requirements { ethics, office, safety, set_year, technical, usual }
-import ./subjects { Group }
-
-// Starts the server and runs a scene.
-pub fn play(scene: fn()) {
-  settings: [Str] = [
-    "ADMIN_EMAIL=admin@example.com",
-    "ADMIN_PASSWORD=a-password",
-    "SMTP={scenarios.mail_relay_address("smtp")}",
-    "MAIL_FROM=app@example.com",
-    "SITE_URL=https://app.example",
-  ]
-
-  scenarios.run(main, settings: settings, scene)
+import ./helpers {
+  accept_for, assign, ethics, invited, office, on_screen, play, safety, set_year, signed_in, taken,
+  technical, usual,
 }
+import ./subjects { Group }
+import ./account
 
 // Everything that someone can type and a table then shows.
 type Typed = title | provider | name | email | subjects | reason | group

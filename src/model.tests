@@ -3,20 +3,21 @@
 import calls { Edit, Seen }
 import extra/data_table { Query }
 import server/scenarios { TestClient, kill, start }
-import ./assigning { assign, moving }
-import ./checking { accept_for, on_screen }
 import ./course { Details, Status }
-import ./courses { change_to, shown, taken }
-import ./main { play }
-import ./people { invited }
+import ./helpers {
+  Employee, accept_for, assign, change_to, confirming, ethics, group_of, invited, moving, office,
+  on_screen, play, safety, set_year, shown, taken, technical, usual,
+}
 import ./preview
 import ./records
-import ./regrouping { confirming }
-import ./requirements { ethics, group_of, office, safety, set_year, technical, usual }
 import ./standing { Totals }
 import ./subjects { Renaming, RequiredHours, Year }
 import ./terms { Share }
 import ./team
+import ./checking
+import ./courses
+import ./requirements
+import ./regrouping
 
 type ZeroOrOne = Int where 0 <= it <= 1
 type Few = Int where 0 <= it <= 5
@@ -46,12 +47,11 @@ type Action =
 
 type Actions = List<Action> where 4 <= it.size <= 16
 
-data Member { client: TestClient, id: Text }
 data Entry { id: Text, owner: Int, details: Details, status: Status }
 
 data Model {
   officer: TestClient,
-  staff: List<Member>,
+  staff: List<Employee>,
   needs: Map<Int, [Few; 3]> = Map(),
   names: Map<Int, List<Text>> = Map(),
   offices: Map<Int, [Few?; 3]> = Map(),    // by year, if it has that group
@@ -341,7 +341,7 @@ test "every query agrees with a plain list of courses" (
   actions: Actions,
 ) with scenarios {
   play(() => {
-    staff = [invited("ann"), invited("bo")].map(((client, id)) => Member { client, id })
+    staff = [invited("ann"), invited("bo")].map(((client, id)) => Employee { client, id })
     var model = Model { officer: invited("olga", :officer).0, staff }
     model.set_needs(2026, [3, 2, 4])
     model.set_needs(2027, needs)

@@ -1,34 +1,14 @@
 import tasks
 import test_tabs { BrowserTab, css }
 import server/scenarios { TestClient, anonymous, becomes_true, checkpoint, kill, start }
-import ./account { mailed_code, signed_in }
-import ./assigning { Firm, assign }
-import ./main { play }
+import ./helpers {
+  Firm, assign, id_of, invited, mailed_code, office, play, send_invitation, signed_in,
+}
 import ./people
-import ./requirements { office }
 import ./reset
 import ./roles { Role }
 import ./team
 import ./records
-
-// Returns someone whom the admin has invited, and their account's id.
-pub fn invited(name: Str, role: Role = :staff) -> (TestClient, Text) {
-  (id, code) = send_invitation(signed_in("admin"), name, role)
-  anonymous().send(Server.reset.set_password(code, "a-password"))
-  (signed_in(name), id)
-}
-
-// Returns the new account's id, and the code in its link.
-pub fn send_invitation(officer: TestClient, name: Str, role: Role = :staff) -> (Text, Text) {
-  since = checkpoint()
-  officer.send(Server.people.invite(name, "{name}@example.com", role))
-  (id_of(officer, name), mailed_code(name, since))
-}
-
-fn id_of(officer: TestClient, name: Str) -> Text {
-  everyone = officer.send(Server.people.list())
-  copy (everyone.first_where(it => it.email == "{name}@example.com") else panic("not listed")).id
-}
 
 test "an admin invites someone as an officer, demotes them, and disables them"
     with scenarios, test_tabs {

@@ -1,10 +1,9 @@
 import test_tabs { css }
 import server/scenarios { becomes_true }
-import ./account { joined }
-import ./checking { accept_for }
-import ./courses { handed_in, shown }
-import ./main { play }
-import ./requirements { ethics, officer_with_requirements, safety, set_year, technical, usual }
+import ./helpers {
+  accept_for, ethics, handed_in, joined, officer_with_requirements, play, safety, set_year, shown,
+  technical, usual,
+}
 
 with scenarios, test_tabs
 

@@ -1,12 +1,10 @@
 import calls
 import test_tabs { BrowserTab, css }
 import server/scenarios { TestClient, becomes_true, kill, start, wait }
-import ./account { joined }
-import ./checking { accept_for, on_screen }
-import ./courses { handed_in, shown }
-import ./main { play }
-import ./people { invited }
-import ./requirements { ethics, officer_with_requirements, safety, set_year, technical, usual }
+import ./helpers {
+  accept_for, fill_record, handed_in, invited, joined, officer_with_requirements, play, safety,
+  set_year, shown, usual,
+}
 
 with scenarios
 
@@ -23,17 +21,6 @@ test "a record has one person's courses for one year, and only they and officers
     expect bo.send(Server.records.of_year(ann_id, none)) fails e and e.kind is :not_found
     expect olga.send(Server.records.of_year("nobody", none)) fails e and e.kind is :not_found
   })
-}
-
-// Safety needs 8 hours, ethics 4 and technical skill 12. Site work first goes all to safety, and
-// then 3 of its hours move to make room for first aid.
-pub fn fill_record(officer: TestClient, owner: TestClient) {
-  accept_for(officer, handed_in(owner, "First aid", 5, on: "2027-01-20"), [safety])
-  accept_for(officer, handed_in(owner, "Site work", 6, on: "2027-01-10"), [safety, technical])
-  accept_for(officer, handed_in(owner, "Bribery", 6, on: "2027-02-03"), [ethics])
-  _ = handed_in(owner, "Welding", 7, on: "2027-02-10")
-  yoga = handed_in(owner, "Yoga", 1, on: "2027-02-20")
-  officer.send(Server.checking.turn_down(on_screen(officer, yoga), "That isn't training."))
 }
 
 test "a record shows each figure, subject and course, after a restart too" with test_tabs {

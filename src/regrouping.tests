@@ -1,14 +1,15 @@
 import tasks
 import test_tabs { BrowserTab, css }
 import server/scenarios { TestClient, anonymous, becomes_true, kill, start, wait }
-import ./account { signed_in }
-import ./assigning { Choice, assign, version_of }
-import ./main { play }
-import ./people { invited, send_invitation }
-import ./requirements { group_of, office, saved_groups, set_year, unconfirmed, with_office }
+import ./assigning { Choice }
+import ./helpers {
+  Employee, assign, confirming, group_of, invited, office, play, saved_groups, send_invitation,
+  set_year, signed_in, unconfirmed, version_of, with_office,
+}
 import ./subjects { Requirements }
 import ./records
 import ./team
+import ./people
 
 with scenarios
 
@@ -22,27 +23,27 @@ fn with_yard() -> Requirements {
 
 // Where each case starts. In 2026, Ann and Bo are in Office, Ann has a share of 50, and Cy is in
 // Yard. 2027 has the same groups, with nobody in them.
-data Firm {
-  admin: assigning.Member,
-  olga: assigning.Member,
-  ann: assigning.Member,
-  bo: assigning.Member,
-  cy: assigning.Member,
-  di: assigning.Member,
+data GroupedFirm {
+  admin: Employee,
+  olga: Employee,
+  ann: Employee,
+  bo: Employee,
+  cy: Employee,
+  di: Employee,
 }
 
-fn Firm.new() -> Firm {
+fn GroupedFirm.new() -> GroupedFirm {
   admin = signed_in("admin")
   admin_id = admin.send(Server.people.list())[0].id
 
   // They join out of order, so that an unsorted list would show.
-  firm = Firm {
-    admin: assigning.Member { client: admin, id: admin_id },
-    olga: assigning.Member("Olga", :officer),
-    di: assigning.Member("Di", :staff),
-    cy: assigning.Member("Cy", :staff),
-    bo: assigning.Member("Bo", :staff),
-    ann: assigning.Member("Ann", :staff),
+  firm = GroupedFirm {
+    admin: Employee { client: admin, id: admin_id },
+    olga: Employee("Olga", :officer),
+    di: Employee("Di", :staff),
+    cy: Employee("Cy", :staff),
+    bo: Employee("Bo", :staff),
+    ann: Employee("Ann", :staff),
   }
 
   for year in 2026..=2027 { set_year(firm.olga.client, year, with_yard()) }
@@ -60,7 +61,7 @@ fn outcomes(officer: TestClient, year: Year = 2027) -> List<(Text, Outcome)> {
 
 test "the plan is for those on Team who were in an added group, and are in Standard now" {
   play(() => {
-    Firm { admin, olga, bo, cy, di, .. } = Firm()
+    GroupedFirm { admin, olga, bo, cy, di, .. } = GroupedFirm()
     expect outcomes(olga.client)
       == [("Ann", :goes(office)), ("Bo", :goes(office)), ("Cy", :goes(yard))]
     expect outcomes(olga.client, year: 2026).is_empty()
@@ -78,7 +79,7 @@ test "the plan is for those on Team who were in an added group, and are in Stand
 
 test "groups are matched by names that would count as repeats, and never by their ids" {
   play(() => {
-    Firm { olga, .. } = Firm()
+    GroupedFirm { olga, .. } = GroupedFirm()
     var wanted = with_yard()
     wanted.groups[0].name = each("YARD", " yard ", "Ya\u{ad}rd")
     wanted.groups[1].name = "Offices"
@@ -90,7 +91,7 @@ test "groups are matched by names that would count as repeats, and never by thei
 
 test "a group in Turkish capitals is last year's namesake, and a year can't have both" {
   play(() => {
-    firm = Firm()
+    firm = GroupedFirm()
     var wanted = with_yard()
     for (year, name) in [(2026, "Satış"), (2027, "SATIŞ")] {
       wanted.groups[0].name = name
@@ -109,7 +110,7 @@ test "a group in Turkish capitals is last year's namesake, and a year can't have
 
 test "an officer's own plan leaves her in Standard, and another's moves her" {
   play(() => {
-    Firm { admin, olga, .. } = Firm()
+    GroupedFirm { admin, olga, .. } = GroupedFirm()
     assign(admin.client, olga.id, group: yard)
     expect outcomes(olga.client)[3] == ("Olga", :needs_another_officer)
     expect outcomes(admin.client)[3] == ("Olga", :goes(yard))
@@ -120,25 +121,15 @@ test "an officer's own plan leaves her in Standard, and another's moves her" {
 
 // ## Confirming
 
-// The call that would confirm the plan as it is now.
-pub fn confirming(officer: TestClient, year: Year = 2027) -> calls.ExportCall<()> {
-  moves = officer.send(Server.regrouping.plan(year)).people.filter_map(it => {
-    :goes(group) = it.outcome else return none
-    some(Move { person: it.id, revision: it.revision, group })
-  })
-
-  Server.regrouping.confirm(year, Seen.of(moves))
-}
-
 // Ann's, Bo's and Cy's.
-fn Firm.groups(self) -> List<Int?> { [@ann, @bo, @cy].map(it => it.terms(year: 2027).group) }
+fn GroupedFirm.groups(self) -> List<Int?> { [@ann, @bo, @cy].map(it => it.terms(year: 2027).group) }
 
 const as_before: List<Int?> = [office, office, yard]
 const in_standard: List<Int?> = [none, none, none]
 
 test "confirming moves all of them or none, whatever fails" {
   play(() => {
-    firm = Firm()
+    firm = GroupedFirm()
     all_three = confirming(firm.olga.client)
     reply = simulate(() => firm.olga.client.post_call(all_three))
     expect firm.groups() == as_before
@@ -148,7 +139,7 @@ test "confirming moves all of them or none, whatever fails" {
 
 test "confirming is refused if one of them has changed, even back, or their group or invitation has gone" {
   play(() => {
-    firm = Firm()
+    firm = GroupedFirm()
     (admin, cy) = (firm.admin.client, firm.cy.id)
     (ed, _) = send_invitation(admin, "ed")
     assign(admin, ed, group: office)
@@ -182,8 +173,8 @@ test "confirming is refused if one of them has changed, even back, or their grou
 
 test "other changes don't stop it, and it moves just those who were listed" {
   play(() => {
-    firm = Firm()
-    Firm { admin, olga, ann, cy, di, .. } = firm
+    firm = GroupedFirm()
+    GroupedFirm { admin, olga, ann, cy, di, .. } = firm
     all_three = confirming(olga.client)
     var renamed = with_yard()
     renamed.groups[0].name = "Desk"
@@ -202,8 +193,8 @@ test "other changes don't stop it, and it moves just those who were listed" {
 
 test "a made-up list can't move the officer herself or anyone in an added group, and staff's moves nobody" {
   play(() => {
-    firm = Firm()
-    Firm { admin, olga, ann, bo, di, .. } = firm
+    firm = GroupedFirm()
+    GroupedFirm { admin, olga, ann, bo, di, .. } = firm
     assign(admin.client, bo.id, group: yard, year: 2027)
     anns = Move { person: ann.id, revision: 0, group: office }
     for (second, message) in [
@@ -227,7 +218,7 @@ test "a made-up list can't move the officer herself or anyone in an added group,
 
 test "if two officers confirm just as a group is removed and someone is moved by hand, nothing is lost" {
   play(() => {
-    (firm, (pat, _)) = (Firm(), invited("pat", :officer))
+    (firm, (pat, _)) = (GroupedFirm(), invited("pat", :officer))
     (olga, admin) = (firm.olga.client, firm.admin.client)
     (hers, his) = (confirming(olga), confirming(admin))
     by_hand = Server.assigning.set(Seen.of(version_of(pat, firm.cy.id, year: 2027)), Choice {
@@ -263,22 +254,22 @@ test "if two officers confirm just as a group is removed and someone is moved by
 const button = "Use 2026's groups"
 
 // Olga's.
-fn Firm.open_team(self) -> BrowserTab { @olga.client.open_tab("/team?year=2027") }
+fn GroupedFirm.open_team(self) -> BrowserTab { @olga.client.open_tab("/team?year=2027") }
 
 fn missing(tab: BrowserTab) -> Text { tab.texts(css(".stats dd"))[1] }
 
 // The question's headings, each followed by its names.
 fn listed(tab: BrowserTab) -> List<Text> { tab.texts(css("dialog h3, dialog .name")) }
 
-fn needs(person: assigning.Member) -> List<Int> {
+fn needs(person: Employee) -> List<Int> {
   person.client.send(Server.records.of_year(none, 2027)).standing.subjects.map(it => it.required)
 }
 
 test "an officer is shown who would go where, cancels, confirms, and then has nobody to move"
     with test_tabs {
   play(() => {
-    firm = Firm()
-    Firm { olga, ann, bo, cy, .. } = firm
+    firm = GroupedFirm()
+    GroupedFirm { olga, ann, bo, cy, .. } = firm
     year_before = olga.client.send(Server.team.of_year(2026))
     tab = firm.open_team()
     expect missing(tab) == "138"
@@ -310,8 +301,8 @@ test "an officer is shown who would go where, cancels, confirms, and then has no
 test "someone who already has a group stays in it, and a share keeps its reason and its setter"
     with test_tabs {
   play(() => {
-    firm = Firm()
-    Firm { admin, bo, cy, .. } = firm
+    firm = GroupedFirm()
+    GroupedFirm { admin, bo, cy, .. } = firm
     assign(admin.client, bo.id, group: yard, year: 2027)
     assign(admin.client, cy.id, share: 50, reason: "Leave", year: 2027)
     leave = cy.terms(year: 2027).reduction
@@ -333,7 +324,7 @@ test "someone who already has a group stays in it, and a share keeps its reason 
 test "those whose group has no namesake are named as staying, even with nobody to move"
     with test_tabs {
   play(() => {
-    firm = Firm()
+    firm = GroupedFirm()
     var wanted = with_office()
     wanted.groups[0].name = "Desk"
     wanted.groups.push(group_of(9, "YARD", [10, none, none]))
@@ -359,8 +350,8 @@ test "those whose group has no namesake are named as staying, even with nobody t
 test "it takes in the invited and leaves out the disabled, whoever is searched for or picked"
     with test_tabs {
   play(() => {
-    firm = Firm()
-    Firm { admin, olga, bo, di, .. } = firm
+    firm = GroupedFirm()
+    GroupedFirm { admin, olga, bo, di, .. } = firm
     _ = admin.client.send(Server.people.set_disabled(bo.id, true))
     (ed, _) = send_invitation(admin.client, "ed")
     assign(admin.client, ed, group: yard)
@@ -381,7 +372,7 @@ test "it takes in the invited and leaves out the disabled, whoever is searched f
 
 test "a change while the question is open stops it, and the next press asks afresh" with test_tabs {
   play(() => {
-    (firm, is_removed) = (Firm(), each(false, true))
+    (firm, is_removed) = (GroupedFirm(), each(false, true))
     tab = firm.open_team()
     tab.click(button)
     if is_removed {
@@ -409,7 +400,7 @@ test "a change while the question is open stops it, and the next press asks afre
 test "the button needs subjects this year and a group the year before, and is only for officers"
     with test_tabs {
   play(() => {
-    firm = Firm()
+    firm = GroupedFirm()
     for year in [2026, 2028] {
       tab = firm.olga.client.open_tab("/team?year={year}")
       expect tab.is_visible("Where everyone stands in {year}.")
@@ -426,7 +417,7 @@ test "the button needs subjects this year and a group the year before, and is on
 test "an officer who was in a group is told why she stays, and the rest move though a reply is lost"
     with test_tabs {
   play(() => {
-    firm = Firm()
+    firm = GroupedFirm()
     assign(firm.admin.client, firm.olga.id, group: office)
     tab = firm.open_team()
     tab.click(button)
@@ -441,7 +432,7 @@ test "an officer who was in a group is told why she stays, and the rest move tho
 
 test "one year's question isn't asked over another's Team" with test_tabs {
   play(() => {
-    firm = Firm()
+    firm = GroupedFirm()
     set_year(firm.admin.client, 2028, with_yard())
     tab = firm.olga.client.open_tab("/team?year=2028")
     tab.click("Previous year")
@@ -455,7 +446,7 @@ test "one year's question isn't asked over another's Team" with test_tabs {
 
 test "she's told how it went, even if she leaves while it's on its way" with test_tabs {
   play(() => {
-    (firm, is_refused) = (Firm(), each(false, true))
+    (firm, is_refused) = (GroupedFirm(), each(false, true))
     tab = firm.open_team()
     tab.click(button)
     if is_refused { assign(firm.admin.client, firm.bo.id, share: 80, year: 2027) }
@@ -473,7 +464,7 @@ test "hundreds of names scroll between the totals and the buttons, however long 
     with test_tabs {
   set_time_limit(5m)
   play(() => {
-    firm = Firm()
+    firm = GroupedFirm()
     admin = firm.admin.client
     var wanted = with_yard()
     wanted.groups[1].name = "W".repeat(40)

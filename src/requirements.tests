@@ -1,46 +1,15 @@
 import tasks
 import test_tabs { BrowserTab, css }
 import server/scenarios { TestClient, wait }
-import ./account { joined, signed_in }
-import ./checking { accept_for, on_screen }
-import ./courses { handed_in }
-import ./main { play }
-import ./people { invited }
+import ./helpers {
+  accept_for, ethics, handed_in, invited, joined, office, officer_with_requirements, on_screen,
+  play, safety, saved_groups, set_year, signed_in, technical, unconfirmed, usual, with_office,
+}
 import ./records
 import ./subjects { RequiredHours, Subject }
+import ./checking
 
 with scenarios
-
-// The ids aren't in the list's order, so that mistaking one for a position would show.
-pub const safety = 30
-pub const ethics = 10
-pub const technical = 20
-
-pub fn usual() -> Requirements {
-  Requirements {
-    subjects: [
-      Subject { id: safety, name: "Safety", hours: 8 },
-      Subject { id: ethics, name: "Ethics", hours: 4 },
-      Subject { id: technical, name: "Technical", hours: 12 },
-    ],
-  }
-}
-
-pub fn set_year(officer: TestClient, year: Year, wanted: Requirements) {
-  saved = officer.send(Server.requirements.of_year(year)).requirements
-  _ = officer.send(unconfirmed(year, Edit.of(saved, wanted)))
-}
-
-pub fn unconfirmed(year: Year, change: Edit<Requirements>) -> calls.ExportCall<Requirements> {
-  Server.requirements.save(year, change, Seen.of([]))
-}
-
-// Returns Olga, an officer who has set the usual requirements for 2027, which is a scene's year.
-pub fn officer_with_requirements() -> TestClient {
-  (olga, _) = invited("olga", :officer)
-  set_year(olga, 2027, usual())
-  olga
-}
 
 test "staff can't set the requirements" {
   play(() => {
@@ -382,37 +351,6 @@ test "a row that's moved by the keys keeps the focus and its unsaved typing, and
 }
 
 // ## Groups
-
-pub const office = 7
-
-// Each of `hours` is for Safety, Ethics and Technical in turn.
-pub fn group_of(id: Int, name: Str, hours: [RequiredHours?]) -> Group {
-  Group {
-    id,
-    name,
-    hours: List.filled_by(hours.size, s => GroupHours {
-      group: id,
-      subject: usual().ids()[s],
-      hours: hours[s],
-    }),
-  }
-}
-
-// Standard has Safety 8, Ethics 3 and Technical 12. Office has 2, empty and 0.
-pub fn with_office() -> Requirements {
-  var wanted = usual()
-  wanted.subjects[1].hours = 3
-  wanted.groups = [group_of(office, "Office", [2, none, 0])]
-  wanted
-}
-
-// Each added group's name and hours, with a dash for one that follows Standard.
-pub fn saved_groups(officer: TestClient, year: Year) -> List<Text> {
-  officer.send(Server.requirements.of_year(year)).requirements.groups.map(group => {
-    hours = group.hours.map(it => if it.hours is some(own) { "{own}" } else { "-" })
-    "{group.name} {hours.join(" ")}"
-  })
-}
 
 test "a group's name follows the rules for a subject's, and Standard is taken" {
   play(() => {

@@ -1,7 +1,6 @@
 import random
 import ./course { Status }
-import ./courses { taken }
-import ./requirements { ethics, safety, technical, usual }
+import ./helpers { ethics, safety, taken, technical, usual }
 
 fn listed(title: Str, hours: Int, status: Status) -> ShownCourse {
   ShownCourse { id: title, revision: 1, details: taken(title, hours), status }

@@ -1,8 +1,7 @@
 // These tests break each rule in `State.rules` on purpose. The mutations never do, so nothing else
 // would notice if a rule were weakened or removed.
 import ./course { Status }
-import ./courses { taken }
-import ./requirements { ethics, office, safety, usual, with_office }
+import ./helpers { ethics, office, safety, taken, usual, with_office }
 import ./subjects { Group }
 import ./terms { Reduction }
 

@@ -1,15 +1,10 @@
 import test_tabs { css }
 import server/scenarios { becomes_true, wait }
-import ./account { joined }
-import ./assigning { Firm, assign }
-import ./checking { accept_for }
-import ./courses { handed_in }
-import ./main { play }
-import ./people { invited, send_invitation }
-import ./records { fill_record }
-import ./requirements {
-  ethics, office, officer_with_requirements, safety, set_year, technical, usual, with_office,
+import ./helpers {
+  Firm, accept_for, assign, ethics, fill_record, handed_in, invited, joined, office,
+  officer_with_requirements, play, safety, send_invitation, set_year, technical, usual, with_office,
 }
+import ./people
 
 with scenarios, test_tabs
 
