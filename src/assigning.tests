@@ -1,14 +1,15 @@
 import tasks
 import test_tabs { BrowserTab, css }
 import server/scenarios { TestClient, kill, start, wait }
-import ./helpers {
-  Firm, Employee, accept_for, assign, handed_in, invited, moving, office, play, saved_groups,
-  send_invitation, set_year, technical, unconfirmed, version_of, with_office,
-}
 import ./records
 import ./subjects { Group, Requirements }
 import ./people
 import ./courses
+import ./helpers {
+  Employee, Firm, accept_for, assign, handed_in, invited, moving, office, play, progress,
+  saved_groups, send_invitation, set_year, technical, unconfirmed, version_of, with_office,
+  without_office,
+}
 
 with scenarios
 
@@ -92,8 +93,6 @@ test "a save that changed nothing, or was for another year, stops nobody" {
     expect ann.terms().share() == 80
   })
 }
-
-fn without_office() -> Requirements { Requirements { ..with_office(), groups: [] } }
 
 test "a group can't be removed while anyone is in it, even someone disabled, nor joined after" {
   play(() => {
@@ -193,11 +192,13 @@ test "if people are moved just as their group is removed and a share is set, not
 
 test "someone in a group needs its hours, or Standard's where it has none, and no course changes" {
   play(() => {
-    Firm { olga, ann, bo, .. } = Firm()
-    expect ann.progress() == "Safety 8 of 8, Ethics 0 of 3, Technical 3 of 12, missing 12, spare 0"
+    Firm { olga, ann, bo, .. } = Firm.with_anns_courses()
+    expect progress(ann.client, 2026)
+      == "Safety 8 of 8, Ethics 0 of 3, Technical 3 of 12, missing 12, spare 0"
     before = ann.client.send(Server.records.of_year(none, 2026))
     assign(olga.client, ann.id, group: office)
-    expect ann.progress() == "Safety 2 of 2, Ethics 0 of 3, Technical 0 of 0, missing 3, spare 9"
+    expect progress(ann.client, 2026)
+      == "Safety 2 of 2, Ethics 0 of 3, Technical 0 of 0, missing 3, spare 9"
     after = ann.client.send(Server.records.of_year(none, 2026))
     expect after.standing.courses.map(it => it.course)
       == before.standing.courses.map(it => it.course)
@@ -206,29 +207,34 @@ test "someone in a group needs its hours, or Standard's where it has none, and n
     var raised = with_office()
     (raised.subjects[0].hours, raised.subjects[1].hours) = (10, 5)
     set_year(olga.client, 2026, raised)
-    expect ann.progress() == "Safety 2 of 2, Ethics 0 of 5, Technical 0 of 0, missing 5, spare 9"
-    expect bo.progress() == "Safety 0 of 10, Ethics 0 of 5, Technical 0 of 12, missing 27, spare 0"
+    expect progress(ann.client, 2026)
+      == "Safety 2 of 2, Ethics 0 of 5, Technical 0 of 0, missing 5, spare 9"
+    expect progress(bo.client, 2026)
+      == "Safety 0 of 10, Ethics 0 of 5, Technical 0 of 12, missing 27, spare 0"
   })
 }
 
 test "a share scales each subject's hours, rounding up" {
   play(() => {
-    Firm { olga, ann, .. } = Firm()
+    Firm { olga, ann, .. } = Firm.with_anns_courses()
     assign(olga.client, ann.id, share: 50)
-    expect ann.progress() == "Safety 4 of 4, Ethics 0 of 2, Technical 6 of 6, missing 2, spare 1"
+    expect progress(ann.client, 2026)
+      == "Safety 4 of 4, Ethics 0 of 2, Technical 6 of 6, missing 2, spare 1"
     lines = ann.client.send(Server.records.of_year(none, 2026)).standing.courses
     expect lines.map(it => ann.client.send(Server.courses.one(it.course.id)).placed)
       == [[0, 0, 6], [4, 0, 0]]
     assign(olga.client, ann.id, share: 1)
-    expect ann.progress() == "Safety 1 of 1, Ethics 0 of 1, Technical 1 of 1, missing 1, spare 9"
+    expect progress(ann.client, 2026)
+      == "Safety 1 of 1, Ethics 0 of 1, Technical 1 of 1, missing 1, spare 9"
     assign(olga.client, ann.id, group: office, share: 50)
-    expect ann.progress() == "Safety 1 of 1, Ethics 0 of 2, Technical 0 of 0, missing 2, spare 10"
+    expect progress(ann.client, 2026)
+      == "Safety 1 of 1, Ethics 0 of 2, Technical 0 of 0, missing 2, spare 10"
   })
 }
 
 test "a change of share moves the preview, and doesn't stop the officer's decision" with test_tabs {
   play(() => {
-    Firm { admin, olga, ann, .. } = Firm()
+    Firm { admin, olga, ann, .. } = Firm.with_anns_courses()
     assign(olga.client, ann.id, share: 50)
     tab = olga.client.open_tab("/courses/{handed_in(ann.client, "Bribery", 6, on: "2026-03-10")}")
     tab.click("Ethics")
@@ -241,7 +247,8 @@ test "a change of share moves the preview, and doesn't stop the officer's decisi
     }
 
     tab.click("Accept")
-    expect ann.progress() == "Safety 8 of 8, Ethics 3 of 3, Technical 3 of 12, missing 9, spare 3"
+    expect progress(ann.client, 2026)
+      == "Safety 8 of 8, Ethics 3 of 3, Technical 3 of 12, missing 9, spare 3"
     expect ann.terms().reduction is none
   })
 }
@@ -251,11 +258,11 @@ test "a subject that someone doesn't need can be ticked, and an officer may edit
     Firm { admin, olga, .. } = Firm()
     assign(admin.client, olga.id, group: office)
     accept_for(admin.client, handed_in(olga.client, "Welding", 4, on: "2026-03-10"), [technical])
-    expect olga.progress().ends_with("Technical 0 of 0, missing 5, spare 4")
+    expect progress(olga.client, 2026).ends_with("Technical 0 of 0, missing 5, spare 4")
     var wanted = with_office()
     wanted.groups[0].hours[2].hours = 3
     set_year(olga.client, 2026, wanted)
-    expect olga.progress().ends_with("Technical 3 of 3, missing 5, spare 1")
+    expect progress(olga.client, 2026).ends_with("Technical 3 of 3, missing 5, spare 1")
   })
 }
 
@@ -269,20 +276,21 @@ test "a group keeps its people and its hours as it's renamed, and as subjects mo
     tab.click("Move up subject 2")
     tab.type("Group 1", "Desk")
     tab.click("Save")
-    expect bo.progress() == "Technical 0 of 0, Safety 0 of 2, Ethics 0 of 3, missing 5, spare 0"
+    expect progress(bo.client, 2026)
+      == "Technical 0 of 0, Safety 0 of 2, Ethics 0 of 3, missing 5, spare 0"
 
     tab.click("Add a subject")
     tab.type("Subject 4", "Law")
     tab.type("Hours for subject 4", "4")
     tab.type("Law for group 1", "1")
     tab.click("Save")
-    expect bo.progress().ends_with("Law 0 of 1, missing 6, spare 0")
+    expect progress(bo.client, 2026).ends_with("Law 0 of 1, missing 6, spare 0")
     tab.click("Remove subject 4")
     tab.click("Add a subject")
     tab.type("Subject 4", "Fire")
     tab.type("Hours for subject 4", "6")
     tab.click("Save")
-    expect bo.progress().ends_with("Fire 0 of 6, missing 11, spare 0")
+    expect progress(bo.client, 2026).ends_with("Fire 0 of 6, missing 11, spare 0")
 
     tab.click("Add a group")
     for name in ["desk", "standard"] {
@@ -302,9 +310,9 @@ test "a group keeps its people and its hours as it's renamed, and as subjects mo
 test "a copied year has the groups and nobody's terms, and goes its own way, after a restart too"
     with test_tabs {
   play(() => {
-    Firm { olga, ann, .. } = Firm()
+    Firm { olga, ann, .. } = Firm.with_anns_courses()
     assign(olga.client, ann.id, group: office, share: 50)
-    (terms, progress) = (ann.terms(), ann.progress())
+    (terms, hours) = (ann.terms(), progress(ann.client, 2026))
     tab = olga.client.open_tab("/requirements?year=2027")
     tab.click("Copy from 2026")
     tab.click("Save")
@@ -316,8 +324,8 @@ test "a copied year has the groups and nobody's terms, and goes its own way, aft
     kill()
     start([])
     expect saved_groups(olga.client, 2026) == ["Office 2 - 0"]
-    expect ann.terms() == terms and ann.progress() == progress
-    expect ann.progress(year: 2027)
+    expect ann.terms() == terms and progress(ann.client, 2026) == hours
+    expect progress(ann.client, 2027)
       == "Safety 0 of 2, Ethics 0 of 1, Technical 0 of 0, missing 3, spare 0"
   })
 }
@@ -333,7 +341,7 @@ const reason_field = "Reason, for a share below 100"
 
 test "an officer sets the group and share on a record, and its person reads them" with test_tabs {
   play(() => {
-    Firm { olga, ann, .. } = Firm()
+    Firm { olga, ann, .. } = Firm.with_anns_courses()
     (tab, own) = (record_tab(olga, ann), ann.client.open_tab("/?year=2026"))
     expect own.texts(css(".terms div")) == ["Group Standard"] and own.count(css("main form")) == 0
     tab.type(share_field, "50")

@@ -2,7 +2,7 @@ import codec
 import test_tabs { css }
 import server/scenarios { TestClient, anonymous, becomes_true, kill, start }
 import ./helpers {
-  pdf, accept_for, attach_file, handed_in, joined, officer_with_requirements, play, safety, shown,
+  accept_for, attach_file, handed_in, joined, officer_with_requirements, pdf, play, safety, shown,
   signed_in,
 }
 

@@ -1,12 +1,12 @@
 import tasks
 import test_tabs { css }
 import server/scenarios { TestClient, becomes_true, wait }
+import ./roles { Role }
+import ./certificates
 import ./helpers {
   accept_for, attach_file, change_to, ethics, handed_in, invited, joined, officer_with_requirements,
   on_screen, play, safety, set_year, shown, signed_in, taken, technical, usual,
 }
-import ./roles { Role }
-import ./certificates
 
 with scenarios
 

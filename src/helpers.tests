@@ -3,7 +3,7 @@
 // `Server.FILE.NAME(…)` makes the call that the page would. A client's `send` sends it and returns
 // the result, or fails as it would on the page. `post_call` returns the whole reply.
 import calls { Edit, Seen }
-import test_tabs { BrowserTab }
+import test_tabs { BrowserTab, css }
 import time
 import server/scenarios {
   Checkpoint, TestClient, anonymous, as_user, becomes_true, checkpoint, last_as_reply,
@@ -39,9 +39,11 @@ pub fn play(scene: fn()) {
 
 // ## People
 
+fn address_of(name: Str) -> Text { "{name.lower_ascii()}@example.com" }
+
 // The settings in `play` add an admin, who is `signed_in("admin")`.
 pub fn signed_in(name: Str) -> TestClient {
-  signing_in = Server.account.sign_in("{name}@example.com", "a-password")
+  signing_in = Server.account.sign_in(address_of(name), "a-password")
   as_user(name).with_login(anonymous().post_call(signing_in))
 }
 
@@ -57,25 +59,25 @@ pub fn joined(name: Str) -> TestClient { invited(name).0 }
 // Returns the new account's id, and the code in its link.
 pub fn send_invitation(officer: TestClient, name: Str, role: Role = :staff) -> (Text, Text) {
   since = checkpoint()
-  officer.send(Server.people.invite(name, "{name}@example.com", role))
+  officer.send(Server.people.invite(name, address_of(name), role))
   (id_of(officer, name), mailed_code(name, since))
 }
 
 pub fn id_of(officer: TestClient, name: Str) -> Text {
   everyone = officer.send(Server.people.list())
-  copy (everyone.first_where(it => it.email == "{name}@example.com") else panic("not listed")).id
+  copy (everyone.first_where(it => it.email == address_of(name)) else panic("not listed")).id
 }
 
 // Returns the code in the link that starts the newest mail to them.
 pub fn mailed_code(name: Str, since: Checkpoint) -> Text {
-  to_them: Text = "MAIL {name.lower_ascii()}@example.com"
+  to_them: Text = "MAIL {address_of(name)}"
   expect becomes_true(20s, () => not since.outgoing_calls(to_them).is_empty())
   line = copy last_as_reply(since.outgoing_calls(to_them)).body.lines()[0]
   Text(line.cut('#').1 else panic("that mail has no link"))
 }
 
 pub fn sign_in_by_form(tab: BrowserTab, name: Str, password: Str) {
-  tab.type("Email", "{name}@example.com")
+  tab.type("Email", address_of(name))
   tab.type("Password", password)
   tab.click("Sign in")
 }
@@ -123,6 +125,8 @@ pub fn with_office() -> Requirements {
   wanted.groups = [group_of(office, "Office", [2, none, 0])]
   wanted
 }
+
+pub fn without_office() -> Requirements { Requirements { ..with_office(), groups: [] } }
 
 pub fn set_year(officer: TestClient, year: Year, wanted: Requirements) {
   saved = officer.send(Server.requirements.of_year(year)).requirements
@@ -200,6 +204,12 @@ pub fn fill_record(officer: TestClient, owner: TestClient) {
   officer.send(Server.checking.turn_down(on_screen(officer, yoga), "That isn't training."))
 }
 
+pub fn progress(person: TestClient, year: Year) -> Text {
+  standing = person.send(Server.records.of_year(none, year)).standing
+  lines = standing.subjects.map(it => "{it.name} {it.required - it.missing} of {it.required}")
+  "{lines.join(", ")}, missing {standing.totals.missing}, spare {standing.totals.spare}"
+}
+
 // ## Groups and shares
 
 pub fn version_of(viewer: TestClient, person: Str, year: Year = 2026) -> Version {
@@ -244,9 +254,8 @@ pub fn confirming(officer: TestClient, year: Year = 2027) -> calls.ExportCall<()
 
 pub data Employee { client: TestClient, id: Text }
 
-pub fn Employee.new(name: Str, role: Role) -> Employee {
-  (client, id) = invited(name.lower_ascii(), role)
-  _ = client.send(Server.account.rename(Edit.of(client.send(Server.account.my_name()), name)))
+pub fn Employee.new(name: Str, role: Role = :staff) -> Employee {
+  (client, id) = invited(name, role)
   Employee { client, id }
 }
 
@@ -254,29 +263,51 @@ pub fn Employee.terms(self, year: Year = 2026) -> Terms {
   @client.send(Server.records.of_year(none, year)).terms
 }
 
-pub fn Employee.progress(self, year: Year = 2026) -> Text {
-  standing = @client.send(Server.records.of_year(none, year)).standing
-  lines = standing.subjects.map(it => "{it.name} {it.required - it.missing} of {it.required}")
-  "{lines.join(", ")}, missing {standing.totals.missing}, spare {standing.totals.spare}"
-}
-
-// Where each of the cases about groups and shares starts. Only Ann has courses, and nobody is in
-// Office.
+// Where the cases about groups and shares start. Nobody has a course, a group or a share.
 pub data Firm { admin: Employee, olga: Employee, ann: Employee, bo: Employee }
 
 pub fn Firm.new() -> Firm {
   admin = signed_in("admin")
-  admin_id = admin.send(Server.people.list())[0].id
+
+  // They join out of order, so that an unsorted list would show.
   firm = Firm {
-    admin: Employee { client: admin, id: admin_id },
+    admin: Employee { id: id_of(admin, "admin"), client: admin },
     olga: Employee("Olga", :officer),
-    ann: Employee("Ann", :staff),
-    bo: Employee("Bo", :staff),
+    bo: Employee("Bo"),
+    ann: Employee("Ann"),
   }
 
+  set_year(firm.olga.client, 2025, without_office())
+  set_year(firm.olga.client, 2026, with_office())
+  firm
+}
+
+// In 2026, Ann has 6 hours for Safety or Technical, and a later 5 for Safety.
+pub fn Firm.with_anns_courses() -> Firm {
+  firm = Firm()
   (olga, ann) = (firm.olga.client, firm.ann.client)
-  set_year(olga, 2026, with_office())
   accept_for(olga, handed_in(ann, "Site work", 6, on: "2026-01-10"), [safety, technical])
   accept_for(olga, handed_in(ann, "First aid", 5, on: "2026-02-10"), [safety])
   firm
+}
+
+// ## The page
+
+// In each size of window, the open question's lists scroll to the end between its summary and its
+// buttons. `last_lines` are what should then be in view, from the top down.
+pub fn expect_question_scrolls(tab: BrowserTab, last_lines: List<Text>) {
+  targets = [css("dialog .summary")] + last_lines + [css("dialog footer")]
+  for (width, height) in [(1280, 800), (390, 800), (320, 568)] {
+    tab.resize(width, height)
+    expect not tab.overflows_horizontally(css("html, dialog, .lists, .lists li"))
+    tab.scroll_by(css(".lists"), 0.0, 100_000.0)
+    var bottom = 0.0
+    for target in targets {
+      box = tab.bounding_box(target)
+      expect bottom <= box.y
+      bottom = box.y + box.height
+    }
+
+    expect bottom <= F64(height)
+  }
 }

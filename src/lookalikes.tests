@@ -1,11 +1,11 @@
 import test_tabs { BrowserTab, css }
 import server/scenarios
+import ./people
+import ./checking
 import ./helpers {
   assign, handed_in, invited, joined, on_screen, play, rename_to, set_year, signed_in, usual,
   with_office,
 }
-import ./people
-import ./checking
 
 const unseen: [Str] = [
   " ",

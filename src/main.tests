@@ -1,12 +1,11 @@
 import test_tabs { css }
 import server/scenarios
 import ./course { Details, Reason }
-import ./helpers {
-  accept_for, assign, ethics, invited, office, on_screen, play, safety, set_year, signed_in, taken,
-  technical, usual,
-}
 import ./subjects { Group }
-import ./account
+import ./helpers {
+  accept_for, assign, ethics, invited, office, on_screen, play, rename_to, safety, set_year,
+  signed_in, taken, technical, usual,
+}
 
 // Everything that someone can type and a table then shows.
 type Typed = title | provider | name | email | subjects | reason | group
@@ -22,11 +21,7 @@ test "no table is wider than the window, whichever words are long" with scenario
   play(() => {
     (admin, (ann, ann_id)) = (signed_in("admin"), invited("ann"))
     admin.send(Server.people.invite("Bo", "{word(long, :email, 64)}@example.com", :staff))
-    _ = ann.send(
-      Server.account.rename(
-        calls.Edit.of(ann.send(Server.account.my_name()), word(long, :name, 100))
-      )
-    )
+    rename_to(ann, word(long, :name, 100))
     var required = usual()
     for i, edit subject in required.subjects { subject.name = "{word(long, :subjects, 39)}{i}" }
     required.groups = [Group { id: office, name: word(long, :group, 40) }]

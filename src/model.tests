@@ -4,10 +4,6 @@ import calls { Edit, Seen }
 import extra/data_table { Query }
 import server/scenarios { TestClient, kill, start }
 import ./course { Details, Status }
-import ./helpers {
-  Employee, accept_for, assign, change_to, confirming, ethics, group_of, invited, moving, office,
-  on_screen, play, safety, set_year, shown, taken, technical, usual,
-}
 import ./preview
 import ./records
 import ./standing { Totals }
@@ -16,6 +12,10 @@ import ./terms { Share }
 import ./team
 import ./checking
 import ./courses
+import ./helpers {
+  Employee, accept_for, assign, change_to, confirming, ethics, group_of, invited, moving, office,
+  on_screen, play, safety, set_year, shown, taken, technical, usual,
+}
 import ./requirements
 import ./regrouping
 
@@ -341,7 +341,7 @@ test "every query agrees with a plain list of courses" (
   actions: Actions,
 ) with scenarios {
   play(() => {
-    staff = [invited("ann"), invited("bo")].map(((client, id)) => Employee { client, id })
+    staff = [Employee("ann"), Employee("bo")]
     var model = Model { officer: invited("olga", :officer).0, staff }
     model.set_needs(2026, [3, 2, 4])
     model.set_needs(2027, needs)

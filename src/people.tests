@@ -2,7 +2,8 @@ import tasks
 import test_tabs { BrowserTab, css }
 import server/scenarios { TestClient, anonymous, becomes_true, checkpoint, kill, start }
 import ./helpers {
-  Firm, assign, id_of, invited, mailed_code, office, play, send_invitation, signed_in,
+  Firm, assign, expect_question_scrolls, id_of, invited, mailed_code, office, play, rename_to,
+  send_invitation, signed_in,
 }
 import ./people
 import ./reset
@@ -348,28 +349,11 @@ test "hundreds of guests scroll between the warning and the buttons, however lon
     }
 
     olga.send(Server.people.invite("Zoe", "zoe@example.com", :staff))
-    _ = olga.send(
-      Server.account.rename(calls.Edit.of(olga.send(Server.account.my_name()), "W".repeat(100)))
-    )
+    rename_to(olga, "W".repeat(100))
     tab = admin.open_tab("/people")
     press(tab, "olga", "Disable")
     expect tab.count(css("dialog li")) == 302
-    for (width, height) in [(1280, 800), (390, 800), (320, 568)] {
-      tab.resize(width, height)
-      expect not tab.overflows_horizontally(css("html, dialog, .lists, .lists li"))
-      tab.scroll_by(css(".lists"), 0.0, 100_000.0)
-      in_order = [
-        css("dialog .summary"),
-        css("dialog h3"),
-        css("dialog .name", text: "Zoe"),
-        css("dialog footer"),
-      ].map(it => tab.bounding_box(it))
-      expect in_order[0].y >= 0.0 and in_order[3].y + in_order[3].height <= F64(height)
-      for i in 0..3 {
-        expect in_order[i].y + in_order[i].height <= in_order[i + 1].y
-      }
-    }
-
+    expect_question_scrolls(tab, [css("dialog h3"), css("dialog .name", text: "Zoe")])
     tab.click("Yes, disable")
     expect tab.is_visible("302 invitations were cancelled.")
   })

@@ -3,8 +3,8 @@ import test_tabs { BrowserTab, css }
 import server/scenarios { TestClient, anonymous, becomes_true, kill, start, wait }
 import ./assigning { Choice }
 import ./helpers {
-  Employee, assign, confirming, group_of, invited, office, play, saved_groups, send_invitation,
-  set_year, signed_in, unconfirmed, version_of, with_office,
+  Employee, Firm, assign, confirming, expect_question_scrolls, group_of, invited, office, play,
+  saved_groups, send_invitation, set_year, unconfirmed, version_of, with_office,
 }
 import ./subjects { Requirements }
 import ./records
@@ -21,8 +21,8 @@ fn with_yard() -> Requirements {
   wanted
 }
 
-// Where each case starts. In 2026, Ann and Bo are in Office, Ann has a share of 50, and Cy is in
-// Yard. 2027 has the same groups, with nobody in them.
+// The firm, with Cy and Di too. In 2026, Ann and Bo are in Office, Ann has a share of 50, and Cy is
+// in Yard. 2027 has the same groups, with nobody in them.
 data GroupedFirm {
   admin: Employee,
   olga: Employee,
@@ -33,24 +33,13 @@ data GroupedFirm {
 }
 
 fn GroupedFirm.new() -> GroupedFirm {
-  admin = signed_in("admin")
-  admin_id = admin.send(Server.people.list())[0].id
-
-  // They join out of order, so that an unsorted list would show.
-  firm = GroupedFirm {
-    admin: Employee { client: admin, id: admin_id },
-    olga: Employee("Olga", :officer),
-    di: Employee("Di", :staff),
-    cy: Employee("Cy", :staff),
-    bo: Employee("Bo", :staff),
-    ann: Employee("Ann", :staff),
-  }
-
-  for year in 2026..=2027 { set_year(firm.olga.client, year, with_yard()) }
-  assign(firm.olga.client, firm.ann.id, group: office, share: 50)
-  assign(firm.olga.client, firm.bo.id, group: office)
-  assign(firm.olga.client, firm.cy.id, group: yard)
-  firm
+  Firm { admin, olga, ann, bo } = Firm()
+  (di, cy) = (Employee("Di"), Employee("Cy"))
+  for year in 2026..=2027 { set_year(olga.client, year, with_yard()) }
+  assign(olga.client, ann.id, group: office, share: 50)
+  assign(olga.client, bo.id, group: office)
+  assign(olga.client, cy.id, group: yard)
+  GroupedFirm { admin, olga, ann, bo, cy, di }
 }
 
 fn outcomes(officer: TestClient, year: Year = 2027) -> List<(Text, Outcome)> {
@@ -486,21 +475,7 @@ test "hundreds of names scroll between the totals and the buttons, however long 
     tab = firm.open_team()
     tab.click(button)
     expect tab.count(css("dialog li")) == 303
-    for (width, height) in [(1280, 800), (390, 800), (320, 568)] {
-      tab.resize(width, height)
-      expect not tab.overflows_horizontally(css("html, dialog, .lists, .lists li"))
-      tab.scroll_by(css(".lists"), 0.0, 100_000.0)
-      in_order = [
-        css("dialog .summary"),
-        css("dialog .name", text: "Cy"),
-        css("dialog footer"),
-      ].map(it => tab.bounding_box(it))
-      expect in_order[0].y >= 0.0 and in_order[2].y + in_order[2].height <= F64(height)
-      for i in 0..2 {
-        expect in_order[i].y + in_order[i].height <= in_order[i + 1].y
-      }
-    }
-
+    expect_question_scrolls(tab, [css("dialog .name", text: "Cy")])
     tab.click("Move 302 people")
     expect tab.is_visible("Moved 302 people.")
   })

@@ -1,13 +1,14 @@
 import tasks
 import test_tabs { BrowserTab, css }
 import server/scenarios { TestClient, wait }
-import ./helpers {
-  accept_for, ethics, handed_in, invited, joined, office, officer_with_requirements, on_screen,
-  play, safety, saved_groups, set_year, signed_in, technical, unconfirmed, usual, with_office,
-}
 import ./records
 import ./subjects { RequiredHours, Subject }
 import ./checking
+import ./helpers {
+  accept_for, ethics, handed_in, invited, joined, office, officer_with_requirements, on_screen,
+  play, progress, safety, saved_groups, set_year, signed_in, technical, unconfirmed, usual,
+  with_office,
+}
 
 with scenarios
 
@@ -162,19 +163,13 @@ fn with_first_aid() -> (TestClient, TestClient) {
   (olga, ann)
 }
 
-fn progress(person: TestClient) -> Text {
-  standing = person.send(Server.records.of_year(none, 2026)).standing
-  lines = standing.subjects.map(it => "{it.name} {it.required - it.missing} of {it.required}")
-  "{lines.join(", ")}, missing {standing.totals.missing}"
-}
-
 test "retyping two subjects the other way round doesn't move accepted hours unconfirmed" {
   play(() => {
     (olga, ann) = with_first_aid()
     swapping =
       Edit.of(two_subjects("Safety", "Ethics"), two_subjects("Ethics", "Safety", hours: [4, 6]))
     expect olga.send(unconfirmed(2026, swapping)) fails e and e.code == "unconfirmed_renaming"
-    expect progress(ann) == "Safety 6 of 6, Ethics 0 of 4, missing 4"
+    expect progress(ann, 2026) == "Safety 6 of 6, Ethics 0 of 4, missing 4, spare 0"
   })
 }
 
@@ -202,11 +197,11 @@ test "an officer is asked about just the subject with accepted courses, and canc
     tab.click("Cancel")
     if each(false, true) { tab.reload() }
     for (field, text) in typed { expect tab.value(field) == text }
-    expect progress(ann) == "Safety 6 of 6, Ethics 0 of 4, missing 4"
+    expect progress(ann, 2026) == "Safety 6 of 6, Ethics 0 of 4, missing 4, spare 0"
 
     tab.click("Save")
     tab.click("Rename and save")
-    expect progress(ann) == "Ethics 4 of 4, Safety 0 of 6, missing 6"
+    expect progress(ann, 2026) == "Ethics 4 of 4, Safety 0 of 6, missing 6, spare 2"
   })
 }
 
@@ -220,13 +215,14 @@ test "confirming saves everything and keeps the ticks, and other saves ask nothi
     tab.set_network(each(:ok, :lost_request(1), :lost_reply(1)))
     tab.click("Rename and save")
     wait(45s)
-    expect progress(ann) == "Site safety 6 of 8, Ethics 0 of 4, missing 6"
+    expect progress(ann, 2026) == "Site safety 6 of 8, Ethics 0 of 4, missing 6, spare 0"
     expect ann.send(Server.records.of_year(none, 2026)).standing.courses.map(it => it.course.status)
       == [:accepted([safety])]
 
     tab.type("Subject 2", "Conduct")
     tab.click("Save")
-    expect question(tab) == "" and progress(ann) == "Site safety 6 of 8, Conduct 0 of 4, missing 6"
+    expect question(tab) == ""
+      and progress(ann, 2026) == "Site safety 6 of 8, Conduct 0 of 4, missing 6, spare 0"
   })
 }
 
@@ -243,12 +239,12 @@ test "a course that's accepted while an officer is being asked has her confirm b
     accept_for(signed_in("admin"), id, [ethics])
     wait(each(0s, 15s))
     tab.click("Rename and save")
-    expect progress(ann) == "Safety 6 of 6, Ethics 0 of 4, missing 4"
+    expect progress(ann, 2026) == "Safety 6 of 6, Ethics 0 of 4, missing 4, spare 0"
     expect question(tab)
       == "Nothing was saved, since there's now more to confirm. {safety_to_law} “Ethics” becomes “Conduct”, and its 1 accepted course of 2026 will count toward “Conduct”."
     tab.click("Rename and save")
-    expect progress(ann) == "Law 6 of 6, Conduct 0 of 4, missing 4"
-    expect progress(bo) == "Law 0 of 6, Conduct 4 of 4, missing 6"
+    expect progress(ann, 2026) == "Law 6 of 6, Conduct 0 of 4, missing 4, spare 0"
+    expect progress(bo, 2026) == "Law 0 of 6, Conduct 4 of 4, missing 6, spare 0"
   })
 }
 
@@ -262,7 +258,7 @@ test "a confirmation doesn't undo what another officer saved while it was being 
     set_year(signed_in("admin"), 2026, two_subjects("Safety", "Ethics", hours: [6, 9]))
     wait(each(0s, 15s))
     tab.click("Rename and save")
-    expect progress(ann) == "Safety 6 of 6, Ethics 0 of 9, missing 9"
+    expect progress(ann, 2026) == "Safety 6 of 6, Ethics 0 of 9, missing 9, spare 0"
     expect tab.has_text(css("body"), "changed") and tab.value("Subject 1") == "Law"
 
     // The form stops her once, to mark the other officer's change.
@@ -270,7 +266,7 @@ test "a confirmation doesn't undo what another officer saved while it was being 
     expect tab.is_visible("This changed while you were editing.")
     tab.click("Save")
     tab.click("Rename and save")
-    expect progress(ann) == "Law 6 of 6, Ethics 0 of 9, missing 9"
+    expect progress(ann, 2026) == "Law 6 of 6, Ethics 0 of 9, missing 9, spare 0"
   })
 }
 
@@ -310,7 +306,8 @@ test "if a subject is renamed just as its first course is accepted, only one of 
       })
 
       expect worked[0] != worked[1]
-      expect progress(ann).contains(if worked[0] { "Ethics 4 of 4" } else { "Conduct 0 of 4" })
+      expect progress(ann, 2026)
+        .contains(if worked[0] { "Ethics 4 of 4" } else { "Conduct 0 of 4" })
     })
   })
 }
@@ -319,15 +316,16 @@ test "moving a subject keeps its name, hours and ticks together, and asks nothin
   play(() => {
     ((olga, ann), bo) = (with_first_aid(), joined("bo"))
     accept_for(olga, handed_in(bo, "Site work", 4, on: "2026-05-01"), [safety, ethics])
-    expect progress(bo) == "Safety 4 of 6, Ethics 0 of 4, missing 6"
+    expect progress(bo, 2026) == "Safety 4 of 6, Ethics 0 of 4, missing 6, spare 0"
     tab = olga.open_tab("/requirements?year=2026")
     expect tab.is_disabled("Move up subject 1") and tab.is_disabled("Move down subject 2")
     tab.click(each("Move up subject 2", "Move down subject 1"))
     if each(false, true) { tab.reload() }
     expect tab.value("Subject 1") == "Ethics" and tab.value("Hours for subject 1") == "4"
     tab.click("Save")
-    expect question(tab) == "" and progress(bo) == "Ethics 4 of 4, Safety 0 of 6, missing 6"
-    expect progress(ann) == "Ethics 0 of 4, Safety 6 of 6, missing 4"
+    expect question(tab) == ""
+      and progress(bo, 2026) == "Ethics 4 of 4, Safety 0 of 6, missing 6, spare 0"
+    expect progress(ann, 2026) == "Ethics 0 of 4, Safety 6 of 6, missing 4, spare 0"
   })
 }
 

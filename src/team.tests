@@ -59,7 +59,7 @@ test "an officer goes from a past year to someone's record and course in that ye
 
 test "the overview and its download have each person's group, share and own hours" {
   play(() => {
-    Firm { admin, olga, ann, bo } = Firm()
+    Firm { admin, olga, ann, bo } = Firm.with_anns_courses()
     assign(olga.client, admin.id, share: 0)
     assign(olga.client, ann.id, share: 50)
     assign(olga.client, bo.id, group: office)
