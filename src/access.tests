@@ -15,9 +15,9 @@ import ./checking
 import ./requirements
 import ./certificates
 import ./helpers {
-  accept_for, assign, attach_file, change_to, ethics, group_of, handed_in, invited, joined, moving,
-  office, officer_with_requirements, on_screen, play, safety, send_invitation, set_year, shown,
-  signed_in, taken, unconfirmed, usual, version_of, with_office,
+  accept_for, assign, attach_file, change_to, ethics, firm_with_office, group_of, handed_in,
+  invited, joined, moving, office, officer_with_requirements, on_screen, play, safety,
+  send_invitation, set_year, shown, signed_in, taken, unconfirmed, usual, version_of,
 }
 
 // This fails if a user can see or change what's another's, or use what's only for officers. It
@@ -72,7 +72,7 @@ test "staff get no address from what an officer did on someone else's record" wi
 }
 
 fn accept_and_halve(officer: TestClient, course_id: Str, owner_id: Str) -> Reply {
-  assign(officer, owner_id, share: 50, year: 2027)
+  assign(officer, owner_id, 2027, share: 50)
   officer.post_call(Server.checking.accept(on_screen(officer, course_id), [safety]))
 }
 
@@ -110,8 +110,8 @@ test "a colleague can't tell someone's group, share or reason" with scenarios {
   set_time_limit(5m)
   two_worlds.run(play, worlds => {
     ((olga, _), (ann, ann_id), bo) = (invited("olga", :officer), invited("ann"), joined("bo"))
-    set_year(olga, 2027, with_office())
-    seen = Seen.of(version_of(olga, ann_id, year: 2027))
+    set_year(olga, 2027, firm_with_office())
+    seen = Seen.of(version_of(olga, ann_id, 2027))
     leave = Server.assigning.set(seen, Choice { group: office, share: 50, reason: "Sick leave" })
     _ = worlds.secretly(owner: ann, outsiders: [bo, anonymous()], () => olga.post_call(leave))
     expect bo.send(Server.records.of_year(ann_id, 2027)) fails e and e.kind is :not_found
@@ -124,8 +124,8 @@ test "a colleague can't tell whom last year's groups would move" with scenarios 
   set_time_limit(5m)
   two_worlds.run(play, worlds => {
     ((olga, _), (ann, ann_id), bo) = (invited("olga", :officer), invited("ann"), joined("bo"))
-    for year in 2026..=2027 { set_year(olga, year, with_office()) }
-    to_office = moving(olga, [ann_id], office)
+    for year in 2026..=2027 { set_year(olga, year, firm_with_office()) }
+    to_office = moving(olga, [ann_id], 2026, office)
     _ = worlds.secretly(owner: ann, outsiders: [bo, anonymous()], () => olga.post_call(to_office))
     expect bo.send(Server.regrouping.plan(2027)) fails e and e.kind is :forbidden
     moves: Seen<List<Move>> = Seen.of([Move { person: ann_id, revision: 0, group: office }])
@@ -169,7 +169,7 @@ fn set_up_users(name: Str) -> Customer {
   ((clerk, _), (leaver, leaver_id)) =
     (invited("clerk-{name}", :officer), invited("left-{name}", :officer))
   attach_file(user, handed_in(user, "First aid for {name}", 6), contents: "%PDF-1.4\n{name}")
-  var wanted = with_office()
+  var wanted = firm_with_office()
   wanted.groups.push(group_of(8, "Yard", [1, 1, none]))
   set_year(admin, 2027, wanted)
   _ = admin.send(Server.requirements.renamings(2027, Edit.of(wanted, wanted)))
@@ -189,8 +189,8 @@ fn set_up_users(name: Str) -> Customer {
   admin.send(Server.people.withdraw(send_invitation(admin, "typo-{name}").0))
 
   user_id = user.send(Server.records.of_year(none, none)).version.person
-  admin.send(moving(admin, [new_id], office, year: 2027))
-  assign(admin, user_id, group: office, share: 50, reason: "Leave for {name}", year: 2027)
+  admin.send(moving(admin, [new_id], 2027, office))
+  assign(admin, user_id, 2027, group: office, share: 50, reason: "Leave for {name}")
   admin.send(Server.regrouping.confirm(2027, Seen.of([
     Move { person: leaver_id, revision: 0, group: 8 },
   ])))

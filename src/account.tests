@@ -85,12 +85,12 @@ test "what's done under a colleague's name shows the address of whoever did it"
     id = handed_in(bo.client, "Ladders", 3, on: "2026-01-05")
     rename_to(olga.client, "Admin")
     accept_for(olga.client, id, [safety])
-    assign(olga.client, bo.id, share: 0, reason: "Leave")
+    assign(olga.client, bo.id, 2026, share: 0, reason: "Leave")
     rename_to(olga.client, "Olga")
     kill()
     start([])
     if each(false, true) {
-      assign(admin.client, bo.id, group: office, share: 0, reason: "Leave")
+      assign(admin.client, bo.id, 2026, group: office, share: 0, reason: "Leave")
     }
 
     for viewer in [bo, copy admin] {
@@ -122,7 +122,7 @@ test "the address stands apart from any name, and a long one fits a phone"
     )
     bos = handed_in(bo, "Ladders", 3)
     accept_for(olga, bos, [safety])
-    assign(olga, bo_id, share: 50, year: 2027)
+    assign(olga, bo_id, 2027, share: 50)
     tab = admin.open_tab("/")
     for (address, part) in [
       ("/courses/{hers}", ".facts div:first-child"),

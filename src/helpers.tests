@@ -2,6 +2,9 @@
 //
 // `Server.FILE.NAME(…)` makes the call that the page would. A client's `send` sends it and returns
 // the result, or fails as it would on the page. `post_call` returns the whole reply.
+//
+// A scene begins on 2027-03-01, and a course that's given no date is from that year. Any other
+// helper has to be told its year.
 import calls { Edit, Seen }
 import test_tabs { BrowserTab, css }
 import time
@@ -95,14 +98,23 @@ pub const technical = 20
 
 pub const office = 7
 
-pub fn usual() -> Requirements {
+fn standard_of(safety_hours: Int, ethics_hours: Int, technical_hours: Int) -> Requirements {
   Requirements {
     subjects: [
-      Subject { id: safety, name: "Safety", hours: 8 },
-      Subject { id: ethics, name: "Ethics", hours: 4 },
-      Subject { id: technical, name: "Technical", hours: 12 },
+      Subject { id: safety, name: "Safety", hours: safety_hours },
+      Subject { id: ethics, name: "Ethics", hours: ethics_hours },
+      Subject { id: technical, name: "Technical", hours: technical_hours },
     ],
   }
+}
+
+pub fn usual() -> Requirements { standard_of(8, 4, 12) }
+
+// Ethics has an odd number of hours, so that half of them has to be rounded.
+pub fn firm_standard() -> Requirements { standard_of(8, 3, 12) }
+
+pub fn firm_with_office() -> Requirements {
+  Requirements { ..firm_standard(), groups: [group_of(office, "Office", [2, none, 0])] }
 }
 
 // Each of `hours` is for Safety, Ethics and Technical in turn.
@@ -117,16 +129,6 @@ pub fn group_of(id: Int, name: Str, hours: [RequiredHours?]) -> Group {
     }),
   }
 }
-
-// Standard has Safety 8, Ethics 3 and Technical 12. Office has 2, empty and 0.
-pub fn with_office() -> Requirements {
-  var wanted = usual()
-  wanted.subjects[1].hours = 3
-  wanted.groups = [group_of(office, "Office", [2, none, 0])]
-  wanted
-}
-
-pub fn without_office() -> Requirements { Requirements { ..with_office(), groups: [] } }
 
 pub fn set_year(officer: TestClient, year: Year, wanted: Requirements) {
   saved = officer.send(Server.requirements.of_year(year)).requirements
@@ -212,36 +214,28 @@ pub fn progress(person: TestClient, year: Year) -> Text {
 
 // ## Groups and shares
 
-pub fn version_of(viewer: TestClient, person: Str, year: Year = 2026) -> Version {
+pub fn version_of(viewer: TestClient, person: Str, year: Year) -> Version {
   viewer.send(Server.records.of_year(person, year)).version
 }
 
 pub fn assign(
   officer: TestClient,
   person: Str,
+  year: Year,
   group: Int? = none,
   share: Share = 100,
   reason: Reason? = "Started in July",
-  year: Year = 2026,
 ) {
-  seen = Seen.of(version_of(officer, person, year: year))
+  seen = Seen.of(version_of(officer, person, year))
   officer.send(Server.assigning.set(seen, Choice { group, share, reason }))
 }
 
-pub fn moving(
-  viewer: TestClient,
-  people: [Text],
-  group: Int?,
-  year: Year = 2026,
-) -> calls.ExportCall<()> {
-  Server.assigning.put_in_group(
-    Seen.of(people.map(id => version_of(viewer, id, year: year))),
-    group,
-  )
+pub fn moving(viewer: TestClient, people: [Text], year: Year, group: Int?) -> calls.ExportCall<()> {
+  Server.assigning.put_in_group(Seen.of(people.map(id => version_of(viewer, id, year))), group)
 }
 
 // The call that would confirm the plan as it is now.
-pub fn confirming(officer: TestClient, year: Year = 2027) -> calls.ExportCall<()> {
+pub fn confirming(officer: TestClient, year: Year) -> calls.ExportCall<()> {
   moves = officer.send(Server.regrouping.plan(year)).people.filter_map(it => {
     :goes(group) = it.outcome else return none
     some(Move { person: it.id, revision: it.revision, group })
@@ -259,7 +253,7 @@ pub fn Employee.new(name: Str, role: Role = :staff) -> Employee {
   Employee { client, id }
 }
 
-pub fn Employee.terms(self, year: Year = 2026) -> Terms {
+pub fn Employee.terms(self, year: Year) -> Terms {
   @client.send(Server.records.of_year(none, year)).terms
 }
 
@@ -277,8 +271,8 @@ pub fn Firm.new() -> Firm {
     ann: Employee("Ann"),
   }
 
-  set_year(firm.olga.client, 2025, without_office())
-  set_year(firm.olga.client, 2026, with_office())
+  set_year(firm.olga.client, 2025, firm_standard())
+  set_year(firm.olga.client, 2026, firm_with_office())
   firm
 }
 

@@ -3,8 +3,8 @@ import server/scenarios
 import ./people
 import ./checking
 import ./helpers {
-  assign, handed_in, invited, joined, on_screen, play, rename_to, set_year, signed_in, usual,
-  with_office,
+  assign, firm_with_office, handed_in, invited, joined, on_screen, play, rename_to, set_year,
+  signed_in, usual,
 }
 
 const unseen: [Str] = [
@@ -76,7 +76,7 @@ test "U+FFFC and U+2800 make no new title, and alone are blank, though Braille i
     expect handed_in(ann, "⠁⠃", 3, on: "2026-01-05") succeeds
 
     blank: Text = each("\u{fffc}", "\u{2800}")
-    var in_subject = with_office(), in_group = with_office()
+    var in_subject = firm_with_office(), in_group = firm_with_office()
     (in_subject.subjects[0].name, in_group.groups[0].name) = (blank, blank)
     expect handed_in(ann, blank, 3) fails e and e.message.starts_with("Enter a title")
     for wanted in [in_subject, in_group] {
@@ -88,7 +88,7 @@ test "U+FFFC and U+2800 make no new title, and alone are blank, though Braille i
       and e.message.starts_with("Enter a name")
     expect admin.send(Server.checking.turn_down(on_screen(admin, id), blank)) fails e
       and e.message.starts_with("Give a reason")
-    expect assign(admin, ann_id, share: 50, reason: blank) fails e
+    expect assign(admin, ann_id, 2026, share: 50, reason: blank) fails e
       and e.message.starts_with("Give a reason")
   })
 }

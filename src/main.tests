@@ -1,11 +1,11 @@
 import test_tabs { css }
 import server/scenarios
 import ./course { Details, Reason }
-import ./subjects { Group }
 import ./helpers {
   accept_for, assign, ethics, invited, office, on_screen, play, rename_to, safety, set_year,
   signed_in, taken, technical, usual,
 }
+import ./subjects { Group }
 
 // Everything that someone can type and a table then shows.
 type Typed = title | provider | name | email | subjects | reason | group
@@ -26,14 +26,7 @@ test "no table is wider than the window, whichever words are long" with scenario
     for i, edit subject in required.subjects { subject.name = "{word(long, :subjects, 39)}{i}" }
     required.groups = [Group { id: office, name: word(long, :group, 40) }]
     set_year(admin, 2027, required)
-    assign(
-      admin,
-      ann_id,
-      group: office,
-      share: 50,
-      reason: Reason(word(long, :reason, 500)),
-      year: 2027,
-    )
+    assign(admin, ann_id, 2027, group: office, share: 50, reason: Reason(word(long, :reason, 500)))
     ids = [1, 2, 3].map(n => ann.send(Server.courses.hand_in(Details {
       ..taken("{word(long, :title, 99)}{n}", 30),
       provider: word(long, :provider, 100),

@@ -177,18 +177,18 @@ fn Model.assign(edit self, owner: Int, year: Year, place: Place) {
   id = copy @staff[owner].id
   group: Int? = if place.is_in_office { office } else { none }
   if place.is_in_office and not @offices.has(year) {
-    expect assign(@officer, id, group: group, share: place.share, year: year) fails e
+    expect assign(@officer, id, year, group: group, share: place.share) fails e
       and e.message.contains("has been removed")
     return
   }
 
-  assign(@officer, id, group: group, share: place.share, year: year)
+  assign(@officer, id, year, group: group, share: place.share)
   @places[(owner, year)] = place
 }
 
 fn Model.move_both(edit self, year: Year, is_to_office: Bool) {
   group: Int? = if is_to_office { office } else { none }
-  both = moving(@officer, @staff.map(it => it.id), group, year: year)
+  both = moving(@officer, @staff.map(it => it.id), year, group)
   if is_to_office and not @offices.has(year) {
     expect @officer.send(both) fails e and e.message.contains("has been removed")
     return
@@ -207,7 +207,7 @@ fn Model.use_last_years_groups(edit self, year: Year) {
   named = @officer.send(Server.regrouping.plan(year)).people
   expect named.map(it => it.id).sorted() == owners.map(it => @staff[it].id).sorted()
   expect named.all(it => (it.outcome is :no_such_group) != @offices.has(year))
-  @officer.send(confirming(@officer, year: year))
+  @officer.send(confirming(@officer, year))
   for owner in owners {
     @places[(owner, year)] = Place { ..@place(owner, year), is_in_office: @offices.has(year) }
   }

@@ -234,7 +234,7 @@ test "an admin is told whose invitations would go, cancels, keeps one, and then 
   play(() => {
     Firm { admin, olga, .. } = Firm()
     ((di, _), (cy, cys)) = (send_invitation(olga.client, "di"), send_invitation(olga.client, "cy"))
-    for guest in [cy, di] { assign(olga.client, guest, group: office, share: 50) }
+    for guest in [cy, di] { assign(olga.client, guest, 2026, group: office, share: 50) }
     (item, confirming) = each(("Disable", "Yes, disable"), ("Make staff", "Yes, make staff"))
     tab = admin.client.open_tab("/people")
     press(tab, "olga", item)

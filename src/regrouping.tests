@@ -3,8 +3,8 @@ import test_tabs { BrowserTab, css }
 import server/scenarios { TestClient, anonymous, becomes_true, kill, start, wait }
 import ./assigning { Choice }
 import ./helpers {
-  Employee, Firm, assign, confirming, expect_question_scrolls, group_of, invited, office, play,
-  saved_groups, send_invitation, set_year, unconfirmed, version_of, with_office,
+  Employee, Firm, assign, confirming, expect_question_scrolls, firm_with_office, group_of, invited,
+  office, play, saved_groups, send_invitation, set_year, unconfirmed, version_of,
 }
 import ./subjects { Requirements }
 import ./records
@@ -15,8 +15,8 @@ with scenarios
 
 const yard = 5
 
-fn with_yard() -> Requirements {
-  var wanted = with_office()
+fn firm_with_yard() -> Requirements {
+  var wanted = firm_with_office()
   wanted.groups.push(group_of(yard, "Yard", [16, none, none]))
   wanted
 }
@@ -35,10 +35,10 @@ data GroupedFirm {
 fn GroupedFirm.new() -> GroupedFirm {
   Firm { admin, olga, ann, bo } = Firm()
   (di, cy) = (Employee("Di"), Employee("Cy"))
-  for year in 2026..=2027 { set_year(olga.client, year, with_yard()) }
-  assign(olga.client, ann.id, group: office, share: 50)
-  assign(olga.client, bo.id, group: office)
-  assign(olga.client, cy.id, group: yard)
+  for year in 2026..=2027 { set_year(olga.client, year, firm_with_yard()) }
+  assign(olga.client, ann.id, 2026, group: office, share: 50)
+  assign(olga.client, bo.id, 2026, group: office)
+  assign(olga.client, cy.id, 2026, group: yard)
   GroupedFirm { admin, olga, ann, bo, cy, di }
 }
 
@@ -58,9 +58,9 @@ test "the plan is for those on Team who were in an added group, and are in Stand
     expect outcomes(olga.client, year: 2028).is_empty()
 
     _ = admin.client.send(Server.people.set_disabled(bo.id, true))
-    assign(admin.client, cy.id, group: office, year: 2027)
-    assign(admin.client, di.id, share: 50)
-    assign(admin.client, send_invitation(admin.client, "ed").0, group: yard)
+    assign(admin.client, cy.id, 2027, group: office)
+    assign(admin.client, di.id, 2026, share: 50)
+    assign(admin.client, send_invitation(admin.client, "ed").0, 2026, group: yard)
     expect outcomes(olga.client) == [("Ann", :goes(office)), ("ed", :goes(yard))]
     expect outcomes(di.client) fails e and e.kind is :forbidden
   })
@@ -69,7 +69,7 @@ test "the plan is for those on Team who were in an added group, and are in Stand
 test "groups are matched by names that would count as repeats, and never by their ids" {
   play(() => {
     GroupedFirm { olga, .. } = GroupedFirm()
-    var wanted = with_yard()
+    var wanted = firm_with_yard()
     wanted.groups[0].name = each("YARD", " yard ", "Ya\u{ad}rd")
     wanted.groups[1].name = "Offices"
     set_year(olga.client, 2027, wanted)
@@ -81,14 +81,14 @@ test "groups are matched by names that would count as repeats, and never by thei
 test "a group in Turkish capitals is last year's namesake, and a year can't have both" {
   play(() => {
     firm = GroupedFirm()
-    var wanted = with_yard()
+    var wanted = firm_with_yard()
     for (year, name) in [(2026, "Satış"), (2027, "SATIŞ")] {
       wanted.groups[0].name = name
       set_year(firm.olga.client, year, wanted)
     }
 
     expect outcomes(firm.olga.client)[1] == ("Bo", :goes(office))
-    firm.olga.client.send(confirming(firm.olga.client))
+    firm.olga.client.send(confirming(firm.olga.client, 2027))
     expect firm.groups() == as_before
 
     wanted.groups[1].name = "Satış"
@@ -100,10 +100,10 @@ test "a group in Turkish capitals is last year's namesake, and a year can't have
 test "an officer's own plan leaves her in Standard, and another's moves her" {
   play(() => {
     GroupedFirm { admin, olga, .. } = GroupedFirm()
-    assign(admin.client, olga.id, group: yard)
+    assign(admin.client, olga.id, 2026, group: yard)
     expect outcomes(olga.client)[3] == ("Olga", :needs_another_officer)
     expect outcomes(admin.client)[3] == ("Olga", :goes(yard))
-    set_year(admin.client, 2027, with_office())
+    set_year(admin.client, 2027, firm_with_office())
     expect outcomes(olga.client)[3] == ("Olga", :no_such_group)
   })
 }
@@ -111,7 +111,7 @@ test "an officer's own plan leaves her in Standard, and another's moves her" {
 // ## Confirming
 
 // Ann's, Bo's and Cy's.
-fn GroupedFirm.groups(self) -> List<Int?> { [@ann, @bo, @cy].map(it => it.terms(year: 2027).group) }
+fn GroupedFirm.groups(self) -> List<Int?> { [@ann, @bo, @cy].map(it => it.terms(2027).group) }
 
 const as_before: List<Int?> = [office, office, yard]
 const in_standard: List<Int?> = [none, none, none]
@@ -119,7 +119,7 @@ const in_standard: List<Int?> = [none, none, none]
 test "confirming moves all of them or none, whatever fails" {
   play(() => {
     firm = GroupedFirm()
-    all_three = confirming(firm.olga.client)
+    all_three = confirming(firm.olga.client, 2027)
     reply = simulate(() => firm.olga.client.post_call(all_three))
     expect firm.groups() == as_before
       or (firm.groups() == in_standard and reply.end is not :status(200))
@@ -131,19 +131,19 @@ test "confirming is refused if one of them has changed, even back, or their grou
     firm = GroupedFirm()
     (admin, cy) = (firm.admin.client, firm.cy.id)
     (ed, _) = send_invitation(admin, "ed")
-    assign(admin, ed, group: office)
-    assign(admin, cy, share: 50, year: 2027)
-    all_four = confirming(firm.olga.client)
+    assign(admin, ed, 2026, group: office)
+    assign(admin, cy, 2027, share: 50)
+    all_four = confirming(firm.olga.client, 2027)
     change = each(0..6)
     match change {
-      0 => assign(admin, cy, share: 60, year: 2027)
-      1 => assign(admin, cy, share: 50, reason: "Leave", year: 2027)
-      2 => assign(admin, cy, group: office, share: 50, year: 2027)
+      0 => assign(admin, cy, 2027, share: 60)
+      1 => assign(admin, cy, 2027, share: 50, reason: "Leave")
+      2 => assign(admin, cy, 2027, group: office, share: 50)
       3 => {
-        assign(admin, cy, group: office, share: 50, year: 2027)
-        assign(admin, cy, share: 50, year: 2027)
+        assign(admin, cy, 2027, group: office, share: 50)
+        assign(admin, cy, 2027, share: 50)
       }
-      4 => set_year(admin, 2027, with_office())
+      4 => set_year(admin, 2027, firm_with_office())
       else => admin.send(Server.people.withdraw(ed))
     }
 
@@ -164,13 +164,13 @@ test "other changes don't stop it, and it moves just those who were listed" {
   play(() => {
     firm = GroupedFirm()
     GroupedFirm { admin, olga, ann, cy, di, .. } = firm
-    all_three = confirming(olga.client)
-    var renamed = with_yard()
+    all_three = confirming(olga.client, 2027)
+    var renamed = firm_with_yard()
     renamed.groups[0].name = "Desk"
     set_year(admin.client, 2027, renamed)
-    assign(admin.client, ann.id, group: yard)
-    assign(admin.client, di.id, group: yard)
-    assign(admin.client, di.id, share: 50, year: 2027)
+    assign(admin.client, ann.id, 2026, group: yard)
+    assign(admin.client, di.id, 2026, group: yard)
+    assign(admin.client, di.id, 2027, share: 50)
     _ = admin.client.send(Server.people.set_disabled(cy.id, true))
     olga.client.send(all_three)
     groups = [ann, firm.bo, cy, di].map(
@@ -184,7 +184,7 @@ test "a made-up list can't move the officer herself or anyone in an added group,
   play(() => {
     firm = GroupedFirm()
     GroupedFirm { admin, olga, ann, bo, di, .. } = firm
-    assign(admin.client, bo.id, group: yard, year: 2027)
+    assign(admin.client, bo.id, 2027, group: yard)
     anns = Move { person: ann.id, revision: 0, group: office }
     for (second, message) in [
       (Move { ..anns, person: olga.id }, "Another officer has to set your own"),
@@ -201,7 +201,7 @@ test "a made-up list can't move the officer herself or anyone in an added group,
         and e.kind is :forbidden
     }
 
-    expect firm.groups() == [none, yard, none] and olga.terms(year: 2027).group is none
+    expect firm.groups() == [none, yard, none] and olga.terms(2027).group is none
   })
 }
 
@@ -209,14 +209,14 @@ test "if two officers confirm just as a group is removed and someone is moved by
   play(() => {
     (firm, (pat, _)) = (GroupedFirm(), invited("pat", :officer))
     (olga, admin) = (firm.olga.client, firm.admin.client)
-    (hers, his) = (confirming(olga), confirming(admin))
-    by_hand = Server.assigning.set(Seen.of(version_of(pat, firm.cy.id, year: 2027)), Choice {
+    (hers, his) = (confirming(olga, 2027), confirming(admin, 2027))
+    by_hand = Server.assigning.set(Seen.of(version_of(pat, firm.cy.id, 2027)), Choice {
       group: office,
       share: 50,
       reason: "Leave",
     })
 
-    removing = unconfirmed(2027, calls.Edit.of(with_yard(), with_office()))
+    removing = unconfirmed(2027, calls.Edit.of(firm_with_yard(), firm_with_office()))
     simulate(only: [], () => {
       worked = tasks.map_index(4, i => match i {
         0 => olga.post_call(hers).status() == 200
@@ -232,7 +232,7 @@ test "if two officers confirm just as a group is removed and someone is moved by
         expect worked[2] and worked[3] and firm.groups() == [none, none, office]
       }
 
-      expect (firm.cy.terms(year: 2027).share() == 50) == worked[2]
+      expect (firm.cy.terms(2027).share() == 50) == worked[2]
       expect (saved_groups(admin, 2027).size == 1) == worked[3]
     })
   })
@@ -277,7 +277,7 @@ test "an officer is shown who would go where, cancels, confirms, and then has no
     kill()
     start([])
     tab.reload()
-    expect missing(tab) == "110" and ann.terms(year: 2027).share() == 100
+    expect missing(tab) == "110" and ann.terms(2027).share() == 100
     expect [ann, bo, cy].map(it => needs(it).sum()) == [5, 5, 31]
     expect olga.client.send(Server.team.of_year(2026)) == year_before
 
@@ -292,9 +292,9 @@ test "someone who already has a group stays in it, and a share keeps its reason 
   play(() => {
     firm = GroupedFirm()
     GroupedFirm { admin, bo, cy, .. } = firm
-    assign(admin.client, bo.id, group: yard, year: 2027)
-    assign(admin.client, cy.id, share: 50, reason: "Leave", year: 2027)
-    leave = cy.terms(year: 2027).reduction
+    assign(admin.client, bo.id, 2027, group: yard)
+    assign(admin.client, cy.id, 2027, share: 50, reason: "Leave")
+    leave = cy.terms(2027).reduction
     wait(25h)
     tab = firm.open_team()
     tab.click(button)
@@ -303,7 +303,7 @@ test "someone who already has a group stays in it, and a share keeps its reason 
     expect firm.groups() == [office, yard, yard]
       and needs(cy) == [8, 2, 6]
       and missing(tab) == "121"
-    expect cy.terms(year: 2027).reduction == leave
+    expect cy.terms(2027).reduction == leave
     tab.visit("/team/{cy.id}?year=2027")
     expect tab.has_text(css(".terms"), "Admin, Mar 1, 2027")
       and tab.has_text(css(".terms"), "Leave")
@@ -314,7 +314,7 @@ test "those whose group has no namesake are named as staying, even with nobody t
     with test_tabs {
   play(() => {
     firm = GroupedFirm()
-    var wanted = with_office()
+    var wanted = firm_with_office()
     wanted.groups[0].name = "Desk"
     wanted.groups.push(group_of(9, "YARD", [10, none, none]))
     set_year(firm.admin.client, 2027, wanted)
@@ -343,7 +343,7 @@ test "it takes in the invited and leaves out the disabled, whoever is searched f
     GroupedFirm { admin, olga, bo, di, .. } = firm
     _ = admin.client.send(Server.people.set_disabled(bo.id, true))
     (ed, _) = send_invitation(admin.client, "ed")
-    assign(admin.client, ed, group: yard)
+    assign(admin.client, ed, 2026, group: yard)
     tab = firm.open_team()
     tab.type("Search", "di@")
     wait(2s)
@@ -365,9 +365,9 @@ test "a change while the question is open stops it, and the next press asks afre
     tab = firm.open_team()
     tab.click(button)
     if is_removed {
-      set_year(firm.admin.client, 2027, with_office())
+      set_year(firm.admin.client, 2027, firm_with_office())
     } else {
-      assign(firm.admin.client, firm.bo.id, share: 80, year: 2027)
+      assign(firm.admin.client, firm.bo.id, 2027, share: 80)
     }
 
     wait(each(0s, 15s))
@@ -396,7 +396,7 @@ test "the button needs subjects this year and a group the year before, and is on
         and not tab.screen().contains("'s groups")
     }
 
-    set_year(firm.admin.client, 2027, Requirements { ..with_yard(), groups: [] })
+    set_year(firm.admin.client, 2027, Requirements { ..firm_with_yard(), groups: [] })
     expect firm.open_team().is_visible(button)
     expect not firm.di.client.open_tab("/team?year=2027").is_visible(button)
     expect anonymous().send(Server.regrouping.plan(2027)) fails e and e.kind is :signed_out
@@ -407,7 +407,7 @@ test "an officer who was in a group is told why she stays, and the rest move tho
     with test_tabs {
   play(() => {
     firm = GroupedFirm()
-    assign(firm.admin.client, firm.olga.id, group: office)
+    assign(firm.admin.client, firm.olga.id, 2026, group: office)
     tab = firm.open_team()
     tab.click(button)
     expect listed(tab)[5..]
@@ -415,14 +415,14 @@ test "an officer who was in a group is told why she stays, and the rest move tho
     tab.set_network(:lost_reply(1))
     tab.click("Move 3 people")
     expect becomes_true(45s, () => tab.is_visible("Moved 3 people."))
-    expect firm.groups() == as_before and firm.olga.terms(year: 2027).group is none
+    expect firm.groups() == as_before and firm.olga.terms(2027).group is none
   })
 }
 
 test "one year's question isn't asked over another's Team" with test_tabs {
   play(() => {
     firm = GroupedFirm()
-    set_year(firm.admin.client, 2028, with_yard())
+    set_year(firm.admin.client, 2028, firm_with_yard())
     tab = firm.olga.client.open_tab("/team?year=2028")
     tab.click("Previous year")
     if each(false, true) { tab.set_network(:late_request(5s), only: "regrouping/plan") }
@@ -438,7 +438,7 @@ test "she's told how it went, even if she leaves while it's on its way" with tes
     (firm, is_refused) = (GroupedFirm(), each(false, true))
     tab = firm.open_team()
     tab.click(button)
-    if is_refused { assign(firm.admin.client, firm.bo.id, share: 80, year: 2027) }
+    if is_refused { assign(firm.admin.client, firm.bo.id, 2027, share: 80) }
     tab.set_network(:lost_request(2))
     tab.click("Move 3 people")
     expect tab.count(css("dialog")) == 0 and firm.groups() == in_standard
@@ -455,7 +455,7 @@ test "hundreds of names scroll between the totals and the buttons, however long 
   play(() => {
     firm = GroupedFirm()
     admin = firm.admin.client
-    var wanted = with_yard()
+    var wanted = firm_with_yard()
     wanted.groups[1].name = "W".repeat(40)
     set_year(admin, 2026, wanted)
     for n in 0..300 {

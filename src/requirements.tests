@@ -5,9 +5,9 @@ import ./records
 import ./subjects { RequiredHours, Subject }
 import ./checking
 import ./helpers {
-  accept_for, ethics, handed_in, invited, joined, office, officer_with_requirements, on_screen,
-  play, progress, safety, saved_groups, set_year, signed_in, technical, unconfirmed, usual,
-  with_office,
+  accept_for, ethics, firm_with_office, handed_in, invited, joined, office,
+  officer_with_requirements, on_screen, play, progress, safety, saved_groups, set_year, signed_in,
+  technical, unconfirmed, usual,
 }
 
 with scenarios
@@ -353,7 +353,7 @@ test "a row that's moved by the keys keeps the focus and its unsaved typing, and
 test "a group's name follows the rules for a subject's, and Standard is taken" {
   play(() => {
     admin = signed_in("admin")
-    var wanted = with_office()
+    var wanted = firm_with_office()
     for (id, name) in [
       (1, "office "),
       (1, "Off\u{ad}ice"),
@@ -361,7 +361,7 @@ test "a group's name follows the rules for a subject's, and Standard is taken" {
       (1, "Stan\u{200b}dard"),
       (office, "Yard"),
     ] {
-      wanted.groups = with_office().groups + [Group { id, name }]
+      wanted.groups = firm_with_office().groups + [Group { id, name }]
       expect set_year(admin, 2026, wanted) fails e
         and e.message == "That group is already in the list."
         and e.field == "groups[1].name"
@@ -379,7 +379,7 @@ test "a group's name follows the rules for a subject's, and Standard is taken" {
 test "a group's hours move with their subject, and don't come back with a removed one's id" {
   play(() => {
     admin = signed_in("admin")
-    var wanted = with_office()
+    var wanted = firm_with_office()
     wanted.subjects.reverse()
     removed = wanted.subjects.remove(2)
     set_year(admin, 2026, wanted)
@@ -426,7 +426,7 @@ test "an officer adds, renames and removes groups, and is told of mistakes" with
 test "groups are kept as a draft, and undone, along with the subjects" with test_tabs {
   play(() => {
     admin = signed_in("admin")
-    set_year(admin, 2027, with_office())
+    set_year(admin, 2027, firm_with_office())
     tab = admin.open_tab("/requirements")
     tab.click("Add a subject")
     tab.type("Subject 4", "Law")
@@ -462,7 +462,7 @@ test "one officer's new subject and another's new group both last, with the hour
     with test_tabs {
   play(() => {
     (admin, (olga, _)) = (signed_in("admin"), invited("olga", :officer))
-    set_year(admin, 2027, with_office())
+    set_year(admin, 2027, firm_with_office())
     (his, hers) = (admin.open_tab("/requirements"), olga.open_tab("/requirements"))
     hers.click("Add a group")
     hers.type("Group 2", "Yard")
@@ -487,7 +487,7 @@ test "one officer's new subject and another's new group both last, with the hour
 test "copying a year brings its groups, beside any that the new year has" with test_tabs {
   play(() => {
     admin = signed_in("admin")
-    set_year(admin, 2026, with_office())
+    set_year(admin, 2026, firm_with_office())
     set_year(admin, 2027, Requirements { groups: [Group { id: 1, name: "Yard" }] })
     tab = admin.open_tab("/requirements")
     tab.click("Copy from 2026")

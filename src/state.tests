@@ -1,7 +1,7 @@
 // These tests break each rule in `State.rules` on purpose. The mutations never do, so nothing else
 // would notice if a rule were weakened or removed.
 import ./course { Status }
-import ./helpers { ethics, office, safety, taken, usual, with_office }
+import ./helpers { ethics, firm_with_office, office, safety, taken, usual }
 import ./subjects { Group }
 import ./terms { Reduction }
 
@@ -34,7 +34,7 @@ fn is_allowed(user_id: Str, role: Role, make_edit: fn(edit State)) -> Bool {
 fn is_allowed_in(take tx: saved_state.Tx, make_edit: fn(edit State)) -> Bool {
   var before = State {}
   before.names.put("ann", "Annie")
-  before.requirements.put(2026, with_office())
+  before.requirements.put(2026, firm_with_office())
   before.terms.put(("ann", 2026), Private("ann", Terms { group: office, revision: 1 }))
   before.requirements.put(2027, usual())
   before.courses.put("1", first_aid("ann", 6, :accepted([safety]), revision: 1))

@@ -1,8 +1,8 @@
 import test_tabs { css }
 import server/scenarios { becomes_true, wait }
 import ./helpers {
-  Firm, accept_for, assign, ethics, fill_record, handed_in, invited, joined, office,
-  officer_with_requirements, play, safety, send_invitation, set_year, technical, usual, with_office,
+  Firm, accept_for, assign, ethics, fill_record, firm_with_office, handed_in, invited, joined,
+  office, officer_with_requirements, play, safety, send_invitation, set_year, technical, usual,
 }
 import ./people
 
@@ -60,9 +60,9 @@ test "an officer goes from a past year to someone's record and course in that ye
 test "the overview and its download have each person's group, share and own hours" {
   play(() => {
     Firm { admin, olga, ann, bo } = Firm.with_anns_courses()
-    assign(olga.client, admin.id, share: 0)
-    assign(olga.client, ann.id, share: 50)
-    assign(olga.client, bo.id, group: office)
+    assign(olga.client, admin.id, 2026, share: 0)
+    assign(olga.client, ann.id, 2026, share: 50)
+    assign(olga.client, bo.id, 2026, group: office)
     tab = olga.client.open_tab("/team?year=2026")
     expect tab.texts(css(".stats dd")) == ["0 of 3", "30", "0", "1"]
     expect tab.texts(css("tbody tr")) == [
@@ -86,11 +86,11 @@ test "the overview and its download have each person's group, share and own hour
 test "the overview can be filtered by group, whatever it's called, and by who is exempt" {
   play(() => {
     Firm { admin, olga, bo, .. } = Firm()
-    var wanted = with_office()
+    var wanted = firm_with_office()
     wanted.groups[0].name = each("Office", "=Desk, 2:a; b|c ")
     set_year(olga.client, 2026, wanted)
-    assign(olga.client, admin.id, share: 0)
-    assign(olga.client, bo.id, group: office)
+    assign(olga.client, admin.id, 2026, share: 0)
+    assign(olga.client, bo.id, 2026, group: office)
     tab = olga.client.open_tab("/team?year=2026")
     (filter, choice, left) =
       each(("Group", wanted.groups[0].name.trim(), "Bo"), ("Progress", "Exempt", "Admin"))
@@ -106,27 +106,27 @@ test "the overview can be filtered by group, whatever it's called, and by who is
 test "an officer picks several people and puts them in a group, unless she's one of them" {
   play(() => {
     Firm { olga, ann, bo, .. } = Firm()
-    assign(olga.client, ann.id, share: 50)
-    reduction = ann.terms().reduction
+    assign(olga.client, ann.id, 2026, share: 50)
+    reduction = ann.terms(2026).reduction
     tab = olga.client.open_tab("/team?year=2026")
     for name in ["Ann", "Bo", "Olga"] { tab.click("Select {name}") }
     tab.click("Put 3 people in a group")
     tab.click("Office")
     expect tab.has_text(css("body"), "Another officer has to set your own group and share.")
-    expect [ann, bo, olga].all(it => it.terms().group is none)
+    expect [ann, bo, olga].all(it => it.terms(2026).group is none)
 
     tab.click("Select Olga")
     tab.click("Put 2 people in a group")
     tab.click("Office")
     expect tab.texts(css("td.group")) == ["Standard", "Office 50% share", "Office", "Standard"]
-    expect ann.terms().reduction == reduction
+    expect ann.terms(2026).reduction == reduction
       and tab.is_visible("Moved 2 people.")
       and tab.count(css("tbody :checked")) == 0
 
     tab.click("Select Bo")
     tab.click("Put 1 person in a group")
     tab.click(css("[role=menuitem]", text: "Standard"))
-    expect bo.terms().group is none and ann.terms().group == office
+    expect bo.terms(2026).group is none and ann.terms(2026).group == office
   })
 }
 
@@ -135,11 +135,11 @@ test "nobody is moved if one of them has changed since they were picked, until s
     Firm { admin, olga, ann, bo } = Firm()
     tab = olga.client.open_tab("/team?year=2026")
     for name in ["Ann", "Bo"] { tab.click("Select {name}") }
-    assign(admin.client, bo.id, share: 50)
+    assign(admin.client, bo.id, 2026, share: 50)
     wait(each(0s, 15s))
     tab.click("Put 2 people in a group")
     tab.click("Office")
-    expect tab.has_text(css("body"), "Nobody was moved") and ann.terms().group is none
+    expect tab.has_text(css("body"), "Nobody was moved") and ann.terms(2026).group is none
     expect tab.texts(css("td.group"))[2] == "Standard 50% share"
     tab.click("Put 2 people in a group")
     tab.click("Office")
@@ -150,7 +150,7 @@ test "nobody is moved if one of them has changed since they were picked, until s
 test "people who were picked in one year aren't in the next" {
   play(() => {
     Firm { olga, .. } = Firm()
-    set_year(olga.client, 2027, with_office())
+    set_year(olga.client, 2027, firm_with_office())
     tab = olga.client.open_tab("/team?year=2026")
     tab.click("Select Ann")
     tab.click("Next year")
@@ -168,6 +168,6 @@ test "someone whose invitation is withdrawn after they're picked doesn't keep th
     wait(15s)
     tab.click("Put 1 person in a group")
     tab.click("Office")
-    expect ann.terms().group == office
+    expect ann.terms(2026).group == office
   })
 }
