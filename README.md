@@ -96,7 +96,7 @@ Only tested:
 - That a group keeps its hours as subjects move, come and go, that a refused removal names someone in it, and that a share shows its setter's name and when it was set.
 - That an officer is asked about just the renamings that need it, with the right numbers, and that moving a subject asks nothing.
 - That disabling or demoting someone cancels their open invitations, and no others, and that the question names just those people. src/people.tests compares that with a plain model.
-- That data from when anyone could join still opens (test/earlier_data.py), that data from before groups keeps its figures (test/data_before_groups.py), and that data from before addresses does too, with its repeats and blanks (test/data_before_addresses.py).
+- That data from when anyone could join still opens (test/data_from_open_joining.py), that data from before groups keeps its figures (test/data_before_groups.py), and that data from before addresses does too, with its repeats and blanks (test/data_before_addresses.py).
 - Refusing an edit from an out-of-date form, a date in the future or a 501st course.
 - That every course on a record can be reached from its list.
 - Giving a downloaded certificate the right ending.

@@ -3,10 +3,12 @@ import json
 import os
 import re
 import subprocess
+import tarfile
 import time
 import urllib.error
 import urllib.request
 import uuid
+from pathlib import Path
 
 URL = os.environ["URL"]
 PASSWORD = "a-long-password"
@@ -34,6 +36,16 @@ class Client:
                 return json.loads(reply.read() or "null")
         except urllib.error.HTTPError as error:
             raise Refused(error.read().decode()) from None
+
+
+def expect_refusal(words, call, *positional, **arguments):
+    """Makes the call, which has to be refused with those words."""
+    try:
+        call(*positional, **arguments)
+    except Refused as refusal:
+        assert words in str(refusal), refusal
+    else:
+        raise AssertionError(f"it wasn't refused with {words!r}")
 
 
 def eventually(attempt):
@@ -64,8 +76,15 @@ def invited(officer, name, email, role="staff"):
     return signed_in(email)
 
 
-def run(check):
-    """Calls `check` with the admin's client, while a server runs in the current folder."""
+def run(check, saved_data=None):
+    """Calls `check` with the admin's client, while a server runs in the current folder.
+
+    `saved_data` names an archive in test/ for it to start on.
+    """
+    if saved_data:
+        with tarfile.open(Path(__file__).with_name(saved_data)) as archive:
+            archive.extractall()
+
     with open("log", "w") as log:
         settings = dict(os.environ, ADMIN_EMAIL="admin@example.com", ADMIN_PASSWORD=PASSWORD, SMTP="log")
         server = subprocess.Popen([os.environ["PROGRAM"]], env=settings, stdout=log, stderr=log)

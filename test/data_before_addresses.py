@@ -7,18 +7,7 @@ The build at commit a660081 saved data_before_addresses.tar.gz. Olga set and acc
 - For 2022, a subject named U+FFFC and a group named U+2800. Cy, whose name is U+2800, has a share of 50
   for the reason U+FFFC, and on one day "Fire drill", the same with U+FFFC, and a title of just U+2800.
 """
-import tarfile
-from pathlib import Path
-
-from built_server import Refused, run, signed_in
-
-
-def refusal(client, path, **arguments):
-    try:
-        client.call(path, **arguments)
-    except Refused as refused:
-        return str(refused)
-    raise AssertionError(f"{path} wasn't refused")
+from built_server import expect_refusal, run, signed_in
 
 
 def check_repeated_course(admin):
@@ -35,7 +24,7 @@ def check_repeated_course(admin):
 
     course = second["course"]
     longer = dict(was=course["details"], now=dict(course["details"], hours=4))
-    assert "already handed in" in refusal(ann, "courses/change", id=course["id"], typed=longer)
+    expect_refusal("already handed in", ann.call, "courses/change", id=course["id"], typed=longer)
     ann.call("courses/withdraw", seen=course)
     assert ann.call("records/of_year", year=2026)["standing"]["totals"]["counted"] == 3
 
@@ -55,7 +44,7 @@ def check_repeated_groups(admin):
 
     saved = admin.call("requirements/of_year", year=2025)["requirements"]
     unchanged = dict(was=saved, now=saved)
-    assert "already in the list" in refusal(admin, "requirements/save", year=2025, change=unchanged, confirmed=[])
+    expect_refusal("already in the list", admin.call, "requirements/save", year=2025, change=unchanged, confirmed=[])
     renamed = dict(saved, groups=[saved["groups"][0], dict(saved["groups"][1], name="Nerve")])
     assert admin.call("requirements/save", year=2025, change=dict(was=saved, now=renamed), confirmed=[]) == renamed
 
@@ -70,12 +59,12 @@ def check_blanks(admin):
     details = courses["\u2800"]["details"]
     cy.call("courses/change", id=courses["\u2800"]["id"], typed=dict(was=details, now=dict(details, hours=4)))
     choice = dict(group=1, share=50, reason="\ufffc")
-    assert "Give a reason" in refusal(admin, "assigning/set", seen=record["version"], choice=dict(choice, share=40))
+    expect_refusal("Give a reason", admin.call, "assigning/set", seen=record["version"], choice=dict(choice, share=40))
     admin.call("assigning/set", seen=record["version"], choice=choice)
 
     saved = admin.call("requirements/of_year", year=2022)["requirements"]
     renamed = dict(saved, groups=[dict(saved["groups"][0], name="\ufffc")])
-    assert "Enter a name" in refusal(admin, "requirements/save", year=2022, change=dict(was=saved, now=renamed), confirmed=[])
+    expect_refusal("Enter a name", admin.call, "requirements/save", year=2022, change=dict(was=saved, now=renamed), confirmed=[])
     raised = dict(saved, subjects=[dict(it, hours=20) for it in saved["subjects"]])
     assert admin.call("requirements/save", year=2022, change=dict(was=saved, now=raised), confirmed=[]) == raised
 
@@ -87,7 +76,4 @@ def check_data_before_addresses(admin):
     check_blanks(admin)
 
 
-with tarfile.open(Path(__file__).with_suffix(".tar.gz")) as saved:
-    saved.extractall()
-
-run(check_data_before_addresses)
+run(check_data_before_addresses, saved_data="data_before_addresses.tar.gz")

@@ -4,9 +4,6 @@
 The build at commit f218283 saved data_before_groups.tar.gz, and gave the figures below. For 2026 it
 has Safety 8, Ethics 3 and Technical 12, and Ann's Site work and First aid, both accepted.
 """
-import tarfile
-from pathlib import Path
-
 from built_server import run, signed_in
 
 
@@ -28,7 +25,4 @@ def check_data_before_groups(admin):
     assert [it["required"] for it in ann.call("records/of_year", year=2026)["standing"]["subjects"]] == [4, 2, 0]
 
 
-with tarfile.open(Path(__file__).with_suffix(".tar.gz")) as saved:
-    saved.extractall()
-
-run(check_data_before_groups)
+run(check_data_before_groups, saved_data="data_before_groups.tar.gz")

@@ -8,7 +8,7 @@ import os
 import time
 from concurrent.futures import ThreadPoolExecutor
 
-from built_server import Refused, invited, run
+from built_server import expect_refusal, invited, run
 
 PEOPLE = int(os.environ.get("PEOPLE", 1000))
 WIDE = "\N{GRADUATION CAP}"  # The limits count characters, and this one takes four bytes.
@@ -57,12 +57,7 @@ def check_large_team(admin):
     assert timed(olga, "regrouping/plan", year=2021)["people"] == []
 
     removal = dict(year=2020, change=dict(was=largest, now=dict(largest, groups=[])), confirmed=[])
-    try:
-        timed(admin, "requirements/save", **removal)
-    except Refused as refusal:
-        assert "Guest is in it" in str(refusal), refusal
-    else:
-        raise AssertionError("a group was removed with people in it")
+    expect_refusal("Guest is in it", timed, admin, "requirements/save", **removal)
 
     olga_id = olga.call("records/of_year")["version"]["person"]
     assert len(timed(admin, "people/guests_of", id=olga_id)) == PEOPLE

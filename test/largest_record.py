@@ -2,7 +2,7 @@
 """Builds the largest allowed record on the real server, checks that every hour finds a place, and renames every subject."""
 import time
 
-from built_server import Refused, invited, run
+from built_server import expect_refusal, invited, run
 
 
 def hand_in(owner, number):
@@ -36,12 +36,7 @@ def check_largest_record(admin):
     assert [it["accepted"] for it in asked] == [sum(id * 500 < n * 12 for n in range(1, 501)) for id in range(12)], asked
     assert admin.call("requirements/save", year=2020, change=change, confirmed=asked) == change["now"]
 
-    try:
-        hand_in(ann, 500)
-    except Refused as refusal:
-        assert "up to 500 courses" in str(refusal), refusal
-    else:
-        raise AssertionError("a 501st course was taken")
+    expect_refusal("up to 500 courses", hand_in, ann, 500)
 
 
 run(check_largest_record)

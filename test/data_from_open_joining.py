@@ -1,20 +1,17 @@
 #!/usr/bin/env python3
 """Starts the server on data from when anyone could join, and checks that it all carries on.
 
-The build at commit 8124f88 saved earlier_data.tar.gz, which has:
+The build at commit 8124f88 saved data_from_open_joining.tar.gz, which has:
 - Ann, who joined by herself, under an invisible name.
 - Safety 6 and an invisible subject of 4 hours, for 2026.
 - A course of Ann's with an invisible title, accepted for Safety, and her Yoga, returned for an
   invisible reason.
 - Adam, an admin, and his open invitation to Eve.
 """
-import tarfile
-from pathlib import Path
-
 from built_server import run, signed_in
 
 
-def check_earlier_data(admin):
+def check_data_from_open_joining(admin):
     ann = signed_in("ann@example.com")
     record = ann.call("records/of_year", year=2026)
     assert (record["name"], record["standing"]["totals"]["missing"]) == ("\u3164", 4), record
@@ -33,7 +30,4 @@ def check_earlier_data(admin):
     assert [person["name"] for person in admin.call("people/list") if person["is_invited"]] == ["Eve"]
 
 
-with tarfile.open(Path(__file__).with_suffix(".tar.gz")) as saved:
-    saved.extractall()
-
-run(check_earlier_data)
+run(check_data_from_open_joining, saved_data="data_from_open_joining.tar.gz")
