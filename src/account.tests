@@ -76,6 +76,24 @@ test "signing out clears every tab" with scenarios, test_tabs {
   })
 }
 
+test "someone whose session ends is offered only a sign-in, and keeps what she'd typed"
+    with scenarios, test_tabs {
+  play(() => {
+    Firm { admin, ann, .. } = Firm()
+    tab = ann.client.open_tab("/")
+    tab.click("Hand in a course")
+    tab.type("Title", "Welding")
+    for is_disabled in [true, false] {
+      _ = admin.client.send(Server.people.set_disabled(ann.id, is_disabled))
+    }
+
+    expect becomes_true(45s, () => tab.is_visible("Your session has ended."))
+    expect tab.texts(css(".sign-in :is(button, a)")) == ["Sign in", "Forgot your password?"]
+    sign_in_by_form(tab, "ann", "a-password")
+    expect not tab.is_visible("Your session has ended.") and tab.value("Title") == "Welding"
+  })
+}
+
 // ## Borrowed names
 
 test "what's done under a colleague's name shows the address of whoever did it"

@@ -2,9 +2,10 @@ import codec
 import test_tabs { css }
 import server/scenarios { TestClient, anonymous, becomes_true, kill, start }
 import ./helpers {
-  accept_for, attach_file, handed_in, joined, officer_with_requirements, pdf, play, safety, shown,
-  signed_in,
+  Firm, accept_for, attach_file, handed_in, joined, officer_with_requirements, on_screen, pdf, play,
+  safety, shown, signed_in,
 }
+import ./checking
 
 with scenarios
 
@@ -125,5 +126,28 @@ test "attaching or removing a certificate asks first, and sends an accepted cour
     tab.click("Remove")
     tab.click("Go ahead")
     expect tab.is_visible("Waiting") and not tab.is_visible("proof.pdf")
+  })
+}
+
+test "a new certificate hands a returned course in again, and the history has each change"
+    with test_tabs {
+  play(() => {
+    Firm { olga, bo, .. } = Firm()
+    id = handed_in(bo.client, "Ladders", 4)
+    attach_file(bo.client, id)
+    olga.client.send(Server.checking.turn_down(on_screen(olga.client, id), "Wrong file"))
+    attach_file(bo.client, id, name: "another.pdf")
+    expect shown(bo.client, id).status is :waiting
+    bo.client.send(Server.certificates.remove(Seen.of(shown(bo.client, id))))
+    tab = bo.client.open_tab("/courses/{id}")
+    expect tab.texts(css(".history span")) == [
+      "Bo removed its certificate",
+      "Bo attached a certificate",
+      "Olga returned it: “Wrong file”",
+      "Bo attached a certificate",
+      "Bo handed it in, with 4 hours",
+    ]
+    expect tab.texts(css(".history .address"))
+      == ["bo", "bo", "olga", "bo", "bo"].map(it => "{it}@example.com")
   })
 }

@@ -4,8 +4,9 @@ import server/scenarios { TestClient, becomes_true, wait }
 import ./roles { Role }
 import ./certificates
 import ./helpers {
-  accept_for, attach_file, change_to, ethics, handed_in, invited, joined, officer_with_requirements,
-  on_screen, play, safety, set_year, shown, signed_in, taken, technical, usual,
+  Firm, accept_for, attach_file, change_to, ethics, handed_in, invited, joined,
+  officer_with_requirements, on_screen, play, safety, set_year, shown, signed_in, taken, technical,
+  usual,
 }
 
 with scenarios
@@ -233,6 +234,23 @@ test "a long queue is paged, and is sorted and searched as a whole" with test_ta
       expect becomes_true(2s, () => tab.texts(titles).join(", ") == found)
       expect not tab.is_visible("Nothing is waiting to be checked.")
     }
+  })
+}
+
+test "the queue's search, order and page last through a reload" with test_tabs {
+  play(() => {
+    Firm { olga, bo, .. } = Firm()
+    for n in 1..=12 { _ = handed_in(bo.client, "Part {n}", n) }
+    _ = handed_in(bo.client, "Yoga", 20)
+    (tab, titles) = (olga.client.open_tab("/check"), css(".row-link"))
+    tab.type("Search", "part")
+    wait(2s)
+    for _ in 0..2 { tab.click(css("th button", text: "Hours")) }
+    tab.type("Rows per page", "10")
+    tab.click("Next page")
+    expect tab.texts(titles) == ["Part 2", "Part 1"]
+    tab.reload()
+    expect tab.texts(titles) == ["Part 2", "Part 1"] and tab.value("Search") == "part"
   })
 }
 

@@ -2,8 +2,8 @@ import tasks
 import test_tabs { BrowserTab, css }
 import server/scenarios { TestClient, anonymous, kill, start, wait }
 import ./helpers {
-  accept_for, change_to, handed_in, joined, officer_with_requirements, on_screen, play, safety,
-  set_year, shown, signed_in, taken, technical, usual,
+  Firm, accept_for, change_to, handed_in, joined, officer_with_requirements, on_screen, play,
+  safety, set_year, shown, signed_in, taken, technical, usual,
 }
 
 with scenarios
@@ -244,6 +244,28 @@ test "someone changes an accepted course's hours, which stop counting, and then 
     tab.click("Withdraw")
     tab.click("Withdraw it")
     expect tab.is_visible("No courses have been handed in for 2027.")
+  })
+}
+
+test "an accepted course that's moved to another year counts in neither, and waits in the new one"
+    with test_tabs {
+  play(() => {
+    Firm { olga, ann, .. } = Firm()
+    id = handed_in(ann.client, "Welding", 4, on: "2025-12-31")
+    accept_for(olga.client, id, [technical])
+    tab = ann.client.open_tab("/courses/{id}")
+    tab.click("Change")
+    tab.type("Date finished", "2026-01-01")
+    tab.click("Hand in again")
+    expect tab.texts(css(".history span")) == [
+      "Ann handed it in again",
+      "Olga accepted it for Technical",
+      "Ann handed it in, with 4 hours",
+    ]
+    for (year, waiting) in [(2025, "0"), (2026, "4")] {
+      tab.visit("/?year={year}")
+      expect tab.texts(css(".stats dd")) == ["0 of 23", "23", waiting, "0"]
+    }
   })
 }
 

@@ -5,7 +5,7 @@ import ./records
 import ./subjects { RequiredHours, Subject }
 import ./checking
 import ./helpers {
-  accept_for, ethics, firm_with_office, handed_in, invited, joined, office,
+  Firm, accept_for, ethics, firm_standard, firm_with_office, handed_in, invited, joined, office,
   officer_with_requirements, on_screen, play, progress, safety, saved_groups, set_year, signed_in,
   technical, unconfirmed, usual,
 }
@@ -373,6 +373,28 @@ test "a group's name follows the rules for a subject's, and Standard is taken" {
     wanted.groups[1].name = "Safety"
     set_year(admin, 2026, wanted)
     expect saved_groups(admin, 2026) == ["Office 2 - 0", "Safety - - -"]
+  })
+}
+
+test "a blank subject is reported before a repeated one, and then each group's mistake in turn" {
+  play(() => {
+    olga = Firm().olga.client
+    var bad_subjects = firm_standard().subjects
+    (bad_subjects[1].name, bad_subjects[2].name) = ("safety", "\u{ad}")
+    bad_groups: List<Group> = [
+      Group { id: 1, name: "Office" },
+      Group { id: 2, name: "office" },
+      Group { id: 3, name: "\u{ad}" },
+    ]
+    for groups in [List<Group>(), copy bad_groups] {
+      expect set_year(olga, 2027, Requirements { subjects: bad_subjects, groups }) fails e
+        and e.message == "Enter a name of up to 40 characters."
+        and e.field == "subjects[2].name"
+    }
+
+    expect set_year(olga, 2027, Requirements { ..firm_standard(), groups: bad_groups }) fails e
+      and e.message == "That group is already in the list."
+      and e.field == "groups[1].name"
   })
 }
 

@@ -83,6 +83,27 @@ test "the overview and its download have each person's group, share and own hour
   })
 }
 
+test "someone who is disabled can have a course accepted and a share set, and is on Team once enabled" {
+  play(() => {
+    Firm { olga, bo, .. } = Firm()
+    id = handed_in(bo.client, "Ladders", 5, on: "2026-01-05")
+    _ = olga.client.send(Server.people.set_disabled(bo.id, true))
+    tab = olga.client.open_tab("/check")
+    expect tab.texts(css(".row-link")) == ["Ladders"]
+    accept_for(olga.client, id, [safety])
+    assign(olga.client, bo.id, 2026, share: 50)
+    tab.visit("/team?year=2026")
+    expect tab.texts(css("tbody .name")) == ["Admin", "Ann", "Olga"]
+
+    _ = olga.client.send(Server.people.set_disabled(bo.id, false))
+    tab.reload()
+    expect tab.texts(css("tbody tr"))[2]
+      == "B Bo bo@example.com Standard 50% share 4 of 4 0 of 2 0 of 6 8 0 Short"
+    tab.click(css(".name", text: "Bo"))
+    expect tab.texts(css(".stats dd")) == ["4 of 12", "8", "0", "1"]
+  })
+}
+
 test "the overview can be filtered by group, whatever it's called, and by who is exempt" {
   play(() => {
     Firm { admin, olga, bo, .. } = Firm()
@@ -144,6 +165,30 @@ test "nobody is moved if one of them has changed since they were picked, until s
     tab.click("Put 2 people in a group")
     tab.click("Office")
     expect tab.texts(css("td.group")) == ["Standard", "Office", "Office 50% share", "Standard"]
+  })
+}
+
+test "putting people in a group stops another officer's save for just those whose group changed" {
+  play(() => {
+    Firm { admin, olga, ann, bo } = Firm()
+    assign(olga.client, ann.id, 2026, group: office)
+    records = [ann.id, bo.id].map(id => admin.client.open_tab("/team/{id}?year=2026"))
+    for record in records {
+      record.type("Their share, in percent", "80")
+      record.type("Reason, for a share below 100", "Leave")
+    }
+
+    tab = olga.client.open_tab("/team?year=2026")
+    for name in ["Ann", "Bo"] { tab.click("Select {name}") }
+    tab.click("Put 2 people in a group")
+    tab.click(css("[role=menuitem]", text: "Office"))
+    expect tab.is_visible("Moved 2 people.")
+
+    wait(each(0s, 15s))
+    for record in records { record.click("Save") }
+    expect ann.terms(2026).group == office and ann.terms(2026).share() == 80
+    expect records[1].has_text(css("form"), "changed")
+    expect bo.terms(2026).group == office and bo.terms(2026).share() == 100
   })
 }
 
