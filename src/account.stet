@@ -1,9 +1,7 @@
-// Joining, signing in, and a user's own account.
+// Signing in, and a user's own account.
 import calls { Edit }
 import server/backend { Password, Session, User }
 import server/members { Members }
-import ../share/joining { anyone_may_join }
-import ./account_mail
 import ./lookalikes { looks_blank }
 import ./roles { Role }
 import ./state { database, State }
@@ -23,12 +21,6 @@ pub fn check_name(name: Str, field: Str? = "name") {
   }
 }
 
-pub fn add_name(edit db: State, user_id: Str, name: UserName) {
-  require not looks_blank(name)
-
-  db.names.insert(user_id, name)
-}
-
 fn own_name(user: User, db: State) -> UserName {
   db.names.get(user.id) else panic("every account has a name")
 }
@@ -45,12 +37,10 @@ export mutation rename(user: User, edit db: State, typed: Edit<UserName>) -> Use
 export query is_officer(user: User) -> Bool { user.role >= Role.officer.rank() }
 export query is_admin(user: User) -> Bool { user.role >= Role.admin.rank() }
 
-// The page calls this twice: the first call mails a code, and the second brings it. Without that, a
-// stranger could take someone's address, and be given their records by officers who go by it. The
-// function that's passed last runs in the transaction that adds the user. It can refuse them or
-// save rows.
+// Anyone could once join by this call. The page no longer makes it, and any other caller is told
+// why it doesn't work.
 export mutation join(
-  edit session: Session,
+  edit _session: Session,
   name: UserName,
   email: Text,
   password: Password,
@@ -58,12 +48,8 @@ export mutation join(
 ) by anyone {
   safe to repeat
 
-  if not anyone_may_join { fail calls.forbidden("You need an invitation to join.") }
-  check_name(name)
-  account_mail.check_can_send()
-  backend.sign_up_with_code(edit session, email, password, code, database, (draft, user) => {
-    add_name(edit draft.state, user.id, name)
-  })
+  _ = (name, email, password, code)  // These are what a caller sends, so they keep their names.
+  fail calls.forbidden("You need an invitation to join.")
 }
 
 export mutation sign_in(edit session: Session, email: Text, password: Password) by anyone {

@@ -10,10 +10,6 @@ import ./helpers {
 import ./reset
 import ./people
 
-fn post_join(name: Str, code: Text?) -> Reply {
-  anonymous().post_call(Server.account.join(name, "{name}@example.com", "a-password", code))
-}
-
 test "signing in takes the right password, which its owner can change" with scenarios, test_tabs {
   play(() => {
     (_, tab) = (joined("ann"), open_tab("/"))
@@ -29,26 +25,17 @@ test "signing in takes the right password, which its owner can change" with scen
   })
 }
 
-test "nobody joins without the code that was mailed to their address" with scenarios {
-  play(() => {
-    since = checkpoint()
-    _ = post_join("ann", none)
-    code = if anyone_may_join { mailed_code("ann", since) } else { "" }
-    refusal = if anyone_may_join { "That code is wrong" } else { "You need an invitation" }
-    expect post_join("bo", code).contains(refusal)
-    expect anonymous().send(Server.account.sign_in("bo@example.com", "a-password")) fails _
-  })
-}
-
 test "a visitor is offered no way to join, and one who tries is refused and sent no mail"
     with scenarios, test_tabs {
   play(() => {
     (tab, since) = (open_tab("/"), checkpoint())
     expect tab.texts(css("button, a")) == ["Sign in", "Forgot your password?"]
-    code: Text? = each(none, some("k7qm-2x9d-ht4b"))
+    code: Text? = each(none, some(""), some("k7qm-2x9d-ht4b"))
     expect anonymous()
         .send(Server.account.join("Ann", "ann@example.com", "a-password", code)) fails e
       and e.kind is :forbidden
+      and e.message == "You need an invitation to join."
+    expect anonymous().send(Server.account.sign_in("ann@example.com", "a-password")) fails _
     anonymous().send(Server.reset.send_link("ann@example.com"))
     wait(1m)
     expect since.outgoing_calls("MAIL").is_empty()

@@ -47,8 +47,8 @@ claim before courses.save(_, _, saving, _) {
 claim never uses calls.Seen.of
 
 // Nobody gets an account without an invitation, except an admin from the server's settings.
-claim before backend.sign_up_with_code(_, _, _, _, _, _) { false }
-claim never uses logins.sign_up_with_rules except [backend.sign_up_with_code]
+claim never uses backend.sign_up_with_code
+claim never uses logins.sign_up_with_rules
 claim never uses members.add_account except [password_reset.invite, people.add_first_admin]
 
 // Only these can invite, disable, demote or remove someone, since they keep track of each

@@ -24,7 +24,7 @@ pub fn add_first_admin() {
     "ADMIN_PASSWORD",
     database,
     Role.admin.rank(),
-    (draft, admin) => { account.add_name(edit draft.state, admin.id, "Admin") },
+    (draft, admin) => { draft.state.names.insert(admin.id, "Admin") },
   )
 }
 

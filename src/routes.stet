@@ -40,7 +40,6 @@ pub fn add(edit router: backend.Router) {
   team.add_routes(edit router)
   router.stream("GET /certificates/:id", certificates.send)
   backend.add_sign_out(edit router, database)
-  router.background(() => account_mail.send_codes(database))
   router.background(() => account_mail.send_links(database))
 }
 

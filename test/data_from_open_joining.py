@@ -8,7 +8,7 @@ The build at commit 8124f88 saved data_from_open_joining.tar.gz, which has:
   invisible reason.
 - Adam, an admin, and his open invitation to Eve.
 """
-from built_server import run, signed_in
+from built_server import PASSWORD, Client, expect_refusal, run, signed_in
 
 
 def check_data_from_open_joining(admin):
@@ -23,6 +23,9 @@ def check_data_from_open_joining(admin):
     saved = admin.call("requirements/of_year", year=2026)["requirements"]
     wanted = dict(subjects=[dict(subject, hours=8) for subject in saved["subjects"]], groups=[])
     assert admin.call("requirements/save", year=2026, change=dict(was=saved, now=wanted), confirmed=[]) == wanted
+
+    # The call by which Ann joined is refused now.
+    expect_refusal("need an invitation", Client().call, "account/join", name="Bo", email="bo@example.com", password=PASSWORD)
 
     # Nobody knows that Adam sent Eve's invitation, so it stays.
     ids = {person["name"]: person["id"] for person in admin.call("people/list")}
