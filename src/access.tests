@@ -14,7 +14,11 @@ import ./courses
 import ./checking
 import ./requirements
 import ./certificates
-import ./helpers { accept_for, assign, attach_file, change_to, ethics, firm_with_office, group_of, handed_in, invited, joined, moving, office, officer_with_requirements, on_screen, play, safety, send_invitation, set_year, shown, signed_in, taken, unconfirmed, usual, version_of }
+import ./helpers {
+  accept_for, assign, attach_file, change_to, ethics, firm_with_office, group_of, handed_in,
+  invited, joined, moving, office, officer_with_requirements, on_screen, play, safety,
+  send_invitation, set_year, shown, signed_in, taken, unconfirmed, usual, version_of,
+}
 
 // This fails if a user can see or change what's another's, or use what's only for officers. It
 // finds each export by itself. If the app is meant to share something, list that here.

@@ -2,23 +2,16 @@
 import calls { Edit }
 import server/backend { Password, Session, User }
 import server/members { Members }
-import ./lookalikes { looks_blank }
+import ../share/texts { UserName }
+import ./blanks
 import ./roles { Role }
 import ./state { database, State }
-
-pub type UserName = state.UserName
 
 pub fn name_of(db: State, user_id: Str) -> Text { db.names.get(user_id) else "" }
 
 // The address that they sign in with. Unlike a name, it's theirs alone, and never changes.
 pub fn email_of(everyone: Members, user_id: Str) -> Text {
   everyone.get(user_id)?.name else panic("an account is never deleted")
-}
-
-pub fn check_name(name: Str, field: Str? = "name") {
-  if looks_blank(name) {
-    fail calls.invalid("Enter a name of up to 100 characters.", field: field)
-  }
 }
 
 fn own_name(user: User, db: State) -> UserName {
@@ -29,7 +22,7 @@ export query my_name(user: User, db: State) -> UserName { own_name(user, db) }
 
 export mutation rename(user: User, edit db: State, typed: Edit<UserName>) -> UserName {
   name = typed.over(own_name(user, db))
-  if name != own_name(user, db) { check_name(name, field: none) }
+  if name != own_name(user, db) { blanks.check<UserName>(name, field: none) }
   db.names.put(user.id, name)
   name
 }

@@ -2,9 +2,10 @@
 import calls { Seen }
 import server/backend { Tx, User }
 import server/private_rows { Private }
+import ../share/texts { Reason }
 import ./access
 import ./account
-import ./course { Reason }
+import ./blanks
 import ./lookalikes { looks_blank }
 import ./roles { Role }
 import ./state { State }
@@ -126,14 +127,14 @@ fn check_group(db: State, year: Year, group: Int?) {
 
 fn reduction_for(db: State, tx: Tx, saved: Terms, choice: Choice) -> Reduction? {
   if choice.share == 100 { return none }
-  reason = choice.reason else fail no_reason()
+  reason = choice.reason else fail blanks.refusal<Reason>("reason")
 
   // Whoever changes only the group hasn't set the share.
   if saved.reduction is some(was) and was.share == choice.share and was.reason == reason {
     return was
   }
 
-  if looks_blank(reason) { fail no_reason() }
+  blanks.check<Reason>(reason, field: "reason")
   Reduction {
     share: choice.share,
     reason,
@@ -141,10 +142,6 @@ fn reduction_for(db: State, tx: Tx, saved: Terms, choice: Choice) -> Reduction? 
     set_by_email: account.email_of(tx.members, tx.user_id),
     set_at: tx.now,
   }
-}
-
-fn no_reason() -> calls.CallError {
-  calls.invalid("Give a reason, in up to 500 characters.", field: "reason")
 }
 
 // A save that changes nothing leaves the revision alone, so it stops no other officer.

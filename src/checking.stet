@@ -6,9 +6,11 @@ import time
 import extra/data_table { Query, ServerPage }
 import extra/text_order
 import server/backend { Staff, Tx, User }
+import ../share/texts { Reason }
 import ./access { Found }
 import ./account
-import ./course { Details, Reason, Status }
+import ./blanks
+import ./course { Details, Status }
 import ./courses { ShownCourse }
 import ./lookalikes { looks_blank }
 import ./state { State }
@@ -159,10 +161,7 @@ export mutation turn_down(
   }
 
   var found = find_to_decide(db, user, seen)
-  if looks_blank(reason) {
-    fail calls.invalid("Give a reason, in up to 500 characters.", field: "reason")
-  }
-
+  blanks.check<Reason>(reason, field: "reason")
   found.course.status = :returned(reason)
   courses.save(edit db, tx, found, :returned(reason))
 }

@@ -2,17 +2,12 @@
 import json { Json }
 import time
 import server/backend_uploads { SavedFile }
+import ../share/texts { Reason, Title }
 
 pub type CourseHours = Int where 1 <= it <= 500, "Enter whole hours, from 1 to 500."
 pub type FinishDate = time.Date where it.year >= 2000, "Enter a date from 2000 on."
 pub type Provider = Text where it.char_count() <= 100, "Keep this to 100 characters."
 pub type Note = Text where it.char_count() <= 1_000, "Keep the note to 1,000 characters."
-
-pub type Title = Text
-  where not it.is_blank() and it.char_count() <= 100, "Enter a title of up to 100 characters."
-
-pub type Reason = Text
-  where not it.is_blank() and it.char_count() <= 500, "Give a reason, in up to 500 characters."
 
 // What its owner types.
 pub data Details {

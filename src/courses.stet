@@ -4,11 +4,13 @@ import time
 import server/backend { Tx, User }
 import server/members { Members }
 import server/private_rows { Private }
+import ../share/texts { Title }
 import ./access { Found }
 import ./account
+import ./blanks
 import ./checking { Checklist }
 import ./course { Act, Course, Details, Event, Status }
-import ./lookalikes { looks_blank }
+import ./lookalikes
 import ./records
 import ./standing { Standing }
 import ./state { State, database }
@@ -117,7 +119,7 @@ export mutation hand_in(user: User, edit db: State, edit tx: Tx, details: Detail
 
   id = tx.new_id()
   if db.courses.has(id) { panic("a new id is never in use") }
-  check_title(details.title)
+  blanks.check<Title>(details.title, field: "title")
   check_finished(details, tx.now)
   check_fits_record(db, user, id, details)
   save(
@@ -147,7 +149,7 @@ export mutation change(
   // Saving the form as it was costs no acceptance, though it does hand a returned course in again.
   if details == saved.details and saved.status is not :returned(_) { return details }
 
-  if details.title != saved.details.title { check_title(details.title) }
+  if details.title != saved.details.title { blanks.check<Title>(details.title, field: "title") }
   check_finished(details, tx.now)
   check_fits_record(db, user, id, details)
   changed = Found { ..found, course: Course { ..saved, details, status: :waiting } }
@@ -185,12 +187,6 @@ pub fn save(edit db: State, tx: Tx, found: Found, take act: Act) {
   })
 
   db.courses.put(found.id, Private(found.owner, logged))
-}
-
-fn check_title(title: Str) {
-  if looks_blank(title) {
-    fail calls.invalid("Enter a title of up to 100 characters.", field: "title")
-  }
 }
 
 // The server doesn't know the person's time zone, and the earliest is 14 hours ahead of UTC.

@@ -11,11 +11,12 @@ import time
 import server/scenarios {
   Checkpoint, TestClient, anonymous, as_user, becomes_true, checkpoint, last_as_reply,
 }
-import ./account { UserName }
+import ../share/texts { Reason, UserName }
+import ./account
 import ./assigning { Choice, Version }
 import ./certificates
 import ./checking { Checklist }
-import ./course { Details, Reason }
+import ./course { Details }
 import ./courses { ShownCourse }
 import ./main
 import ./people

@@ -1,7 +1,11 @@
 import test_tabs { css }
 import server/scenarios
-import ./course { Details, Reason }
-import ./helpers { accept_for, assign, ethics, invited, office, on_screen, play, rename_to, safety, set_year, signed_in, taken, technical, usual }
+import ../share/texts { Reason }
+import ./course { Details }
+import ./helpers {
+  accept_for, assign, ethics, invited, office, on_screen, play, rename_to, safety, set_year,
+  signed_in, taken, technical, usual,
+}
 import ./subjects { Group }
 
 // Everything that someone can type and a table then shows.

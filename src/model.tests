@@ -12,7 +12,10 @@ import ./terms { Share }
 import ./team
 import ./checking
 import ./courses
-import ./helpers { Employee, accept_for, assign, change_to, confirming, ethics, group_of, invited, moving, office, on_screen, play, safety, set_year, shown, taken, technical, usual }
+import ./helpers {
+  Employee, accept_for, assign, change_to, confirming, ethics, group_of, invited, moving, office,
+  on_screen, play, safety, set_year, shown, taken, technical, usual,
+}
 import ./requirements
 import ./regrouping
 

@@ -9,9 +9,10 @@ import fields
 import server/backend { After, Staff, Tx }
 import server/members { Members }
 import server/password_reset
+import ../share/texts { UserName }
 import ./account
-import ./account { UserName }
 import ./account_mail
+import ./blanks
 import ./roles
 import ./roles { Role }
 import ./state { database, State }
@@ -68,7 +69,7 @@ data Invitation { name: UserName, email: Text, role: Role }
 Invitation is backend.Change {
   fn save(self, officer: Staff, edit db: State, edit tx: Tx) {
     if @role is not :staff { roles.check_at_least(officer.role, :admin) }
-    account.check_name(@name)
+    blanks.check<UserName>(@name, field: "name")
     member = password_reset.invite(edit tx, @email, members.as_staff(officer), database)
     members.set_role(edit tx, member.id, @role.rank(), members.as_staff(officer), database)
     db.names.put(member.id, @name)

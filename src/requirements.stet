@@ -3,11 +3,13 @@ import calls { Edit, Seen }
 import unicode
 import server/backend { Now, Staff, User }
 import ../share/groups { standard }
+import ../share/texts { ShortName }
 import ./access
 import ./account
+import ./blanks
 import ./lookalikes { looks_blank }
 import ./state { State }
-import ./subjects { Group, GroupHours, Renaming, Requirements, Year }
+import ./subjects { Group, GroupHours, Renaming, Requirements, Subject, Year }
 
 // `year_before` is there to start a new year from.
 pub data YearToEdit { year: Year, requirements: Requirements, year_before: Requirements }
@@ -60,10 +62,9 @@ export mutation save(
   confirmed: Seen<List<Renaming>>,
 ) -> Requirements {
   requirements = with_a_row_for_each_subject(change.over(db.required_in(year)))
-  check_new_names(db.required_in(year), requirements)
-  check_distinct(requirements)
+  check_subjects(db.required_in(year), requirements.subjects)
   check_groups(db.required_in(year), requirements.groups)
-  check_removals(db, year, requirements)
+  check_subject_removals(db, year, requirements)
   check_group_removals(db, User.of_staff(officer), year, requirements)
   check_confirmed(renamings_in(db, year, requirements), confirmed.value)
   db.set_requirements(year, requirements, confirmed)
@@ -85,27 +86,23 @@ fn with_a_row_for_each_subject(wanted: Requirements) -> Requirements {
   }
 }
 
-fn check_new_names(saved: Requirements, wanted: Requirements) {
-  for i, subject in wanted.subjects {
-    if looks_blank(subject.name) and saved.name_of(subject.id) != subject.name {
-      fail calls.invalid("Enter a name of up to 40 characters.", field: "subjects[{i}].name")
+fn check_subjects(saved: Requirements, listed: [Subject]) {
+  claim succeeds
+    == (listed.all_distinct(it => it.id)
+      and listed.all_distinct(it => lookalikes.key(it.name))
+      and listed.all(it => not looks_blank(it.name) or saved.name_of(it.id) == it.name))
+  claim if succeeds { listed.all_distinct(it => unicode.name_key(it.name)) }
+
+  // A blank name is reported before any repeat, wherever they are in the list.
+  for i, subject in listed {
+    if saved.name_of(subject.id) != subject.name {
+      blanks.check<ShortName>(subject.name, field: "subjects[{i}].name")
     }
   }
-}
 
-fn check_distinct(requirements: Requirements) {
-  claim succeeds
-    == (requirements.subjects.all_distinct(it => it.id)
-      and requirements.subjects.all_distinct(it => lookalikes.key(it.name)))
-  claim if succeeds {
-    requirements.subjects.all_distinct(it => unicode.name_key(it.name))
-  }
-
-  for i, subject in requirements.subjects {
+  for i, subject in listed {
     name = lookalikes.key(subject.name)
-    if requirements.subjects[..i].any(
-      it => it.id == subject.id or lookalikes.key(it.name) == name
-    ) {
+    if listed[..i].any(it => it.id == subject.id or lookalikes.key(it.name) == name) {
       fail calls.invalid("That subject is already in the list.", field: "subjects[{i}].name")
     }
   }
@@ -123,8 +120,8 @@ fn check_groups(saved: Requirements, groups: [Group]) {
 
   for i, group in groups {
     (name, field) = (lookalikes.key(group.name), "groups[{i}].name")
-    if looks_blank(group.name) and saved.group(group.id)?.name != group.name {
-      fail calls.invalid("Enter a name of up to 40 characters.", field: field)
+    if saved.group(group.id)?.name != group.name {
+      blanks.check<ShortName>(group.name, field: field)
     }
 
     if name == lookalikes.key(standard)
@@ -135,7 +132,7 @@ fn check_groups(saved: Requirements, groups: [Group]) {
 }
 
 // Removing a subject would lose its ticks for good, where requiring no hours of it can be undone.
-fn check_removals(db: State, year: Year, requirements: Requirements) {
+fn check_subject_removals(db: State, year: Year, requirements: Requirements) {
   claim every was in db.required_in(year).subjects {
     if succeeds and db.has_accepted(year, was.id) { requirements.name_of(was.id) is not none }
   }

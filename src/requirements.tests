@@ -2,7 +2,7 @@ import tasks
 import test_tabs { BrowserTab, css }
 import server/scenarios { TestClient, wait }
 import ./records
-import ./subjects { RequiredHours, Subject }
+import ./subjects { Subject }
 import ./checking
 import ./helpers {
   Firm, accept_for, ethics, firm_standard, firm_with_office, handed_in, invited, joined, office,

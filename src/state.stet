@@ -11,15 +11,12 @@ import server/private_rows { Private }
 import server/saved_state
 import server/store
 import ../share/groups { standard }
+import ../share/texts { UserName }
 import ./course { Course, Details, Event }
 import ./lookalikes { looks_blank }
 import ./roles { Role }
 import ./subjects { Renaming, Requirements, Subject }
 import ./terms { Terms }
-
-// A form shows the message that follows each `where`.
-pub type UserName = Text
-  where not it.is_blank() and it.char_count() <= 100, "Enter a name of up to 100 characters."
 
 pub data CourseIndexes {
   record: store.Index<(Text, Int)>,  // by owner and year
@@ -279,7 +276,7 @@ pub State is saved_state.Stored {
     kept_setters = tx.keeps_rule("a newly set share has its setter's address", own_shares)
     proved require kept_setters
 
-    // The types can't say this, since an earlier build may have saved such words.
+    // The types can't say this (share/texts.stet).
     kept_visible =
       tx.keeps_rule("no new title, name or reason looks blank", adds_no_blank(before, after))
     proved require kept_visible

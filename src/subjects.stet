@@ -2,22 +2,20 @@
 import json { Json }
 import time
 import ../share/groups { standard }
+import ../share/texts { ShortName }
 
 // A form shows the message that follows each `where`.
 pub type Year = Int where 2000 <= it <= 9999, "Choose a year from 2000 on."
 pub type RequiredHours = Int where 0 <= it <= 500, "Enter whole hours, from 0 to 500."
 
-pub type SubjectName = Text
-  where not it.is_blank() and it.char_count() <= 40, "Enter a name of up to 40 characters."
-
 // A course's ticks refer to `id`, so they last through a change of name or of order.
-pub data Subject { key id: Int, name: SubjectName, hours: RequiredHours }
+pub data Subject { key id: Int, name: ShortName, hours: RequiredHours }
 
 // Where `hours` is none, the group follows Standard. A form needs a key that no other group's row
 // has, so this names its group too.
 pub data GroupHours { key group: Int, key subject: Int, hours: RequiredHours? = none }
 
-pub data Group { key id: Int, name: SubjectName, hours: List<GroupHours> = [] }
+pub data Group { key id: Int, name: ShortName, hours: List<GroupHours> = [] }
 
 // Standard isn't among `groups`, and its hours are the subjects' own.
 pub data Requirements { subjects: List<Subject> = [], groups: List<Group> = [] }

@@ -1,6 +1,6 @@
 // A person's terms for one year, which are their group and their share of its hours.
 import json { Json }
-import ./course { Reason }
+import ../share/texts { Reason }
 import ./subjects { Requirements, Subject }
 
 pub type Share = Int where 0 <= it <= 100, "Enter a whole percentage, from 0 to 100."

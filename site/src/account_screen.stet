@@ -1,6 +1,7 @@
 // A user's own account.
 import editing { Draft }
 import widgets/toasts
+import ../../share/texts { UserName }
 import ../../src/account
 import ./layout { Field, Shell }
 
@@ -13,7 +14,7 @@ view AccountScreen() at "/account" in Shell {
   <PasswordForm/>
 }
 
-view NameForm(name: account.UserName) {
+view NameForm(name: UserName) {
   var draft = Draft.of(name)
 
   <form

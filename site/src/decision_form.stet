@@ -3,8 +3,8 @@ import calls
 import router
 import widgets/dialog
 import widgets/toasts
+import ../../share/texts { Reason }
 import ../../src/checking
-import ../../src/course { Reason }
 import ../../src/courses { CoursePage }
 import ../../src/subjects { Subject }
 import ./decision_preview { DecisionPreview }
