@@ -1,10 +1,20 @@
-// Compares names as a reader would. A browser draws any run of spaces as one, and some characters
-// not at all, and pasted text often has both.
+// When two titles, or two names of subjects or groups, count as the same. There are three senses,
+// and each takes in the one after it.
+//
+// 1. By `key`, if a reader would take them for the same. A browser draws any run of spaces as one,
+//    and some characters not at all, and pasted text often has both. This is the rule that people
+//    meet: it refuses a repeat as it's sent, and finds last year's group.
+// 2. By `saved_key`, if they differ only in capitals or in the spaces around them. Saved rows are
+//    held to just this (`State.invariants`), since a server has to start on any lookalikes that an
+//    earlier build let in. It also chooses between two such groups (regrouping.stet).
+// 3. Exactly. Courses are placed by date and then by exact title, so only that has to differ for
+//    their order of arrival not to matter. It's all that's proved about titles (`is_repeat`).
 import unicode
 
-// Names with the same `unicode.name_key` have the same key here too. `State.invariants` compares
-// only those, since a server has to start on any lookalikes that an earlier build saved.
-pub fn key(name: Str) -> Text { with_one_i(as_drawn(unicode.name_key(name))) }
+pub fn key(name: Str) -> Text { with_one_i(as_drawn(saved_key(name))) }
+
+// If this came to match more, a server could refuse to start on its data. Change `key` instead.
+pub fn saved_key(name: Str) -> Text { unicode.name_key(name) }
 
 // Unlike `Str.is_blank`, this counts every character that `key` ignores.
 pub fn looks_blank(text: Str) -> Bool { as_drawn(text).is_empty() }

@@ -1,7 +1,6 @@
 // Puts people back in the groups that they were in the year before. An officer is shown a plan, and
 // then confirms its moves.
 import calls { Seen }
-import unicode
 import server/backend { User }
 import server/members { Member }
 import ./access
@@ -113,7 +112,7 @@ fn Plan.new(db: State, user: User, year: Year, everyone: [Member]) -> Plan {
 // own people.
 fn namesake(was: Group, groups: [Group]) -> Int? {
   alike = groups.filter(it => lookalikes.key(it.name) == lookalikes.key(was.name))
-  closest = alike.first_where(it => unicode.name_key(it.name) == unicode.name_key(was.name))
+  closest = alike.first_where(it => lookalikes.saved_key(it.name) == lookalikes.saved_key(was.name))
   closest?.id else alike.first()?.id
 }
 

@@ -1,10 +1,11 @@
 // Nobody has two courses with the same title and date. Such a pair would count its hours twice. And
 // since courses are placed by date and then title, its order of arrival would decide where they go.
+// lookalikes.stet says which titles count as the same, here and elsewhere.
 part of state
 
 // What no two courses may share.
 fn identity(owner: Str, details: Details) -> (Text, time.Date, Text) {
-  (owner, details.finished, unicode.name_key(details.title))
+  (owner, details.finished, lookalikes.saved_key(details.title))
 }
 
 fn State.identity_at(self, id: Text) -> (Text, time.Date, Text) {
@@ -48,7 +49,6 @@ pub spec fn State.has_no_repeats(self) -> Bool {
   }
 }
 
-// The proof is about the very same title. The check above also catches other capitals or spacing.
 pub spec fn is_repeat(one: Details, other: Details) -> Bool {
   one.finished == other.finished and one.title == other.title
 }

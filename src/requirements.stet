@@ -1,6 +1,5 @@
 // The officer's side of each year's requirements. Staff see them in their own record.
 import calls { Edit, Seen }
-import unicode
 import server/backend { Now, Staff, User }
 import ../share/groups { standard }
 import ../share/texts { ShortName }
@@ -91,7 +90,7 @@ fn check_subjects(saved: Requirements, listed: [Subject]) {
     == (listed.all_distinct(it => it.id)
       and listed.all_distinct(it => lookalikes.key(it.name))
       and listed.all(it => not looks_blank(it.name) or saved.name_of(it.id) == it.name))
-  claim if succeeds { listed.all_distinct(it => unicode.name_key(it.name)) }
+  claim if succeeds { listed.all_distinct(it => lookalikes.saved_key(it.name)) }
 
   // A blank name is reported before any repeat, wherever they are in the list.
   for i, subject in listed {
@@ -116,7 +115,7 @@ fn check_groups(saved: Requirements, groups: [Group]) {
         it => (not looks_blank(it.name) or saved.group(it.id)?.name == it.name)
           and lookalikes.key(it.name) != lookalikes.key(standard)
       ))
-  claim if succeeds { groups.all_distinct(it => unicode.name_key(it.name)) }
+  claim if succeeds { groups.all_distinct(it => lookalikes.saved_key(it.name)) }
 
   for i, group in groups {
     (name, field) = (lookalikes.key(group.name), "groups[{i}].name")

@@ -4,7 +4,6 @@ part repeats
 
 import calls { Seen }
 import time
-import unicode
 import server/attachments
 import server/members
 import server/private_rows { Private }
@@ -295,7 +294,7 @@ pub State is saved_state.Stored {
     subjects_differ = requirements.all_changes(before.requirements, (_, _, new_row) => {
       listed = (new_row else return true).subjects
       are_distinct(listed.map(it => it.id))
-        and are_distinct(listed.map(it => unicode.name_key(it.name)))
+        and are_distinct(listed.map(it => lookalikes.saved_key(it.name)))
     })
 
     kept_subjects =
@@ -305,8 +304,8 @@ pub State is saved_state.Stored {
     groups_differ = requirements.all_changes(before.requirements, (_, _, new_row) => {
       listed = (new_row else return true).groups
       are_distinct(listed.map(it => it.id))
-        and are_distinct(listed.map(it => unicode.name_key(it.name)))
-        and listed.all(it => unicode.name_key(it.name) != unicode.name_key(standard))
+        and are_distinct(listed.map(it => lookalikes.saved_key(it.name)))
+        and listed.all(it => lookalikes.saved_key(it.name) != lookalikes.saved_key(standard))
     })
 
     kept_groups = checks.keeps_rule(
