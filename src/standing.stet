@@ -90,7 +90,7 @@ pub fn Standing.new(subjects: [Subject], unsorted: [ShownCourse]) -> Standing {
   claim never panics except ["deep recursion"]
   claim terminates
 
-  // Nobody has two courses with the same date and title (repeats.stet), so their order of arrival
+  // Nobody has two courses with the same date and title (rules/repeats.stet), so their order of arrival
   // is lost here.
   courses = unsorted.sorted_by(it => (it.details.finished, it.details.title[..]))
   found = place_hours(subjects, courses)

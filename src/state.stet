@@ -1,6 +1,6 @@
-// What the server saves, and the rules that it follows. Rows are held in memory, and each change is
-// synced to a log on disk before the reply is sent.
-part repeats
+// What the server saves. Rows are held in memory, and each change is synced to a log on disk before
+// the reply is sent. What guards each table is in its own file under rules/.
+part rules/courses, rules/people, rules/repeats, rules/requirements, rules/terms
 
 import calls { Seen }
 import time
@@ -138,17 +138,6 @@ pub spec fn State.is_in_record(self, id: Str, owner: Str, year: Int) -> Bool {
   @owner_of(id) == owner and @course(id)?.details.finished.year == year
 }
 
-// The two rules about ticks in `invariants` only add up to this if the index misses none.
-pub spec fn State.has_no_stray_ticks(self) -> Bool {
-  every id: Text {
-    if @course(id) is some(saved) and saved.status is :accepted(ticks) {
-      every tick in ticks { @required_in(saved.details.finished.year).ids().has(tick) }
-    }
-  }
-}
-
-pub proof fn new_state_has_no_stray_ticks() { claim State {}.has_no_stray_ticks() }
-
 pub const database = saved_state.Database<State>.new()
 
 // Users sign in with an email address that they've shown is theirs. Their session is in a cookie.
@@ -169,244 +158,32 @@ pub State is saved_state.Stored {
   keeps_files = true
   staff_role = Role.officer.rank()  // The lowest rank for an export that takes `Staff`.
 
-  // This runs after every change, and if a rule is broken, nothing is saved. `stet prove` shows
-  // that no mutation can break one that has a `proved require`.
+  // These are about how rows may change. They run after every change, and if one is broken, nothing
+  // is saved. `stet prove` shows that no mutation can break one that has a `proved require`.
   fn rules(before: State, after: State, edit tx: saved_state.Tx) {
-    State { names, requirements, courses, invited_by, terms } = after
-    is_officer = tx.role >= Role.officer.rank()
+    // A new table won't compile until it's listed here, so give it its rules too.
+    State { names: _, invited_by: _, requirements: _, courses: _, terms: _ } = after
+    check_name_changes(before, after, edit tx)
+    check_invitation_changes(before, after, edit tx)
+    check_requirement_changes(before, after, edit tx)
+    check_course_changes(before, after, edit tx)
+    check_terms_changes(before, after, edit tx)
 
-    only_own_name = names.all_changes(before.names, (member_id, _, _) => member_id == tx.user_id)
-    kept_names =
-      tx.keeps_rule("only an officer can set someone else's name", only_own_name or is_officer)
-    proved require kept_names
-
-    own_invitations = invited_by.all_changes(
-      before.invited_by,
-      (_, _, sender) => is_officer and (sender is none or sender == tx.user_id),
-    )
-    kept_senders = tx.keeps_rule("only an officer invites, and in their own name", own_invitations)
-    proved require kept_senders
-
-    officer_sets_hours = requirements.all_changes(before.requirements, (_, _, _) => is_officer)
-    kept_requirements = tx.keeps_rule("only an officer sets the requirements", officer_sets_hours)
-    proved require kept_requirements
-
-    officer_sets_terms = terms.all_changes(before.terms, (key, _, new_row) => {
-      now = new_row else return is_officer and not names.has(key.0)
-      is_officer and key.0 != tx.user_id and now.owner == key.0
-    })
-
-    kept_terms = tx.keeps_rule(
-      "only an officer sets a group or a share, and never their own",
-      officer_sets_terms,
-    )
-    proved require kept_terms
-
-    // That's how an officer's change notices another's.
-    terms_rise = terms.all_changes(before.terms, (_, old_row, new_row) => {
-      now = new_row else return true
-      inside(now).revision > if old_row is some(was) { inside(was).revision } else { 0 }
-    })
-
-    kept_versions =
-      tx.keeps_rule("each change to someone's terms raises their revision", terms_rise)
-    proved require kept_versions
-
-    // An officer may save someone else's course, as long as what was handed in stays the same.
-    owner_changes = courses.all_changes(
-      before.courses,
-      (_, old_row, new_row) => match (old_row, new_row) {
-        (some(was), some(now)) => was.owner == now.owner
-          and (now.owner == tx.user_id or (is_officer and says_the_same(was, now)))
-        (some(row), none) | (none, some(row)) => row.owner == tx.user_id
-        (none, none) => true
-      },
-    )
-    kept_owners =
-      tx.keeps_rule("only its owner hands in, changes or withdraws a course", owner_changes)
-    proved require kept_owners
-
-    officer_decides = courses.all_changes(before.courses, (_, old_row, new_row) => {
-      now = new_row else return true
-      inside(now).status is :waiting
-        or (old_row is some(was) and inside(was).status == inside(now).status)
-        or (is_officer and now.owner != tx.user_id)
-    })
-
-    kept_decisions =
-      tx.keeps_rule("only an officer decides on a course, and never on their own", officer_decides)
-    proved require kept_decisions
-
-    changes_wait = courses.all_changes(before.courses, (_, old_row, new_row) => {
-      now = new_row else return true
-      inside(now).status is :waiting or (old_row is some(was) and says_the_same(was, now))
-    })
-
-    kept_checking =
-      tx.keeps_rule("a course that's new or changed waits to be checked", changes_wait)
-    proved require kept_checking
-
-    // That's how a decision notices a change that the screen's other fields don't show, such as a
-    // new certificate with the old one's name.
-    revisions_rise = courses.all_changes(before.courses, (_, old_row, new_row) => {
-      (some(was), some(now)) = (old_row, new_row) else return true
-      inside(was).revision < inside(now).revision
-    })
-
-    kept_revisions = tx.keeps_rule("each change to a course raises its revision", revisions_rise)
-    proved require kept_revisions
-
-    own_email = tx.members.get(tx.user_id)?.name
-    own_lines = courses.all_changes(before.courses, (_, old_row, new_row) => {
-      now = new_row else return true
-      was: [Event] = if old_row is some(row) { inside(row).history } else { [] }
-      adds_one_line(was, inside(now).history, own_email)
-    })
-
-    kept_history =
-      tx.keeps_rule("each change to a course adds one line, with its maker's address", own_lines)
-    proved require kept_history
-
-    own_shares = terms.all_new_values(
-      before.terms,
-      stored => inside(stored).reduction,
-      reduction => reduction is none or reduction?.set_by_email == own_email,
-    )
-    kept_setters = tx.keeps_rule("a newly set share has its setter's address", own_shares)
-    proved require kept_setters
-
-    // The types can't say this (share/texts.stet).
-    kept_visible =
-      tx.keeps_rule("no new title, name or reason looks blank", adds_no_blank(before, after))
-    proved require kept_visible
-
-    // `invariants` checks these on every save, and on the rows that a new build starts with.
-    if not tx.skips_proof {
-      proved require if before.has_no_repeats() { after.has_no_repeats() }
-      proved require if before.has_no_stray_ticks() { after.has_no_stray_ticks() }
-    }
+    // Without such a line of its own, a function has to prove its helpers' for any two States. With
+    // one, it leaves them all for each mutation to prove.
+    proved require true
   }
 
+  // These are true of the rows themselves, so they also run on all that a new build starts with.
   fn invariants(before: State, after: State, edit checks: saved_state.Checks) {
-    State { names, requirements, courses, terms, .. } = after
-
-    // Two subjects with one id would share each other's ticks.
-    subjects_differ = requirements.all_changes(before.requirements, (_, _, new_row) => {
-      listed = (new_row else return true).subjects
-      are_distinct(listed.map(it => it.id))
-        and are_distinct(listed.map(it => lookalikes.saved_key(it.name)))
-    })
-
-    kept_subjects =
-      checks.keeps_rule("a year's subjects have different ids and names", subjects_differ)
-    proved require kept_subjects
-
-    groups_differ = requirements.all_changes(before.requirements, (_, _, new_row) => {
-      listed = (new_row else return true).groups
-      are_distinct(listed.map(it => it.id))
-        and are_distinct(listed.map(it => lookalikes.saved_key(it.name)))
-        and listed.all(it => lookalikes.saved_key(it.name) != lookalikes.saved_key(standard))
-    })
-
-    kept_groups = checks.keeps_rule(
-      "a year's groups have different ids and names, and none is Standard",
-      groups_differ,
-    )
-    proved require kept_groups
-
-    checks.guard_rule(
-      "nobody has two courses with the same title and date",
-      adds_no_repeat(before, after),
-    )
-
-    ticks_exist = courses.all_changes(before.courses, (_, _, new_row) => {
-      saved = inside(new_row else return true)
-      :accepted(ticks) = saved.status else return true
-      not ticks.is_empty() and ticks.all(id => after.required_in(saved.year()).ids().has(id))
-    })
-
-    kept_ticks = checks.keeps_rule(
-      "a course is accepted for one or more subjects of its own year",
-      ticks_exist,
-    )
-    proved require kept_ticks
-
-    ticked_ones_stay = requirements.all_changes(before.requirements, (year, _, _) => {
-      kept = after.required_in(year).ids()
-      before.required_in(year).ids().all(id => kept.has(id) or not after.is_ticked(year, id))
-    })
-
-    kept_ticked =
-      checks.keeps_rule("a subject that a course counts toward isn't removed", ticked_ones_stay)
-    proved require kept_ticked
-
-    terms_fit = terms.all_changes(before.terms, (key, _, new_row) => {
-      group = inside(new_row else return true).group
-      names.has(key.0) and after.required_in(key.1).has_group(group)
-    })
-
-    kept_members = checks.keeps_rule("terms are for a person, and a group of their year", terms_fit)
-    proved require kept_members
-
-    used_groups_stay = requirements.all_changes(before.requirements, (year, _, _) => {
-      kept = after.required_in(year)
-      before.required_in(year).groups
-        .all(it => kept.has_group(it.id) or not after.has_people_in(year, it.id))
-    })
-
-    kept_used = checks.keeps_rule("a group that someone is in isn't removed", used_groups_stay)
-    proved require kept_used
-
-    terms_leave = names.all_changes(
-      before.names,
-      (id, _, name) => name is not none or terms.count_under(id) == 0,
-    )
-    kept_tidy = checks.keeps_rule("someone who is removed leaves no terms behind", terms_leave)
-    proved require kept_tidy
+    check_requirement_rows(before, after, edit checks)
+    check_course_rows(before, after, edit checks)
+    check_terms_rows(before, after, edit checks)
+    proved require true  // as in `rules`
   }
 }
 
-fn State.has_people_in(self, year: Int, group: Int) -> Bool {
-  @terms.all()
-    .keys()
-    .any(key => key.1 == year and @terms.get(key) is some(stored) and inside(stored).group == group)
-}
-
-// The oldest lines may go, and the rest stay as they were.
-pub fn adds_one_line(was: [Event], now: [Event], email: Text?) -> Bool {
-  newest = now.last() else return false
-  kept = now.size - 1
-  newest.email == email and kept <= was.size and now[..kept] == was[was.size - kept..]
-}
-
-fn adds_no_blank(before: State, after: State) -> Bool {
-  after.names.all_new_values(before.names, name => name, name => not looks_blank(name))
-    and after.courses.all_new_values(
-      before.courses,
-      stored => inside(stored).details.title,
-      title => not looks_blank(title),
-    )
-    and after.courses.all_new_values(
-      before.courses,
-      stored => inside(stored).status,
-      status => not (status is :returned(reason) and looks_blank(reason)),
-    )
-    and after.terms.all_new_values(
-      before.terms,
-      stored => inside(stored).reduction,
-      reduction => not (reduction is some(given) and looks_blank(given.reason)),
-    )
-    and after.requirements.all_changes(before.requirements, (year, _, _) => {
-      after.required_in(year).subjects.all(
-        subject => not looks_blank(subject.name)
-          or before.required_in(year).name_of(subject.id) == subject.name
-      )
-        and after.required_in(year).groups.all(
-          group => not looks_blank(group.name)
-            or before.required_in(year).group(group.id)?.name == group.name
-        )
-    })
-}
+fn is_by_officer(tx: saved_state.Tx) -> Bool { tx.role >= Role.officer.rank() }
 
 fn are_distinct<T: Key + Copy>(items: [T]) -> Bool {
   claim result == items.all_distinct(it => it)
@@ -417,11 +194,6 @@ fn are_distinct<T: Key + Copy>(items: [T]) -> Bool {
   }
 
   true
-}
-
-// Whether all that an officer checks is the same in both.
-fn says_the_same(was: Private<Course>, now: Private<Course>) -> Bool {
-  inside(was).details == inside(now).details and inside(was).certificate == inside(now).certificate
 }
 
 // Only the rules may call this, which a claim in main.stet sees to.

@@ -1,4 +1,4 @@
-// These tests break each rule in `State.rules` on purpose. The mutations never do, so nothing else
+// These tests break each rule in rules/ on purpose. The mutations never do, so nothing else
 // would notice if a rule were weakened or removed.
 import ./course { Status }
 import ./helpers { ethics, firm_with_office, office, safety, taken, usual }
