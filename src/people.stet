@@ -13,6 +13,7 @@ import ../share/texts { UserName }
 import ./account
 import ./account_mail
 import ./blanks
+import ./lookalikes { looks_blank }
 import ./roles
 import ./roles { Role }
 import ./state { database, State }
@@ -25,8 +26,15 @@ pub fn add_first_admin() {
     "ADMIN_PASSWORD",
     database,
     Role.admin.rank(),
-    (draft, admin) => { draft.state.names.insert(admin.id, "Admin") },
+    (draft, admin) => { add_name(edit draft.state, admin.id, "Admin") },
   )
+}
+
+fn add_name(edit db: State, user_id: Str, name: UserName) {
+  // The proof of the rule against blanks needs this, since it can't work out `looks_blank` itself.
+  require not looks_blank(name)
+
+  db.names.insert(user_id, name)
 }
 
 pub data Person {
