@@ -3,10 +3,10 @@
 import calls
 import server/backend { User }
 import server/private_rows { Private }
+import ../share/terms { Terms }
 import ./course { Course }
 import ./roles { Role }
 import ./state { State }
-import ./terms { Terms }
 
 pub type Action = see | change | decide
 

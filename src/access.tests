@@ -5,20 +5,20 @@ import server/request_search
 import server/scenarios { Reply, TestClient, anonymous }
 import server/two_worlds
 import ./assigning { Choice }
-import ./records
-import ./regrouping { Move }
-import ./reset
-import ./subjects { Requirements }
-import ./people
-import ./courses
-import ./checking
-import ./requirements
 import ./certificates
+import ./checking
+import ./courses
 import ./helpers {
   accept_for, assign, attach_file, change_to, ethics, firm_with_office, group_of, handed_in,
   invited, joined, moving, office, officer_with_requirements, on_screen, play, safety,
   send_invitation, set_year, shown, signed_in, taken, unconfirmed, usual, version_of,
 }
+import ./people
+import ./records
+import ./regrouping { Move }
+import ./requirements
+import ./reset
+import ./subjects { Requirements }
 
 // This fails if a user can see or change what's another's, or use what's only for officers. It
 // finds each export by itself. If the app is meant to share something, list that here.

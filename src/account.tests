@@ -7,8 +7,8 @@ import ./helpers {
   Firm, accept_for, assign, handed_in, invited, joined, mailed_code, office, play, rename_to,
   safety, set_year, sign_in_by_form, signed_in, usual,
 }
-import ./reset
 import ./people
+import ./reset
 
 test "signing in takes the right password, which its owner can change" with scenarios, test_tabs {
   play(() => {

@@ -2,6 +2,7 @@
 import calls { Seen }
 import server/backend { Tx, User }
 import server/private_rows { Private }
+import ../share/terms { Reduction, Share, Terms }
 import ../share/texts { Reason }
 import ./access
 import ./account
@@ -10,7 +11,6 @@ import ./lookalikes { looks_blank }
 import ./roles { Role }
 import ./state { State }
 import ./subjects { Year }
-import ./terms { Reduction, Share, Terms }
 
 // Whose terms a screen shows, and how far they had got. A change passes this back, and is refused
 // if they've changed since.

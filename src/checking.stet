@@ -10,7 +10,7 @@ import ../share/texts { Reason }
 import ./access { Found }
 import ./account
 import ./blanks
-import ./course { Details, Status }
+import ./course { Details }
 import ./courses { ShownCourse }
 import ./lookalikes { looks_blank }
 import ./state { State }

@@ -2,7 +2,8 @@
 import json { Json }
 import time
 import server/backend_uploads { SavedFile }
-import ../share/texts { Reason, Title }
+import ../share/status { Status }
+import ../share/texts { Title }
 
 pub type CourseHours = Int where 1 <= it <= 500, "Enter whole hours, from 1 to 500."
 pub type FinishDate = time.Date where it.year >= 2000, "Enter a date from 2000 on."
@@ -19,11 +20,6 @@ pub data Details {
 }
 
 pub Details is Json
-
-// `subjects` has the ids of those that the officer ticked.
-pub type Status = waiting | accepted(subjects: List<Int>) | returned(reason: Reason)
-
-pub Status is Json
 
 pub type Act =
   | handed_in(hours: Int)
@@ -57,8 +53,3 @@ pub fn Course.log(edit self, take event: Event) {
 }
 
 pub fn Course.year(self) -> Int { @details.finished.year }
-
-// The ids of the subjects that its hours may count toward.
-pub fn Status.ticks(self) -> List<Int> {
-  if self is :accepted(subjects) { subjects } else { [] }
-}

@@ -4,12 +4,13 @@ import time
 import server/backend { Tx, User }
 import server/members { Members }
 import server/private_rows { Private }
+import ../share/status { Status }
 import ../share/texts { Title }
 import ./access { Found }
 import ./account
 import ./blanks
 import ./checking { Checklist }
-import ./course { Act, Course, Details, Event, Status }
+import ./course { Act, Course, Details, Event }
 import ./lookalikes
 import ./records
 import ./standing { Standing }

@@ -11,6 +11,7 @@ import time
 import server/scenarios {
   Checkpoint, TestClient, anonymous, as_user, becomes_true, checkpoint, last_as_reply,
 }
+import ../share/terms { Share, Terms }
 import ../share/texts { Reason, UserName }
 import ./account
 import ./assigning { Choice, Version }
@@ -26,7 +27,6 @@ import ./requirements
 import ./reset
 import ./roles { Role }
 import ./subjects { Group, GroupHours, RequiredHours, Requirements, Subject, Year }
-import ./terms { Share, Terms }
 
 // Runs a scene against the real main, on a simulated network, disk and clock.
 pub fn play(scene: fn()) {

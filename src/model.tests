@@ -3,21 +3,22 @@
 import calls { Edit, Seen }
 import extra/data_table { Query }
 import server/scenarios { TestClient, kill, start }
-import ./course { Details, Status }
-import ./preview
-import ./records
-import ./standing { Totals }
-import ./subjects { Renaming, RequiredHours, Year }
-import ./terms { Share }
-import ./team
+import ../share/status { Status }
+import ../share/terms { Share }
 import ./checking
+import ./course { Details }
 import ./courses
 import ./helpers {
   Employee, accept_for, assign, change_to, confirming, ethics, group_of, invited, moving, office,
   on_screen, play, safety, set_year, shown, taken, technical, usual,
 }
-import ./requirements
+import ./preview
+import ./records
 import ./regrouping
+import ./requirements
+import ./standing { Totals }
+import ./subjects { Renaming, RequiredHours, Year }
+import ./team
 
 type ZeroOrOne = Int where 0 <= it <= 1
 type Few = Int where 0 <= it <= 5

@@ -6,10 +6,10 @@ import ./helpers {
   send_invitation, signed_in,
 }
 import ./people
+import ./records
 import ./reset
 import ./roles { Role }
 import ./team
-import ./records
 
 test "an admin invites someone as an officer, demotes them, and disables them"
     with scenarios, test_tabs {

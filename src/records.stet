@@ -1,13 +1,14 @@
 // People's records, as each screen needs them.
 import server/backend { Now, User }
+import ../share/terms { Terms }
 import ./access
 import ./account
 import ./assigning { Version }
 import ./courses { ShownCourse }
+import ./needs { needs_under }
 import ./standing { Standing }
 import ./state { State }
 import ./subjects { Group, Subject, Year }
-import ./terms { Terms }
 
 // `openings` has, for each subject, the hours that a new course in it could add.
 pub data Record {
@@ -67,7 +68,7 @@ export query returned(user: User, db: State) -> List<ShownCourse> {
 pub fn needs_of(db: State, user: User, owner: Str, year: Int) -> List<Subject> {
   claim if succeeds { result == db.needs_of(owner, year) }
 
-  access.terms_of(db, user, owner, year).needs(db.required_in(year))
+  needs_under(access.terms_of(db, user, owner, year), db.required_in(year))
 }
 
 pub fn courses_of(db: State, user: User, owner: Str, year: Int) -> List<ShownCourse> {

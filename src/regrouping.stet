@@ -3,6 +3,7 @@
 import calls { Seen }
 import server/backend { User }
 import server/members { Member }
+import ../share/terms { Terms }
 import ./access
 import ./account
 import ./assigning { Version }
@@ -10,7 +11,6 @@ import ./lookalikes
 import ./roles { Role }
 import ./state { State, database }
 import ./subjects { Group, Year }
-import ./terms { Terms }
 
 pub type Outcome = goes(group: Int) | no_such_group | needs_another_officer
 

@@ -6,10 +6,10 @@ import ./helpers {
   Employee, Firm, assign, confirming, expect_question_scrolls, firm_with_office, group_of, invited,
   office, play, saved_groups, send_invitation, set_year, unconfirmed, version_of,
 }
-import ./subjects { Requirements }
-import ./records
-import ./team
 import ./people
+import ./records
+import ./subjects { Requirements }
+import ./team
 
 with scenarios
 

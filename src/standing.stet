@@ -3,8 +3,9 @@
 // standing_proof.stet defines the words that the claims use.
 part standing_proof
 
+import ../share/status { Status }
 import ./allocation { Offer, Problem }
-import ./course { Details, Status }
+import ./course { Details }
 import ./courses { ShownCourse }
 import ./subjects { Subject }
 
@@ -90,8 +91,8 @@ pub fn Standing.new(subjects: [Subject], unsorted: [ShownCourse]) -> Standing {
   claim never panics except ["deep recursion"]
   claim terminates
 
-  // Nobody has two courses with the same date and title (rules/repeats.stet), so their order of arrival
-  // is lost here.
+  // Nobody has two courses with the same date and title (rules/repeats.stet), so their order of
+  // arrival is lost here.
   courses = unsorted.sorted_by(it => (it.details.finished, it.details.title[..]))
   found = place_hours(subjects, courses)
   proof fills_each_subject(subjects, found.placed, found.missing)

@@ -1,5 +1,5 @@
 import random
-import ./course { Status }
+import ../share/status { Status }
 import ./helpers { ethics, safety, taken, technical, usual }
 
 fn listed(title: Str, hours: Int, status: Status) -> ShownCourse {

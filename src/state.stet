@@ -10,12 +10,13 @@ import server/private_rows { Private }
 import server/saved_state
 import server/store
 import ../share/groups { standard }
+import ../share/terms { Terms }
 import ../share/texts { UserName }
 import ./course { Course, Details, Event }
 import ./lookalikes { looks_blank }
+import ./needs { needs_under }
 import ./roles { Role }
 import ./subjects { Renaming, Requirements, Subject }
-import ./terms { Terms }
 
 pub data CourseIndexes {
   record: store.Index<(Text, Int)>,  // by owner and year
@@ -125,7 +126,7 @@ pub spec fn State.terms_of(self, person: Str, year: Int) -> Terms {
 }
 
 pub spec fn State.needs_of(self, person: Str, year: Int) -> List<Subject> {
-  @terms_of(person, year).needs(@required_in(year))
+  needs_under(@terms_of(person, year), @required_in(year))
 }
 
 pub spec fn State.has_accepted(self, year: Int, subject_id: Int) -> Bool {

@@ -1,9 +1,9 @@
 // These tests break each rule in rules/ on purpose. The mutations never do, so nothing else
 // would notice if a rule were weakened or removed.
-import ./course { Status }
+import ../share/status { Status }
+import ../share/terms { Reduction }
 import ./helpers { ethics, firm_with_office, office, safety, taken, usual }
 import ./subjects { Group }
-import ./terms { Reduction }
 
 fn first_aid(
   owner: Str,

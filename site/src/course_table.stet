@@ -3,7 +3,7 @@ import fields
 import locale
 import time
 import extra/data_table
-import ../../src/course { Status }
+import ../../share/status { Status }
 import ../../src/standing { CourseLine, Standing }
 import ./marks { Placement, StatusBadge }
 

@@ -12,7 +12,7 @@ import ./decision_preview { DecisionPreview }
 pub view DecisionForm(page: CoursePage) {
   live decision = calls.deciding_on(page.checklist)
   live year = page.course.details.finished.year
-  live saved: List<Int> = if page.course.status is :accepted(subjects) { subjects } else { [] }
+  live saved = page.course.status.ticks()
   var ticks = @saved
   var is_returning = false
 

@@ -1,6 +1,6 @@
 // Small ways of showing hours, statuses and people, which look the same on every screen.
 import avatar { Avatar }
-import ../../src/course { Status }
+import ../../share/status { Status }
 
 // A bar in its subject's color, with a cell for each hour if there's room to tell them apart.
 pub view Meter(filled: Int, required: Int) {

@@ -8,12 +8,12 @@ import extra/data_table { Column, DataTable, FilterOption }
 import widgets/menus
 import widgets/toasts
 import ../../share/groups { standard }
+import ../../src/assigning { Version }
 import ../../src/subjects { Subject, Year }
 import ../../src/team { Colleague, Team }
 import ./layout { Shell, YearPicker }
 import ./marks { Meter, PersonName }
 import ./regroup_button { RegroupButton }
-import ../../src/assigning { Version }
 
 view TeamScreen(year: Year? = none) at "/team" in Shell {
   live shown = await Server.team.of_year(year)

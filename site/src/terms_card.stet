@@ -36,7 +36,7 @@ view TermsForm(record: Record) {
   live decision = calls.deciding_on(record.version)
   live saved = Choice {
     group: record.terms.group,
-    share: record.terms.reduction?.share else 100,
+    share: record.terms.share(),
     reason: record.terms.reduction?.reason,
   }
 
