@@ -6,6 +6,7 @@ import ../../share/groups { standard }
 import ../../src/regrouping { Candidate, Move, Plan }
 import ../../src/subjects { Year }
 import ./long_question { Lists, LongQuestion, Named, Names }
+import ./words
 
 pub view RegroupButton(year: Year) {
   // It's fetched once for each press, so that it can't change while the officer reads it.
@@ -20,7 +21,7 @@ pub view RegroupButton(year: Year) {
 
     // allow(unchecked-edit): no refresh changes these, which are what the question showed.
     await Server.regrouping.confirm(plan.year, Seen.of(moves))
-    toasts.show("Moved {people(moves.size)}.", kind: :success)
+    toasts.show("Moved {words.people(moves.size)}.", kind: :success)
   }
 
   <button on.click={@question = await Server.regrouping.plan(year)}>
@@ -31,8 +32,6 @@ pub view RegroupButton(year: Year) {
     <Question plan={plan} on.confirm={confirm(plan)} on.close={@question = none}/>
   }
 }
-
-fn people(count: Int) -> Text { count.with_noun("person", "people") }
 
 fn moves_in(plan: Plan) -> List<Move> {
   plan.people.filter_map(it => {
@@ -52,8 +51,8 @@ view Question(plan: Plan, on.confirm, on.close) {
 
   <LongQuestion title={@title} on.close={on.close()}>
     view summary() {
-      if @going > 0 { "{people(@going)} would move, and no share would change. " }
-      if @staying > 0 { "{people(@staying)} would stay in {standard}." }
+      if @going > 0 { "{words.people(@going)} would move, and no share would change. " }
+      if @staying > 0 { "{words.people(@staying)} would stay in {standard}." }
       if plan.people.is_empty() {
         "Nobody on Team who is in {standard} was in another group in {plan.year - 1}."
       }
@@ -66,7 +65,7 @@ view Question(plan: Plan, on.confirm, on.close) {
         <button on.click={on.close()}>"Close"</button>
       } else {
         <button on.click={on.close()}>"Cancel"</button>
-        <button class="primary" on.click={on.confirm()}>"Move {people(@going)}"</button>
+        <button class="primary" on.click={on.confirm()}>"Move {words.people(@going)}"</button>
       }
     }
   </LongQuestion>

@@ -1,19 +1,14 @@
 // An officer's overview of who has the hours that they need in a year.
-import browser
-import calls { Seen }
-import csv
-import icons { Icon }
 import router
 import extra/data_table { Column, DataTable, FilterOption }
-import widgets/menus
-import widgets/toasts
 import ../../share/groups { standard }
-import ../../src/assigning { Version }
 import ../../src/subjects { Subject, Year }
 import ../../src/team { Colleague, Team }
 import ./layout { Shell, YearPicker }
 import ./marks { Meter, PersonName }
 import ./regroup_button { RegroupButton }
+import ./team_download { DownloadButton }
+import ./team_picks { GroupMenu, picks }
 
 view TeamScreen(year: Year? = none) at "/team" in Shell {
   live shown = await Server.team.of_year(year)
@@ -81,64 +76,12 @@ view TeamTable(shown: Team) {
     default_sort: "name",
     selectable: true,
   )
-  live picked = @table.rows_when_selected()
-  live year = shown.year
-
-  // By id, everyone's revision when a move was last refused as outdated. The next try goes by that,
-  // so that the officer needn't pick them all again.
-  var told = Map<Text, Int>()
-
-  // Each year has its own groups, and people are picked for just one.
-  task pick_afresh {
-    restart on @year
-
-    @table.clear_selection()
-    @told.clear()
-  }
-
-  fn put_in_group(group: Int?) {
-    seen = @picked.map(it => Version {
-      ..it.version,
-      revision: max(it.version.revision, @told.get(it.id) else 0),
-    })
-
-    // allow(unchecked-edit): no refresh changes these, which are as they were picked.
-    await Server.assigning.put_in_group(Seen.of(seen), group) catch error {
-      if error.code == "changed_elsewhere" {
-        latest = await Server.team.of_year(seen[0].year)
-        if latest.year == @year {
-          @told = Map.of(latest.people, it => (it.id, it.version.revision))
-        }
-      }
-
-      fail error
-    }
-
-    @table.clear_selection()
-    toasts.show("Moved {seen.size.with_noun("person", "people")}.", kind: :success)
-  }
+  live picked = picks(@table, shown.year)
 
   <DataTable table={@table} label="Team">
     view buttons() {
-      if not @picked.is_empty() {
-        <menus.Menu class="primary">
-          view label() {
-            "Put {@picked.size.with_noun("person", "people")} in a group"
-          }
-          <menus.MenuItem on.click={await put_in_group(none)}>{standard}</menus.MenuItem>
-          for group in shown.groups {
-            <menus.MenuItem on.click={await put_in_group(group.id)}>{group.name}</menus.MenuItem>
-          }
-        </menus.Menu>
-      }
-      <button
-        on.click={Files.download(
-          File([as_csv(shown.subjects, @table.matching_rows())], "training-{shown.year}.csv")
-        )}
-      >
-        <Icon name={icons.download}/>
-        "Download"
-      </button>
+      if not @picked.people.is_empty() { <GroupMenu picked={@picked} groups={shown.groups}/> }
+      <DownloadButton shown={shown} table={@table}/>
     }
     view cell(person, field) {
       <Cell person={person} field={field} subjects={shown.subjects}/>
@@ -171,25 +114,4 @@ view Cell(person: Colleague, field: Str, subjects: List<Subject>) {
       }
     }
   }
-}
-
-fn as_csv(subjects: [Subject], people: [Colleague]) -> Text {
-  var sheet = csv.Writer.for_people(',', [:words, :words, :words])
-  headings = subjects.flat_map(subject => ["{subject.name} counted", "{subject.name} required"])
-  sheet.write_row(["Name", "Email", "Group", "Share", "Missing", "Waiting"] + headings)
-  for person in people {
-    var cells: List<Text> = [
-      person.name,
-      person.email,
-      person.group,
-      "{person.share}",
-      "{person.totals.missing}",
-      "{person.totals.waiting}",
-    ]
-    for place, filled in person.filled { cells.extend(["{filled}", "{person.required[place]}"]) }
-    sheet.write_row(cells)
-  }
-
-  // Excel needs the byte-order mark to read accented letters.
-  "\u{feff}{sheet.take_text()}"
 }
