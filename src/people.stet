@@ -91,13 +91,14 @@ export mutation withdraw(officer: Staff, edit db: State, edit tx: Tx, id: Text) 
   cancel_invitation(officer, edit db, edit tx, id)
 }
 
-pub data Guest { name: Text, email: Text }
+// Someone who is listed in a question. They have their address too, since two may have one name.
+pub data Named { name: Text, key email: Text }
 
 // Those who would be erased if that person were disabled or demoted now. Only an admin can do that
 // to someone who invites.
-export query guests_of(officer: Staff, id: Text) -> List<Guest> {
+export query guests_of(officer: Staff, id: Text) -> List<Named> {
   roles.check_at_least(officer.role, :admin)
-  open_invitations(database.state(), database.members(), id).map(guest => Guest {
+  open_invitations(database.state(), database.members(), id).map(guest => Named {
     name: account.name_of(database.state(), guest),
     email: account.email_of(database.members(), guest),
   })

@@ -1,6 +1,7 @@
 // A question about people, which stays readable with hundreds of names.
 import locale
 import widgets/dialog
+import ../../src/people { Named }
 
 pub view LongQuestion(title: Str, summary: view(), lists: view(), buttons: view(), on.close) {
   <dialog.AlertDialog class="long-question" aria-label={title} on.close={on.close()}>
@@ -15,9 +16,6 @@ pub view LongQuestion(title: Str, summary: view(), lists: view(), buttons: view(
 pub view Lists(label: Str, children: view()) {
   <div class="lists" role="group" aria-label={label} tabindex="0">children()</div>
 }
-
-// Each has their address too, as on Team, since two people may have one name.
-pub data Named { name: Text, key email: Text }
 
 pub view Names(heading: Str, listed: List<Named>) {
   if not listed.is_empty() {

@@ -4,16 +4,16 @@ import extra/data_table { DataTable }
 import widgets/menus
 import widgets/toasts
 import ../../src/account
-import ../../src/people { Guest, Person }
+import ../../src/people { Named, Person }
 import ../../src/roles { Role }
 import ./layout { Field, Shell }
-import ./long_question { Lists, LongQuestion, Named, Names }
+import ./long_question { Lists, LongQuestion, Names }
 import ./marks { PersonName }
 
 type Change = set_role(Role) | set_disabled(Bool)
 
 // A change that's waiting to be confirmed, since it would cancel those guests' invitations.
-data Question { person: Person, change: Change, guests: List<Guest> }
+data Question { person: Person, change: Change, guests: List<Named> }
 
 view PeopleScreen() at "/people" in Shell {
   live everyone = await Server.people.list()
@@ -133,10 +133,7 @@ view GuestsQuestion(question: Question, on.answer: Bool) {
     }
     view lists() {
       <Lists label="Who would be removed">
-        <Names
-          heading="Invited, and not yet joined"
-          listed={question.guests.map(it => Named { name: it.name, email: it.email })}
-        />
+        <Names heading="Invited, and not yet joined" listed={question.guests}/>
       </Lists>
     }
     view buttons() {

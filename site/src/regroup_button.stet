@@ -3,9 +3,10 @@ import calls { Seen }
 import icons { Icon }
 import widgets/toasts
 import ../../share/groups { standard }
+import ../../src/people { Named }
 import ../../src/regrouping { Candidate, Move, Plan }
 import ../../src/subjects { Year }
-import ./long_question { Lists, LongQuestion, Named, Names }
+import ./long_question { Lists, LongQuestion, Names }
 import ./words
 
 pub view RegroupButton(year: Year) {
