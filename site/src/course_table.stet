@@ -32,6 +32,9 @@ fn Row.new(line: CourseLine) -> Row {
   }
 }
 
+// The rows on a page until someone chooses otherwise. A list of no more needs no count or pages.
+const usual_page_size = data_table.Query {}.page_size
+
 pub view CourseTable(standing: Standing) {
   live columns = [
     data_table.column("title", "Course", cell_class: "wrap"),
@@ -60,7 +63,7 @@ pub view CourseTable(standing: Standing) {
   </data_table.Table>
 
   // The chosen page size lasts, so even a short list may not fit on one page.
-  if @rows.size > 25 or @table.page.size < @rows.size { <data_table.Footer table={@table}/> }
+  if @rows.size > usual_page_size or @table.page.size < @rows.size { <data_table.Footer table={@table}/> }
 }
 
 view Outcome(row: Row, names: List<Text>) {

@@ -3,6 +3,7 @@ import editing { Draft }
 import icons { Icon }
 import ../../share/groups { standard }
 import ../../src/subjects { Group, GroupHours, Requirements, Subject }
+import ./row_ids { new_row_id }
 import ./words
 
 pub view GroupFields(edit draft: Draft<Requirements>) {
@@ -36,7 +37,7 @@ pub view GroupFields(edit draft: Draft<Requirements>) {
     />
   }
   <div class="row">
-    <button type="button" on.click={@draft.groups.add().id.set(Random.below(1 << 50))}>
+    <button type="button" on.click={@draft.groups.add().id.set(new_row_id())}>
       <Icon name={icons.plus}/>
       "Add a group"
     </button>

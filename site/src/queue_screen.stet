@@ -21,6 +21,8 @@ view QueueScreen(
     page_size: @page_size,
   }
 
+  // This can't be given `@query`. It's fetched before the view is drawn, when only the view's
+  // parameters exist.
   live queue = await Server.checking.queue(Query {
     search: @search,
     filter: @filter,

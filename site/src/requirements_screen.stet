@@ -10,6 +10,7 @@ import ../../src/requirements { YearToEdit }
 import ../../src/subjects { Renaming, Requirements, Subject, Year }
 import ./group_fields { GroupFields }
 import ./layout { Shell, YearPicker }
+import ./row_ids { new_row_id }
 import ./words
 
 view RequirementsScreen(year: Year? = none) at "/requirements" in Shell {
@@ -92,7 +93,7 @@ view RequirementsForm(shown: YearToEdit) {
       </div>
     }
     <div class="row">
-      <button type="button" on.click={@draft.subjects.add().id.set(Random.below(1 << 50))}>
+      <button type="button" on.click={@draft.subjects.add().id.set(new_row_id())}>
         <Icon name={icons.plus}/>
         "Add a subject"
       </button>
