@@ -1,12 +1,66 @@
-import test_tabs { css }
-import server/scenarios
+import test_tabs { css, open_tab }
+import server/scenarios { checkpoint, wait }
 import ../share/texts { Reason }
 import ./course { Details }
 import ./helpers {
-  accept_for, assign, ethics, invited, office, on_screen, play, rename_to, safety, set_year,
-  signed_in, taken, technical, usual,
+  accept_for, assign, ethics, invited, mailed_code, office, on_screen, play, rename_to, safety,
+  set_year, sign_in_by_form, signed_in, taken, technical, usual,
 }
 import ./subjects { Group }
+
+test "the example in README.md shows the figures that it says" with scenarios, test_tabs {
+  play(() => {
+    (admin, since) = (open_tab("/"), checkpoint())
+    sign_in_by_form(admin, "admin", "a-password")
+    admin.visit("/requirements?year=2026")
+    for i, (name, hours) in [("Safety", "8"), ("Technical", "12")] {
+      admin.click("Add a subject")
+      admin.type("Subject {i + 1}", name)
+      admin.type("Hours for subject {i + 1}", hours)
+    }
+
+    admin.click("Save")
+    admin.click("People")
+    admin.type("Their name", "Ann")
+    admin.type("Their email", "ann@example.com")
+    admin.click("Invite")
+
+    ann = open_tab("/reset#{mailed_code("ann", since)}", browser: "private")
+    ann.type("Password", "another-long-password")
+    ann.click("Set password")
+    ann.click("Sign in with it")
+    sign_in_by_form(ann, "ann", "another-long-password")
+    for (title, finished, hours) in [
+      ("Site work", "2026-01-10", "6"), ("First aid", "2026-02-10", "5"),
+    ] {
+      ann.click("Hand in a course")
+      ann.type("Title", title)
+      ann.type("Date finished", finished)
+      ann.type("Whole hours", hours)
+      ann.click("Hand in")
+      ann.click("My record for 2026")
+    }
+
+    expect ann.texts(css(".stats dd")) == ["0 of 20", "20", "11", "0"]
+    wait(15s)
+    for label in ["To check (2)", "Site work", "Safety", "Technical", "Accept"] {
+      admin.click(label)
+    }
+
+    wait(15s)
+    expect ann.texts(css(".stats dd")) == ["6 of 20", "14", "5", "0"]
+    expect ann.texts(css(".subjects .filled")) == ["6 of 8 hours", "0 of 12 hours"]
+    expect ann.texts(css(".subject-chip")) == ["Safety · 6 h"]
+
+    for label in ["First aid", "Safety"] { admin.click(label) }
+    expect admin.is_visible("Ann would be missing 9 hours instead of 14.")
+    admin.click("Accept")
+    wait(15s)
+    expect ann.texts(css(".stats dd")) == ["11 of 20", "9", "0", "0"]
+    expect ann.texts(css(".subjects .filled")) == ["8 of 8 hours", "3 of 12 hours"]
+    expect ann.texts(css(".subject-chip")) == ["Safety · 3 h", "Technical · 3 h", "Safety · 5 h"]
+  })
+}
 
 // Everything that someone can type and a table then shows.
 type Typed = title | provider | name | email | subjects | reason | group
