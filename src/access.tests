@@ -8,7 +8,11 @@ import ./assigning { Choice }
 import ./certificates
 import ./checking
 import ./courses
-import ./helpers { accept_for, assign, attach_file, change_to, ethics, firm_with_office, group_of, handed_in, invited, joined, moving, office, officer_with_requirements, on_screen, play, safety, send_invitation, set_year, shown, signed_in, taken, unconfirmed, usual, version_of }
+import ./helpers {
+  accept_for, assign, attach_file, change_to, ethics, firm_with_office, group_of, handed_in,
+  invited, joined, moving, office, officer_with_requirements, on_screen, play, safety,
+  send_invitation, set_year, shown, signed_in, taken, unconfirmed, usual, version_of,
+}
 import ./people
 import ./records
 import ./regrouping { Move }

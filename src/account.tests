@@ -3,7 +3,10 @@ import server/scenarios {
   Checkpoint, Reply, TestClient, anonymous, as_user, becomes_true, checkpoint, kill, last_as_reply,
   start, wait,
 }
-import ./helpers { Firm, accept_for, assign, handed_in, invited, joined, office, play, rename_to, safety, set_year, sign_in_by_form, signed_in, usual }
+import ./helpers {
+  Firm, accept_for, assign, handed_in, invited, joined, office, play, rename_to, safety, set_year,
+  sign_in_by_form, signed_in, usual,
+}
 import ./people
 import ./reset
 

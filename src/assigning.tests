@@ -2,7 +2,11 @@ import tasks
 import test_tabs { BrowserTab, css }
 import server/scenarios { TestClient, kill, start, wait }
 import ./courses
-import ./helpers { Employee, Firm, accept_for, assign, firm_standard, firm_with_office, handed_in, invited, moving, office, play, progress, saved_groups, send_invitation, set_year, technical, unconfirmed, version_of }
+import ./helpers {
+  Employee, Firm, accept_for, assign, firm_standard, firm_with_office, handed_in, invited, moving,
+  office, play, progress, saved_groups, send_invitation, set_year, technical, unconfirmed,
+  version_of,
+}
 import ./people
 import ./records
 import ./subjects { Group, Requirements }

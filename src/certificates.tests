@@ -2,7 +2,10 @@ import codec
 import test_tabs { css }
 import server/scenarios { TestClient, anonymous, becomes_true, kill, start }
 import ./checking
-import ./helpers { Firm, accept_for, attach_file, handed_in, joined, officer_with_requirements, on_screen, pdf, play, safety, shown, signed_in }
+import ./helpers {
+  Firm, accept_for, attach_file, handed_in, joined, officer_with_requirements, on_screen, pdf, play,
+  safety, shown, signed_in,
+}
 
 with scenarios
 

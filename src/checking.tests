@@ -2,7 +2,11 @@ import tasks
 import test_tabs { css }
 import server/scenarios { TestClient, becomes_true, wait }
 import ./certificates
-import ./helpers { Firm, accept_for, attach_file, change_to, ethics, handed_in, invited, joined, officer_with_requirements, on_screen, play, safety, set_year, shown, signed_in, taken, technical, usual }
+import ./helpers {
+  Firm, accept_for, attach_file, change_to, ethics, handed_in, invited, joined,
+  officer_with_requirements, on_screen, play, safety, set_year, shown, signed_in, taken, technical,
+  usual,
+}
 import ./roles { Role }
 
 with scenarios

@@ -1,7 +1,10 @@
 import tasks
 import test_tabs { BrowserTab, css }
 import server/scenarios { TestClient, anonymous, kill, start, wait }
-import ./helpers { Firm, accept_for, change_to, handed_in, joined, officer_with_requirements, on_screen, play, safety, set_year, shown, signed_in, taken, technical, usual }
+import ./helpers {
+  Firm, accept_for, change_to, handed_in, joined, officer_with_requirements, on_screen, play,
+  safety, set_year, shown, signed_in, taken, technical, usual,
+}
 
 with scenarios
 

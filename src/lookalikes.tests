@@ -1,7 +1,10 @@
 import test_tabs { BrowserTab, css }
 import server/scenarios
 import ./checking
-import ./helpers { assign, firm_with_office, handed_in, invited, joined, on_screen, play, rename_to, set_year, signed_in, usual }
+import ./helpers {
+  assign, firm_with_office, handed_in, invited, joined, on_screen, play, rename_to, set_year,
+  signed_in, usual,
+}
 import ./people
 
 const unseen: [Str] = [

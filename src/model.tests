@@ -8,7 +8,10 @@ import ../share/terms { Share }
 import ./checking
 import ./course { Details }
 import ./courses
-import ./helpers { Employee, accept_for, assign, change_to, confirming, ethics, group_of, invited, moving, office, on_screen, play, safety, set_year, shown, taken, technical, usual }
+import ./helpers {
+  Employee, accept_for, assign, change_to, confirming, ethics, group_of, invited, moving, office,
+  on_screen, play, safety, set_year, shown, taken, technical, usual,
+}
 import ./preview
 import ./records
 import ./regrouping

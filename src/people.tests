@@ -1,7 +1,10 @@
 import tasks
 import test_tabs { BrowserTab, css }
 import server/scenarios { TestClient, anonymous, becomes_true, checkpoint, kill, start }
-import ./helpers { Firm, assign, expect_question_scrolls, id_of, invited, mailed_code, office, play, rename_to, send_invitation, signed_in }
+import ./helpers {
+  Firm, assign, expect_question_scrolls, id_of, invited, mailed_code, office, play, rename_to,
+  send_invitation, signed_in,
+}
 import ./people
 import ./records
 import ./reset

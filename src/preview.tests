@@ -1,6 +1,9 @@
 import test_tabs { css }
 import server/scenarios { becomes_true }
-import ./helpers { accept_for, ethics, handed_in, joined, officer_with_requirements, play, safety, set_year, shown, technical, usual }
+import ./helpers {
+  accept_for, ethics, handed_in, joined, officer_with_requirements, play, safety, set_year, shown,
+  technical, usual,
+}
 
 with scenarios, test_tabs
 

@@ -1,7 +1,10 @@
 import calls
 import test_tabs { BrowserTab, css }
 import server/scenarios { TestClient, becomes_true, kill, start, wait }
-import ./helpers { accept_for, fill_record, handed_in, invited, joined, officer_with_requirements, play, safety, set_year, shown, usual }
+import ./helpers {
+  accept_for, fill_record, handed_in, invited, joined, officer_with_requirements, play, safety,
+  set_year, shown, usual,
+}
 
 with scenarios
 

@@ -2,7 +2,10 @@ import tasks
 import test_tabs { BrowserTab, css }
 import server/scenarios { TestClient, anonymous, becomes_true, kill, start, wait }
 import ./assigning { Choice }
-import ./helpers { Employee, Firm, assign, confirming, expect_question_scrolls, firm_with_office, group_of, invited, office, play, saved_groups, send_invitation, set_year, unconfirmed, version_of }
+import ./helpers {
+  Employee, Firm, assign, confirming, expect_question_scrolls, firm_with_office, group_of, invited,
+  office, play, saved_groups, send_invitation, set_year, unconfirmed, version_of,
+}
 import ./people
 import ./records
 import ./subjects { Requirements }

@@ -2,7 +2,11 @@ import tasks
 import test_tabs { BrowserTab, css }
 import server/scenarios { TestClient, wait }
 import ./checking
-import ./helpers { Firm, accept_for, ethics, firm_standard, firm_with_office, handed_in, invited, joined, office, officer_with_requirements, on_screen, play, progress, safety, saved_groups, set_year, signed_in, technical, unconfirmed, usual }
+import ./helpers {
+  Firm, accept_for, ethics, firm_standard, firm_with_office, handed_in, invited, joined, office,
+  officer_with_requirements, on_screen, play, progress, safety, saved_groups, set_year, signed_in,
+  technical, unconfirmed, usual,
+}
 import ./records
 import ./subjects { Subject }
 

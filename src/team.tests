@@ -1,6 +1,9 @@
 import test_tabs { css }
 import server/scenarios { becomes_true, wait }
-import ./helpers { Firm, accept_for, assign, ethics, fill_record, firm_with_office, handed_in, invited, joined, office, officer_with_requirements, play, safety, send_invitation, set_year, technical, usual }
+import ./helpers {
+  Firm, accept_for, assign, ethics, fill_record, firm_with_office, handed_in, invited, joined,
+  office, officer_with_requirements, play, safety, send_invitation, set_year, technical, usual,
+}
 import ./people
 
 with scenarios, test_tabs

@@ -63,7 +63,9 @@ pub view CourseTable(standing: Standing) {
   </data_table.Table>
 
   // The chosen page size lasts, so even a short list may not fit on one page.
-  if @rows.size > usual_page_size or @table.page.size < @rows.size { <data_table.Footer table={@table}/> }
+  if @rows.size > usual_page_size or @table.page.size < @rows.size {
+    <data_table.Footer table={@table}/>
+  }
 }
 
 view Outcome(row: Row, names: List<Text>) {

@@ -52,7 +52,9 @@ view Question(plan: Plan, on.confirm, on.close) {
 
   <LongQuestion title={@title} on.close={on.close()}>
     view summary() {
-      if @going > 0 { "{words.people(@going)} would move, and no share would change. " }
+      if @going > 0 {
+        "{words.people(@going)} would move, and no share would change. "
+      }
       if @staying > 0 { "{words.people(@staying)} would stay in {standard}." }
       if plan.people.is_empty() {
         "Nobody on Team who is in {standard} was in another group in {plan.year - 1}."
