@@ -3,10 +3,14 @@ import server/scenarios { checkpoint, wait }
 import ../share/texts { Reason }
 import ./course { Details }
 import ./helpers {
-  accept_for, assign, ethics, invited, mailed_code, office, on_screen, play, rename_to, safety,
-  set_year, sign_in_by_form, signed_in, taken, technical, usual,
+  accept_for, assign, ethics, invited, mailed_code, office, on_screen, rename_to, safety, set_year,
+  sign_in_by_form, signed_in, taken, technical, usual,
 }
 import ./subjects { Group }
+
+// `stet eval src/main.stet` only finds a function that starts a scene if it's defined in this file.
+// With `play` imported instead, it would start the server with no settings, and so with no admin.
+fn play(scene: fn()) { helpers.play(scene) }
 
 test "the example in README.md shows the figures that it says" with scenarios, test_tabs {
   play(() => {
